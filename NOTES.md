@@ -1,0 +1,15 @@
+# Notes
+
+## Open questions about the spec
+- **Is a repeated choice a stronger one?** The spec doesn't say. Here it is, with diminishing returns, so that one heavy buyer can't drown out the rest.
+- **Which choices are held back?** The spec doesn't say. The caller either has a share of them drawn, or cuts the history at a date.
+- **How large is the data?** The spec gives no size. The package is timed on 5 million choices, by 100,000 users among 20,000 items.
+
+## Rules that must always hold
+1. Nobody is offered an item that's unavailable.
+2. Nobody is offered an item that they've already chosen, even since training.
+3. No list has the same item twice.
+4. Everyone gets their best items, best first, and as many as were asked for while any are left.
+5. Scores match those of a plain version, within the tolerance that README.md states.
+6. The reasons for a suggestion are the person's own past choices that added most to its score.
+7. Choices that are held back for testing never influence training, or the bestsellers that it's compared with.
