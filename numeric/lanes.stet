@@ -1,0 +1,43 @@
+// The vector type that all the fast code is written in, and its one matrix kernel.
+
+pub const lane_count = 16
+
+// One AVX-512 register, two of AVX2's or four of arm64's.
+pub type Lanes = [F32; lane_count]
+
+pub const zeros: Lanes = [F32(0); lane_count]
+
+pub inline fn scaled(vector: Lanes, factor: F32) -> Lanes {
+  var out = zeros
+  for k in 0..lane_count { out[k] = vector[k] * factor }
+  out
+}
+
+// Returns `sum + vector * factor`.
+pub inline fn plus_scaled(sum: Lanes, vector: Lanes, factor: F32) -> Lanes {
+  var out = zeros
+  for k in 0..lane_count { out[k] = factor.mul_add(vector[k], sum[k]) }
+  out
+}
+
+// Returns `height` rows of a matrix product, where `result[r][k]` is the sum over p of
+// `left[p][first + r] * right[p][k]`. The rows stay in registers, so each vector that's loaded is
+// used `height` times. With AVX2 there's room for six.
+pub inline fn tile<height, width>(
+  left: [[F32; width]],
+  first: Size,
+  right: [Lanes],
+) -> [Lanes; height] {
+  require left.size == right.size, first + height <= width
+
+  var sums = [zeros; height]
+  for p in 0..left.size {
+    vector = right[p]
+    for r in 0..height {
+      factor = left[p][first + r]
+      for k in 0..lane_count { sums[r][k] = factor.mul_add(vector[k], sums[r][k]) }
+    }
+  }
+
+  sums
+}

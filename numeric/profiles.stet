@@ -1,0 +1,66 @@
+// A table with a short list of numbers for each user or each item.
+
+import ./lanes { Lanes, lane_count, plus_scaled, zeros }
+
+// How many numbers a profile has. A solver holds 32 * rank² bytes, which is 32 MB at the limit.
+pub type Rank = Int where 1 <= it <= 1024
+
+// Each row is padded with zeros to a whole number of vectors.
+pub type Profiles { pub readonly rank: Rank, pub readonly count: Size, vectors: List<Lanes> }
+
+pub fn vectors_for(rank: Rank) -> Size { rank.ceil_div(lane_count) }
+
+pub fn Profiles.zeros(count: Size, rank: Rank) -> Profiles {
+  Profiles { rank, count, vectors: List.filled(count * vectors_for(rank), zeros) }
+}
+
+pub fn Profiles.filled_by(count: Size, rank: Rank, number: fn(Int, Int) -> F32) -> Profiles {
+  var profiles = Profiles.zeros(count, rank)
+  for row in 0..count {
+    edit vectors = profiles.row(row)
+    for p in 0..rank { vectors[p / lane_count][p % lane_count] = number(row, p) }
+  }
+
+  profiles
+}
+
+pub inline fn Profiles.row(self, row: Int) -> edit [Lanes] {
+  width = vectors_for(@rank)
+  @vectors[row * width..(row + 1) * width]
+}
+
+pub inline fn Profiles.at(self, row: Int, p: Size) -> F32 {
+  @row(row)[p / lane_count][p % lane_count]
+}
+
+pub fn Profiles.numbers(self, row: Int) -> List<F32> { List.filled_by(@rank, p => @at(row, p)) }
+
+// Calls `change` on all cores, with up to `rows` rows at a time and the number of the first.
+pub inline fn Profiles.change_batches(edit self, rows: Size, change: pure fn(Int, edit [Lanes])) {
+  width = vectors_for(@rank)
+  @vectors.parallel_chunks(rows * width, (start, edit batch) => change(start / width, edit batch))
+}
+
+// Replaces each row with its product with a square matrix.
+pub fn Profiles.multiply(edit self, matrix: Profiles) {
+  require matrix.count == @rank, matrix.rank == @rank
+
+  @change_batches(512, (_, edit batch) => multiply_rows(edit batch, matrix))
+}
+
+simd fn multiply_rows(edit rows: [Lanes], matrix: Profiles) {
+  width = vectors_for(matrix.rank)
+  var before = List.filled(width, zeros)
+  for start in 0..rows.size by width {
+    before.copy_from(rows[start..start + width])
+    for v in 0..width {
+      var sum = zeros
+      for p in 0..matrix.rank {
+        factor = before[p / lane_count][p % lane_count]
+        sum = plus_scaled(sum, matrix.vectors[p * width + v], factor)
+      }
+
+      rows[start + v] = sum
+    }
+  }
+}
