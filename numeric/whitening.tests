@@ -1,0 +1,25 @@
+import random
+
+test "whitening turns the shared matrix into the identity" {
+  rank = each(1, 5, 16, 20)
+  var rng = random.new(2)
+  before = Profiles.filled_by(each(0, 3, 70), rank, (_, _) => F32(rng.normal()))
+  var after = copy before
+  back = whiten(edit after, 0.5)
+
+  // In the new coordinates, YᵀY is ZᵀZ, and λI is λ times `back` times its transpose.
+  for i in 0..rank {
+    for j in 0..rank {
+      var sum = 0.0
+      for row in 0..after.count { sum += F64(after.at(row, i)) * after.at(row, j) }
+      for p in 0..rank { sum += 0.5 * F64(back.at(i, p)) * back.at(j, p) }
+      expect sum.is_near(if i == j { 1 } else { 0 }, 1e-5)
+    }
+  }
+}
+
+test "profiles that rounding or an overflow has spoiled are refused" {
+  number = each(F32(1e6), F32.infinity(), F32.nan())
+  var profiles = Profiles.filled_by(2, 2, (_, _) => number)
+  expect whiten(edit profiles, 1) fails TooLittleRegularization {}
+}
