@@ -1,0 +1,39 @@
+import /tests/plain
+
+test "training gives the scores of the textbook method" {
+  settings = each(
+    Settings { rank: 1 },
+    Settings { rank: 4, boost: 0, regularization: 0.1 },
+    Settings { rank: 5, boost: 100, regularization: 20, seed: -3 },
+    Settings { rank: 17, sweeps: 3 },
+  )
+  (user_count, item_count) = (35, 21)
+  var rng = random.new(3), by_user = Links.new()
+  var times = List.filled(user_count, List.filled(item_count, 0))
+  for user in 0..user_count {
+    chosen = List.filled_by(user % 9, _ => u32(rng.below(7) + rng.below(2) * 7 * (user % 3)))
+    for item in chosen { times[user][item] += 1 }
+    by_user.add_row(chosen, settings.boost)
+  }
+
+  items = learn_items(by_user, item_count, settings)
+  start = first_profiles(item_count, settings)
+  plain_items = plain.trained_items(
+    times,
+    List.filled_by(item_count, item => start.numbers(item).map(x => F64(x))),
+    settings.sweeps,
+    settings.boost,
+    settings.regularization,
+  )
+
+  for user in 0..user_count {
+    solved = solver.solve(items, by_user, user)
+    profile = solved.profiles.map(numbers => F64(numbers[0]))
+    plain_profile =
+      plain.best_profile(plain_items, times[user], settings.boost, settings.regularization)
+    for item in 0..item_count {
+      score = plain.dot(profile, items.numbers(item).map(x => F64(x)))
+      expect score.is_near(plain.dot(plain_profile, plain_items[item]), 1e-4)
+    }
+  }
+}
