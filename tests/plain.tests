@@ -73,3 +73,17 @@ pub fn trained_items(
 
   items
 }
+
+// Returns how much of an item's score is due to each chosen item, given whitened profiles. The
+// parts add up to the score.
+pub fn contributions(items: [Vector], times: [Int], boost: F64, item: Int) -> Vector {
+  matrix = weighted_squares(items, times.map(n => confidence(n, boost) - 1), 1)
+  direction = solution(matrix, items[item])
+  List.filled_by(items.size, other => {
+    if times[other] == 0 {
+      0.0
+    } else {
+      confidence(times[other], boost) * dot(direction, items[other])
+    }
+  })
+}

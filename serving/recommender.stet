@@ -1,0 +1,164 @@
+// A trained model, and everyone's choices so far.
+
+import parallel
+import /choices { Choice, ItemId, UserId }
+import /numeric/lanes { lane_count }
+import /numeric/links { Links }
+import /numeric/profiles { Profiles }
+import /numeric/scoring { ItemPanels }
+import /numeric/solver
+import /numeric/training { Boost, Settings }
+import ./ranking
+import ./reasons { Reason }
+
+// A score is near 1 for an item that people with this taste nearly all choose, and near 0 for one
+// that they don't. It isn't a probability, and can be outside that range. The reasons are the past
+// choices that added most to it, largest first.
+pub data Suggestion { item: ItemId, score: F32, reasons: List<Reason> }
+
+// A user's profile isn't stored. It's solved for from their choices on each call, so it's never
+// stale, and a newcomer is served in the same way as anyone else.
+pub type Recommender {
+  // The items that training saw, bestsellers first. An item's position is its row in the tables.
+  catalog: Set<ItemId>,
+  items: Profiles,
+  panels: ItemPanels,
+  boost: Boost,
+  histories: Map<UserId, List<ItemId>>,
+}
+
+// Learns from a history, in any order. Fails only if the regularization is far too small for it.
+pub fn train(choices: [Choice], settings: Settings = Settings {}) -> Recommender {
+  var histories = Map<UserId, List<ItemId>>()
+  for choice in choices { histories.get_or_insert(choice.user, []).push(choice.item) }
+
+  catalog = by_popularity(histories)
+  var by_user = Links.new()
+
+  // The users are sorted so that the order of the choices can't even change the rounding.
+  for user in histories.keys().sorted() {
+    by_user.add_row(rows_of(histories[user], catalog), settings.boost)
+  }
+
+  items = training.learn_items(by_user, catalog.size, settings)
+  Recommender { catalog, panels: ItemPanels.of(items), items, boost: settings.boost, histories }
+}
+
+// Orders the items by how many different users chose them, and then by their ids.
+fn by_popularity(histories: Map<UserId, List<ItemId>>) -> Set<ItemId> {
+  var choosers = Map<ItemId, Int>()
+  for _, history in histories {
+    for item in Set.of(history) { choosers.increment(item) }
+  }
+
+  Set.of(choosers.keys().sorted_by(item => (-choosers[item], item)))
+}
+
+// An item that training didn't see has no row, and says nothing about anyone's taste.
+fn rows_of(history: [ItemId], catalog: Set<ItemId>) -> List<u32> {
+  history.filter_map(item => u32(try catalog.position(item)))
+}
+
+// Returns what a user has chosen, in the order that it was given. It's empty for a stranger.
+pub fn Recommender.history(self, user: UserId) -> [ItemId] {
+  if @histories.get(user) is some(history) { history } else { [] }
+}
+
+// Returns everyone who has chosen anything, in the order of their first choices.
+pub fn Recommender.users(self) -> List<UserId> { @histories.keys() }
+
+// Adds a choice that was made since training, by anyone. It counts toward that user's next
+// suggestions. The items' profiles and the bestsellers stay as they were trained.
+pub fn Recommender.record(edit self, choice: Choice) {
+  @histories.get_or_insert(choice.user, []).push(choice.item)
+}
+
+// Returns the `count` best items that are available and that the user hasn't chosen, best first.
+// A tie goes to the better seller, so someone with no history gets the bestsellers.
+pub fn Recommender.suggest(
+  self,
+  user: UserId,
+  available: Set<ItemId>,
+  count: Size,
+  reason_count: Size = 3,
+) -> List<Suggestion> {
+  @suggest_for_newcomer(@history(user), available, count, reason_count)
+}
+
+// Like `suggest`, for someone who has chosen these items and has no id. Nothing is stored.
+pub fn Recommender.suggest_for_newcomer(
+  self,
+  chosen: [ItemId],
+  available: Set<ItemId>,
+  count: Size,
+  reason_count: Size = 3,
+) -> List<Suggestion> {
+  @suggest_for_batch([copy chosen], available, count, reason_count)[0]
+}
+
+// Returns what `suggest` would for each user, in their order. It's several times faster on one
+// core, and uses all of them.
+pub fn Recommender.suggest_for_each(
+  self,
+  users: [UserId],
+  available: Set<ItemId>,
+  count: Size,
+  reason_count: Size = 3,
+) -> List<List<Suggestion>> {
+  batches = parallel.filled_by(users.size.ceil_div(lane_count), batch => {
+    members = users[batch * lane_count..].first_items(lane_count)
+    @suggest_for_batch(members.map(user => copy @history(user)), available, count, reason_count)
+  })
+
+  var lists = List<List<Suggestion>>()
+  for batch in take batches { lists.append(batch) }
+  lists
+}
+
+// Serves up to sixteen people together.
+fn Recommender.suggest_for_batch(
+  self,
+  histories: [List<ItemId>],
+  available: Set<ItemId>,
+  count: Size,
+  reason_count: Size,
+) -> List<List<Suggestion>> {
+  links = @links_of(histories)
+  solved = solver.solve(@items, links, 0)
+  best = ranking.best_candidates(@panels, solved.profiles, @catalog, available, histories, count)
+  panels = reasons.directions(@items, solved, best)
+  List.filled_by(best.size, person => {
+    list = best[person]
+    var found = reasons.main_reasons(
+      @items,
+      @catalog,
+      links.row(person),
+      panels[person],
+      list.size,
+      reason_count,
+    )
+    List.filled_by(list.size, at => {
+      Suggestion {
+        item: list[at].item,
+        score: list[at].score,
+        reasons: replace(edit found[at], []),
+      }
+    })
+  })
+}
+
+fn Recommender.links_of(self, histories: [List<ItemId>]) -> Links {
+  var links = Links.new()
+  for history in histories { links.add_row(rows_of(history, @catalog), @boost) }
+  links
+}
+
+// Returns the numbers that describe a user's taste. A score is their dot product with an item's.
+pub fn Recommender.user_profile(self, user: UserId) -> List<F32> {
+  solver.solve(@items, @links_of([copy @history(user)]), 0).profiles.map(numbers => numbers[0])
+}
+
+// Returns none for an item that training didn't see.
+pub fn Recommender.item_profile(self, item: ItemId) -> List<F32>? {
+  @items.numbers(try @catalog.position(item))
+}

@@ -1,0 +1,65 @@
+import random
+import tastes { ItemId, Settings, UserId }
+import ./plain
+import ./samples { choice, items_below, three_tastes, two_groups }
+
+// The tolerance that README.md states.
+const tolerance = 1e-4
+
+test "the reasons come from the group that the suggestion belongs to" {
+  model = tastes.train(two_groups(), Settings { rank: 2 })
+  for suggestion in model.suggest_for_newcomer([ItemId(0), ItemId(5)], items_below(8), 6) {
+    expect suggestion.reasons[0].item == ItemId(if Int(suggestion.item) < 4 { 0 } else { 5 })
+  }
+}
+
+test "a bestseller that's offered to a stranger has no reasons" {
+  list = tastes.train(two_groups()).suggest(UserId(99), items_below(8), 3)
+  expect list.size == 3 and list.all(each => each.score == 0 and each.reasons.is_empty())
+}
+
+test "scores and reasons match the plain version" (seed: Int) {
+  var rng = random.new(seed)
+  settings = Settings {
+    rank: [1, 2, 7, 17][rng.below(4)],
+    sweeps: 2,
+    boost: [F32(0), 4, 100][rng.below(3)],
+    regularization: [0.01, 2.0, 30.0][rng.below(3)],
+  }
+
+  limit = [0, 1, 3, 100][rng.below(4)]
+
+  // The last user has chosen every item, so that each has a profile.
+  model = tastes.train(
+    three_tastes(seed, 12, 27) + List.filled_by(27, item => choice(12, item)),
+    settings,
+  )
+  items = items_below(27).map(item => {
+    (model.item_profile(item) else panic("every item was chosen")).map(x => F64(x))
+  })
+
+  users = [UserId(0), UserId(12), UserId(5)]
+  for at, list in model.suggest_for_each(users, items_below(27), 18, limit) {
+    times = items_below(27).map(item => model.history(users[at]).count(each => each == item))
+    for suggestion in list {
+      parts = plain.contributions(items, times, settings.boost, Int(suggestion.item))
+      var score = 0.0
+      for part in parts { score += part }
+      expect score.is_near(suggestion.score, tolerance)
+
+      reasons = suggestion.reasons
+      expect reasons.size <= limit and Set.of(reasons.map(each => each.item)).size == reasons.size
+      for i, reason in reasons {
+        expect times[Int(reason.item)] > 0 and reason.contribution > 0
+        expect parts[Int(reason.item)].is_near(reason.contribution, tolerance)
+        expect i == 0 or reasons[i - 1].contribution >= reason.contribution
+      }
+
+      // No choice that was left out added more than one that was named.
+      bar = if reasons.size < limit { F32(0) } else { reasons.last()?.contribution else continue }
+      for item, part in parts {
+        expect part <= bar + tolerance or reasons.any(each => each.item == ItemId(item))
+      }
+    }
+  }
+}

@@ -1,0 +1,38 @@
+// Histories that several tests use.
+
+import random
+import tastes { Choice, ItemId, Suggestion, UserId }
+
+pub fn choice(user: Int, item: Int) -> Choice { Choice { user: UserId(user), item: ItemId(item) } }
+
+pub fn items_below(end: Int) -> Set<ItemId> { Set.of(List.filled_by(end, item => ItemId(item))) }
+
+pub fn ids(suggestions: [Suggestion]) -> List<Int> { suggestions.map(each => Int(each.item)) }
+
+// Users 0 to 7 choose among items 0 to 3, and users 8 to 19 among items 4 to 7. Each has chosen all
+// of their group's items but one, which is number `user % 4` in the group.
+pub fn two_groups() -> List<Choice> {
+  var choices = List<Choice>()
+  for user in 0..20 {
+    for at in 0..4 {
+      if at != user % 4 {
+        choices.push(choice(user, if user < 8 { at } else { 4 + at }))
+      }
+    }
+  }
+
+  choices
+}
+
+// Each user makes up to 15 choices with some repeats, mostly from their own third of the items.
+pub fn three_tastes(seed: Int, user_count: Int, item_count: Int) -> List<Choice> {
+  var rng = random.new(seed), choices = List<Choice>()
+  for user in 0..user_count {
+    for _ in 0..rng.between(1, 15) {
+      taste = if rng.chance(0.9) { user % 3 } else { rng.below(3) }
+      choices.push(choice(user, rng.below(item_count / 3) * 3 + taste))
+    }
+  }
+
+  choices
+}

@@ -1,0 +1,128 @@
+import random
+import tastes { Choice, ItemId, Settings, TooLittleRegularization, UserId }
+import ./plain
+import ./samples { choice, ids, items_below, three_tastes, two_groups }
+
+test "each user is offered what the rest of their group chose" {
+  model = tastes.train(two_groups(), Settings { rank: 2 })
+  for user in 0..20 {
+    missing = if user < 8 { user % 4 } else { 4 + user % 4 }
+    expect ids(model.suggest(UserId(user), items_below(8), 1)) == [missing]
+  }
+}
+
+test "a stranger gets the bestsellers, which count people and not repeats" {
+  history = [choice(1, 5), choice(1, 5), choice(1, 5), choice(1, 7), choice(2, 7), choice(2, 3)]
+  expect ids(tastes.train(history).suggest(UserId(9), items_below(8), 5)) == [7, 3, 5]
+}
+
+test "a list is short or empty when little is left" {
+  model = tastes.train(two_groups(), Settings { rank: 2 })
+  expect ids(model.suggest(UserId(0), items_below(4), 10)) == [0]
+  expect model.suggest(UserId(0), Set(), 10).is_empty()
+  expect model.suggest(UserId(0), items_below(8), 0).is_empty()
+  expect tastes.train([]).suggest(UserId(0), items_below(8), 10).is_empty()
+}
+
+test "ids can be any numbers" {
+  (low, high) = (Int.min_value(), Int.max_value())
+  model = tastes.train([choice(low, low), choice(high, low), choice(high, high)])
+  expect ids(model.suggest(UserId(low), Set.of([ItemId(low), ItemId(high)]), 5)) == [high]
+}
+
+test "the order of the choices changes nothing" (seed: Int) {
+  history = three_tastes(seed, 20, 12)
+  var shuffled = copy history, rng = random.new(seed)
+  rng.shuffle(edit shuffled)
+  settings = Settings { rank: 3, sweeps: 2 }
+  (model, other) = (tastes.train(history, settings), tastes.train(shuffled, settings))
+  for item in items_below(12) { expect model.item_profile(item) == other.item_profile(item) }
+}
+
+test "a regularization that rounding would swamp is refused" {
+  expect tastes.train([choice(1, 1)], Settings {
+    regularization: 1e-30,
+  }) fails TooLittleRegularization {}
+}
+
+test "a regularization that leaves nothing of the profiles gives the bestsellers" {
+  model = tastes.train(two_groups(), Settings { regularization: each(1e9, F64.max_value()) })
+  expect ids(model.suggest(UserId(0), items_below(8), 5)) == [4, 5, 6, 7, 0]
+}
+
+test "a score is the dot product of the two profiles" {
+  model = tastes.train(three_tastes(1, 30, 24), Settings { rank: 5 })
+  user = model.user_profile(UserId(4)).map(x => F64(x))
+  for suggestion in model.suggest(UserId(4), items_below(24), 24) {
+    item = model.item_profile(suggestion.item) else panic("a suggested item has a profile")
+    expect plain.dot(user, item.map(x => F64(x))).is_near(suggestion.score, 1e-6)
+  }
+
+  expect model.item_profile(ItemId(24)) is none
+}
+
+test "a newcomer is served from their choices alone" {
+  model = tastes.train(two_groups(), Settings { rank: 2 })
+  expect ids(model.suggest_for_newcomer([ItemId(0), ItemId(2)], items_below(8), 2)).sorted()
+    == [1, 3]
+  expect model.suggest_for_newcomer(model.history(UserId(3)), items_below(8), 5)
+    == model.suggest(UserId(3), items_below(8), 5)
+}
+
+test "an item that training didn't see is neither offered nor a clue" {
+  model = tastes.train(two_groups(), Settings { rank: 2 })
+  expect ids(model.suggest_for_newcomer([ItemId(99)], items_below(100), 100))
+    == [4, 5, 6, 7, 0, 1, 2, 3]
+}
+
+test "a recorded choice counts at once, for that user alone" {
+  var model = tastes.train(two_groups(), Settings { rank: 2 })
+  before = model.suggest(UserId(1), items_below(8), 8)
+  for item in [0, 1, 2] { model.record(choice(77, item)) }
+  model.record(choice(0, 0))
+
+  expect model.users().size == 21 and model.users().last() == UserId(77)
+  expect ids(model.suggest(UserId(77), items_below(8), 1)) == [3]
+  expect model.suggest(UserId(0), items_below(4), 8).is_empty()
+  expect model.suggest(UserId(1), items_below(8), 8) == before
+}
+
+test "serving many users together gives each their own list" {
+  model = tastes.train(three_tastes(2, 40, 30), Settings { rank: 4, sweeps: 3 })
+
+  // Some users come twice, and some are strangers.
+  users = List.filled_by(each(0, 1, 16, 17, 50), i => UserId(i * 7 % 45))
+  expect model.suggest_for_each(users, items_below(25), 4)
+    == users.map(user => model.suggest(user, items_below(25), 4))
+}
+
+type Few = Int where 0 <= it < 7
+type Pair { user: Few, item: Few }
+
+test "every list is fair, full and in order" (
+  past: [Pair],
+  since: [Pair],
+  stock: [Few],
+  count: Few,
+) {
+  var model = tastes.train(past.map(p => choice(p.user, p.item)), Settings { rank: 2, sweeps: 2 })
+  for p in since { model.record(choice(p.user, p.item)) }
+
+  available = Set.of(stock.map(item => ItemId(item)))
+  for user, list in model.suggest_for_each(
+    List.filled_by(7, user => UserId(user)),
+    available,
+    count,
+  ) {
+    allowed = Set.of(stock).filter(item => {
+      pair = Pair { user, item }
+      past.any(p => p.item == item) and not past.has(pair) and not since.has(pair)
+    })
+
+    expect list.size == min(count, allowed.size) and Set.of(ids(list)).size == list.size
+    for at, suggestion in list {
+      expect Few.of(Int(suggestion.item)) is some(item) and allowed.has(item)
+      expect at == 0 or list[at - 1].score >= suggestion.score
+    }
+  }
+}
