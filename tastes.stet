@@ -11,6 +11,7 @@ import ./numeric/training
 import ./numeric/whitening
 import ./serving/reasons
 import ./serving/recommender
+import ./testing/splitting
 
 pub type UserId = choices.UserId
 pub type ItemId = choices.ItemId
@@ -26,6 +27,9 @@ pub type TooLittleRegularization = whitening.TooLittleRegularization
 pub type Recommender = recommender.Recommender
 pub type Suggestion = recommender.Suggestion
 pub type Reason = reasons.Reason
+
+pub type Split = splitting.Split
+pub type Share = splitting.Share
 
 // Learns from a history, in any order. Fails only if the regularization is far too small for it.
 pub fn train(history: [Choice], settings: Settings = Settings {}) -> Recommender
