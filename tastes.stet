@@ -11,6 +11,7 @@ import ./numeric/training
 import ./numeric/whitening
 import ./serving/reasons
 import ./serving/recommender
+import ./testing/comparison
 import ./testing/splitting
 
 pub type UserId = choices.UserId
@@ -30,9 +31,23 @@ pub type Reason = reasons.Reason
 
 pub type Split = splitting.Split
 pub type Share = splitting.Share
+pub type Comparison = comparison.Comparison
+pub type Accuracy = comparison.Accuracy
+pub type NothingToTest = comparison.NothingToTest
 
 // Learns from a history, in any order. Fails only if the regularization is far too small for it.
 pub fn train(history: [Choice], settings: Settings = Settings {}) -> Recommender
     fails TooLittleRegularization {
   recommender.train(history, settings)
+}
+
+// Trains on one part of a split, and then counts how many of the other part's choices are among
+// each user's top `count` suggestions, and how many are among as many bestsellers.
+pub fn compare(
+  split: Split,
+  available: Set<ItemId>,
+  count: Size,
+  settings: Settings = Settings {},
+) -> Comparison fails TooLittleRegularization | NothingToTest {
+  comparison.compare(split, available, count, settings)
 }

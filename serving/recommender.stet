@@ -115,6 +115,24 @@ pub fn Recommender.suggest_for_each(
   lists
 }
 
+// Returns the available items that the most people chose in training, apart from this user's own.
+pub fn Recommender.bestsellers(
+  self,
+  user: UserId,
+  available: Set<ItemId>,
+  count: Size,
+) -> List<ItemId> {
+  chosen = Set.of(@history(user))
+  var items = List<ItemId>()
+  for row in 0..@catalog.size {
+    if items.size == count { break }
+    item = @catalog.key_at(row)
+    if available.has(item) and not chosen.has(item) { items.push(item) }
+  }
+
+  items
+}
+
 // Serves up to sixteen people together.
 fn Recommender.suggest_for_batch(
   self,

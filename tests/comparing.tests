@@ -1,0 +1,70 @@
+import tastes { Accuracy, Comparison, ItemId, NothingToTest, Settings, Split, UserId }
+import ./samples { choice, items_below, three_tastes, two_groups }
+
+test "bestsellers leave out what's unavailable or already chosen" {
+  model = tastes.train(two_groups(), Settings { rank: 2 })
+  expect model.bestsellers(UserId(9), items_below(7), 3) == [ItemId(5), ItemId(0), ItemId(1)]
+  expect model.bestsellers(UserId(0), items_below(4), 3) == [ItemId(0)]
+  expect model.bestsellers(UserId(0), items_below(8), 0).is_empty()
+}
+
+test "a comparison that's worked out by hand" {
+  later = [
+    choice(0, 0),  // Only the personal list finds these two.
+    choice(1, 1),
+    choice(1, 1),   // A repeat counts once.
+    choice(1, 8),   // Training never saw this item.
+    choice(8, 4),   // Both lists find this.
+    choice(2, 50),  // This is unavailable, so user 2 isn't tested.
+    choice(77, 5),  // A newcomer gets the top bestseller, which is item 4.
+  ]
+  result =
+    tastes.compare(Split.by_time(two_groups(), later), items_below(9), 1, Settings { rank: 2 })
+  expect result == Comparison {
+    users: 4,
+    choices: 5,
+    personal: Accuracy { hits: 3, recall: 0.6, hit_rate: 0.75, items_offered: 3 },
+    bestsellers: Accuracy { hits: 1, recall: 0.2, hit_rate: 0.25, items_offered: 1 },
+  }
+
+  expect "{result}" == """
+    Held back: 5 choices by 4 users
+                 choices found  users with a hit  items offered
+    personal             60.0%             75.0%              3
+    bestsellers          20.0%             25.0%              1
+    """
+}
+
+test "personal lists beat bestsellers when tastes differ" {
+  split = Split.at_random(three_tastes(5, 150, 45), 0.2)
+  result = tastes.compare(split, items_below(45), 8, Settings { rank: 3 })
+  expect result.personal.hits > 2 * result.bestsellers.hits
+}
+
+// If the held-back choices leaked, their item would be the bestseller, and on everyone's list.
+test "an item that only the held-back choices have is offered to nobody" {
+  split = Split.by_time(two_groups(), List.filled_by(20, user => choice(user, 8)))
+  result = tastes.compare(split, items_below(9), 9, Settings { rank: 2 })
+  expect result.personal.hits == 0 and result.personal.items_offered == 8
+  expect result.bestsellers.hits == 0 and result.bestsellers.items_offered == 8
+}
+
+test "changing the held-back choices leaves the model as it was" (seed: Int) {
+  history = three_tastes(seed, 20, 12)
+  split = Split.at_random(history, 0.3, seed)
+  extra = Split.at_random(three_tastes(seed +% 1, 30, 18), 0.3, seed).held_back
+  changed = Split.at_random(extra + split.training + extra, 0.3, seed)
+  settings = Settings { rank: 3, sweeps: 2 }
+  (model, other) =
+    (tastes.train(split.training, settings), tastes.train(changed.training, settings))
+  for item in items_below(18) { expect model.item_profile(item) == other.item_profile(item) }
+}
+
+test "there has to be something to test on" {
+  later = each([choice(0, 1)], [choice(0, 99)])
+  expect tastes.compare(
+    Split.by_time(two_groups(), later),
+    items_below(8),
+    3,
+  ) fails NothingToTest {}
+}
