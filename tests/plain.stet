@@ -87,3 +87,10 @@ pub fn contributions(items: [Vector], times: [Int], boost: F64, item: Int) -> Ve
     }
   })
 }
+
+// Returns one user's score for each item, given whitened profiles.
+pub fn scores(items: [Vector], times: [Int], boost: F64) -> Vector {
+  matrix = weighted_squares(items, times.map(n => confidence(n, boost) - 1), 1)
+  profile = solution(matrix, chosen_sum(items, times, boost))
+  items.map(item => dot(profile, item))
+}
