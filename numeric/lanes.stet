@@ -7,6 +7,12 @@ pub type Lanes = [F32; lane_count]
 
 pub const zeros: Lanes = [F32(0); lane_count]
 
+pub inline fn plus(a: Lanes, b: Lanes) -> Lanes {
+  var out = zeros
+  for k in 0..lane_count { out[k] = a[k] + b[k] }
+  out
+}
+
 pub inline fn scaled(vector: Lanes, factor: F32) -> Lanes {
   var out = zeros
   for k in 0..lane_count { out[k] = vector[k] * factor }

@@ -29,6 +29,12 @@ pub inline fn Profiles.row(self, row: Int) -> edit [Lanes] {
   @vectors[row * width..(row + 1) * width]
 }
 
+// Starts loading a row into the cache.
+pub inline fn Profiles.prefetch(self, row: Int) {
+  width = vectors_for(@rank)
+  for v in 0..width { @vectors.prefetch(row * width + v) }
+}
+
 pub inline fn Profiles.at(self, row: Int, p: Size) -> F32 {
   @row(row)[p / lane_count][p % lane_count]
 }

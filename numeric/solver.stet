@@ -11,7 +11,7 @@
 // Each step of a small Cholesky factorization waits for the one before, so one system can't fill a
 // vector. Sixteen systems are solved side by side instead, one in each lane.
 
-import ./lanes { Lanes, lane_count, plus_scaled, scaled, tile, zeros }
+import ./lanes { Lanes, lane_count, plus, plus_scaled, scaled, tile, zeros }
 import ./links { Link, Links }
 import ./profiles { Profiles, Rank, vectors_for }
 
@@ -30,13 +30,12 @@ pub type Solved {
 
 // Solves for up to 16 rows of `links`, starting at `first`.
 pub fn solve(fixed: Profiles, links: Links, first: Size) -> Solved {
-  var factors = identities(fixed.rank), profiles = List.filled(fixed.rank, zeros)
-  var panels = List.filled(chunk_size * vectors_for(fixed.rank), zeros)
+  var factors = List.filled(row_start(fixed.rank) + lane_count, zeros)
+  var profiles = List.filled(fixed.rank, zeros)
+  var sums = Sums.new(fixed.rank)
   for lane in 0..min(lane_count, links.count() - first) {
-    for chunk in links.row(first + lane).chunks(chunk_size) {
-      gather(fixed, chunk, lane, edit panels, edit profiles)
-      add_outer_products(panels, chunk.size, fixed.rank, lane, edit factors)
-    }
+    sums.add_up(fixed, links.row(first + lane))
+    sums.copy_to_lane(lane, edit factors, edit profiles)
   }
 
   factorize(edit factors, fixed.rank)
@@ -53,25 +52,40 @@ pub fn Solved.solve_for(self, edit sides: [Lanes]) {
 
 inline fn row_start(row: Int) -> Int { row * (row + 1) / 2 }
 
-fn identities(rank: Rank) -> List<Lanes> {
-  var triangle = List.filled(row_start(rank), zeros)
-  for i in 0..rank { triangle[row_start(i) + i] = [1; lane_count] }
-  triangle
+// The two sums over one row's links.
+type Sums {
+  // Σ weight · z zᵀ, where `matrix[v * height + i]` is vector v of row i. Only the tiles that reach
+  // the lower triangle are filled in.
+  matrix: List<Lanes>,
+  side: List<Lanes>,
+
+  // √weight · z for a chunk of links, where `panels[v * chunk_size + i]` is vector v of link i.
+  panels: List<Lanes>,
 }
 
-// Copies √weight · z for each link into `panels`, where panel v holds vector v of every link, and
-// adds the links to one lane's right-hand side.
-simd fn gather(
-  fixed: Profiles,
-  chunk: [Link],
-  lane: Size,
-  edit panels: [Lanes],
-  edit side: [Lanes],
-) {
-  require lane < lane_count
+fn Sums.new(rank: Rank) -> Sums {
+  width = vectors_for(rank)
+  Sums {
+    matrix: List.filled(width * width * lane_count, zeros),
+    side: List.filled(width, zeros),
+    panels: List.filled(width * chunk_size, zeros),
+  }
+}
 
-  for v in 0..vectors_for(fixed.rank) {
-    edit panel = panels[v * chunk.size..(v + 1) * chunk.size]
+simd fn Sums.add_up(edit self, fixed: Profiles, links: [Link]) {
+  @matrix.fill(zeros)
+  @side.fill(zeros)
+  for start in 0..links.size by chunk_size {
+    size = min(chunk_size, links.size - start)
+    gather(fixed, links[start..start + size], edit @panels, edit @side)
+    add_outer_products(@panels, size, fixed.rank, edit @matrix)
+  }
+}
+
+inline fn gather(fixed: Profiles, chunk: [Link], edit panels: [Lanes], edit side: [Lanes]) {
+  for link in chunk { fixed.prefetch(link.to) }
+  for v in 0..side.size {
+    edit panel = panels[v * chunk_size..v * chunk_size + chunk.size]
     var sum = zeros
     for i, link in chunk {
       vector = fixed.row(link.to)[v]
@@ -79,31 +93,37 @@ simd fn gather(
       sum = plus_scaled(sum, vector, 1 + link.weight)
     }
 
-    for k in 0..min(lane_count, side.size - v * lane_count) {
-      side[v * lane_count + k][lane] += sum[k]
+    side[v] = plus(side[v], sum)
+  }
+}
+
+inline fn add_outer_products(panels: [Lanes], size: Size, rank: Rank, edit matrix: [Lanes]) {
+  height = vectors_for(rank) * lane_count
+  for top in 0..rank by tile_height {
+    home = top / lane_count
+    left = panels[home * chunk_size..home * chunk_size + size]
+    for v in 0..=home {
+      right = panels[v * chunk_size..v * chunk_size + size]
+      sums = tile<tile_height, lane_count>(left, top % lane_count, right)
+      edit rows = matrix[v * height + top..v * height + top + tile_height]
+      for r in 0..tile_height { rows[r] = plus(rows[r], sums[r]) }
     }
   }
 }
 
-// Adds the outer product of each gathered profile with itself to one lane's lower triangle.
-simd fn add_outer_products(
-  panels: [Lanes],
-  size: Size,
-  rank: Rank,
-  lane: Size,
-  edit triangle: [Lanes],
-) {
+// Whole vectors are copied, which is faster than stopping at the diagonal. What runs past the end
+// of a row is overwritten by the next, so the triangle needs one vector's room after its last.
+fn Sums.copy_to_lane(self, lane: Size, edit triangle: [Lanes], edit side: [Lanes]) {
   require lane < lane_count
 
-  for top in 0..rank by tile_height {
-    home = top / lane_count
-    left = panels[home * size..(home + 1) * size]
-    for v in 0..=home {
-      sums = tile<tile_height, lane_count>(left, top % lane_count, panels[v * size..(v + 1) * size])
-      for r in 0..min(tile_height, rank - top) {
-        edit row = triangle[row_start(top + r) + v * lane_count..row_start(top + r + 1)]
-        for k in 0..min(lane_count, row.size) { row[k][lane] += sums[r][k] }
-      }
+  height = @side.size * lane_count
+  for i in 0..side.size {
+    side[i][lane] = @side[i / lane_count][i % lane_count]
+    for v in 0..=i / lane_count {
+      start = row_start(i) + v * lane_count
+      edit part = triangle[start..start + lane_count]
+      numbers = @matrix[v * height + i]
+      for k in 0..lane_count { part[k][lane] = numbers[k] }
     }
   }
 }
@@ -126,10 +146,12 @@ inline fn product(a: Lanes, b: Lanes) -> Lanes {
   out
 }
 
+// Replaces the lower triangle of a matrix S with the Cholesky factor of I + S.
 simd fn factorize(edit triangle: [Lanes], rank: Rank) {
   for j in 0..rank {
     top = row_start(j)
-    pivot = minus_dot(triangle[top + j], triangle[top..top + j], triangle[top..top + j])
+    diagonal = plus(triangle[top + j], [1; lane_count])
+    pivot = minus_dot(diagonal, triangle[top..top + j], triangle[top..top + j])
     var reciprocal = zeros
     for k in 0..lane_count { reciprocal[k] = 1 / pivot[k].sqrt() }
     triangle[top + j] = reciprocal
