@@ -4,26 +4,33 @@
 // A chosen pair counts `1 + weight` times as much as a pair that wasn't chosen.
 pub data Link { to: u32, weight: F32 }
 
+// Returns one link for each different number in `chosen`, in rising order. A link's weight is
+// `boost` for one choice, and grows with the logarithm of the number of repeats.
+pub fn links_to(take chosen: List<u32>, boost: F32) -> List<Link> {
+  chosen.sort()
+  chosen.chunks_by(to => to).map(repeats => {
+    weight = if repeats.size == 1 { boost } else { boost * F32(1 + repeats.size).log2() }
+    Link { to: repeats[0], weight }
+  })
+}
+
 // Row i's links are `links[starts[i]..starts[i + 1]]`.
 pub type Links { starts: List<Size>, links: List<Link> } where starts.size >= 1
 
-pub fn Links.new() -> Links { Links { starts: [0], links: [] } }
+pub fn Links.of(rows: [List<Link>]) -> Links {
+  var starts: List<Size> = [0], links = List<Link>()
+  links.reserve(rows.sum(row => row.size))
+  for row in rows {
+    links.extend(row)
+    starts.push(links.size)
+  }
+
+  Links { starts, links }
+}
 
 pub fn Links.count(self) -> Size { @starts.size - 1 }
 
 pub fn Links.row(self, row: Int) -> [Link] { @links[@starts[row]..@starts[row + 1]] }
-
-// Adds a row with one link for each different number in `chosen`, in rising order. A link's weight
-// is `boost` for one choice, and grows with the logarithm of the number of repeats.
-pub fn Links.add_row(edit self, take chosen: List<u32>, boost: F32) {
-  chosen.sort()
-  for repeats in chosen.chunks_by(to => to) {
-    weight = if repeats.size == 1 { boost } else { boost * F32(1 + repeats.size).log2() }
-    @links.push(Link { to: repeats[0], weight })
-  }
-
-  @starts.push(@links.size)
-}
 
 // Returns the same links as seen from the other side, which has `count` rows.
 pub fn Links.transposed(self, count: Size) -> Links {

@@ -1,4 +1,5 @@
 import random
+import ./links { links_to }
 
 // Returns A x for a row's matrix A, straight from its definition.
 fn times_matrix(fixed: Profiles, links: [Link], x: [F64]) -> List<F64> {
@@ -14,16 +15,17 @@ fn times_matrix(fixed: Profiles, links: [Link], x: [F64]) -> List<F64> {
 
 test "each lane's answer satisfies its own equations" {
   rank = each(1, 3, 16, 18, 33)
-  var rng = random.new(1), links = Links.new()
+  var rng = random.new(1), rows = List<List<Link>>()
   fixed = Profiles.filled_by(300, rank, (_, _) => F32(rng.normal() / 25))
 
   // The rows fill one batch and part of another, and some take several chunks.
   for size in [0, 1, 2, 95, 96, 97, 250, 5, 5, 5, 8, 13, 21, 34, 55, 3, 40, 1] {
     var chosen = List.filled_by(size, i => u32((i * 7 + size) % 300))
     if size == 5 { chosen.push(chosen[0]) }
-    links.add_row(chosen, 10)
+    rows.push(links_to(chosen, 10))
   }
 
+  links = Links.of(rows)
   first = each(0, 16)
   solved = solve(fixed, links, first)
   var others = List.filled(rank, [F32(1); lane_count])

@@ -1,4 +1,5 @@
 import /tests/plain
+import ./links { Link, links_to }
 
 test "training gives the scores of the textbook method" {
   settings = each(
@@ -8,14 +9,15 @@ test "training gives the scores of the textbook method" {
     Settings { rank: 17, sweeps: 3 },
   )
   (user_count, item_count) = (35, 21)
-  var rng = random.new(3), by_user = Links.new()
+  var rng = random.new(3), rows = List<List<Link>>()
   var times = List.filled(user_count, List.filled(item_count, 0))
   for user in 0..user_count {
     chosen = List.filled_by(user % 9, _ => u32(rng.below(7) + rng.below(2) * 7 * (user % 3)))
     for item in chosen { times[user][item] += 1 }
-    by_user.add_row(chosen, settings.boost)
+    rows.push(links_to(chosen, settings.boost))
   }
 
+  by_user = Links.of(rows)
   items = learn_items(by_user, item_count, settings)
   start = first_profiles(item_count, settings)
   plain_items = plain.trained_items(

@@ -3,7 +3,7 @@
 import parallel
 import /choices { Choice, ItemId, UserId }
 import /numeric/lanes { lane_count }
-import /numeric/links { Links }
+import /numeric/links { Link, Links, links_to }
 import /numeric/profiles { Profiles }
 import /numeric/scoring { ItemPanels }
 import /numeric/solver
@@ -32,31 +32,35 @@ pub fn train(choices: [Choice], settings: Settings = Settings {}) -> Recommender
   var histories = Map<UserId, List<ItemId>>()
   for choice in choices { histories.get_or_insert(choice.user, []).push(choice.item) }
 
-  catalog = by_popularity(histories)
-  var by_user = Links.new()
-
   // The users are sorted so that the order of the choices can't even change the rounding.
-  for user in histories.keys().sorted() {
-    by_user.add_row(rows_of(histories[user], catalog), settings.boost)
-  }
-
+  users = histories.keys().sorted()
+  catalog = by_popularity(users, histories)
+  by_user =
+    Links.of(parallel.map(users, user => catalog_links(histories[user], catalog, settings.boost)))
   items = training.learn_items(by_user, catalog.size, settings)
   Recommender { catalog, panels: ItemPanels.of(items), items, boost: settings.boost, histories }
 }
 
 // Orders the items by how many different users chose them, and then by their ids.
-fn by_popularity(histories: Map<UserId, List<ItemId>>) -> Set<ItemId> {
-  var choosers = Map<ItemId, Int>()
-  for _, history in histories {
-    for item in Set.of(history) { choosers.increment(item) }
-  }
+fn by_popularity(users: [UserId], histories: Map<UserId, List<ItemId>>) -> Set<ItemId> {
+  choosers = parallel.fold(
+    users.size,
+    8,
+    Map<ItemId, Int>(),
+    (edit counts, at) => {
+      for item in Set.of(histories[users[at]]) { counts.increment(item) }
+    },
+    (edit counts, take later) => {
+      for item, count in later { counts.get_or_insert(item, 0) += count }
+    },
+  )
 
   Set.of(choosers.keys().sorted_by(item => (-choosers[item], item)))
 }
 
 // An item that training didn't see has no row, and says nothing about anyone's taste.
-fn rows_of(history: [ItemId], catalog: Set<ItemId>) -> List<u32> {
-  history.filter_map(item => u32(try catalog.position(item)))
+fn catalog_links(history: [ItemId], catalog: Set<ItemId>, boost: Boost) -> List<Link> {
+  links_to(history.filter_map(item => u32(try catalog.position(item))), boost)
 }
 
 // Returns what a user has chosen, in the order that it was given. It's empty for a stranger.
@@ -166,9 +170,7 @@ fn Recommender.suggest_for_batch(
 }
 
 fn Recommender.links_of(self, histories: [List<ItemId>]) -> Links {
-  var links = Links.new()
-  for history in histories { links.add_row(rows_of(history, @catalog), @boost) }
-  links
+  Links.of(histories.map(history => catalog_links(history, @catalog, @boost)))
 }
 
 // Returns the numbers that describe a user's taste. A score is their dot product with an item's.
