@@ -38,6 +38,11 @@ pub type NothingToTest = comparison.NothingToTest
 // Learns from a history, in any order. Fails only if the regularization is far too small for it.
 pub fn train(history: [Choice], settings: Settings = Settings {}) -> Recommender
     fails TooLittleRegularization {
+  // No choice is forgotten, so none can be offered back to the user who made it.
+  claim if succeeds {
+    every choice in history { result.history(choice.user).has(choice.item) }
+  }
+
   recommender.train(history, settings)
 }
 
@@ -49,5 +54,7 @@ pub fn compare(
   count: Size,
   settings: Settings = Settings {},
 ) -> Comparison fails TooLittleRegularization | NothingToTest {
+  claim before recommender.train(trained_on, _) { trained_on == split.training }
+
   comparison.compare(split, available, count, settings)
 }

@@ -8,13 +8,19 @@ import /numeric/profiles { Profiles }
 import /numeric/scoring { ItemPanels }
 import /numeric/solver
 import /numeric/training { Boost, Settings }
-import ./ranking
+import ./ranking { Candidate }
 import ./reasons { Reason }
 
 // A score is near 1 for an item that people with this taste nearly all choose, and near 0 for one
 // that they don't. It isn't a probability, and can be outside that range. The reasons are the past
 // choices that added most to it, largest first.
 pub data Suggestion { item: ItemId, score: F32, reasons: List<Reason> }
+
+// Every suggestion is available and wasn't chosen, and no item comes twice.
+pub spec fn is_fair(list: [Suggestion], available: Set<ItemId>, chosen: [ItemId]) -> Bool {
+  list.all_distinct(each => each.item)
+    and every each in list { available.has(each.item) and not chosen.has(each.item) }
+}
 
 // A user's profile isn't stored. It's solved for from their choices on each call, so it's never
 // stale, and a newcomer is served in the same way as anyone else.
@@ -29,8 +35,11 @@ pub type Recommender {
 
 // Learns from a history, in any order. Fails only if the regularization is far too small for it.
 pub fn train(choices: [Choice], settings: Settings = Settings {}) -> Recommender {
-  var histories = Map<UserId, List<ItemId>>()
-  for choice in choices { histories.get_or_insert(choice.user, []).push(choice.item) }
+  claim if succeeds {
+    every choice in choices { result.history(choice.user).has(choice.item) }
+  }
+
+  histories = grouped_by_user(choices)
 
   // The users are sorted so that the order of the choices can't even change the rounding.
   users = histories.keys().sorted()
@@ -39,6 +48,23 @@ pub fn train(choices: [Choice], settings: Settings = Settings {}) -> Recommender
     Links.of(parallel.map(users, user => catalog_links(histories[user], catalog, settings.boost)))
   items = training.learn_items(by_user, catalog.size, settings)
   Recommender { catalog, panels: ItemPanels.of(items), items, boost: settings.boost, histories }
+}
+
+fn grouped_by_user(choices: [Choice]) -> Map<UserId, List<ItemId>> {
+  claim every choice in choices {
+    result.get(choice.user) is some(items) and items.has(choice.item)
+  }
+
+  var histories = Map<UserId, List<ItemId>>()
+  for at, choice in choices {
+    invariant every done in choices[..at] {
+      histories.get(done.user) is some(items) and items.has(done.item)
+    }
+
+    histories.get_or_insert(choice.user, []).push(choice.item)
+  }
+
+  histories
 }
 
 // Orders the items by how many different users chose them, and then by their ids.
@@ -74,6 +100,11 @@ pub fn Recommender.users(self) -> List<UserId> { @histories.keys() }
 // Adds a choice that was made since training, by anyone. It counts toward that user's next
 // suggestions. The items' profiles and the bestsellers stay as they were trained.
 pub fn Recommender.record(edit self, choice: Choice) {
+  claim @history(choice.user) == (old self).history(choice.user) + [choice.item]
+  claim every other: UserId {
+    other == choice.user or @history(other) == (old self).history(other)
+  }
+
   @histories.get_or_insert(choice.user, []).push(choice.item)
 }
 
@@ -86,6 +117,8 @@ pub fn Recommender.suggest(
   count: Size,
   reason_count: Size = 3,
 ) -> List<Suggestion> {
+  claim is_fair(result, available, @history(user))
+
   @suggest_for_newcomer(@history(user), available, count, reason_count)
 }
 
@@ -97,6 +130,8 @@ pub fn Recommender.suggest_for_newcomer(
   count: Size,
   reason_count: Size = 3,
 ) -> List<Suggestion> {
+  claim is_fair(result, available, chosen)
+
   @suggest_for_batch([copy chosen], available, count, reason_count)[0]
 }
 
@@ -109,13 +144,22 @@ pub fn Recommender.suggest_for_each(
   count: Size,
   reason_count: Size = 3,
 ) -> List<List<Suggestion>> {
+  claim result.size == users.size
+  claim every i in 0..users.size { is_fair(result[i], available, @history(users[i])) }
+
   batches = parallel.filled_by(users.size.ceil_div(lane_count), batch => {
     members = users[batch * lane_count..].first_items(lane_count)
     @suggest_for_batch(members.map(user => copy @history(user)), available, count, reason_count)
   })
 
   var lists = List<List<Suggestion>>()
-  for batch in take batches { lists.append(batch) }
+  for at, batch in take batches {
+    invariant lists.size == min(at * lane_count, users.size)
+    invariant every i in 0..lists.size { is_fair(lists[i], available, @history(users[i])) }
+
+    lists.append(batch)
+  }
+
   lists
 }
 
@@ -126,9 +170,20 @@ pub fn Recommender.bestsellers(
   available: Set<ItemId>,
   count: Size,
 ) -> List<ItemId> {
+  claim result.all_distinct(item => item)
+  claim every item in result { available.has(item) and not @history(user).has(item) }
+
   chosen = Set.of(@history(user))
   var items = List<ItemId>()
   for row in 0..@catalog.size {
+    invariant items.all_distinct(item => item)
+    invariant every item in items {
+      available.has(item)
+        and not chosen.has(item)
+        and @catalog.position(item) is some(at)
+        and at < row
+    }
+
     if items.size == count { break }
     item = @catalog.key_at(row)
     if available.has(item) and not chosen.has(item) { items.push(item) }
@@ -145,13 +200,16 @@ fn Recommender.suggest_for_batch(
   count: Size,
   reason_count: Size,
 ) -> List<List<Suggestion>> {
+  claim result.size == histories.size
+  claim every i in 0..histories.size { is_fair(result[i], available, histories[i]) }
+
   links = @links_of(histories)
   solved = solver.solve(@items, links, 0)
   best = ranking.best_candidates(@panels, solved.profiles, @catalog, available, histories, count)
   panels = reasons.directions(@items, solved, best)
   List.filled_by(best.size, person => {
     list = best[person]
-    var found = reasons.main_reasons(
+    found = reasons.main_reasons(
       @items,
       @catalog,
       links.row(person),
@@ -159,14 +217,22 @@ fn Recommender.suggest_for_batch(
       list.size,
       reason_count,
     )
-    List.filled_by(list.size, at => {
-      Suggestion {
-        item: list[at].item,
-        score: list[at].score,
-        reasons: replace(edit found[at], []),
-      }
-    })
+    with_reasons(list, found)
   })
+}
+
+fn with_reasons(candidates: [Candidate], take found: List<List<Reason>>) -> List<Suggestion> {
+  require found.size == candidates.size
+
+  claim result.size == candidates.size
+  claim every i in 0..result.size { result[i].item == candidates[i].item }
+
+  var list = List<Suggestion>()
+  for at, why in take found {
+    list.push(Suggestion { item: candidates[at].item, score: candidates[at].score, reasons: why })
+  }
+
+  list
 }
 
 fn Recommender.links_of(self, histories: [List<ItemId>]) -> Links {
