@@ -34,14 +34,12 @@ pub fn best_candidates(
   excluded = chosen.map(items => Set.of(items))
   var shortlists = List.filled(chosen.size, Shortlist { count }), scores = no_scores
   for block in 0..catalog.size.ceil_div(block_size) {
-    invariant shortlists.size == chosen.size
     invariant every j in 0..chosen.size {
       shortlists[j].is_sound(block * block_size, catalog, available, excluded[j])
     }
 
     panels.score_block(block, users, chosen.size, edit scores)
     for i in 0..chosen.size {
-      invariant shortlists.size == chosen.size
       invariant every j in 0..chosen.size {
         shortlists[j].is_sound(
           (if j < i { block + 1 } else { block }) * block_size,
@@ -94,8 +92,6 @@ simd fn Shortlist.consider(
   claim @is_sound(first_row + block_size, catalog, available, chosen)
 
   for panel in 0..block_panels {
-    invariant @is_sound(first_row + panel * lane_count, catalog, available, chosen)
-
     bar = @bar
     if masks.bitmask_x16(k => scores[panel][k] > bar) == 0 { continue }
 

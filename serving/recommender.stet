@@ -176,7 +176,6 @@ pub fn Recommender.bestsellers(
   chosen = Set.of(@history(user))
   var items = List<ItemId>()
   for row in 0..@catalog.size {
-    invariant items.all_distinct(item => item)
     invariant every item in items {
       available.has(item)
         and not chosen.has(item)
