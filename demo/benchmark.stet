@@ -8,7 +8,7 @@ import /tests/plain
 const genre_count = 40
 const list_size = 10
 
-// The tolerance that README.md states.
+// Ordinary histories are held to a tenth of the tolerance that README.md states.
 const tolerance = 1e-4
 
 data Broken { rule: Text }

@@ -3,7 +3,7 @@ import tastes { ItemId, Settings, UserId }
 import ./plain
 import ./samples { choice, items_below, three_tastes, two_groups }
 
-// The tolerance that README.md states.
+// Ordinary histories are held to a tenth of the tolerance that README.md states.
 const tolerance = 1e-4
 
 test "the reasons come from the group that the suggestion belongs to" {
