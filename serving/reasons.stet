@@ -13,9 +13,31 @@ import ./ranking { Candidate }
 // A past choice, and how much of the score is due to it.
 pub data Reason { item: ItemId, contribution: F32 }
 
+// Returns up to `limit` reasons for each candidate of each person that `solved` is for, largest
+// first. A choice that added nothing to a score, or took from it, isn't a reason.
+pub fn explain(
+  items: Profiles,
+  catalog: Set<ItemId>,
+  links: Links,
+  solved: Solved,
+  lists: [List<Candidate>],
+  limit: Size,
+) -> List<List<List<Reason>>> {
+  claim result.size == lists.size
+
+  if limit == 0 {
+    return lists.map(list => List.filled(list.size, List<Reason>()))
+  }
+
+  panels = directions(items, solved, lists)
+  List.filled_by(lists.size, person => {
+    main_reasons(items, catalog, links.row(person), panels[person], lists[person].size, limit)
+  })
+}
+
 // Returns A⁻¹ s for each person's candidates. In `result[person]`, candidates are in the lanes, in
 // panels of sixteen that each have `rank` vectors.
-pub fn directions(items: Profiles, solved: Solved, lists: [List<Candidate>]) -> List<List<Lanes>> {
+fn directions(items: Profiles, solved: Solved, lists: [List<Candidate>]) -> List<List<Lanes>> {
   rank = items.rank
   var panels = lists.map(list => List.filled(list.size.ceil_div(lane_count) * rank, zeros))
   for place in 0..(lists.map(list => list.size).max() else 0) {
@@ -38,9 +60,8 @@ pub fn directions(items: Profiles, solved: Solved, lists: [List<Candidate>]) -> 
   panels
 }
 
-// Returns up to `limit` reasons for each of one person's `count` candidates, largest first. A
-// choice that added nothing to a score, or took from it, isn't a reason.
-pub fn main_reasons(
+// Returns the reasons for each of one person's `count` candidates.
+fn main_reasons(
   items: Profiles,
   catalog: Set<ItemId>,
   links: [Link],

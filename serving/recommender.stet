@@ -205,19 +205,10 @@ fn Recommender.suggest_for_batch(
   links = @links_of(histories)
   solved = solver.solve(@items, links, 0)
   best = ranking.best_candidates(@panels, solved.profiles, @catalog, available, histories, count)
-  panels = reasons.directions(@items, solved, best)
-  List.filled_by(best.size, person => {
-    list = best[person]
-    found = reasons.main_reasons(
-      @items,
-      @catalog,
-      links.row(person),
-      panels[person],
-      list.size,
-      reason_count,
-    )
-    with_reasons(list, found)
-  })
+  found = reasons.explain(@items, @catalog, links, solved, best, reason_count)
+  var lists = List<List<Suggestion>>()
+  for person, why in take found { lists.push(with_reasons(best[person], why)) }
+  lists
 }
 
 fn with_reasons(candidates: [Candidate], take found: List<List<Reason>>) -> List<Suggestion> {
