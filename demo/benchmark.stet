@@ -3,7 +3,7 @@
 
 import random
 import tastes { Choice, ItemId, Rank, Recommender, Settings, Split, Suggestion, UserId }
-import /tests/plain
+import ../tests/plain
 
 const genre_count = 40
 const list_size = 10

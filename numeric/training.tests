@@ -1,4 +1,4 @@
-import /tests/plain
+import ../tests/plain
 import ./links { Link, links_to }
 
 test "training gives the scores of the textbook method" {

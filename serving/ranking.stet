@@ -3,9 +3,9 @@
 // The claims here hold for any scores at all, so they don't depend on the numeric code being right.
 
 import masks
-import /choices { ItemId }
-import /numeric/lanes { Lanes, lane_count }
-import /numeric/scoring { ItemPanels, block_panels, block_size, no_scores }
+import ../choices { ItemId }
+import ../numeric/lanes { Lanes, lane_count }
+import ../numeric/scoring { ItemPanels, block_panels, block_size, no_scores }
 
 // `row` is the item's position in the catalog.
 pub data Candidate { item: ItemId, row: Size, score: F32 }

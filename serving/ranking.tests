@@ -1,6 +1,6 @@
 import random
-import /numeric/lanes { zeros }
-import /numeric/profiles { Profiles }
+import ../numeric/lanes { zeros }
+import ../numeric/profiles { Profiles }
 
 // With few different scores, there are many ties.
 test "the best candidates are the first of a plain sort" (seed: Int) {

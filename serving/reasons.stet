@@ -3,11 +3,11 @@
 // A profile is A⁻¹ Σ (1 + weight) · z over the chosen items, where A is the solver's matrix. So the
 // score of an item s is the sum of (1 + weight) · z · (A⁻¹ s) over those same items, exactly.
 
-import /choices { ItemId }
-import /numeric/lanes { Lanes, lane_count, tile, zeros }
-import /numeric/links { Link, Links }
-import /numeric/profiles { Profiles, vectors_for }
-import /numeric/solver { Solved }
+import ../choices { ItemId }
+import ../numeric/lanes { Lanes, lane_count, tile, zeros }
+import ../numeric/links { Link, Links }
+import ../numeric/profiles { Profiles, vectors_for }
+import ../numeric/solver { Solved }
 import ./ranking { Candidate }
 
 // A past choice, and how much of the score is due to it.

@@ -1,13 +1,13 @@
 // A trained model, and everyone's choices so far.
 
 import parallel
-import /choices { Choice, ItemId, UserId }
-import /numeric/lanes { lane_count }
-import /numeric/links { Link, Links, links_to }
-import /numeric/profiles { Profiles }
-import /numeric/scoring { ItemPanels }
-import /numeric/solver
-import /numeric/training { Boost, Settings }
+import ../choices { Choice, ItemId, UserId }
+import ../numeric/lanes { lane_count }
+import ../numeric/links { Link, Links, links_to }
+import ../numeric/profiles { Profiles }
+import ../numeric/scoring { ItemPanels }
+import ../numeric/solver
+import ../numeric/training { Boost, Settings }
 import ./ranking { Candidate }
 import ./reasons { Reason }
 

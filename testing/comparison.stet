@@ -2,9 +2,9 @@
 
 import parallel
 import unicode
-import /choices { ItemId, UserId }
-import /numeric/training { Settings }
-import /serving/recommender { Recommender }
+import ../choices { ItemId, UserId }
+import ../numeric/training { Settings }
+import ../serving/recommender { Recommender }
 import ./splitting { Split }
 
 // How well one kind of list foresaw the held-back choices.

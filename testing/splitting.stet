@@ -1,7 +1,7 @@
 // Divides a history into choices to learn from and choices to test on.
 
 import random
-import /choices { Choice }
+import ../choices { Choice }
 
 pub type Share = F64 where 0 <= it <= 1
 

@@ -1,4 +1,4 @@
-import /choices { ItemId, UserId }
+import ../choices { ItemId, UserId }
 
 fn choice(user: Int, item: Int) -> Choice { Choice { user: UserId(user), item: ItemId(item) } }
 
