@@ -13,3 +13,13 @@
 5. Scores match those of a plain version, within the tolerance that README.md states.
 6. The reasons for a suggestion are the person's own past choices that added most to its score.
 7. Choices that are held back for testing never influence training, or the bestsellers that it's compared with.
+
+## Other rules
+- A pair that was chosen n times has a confidence of 1 + boost × log2(1 + n). One that wasn't has 1.
+- Bestsellers are ranked by how many different people chose them in training, and then by the lower id. Recorded choices don't change that.
+- Of two items with the same score, the better seller comes first.
+- A list is filled even with items whose scores are zero or negative.
+- A choice that added nothing to a score, or took from it, isn't given as a reason. So a suggestion may have none.
+- The same choices and settings give the same model, in any order and on any number of cores.
+- A comparison counts each held-back pair once. It leaves out those of unavailable items, and fails if none is left. One of an item that training never saw is a miss for both kinds of list.
+- `Split.by_time` drops a later choice that repeats an earlier one.
