@@ -1,4 +1,4 @@
-// The vector type that all the fast code is written in, and its one matrix kernel.
+// The vector type that all the fast code is written in.
 
 pub const lane_count = 16
 
@@ -10,6 +10,42 @@ pub const zeros: Lanes = [F32(0); lane_count]
 pub inline fn plus(a: Lanes, b: Lanes) -> Lanes {
   var out = zeros
   for k in 0..lane_count { out[k] = a[k] + b[k] }
+  out
+}
+
+pub inline fn product(a: Lanes, b: Lanes) -> Lanes {
+  var out = zeros
+  for k in 0..lane_count { out[k] = a[k] * b[k] }
+  out
+}
+
+// Returns `sum + a * b`.
+pub inline fn plus_product(sum: Lanes, a: Lanes, b: Lanes) -> Lanes {
+  var out = zeros
+  for k in 0..lane_count { out[k] = a[k].mul_add(b[k], sum[k]) }
+  out
+}
+
+// Returns `sum - a * b`.
+pub inline fn minus_product(sum: Lanes, a: Lanes, b: Lanes) -> Lanes {
+  var out = zeros
+  for k in 0..lane_count { out[k] = (-a[k]).mul_add(b[k], sum[k]) }
+  out
+}
+
+// Sixteen vectors.
+pub type Square = [Lanes; lane_count]
+
+pub const zero_square: Square = [zeros; lane_count]
+
+// Returns the vectors that have `column(k)` in lane k.
+pub inline fn transposed(column: fn(Int) -> Lanes) -> Square {
+  var columns = zero_square, out = zero_square
+  for k in 0..lane_count { columns[k] = column(k) }
+  for r in 0..lane_count {
+    for k in 0..lane_count { out[r][k] = columns[k][r] }
+  }
+
   out
 }
 

@@ -1,50 +1,119 @@
 // A sparse table of who chose what, seen from one side. Its rows are users and it links them to
 // items, or the other way around.
+//
+// Each link has a strength, which is 1 for a single choice, and grows with the logarithm of the
+// number of repeats. A chosen pair counts `1 + boost * strength` times as much as any other.
 
-// A chosen pair counts `1 + weight` times as much as a pair that wasn't chosen.
-pub data Link { to: u32, weight: F32 }
+import sorted/numbers
 
-// Returns one link for each different number in `chosen`, in rising order. A link's weight is
-// `boost` for one choice, and grows with the logarithm of the number of repeats.
-pub fn links_to(take chosen: List<u32>, boost: F32) -> List<Link> {
-  chosen.sort()
-  chosen.chunks_by(to => to).map(repeats => {
-    weight = if repeats.size == 1 { boost } else { boost * F32(1 + repeats.size).log2() }
-    Link { to: repeats[0], weight }
-  })
+// One row's links. Most are for single choices, so those come first and store no strength. The
+// last `strengths.size` are for repeated ones. Each of the two runs is in rising order.
+pub data Row { to: [u32], strengths: [F32] }
+
+pub inline fn Row.single_count(self) -> Int { @to.size - @strengths.size }
+
+pub inline fn Row.strength(self, link: Int) -> F32 {
+  if link < @single_count() { 1 } else { @strengths[link - @single_count()] }
 }
 
-// Row i's links are `links[starts[i]..starts[i + 1]]`.
-pub type Links { starts: List<Size>, links: List<Link> } where starts.size >= 1
+// Where a row begins in each of the two lists.
+data Start { link: Size, strength: Size }
 
-pub fn Links.of(rows: [List<Link>]) -> Links {
-  var starts: List<Size> = [0], links = List<Link>()
-  links.reserve(rows.sum(row => row.size))
-  for row in rows {
-    links.extend(row)
-    starts.push(links.size)
-  }
+pub type Links {
+  starts: List<Start> = [Start { link: 0, strength: 0 }],
+  to: List<u32> = [],
+  strengths: List<F32> = [],
+} where starts.size >= 1
 
-  Links { starts, links }
+pub fn Links.new() -> Links { Links {} }
+
+// Each row has a link to each different number in its list.
+pub fn Links.of(rows: [List<u32>]) -> Links {
+  var links = Links {}
+  for row in rows { links.add_choices(copy row) }
+  links
 }
 
-pub fn Links.count(self) -> Size { @starts.size - 1 }
+pub fn Links.add_choices(edit self, take chosen: List<u32>) {
+  first = @to.size
+  @to.grow_by(chosen.size, 0)
+  size = write_row(edit chosen, edit @to[first..], edit @strengths)
+  @to.truncate(first + size)
+  @starts.push(Start { link: @to.size, strength: @strengths.size })
+}
 
-pub fn Links.row(self, row: Int) -> [Link] { @links[@starts[row]..@starts[row + 1]] }
-
-// Returns the same links as seen from the other side, which has `count` rows.
-pub fn Links.transposed(self, count: Size) -> Links {
-  var starts = List<Size>.filled(count + 1, 0)
-  for link in @links { starts[Int(link.to) + 1] += 1 }
-  for row in 0..count { starts[row + 1] += starts[row] }
-
-  var next = copy starts, links = List.filled(@links.size, Link { to: 0, weight: 0 })
-  for row in 0..@count() {
-    for link in @row(row) {
-      links[next[link.to]] = Link { to: u32(row), weight: link.weight }
-      next[link.to] += 1
+// Writes a link to each different number in `chosen`, which it spoils. Returns how many there are.
+fn write_row(edit chosen: [u32], edit to: [u32], edit strengths: List<F32>) -> Size {
+  numbers.sort_u32s(edit chosen)
+  var single_count = 0, repeated_count = 0, at = 0
+  while at < chosen.size {
+    (first, number) = (at, chosen[at])
+    while at < chosen.size and chosen[at] == number { at += 1 }
+    if at - first == 1 {
+      to[single_count] = number
+      single_count += 1
+    } else {
+      chosen[repeated_count] = number
+      repeated_count += 1
+      strengths.push(F32(1 + at - first).log2())
     }
   }
 
-  Links { starts, links }
+  to[single_count..single_count + repeated_count].copy_from(chosen[..repeated_count])
+  single_count + repeated_count
+}
+
+pub inline fn Links.count(self) -> Size { @starts.size - 1 }
+
+// How many links the rows before this one have.
+pub inline fn Links.before(self, row: Int) -> Size { @starts[row].link }
+
+pub inline fn Links.size_of(self, row: Int) -> Int { @before(row + 1) - @before(row) }
+
+pub inline fn Links.row(self, row: Int) -> Row {
+  (start, end) = (@starts[row], @starts[row + 1])
+  Row { to: @to[start.link..end.link], strengths: @strengths[start.strength..end.strength] }
+}
+
+// Returns `size` links from the whole table, at `first` or as near as they fit, to be prefetched.
+pub inline fn Links.near(self, first: Int, size: Size) -> [u32] {
+  start = min(first, @to.size - size)
+  @to[start..start + size]
+}
+
+// Returns the same links as seen from the other side, which has `count` rows.
+pub fn Links.transposed(self, count: Size) -> Links {
+  var singles = List<Size>.filled(count, 0), repeats = List<Size>.filled(count, 0)
+  for at in 0..@count() {
+    row = @row(at)
+    for to in row.to[..row.single_count()] { singles[to] += 1 }
+    for to in row.to[row.single_count()..] { repeats[to] += 1 }
+  }
+
+  var other = Links { to: List.filled(@to.size, 0), strengths: List.filled(@strengths.size, 0) }
+  for row in 0..count {
+    start = other.starts[row]
+    other.starts.push(Start {
+      link: start.link + singles[row] + repeats[row],
+      strength: start.strength + repeats[row],
+    })
+  }
+
+  for at in reverse 0..@count() {
+    row = @row(at)
+    for to in row.to[..row.single_count()] {
+      singles[to] -= 1
+      other.to[other.starts[to].link + singles[to]] = u32(at)
+    }
+
+    for i, to in row.to[row.single_count()..] {
+      (start, end) = (other.starts[to], other.starts[Int(to) + 1])
+      repeats[to] -= 1
+      strength_at = start.strength + repeats[to]
+      other.strengths[strength_at] = row.strengths[i]
+      other.to[end.link - (end.strength - strength_at)] = u32(at)
+    }
+  }
+
+  other
 }

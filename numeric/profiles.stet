@@ -1,17 +1,27 @@
 // A table with a short list of numbers for each user or each item.
 
+import parallel
 import ./lanes { Lanes, lane_count, plus_scaled, zeros }
 
 // How many numbers a profile has. A solver holds 32 * rank² bytes, which is 32 MB at the limit.
 pub type Rank = Int where 1 <= it <= 1024
 
-// Each row is padded with zeros to a whole number of vectors.
-pub type Profiles { pub readonly rank: Rank, pub readonly count: Size, vectors: List<Lanes> }
+// How many vectors a profile takes.
+pub type Width = Int where 1 <= it <= 64
 
-pub fn vectors_for(rank: Rank) -> Size { rank.ceil_div(lane_count) }
+// Each row is padded with zeros to a whole number of vectors.
+pub type Profiles {
+  pub readonly rank: Rank,
+  pub readonly width: Width,
+  pub readonly count: Size,
+  pub readonly vectors: List<Lanes>,
+}
+
+pub fn vectors_for(rank: Rank) -> Width { rank.ceil_div(lane_count) }
 
 pub fn Profiles.zeros(count: Size, rank: Rank) -> Profiles {
-  Profiles { rank, count, vectors: List.filled(count * vectors_for(rank), zeros) }
+  width = vectors_for(rank)
+  Profiles { rank, width, count, vectors: List.filled(count * width, zeros) }
 }
 
 pub fn Profiles.filled_by(count: Size, rank: Rank, number: fn(Int, Int) -> F32) -> Profiles {
@@ -25,9 +35,10 @@ pub fn Profiles.filled_by(count: Size, rank: Rank, number: fn(Int, Int) -> F32) 
 }
 
 pub inline fn Profiles.row(self, row: Int) -> edit [Lanes] {
-  width = vectors_for(@rank)
-  @vectors[row * width..(row + 1) * width]
+  @vectors[row * @width..row * @width + @width]
 }
+
+pub inline fn Profiles.vector(self, row: Int, v: Int) -> read Lanes { @vectors[row * @width + v] }
 
 // Starts loading a row into the cache.
 pub inline fn Profiles.prefetch(self, row: Int) {
@@ -45,6 +56,16 @@ pub fn Profiles.numbers(self, row: Int) -> List<F32> { List.filled_by(@rank, p =
 pub inline fn Profiles.change_batches(edit self, rows: Size, change: pure fn(Int, edit [Lanes])) {
   width = vectors_for(@rank)
   @vectors.parallel_chunks(rows * width, (start, edit batch) => change(start / width, edit batch))
+}
+
+// Calls `change` on all cores, with the rows from each bound up to the next and the first's number.
+pub inline fn Profiles.change_parts(edit self, bounds: [Int], change: pure fn(Int, edit [Lanes])) {
+  width = @width
+  parallel.parts(
+    edit @vectors,
+    bounds.map(row => row * width),
+    (part, edit rows) => change(bounds[part], edit rows),
+  )
 }
 
 // Replaces each row with its product with a square matrix.

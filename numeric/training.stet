@@ -5,13 +5,13 @@
 //     Σ confidence · (chosen − x·y)² + regularization · (Σ |x|² + Σ |y|²)
 //
 // over every pair of a user and an item. For a pair that was chosen, `chosen` is 1 and the
-// confidence is 1 + its link's weight. For any other pair they're 0 and 1.
+// confidence is 1 + the boost times its link's strength. For any other pair they're 0 and 1.
 
 import random
 import ./lanes { lane_count }
 import ./links { Links }
-import ./profiles { Profiles, Rank, vectors_for }
-import ./solver
+import ./profiles { Profiles, Rank }
+import ./solver { Solver }
 import ./whitening { whiten }
 
 // Rounding errors grow with the boost, and past this limit the scores could miss their tolerance.
@@ -40,9 +40,10 @@ pub data Settings {
 pub fn learn_items(by_user: Links, item_count: Size, settings: Settings) -> Profiles {
   by_item = by_user.transposed(item_count)
   var items = first_profiles(item_count, settings)
+  var users = Profiles.zeros(by_user.count(), settings.rank)
   for _ in 0..settings.sweeps {
-    users = fit(items, by_user, settings.regularization)
-    items = fit(users, by_item, settings.regularization)
+    fit(edit users, edit items, by_user, settings)
+    fit(edit items, edit users, by_item, settings)
   }
 
   _ = whiten(edit items, settings.regularization)
@@ -54,20 +55,30 @@ pub fn first_profiles(count: Size, settings: Settings) -> Profiles {
   Profiles.filled_by(count, settings.rank, (_, _) => F32((rng.float() - 0.5) / 4))
 }
 
-// Returns the best profile for each row of `links`, while the other side is held fixed.
-fn fit(take fixed: Profiles, links: Links, regularization: F64) -> Profiles {
-  back = whiten(edit fixed, regularization)
-  width = vectors_for(fixed.rank)
-  var fitted = Profiles.zeros(links.count(), fixed.rank)
-  fitted.change_batches(lane_count, (first, edit batch) => {
-    solved = solver.solve(fixed, links, first)
-    for lane in 0..batch.size / width {
-      for p, numbers in solved.profiles {
-        batch[lane * width + p / lane_count][p % lane_count] = numbers[lane]
-      }
+// Finds the best profile for each row of `links`, while the other side is held fixed.
+fn fit(edit fitted: Profiles, edit fixed: Profiles, links: Links, settings: Settings) {
+  back = whiten(edit fixed, settings.regularization)
+  fitted.change_parts(even_parts(links), (first, edit rows) => {
+    var solver = Solver.new(settings.boost)
+    for start in 0..rows.size by lane_count * fixed.width {
+      end = min(start + lane_count * fixed.width, rows.size)
+      solver.solve(fixed, links, first + start / fixed.width, edit rows[start..end])
     }
   })
 
   fitted.multiply(back)
-  fitted
+}
+
+// Cuts the rows into parts that take about a third of a millisecond each.
+fn even_parts(links: Links) -> List<Int> {
+  var bounds: List<Int> = [0], work = 0
+  for row in 0..links.count() {
+    work += 8 + links.size_of(row)
+    if work >= 32_768 or row + 1 == links.count() {
+      bounds.push(row + 1)
+      work = 0
+    }
+  }
+
+  bounds
 }

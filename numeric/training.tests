@@ -1,5 +1,4 @@
 import ../tests/plain
-import ./links { Link, links_to }
 
 test "training gives the scores of the textbook method" {
   settings = each(
@@ -9,12 +8,12 @@ test "training gives the scores of the textbook method" {
     Settings { rank: 17, sweeps: 3 },
   )
   (user_count, item_count) = (35, 21)
-  var rng = random.new(3), rows = List<List<Link>>()
+  var rng = random.new(3), rows = List<List<u32>>()
   var times = List.filled(user_count, List.filled(item_count, 0))
   for user in 0..user_count {
     chosen = List.filled_by(user % 9, _ => u32(rng.below(7) + rng.below(2) * 7 * (user % 3)))
     for item in chosen { times[user][item] += 1 }
-    rows.push(links_to(chosen, settings.boost))
+    rows.push(chosen)
   }
 
   by_user = Links.of(rows)
@@ -29,8 +28,9 @@ test "training gives the scores of the textbook method" {
   )
 
   for user in 0..user_count {
-    solved = solver.solve(items, by_user, user)
-    profile = solved.profiles.map(numbers => F64(numbers[0]))
+    var solver = Solver.new(settings.boost), solved = Profiles.zeros(1, settings.rank)
+    solver.solve(items, by_user, user, edit solved.row(0))
+    profile = solved.numbers(0).map(x => F64(x))
     plain_profile =
       plain.best_profile(plain_items, times[user], settings.boost, settings.regularization)
     for item in 0..item_count {

@@ -2,11 +2,11 @@
 
 import parallel
 import ../choices { Choice, ItemId, UserId }
-import ../numeric/lanes { lane_count }
-import ../numeric/links { Link, Links, links_to }
+import ../numeric/lanes { lane_count, zeros }
+import ../numeric/links { Links }
 import ../numeric/profiles { Profiles }
 import ../numeric/scoring { ItemPanels }
-import ../numeric/solver
+import ../numeric/solver { Solver }
 import ../numeric/training { Boost, Settings }
 import ./ranking { Candidate }
 import ./reasons { Reason }
@@ -44,8 +44,7 @@ pub fn train(choices: [Choice], settings: Settings = Settings {}) -> Recommender
   // The users are sorted so that the order of the choices can't even change the rounding.
   users = histories.keys().sorted()
   catalog = by_popularity(users, histories)
-  by_user =
-    Links.of(parallel.map(users, user => catalog_links(histories[user], catalog, settings.boost)))
+  by_user = Links.of(parallel.map(users, user => catalog_rows(histories[user], catalog)))
   items = training.learn_items(by_user, catalog.size, settings)
   Recommender { catalog, panels: ItemPanels.of(items), items, boost: settings.boost, histories }
 }
@@ -85,8 +84,8 @@ fn by_popularity(users: [UserId], histories: Map<UserId, List<ItemId>>) -> Set<I
 }
 
 // An item that training didn't see has no row, and says nothing about anyone's taste.
-fn catalog_links(history: [ItemId], catalog: Set<ItemId>, boost: Boost) -> List<Link> {
-  links_to(history.filter_map(item => u32(try catalog.position(item))), boost)
+fn catalog_rows(history: [ItemId], catalog: Set<ItemId>) -> List<u32> {
+  history.filter_map(item => u32(try catalog.position(item)))
 }
 
 // Returns what a user has chosen, in the order that it was given. It's empty for a stranger.
@@ -203,9 +202,17 @@ fn Recommender.suggest_for_batch(
   claim every i in 0..histories.size { is_fair(result[i], available, histories[i]) }
 
   links = @links_of(histories)
-  solved = solver.solve(@items, links, 0)
-  best = ranking.best_candidates(@panels, solved.profiles, @catalog, available, histories, count)
-  found = reasons.explain(@items, @catalog, links, solved, best, reason_count)
+  var solver = Solver.new(@boost), rows = List.filled(histories.size * @items.width, zeros)
+  solver.solve(@items, links, 0, edit rows)
+  var profiles = List.filled(@items.rank, zeros)
+  for person in 0..histories.size {
+    for p in 0..@items.rank {
+      profiles[p][person] = rows[person * @items.width + p / lane_count][p % lane_count]
+    }
+  }
+
+  best = ranking.best_candidates(@panels, profiles, @catalog, available, histories, count)
+  found = reasons.explain(@items, @catalog, links, solver, best, reason_count)
   var lists = List<List<Suggestion>>()
   for person, why in take found { lists.push(with_reasons(best[person], why)) }
   lists
@@ -226,12 +233,14 @@ fn with_reasons(candidates: [Candidate], take found: List<List<Reason>>) -> List
 }
 
 fn Recommender.links_of(self, histories: [List<ItemId>]) -> Links {
-  Links.of(histories.map(history => catalog_links(history, @catalog, @boost)))
+  Links.of(histories.map(history => catalog_rows(history, @catalog)))
 }
 
 // Returns the numbers that describe a user's taste. A score is their dot product with an item's.
 pub fn Recommender.user_profile(self, user: UserId) -> List<F32> {
-  solver.solve(@items, @links_of([copy @history(user)]), 0).profiles.map(numbers => numbers[0])
+  var solver = Solver.new(@boost), profile = Profiles.zeros(1, @items.rank)
+  solver.solve(@items, @links_of([copy @history(user)]), 0, edit profile.row(0))
+  profile.numbers(0)
 }
 
 // Returns none for an item that training didn't see.

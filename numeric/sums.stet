@@ -1,0 +1,236 @@
+// Adds up Σ weight · z zᵀ and Σ (1 + weight) · z over a row's links, where z is the linked profile.
+// Training spends most of its time here.
+//
+// The matrix is summed along its diagonals. Multiplying a vector by itself turned by d lanes gives
+// the sixteen entries that are d apart, so a symmetric matrix wastes almost no lanes, and five
+// turns are enough to make every distance. A rank of 32 takes 34 products and 10 turns for each
+// link.
+
+import ./cholesky { Quad, Tile, row_start, tile_size }
+import ./lanes { Lanes, lane_count, plus_product, plus_scaled, scaled, transposed, zeros }
+import ./links { Links }
+import ./profiles { Profiles, Width }
+
+// How many links are summed at a time. Their profiles stay in the first-level cache, and the next
+// chunk's are loaded meanwhile.
+const chunk_size = 64
+
+// A *pass* over a chunk reads two vectors of each profile, and adds up as many products as fit in
+// the registers. In a *term*, 0 to 15 stand for the first vector turned by that many lanes, and 16
+// to 31 for the second.
+type Term = (Int, Int)
+
+const own_terms = [(0, 0), (0, 1), (0, 2), (2, 5), (1, 5), (0, 5), (2, 8), (1, 8), (0, 8)]
+
+// These two cover a pair of vectors between them, if the second takes them in the other order.
+const first_half_terms = half_terms((0, 16))
+const second_half_terms = half_terms((8, 16))
+
+fn half_terms(last: Term) -> [Term; 17] {
+  all = own_terms.list() + [(1, 16), (2, 16), (5, 16), (1, 30), (2, 30), (5, 30), (8, 30), last]
+  var terms = [last; 17]
+  terms.copy_from(all)
+  terms
+}
+
+const cross_terms = all_distances()
+
+fn all_distances() -> [Term; 16] {
+  var terms = [(0, 0); 16]
+  for t in 0..16 { terms[t] = (t % 4, 16 + t / 4 * 4) }
+  terms
+}
+
+type Kind = first_half | second_half | own | cross
+
+fn Kind.terms(self) -> [Term] {
+  match self {
+    :first_half => first_half_terms
+    :second_half => second_half_terms
+    :own => own_terms
+    :cross => cross_terms
+  }
+}
+
+type Position = Int where 0 <= it < 64
+
+// One row's sum for each term of a pass. The last is the first vector's part of the side.
+type Totals = [Lanes; 18]
+
+const side_at = 17
+
+// Where a sum goes in a triangle of tiles.
+data Place { tile: u16, entry: u8 where it < 16 }
+
+type Pass {
+  kind: Kind,
+  first: Position,
+  second: Position,
+  places: [[Place; lane_count]; side_at] = [[Place { tile: 0, entry: 0 }; lane_count]; side_at],
+}
+
+fn Pass.new(kind: Kind, first: Position, second: Position) -> Pass {
+  var pass = Pass { kind, first, second }
+  for t, term in kind.terms() {
+    for k in 0..lane_count {
+      (a, b) = (pass.coordinate(term.0, k), pass.coordinate(term.1, k))
+      (i, j) = (u32(max(a, b)), u32(min(a, b)))
+      pass.places[t][k] = Place {
+        tile: u16(row_start(i / tile_size) + j / tile_size),
+        entry: u8(i % tile_size * tile_size + j % tile_size),
+      }
+    }
+  }
+
+  pass
+}
+
+// Returns which number of a profile is in lane k of one side of a term.
+inline fn Pass.coordinate(self, turn: Int, k: Int) -> Int {
+  (if turn < lane_count { @first } else { @second }) * lane_count + ((k + turn) & 15)
+}
+
+// The sums of sixteen rows, where `totals[pass][lane]` is one row's.
+pub type Sums { passes: List<Pass>, totals: List<[Totals; lane_count]> }
+
+pub fn Sums.new(width: Width) -> Sums {
+  var passes = List<Pass>()
+  for v in 0..width {
+    passes.push(
+      if v % 2 == 1 {
+        Pass.new(:second_half, v, v - 1)
+      } else if v + 1 < width {
+        Pass.new(:first_half, v, v + 1)
+      } else {
+        Pass.new(:own, v, v)
+      }
+    )
+  }
+
+  for u in 2..width {
+    for v in 0..u - u % 2 { passes.push(Pass.new(:cross, u, v)) }
+  }
+
+  Sums { totals: List.filled(passes.size, [[zeros; 18]; lane_count]), passes }
+}
+
+// Some of a row's links. Each is paired with one from further on, to be prefetched.
+data Chunk { to: [u32], strengths: [F32], ahead: [u32], boost: F32 }
+
+// Sums row `at` of the links for one lane.
+pub simd fn Sums.add_up(edit self, lane: Size, fixed: Profiles, links: Links, at: Int, boost: F32) {
+  require lane < lane_count
+
+  for edit totals in @totals {
+    for t in 0..18 { totals[lane][t] = zeros }
+  }
+
+  row = links.row(at)
+  singles = row.single_count()
+  for start in 0..row.to.size by chunk_size {
+    end = min(start + chunk_size, row.to.size)
+    chunk = Chunk {
+      to: row.to[start..end],
+      strengths: row.strengths[max(start - singles, 0)..max(end - singles, 0)],
+      ahead: links.near(links.before(at) + start + chunk_size, end - start),
+      boost,
+    }
+
+    // With the width as a literal, the usual ranks take a sixth fewer instructions.
+    table = fixed.vectors[..]
+    if fixed.width == 2 {
+      chunk.add(table, 2, 0, 1, first_half_terms, edit @totals[0][lane])
+      chunk.add(table, 2, 1, 0, second_half_terms, edit @totals[1][lane])
+      continue
+    }
+
+    for p, pass in @passes {
+      edit totals = @totals[p][lane]
+      (width, u, v) = (fixed.width, pass.first, pass.second)
+      match pass.kind {
+        :first_half => chunk.add(table, width, u, v, first_half_terms, edit totals)
+        :second_half => chunk.add(table, width, u, v, second_half_terms, edit totals)
+        :own => chunk.add(table, width, u, u, own_terms, edit totals)
+        :cross => chunk.add(table, width, u, v, cross_terms, edit totals)
+      }
+    }
+  }
+}
+
+inline fn Chunk.add<n>(
+  self,
+  table: [Lanes],
+  width: Width,
+  u: Position,
+  v: Position,
+  terms: [Term; n],
+  edit totals: Totals,
+) {
+  require @ahead.size == @to.size, @strengths.size <= @to.size
+
+  var sums = [zeros; n], side = zeros
+  singles = @to.size - @strengths.size
+  for i in 0..singles {
+    table.prefetch(@ahead[i] * width + u)
+    start = @to[i] * width
+    var high = copy table[start + max(u, v)], low = copy table[start + min(u, v)]
+    var first = if u > v { high } else { low }, second = if u > v { low } else { high }
+    side = plus_scaled(side, first, 1 + @boost)
+    add_terms(edit sums, first, second, terms)
+  }
+
+  for i in singles..@to.size {
+    table.prefetch(@ahead[i] * width + u)
+    start = @to[i] * width
+    strength = @strengths[i - singles]
+    var first = copy table[start + u], second = copy table[start + v]
+    side = plus_scaled(side, first, 1 + @boost * strength)
+    root = strength.sqrt()
+    add_terms(edit sums, scaled(first, root), scaled(second, root), terms)
+  }
+
+  for t in 0..n { totals[t] = plus_scaled(totals[t], sums[t], @boost) }
+  totals[side_at] = lanes.plus(totals[side_at], side)
+}
+
+inline fn add_terms<n>(edit sums: [Lanes; n], first: Lanes, second: Lanes, terms: [Term; n]) {
+  for t in 0..n {
+    (a, b) = terms[t]
+    sums[t] = plus_product(sums[t], turned(first, second, a), turned(first, second, b))
+  }
+}
+
+inline fn turned(first: Lanes, second: Lanes, turn: Int) -> Lanes {
+  var out = zeros
+  for k in 0..lane_count {
+    out[k] = if turn < lane_count { first[(k + turn) & 15] } else { second[(k + turn) & 15] }
+  }
+
+  out
+}
+
+// Writes each row's equations to its lane, with the identity added to the matrix.
+pub simd fn Sums.write_equations(self, edit triangle: [Tile], edit side: [Quad]) {
+  for p, pass in @passes {
+    totals = @totals[p]
+    for t in 0..pass.kind.terms().size {
+      entries = transposed(lane => totals[lane][t])
+      for k in 0..lane_count {
+        place = pass.places[t][k]
+        triangle[place.tile][place.entry] = entries[k]
+      }
+    }
+
+    if pass.kind is :cross { continue }
+    numbers = transposed(lane => totals[lane][side_at])
+    edit quads = side.chunk(pass.first, 4)
+    for k in 0..lane_count { quads[k / tile_size][k % tile_size] = numbers[k] }
+  }
+
+  for i in 0..side.size {
+    edit tile = triangle[row_start(i) + i]
+    for r in 0..tile_size {
+      tile[r * tile_size + r] = lanes.plus(tile[r * tile_size + r], [1; lane_count])
+    }
+  }
+}
