@@ -10,30 +10,69 @@
 // 32-bit floats are enough.
 
 import ./cholesky { Quad, Tile, row_start, tile_size, zero_quad }
+import ./few_links { Linked }
 import ./lanes { Lanes, lane_count, plus_scaled, scaled, transposed, zero_square, zeros }
 import ./links { Links, Row }
 import ./profiles { Profiles, Width }
 import ./sums { Sums }
 
 // Solves for up to sixteen rows at a time, one in each lane, and keeps its memory for the next.
-pub type Solver { boost: F32, sums: Sums? = none, factors: List<Tile> = [], sides: List<Quad> = [] }
+pub type Solver {
+  boost: F32,
+  sums: Sums? = none,
+  linked: Linked = Linked.new(),
+  factors: List<Tile> = [],
+  sides: List<Quad> = [],
+}
 
 pub fn Solver.new(boost: F32) -> Solver { Solver { boost } }
 
-// Writes the profiles of up to sixteen rows of `links` to `out`, starting with row `first`.
+// Whether a row is solved as in few_links.stet.
+inline fn is_short(link_count: Int, fixed: Profiles) -> Bool { link_count <= fixed.rank }
+
+// Returns how many of the rows from `first` up to `end` can be solved together. Short rows can't
+// be solved with long ones, so sort the rows by their sizes.
+pub fn batch_size(fixed: Profiles, links: Links, first: Int, end: Int) -> Size {
+  require first < end
+
+  kind = is_short(links.size_of(first), fixed)
+  var size: Size = 1
+  while size < min(lane_count, end - first)
+      and is_short(links.size_of(first + size), fixed) == kind {
+    size += 1
+  }
+
+  size
+}
+
+// Writes the profiles of a batch of rows to `out`, starting with row `first`.
 pub fn Solver.solve(edit self, fixed: Profiles, links: Links, first: Int, edit out: [Lanes]) {
   count = out.size / fixed.width
-  size = fixed.rank.ceil_div(tile_size)
-  if @sums is none { @sums = Sums.new(fixed.width) }
-  edit sums = @sums else panic("it was just made")
-  for lane in 0..count { sums.add_up(lane, fixed, links, first + lane, @boost) }
+  if is_short(links.size_of(first), fixed) {
+    @linked.load(fixed, links, first, count)
+    @make_room(@linked.size)
+    @linked.write_equations(fixed, @boost, edit @factors, edit @sides)
+    @solve_equations(@linked.size)
+    @linked.mix(@sides[..@linked.size], fixed.width, count, edit out)
+  } else {
+    @make_room(4 * fixed.width)
+    if @sums is none { @sums = Sums.new(fixed.width) }
+    edit sums = @sums else panic("it was just made")
+    for lane in 0..count { sums.add_up(lane, fixed, links, first + lane, @boost) }
+    sums.write_equations(edit @factors, edit @sides[..4 * fixed.width])
+    @solve_equations(fixed.rank.ceil_div(tile_size))
+    write_profiles(@sides, fixed.width, count, edit out)
+  }
+}
 
-  @factors.grow_to(row_start(4 * fixed.width), zero_square)
-  @sides.grow_to(4 * fixed.width, zero_quad)
-  sums.write_equations(edit @factors, edit @sides[..4 * fixed.width])
+fn Solver.make_room(edit self, size: Size) {
+  @factors.grow_to(row_start(size), zero_square)
+  @sides.grow_to(size, zero_quad)
+}
+
+fn Solver.solve_equations(edit self, size: Size) {
   cholesky.factorize(edit @factors, size)
   cholesky.solve_each(@factors, edit @sides[..size])
-  write_profiles(@sides, fixed.width, count, edit out)
 }
 
 simd fn write_profiles(numbers: [Quad], width: Width, count: Size, edit out: [Lanes]) {
@@ -46,30 +85,77 @@ simd fn write_profiles(numbers: [Quad], width: Width, count: Size, edit out: [La
   }
 }
 
-// Splits the scores of sixteen items into one part for each of `row`'s links, which was last
-// solved for in `lane`. `panel` has an item in each lane, and so has each part.
+// Splits the scores of sixteen items into one part for each link of `row`, which was last solved
+// for in `lane`. `panel` has an item in each lane, and is spoiled. Link i's part ends up in
+// `parts[i / 4][i % 4]`.
 //
 // A profile is A⁻¹ Σ (1 + weight) · z, where A is the matrix above. So the score of an item s is
-// the sum of (1 + weight) · z · (A⁻¹ s) over the links, exactly.
+// the sum of (1 + weight) · z · (A⁻¹ s) over the links, exactly. For a short row, whose own matrix
+// is M, those same parts are (1 + weight) / strength times M⁻¹ Z s.
 pub simd fn Solver.split_scores(
   self,
   lane: Size,
   fixed: Profiles,
   row: Row,
   edit panel: [Quad],
-  edit parts: List<Lanes>,
+  edit parts: [Quad],
 ) {
-  cholesky.solve_one(@factors, lane, edit panel[..fixed.rank.ceil_div(tile_size)])
-  parts.clear()
-  for i, to in row.to {
-    var sum = zeros
-    for v, vector in fixed.row(to) {
+  require parts.size == row.to.size.ceil_div(tile_size)
+
+  if is_short(row.to.size, fixed) {
+    multiply_links(fixed, row.to, panel, edit parts)
+    twins = find_twins(fixed, row, @boost, parts)
+    cholesky.solve_one(@factors, lane, edit parts)
+    scale_parts(row, edit parts, strength => 1 / strength + @boost)
+    for (later, earlier) in twins {
+      parts[later >> 2][later & 3] = parts[earlier >> 2][earlier & 3]
+    }
+  } else {
+    cholesky.solve_one(@factors, lane, edit panel[..fixed.rank.ceil_div(tile_size)])
+    multiply_links(fixed, row.to, panel, edit parts)
+    scale_parts(row, edit parts, strength => 1 + @boost * strength)
+  }
+}
+
+// Multiplies each linked profile by each lane of the panel. The last link fills up its group.
+simd fn multiply_links(fixed: Profiles, to: [u32], panel: [Quad], edit products: [Quad]) {
+  for group in 0..products.size {
+    var sums = zero_quad
+    for v in 0..fixed.width {
       quads = panel.chunk(v, 4)
-      for p in 0..lane_count {
-        sum = plus_scaled(sum, quads[p / tile_size][p % tile_size], vector[p])
+      var numbers = zero_square
+      for p in 0..lane_count { numbers[p] = quads[p / tile_size][p % tile_size] }
+      for r in 0..tile_size {
+        vector = fixed.vector(to[min(group * tile_size + r, to.size - 1)], v)
+        for p in 0..lane_count { sums[r] = plus_scaled(sums[r], numbers[p], vector[p]) }
       }
     }
 
-    parts.push(scaled(sum, 1 + @boost * row.strength(i)))
+    for r in 0..tile_size { products[group][r] = sums[r] }
   }
+}
+
+inline fn scale_parts(row: Row, edit parts: [Quad], factor: fn(F32) -> F32) {
+  for i in 0..row.to.size {
+    parts[i >> 2][i & 3] = scaled(parts[i >> 2][i & 3], factor(row.strength(i)))
+  }
+}
+
+// Items that the same people chose have the same profile, and tie as reasons. Rounding in M⁻¹
+// would break those ties at random, so this finds the links that must share an earlier one's part.
+inline fn find_twins(fixed: Profiles, row: Row, boost: F32, products: [Quad]) -> List<(Int, Int)> {
+  var twins = List<(Int, Int)>()
+  for i in 1..row.to.size {
+    mark = products[i >> 2][i & 3][0]
+    for j in 0..i {
+      if products[j >> 2][j & 3][0] == mark
+          and boost * row.strength(i) == boost * row.strength(j)
+          and fixed.row(row.to[i]) == fixed.row(row.to[j]) {
+        twins.push((i, j))
+        break
+      }
+    }
+  }
+
+  twins
 }

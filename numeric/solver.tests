@@ -16,23 +16,24 @@ fn times_matrix(fixed: Profiles, row: Row, x: [F64]) -> List<F64> {
   out
 }
 
-// The rows fill one batch and part of another, and some take several chunks.
+// Both short and long rows come in full batches and partial ones, and some take several chunks.
 fn sample_links() -> Links {
-  Links.of(
-    [0, 1, 2, 63, 64, 65, 250, 5, 5, 5, 8, 13, 21, 34, 55, 3, 40, 1, 95, 96, 97].map(size => {
-      chosen = List.filled_by(size, i => u32((i * 7 + size) % 300))
-      chosen + chosen[..size / 3] + chosen[..size / 5]
-    })
-  )
+  sizes = [0, 1, 2, 63, 64, 65, 250, 5, 5, 5, 8, 13, 21, 34, 55, 3, 40, 1, 95, 96, 97].list()
+    + List.filled_by(36, i => i % 18)
+    + [33, 34, 0]
+  Links.of(sizes.map(size => {
+    chosen = List.filled_by(size, i => u32((i * 7 + size) % 300))
+    chosen + chosen[..size / 3] + chosen[..size / 5]
+  }))
 }
 
 test "each lane's answer satisfies its own equations" {
   rank = each(1, 3, 16, 18, 33, 50)
-  var rng = random.new(1), solver = Solver.new(boost)
+  var rng = random.new(1), solver = Solver.new(boost), first = 0
   fixed = Profiles.filled_by(300, rank, (_, _) => F32(rng.normal() / 25))
   links = sample_links()
-  for first in 0..links.count() by lane_count {
-    count = min(lane_count, links.count() - first)
+  while first < links.count() {
+    count = batch_size(fixed, links, first, links.count())
     var solved = List.filled(count * fixed.width, zeros)
     solver.solve(fixed, links, first, edit solved)
     for lane in 0..count {
@@ -50,6 +51,13 @@ test "each lane's answer satisfies its own equations" {
 
         expect side[p].is_near(expected, 1e-5)
       }
+
+      // The other lanes, and what the solver did before, don't even change the rounding.
+      var alone = List.filled(fixed.width, zeros), fresh = Solver.new(boost)
+      fresh.solve(fixed, links, first + lane, edit alone)
+      expect alone == solved.chunk(lane, fixed.width)
     }
+
+    first += count
   }
 }

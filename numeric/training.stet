@@ -8,7 +8,6 @@
 // confidence is 1 + the boost times its link's strength. For any other pair they're 0 and 1.
 
 import random
-import ./lanes { lane_count }
 import ./links { Links }
 import ./profiles { Profiles, Rank }
 import ./solver { Solver }
@@ -59,10 +58,12 @@ pub fn first_profiles(count: Size, settings: Settings) -> Profiles {
 fn fit(edit fitted: Profiles, edit fixed: Profiles, links: Links, settings: Settings) {
   back = whiten(edit fixed, settings.regularization)
   fitted.change_parts(even_parts(links), (first, edit rows) => {
-    var solver = Solver.new(settings.boost)
-    for start in 0..rows.size by lane_count * fixed.width {
-      end = min(start + lane_count * fixed.width, rows.size)
-      solver.solve(fixed, links, first + start / fixed.width, edit rows[start..end])
+    var solving = Solver.new(settings.boost), done = 0
+    count = rows.size / fixed.width
+    while done < count {
+      next = done + solver.batch_size(fixed, links, first + done, first + count)
+      solving.solve(fixed, links, first + done, edit rows[done * fixed.width..next * fixed.width])
+      done = next
     }
   })
 

@@ -27,12 +27,14 @@ pub fn explain(
     return lists.map(list => List.filled(list.size, List<Reason>()))
   }
 
-  var panel = List.filled(4 * items.width, zero_quad), parts = List<Lanes>()
+  var panel = List.filled(4 * items.width, zero_quad), parts = List<Quad>()
   List.filled_by(lists.size, person => {
     var reasons = List<List<Reason>>()
     for candidates in lists[person].chunks(lane_count) {
       fill_panel(items, candidates, edit panel)
-      solver.split_scores(person, items, links.row(person), edit panel, edit parts)
+      size = links.size_of(person).ceil_div(tile_size)
+      parts.grow_to(size, zero_quad)
+      solver.split_scores(person, items, links.row(person), edit panel, edit parts[..size])
       for lane in 0..candidates.size {
         reasons.push(largest(parts, lane, links.row(person), catalog, limit))
       }
@@ -52,15 +54,15 @@ simd fn fill_panel(items: Profiles, candidates: [Candidate], edit panel: [Quad])
 }
 
 fn largest(
-  parts: [Lanes],
+  parts: [Quad],
   lane: Size,
   links: Row,
   catalog: Set<ItemId>,
   limit: Size,
 ) -> List<Reason> {
   var best = List<Reason>(), bar = F32(0)
-  for i, part in parts {
-    contribution = part[lane]
+  for i in 0..links.to.size {
+    contribution = parts[i / tile_size][i % tile_size][lane]
     if contribution <= bar { continue }
 
     at = best.partition_point(reason => reason.contribution >= contribution)

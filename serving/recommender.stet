@@ -42,7 +42,7 @@ pub fn train(choices: [Choice], settings: Settings = Settings {}) -> Recommender
   histories = grouped_by_user(choices)
 
   // The users are sorted so that the order of the choices can't even change the rounding.
-  users = histories.keys().sorted()
+  users = histories.keys().sorted_by(user => (-Set.of(histories[user]).size, user))
   catalog = by_popularity(users, histories)
   by_user = Links.of(parallel.map(users, user => catalog_rows(histories[user], catalog)))
   items = training.learn_items(by_user, catalog.size, settings)
@@ -202,8 +202,12 @@ fn Recommender.suggest_for_batch(
   claim every i in 0..histories.size { is_fair(result[i], available, histories[i]) }
 
   links = @links_of(histories)
-  var solver = Solver.new(@boost), rows = List.filled(histories.size * @items.width, zeros)
-  solver.solve(@items, links, 0, edit rows)
+  if solver.batch_size(@items, links, 0, histories.size) < histories.size {
+    return histories.map(history => @suggest_for_newcomer(history, available, count, reason_count))
+  }
+
+  var solving = Solver.new(@boost), rows = List.filled(histories.size * @items.width, zeros)
+  solving.solve(@items, links, 0, edit rows)
   var profiles = List.filled(@items.rank, zeros)
   for person in 0..histories.size {
     for p in 0..@items.rank {
@@ -212,7 +216,7 @@ fn Recommender.suggest_for_batch(
   }
 
   best = ranking.best_candidates(@panels, profiles, @catalog, available, histories, count)
-  found = reasons.explain(@items, @catalog, links, solver, best, reason_count)
+  found = reasons.explain(@items, @catalog, links, solving, best, reason_count)
   var lists = List<List<Suggestion>>()
   for person, why in take found { lists.push(with_reasons(best[person], why)) }
   lists
@@ -238,8 +242,8 @@ fn Recommender.links_of(self, histories: [List<ItemId>]) -> Links {
 
 // Returns the numbers that describe a user's taste. A score is their dot product with an item's.
 pub fn Recommender.user_profile(self, user: UserId) -> List<F32> {
-  var solver = Solver.new(@boost), profile = Profiles.zeros(1, @items.rank)
-  solver.solve(@items, @links_of([copy @history(user)]), 0, edit profile.row(0))
+  var solving = Solver.new(@boost), profile = Profiles.zeros(1, @items.rank)
+  solving.solve(@items, @links_of([copy @history(user)]), 0, edit profile.row(0))
   profile.numbers(0)
 }
 

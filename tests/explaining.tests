@@ -63,3 +63,12 @@ test "scores and reasons match the plain version" (seed: Int) {
     }
   }
 }
+
+test "of two choices that added the same, the better seller is the first reason" {
+  // Items 0 to 4 were chosen by the same people, so they have the same profile.
+  var history = List.filled_by(15, i => choice(i / 5, i % 5))
+  history.extend([choice(0, 5), choice(1, 5), choice(3, 6)])
+  model = tastes.train(history, Settings { rank: each(2, 5, 32) })
+  reasons = model.suggest(UserId(2), items_below(6), 1, 9)[0].reasons
+  expect reasons.map(each => Int(each.item)) == [0, 1, 2, 3, 4]
+}
