@@ -1,7 +1,7 @@
 // A table with a short list of numbers for each user or each item.
 
 import parallel
-import ./lanes { Lanes, lane_count, plus_scaled, zeros }
+import ./lanes { Lanes, lane_count, plus_scaled, zero_square, zeros }
 
 // How many numbers a profile has. A solver holds 32 * rank² bytes, which is 32 MB at the limit.
 pub type Rank = Int where 1 <= it <= 1024
@@ -52,12 +52,6 @@ pub inline fn Profiles.at(self, row: Int, p: Size) -> F32 {
 
 pub fn Profiles.numbers(self, row: Int) -> List<F32> { List.filled_by(@rank, p => @at(row, p)) }
 
-// Calls `change` on all cores, with up to `rows` rows at a time and the number of the first.
-pub inline fn Profiles.change_batches(edit self, rows: Size, change: pure fn(Int, edit [Lanes])) {
-  width = vectors_for(@rank)
-  @vectors.parallel_chunks(rows * width, (start, edit batch) => change(start / width, edit batch))
-}
-
 // Calls `change` on all cores, with the rows from each bound up to the next and the first's number.
 pub inline fn Profiles.change_parts(edit self, bounds: [Int], change: pure fn(Int, edit [Lanes])) {
   width = @width
@@ -72,22 +66,37 @@ pub inline fn Profiles.change_parts(edit self, bounds: [Int], change: pure fn(In
 pub fn Profiles.multiply(edit self, matrix: Profiles) {
   require matrix.count == @rank, matrix.rank == @rank
 
-  @change_batches(512, (_, edit batch) => multiply_rows(edit batch, matrix))
+  @vectors.parallel_chunks(2048 * @width, (_, edit rows) => multiply_rows(edit rows, matrix))
 }
 
+// Eight rows are multiplied at a time, so each vector of the matrix that's loaded is used 8 times.
 simd fn multiply_rows(edit rows: [Lanes], matrix: Profiles) {
-  width = vectors_for(matrix.rank)
-  var before = List.filled(width, zeros)
-  for start in 0..rows.size by width {
-    before.copy_from(rows[start..start + width])
+  width = matrix.width
+  var before = List.filled(width, [zeros; 8]), columns = List.filled(width * width, zero_square)
+  for p in 0..matrix.rank {
+    for v, vector in matrix.row(p) { columns[v * width + p / lane_count][p % lane_count] = vector }
+  }
+
+  for start in 0..rows.size by 8 * width {
+    edit group = rows[start..].first_items(8 * width)
+    count = group.size / width
+    for r in 0..count {
+      for v in 0..width { before[v][r] = group[r * width + v] }
+    }
+
     for v in 0..width {
-      var sum = zeros
-      for p in 0..matrix.rank {
-        factor = before[p / lane_count][p % lane_count]
-        sum = plus_scaled(sum, matrix.vectors[p * width + v], factor)
+      var sums = [zeros; 8]
+      for u, square in columns.chunk(v, width) {
+        numbers = before[u]
+        for p in 0..lane_count {
+          var vector = copy square[p]
+          for r in 0..8 { sums[r] = plus_scaled(sums[r], vector, numbers[r][p]) }
+        }
       }
 
-      rows[start + v] = sum
+      for r in 0..8 {
+        if r < count { group[r * width + v] = sums[r] }
+      }
     }
   }
 }

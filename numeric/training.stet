@@ -11,7 +11,7 @@ import random
 import ./links { Links }
 import ./profiles { Profiles, Rank }
 import ./solver { Solver }
-import ./whitening { whiten }
+import ./whitening { Coordinates, whiten }
 
 // Rounding errors grow with the boost, and past this limit the scores could miss their tolerance.
 pub type Boost = F32 where 0 <= it <= 100
@@ -38,14 +38,18 @@ pub data Settings {
 // Returns the items' whitened profiles. Those are all that's needed to find any user's.
 pub fn learn_items(by_user: Links, item_count: Size, settings: Settings) -> Profiles {
   by_item = by_user.transposed(item_count)
+  (user_parts, item_parts) = (even_parts(by_user), even_parts(by_item))
   var items = first_profiles(item_count, settings)
   var users = Profiles.zeros(by_user.count(), settings.rank)
+  var coordinates = Coordinates.original(settings.rank)
   for _ in 0..settings.sweeps {
-    fit(edit users, edit items, by_user, settings)
-    fit(edit items, edit users, by_item, settings)
+    coordinates = whiten(edit items, coordinates, settings.regularization)
+    fit(edit users, items, by_user, user_parts, settings.boost)
+    coordinates = whiten(edit users, coordinates, settings.regularization)
+    fit(edit items, users, by_item, item_parts, settings.boost)
   }
 
-  _ = whiten(edit items, settings.regularization)
+  _ = whiten(edit items, coordinates, settings.regularization)
   items
 }
 
@@ -55,10 +59,9 @@ pub fn first_profiles(count: Size, settings: Settings) -> Profiles {
 }
 
 // Finds the best profile for each row of `links`, while the other side is held fixed.
-fn fit(edit fitted: Profiles, edit fixed: Profiles, links: Links, settings: Settings) {
-  back = whiten(edit fixed, settings.regularization)
-  fitted.change_parts(even_parts(links), (first, edit rows) => {
-    var solving = Solver.new(settings.boost), done = 0
+fn fit(edit fitted: Profiles, fixed: Profiles, links: Links, parts: [Int], boost: Boost) {
+  fitted.change_parts(parts, (first, edit rows) => {
+    var solving = Solver.new(boost), done = 0
     count = rows.size / fixed.width
     while done < count {
       next = done + solver.batch_size(fixed, links, first + done, first + count)
@@ -66,8 +69,6 @@ fn fit(edit fitted: Profiles, edit fixed: Profiles, links: Links, settings: Sett
       done = next
     }
   })
-
-  fitted.multiply(back)
 }
 
 // Cuts the rows into parts that take about a third of a millisecond each.

@@ -5,8 +5,8 @@
 // the same few items. So it's summed and factorized in 64 bits, once for each half of a sweep.
 
 import parallel
-import ./lanes { lane_count }
-import ./profiles { Profiles, Rank, vectors_for }
+import ./lanes { Lanes, lane_count }
+import ./profiles { Profiles, Rank, Width }
 
 // The regularization is so small beside the profiles that rounding would decide the answer.
 pub data TooLittleRegularization {}
@@ -19,52 +19,142 @@ pub TooLittleRegularization is Shown {
 // 32-bit profiles' squares.
 const smallest_pivot = 1e-10
 
-// This is fixed, so that the sums are the same on any number of cores.
-const part_count = 32
+// The number of parts depends only on the data, so that the sums are the same on any number of
+// cores.
+const most_parts = 32
 
-// Whitens the profiles. Returns the matrix that takes a profile that was fitted to them back to the
-// original coordinates.
-pub fn whiten(edit profiles: Profiles, regularization: F64) -> Profiles {
+// How many rows are widened to 64 bits at a time.
+const chunk_size = 64
+
+// The coordinates that profiles are written in. A row times `back` is in the original ones.
+//
+// A profile that's fitted to whitened ones comes out in their coordinates. It's left in those,
+// since one multiplication can both take it back and whiten it in its turn.
+pub type Coordinates { back: Matrix }
+
+pub fn Coordinates.original(rank: Rank) -> Coordinates { Coordinates { back: identity(rank) } }
+
+// Whitens profiles that are written in `from`. Returns the coordinates of those that will be fitted
+// to them.
+pub fn whiten(edit profiles: Profiles, from: Coordinates, regularization: F64) -> Coordinates {
   rank = profiles.rank
-  var shared = outer_product_sum(profiles)
+  var shared = product(transposed(from.back), product(outer_product_sum(profiles), from.back))
   for i in 0..rank { shared[i][i] += regularization }
 
   inverse = inverted(cholesky(shared))
-  profiles.multiply(Profiles.filled_by(rank, rank, (i, j) => F32(inverse[j][i])))
-  Profiles.filled_by(rank, rank, (i, j) => F32(inverse[i][j]))
+  change = product(from.back, transposed(inverse))
+  profiles.multiply(Profiles.filled_by(rank, rank, (i, j) => F32(change[i][j])))
+  Coordinates { back: inverse }
 }
 
 type Matrix = List<List<F64>>
 
 fn zero_matrix(size: Size) -> Matrix { List.filled(size, List.filled(size, 0.0)) }
 
-// Returns the lower triangle of YᵀY.
+fn identity(size: Size) -> Matrix {
+  var matrix = zero_matrix(size)
+  for i in 0..size { matrix[i][i] = 1 }
+  matrix
+}
+
+fn transposed(matrix: Matrix) -> Matrix {
+  List.filled_by(matrix.size, i => matrix.map(row => row[i]))
+}
+
+fn product(left: Matrix, right: Matrix) -> Matrix {
+  var out = zero_matrix(left.size)
+  out.parallel_chunks(32, (first, edit rows) => {
+    for i in 0..rows.size {
+      for p, factor in left[first + i] {
+        if factor != 0 { add_scaled(edit rows[i], right[p], factor) }
+      }
+    }
+  })
+
+  out
+}
+
+simd fn add_scaled(edit sum: [F64], row: [F64], factor: F64) {
+  require sum.size == row.size
+
+  for j in 0..row.size { sum[j] += factor * row[j] }
+}
+
+type Wide = [F64; lane_count]
+
+// Eight rows of sixteen entries.
+type Block = [Wide; 8]
+
+const wide_zeros: Wide = [0.0; lane_count]
+
+// Returns YᵀY. Block `i * width + v` of the sums has vector v of the eight rows from 8 * i.
 fn outer_product_sum(profiles: Profiles) -> Matrix {
-  parallel.fold(
+  (count, width) = (profiles.count, profiles.width)
+  part_count = min(most_parts, 1 + count / 1024)
+  sums = parallel.fold(
     part_count,
     part_count,
-    zero_matrix(profiles.rank),
-    (edit sum, part) => {
-      count = profiles.count
-      add_rows(edit sum, profiles, count * part / part_count, count * (part + 1) / part_count)
+    List.filled(2 * width * width, [wide_zeros; 8]),
+    (edit blocks, part) => {
+      rows =
+        profiles.vectors[count * part / part_count * width..count * (part + 1) / part_count * width]
+      add_rows(edit blocks, rows, width)
     },
-    (edit sum, take later) => {
-      for i, row in later {
-        for j, x in row { sum[i][j] += x }
+    (edit blocks, take later) => {
+      for at, block in later {
+        for r, row in block { add_scaled(edit blocks[at][r], row, 1) }
       }
     },
   )
+
+  List.filled_by(profiles.rank, a => {
+    List.filled_by(profiles.rank, b => {
+      (i, j) = (max(a, b), min(a, b))
+      sums[i / 8 * width + j / lane_count][i % 8][j % lane_count]
+    })
+  })
 }
 
-simd fn add_rows(edit sum: Matrix, profiles: Profiles, first: Int, end: Int) {
-  for row in first..end {
-    for v, vector in profiles.row(row) {
-      for i in v * lane_count..profiles.rank {
-        factor = F64(profiles.at(row, i))
-        edit out = sum[i][v * lane_count..]
-        for k in 0..min(lane_count, out.size) { out[k] += factor * F64(vector[k]) }
+// Fills in only the blocks that reach the lower triangle.
+simd fn add_rows(edit blocks: [Block], rows: [Lanes], width: Width) {
+  var wide = List.filled(width, [wide_zeros; chunk_size])
+  for chunk in rows.chunks(chunk_size * width) {
+    count = min(chunk_size, chunk.size / width)
+    for v in 0..width {
+      edit column = wide[v]
+      for row in 0..count {
+        var vector = copy chunk[row * width + v]
+        for k in 0..lane_count { column[row][k] = F64(vector[k]) }
       }
     }
+
+    for i in 0..2 * width {
+      for v in 0..=i >> 1 {
+        add_products(
+          edit blocks[i * width + v],
+          wide[i >> 1][..count],
+          (i & 1) * 8,
+          wide[v][..count],
+        )
+      }
+    }
+  }
+}
+
+inline fn add_products(edit block: Block, left: [Wide], first: Size, right: [Wide]) {
+  require left.size == right.size, first <= 8
+
+  var sums = [wide_zeros; 8]
+  for row in 0..left.size {
+    var vector = copy right[row]
+    for r in 0..8 {
+      factor = left[row][first + r]
+      for k in 0..lane_count { sums[r][k] = factor.mul_add(vector[k], sums[r][k]) }
+    }
+  }
+
+  for r in 0..8 {
+    for k in 0..lane_count { block[r][k] += sums[r][k] }
   }
 }
 
@@ -88,11 +178,13 @@ fn cholesky(matrix: Matrix) -> Matrix {
 fn inverted(lower: Matrix) -> Matrix {
   var inverse = zero_matrix(lower.size)
   for i in 0..lower.size {
-    for j in 0..=i {
-      var rest = if i == j { 1.0 } else { 0.0 }
-      for p in j..i { rest -= lower[i][p] * inverse[p][j] }
-      inverse[i][j] = rest / lower[i][i]
+    var row = List.filled(lower.size, 0.0)
+    row[i] = 1
+    for p in 0..i {
+      add_scaled(edit row[..p + 1], inverse[p][..p + 1], -lower[i][p])
     }
+
+    for j in 0..=i { inverse[i][j] = row[j] / lower[i][i] }
   }
 
   inverse

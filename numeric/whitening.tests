@@ -3,16 +3,22 @@ import random
 test "whitening turns the shared matrix into the identity" {
   rank = each(1, 5, 16, 20)
   var rng = random.new(2)
-  before = Profiles.filled_by(each(0, 3, 70), rank, (_, _) => F32(rng.normal()))
+  before = Profiles.filled_by(each(0, 3, 70, 1030), rank, (_, _) => F32(rng.normal()))
   var after = copy before
-  back = whiten(edit after, 0.5)
+  var from = Coordinates.original(rank)
+  if each(false, true) {
+    var other = Profiles.filled_by(9, rank, (_, _) => F32(rng.normal()))
+    from = whiten(edit other, from, 3)
+  }
+
+  back = whiten(edit after, from, 0.5).back
 
   // In the new coordinates, YᵀY is ZᵀZ, and λI is λ times `back` times its transpose.
   for i in 0..rank {
     for j in 0..rank {
       var sum = 0.0
       for row in 0..after.count { sum += F64(after.at(row, i)) * after.at(row, j) }
-      for p in 0..rank { sum += 0.5 * F64(back.at(i, p)) * back.at(j, p) }
+      for p in 0..rank { sum += 0.5 * back[i][p] * back[j][p] }
       expect sum.is_near(if i == j { 1 } else { 0 }, 1e-5)
     }
   }
@@ -21,5 +27,5 @@ test "whitening turns the shared matrix into the identity" {
 test "profiles that rounding or an overflow has spoiled are refused" {
   number = each(F32(1e6), F32.infinity(), F32.nan())
   var profiles = Profiles.filled_by(2, 2, (_, _) => number)
-  expect whiten(edit profiles, 1) fails TooLittleRegularization {}
+  expect whiten(edit profiles, Coordinates.original(2), 1) fails TooLittleRegularization {}
 }
