@@ -9,6 +9,7 @@ import ./choices
 import ./numeric/profiles
 import ./numeric/training
 import ./numeric/whitening
+import ./serving/catalog
 import ./serving/reasons
 import ./serving/recommender
 import ./testing/comparison
@@ -26,7 +27,7 @@ pub type Regularization = training.Regularization
 pub type TooLittleRegularization = whitening.TooLittleRegularization
 
 pub type Recommender = recommender.Recommender
-pub type Suggestion = recommender.Suggestion
+pub type Suggestion = catalog.Suggestion
 pub type Reason = reasons.Reason
 
 pub type Split = splitting.Split

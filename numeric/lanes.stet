@@ -61,25 +61,3 @@ pub inline fn plus_scaled(sum: Lanes, vector: Lanes, factor: F32) -> Lanes {
   for k in 0..lane_count { out[k] = factor.mul_add(vector[k], sum[k]) }
   out
 }
-
-// Returns `height` rows of a matrix product, where `result[r][k]` is the sum over p of
-// `left[p][first + r] * right[p][k]`. The rows stay in registers, so each vector that's loaded is
-// used `height` times. With AVX2 there's room for six.
-pub inline fn tile<height, width>(
-  left: [[F32; width]],
-  first: Size,
-  right: [Lanes],
-) -> [Lanes; height] {
-  require left.size == right.size, first + height <= width
-
-  var sums = [zeros; height]
-  for p in 0..left.size {
-    vector = right[p]
-    for r in 0..height {
-      factor = left[p][first + r]
-      for k in 0..lane_count { sums[r][k] = factor.mul_add(vector[k], sums[r][k]) }
-    }
-  }
-
-  sums
-}

@@ -16,6 +16,14 @@ pub inline fn Row.strength(self, link: Int) -> F32 {
   if link < @single_count() { 1 } else { @strengths[link - @single_count()] }
 }
 
+pub fn Row.has(self, target: u32) -> Bool {
+  is_in(@to[..@single_count()], target) or is_in(@to[@single_count()..], target)
+}
+
+fn is_in(rising: [u32], target: u32) -> Bool {
+  rising.get(rising.partition_point(each => each < target)) == target
+}
+
 // Where a row begins in each of the two lists.
 data Start { link: Size, strength: Size }
 
@@ -39,6 +47,12 @@ pub fn Links.add_choices(edit self, take chosen: List<u32>) {
   @to.grow_by(chosen.size, 0)
   size = write_row(edit chosen, edit @to[first..], edit @strengths)
   @to.truncate(first + size)
+  @starts.push(Start { link: @to.size, strength: @strengths.size })
+}
+
+pub fn Links.add_row(edit self, row: Row) {
+  @to.extend(row.to)
+  @strengths.extend(row.strengths)
   @starts.push(Start { link: @to.size, strength: @strengths.size })
 }
 

@@ -1,132 +1,165 @@
 // Picks each person's best items from those that they may be offered.
-//
-// The claims here hold for any scores at all, so they don't depend on the numeric code being right.
 
 import masks
-import ../choices { ItemId }
+import ../numeric/cholesky { Quad, zero_quad }
 import ../numeric/lanes { Lanes, lane_count }
-import ../numeric/scoring { ItemPanels, block_panels, block_size, no_scores }
+import ../numeric/links { Links }
+import ../numeric/profiles { Profiles }
+import ../numeric/shelf { Shelf, block_size }
+import ./shortlist { Candidate, Count, Shortlist }
 
-// `row` is the item's position in the catalog.
-pub data Candidate { item: ItemId, row: Size, score: F32 }
+// A shelf, and where on it each row of the catalog is.
+pub type Stock { shelf: Shelf, places: List<u32> }
 
-// Every candidate is available and wasn't chosen, and no item comes twice.
-pub spec fn are_fair(candidates: [Candidate], available: Set<ItemId>, chosen: [ItemId]) -> Bool {
-  candidates.all_distinct(each => each.item)
-    and every each in candidates { available.has(each.item) and not chosen.has(each.item) }
+const nowhere = u32.max_value()
+
+// `rows` should have the longest profiles first.
+pub fn Stock.of(items: Profiles, lengths: [F64], rows: [u32]) -> Stock {
+  var places = List.filled(items.count, nowhere)
+  for place, row in rows { places[row] = u32(place) }
+  Stock { shelf: Shelf.of(items, lengths, rows), places }
 }
 
-// Returns up to `count` candidates for each of up to sixteen people, best first. Person i has
-// chosen `chosen[i]`, and has the profile in lane i of `users`. A tie goes to the earlier row.
-pub fn best_candidates(
-  panels: ItemPanels,
-  users: [Lanes],
-  catalog: Set<ItemId>,
-  available: Set<ItemId>,
-  chosen: [List<ItemId>],
-  count: Size,
-) -> List<List<Candidate>> {
-  require chosen.size <= lane_count
+// A stock for one person, which must have nothing that they've chosen. Making it takes no time for
+// the rest of the catalog.
+pub fn Stock.of_unchosen(items: Profiles, lengths: [F64], rows: [u32]) -> Stock {
+  Stock { shelf: Shelf.of(items, lengths, rows), places: [] }
+}
 
-  claim result.size == chosen.size
-  claim every i in 0..chosen.size { are_fair(result[i], available, chosen[i]) }
-
-  excluded = chosen.map(items => Set.of(items))
-  var shortlists = List.filled(chosen.size, Shortlist { count }), scores = no_scores
-  for block in 0..catalog.size.ceil_div(block_size) {
-    invariant every j in 0..chosen.size {
-      shortlists[j].is_sound(block * block_size, catalog, available, excluded[j])
+pub fn Stock.rows_where(self, keep: fn(u32) -> Bool) -> List<u32> {
+  var rows = List<u32>()
+  for block in @shelf.blocks {
+    for row in block.rows[..block.filled.count_ones()] {
+      if keep(row) { rows.push(row) }
     }
+  }
 
-    panels.score_block(block, users, chosen.size, edit scores)
-    for i in 0..chosen.size {
-      invariant every j in 0..chosen.size {
-        shortlists[j].is_sound(
-          (if j < i { block + 1 } else { block }) * block_size,
-          catalog,
-          available,
-          excluded[j],
+  rows
+}
+
+type Search {
+  shortlist: Shortlist,
+  length: F64 = 0,
+
+  // A bit for each place on the shelf whose item this person has chosen.
+  chosen: List<u64>,
+}
+
+// Ranks one stock for a few people at a time, and keeps its memory for the next.
+pub type Ranker { searches: List<Search>, pub readonly lists: List<List<Candidate>> }
+
+pub fn Ranker.new(stock: Stock, most_people: Size, count: Count) -> Ranker {
+  Ranker {
+    searches: List.filled_by(most_people, _ => Search {
+      shortlist: Shortlist.new(count),
+      chosen: List.filled(stock.shelf.blocks.size, 0),
+    }),
+    lists: List.filled(most_people, []),
+  }
+}
+
+// Sets `lists[i]` to the best candidates, best first, for the person who has profile i and row
+// `first + i` of the links. Only those that `is_available` lets through are considered.
+pub simd fn Ranker.rank(
+  edit self,
+  stock: Stock,
+  profiles: [Lanes],
+  people: Size,
+  links: Links,
+  first: Int,
+  is_available: fn(u32) -> Bool,
+) {
+  require people <= lane_count, people <= @searches.size, people >= 1
+
+  width = profiles.size / people
+  var open: [Size; lane_count + 4] = [0; lane_count + 4], open_count: Size = 0
+  for person in 0..people {
+    edit search = @searches[person]
+    search.length = shelf.length(profiles.chunk(person, width))
+    search.flip_chosen(stock, links.row(first + person).to)
+    if search.length == 0 and not stock.places.is_empty() {
+      search.offer_bestsellers(stock, is_available)
+    } else {
+      open[open_count] = person
+      open_count += 1
+    }
+  }
+
+  var scores = [zero_quad; 4]
+  for at, block in stock.shelf.blocks {
+    if open_count == 0 { break }
+
+    var kept: Size = 0
+    for start in 0..open_count by 4 {
+      size = min(4, open_count - start)
+      group = [open[start], open[start + 1], open[start + 2], open[start + 3]]
+      if size == 1 {
+        stock.shelf.score<1>(at, profiles, [group[0]], edit scores)
+      } else {
+        stock.shelf.score<4>(at, profiles, group, edit scores)
+      }
+
+      for r in 0..size {
+        edit search = @searches[group[r]]
+        search.consider(scores[r], block.filled & ~search.chosen[at], block.rows, is_available)
+        open[kept] = group[r]
+        kept += Int(
+          stock.shelf.blocks.get(at + 1) is some(next)
+            and next.may_reach(search.length, search.shortlist.bar)
         )
       }
+    }
 
-      shortlists[i].consider(scores[i], block * block_size, catalog, available, excluded[i])
+    open_count = kept
+  }
+
+  for person in 0..people {
+    @searches[person].shortlist.finish(edit @lists[person])
+    @searches[person].flip_chosen(stock, links.row(first + person).to)
+  }
+}
+
+// Sets the bits of these different rows, or clears them again.
+inline fn Search.flip_chosen(edit self, stock: Stock, rows: [u32]) {
+  if stock.places.is_empty() { return }
+
+  for row in rows {
+    place = stock.places[row]
+    if place != nowhere {
+      @chosen[place / block_size] ^= u64(1) << (place % block_size)
     }
   }
-
-  shortlists.map(shortlist => shortlist.best_first())
 }
 
-// The best candidates so far, with the worst of them on top. An item has to beat `bar` to get in.
-type Shortlist { count: Size, best: Heap<Candidate> = Heap(), bar: F32 = -F32.infinity() }
+// Every score of a profile of zeros is 0, so the first rows win.
+inline fn Search.offer_bestsellers(edit self, stock: Stock, is_available: fn(u32) -> Bool) {
+  for row, place in stock.places {
+    if place == nowhere or (@chosen[place / block_size] >> (place % block_size)) & 1 == 1 {
+      continue
+    }
 
-// The candidates are different items from the catalog's rows before `end`, and each may be offered.
-spec fn Shortlist.is_sound(
-  self,
-  end: Int,
-  catalog: Set<ItemId>,
-  available: Set<ItemId>,
-  chosen: Set<ItemId>,
-) -> Bool {
-  @best.items().all_distinct(each => each.item) and every each in @best.items() {
-    each.row < end
-      and catalog.position(each.item) == each.row
-      and available.has(each.item)
-      and not chosen.has(each.item)
+    if is_available(u32(row)) { @shortlist.offer(u32(row), 0) }
+    if @shortlist.bar == 0 { return }
   }
 }
 
-fn is_worse(a: Candidate, b: Candidate) -> Bool {
-  a.score < b.score or (a.score == b.score and a.row > b.row)
-}
-
-// Once the list is full few items beat the bar, so only those are looked up in the two sets.
-simd fn Shortlist.consider(
+inline fn Search.consider(
   edit self,
-  scores: [Lanes; block_panels],
-  first_row: Size,
-  catalog: Set<ItemId>,
-  available: Set<ItemId>,
-  chosen: Set<ItemId>,
+  scores: Quad,
+  allowed: u64,
+  rows: [u32; block_size],
+  is_available: fn(u32) -> Bool,
 ) {
-  proved require @is_sound(first_row, catalog, available, chosen)
-  claim @is_sound(first_row + block_size, catalog, available, chosen)
+  var left = allowed
+  loop {
+    bar = @shortlist.bar
+    left &= masks.bitmask_x64(k => scores[k / lane_count][k % lane_count] >= bar)
+    if left == 0 { return }
 
-  for panel in 0..block_panels {
-    bar = @bar
-    if masks.bitmask_x16(k => scores[panel][k] > bar) == 0 { continue }
-
-    for k in 0..lane_count {
-      invariant @is_sound(first_row + panel * lane_count + k, catalog, available, chosen)
-
-      (row, score) = (first_row + panel * lane_count + k, scores[panel][k])
-      if score > @bar and row < catalog.size {
-        item = catalog.key_at(row)
-        if not chosen.has(item) and available.has(item) { @add(Candidate { item, row, score }) }
-      }
+    k = masks.first_set_bit(left)
+    left = masks.clear_first_set_bit(left)
+    if is_available(rows[k]) {
+      @shortlist.offer(rows[k], scores[k / lane_count][k % lane_count])
     }
   }
-}
-
-fn Shortlist.add(edit self, candidate: Candidate) {
-  proved require (@best.items() + [candidate]).all_distinct(each => each.item)
-  claim @best.items().all_distinct(each => each.item)
-  claim every each in @best.items() {
-    identical(each, candidate) or any earlier in (old @best).items() { identical(each, earlier) }
-  }
-
-  if @best.size < @count {
-    @best.push(candidate, is_worse)
-  } else if @best.size > 0 {
-    @best.replace_first(candidate, is_worse)
-  }
-
-  if @best.size == @count and @best.peek() is some(worst) { @bar = worst.score }
-}
-
-fn Shortlist.best_first(self) -> List<Candidate> {
-  claim is_permutation(result, @best.items())
-
-  var candidates = copy @best.unordered()
-  candidates.sort_with((a, b) => is_worse(b, a))
-  candidates
 }

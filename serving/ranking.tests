@@ -1,30 +1,38 @@
 import random
-import ../numeric/lanes { zeros }
-import ../numeric/profiles { Profiles }
 
 // With few different scores, there are many ties.
 test "the best candidates are the first of a plain sort" (seed: Int) {
   var rng = random.new(seed)
-  item_count = [0, 1, 15, 17, 256, 300][rng.below(6)]
-  count = [0, 1, 3, 10, 1000, 1 << 56][rng.below(6)]
-  catalog = List.filled_by(item_count, row => ItemId(1000 - row))
-  items = Profiles.filled_by(item_count, 1, (_, _) => F32(rng.between(-9, 9)))
-  available = Set.of(rng.sample(catalog, rng.between(0, item_count)))
-  chosen = List.filled_by([1, 3, 16][rng.below(3)], _ => rng.sample(catalog, rng.below(20)))
-  var users = [zeros]
-  for edit number in users[0] { number = F32(rng.between(-1, 1)) }
+  item_count = [0, 1, 15, 17, 64, 256, 300][rng.below(7)]
+  count = [1, 3, 10, 16, 17, 40, 1000, 1 << 56][rng.below(8)]
+  catalog = List.filled_by(item_count, row => u32(row))
+  items = Profiles.filled_by(item_count, 2, (_, _) => F32(rng.between(-9, 9)))
+  lengths = catalog.map(row => shelf.length(items.row(row)))
+  stocked = rng.sample(catalog, rng.between(0, item_count))
+  stock = Stock.of(
+    items,
+    lengths,
+    if rng.chance(0.8) { stocked.sorted_by(row => -lengths[row]) } else { stocked },
+  )
+  available = Set.of(rng.sample(catalog, rng.between(item_count / 2, item_count)))
 
-  lists = best_candidates(ItemPanels.of(items), users, Set.of(catalog), available, chosen, count)
-  expect lists.size == chosen.size
-  for i, list in lists {
-    var expected = List<Candidate>()
-    for row, item in catalog {
-      if available.has(item) and not chosen[i].has(item) {
-        expected.push(Candidate { item, row, score: users[0][i] * items.at(row, 0) })
+  // The second batch finds whatever the first has left behind.
+  var ranker = Ranker.new(stock, lane_count, count)
+  for _ in 0..2 {
+    chosen = List.filled_by([1, 3, 5, 16][rng.below(4)], _ => rng.sample(catalog, rng.below(20)))
+    users = Profiles.filled_by(chosen.size, 2, (_, _) => F32(rng.between(-1, 1)))
+    ranker.rank(stock, users.vectors, chosen.size, Links.of(chosen), 0, row => available.has(row))
+    for i in 0..chosen.size {
+      var expected = List<Candidate>()
+      for row in stocked.sorted() {
+        if available.has(row) and not chosen[i].has(row) {
+          score = users.at(i, 0) * items.at(row, 0) + users.at(i, 1) * items.at(row, 1)
+          expected.push(Candidate { row, score })
+        }
       }
-    }
 
-    expected.sort_with((a, b) => a.score > b.score)
-    expect list == expected.first_items(count)
+      expected.sort_with((a, b) => a.score > b.score)
+      expect ranker.lists[i] == expected.first_items(count)
+    }
   }
 }

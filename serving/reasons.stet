@@ -2,73 +2,127 @@
 
 import ../choices { ItemId }
 import ../numeric/cholesky { Quad, tile_size, zero_quad }
-import ../numeric/lanes { Lanes, lane_count, transposed }
-import ../numeric/links { Links, Row }
+import ../numeric/lanes { Lanes, lane_count, transposed, zeros }
+import ../numeric/links { Row }
 import ../numeric/profiles { Profiles }
 import ../numeric/solver { Solver }
-import ./ranking { Candidate }
+import ./shortlist { Candidate }
 
 // A past choice, and how much of the score is due to it.
 pub data Reason { item: ItemId, contribution: F32 }
 
-// Returns up to `limit` reasons for each candidate of each person that `solver` last solved for,
-// largest first. A choice that added nothing to a score, or took from it, isn't a reason.
-pub fn explain(
+// This many reasons are picked for all the lanes at once.
+const usual_limit = 3
+
+// Explains up to sixteen of one person's candidates at a time, one in each lane.
+pub type Explainer {
+  // The largest parts of each score, largest first, and the rows of the items that they're due to.
+  largest: [Lanes; usual_limit] = [zeros; usual_limit],
+  rows: [[u32; lane_count]; usual_limit] = [[0; lane_count]; usual_limit],
+  panel: List<Quad> = [],
+  parts: List<Quad> = [],
+}
+
+pub fn Explainer.new() -> Explainer { Explainer {} }
+
+// Splits the candidates' scores, for the person that `solver` last solved for in `lane`.
+pub simd fn Explainer.split(
+  edit self,
   items: Profiles,
-  catalog: Set<ItemId>,
-  links: Links,
   solver: Solver,
-  lists: [List<Candidate>],
-  limit: Size,
-) -> List<List<List<Reason>>> {
-  claim result.size == lists.size
-
-  if limit == 0 {
-    return lists.map(list => List.filled(list.size, List<Reason>()))
-  }
-
-  var panel = List.filled(4 * items.width, zero_quad), parts = List<Quad>()
-  List.filled_by(lists.size, person => {
-    var reasons = List<List<Reason>>()
-    for candidates in lists[person].chunks(lane_count) {
-      fill_panel(items, candidates, edit panel)
-      size = links.size_of(person).ceil_div(tile_size)
-      parts.grow_to(size, zero_quad)
-      solver.split_scores(person, items, links.row(person), edit panel, edit parts[..size])
-      for lane in 0..candidates.size {
-        reasons.push(largest(parts, lane, links.row(person), catalog, limit))
-      }
-    }
-
-    reasons
-  })
-}
-
-// Puts a candidate's profile in each lane. The last one fills the lanes that are left over.
-simd fn fill_panel(items: Profiles, candidates: [Candidate], edit panel: [Quad]) {
-  for v in 0..items.width {
-    numbers = transposed(lane => items.vector(candidates[min(lane, candidates.size - 1)].row, v))
-    edit quads = panel.chunk(v, 4)
-    for p in 0..lane_count { quads[p / tile_size][p % tile_size] = numbers[p] }
-  }
-}
-
-fn largest(
-  parts: [Quad],
   lane: Size,
   links: Row,
-  catalog: Set<ItemId>,
-  limit: Size,
-) -> List<Reason> {
-  var best = List<Reason>(), bar = F32(0)
-  for i in 0..links.to.size {
-    contribution = parts[i / tile_size][i % tile_size][lane]
-    if contribution <= bar { continue }
+  candidates: [Candidate],
+) {
+  require 1 <= candidates.size <= lane_count
 
-    at = best.partition_point(reason => reason.contribution >= contribution)
-    best.insert(at, Reason { item: catalog.key_at(links.to[i]), contribution })
+  // The last candidate fills the lanes that are left over.
+  var members = [candidates[candidates.size - 1].row; lane_count]
+  for k, candidate in candidates { members[k] = candidate.row }
+  @panel.grow_to(4 * items.width, zero_quad)
+  for v in 0..items.width {
+    numbers = transposed(k => items.vector(members[k], v))
+    edit quads = @panel.chunk(v, 4)
+    for p in 0..lane_count { quads[p / tile_size][p % tile_size] = numbers[p] }
+  }
+
+  size = links.to.size.ceil_div(tile_size)
+  @parts.grow_to(size, zero_quad)
+  solver.split_scores(lane, items, links, edit @panel, edit @parts[..size])
+  @pick_largest(links.to)
+}
+
+inline fn Explainer.pick_largest(edit self, to: [u32]) {
+  var largest = [zeros; usual_limit], rows = [[u32(0); lane_count]; usual_limit]
+  for i, row in to {
+    var part = copy @parts[i >> 2][i & 3]
+    for k in 0..lane_count {
+      beats_first = is_better(part[k], row, largest[0][k], rows[0][k])
+      beats_second = is_better(part[k], row, largest[1][k], rows[1][k])
+      beats_third = is_better(part[k], row, largest[2][k], rows[2][k])
+      largest[2][k] = if beats_second {
+        largest[1][k]
+      } else if beats_third {
+        part[k]
+      } else {
+        largest[2][k]
+      }
+
+      rows[2][k] = if beats_second { rows[1][k] } else if beats_third { row } else { rows[2][k] }
+      largest[1][k] = if beats_first {
+        largest[0][k]
+      } else if beats_second {
+        part[k]
+      } else {
+        largest[1][k]
+      }
+
+      rows[1][k] = if beats_first { rows[0][k] } else if beats_second { row } else { rows[1][k] }
+      largest[0][k] = if beats_first { part[k] } else { largest[0][k] }
+      rows[0][k] = if beats_first { row } else { rows[0][k] }
+    }
+  }
+
+  for r in 0..usual_limit {
+    @largest[r] = largest[r]
+    @rows[r] = rows[r]
+  }
+}
+
+// A tie goes to the earlier row, which is the better seller.
+inline fn is_better(part: F32, row: u32, other_part: F32, other_row: u32) -> Bool {
+  (part > other_part) | ((part == other_part) & (row < other_row))
+}
+
+// Returns up to `limit` reasons for the candidate in lane k, largest first. A choice that added
+// nothing to the score, or took from it, isn't a reason.
+pub inline fn Explainer.reasons(
+  self,
+  k: Size,
+  links: Row,
+  limit: Size,
+  item_at: fn(u32) -> ItemId,
+) -> List<Reason> {
+  require k < lane_count
+
+  if limit > usual_limit {
+    return @many_parts(k, links, limit)
+      .map(((part, row)) => Reason { item: item_at(row), contribution: part })
+  }
+
+  count = min(limit, Int(@largest[0][k] > 0) + Int(@largest[1][k] > 0) + Int(@largest[2][k] > 0))
+  List.filled_by(count, r => Reason { item: item_at(@rows[r][k]), contribution: @largest[r][k] })
+}
+
+fn Explainer.many_parts(self, k: Size, links: Row, limit: Size) -> List<(F32, u32)> {
+  var best = List<(F32, u32)>(), bar = (F32(0), u32(0))
+  for i, row in links.to {
+    part = @parts[i / tile_size][i % tile_size][k]
+    if not is_better(part, row, bar.0, bar.1) { continue }
+
+    best.insert(best.partition_point(other => is_better(other.0, other.1, part, row)), (part, row))
     best.truncate(limit)
-    if best.size == limit and best.last() is some(least) { bar = least.contribution }
+    if best.size == limit and best.last() is some(least) { bar = least }
   }
 
   best

@@ -2,19 +2,13 @@
 
 import parallel
 import ../choices { Choice, ItemId, UserId }
-import ../numeric/lanes { lane_count, zeros }
 import ../numeric/links { Links }
-import ../numeric/profiles { Profiles }
-import ../numeric/scoring { ItemPanels }
-import ../numeric/solver { Solver }
-import ../numeric/training { Boost, Settings }
-import ./ranking { Candidate }
-import ./reasons { Reason }
+import ../numeric/training { Settings }
+import ./catalog { Catalog, Suggestion }
+import ./reasons { Explainer }
 
-// A score is near 1 for an item that people with this taste nearly all choose, and near 0 for one
-// that they don't. It isn't a probability, and can be outside that range. The reasons are the past
-// choices that added most to it, largest first.
-pub data Suggestion { item: ItemId, score: F32, reasons: List<Reason> }
+// How many people are sorted into batches together, and served by one core.
+const group_size = 1024
 
 // Every suggestion is available and wasn't chosen, and no item comes twice.
 pub spec fn is_fair(list: [Suggestion], available: Set<ItemId>, chosen: [ItemId]) -> Bool {
@@ -24,14 +18,7 @@ pub spec fn is_fair(list: [Suggestion], available: Set<ItemId>, chosen: [ItemId]
 
 // A user's profile isn't stored. It's solved for from their choices on each call, so it's never
 // stale, and a newcomer is served in the same way as anyone else.
-pub type Recommender {
-  // The items that training saw, bestsellers first. An item's position is its row in the tables.
-  catalog: Set<ItemId>,
-  items: Profiles,
-  panels: ItemPanels,
-  boost: Boost,
-  histories: Map<UserId, List<ItemId>>,
-}
+pub type Recommender { catalog: Catalog, histories: Map<UserId, List<ItemId>> }
 
 // Learns from a history, in any order. Fails only if the regularization is far too small for it.
 pub fn train(choices: [Choice], settings: Settings = Settings {}) -> Recommender {
@@ -43,10 +30,10 @@ pub fn train(choices: [Choice], settings: Settings = Settings {}) -> Recommender
 
   // The users are sorted so that the order of the choices can't even change the rounding.
   users = histories.keys().sorted_by(user => (-Set.of(histories[user]).size, user))
-  catalog = by_popularity(users, histories)
-  by_user = Links.of(parallel.map(users, user => catalog_rows(histories[user], catalog)))
-  items = training.learn_items(by_user, catalog.size, settings)
-  Recommender { catalog, panels: ItemPanels.of(items), items, boost: settings.boost, histories }
+  ids = by_popularity(users, histories)
+  by_user = Links.of(parallel.map(users, user => catalog_rows(histories[user], ids)))
+  items = training.learn_items(by_user, ids.size, settings)
+  Recommender { catalog: Catalog.new(ids, items, settings.boost), histories }
 }
 
 fn grouped_by_user(choices: [Choice]) -> Map<UserId, List<ItemId>> {
@@ -84,8 +71,8 @@ fn by_popularity(users: [UserId], histories: Map<UserId, List<ItemId>>) -> Set<I
 }
 
 // An item that training didn't see has no row, and says nothing about anyone's taste.
-fn catalog_rows(history: [ItemId], catalog: Set<ItemId>) -> List<u32> {
-  history.filter_map(item => u32(try catalog.position(item)))
+fn catalog_rows(history: [ItemId], ids: Set<ItemId>) -> List<u32> {
+  history.filter_map(item => u32(try ids.position(item)))
 }
 
 // Returns what a user has chosen, in the order that it was given. It's empty for a stranger.
@@ -116,7 +103,7 @@ pub fn Recommender.suggest(
   count: Size,
   reason_count: Size = 3,
 ) -> List<Suggestion> {
-  claim is_fair(result, available, @history(user))
+  tested claim is_fair(result, available, @history(user))
 
   @suggest_for_newcomer(@history(user), available, count, reason_count)
 }
@@ -129,9 +116,10 @@ pub fn Recommender.suggest_for_newcomer(
   count: Size,
   reason_count: Size = 3,
 ) -> List<Suggestion> {
-  claim is_fair(result, available, chosen)
+  tested claim is_fair(result, available, chosen)
 
-  @suggest_for_batch([copy chosen], available, count, reason_count)[0]
+  if count == 0 { return [] }
+  @catalog.suggest(chosen, available, count, reason_count)
 }
 
 // Returns what `suggest` would for each user, in their order. It's several times faster on one
@@ -143,21 +131,27 @@ pub fn Recommender.suggest_for_each(
   count: Size,
   reason_count: Size = 3,
 ) -> List<List<Suggestion>> {
-  claim result.size == users.size
-  claim every i in 0..users.size { is_fair(result[i], available, @history(users[i])) }
+  tested claim result.size == users.size
+  tested claim every i in 0..users.size { is_fair(result[i], available, @history(users[i])) }
 
-  batches = parallel.filled_by(users.size.ceil_div(lane_count), batch => {
-    members = users[batch * lane_count..].first_items(lane_count)
-    @suggest_for_batch(members.map(user => copy @history(user)), available, count, reason_count)
-  })
-
-  var lists = List<List<Suggestion>>()
-  for at, batch in take batches {
-    invariant lists.size == min(at * lane_count, users.size)
-    invariant every i in 0..lists.size { is_fair(lists[i], available, @history(users[i])) }
-
-    lists.append(batch)
+  // For a few people, shelving the available items would take longer than serving them.
+  if count == 0 or users.size < @catalog.size() / 256 {
+    return parallel.map(users, user => @suggest(user, available, count, reason_count))
   }
+
+  stock = @catalog.stock(available)
+  var lists = List.filled(users.size, List<Suggestion>())
+  lists.parallel_chunks((users.size / 16).clamp(16, group_size), (start, edit group) => {
+    var unsorted = Links.new(), links = Links.new(), explainer = Explainer.new()
+    for user in users[start..start + group.size] { @catalog.link(@history(user), edit unsorted) }
+    var order = List.filled_by(group.size, at => at)
+    order.sort_by_int(at => unsorted.size_of(at))
+    for at in order { links.add_row(unsorted.row(at)) }
+    @catalog.rank_each(links, stock, count, (row, candidates, solving, lane) => {
+      group[order[row]] =
+        @catalog.explained(candidates, links.row(row), solving, lane, reason_count, edit explainer)
+    })
+  })
 
   lists
 }
@@ -174,80 +168,26 @@ pub fn Recommender.bestsellers(
 
   chosen = Set.of(@history(user))
   var items = List<ItemId>()
-  for row in 0..@catalog.size {
+  for row in 0..@catalog.size() {
     invariant every item in items {
       available.has(item)
         and not chosen.has(item)
-        and @catalog.position(item) is some(at)
+        and @catalog.row_of(item) is some(at)
         and at < row
     }
 
     if items.size == count { break }
-    item = @catalog.key_at(row)
+    item = @catalog.item_at(row)
     if available.has(item) and not chosen.has(item) { items.push(item) }
   }
 
   items
 }
 
-// Serves up to sixteen people together.
-fn Recommender.suggest_for_batch(
-  self,
-  histories: [List<ItemId>],
-  available: Set<ItemId>,
-  count: Size,
-  reason_count: Size,
-) -> List<List<Suggestion>> {
-  claim result.size == histories.size
-  claim every i in 0..histories.size { is_fair(result[i], available, histories[i]) }
-
-  links = @links_of(histories)
-  if solver.batch_size(@items, links, 0, histories.size) < histories.size {
-    return histories.map(history => @suggest_for_newcomer(history, available, count, reason_count))
-  }
-
-  var solving = Solver.new(@boost), rows = List.filled(histories.size * @items.width, zeros)
-  solving.solve(@items, links, 0, edit rows)
-  var profiles = List.filled(@items.rank, zeros)
-  for person in 0..histories.size {
-    for p in 0..@items.rank {
-      profiles[p][person] = rows[person * @items.width + p / lane_count][p % lane_count]
-    }
-  }
-
-  best = ranking.best_candidates(@panels, profiles, @catalog, available, histories, count)
-  found = reasons.explain(@items, @catalog, links, solving, best, reason_count)
-  var lists = List<List<Suggestion>>()
-  for person, why in take found { lists.push(with_reasons(best[person], why)) }
-  lists
-}
-
-fn with_reasons(candidates: [Candidate], take found: List<List<Reason>>) -> List<Suggestion> {
-  require found.size == candidates.size
-
-  claim result.size == candidates.size
-  claim every i in 0..result.size { result[i].item == candidates[i].item }
-
-  var list = List<Suggestion>()
-  for at, why in take found {
-    list.push(Suggestion { item: candidates[at].item, score: candidates[at].score, reasons: why })
-  }
-
-  list
-}
-
-fn Recommender.links_of(self, histories: [List<ItemId>]) -> Links {
-  Links.of(histories.map(history => catalog_rows(history, @catalog)))
-}
-
 // Returns the numbers that describe a user's taste. A score is their dot product with an item's.
 pub fn Recommender.user_profile(self, user: UserId) -> List<F32> {
-  var solving = Solver.new(@boost), profile = Profiles.zeros(1, @items.rank)
-  solving.solve(@items, @links_of([copy @history(user)]), 0, edit profile.row(0))
-  profile.numbers(0)
+  @catalog.user_profile(@history(user))
 }
 
 // Returns none for an item that training didn't see.
-pub fn Recommender.item_profile(self, item: ItemId) -> List<F32>? {
-  @items.numbers(try @catalog.position(item))
-}
+pub fn Recommender.item_profile(self, item: ItemId) -> List<F32>? { @catalog.item_profile(item) }

@@ -1,0 +1,108 @@
+// Items' profiles, laid out to be scored 64 at a time.
+//
+// A score can't be more than the product of the two profiles' lengths. So with the longest profiles
+// first, a search can stop as soon as the rest are too short to matter, and its answer is exact.
+
+import ./cholesky { Quad, zero_quad }
+import ./lanes { Lanes, lane_count, plus_scaled, transposed }
+import ./profiles { Profiles, Width }
+
+pub const block_size = 64
+
+pub data Block {
+  // The row of the item in each place, and a bit for each place that has one.
+  rows: [u32; block_size],
+  filled: u64,
+
+  // The length of the longest profile in this block or a later one.
+  longest: F64,
+}
+
+// `numbers[block * width * 16 + p]` has number p of each of that block's profiles.
+pub type Shelf { width: Width, pub readonly blocks: List<Block>, numbers: List<Quad> }
+
+pub simd fn length(profile: [Lanes]) -> F64 {
+  var squares = [0.0; lane_count]
+  for vector in profile {
+    for k in 0..lane_count {
+      squares[k] = F64(vector[k]).mul_add(F64(vector[k]), squares[k])
+    }
+  }
+
+  squares.sum().sqrt()
+}
+
+// Shelves these rows of `items`, in the order given. `lengths` has each row's length.
+pub fn Shelf.of(items: Profiles, lengths: [F64], rows: [u32]) -> Shelf {
+  var blocks = rows.chunks(block_size).map(members => {
+    var block = Block {
+      rows: [members[0]; block_size],
+      filled: u64.max_value() >> (block_size - members.size),
+      longest: 0,
+    }
+
+    block.rows[..members.size].copy_from(members)
+    for row in members { block.longest = max(block.longest, lengths[row]) }
+    block
+  })
+
+  for at in reverse 1..blocks.size {
+    blocks[at - 1].longest = max(blocks[at - 1].longest, blocks[at].longest)
+  }
+
+  stride = items.width * lane_count
+  var numbers = List.filled(blocks.size * stride, zero_quad)
+  numbers.parallel_chunks(64 * stride, (start, edit part) => {
+    for at in 0..part.size / stride {
+      lay_out(items, blocks[start / stride + at].rows, edit part.chunk(at, stride))
+    }
+  })
+
+  Shelf { width: items.width, blocks, numbers }
+}
+
+simd fn lay_out(items: Profiles, rows: [u32; block_size], edit numbers: [Quad]) {
+  for quarter in 0..4 {
+    for v in 0..items.width {
+      vectors = transposed(lane => items.vector(rows[quarter * lane_count + lane], v))
+      edit part = numbers.chunk(v, lane_count)
+      for p in 0..lane_count { part[p][quarter] = vectors[p] }
+    }
+  }
+}
+
+// Whether an item in this block or a later one could score `bar` or more, for a profile of this
+// length. The margins are well above what rounding and underflow can add to a score.
+pub inline fn Block.may_reach(self, profile_length: F64, bar: F32) -> Bool {
+  @longest * profile_length * 1.001 + 1e-40 >= F64(bar)
+}
+
+// Scores one block for the n profiles that are in `rows` of a table.
+pub inline fn Shelf.score<n>(
+  self,
+  block: Size,
+  table: [Lanes],
+  rows: [Size; n],
+  edit scores: [Quad],
+) {
+  require scores.size >= n
+
+  var sums = [zero_quad; n]
+  for v in 0..@width {
+    part = @numbers.chunk(block * @width + v, lane_count)
+    var factors = [lanes.zeros; n]
+    for r in 0..n { factors[r] = table[rows[r] * @width + v] }
+    for p, quad in part {
+      var vectors = zero_quad
+      for c in 0..4 { vectors[c] = quad[c] }
+      for r in 0..n {
+        factor = factors[r][p]
+        for c in 0..4 { sums[r][c] = plus_scaled(sums[r][c], vectors[c], factor) }
+      }
+    }
+  }
+
+  for r in 0..n {
+    for c in 0..4 { scores[r][c] = sums[r][c] }
+  }
+}

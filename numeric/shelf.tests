@@ -1,0 +1,29 @@
+import ./lanes { zeros }
+
+// Small whole numbers are exact in an F32, so these scores have no rounding.
+test "each score is the dot product of two profiles, and is within its block's reach" {
+  (rank, item_count) = (each(1, 17), each(1, 64, 65, 257))
+  items = Profiles.filled_by(item_count, rank, (item, p) => F32((item * 3 + p * p) % 23 - 11))
+  users = Profiles.filled_by(16, rank, (user, p) => F32((user * 5 + p) % 19 - 9))
+  lengths = List.filled_by(item_count, item => length(items.row(item)))
+  rows = List.filled_by(item_count, item => u32(item)).reversed()
+  shelf = Shelf.of(items, lengths, rows)
+  expect shelf.blocks.sum(block => block.filled.count_ones()) == item_count
+
+  members: [Size; 4] = [3, 15, 0, 3]
+  for place, item in rows {
+    (block, at) = (place / block_size, place % block_size)
+    var scores = [zero_quad; 4], alone = [zero_quad]
+    shelf.score<4>(block, users.vectors, members, edit scores)
+    shelf.score<1>(block, users.vectors, [15], edit alone)
+    expect alone[0] == scores[1] and shelf.blocks[block].rows[at] == item
+    for r, user in members {
+      var expected = F32(0)
+      for p in 0..rank { expected += users.at(user, p) * items.at(item, p) }
+      expect scores[r][at / lane_count][at % lane_count] == expected
+      expect shelf.blocks[..block + 1].all(
+        each => each.may_reach(length(users.row(user)), expected)
+      )
+    }
+  }
+}

@@ -1,0 +1,135 @@
+// What training learned about the items, and how it's used to serve one person or many.
+
+import ../choices { ItemId }
+import ../numeric/lanes { Lanes, lane_count, zeros }
+import ../numeric/links { Links, Row }
+import ../numeric/profiles { Profiles }
+import ../numeric/shelf
+import ../numeric/solver { Solver }
+import ../numeric/training { Boost }
+import ./ranking { Ranker, Stock }
+import ./reasons { Explainer, Reason }
+import ./shortlist { Candidate, Count }
+
+// A score is near 1 for an item that people with this taste nearly all choose, and near 0 for one
+// that they don't. It isn't a probability, and can be outside that range. The reasons are the past
+// choices that added most to it, largest first.
+pub data Suggestion { item: ItemId, score: F32, reasons: List<Reason> }
+
+pub type Catalog {
+  // The items that training saw, bestsellers first. An item's position is its row in the tables.
+  ids: Set<ItemId>,
+  items: Profiles,
+  lengths: List<F64>,
+  everything: Stock,
+  boost: Boost,
+}
+
+pub fn Catalog.new(take ids: Set<ItemId>, take items: Profiles, boost: Boost) -> Catalog {
+  lengths = List.filled_by(items.count, row => shelf.length(items.row(row)))
+  var rows = List.filled_by(items.count, row => u32(row))
+  rows.sort_by_int(row => -Int(F32(lengths[row]).ordered_bits()))
+  Catalog { ids, everything: Stock.of(items, lengths, rows), items, lengths, boost }
+}
+
+pub fn Catalog.size(self) -> Size { @items.count }
+
+pub inline fn Catalog.item_at(self, row: Int) -> ItemId { @ids.key_at(row) }
+
+pub inline fn Catalog.row_of(self, item: ItemId) -> u32? { u32(try @ids.position(item)) }
+
+// Adds a row of links for a history. An item that training didn't see says nothing about anyone's
+// taste, so it's left out.
+pub fn Catalog.link(self, history: [ItemId], edit links: Links) {
+  links.add_choices(history.filter_map(item => @row_of(item)))
+}
+
+pub fn Catalog.item_profile(self, item: ItemId) -> List<F32>? { @items.numbers(try @row_of(item)) }
+
+pub fn Catalog.user_profile(self, history: [ItemId]) -> List<F32> {
+  var links = Links.new(), solving = Solver.new(@boost), profile = Profiles.zeros(1, @items.rank)
+  @link(history, edit links)
+  solving.solve(@items, links, 0, edit profile.row(0))
+  profile.numbers(0)
+}
+
+// Serves one person. If much is available, only the items that could make the list are looked up.
+pub fn Catalog.suggest(
+  self,
+  history: [ItemId],
+  available: Set<ItemId>,
+  count: Count,
+  reason_count: Size,
+) -> List<Suggestion> {
+  var links = Links.new()
+  @link(history, edit links)
+  var solving = Solver.new(@boost)
+  var profile = List.filled(@items.width, zeros)
+  var explainer = Explainer.new()
+  solving.solve(@items, links, 0, edit profile)
+
+  if available.size <= @size() / 16 {
+    rows =
+      available.filter_map(item => @row_of(item)).into_filtered(row => not links.row(0).has(row))
+    stock = Stock.of_unchosen(@items, @lengths, rows)
+    var ranker = Ranker.new(stock, 1, count)
+    ranker.rank(stock, profile, 1, links, 0, _ => true)
+    return @explained(ranker.lists[0], links.row(0), solving, 0, reason_count, edit explainer)
+  }
+
+  var ranker = Ranker.new(@everything, 1, count)
+  ranker.rank(@everything, profile, 1, links, 0, row => available.has(@item_at(row)))
+  @explained(ranker.lists[0], links.row(0), solving, 0, reason_count, edit explainer)
+}
+
+// Shelves the available items by themselves, which pays if many people are to be served.
+pub fn Catalog.stock(self, available: Set<ItemId>) -> Stock {
+  Stock.of(@items, @lengths, @everything.rows_where(row => available.has(@item_at(row))))
+}
+
+// Calls `found` with the number of each row of `links`, its best candidates, and the solver and
+// lane that have its equations. It's fastest if the rows are sorted by their sizes.
+pub inline fn Catalog.rank_each(
+  self,
+  links: Links,
+  stock: Stock,
+  count: Count,
+  found: fn(Size, [Candidate], Solver, Size),
+) {
+  var solving = Solver.new(@boost), ranker = Ranker.new(stock, lane_count, count)
+  var profiles = List.filled(lane_count * @items.width, zeros), first: Size = 0
+  while first < links.count() {
+    people = solver.batch_size(@items, links, first, links.count())
+    edit batch = profiles[..people * @items.width]
+    solving.solve(@items, links, first, edit batch)
+    ranker.rank(stock, batch, people, links, first, _ => true)
+    for lane in 0..people { found(first + lane, ranker.lists[lane], solving, lane) }
+    first += people
+  }
+}
+
+// Gives the candidates of the person in the solver's `lane` their reasons.
+pub fn Catalog.explained(
+  self,
+  candidates: [Candidate],
+  links: Row,
+  solving: Solver,
+  lane: Size,
+  reason_count: Size,
+  edit explainer: Explainer,
+) -> List<Suggestion> {
+  var list = List<Suggestion>()
+  list.reserve_exact(candidates.size)
+  for group in candidates.chunks(lane_count) {
+    if reason_count > 0 { explainer.split(@items, solving, lane, links, group) }
+    for k, candidate in group {
+      list.push(Suggestion {
+        item: @item_at(candidate.row),
+        score: candidate.score,
+        reasons: explainer.reasons(k, links, reason_count, row => @item_at(row)),
+      })
+    }
+  }
+
+  list
+}

@@ -1,0 +1,80 @@
+// Keeps the best few of the items that it's offered.
+
+import ../numeric/lanes { Lanes, lane_count }
+
+// `row` is the item's position in the catalog.
+pub data Candidate { row: u32, score: F32 }
+
+// A tie goes to the earlier row, which is the better seller.
+fn is_better(a: Candidate, b: Candidate) -> Bool {
+  a.score > b.score or (a.score == b.score and a.row < b.row)
+}
+
+const lowest = -F32.infinity()
+
+pub type Shortlist {
+  // A list of up to sixteen is kept in order in these, and takes an item without a branch.
+  scores: Lanes = [lowest; lane_count],
+  rows: [u32; lane_count] = [0; lane_count],
+
+  // A longer one is kept here. It's sorted and cut down whenever it has grown to twice its size.
+  pile: List<Candidate> = [],
+  count: Count,
+
+  // An item that scores less than this can't get in.
+  pub readonly bar: F32 = lowest,
+}
+
+pub type Count = Size where it >= 1
+
+pub fn Shortlist.new(count: Count) -> Shortlist { Shortlist { count } }
+
+pub inline fn Shortlist.offer(edit self, row: u32, score: F32) {
+  if @count > lane_count { return @add_to_pile(Candidate { row, score }) }
+
+  var scores = copy @scores, rows = copy @rows
+  var scores_above = [F32.infinity(); lane_count], rows_above = [u32(0); lane_count]
+  for k in 0..lane_count {
+    scores_above[k] = if k == 0 { F32.infinity() } else { scores[(k + 15) & 15] }
+  }
+
+  for k in 0..lane_count { rows_above[k] = rows[(k + 15) & 15] }
+  for k in 0..lane_count {
+    beats_this = (score > scores[k]) | ((score == scores[k]) & (row < rows[k]))
+    beats_above = (score > scores_above[k]) | ((score == scores_above[k]) & (row < rows_above[k]))
+    scores[k] = if beats_above { scores_above[k] } else if beats_this { score } else { scores[k] }
+    rows[k] = if beats_above { rows_above[k] } else if beats_this { row } else { rows[k] }
+  }
+
+  (@scores, @rows) = (scores, rows)
+  @bar = @scores[@count - 1]
+}
+
+fn Shortlist.add_to_pile(edit self, candidate: Candidate) {
+  @pile.push(candidate)
+  if @pile.size == @count or @pile.size - @count == @count {
+    @cut_pile()
+    @bar = @pile[@count - 1].score
+  }
+}
+
+fn Shortlist.cut_pile(edit self) {
+  @pile.sort_with(is_better)
+  @pile.truncate(@count)
+}
+
+// Replaces `best` with the list, best first, and starts a new one.
+pub fn Shortlist.finish(edit self, edit best: List<Candidate>) {
+  best.clear()
+  if @count > lane_count {
+    @cut_pile()
+    swap(edit best, edit @pile)
+  } else {
+    for k in 0..@count {
+      if @scores[k] > lowest { best.push(Candidate { row: @rows[k], score: @scores[k] }) }
+    }
+  }
+
+  @scores = [lowest; lane_count]
+  @bar = lowest
+}
