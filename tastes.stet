@@ -40,7 +40,7 @@ pub type NothingToTest = comparison.NothingToTest
 pub fn train(history: [Choice], settings: Settings = Settings {}) -> Recommender
     fails TooLittleRegularization {
   // No choice is forgotten, so none can be offered back to the user who made it.
-  claim if succeeds {
+  tested claim if succeeds {
     every choice in history { result.history(choice.user).has(choice.item) }
   }
 

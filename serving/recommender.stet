@@ -2,6 +2,7 @@
 
 import parallel
 import ../choices { Choice, ItemId, UserId }
+import ../history/histories { Histories }
 import ../numeric/links { Links }
 import ../numeric/training { Settings }
 import ./catalog { Catalog, Suggestion }
@@ -18,49 +19,40 @@ pub spec fn is_fair(list: [Suggestion], available: Set<ItemId>, chosen: [ItemId]
 
 // A user's profile isn't stored. It's solved for from their choices on each call, so it's never
 // stale, and a newcomer is served in the same way as anyone else.
-pub type Recommender { catalog: Catalog, histories: Map<UserId, List<ItemId>> }
+pub type Recommender {
+  catalog: Catalog,
+  trained: Histories,
+
+  // The whole history of each user who has made a choice since training.
+  changed: Map<UserId, List<ItemId>> = Map(),
+}
 
 // Learns from a history, in any order. Fails only if the regularization is far too small for it.
 pub fn train(choices: [Choice], settings: Settings = Settings {}) -> Recommender {
-  claim if succeeds {
+  tested claim if succeeds {
     every choice in choices { result.history(choice.user).has(choice.item) }
   }
 
-  histories = grouped_by_user(choices)
+  trained = Histories.of(choices)
 
   // The users are sorted so that the order of the choices can't even change the rounding.
-  users = histories.keys().sorted_by(user => (-Set.of(histories[user]).size, user))
-  ids = by_popularity(users, histories)
-  by_user = Links.of(parallel.map(users, user => catalog_rows(histories[user], ids)))
+  users = List
+    .filled_by(trained.count(), number => number)
+    .sorted_by(number => (-Set.of(trained.at(number)).size, trained.user_at(number)))
+  ids = by_popularity(trained)
+  by_user = Links.of(parallel.map(users, number => catalog_rows(trained.at(number), ids)))
   items = training.learn_items(by_user, ids.size, settings)
-  Recommender { catalog: Catalog.new(ids, items, settings.boost), histories }
-}
-
-fn grouped_by_user(choices: [Choice]) -> Map<UserId, List<ItemId>> {
-  claim every choice in choices {
-    result.get(choice.user) is some(items) and items.has(choice.item)
-  }
-
-  var histories = Map<UserId, List<ItemId>>()
-  for at, choice in choices {
-    invariant every done in choices[..at] {
-      histories.get(done.user) is some(items) and items.has(done.item)
-    }
-
-    histories.get_or_insert(choice.user, []).push(choice.item)
-  }
-
-  histories
+  Recommender { catalog: Catalog.new(ids, items, settings.boost), trained }
 }
 
 // Orders the items by how many different users chose them, and then by their ids.
-fn by_popularity(users: [UserId], histories: Map<UserId, List<ItemId>>) -> Set<ItemId> {
+fn by_popularity(histories: Histories) -> Set<ItemId> {
   choosers = parallel.fold(
-    users.size,
+    histories.count(),
     8,
     Map<ItemId, Int>(),
-    (edit counts, at) => {
-      for item in Set.of(histories[users[at]]) { counts.increment(item) }
+    (edit counts, number) => {
+      for item in Set.of(histories.at(number)) { counts.increment(item) }
     },
     (edit counts, take later) => {
       for item, count in later { counts.get_or_insert(item, 0) += count }
@@ -77,11 +69,14 @@ fn catalog_rows(history: [ItemId], ids: Set<ItemId>) -> List<u32> {
 
 // Returns what a user has chosen, in the order that it was given. It's empty for a stranger.
 pub fn Recommender.history(self, user: UserId) -> [ItemId] {
-  if @histories.get(user) is some(history) { history } else { [] }
+  if @changed.get(user) is some(history) { history } else { @trained.of_user(user) }
 }
 
 // Returns everyone who has chosen anything, in the order of their first choices.
-pub fn Recommender.users(self) -> List<UserId> { @histories.keys() }
+pub fn Recommender.users(self) -> List<UserId> {
+  @trained.users.ids.map(id => UserId(id))
+    + @changed.keys().into_filtered(user => @trained.users.find(Int(user)) is none)
+}
 
 // Adds a choice that was made since training, by anyone. It counts toward that user's next
 // suggestions. The items' profiles and the bestsellers stay as they were trained.
@@ -91,7 +86,8 @@ pub fn Recommender.record(edit self, choice: Choice) {
     other == choice.user or @history(other) == (old self).history(other)
   }
 
-  @histories.get_or_insert(choice.user, []).push(choice.item)
+  if not @changed.has(choice.user) { @changed[choice.user] = copy @trained.of_user(choice.user) }
+  @changed[choice.user].push(choice.item)
 }
 
 // Returns the `count` best items that are available and that the user hasn't chosen, best first.
