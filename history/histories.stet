@@ -19,12 +19,23 @@ pub type Histories { pub readonly users: Numbering, spans: List<Span>, items: Li
 
 pub inline fn Histories.count(self) -> Size { @spans.size }
 
+pub fn Histories.choice_count(self) -> Size { @items.size }
+
 pub inline fn Histories.user_at(self, number: Int) -> UserId { UserId(@users.ids[number]) }
 
 // Returns what a user chose, in the order that it was given.
 pub inline fn Histories.at(self, number: Int) -> [ItemId] {
   span = @spans[number]
   @items[span.start..span.end]
+}
+
+// Starts loading the histories that are soon to be read, by a loop that's at step `at` of `count`.
+pub inline fn Histories.prefetch(self, at: Int, count: Size, number_at: fn(Int) -> Int) {
+  if at + 16 >= count { return }
+
+  @spans.prefetch(number_at(at + 16))
+  span = @spans[number_at(at + 4)]
+  for line in 0..4 { @items.prefetch(min(span.start + 8 * line, span.end - 1)) }
 }
 
 // It's empty for a stranger.

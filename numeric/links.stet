@@ -4,6 +4,7 @@
 // Each link has a strength, which is 1 for a single choice, and grows with the logarithm of the
 // number of repeats. A chosen pair counts `1 + boost * strength` times as much as any other.
 
+import parallel
 import sorted/numbers
 
 // One row's links. Most are for single choices, so those come first and store no strength. The
@@ -42,10 +43,59 @@ pub fn Links.of(rows: [List<u32>]) -> Links {
   links
 }
 
+// Does what `Links.of` does, on all cores. `choose` pushes a row's numbers to an empty list, and
+// `sizes` says how many different ones each row has.
+pub inline fn Links.filled_by(sizes: [Size], choose: pure fn(Int, edit List<u32>)) -> Links {
+  var starts = List.filled(sizes.size + 1, Start { link: 0, strength: 0 })
+  for row, size in sizes { starts[row + 1].link = starts[row].link + size }
+
+  bounds = cut_rows(sizes.size, 32_768, row => 4 + sizes[row])
+  var to = List<u32>.filled(starts[sizes.size].link, 0)
+  parts = parallel.map_parts(edit to, bounds.map(row => starts[row].link), (part, edit own) => {
+    var chosen = List<u32>(), repeats = List<Repeat>(), done = 0
+    var strengths = List<F32>(), ends = List<Size>()
+    for row in bounds[part]..bounds[part + 1] {
+      chosen.clear()
+      choose(row, edit chosen)
+      done += write_row(edit chosen, edit repeats, edit own[done..], edit strengths)
+      ends.push(strengths.size)
+    }
+
+    (strengths, ends)
+  })
+
+  var strengths = List<F32>()
+  strengths.reserve_exact(parts.sum(part => part.0.size))
+  for part, (own, ends) in parts {
+    for at, end in ends {
+      starts[bounds[part] + at + 1].strength = strengths.size + end
+    }
+
+    strengths.extend(own)
+  }
+
+  Links { starts, to, strengths }
+}
+
+// Returns the bounds that cut `count` rows into parts, each with about `enough` work.
+pub inline fn cut_rows(count: Size, enough: Int, work_of: fn(Int) -> Int) -> List<Int> {
+  var bounds: List<Int> = [0], work = 0
+  for row in 0..count {
+    work += work_of(row)
+    if work >= enough or row + 1 == count {
+      bounds.push(row + 1)
+      work = 0
+    }
+  }
+
+  bounds
+}
+
 pub fn Links.add_choices(edit self, take chosen: List<u32>) {
   first = @to.size
   @to.grow_by(chosen.size, 0)
-  size = write_row(edit chosen, edit @to[first..], edit @strengths)
+  var repeats = List<Repeat>()
+  size = write_row(edit chosen, edit repeats, edit @to[first..], edit @strengths)
   @to.truncate(first + size)
   @starts.push(Start { link: @to.size, strength: @strengths.size })
 }
@@ -56,24 +106,37 @@ pub fn Links.add_row(edit self, row: Row) {
   @starts.push(Start { link: @to.size, strength: @strengths.size })
 }
 
-// Writes a link to each different number in `chosen`, which it spoils. Returns how many there are.
-fn write_row(edit chosen: [u32], edit to: [u32], edit strengths: List<F32>) -> Size {
+data Repeat { number: u32, times: Size }
+
+fn strength_of(times: Size) -> F32 { F32(1 + times).log2() }
+
+const usual_strengths: List<F32> = List.filled_by(64, times => strength_of(times))
+
+// Writes a link to each different number in `chosen`, and returns how many there are. `repeats` is
+// scratch space. Where a run ends is hard to predict, so the first loop doesn't branch on it.
+fn write_row(
+  edit chosen: [u32],
+  edit repeats: List<Repeat>,
+  edit to: [u32],
+  edit strengths: List<F32>,
+) -> Size {
   numbers.sort_u32s(edit chosen)
-  var single_count = 0, repeated_count = 0, at = 0
-  while at < chosen.size {
-    (first, number) = (at, chosen[at])
-    while at < chosen.size and chosen[at] == number { at += 1 }
-    if at - first == 1 {
-      to[single_count] = number
-      single_count += 1
-    } else {
-      chosen[repeated_count] = number
-      repeated_count += 1
-      strengths.push(F32(1 + at - first).log2())
-    }
+  repeats.grow_to(chosen.size / 2 + 1, Repeat { number: 0, times: 0 })
+  var single_count = 0, repeated_count = 0, times: Size = 1
+  for at, number in chosen {
+    goes_on = Int(chosen.get(at + 1) == number)
+    to[single_count] = number
+    repeats[repeated_count] = Repeat { number, times }
+    single_count += (1 - goes_on) & Int(times == 1)
+    repeated_count += (1 - goes_on) & Int(times > 1)
+    times = times * goes_on + 1
   }
 
-  to[single_count..single_count + repeated_count].copy_from(chosen[..repeated_count])
+  for at, repeat in repeats[..repeated_count] {
+    to[single_count + at] = repeat.number
+    strengths.push(usual_strengths.get(repeat.times) else strength_of(repeat.times))
+  }
+
   single_count + repeated_count
 }
 

@@ -21,3 +21,14 @@ test "transposing keeps each link and its strength" (rows: List<List<Column>>) {
 
   expect other.transposed(rows.size) == links
 }
+
+test "a strength is the logarithm of one more than the repeats, however many" {
+  times = each(2, 63, 64, 1000)
+  expect Links.of([List.filled(times, 5)]).row(0).strengths == [F32(1 + times).log2()]
+}
+
+test "a table that's filled in several parts is the same" {
+  rows = List.filled_by(9000, row => List.filled_by(row % 5, at => u32(row * at % 4)))
+  sizes = rows.map(row => Size(Set.of(row).size))
+  expect Links.filled_by(sizes, (row, edit chosen) => chosen.extend(rows[row])) == Links.of(rows)
+}

@@ -72,15 +72,6 @@ fn fit(edit fitted: Profiles, fixed: Profiles, links: Links, parts: [Int], boost
 }
 
 // Cuts the rows into parts that take about a third of a millisecond each.
-fn even_parts(links: Links) -> List<Int> {
-  var bounds: List<Int> = [0], work = 0
-  for row in 0..links.count() {
-    work += 8 + links.size_of(row)
-    if work >= 32_768 or row + 1 == links.count() {
-      bounds.push(row + 1)
-      work = 0
-    }
-  }
-
-  bounds
+fn even_parts(table: Links) -> List<Int> {
+  links.cut_rows(table.count(), 32_768, row => 8 + table.size_of(row))
 }

@@ -3,6 +3,7 @@
 import parallel
 import ../choices { Choice, ItemId, UserId }
 import ../history/histories { Histories }
+import ../history/table { Table }
 import ../numeric/links { Links }
 import ../numeric/training { Settings }
 import ./catalog { Catalog, Suggestion }
@@ -34,37 +35,9 @@ pub fn train(choices: [Choice], settings: Settings = Settings {}) -> Recommender
   }
 
   trained = Histories.of(choices)
-
-  // The users are sorted so that the order of the choices can't even change the rounding.
-  users = List
-    .filled_by(trained.count(), number => number)
-    .sorted_by(number => (-Set.of(trained.at(number)).size, trained.user_at(number)))
-  ids = by_popularity(trained)
-  by_user = Links.of(parallel.map(users, number => catalog_rows(trained.at(number), ids)))
-  items = training.learn_items(by_user, ids.size, settings)
-  Recommender { catalog: Catalog.new(ids, items, settings.boost), trained }
-}
-
-// Orders the items by how many different users chose them, and then by their ids.
-fn by_popularity(histories: Histories) -> Set<ItemId> {
-  choosers = parallel.fold(
-    histories.count(),
-    8,
-    Map<ItemId, Int>(),
-    (edit counts, number) => {
-      for item in Set.of(histories.at(number)) { counts.increment(item) }
-    },
-    (edit counts, take later) => {
-      for item, count in later { counts.get_or_insert(item, 0) += count }
-    },
-  )
-
-  Set.of(choosers.keys().sorted_by(item => (-choosers[item], item)))
-}
-
-// An item that training didn't see has no row, and says nothing about anyone's taste.
-fn catalog_rows(history: [ItemId], ids: Set<ItemId>) -> List<u32> {
-  history.filter_map(item => u32(try ids.position(item)))
+  table = Table.of(trained)
+  items = training.learn_items(table.by_user, table.items.size, settings)
+  Recommender { catalog: Catalog.new(Set.of(table.items), items, settings.boost), trained }
 }
 
 // Returns what a user has chosen, in the order that it was given. It's empty for a stranger.
