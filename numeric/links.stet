@@ -13,13 +13,15 @@ pub data Row { to: [u32], strengths: [F32] }
 
 pub inline fn Row.single_count(self) -> Int { @to.size - @strengths.size }
 
+pub inline fn Row.singles(self) -> [u32] { @to[..@single_count()] }
+
+pub inline fn Row.repeats(self) -> [u32] { @to[@single_count()..] }
+
 pub inline fn Row.strength(self, link: Int) -> F32 {
   if link < @single_count() { 1 } else { @strengths[link - @single_count()] }
 }
 
-pub fn Row.has(self, target: u32) -> Bool {
-  is_in(@to[..@single_count()], target) or is_in(@to[@single_count()..], target)
-}
+pub fn Row.has(self, target: u32) -> Bool { is_in(@singles(), target) or is_in(@repeats(), target) }
 
 fn is_in(rising: [u32], target: u32) -> Bool {
   rising.get(rising.partition_point(each => each < target)) == target
@@ -158,39 +160,80 @@ pub inline fn Links.near(self, first: Int, size: Size) -> [u32] {
   @to[start..start + size]
 }
 
-// Returns the same links as seen from the other side, which has `count` rows.
+// Returns the same links as seen from the other side, which has `count` rows. Bands of rows are
+// turned around on all cores, and then joined. Each has enough links to be worth its own counts.
 pub fn Links.transposed(self, count: Size) -> Links {
-  var singles = List<Size>.filled(count, 0), repeats = List<Size>.filled(count, 0)
-  for at in 0..@count() {
-    row = @row(at)
-    for to in row.to[..row.single_count()] { singles[to] += 1 }
-    for to in row.to[row.single_count()..] { repeats[to] += 1 }
+  bounds = cut_rows(@count(), max(@to.size / 16, 4 * count), row => @size_of(row))
+  bands =
+    parallel.filled_by(bounds.size - 1, at => @transposed_band(bounds[at], bounds[at + 1], count))
+  starts = parallel.filled_by(count + 1, row => Start {
+    link: bands.sum(band => band.starts[row].link),
+    strength: bands.sum(band => band.starts[row].strength),
+  })
+
+  var to = List<u32>.filled(@to.size, 0), strengths = List<F32>.filled(@strengths.size, 0)
+  parts = cut_rows(count, 65_536, row => 64 + starts[row + 1].link - starts[row].link)
+  parallel.parts(edit to, parts.map(row => starts[row].link), (part, edit own) => {
+    var done = 0
+    for at in parts[part]..parts[part + 1] {
+      for band in bands { done += put(band.row(at).singles(), edit own[done..]) }
+      for band in bands { done += put(band.row(at).repeats(), edit own[done..]) }
+    }
+  })
+
+  parallel.parts(edit strengths, parts.map(row => starts[row].strength), (part, edit own) => {
+    var done = 0
+    for at in parts[part]..parts[part + 1] {
+      for band in bands { done += put(band.row(at).strengths, edit own[done..]) }
+    }
+  })
+
+  Links { starts, to, strengths }
+}
+
+inline fn put<T: Plain>(run: [T], edit room: [T]) -> Size {
+  room[..run.size].copy_from(run)
+  run.size
+}
+
+// Where the next link of each kind goes, or at first how many there are.
+data Cursor { single: Size = 0, repeat: Size = 0, strength: Size = 0 }
+
+fn Links.transposed_band(self, first: Int, end: Int, count: Size) -> Links {
+  var cursors = List.filled(count, Cursor {})
+  for at in first..end {
+    for to in @row(at).singles() { cursors[to].single += 1 }
+    for to in @row(at).repeats() { cursors[to].repeat += 1 }
   }
 
-  var other = Links { to: List.filled(@to.size, 0), strengths: List.filled(@strengths.size, 0) }
-  for row in 0..count {
-    start = other.starts[row]
-    other.starts.push(Start {
-      link: start.link + singles[row] + repeats[row],
-      strength: start.strength + repeats[row],
-    })
-  }
-
-  for at in reverse 0..@count() {
-    row = @row(at)
-    for to in row.to[..row.single_count()] {
-      singles[to] -= 1
-      other.to[other.starts[to].link + singles[to]] = u32(at)
+  var starts = List.filled(count + 1, Start { link: 0, strength: 0 })
+  for row, edit cursor in cursors {
+    Start { link, strength } = starts[row]
+    starts[row + 1] = Start {
+      link: link + cursor.single + cursor.repeat,
+      strength: strength + cursor.repeat,
     }
 
-    for i, to in row.to[row.single_count()..] {
-      (start, end) = (other.starts[to], other.starts[Int(to) + 1])
-      repeats[to] -= 1
-      strength_at = start.strength + repeats[to]
-      other.strengths[strength_at] = row.strengths[i]
-      other.to[end.link - (end.strength - strength_at)] = u32(at)
+    cursor = Cursor { single: link, repeat: link + cursor.single, strength }
+  }
+
+  var back = List<u32>.filled(starts[count].link, 0)
+  var strengths = List<F32>.filled(starts[count].strength, 0)
+  for at in first..end {
+    row = @row(at)
+    for to in row.singles() {
+      back[cursors[to].single] = u32(at)
+      cursors[to].single += 1
+    }
+
+    for i, to in row.repeats() {
+      edit cursor = cursors[to]
+      back[cursor.repeat] = u32(at)
+      strengths[cursor.strength] = row.strengths[i]
+      cursor.repeat += 1
+      cursor.strength += 1
     }
   }
 
-  other
+  Links { starts, to: back, strengths }
 }

@@ -32,3 +32,13 @@ test "a table that's filled in several parts is the same" {
   sizes = rows.map(row => Size(Set.of(row).size))
   expect Links.filled_by(sizes, (row, edit chosen) => chosen.extend(rows[row])) == Links.of(rows)
 }
+
+test "a table that's transposed in several bands and parts is the plain one" {
+  rows = List.filled_by(300, row => List.filled_by(row % 90, at => u32(row * at % 1100)))
+  var columns = List.filled(1100, List<u32>())
+  for row, chosen in rows {
+    for column in chosen { columns[column].push(u32(row)) }
+  }
+
+  expect Links.of(rows).transposed(1100) == Links.of(columns)
+}
