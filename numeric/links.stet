@@ -102,10 +102,21 @@ pub fn Links.add_choices(edit self, take chosen: List<u32>) {
   @starts.push(Start { link: @to.size, strength: @strengths.size })
 }
 
-pub fn Links.add_row(edit self, row: Row) {
-  @to.extend(row.to)
-  @strengths.extend(row.strengths)
-  @starts.push(Start { link: @to.size, strength: @strengths.size })
+pub fn Links.of_rows(rows: [Row]) -> Links {
+  var links = Links {}
+  links.to.reserve_exact(rows.sum(row => row.to.size))
+  for at, row in rows {
+    if rows.get(at + 8) is some(later) {
+      later.to.prefetch(0)
+      later.strengths.prefetch(0)
+    }
+
+    links.to.extend(row.to)
+    links.strengths.extend(row.strengths)
+    links.starts.push(Start { link: links.to.size, strength: links.strengths.size })
+  }
+
+  links
 }
 
 data Repeat { number: u32, times: Size }

@@ -87,15 +87,21 @@ pub fn Catalog.stock(self, available: Set<ItemId>) -> Stock {
   Stock.of(@items, @lengths, @everything.rows_where(row => available.has(@item_at(row))))
 }
 
-// Calls `found` with the number of each row of `links`, its best candidates, and the solver and
-// lane that have its equations. It's fastest if the rows are sorted by their sizes.
+// Returns how many of so many people should be given to `rank_each` at a time.
+pub fn group_size(people: Size) -> Size { (people / 16).clamp(16, 1024) }
+
+// Calls `found` with each person's position, their best candidates, and the solver and lane that
+// have their equations. People with like numbers of links are solved for together.
 pub inline fn Catalog.rank_each(
   self,
-  links: Links,
+  group: [Row],
   stock: Stock,
   count: Count,
   found: fn(Size, [Candidate], Solver, Size),
 ) {
+  var order = List<Size>.filled_by(group.size, at => at)
+  order.sort_by_int(at => group[at].to.size)
+  links = Links.of_rows(order.map(at => group[at]))
   var solving = Solver.new(@boost), ranker = Ranker.new(stock, lane_count, count)
   var profiles = List.filled(lane_count * @items.width, zeros), first: Size = 0
   while first < links.count() {
@@ -103,7 +109,10 @@ pub inline fn Catalog.rank_each(
     edit batch = profiles[..people * @items.width]
     solving.solve(@items, links, first, edit batch)
     ranker.rank(stock, batch, people, links, first, _ => true)
-    for lane in 0..people { found(first + lane, ranker.lists[lane], solving, lane) }
+    for lane in 0..people {
+      found(order[first + lane], ranker.lists[lane], solving, lane)
+    }
+
     first += people
   }
 }

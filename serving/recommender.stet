@@ -6,11 +6,11 @@ import ../history/histories { Histories }
 import ../history/table { Table }
 import ../numeric/links { Links }
 import ../numeric/training { Settings }
-import ./catalog { Catalog, Suggestion }
+import ./catalog { Suggestion }
+import ./model { Model }
+import ./ranking { Stock }
 import ./reasons { Explainer }
-
-// How many people are sorted into batches together, and served by one core.
-const group_size = 1024
+import ./shortlist { Count }
 
 // Every suggestion is available and wasn't chosen, and no item comes twice.
 pub spec fn is_fair(list: [Suggestion], available: Set<ItemId>, chosen: [ItemId]) -> Bool {
@@ -21,7 +21,7 @@ pub spec fn is_fair(list: [Suggestion], available: Set<ItemId>, chosen: [ItemId]
 // A user's profile isn't stored. It's solved for from their choices on each call, so it's never
 // stale, and a newcomer is served in the same way as anyone else.
 pub type Recommender {
-  catalog: Catalog,
+  model: Model,
   trained: Histories,
 
   // The whole history of each user who has made a choice since training.
@@ -35,9 +35,7 @@ pub fn train(choices: [Choice], settings: Settings = Settings {}) -> Recommender
   }
 
   trained = Histories.of(choices)
-  table = Table.of(trained)
-  items = training.learn_items(table.by_user, table.items.size, settings)
-  Recommender { catalog: Catalog.new(Set.of(table.items), items, settings.boost), trained }
+  Recommender { model: Model.of(Table.of(trained), settings), trained }
 }
 
 // Returns what a user has chosen, in the order that it was given. It's empty for a stranger.
@@ -88,7 +86,7 @@ pub fn Recommender.suggest_for_newcomer(
   tested claim is_fair(result, available, chosen)
 
   if count == 0 { return [] }
-  @catalog.suggest(chosen, available, count, reason_count)
+  @model.catalog.suggest(chosen, available, count, reason_count)
 }
 
 // Returns what `suggest` would for each user, in their order. It's several times faster on one
@@ -104,25 +102,40 @@ pub fn Recommender.suggest_for_each(
   tested claim every i in 0..users.size { is_fair(result[i], available, @history(users[i])) }
 
   // For a few people, shelving the available items would take longer than serving them.
-  if count == 0 or users.size < @catalog.size() / 256 {
+  if count == 0 or users.size < @model.catalog.size() / 256 {
     return parallel.map(users, user => @suggest(user, available, count, reason_count))
   }
 
-  stock = @catalog.stock(available)
+  stock = @model.catalog.stock(available)
   var lists = List.filled(users.size, List<Suggestion>())
-  lists.parallel_chunks((users.size / 16).clamp(16, group_size), (start, edit group) => {
-    var unsorted = Links.new(), links = Links.new(), explainer = Explainer.new()
-    for user in users[start..start + group.size] { @catalog.link(@history(user), edit unsorted) }
-    var order = List.filled_by(group.size, at => at)
-    order.sort_by_int(at => unsorted.size_of(at))
-    for at in order { links.add_row(unsorted.row(at)) }
-    @catalog.rank_each(links, stock, count, (row, candidates, solving, lane) => {
-      group[order[row]] =
-        @catalog.explained(candidates, links.row(row), solving, lane, reason_count, edit explainer)
-    })
+  lists.parallel_chunks(catalog.group_size(users.size), (start, edit group) => {
+    @serve_group(users[start..start + group.size], stock, count, reason_count, edit group)
   })
 
   lists
+}
+
+fn Recommender.serve_group(
+  self,
+  users: [UserId],
+  stock: Stock,
+  count: Count,
+  reason_count: Size,
+  edit lists: [List<Suggestion>],
+) {
+  var rows = @model.links_of(users.map(user => @trained.users.find(Int(user))))
+  var changed = List<Int>(), fresh = Links.new(), explainer = Explainer.new()
+  for at, user in users {
+    history = @changed.get(user) else continue
+    changed.push(at)
+    @model.catalog.link(history, edit fresh)
+  }
+
+  for row, at in changed { rows[at] = fresh.row(row) }
+  @model.catalog.rank_each(rows, stock, count, (at, candidates, solving, lane) => {
+    lists[at] =
+      @model.catalog.explained(candidates, rows[at], solving, lane, reason_count, edit explainer)
+  })
 }
 
 // Returns the available items that the most people chose in training, apart from this user's own.
@@ -137,16 +150,16 @@ pub fn Recommender.bestsellers(
 
   chosen = Set.of(@history(user))
   var items = List<ItemId>()
-  for row in 0..@catalog.size() {
+  for row in 0..@model.catalog.size() {
     invariant every item in items {
       available.has(item)
         and not chosen.has(item)
-        and @catalog.row_of(item) is some(at)
+        and @model.catalog.row_of(item) is some(at)
         and at < row
     }
 
     if items.size == count { break }
-    item = @catalog.item_at(row)
+    item = @model.catalog.item_at(row)
     if available.has(item) and not chosen.has(item) { items.push(item) }
   }
 
@@ -155,8 +168,10 @@ pub fn Recommender.bestsellers(
 
 // Returns the numbers that describe a user's taste. A score is their dot product with an item's.
 pub fn Recommender.user_profile(self, user: UserId) -> List<F32> {
-  @catalog.user_profile(@history(user))
+  @model.catalog.user_profile(@history(user))
 }
 
 // Returns none for an item that training didn't see.
-pub fn Recommender.item_profile(self, item: ItemId) -> List<F32>? { @catalog.item_profile(item) }
+pub fn Recommender.item_profile(self, item: ItemId) -> List<F32>? {
+  @model.catalog.item_profile(item)
+}

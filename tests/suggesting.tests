@@ -88,9 +88,10 @@ test "a recorded choice counts at once, for that user alone" {
 }
 
 test "serving many users together gives each their own list" {
-  model = tastes.train(three_tastes(2, 40, 30), Settings { rank: 4, sweeps: 3 })
+  var model = tastes.train(three_tastes(2, 40, 30), Settings { rank: 4, sweeps: 3 })
+  for user in [7, 21, 21, 42] { model.record(choice(user, user % 25)) }
 
-  // Some users come twice, and some are strangers.
+  // Some users come twice, some are strangers, and some have chosen more since training.
   users = List.filled_by(each(0, 1, 16, 17, 50), i => UserId(i * 7 % 45))
   expect model.suggest_for_each(users, items_below(25), 4)
     == users.map(user => model.suggest(user, items_below(25), 4))
