@@ -10,6 +10,7 @@ import ./numeric/profiles
 import ./numeric/training
 import ./numeric/whitening
 import ./serving/catalog
+import ./serving/model
 import ./serving/reasons
 import ./serving/recommender
 import ./testing/comparison
@@ -55,7 +56,7 @@ pub fn compare(
   count: Size,
   settings: Settings = Settings {},
 ) -> Comparison fails TooLittleRegularization | NothingToTest {
-  claim before recommender.train(trained_on, _) { trained_on == split.training }
+  claim before model.learn(trained_on, _) { trained_on == split.training }
 
   comparison.compare(split, available, count, settings)
 }

@@ -19,6 +19,8 @@ pub type Histories { pub readonly users: Numbering, spans: List<Span>, items: Li
 
 pub inline fn Histories.count(self) -> Size { @spans.size }
 
+pub fn Histories.into_users(take self) -> Numbering { take @users }
+
 pub fn Histories.choice_count(self) -> Size { @items.size }
 
 pub inline fn Histories.user_at(self, number: Int) -> UserId { UserId(@users.ids[number]) }

@@ -87,6 +87,11 @@ pub fn Catalog.stock(self, available: Set<ItemId>) -> Stock {
   Stock.of(@items, @lengths, @everything.rows_where(row => available.has(@item_at(row))))
 }
 
+// Returns the rows of the available items, bestsellers first.
+pub fn Catalog.available_rows(self, available: Set<ItemId>) -> List<u32> {
+  List.filled_by(@size(), row => u32(row)).into_filtered(row => available.has(@item_at(row)))
+}
+
 // Returns how many of so many people should be given to `rank_each` at a time.
 pub fn group_size(people: Size) -> Size { (people / 16).clamp(16, 1024) }
 

@@ -1,6 +1,9 @@
 // What training leaves behind. Its table is kept, so that serving everyone needn't look up and sort
 // their choices again.
 
+import ../choices { Choice }
+import ../history/histories { Histories }
+import ../history/numbering { Numbering }
 import ../history/table { Table }
 import ../numeric/links { Links, Row }
 import ../numeric/training { Settings }
@@ -12,6 +15,15 @@ pub fn Model.of(take table: Table, settings: Settings) -> Model {
   Table { items, by_user, rows } = take table
   profiles = training.learn_items(by_user, items.size, settings)
   Model { catalog: Catalog.new(Set.of(items), profiles, settings.boost), by_user, rows }
+}
+
+// Trains without keeping the histories, which would take more memory than training does. Returns
+// the users' numbers too.
+pub fn learn(choices: [Choice], settings: Settings) -> (Numbering, Model) {
+  grouped = Histories.of(choices)
+  table = Table.of(grouped)
+  users = grouped.into_users()
+  (users, Model.of(table, settings))
 }
 
 // Returns the links of each user, given their numbers. One that training didn't see has none. With

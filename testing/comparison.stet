@@ -2,9 +2,14 @@
 
 import parallel
 import unicode
-import ../choices { ItemId, UserId }
+import sorted/numbers
+import ../choices { ItemId }
+import ../history/histories { Histories }
+import ../numeric/links { Links, Row }
 import ../numeric/training { Settings }
-import ../serving/recommender { Recommender }
+import ../serving/catalog { Catalog }
+import ../serving/model { Model }
+import ../serving/ranking { Stock }
 import ./splitting { Split }
 
 // How well one kind of list foresaw the held-back choices.
@@ -52,44 +57,122 @@ pub fn compare(
   count: Size,
   settings: Settings,
 ) -> Comparison {
-  // The model is trained on the training part alone, and is told nothing afterward.
-  claim before recommender.train(choices, _) { choices == split.training }
-  claim Recommender.record never called
+  // The model is trained on the training part alone. It has no way to be told more afterward.
+  claim before model.learn(choices, _) { choices == split.training }
+  claim Model.of.calls.size <= 1
 
-  var wanted = Map<UserId, Set<ItemId>>()
-  for choice in split.held_back {
-    if available.has(choice.item) { wanted.get_or_insert(choice.user, Set()).add(choice.item) }
+  if not split.held_back.any(choice => available.has(choice.item)) { fail NothingToTest {} }
+
+  (users, learned) = model.learn(split.training, settings)
+  held_back = Histories.of(split.held_back)
+  trial = Trial {
+    catalog: learned.catalog,
+    stock: learned.catalog.stock(available),
+    bestsellers: learned.catalog.available_rows(available),
+    available,
+    count,
   }
 
-  if wanted.is_empty() { fail NothingToTest {} }
+  size = catalog.group_size(held_back.count())
+  group_count = held_back.count().ceil_div(size)
+  results = parallel.fold(
+    group_count,
+    min(group_count, 64),
+    Results.new(learned.catalog.size()),
+    (edit results, group) => {
+      ids = held_back.users.ids.chunk_up_to(group, size)
+      people = learned.links_of(ids.map(id => users.find(id)))
+      trial.run(people, held_back, group * size, edit results)
+    },
+    (edit results, take later) => results.add(later),
+  )
 
-  model = recommender.train(split.training, settings)
-  (users, answers) = (wanted.keys(), wanted.values())
-  personal = model.suggest_for_each(users, available, count, reason_count: 0)
-  bestsellers = parallel.map(users, user => model.bestsellers(user, available, count))
   Comparison {
-    users: users.size,
-    choices: total_size(answers),
-    personal: accuracy(personal.map(list => list.map(each => each.item)), answers),
-    bestsellers: accuracy(bestsellers, answers),
+    users: results.users,
+    choices: results.choices,
+    personal: results.accuracy(results.personal),
+    bestsellers: results.accuracy(results.bestsellers),
   }
 }
 
-fn total_size(sets: [Set<ItemId>]) -> Int { sets.sum(set => set.size) }
+type Trial {
+  catalog: read Catalog,
+  stock: Stock,
+  bestsellers: List<u32>,
+  available: read Set<ItemId>,
+  count: Size,
+}
 
-fn accuracy(lists: [List<ItemId>], answers: [Set<ItemId>]) -> Accuracy {
-  var hits = 0, users_with_hit = 0, offered = Set<ItemId>()
-  for user, list in lists {
-    found = list.count(item => answers[user].has(item))
-    hits += found
-    users_with_hit += Int(found > 0)
-    offered.extend(list)
+// Tests a group of people, who are numbered from `first` in `held_back`.
+fn Trial.run(self, people: [Row], held_back: Histories, first: Int, edit results: Results) {
+  var tested = List<Row>(), wanted = Links.new(), items = List<Int>(), list = List<u32>()
+  for at, person in people {
+    held_back.prefetch(first + at, held_back.count(), number => number)
+    items.clear()
+    for item in held_back.at(first + at) {
+      if @available.has(item) { items.push(Int(item)) }
+    }
+
+    if items.is_empty() { continue }
+    numbers.sort_ints(edit items)
+    items.dedup()
+    results.users += 1
+    results.choices += items.size
+    tested.push(person)
+    wanted.add_choices(items.filter_map(item => @catalog.row_of(ItemId(item))))
   }
 
+  if @count == 0 { return }
+  @catalog.rank_each(tested, @stock, @count, (at, candidates, _, _) => {
+    list.clear()
+    for candidate in candidates { list.push(candidate.row) }
+    results.personal.add_list(list, wanted.row(at))
+
+    list.clear()
+    for row in @bestsellers {
+      if list.size == @count { break }
+      if not tested[at].has(row) { list.push(row) }
+    }
+
+    results.bestsellers.add_list(list, wanted.row(at))
+  })
+}
+
+// What one kind of list has found. `offered` has a flag for each row of the catalog.
+type Tally { hits: Int = 0, users_with_hit: Int = 0, offered: List<Bool> }
+
+fn Tally.add_list(edit self, list: [u32], wanted: Row) {
+  found = list.count(row => wanted.has(row))
+  @hits += found
+  @users_with_hit += Int(found > 0)
+  for row in list { @offered[row] = true }
+}
+
+fn Tally.add(edit self, other: Tally) {
+  @hits += other.hits
+  @users_with_hit += other.users_with_hit
+  for row, edit is_offered in @offered { is_offered = is_offered | other.offered[row] }
+}
+
+type Results { users: Int = 0, choices: Int = 0, personal: Tally, bestsellers: Tally }
+
+fn Results.new(item_count: Size) -> Results {
+  empty = Tally { offered: List.filled(item_count, false) }
+  Results { personal: empty, bestsellers: empty }
+}
+
+fn Results.add(edit self, other: Results) {
+  @users += other.users
+  @choices += other.choices
+  @personal.add(other.personal)
+  @bestsellers.add(other.bestsellers)
+}
+
+fn Results.accuracy(self, tally: Tally) -> Accuracy {
   Accuracy {
-    hits,
-    recall: F64(hits) / F64(total_size(answers)),
-    hit_rate: F64(users_with_hit) / F64(lists.size),
-    items_offered: offered.size,
+    hits: tally.hits,
+    recall: F64(tally.hits) / F64(@choices),
+    hit_rate: F64(tally.users_with_hit) / F64(@users),
+    items_offered: tally.offered.count(is_offered => is_offered),
   }
 }

@@ -1,4 +1,5 @@
-import tastes { Accuracy, Comparison, ItemId, NothingToTest, Settings, Split, UserId }
+import random
+import tastes { Accuracy, Choice, Comparison, ItemId, NothingToTest, Settings, Split, UserId }
 import ./samples { choice, items_below, three_tastes, two_groups }
 
 test "bestsellers leave out what's unavailable or already chosen" {
@@ -67,4 +68,49 @@ test "there has to be something to test on" {
     items_below(8),
     3,
   ) fails NothingToTest {}
+}
+
+// Works out a comparison from the package's other calls, one user at a time.
+fn plain_comparison(
+  split: Split,
+  available: Set<ItemId>,
+  count: Size,
+  settings: Settings,
+) -> Comparison {
+  model = tastes.train(split.training, settings)
+  wanted = Set.of(split.held_back.filter(each => available.has(each.item)))
+  users = Set.of(wanted.map(each => each.user)).keys()
+  personal = users.map(user => model.suggest(user, available, count).map(each => each.item))
+  Comparison {
+    users: users.size,
+    choices: wanted.size,
+    personal: plain_accuracy(users, personal, wanted),
+    bestsellers: plain_accuracy(
+      users,
+      users.map(user => model.bestsellers(user, available, count)),
+      wanted,
+    ),
+  }
+}
+
+fn plain_accuracy(users: [UserId], lists: [List<ItemId>], wanted: Set<Choice>) -> Accuracy {
+  found = List.filled_by(users.size, at => {
+    lists[at].count(item => wanted.has(Choice { user: users[at], item }))
+  })
+
+  Accuracy {
+    hits: found.sum(),
+    recall: F64(found.sum()) / F64(wanted.size),
+    hit_rate: F64(found.count(hits => hits > 0)) / F64(users.size),
+    items_offered: Set.of(lists.flatten()).size,
+  }
+}
+
+test "a comparison is what the lists of a trained model add up to" (seed: Int) {
+  var rng = random.new(seed)
+  split = Split.by_time(three_tastes(seed, 30, 24), three_tastes(seed +% 1, 40, 30))
+  available = items_below(30).filter(_ => rng.chance(0.8))
+  (count, settings) = ([0, 1, 5, 17, 100][rng.below(5)], Settings { rank: 3, sweeps: 1 })
+  expect tastes.compare(split, available, count, settings)
+    == plain_comparison(split, available, count, settings)
 }
