@@ -1,7 +1,8 @@
 // Divides a history into choices to learn from and choices to test on.
 
+import parallel
 import random
-import ../choices { Choice }
+import ../choices { Choice, ItemId, UserId }
 
 pub type Share = F64 where 0 <= it <= 1
 
@@ -11,13 +12,37 @@ pub type Split { pub readonly training: List<Choice>, pub readonly held_back: Li
 
 // Holds back about `share` of the pairs of a user and an item, each with all of its repeats.
 pub fn Split.at_random(history: [Choice], share: Share, seed: Int = 0) -> Split {
-  claim result.training == history.filter(choice => not is_drawn(choice, share, seed))
-  claim result.held_back == history.filter(choice => is_drawn(choice, share, seed))
+  tested claim result.training == history.filter(choice => not is_drawn(choice, share, seed))
+  tested claim result.held_back == history.filter(choice => is_drawn(choice, share, seed))
 
+  drawn = parallel.map(history, choice => is_drawn(choice, share, seed))
   Split {
-    training: history.filter(choice => not is_drawn(choice, share, seed)),
-    held_back: history.filter(choice => is_drawn(choice, share, seed)),
+    training: those_marked(history, drawn, false),
+    held_back: those_marked(history, drawn, true),
   }
+}
+
+const part_size = 32_768
+
+// Unlike `parallel.filter`, this writes each choice once, straight to its place.
+fn those_marked(choices: [Choice], marks: [Bool], wanted: Bool) -> List<Choice> {
+  counts = parallel.filled_by(marks.size.ceil_div(part_size), part => {
+    marks.chunk_up_to(part, part_size).count(mark => mark == wanted)
+  })
+
+  var bounds: List<Int> = [0]
+  for part, count in counts { bounds.push(bounds[part] + count) }
+  var kept = List.filled(counts.sum(), Choice { user: UserId(0), item: ItemId(0) })
+  parallel.parts(edit kept, bounds, (part, edit own) => {
+    var from = part * part_size, done = 0
+    while done < own.size {
+      own[done] = choices[from]
+      done += Int(marks[from] == wanted)
+      from += 1
+    }
+  })
+
+  kept
 }
 
 // Each pair has its own draw, so a held-back choice can't even change which others are trained on.

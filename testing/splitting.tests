@@ -27,3 +27,10 @@ test "a later choice that repeats an earlier one isn't tested on" {
   split = Split.by_time([choice(1, 1)], [choice(1, 1), choice(1, 2), choice(2, 1)])
   expect split.training == [choice(1, 1)] and split.held_back == [choice(1, 2), choice(2, 1)]
 }
+
+test "marked choices are kept in order, across the parts" {
+  choices = List.filled_by(2 * part_size + 7, at => choice(at, -at))
+  step = each(3, part_size + 5)
+  expect those_marked(choices, choices.map(each => Int(each.user) % step == 0), true)
+    == choices.filter(each => Int(each.user) % step == 0)
+}
