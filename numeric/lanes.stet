@@ -33,6 +33,22 @@ pub inline fn minus_product(sum: Lanes, a: Lanes, b: Lanes) -> Lanes {
   out
 }
 
+pub inline fn larger(a: Lanes, b: Lanes) -> Lanes {
+  var out = zeros
+  for k in 0..lane_count {
+    out[k] = if a[k] > b[k] { a[k] } else { b[k] }
+  }
+
+  out
+}
+
+// Lane k gets the number that's `turn` lanes further on, around the end.
+pub inline fn turned(vector: Lanes, turn: Int) -> Lanes {
+  var out = zeros
+  for k in 0..lane_count { out[k] = vector[(k + turn) & 15] }
+  out
+}
+
 // Sixteen vectors.
 pub type Square = [Lanes; lane_count]
 

@@ -77,16 +77,16 @@ pub inline fn Block.may_reach(self, profile_length: F64, bar: F32) -> Bool {
   @longest * profile_length * 1.001 + 1e-40 >= F64(bar)
 }
 
-// Scores one block for the n profiles that are in `rows` of a table.
+// Scores one block for the n profiles that are in `rows` of a table. A row's scores go to
+// `scores[row * stride]`.
 pub inline fn Shelf.score<n>(
   self,
   block: Size,
   table: [Lanes],
   rows: [Size; n],
   edit scores: [Quad],
+  stride: Size,
 ) {
-  require scores.size >= n
-
   var sums = [zero_quad; n]
   for v in 0..@width {
     part = @numbers.chunk(block * @width + v, lane_count)
@@ -103,6 +103,7 @@ pub inline fn Shelf.score<n>(
   }
 
   for r in 0..n {
-    for c in 0..4 { scores[r][c] = sums[r][c] }
+    edit own = scores[rows[r] * stride]
+    for c in 0..4 { own[c] = sums[r][c] }
   }
 }

@@ -13,14 +13,14 @@ test "each score is the dot product of two profiles, and is within its block's r
   members: [Size; 4] = [3, 15, 0, 3]
   for place, item in rows {
     (block, at) = (place / block_size, place % block_size)
-    var scores = [zero_quad; 4], alone = [zero_quad]
-    shelf.score<4>(block, users.vectors, members, edit scores)
-    shelf.score<1>(block, users.vectors, [15], edit alone)
-    expect alone[0] == scores[1] and shelf.blocks[block].rows[at] == item
-    for r, user in members {
+    var scores = [zero_quad; 16], alone = [zero_quad]
+    shelf.score<4>(block, users.vectors, members, edit scores, 1)
+    shelf.score<1>(block, users.vectors, [15], edit alone, 0)
+    expect alone[0] == scores[15] and shelf.blocks[block].rows[at] == item
+    for user in members {
       var expected = F32(0)
       for p in 0..rank { expected += users.at(user, p) * items.at(item, p) }
-      expect scores[r][at / lane_count][at % lane_count] == expected
+      expect scores[user][at / lane_count][at % lane_count] == expected
       expect shelf.blocks[..block + 1].all(
         each => each.may_reach(length(users.row(user)), expected)
       )

@@ -2,11 +2,11 @@
 
 import masks
 import ../numeric/cholesky { Quad, zero_quad }
-import ../numeric/lanes { Lanes, lane_count }
+import ../numeric/lanes { Lanes, lane_count, larger }
 import ../numeric/links { Links }
 import ../numeric/profiles { Profiles }
-import ../numeric/shelf { Shelf, block_size }
-import ./shortlist { Candidate, Count, Shortlist }
+import ../numeric/shelf { Block, Shelf, block_size }
+import ./shortlist { Candidate, Count, Shortlist, lowest }
 
 // A shelf, and where on it each row of the catalog is.
 pub type Stock { shelf: Shelf, places: List<u32> }
@@ -46,7 +46,16 @@ type Search {
 }
 
 // Ranks one stock for a few people at a time, and keeps its memory for the next.
-pub type Ranker { searches: List<Search>, pub readonly lists: List<List<Candidate>> }
+pub type Ranker {
+  searches: List<Search>,
+  pub readonly lists: List<List<Candidate>>,
+
+  // Each person has `head_size` of these.
+  scores: List<Quad>,
+}
+
+// This many blocks are scored before any item is picked.
+const head_size = 8
 
 pub fn Ranker.new(stock: Stock, most_people: Size, count: Count) -> Ranker {
   Ranker {
@@ -55,6 +64,7 @@ pub fn Ranker.new(stock: Stock, most_people: Size, count: Count) -> Ranker {
       chosen: List.filled(stock.shelf.blocks.size, 0),
     }),
     lists: List.filled(most_people, []),
+    scores: List.filled(most_people * head_size, zero_quad),
   }
 }
 
@@ -85,29 +95,37 @@ pub simd fn Ranker.rank(
     }
   }
 
-  var scores = [zero_quad; 4]
-  for at, block in stock.shelf.blocks {
+  blocks = stock.shelf.blocks[..]
+  head = blocks.first_items(head_size)
+  for at in 0..blocks.size {
     if open_count == 0 { break }
 
-    var kept: Size = 0
+    slot = min(at, head_size - 1)
     for start in 0..open_count by 4 {
-      size = min(4, open_count - start)
       group = [open[start], open[start + 1], open[start + 2], open[start + 3]]
-      if size == 1 {
-        stock.shelf.score<1>(at, profiles, [group[0]], edit scores)
+      if start + 1 == open_count {
+        stock.shelf.score<1>(at, profiles, [group[0]], edit @scores[slot..], head_size)
       } else {
-        stock.shelf.score<4>(at, profiles, group, edit scores)
+        stock.shelf.score<4>(at, profiles, group, edit @scores[slot..], head_size)
+      }
+    }
+
+    if at + 1 < head.size { continue }
+    var kept: Size = 0
+    for i in 0..open_count {
+      person = open[i]
+      edit search = @searches[person]
+      scores = @scores.chunk(person, head_size)
+      if at < head_size {
+        search.consider_head(scores[..head.size], head, is_available)
+      } else {
+        search.consider(scores[slot], search.allowed(at, blocks[at]), blocks[at], is_available)
       }
 
-      for r in 0..size {
-        edit search = @searches[group[r]]
-        search.consider(scores[r], block.filled & ~search.chosen[at], block.rows, is_available)
-        open[kept] = group[r]
-        kept += Int(
-          stock.shelf.blocks.get(at + 1) is some(next)
-            and next.may_reach(search.length, search.shortlist.bar)
-        )
-      }
+      open[kept] = person
+      kept += Int(
+        blocks.get(at + 1) is some(next) and next.may_reach(search.length, search.shortlist.bar)
+      )
     }
 
     open_count = kept
@@ -143,23 +161,76 @@ inline fn Search.offer_bestsellers(edit self, stock: Stock, is_available: fn(u32
   }
 }
 
+inline fn Search.allowed(self, at: Int, block: Block) -> u64 { block.filled & ~@chosen[at] }
+
+// Taken in turn, dozens of items would get onto the list and be pushed off again. So the bar is
+// guessed from each lane's best score, and the items below the guess are seldom looked at.
+inline fn Search.consider_head(
+  edit self,
+  scores: [Quad],
+  blocks: [Block],
+  is_available: fn(u32) -> Bool,
+) {
+  require scores.size == blocks.size
+
+  var best = [lowest; lane_count]
+  for at, block in blocks {
+    allowed = @allowed(at, block)
+    for c in 0..4 {
+      bits = u32.wrap(allowed >> (c * lane_count))
+      var own = copy scores[at][c]
+      for k in 0..lane_count {
+        own[k] = if bits & (u32(1) << k) != 0 { own[k] } else { lowest }
+      }
+
+      best = larger(best, own)
+    }
+  }
+
+  guess = @shortlist.bar_among(best)
+  for at, block in blocks {
+    @offer_each(scores[at], @allowed(at, block) & reaching(scores[at], guess), block, is_available)
+  }
+
+  if @shortlist.bar >= guess { return }
+  for at, block in blocks {
+    @consider(scores[at], @allowed(at, block) & ~reaching(scores[at], guess), block, is_available)
+  }
+}
+
 inline fn Search.consider(
   edit self,
   scores: Quad,
   allowed: u64,
-  rows: [u32; block_size],
+  block: Block,
   is_available: fn(u32) -> Bool,
 ) {
-  var left = allowed
-  loop {
-    bar = @shortlist.bar
-    left &= masks.bitmask_x64(k => scores[k / lane_count][k % lane_count] >= bar)
-    if left == 0 { return }
+  @offer_each(scores, allowed & reaching(scores, @shortlist.bar), block, is_available)
+}
 
+inline fn Search.offer_each(
+  edit self,
+  scores: Quad,
+  places: u64,
+  block: Block,
+  is_available: fn(u32) -> Bool,
+) {
+  var left = places
+  while left != 0 {
     k = masks.first_set_bit(left)
     left = masks.clear_first_set_bit(left)
-    if is_available(rows[k]) {
-      @shortlist.offer(rows[k], scores[k / lane_count][k % lane_count])
+    if is_available(block.rows[k]) {
+      @shortlist.offer(block.rows[k], scores[k / lane_count][k % lane_count])
     }
   }
+}
+
+// Returns a bit for each score that's at least `bar`.
+inline fn reaching(scores: Quad, bar: F32) -> u64 {
+  var bits: u64 = 0
+  for c in 0..4 {
+    bits |= u64(masks.bitmask_x16(k => scores[c][k] >= bar)) << (c * lane_count)
+  }
+
+  bits
 }

@@ -3,7 +3,7 @@ import random
 // With few different scores, there are many ties.
 test "the best candidates are the first of a plain sort" (seed: Int) {
   var rng = random.new(seed)
-  item_count = [0, 1, 15, 17, 64, 256, 300][rng.below(7)]
+  item_count = [0, 1, 15, 17, 64, 256, 300, 512, 900][rng.below(9)]
   count = [1, 3, 10, 16, 17, 40, 1000, 1 << 56][rng.below(8)]
   catalog = List.filled_by(item_count, row => u32(row))
   items = Profiles.filled_by(item_count, 2, (_, _) => F32(rng.between(-9, 9)))

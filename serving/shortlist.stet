@@ -1,6 +1,6 @@
 // Keeps the best few of the items that it's offered.
 
-import ../numeric/lanes { Lanes, lane_count }
+import ../numeric/lanes { Lanes, lane_count, larger, turned }
 
 // `row` is the item's position in the catalog.
 pub data Candidate { row: u32, score: F32 }
@@ -10,7 +10,7 @@ fn is_better(a: Candidate, b: Candidate) -> Bool {
   a.score > b.score or (a.score == b.score and a.row < b.row)
 }
 
-const lowest = -F32.infinity()
+pub const lowest = -F32.infinity()
 
 pub type Shortlist {
   // A list of up to sixteen is kept in order in these, and takes an item without a branch.
@@ -28,6 +28,28 @@ pub type Shortlist {
 pub type Count = Size where it >= 1
 
 pub fn Shortlist.new(count: Count) -> Shortlist { Shortlist { count } }
+
+// Returns the score that would be the bar, if the list were picked from just these sixteen.
+pub inline fn Shortlist.bar_among(self, scores: Lanes) -> F32 {
+  if @count > lane_count { return lowest }
+
+  var as_good = [u32(0); lane_count], bars = [lowest; lane_count]
+  for other in 0..lane_count {
+    for k in 0..lane_count {
+      as_good[k] += if scores[(k + other) & 15] >= scores[k] { 1 } else { 0 }
+    }
+  }
+
+  count = u32(@count)
+  for k in 0..lane_count {
+    bars[k] = if as_good[k] >= count { scores[k] } else { lowest }
+  }
+
+  bars = larger(bars, turned(bars, 8))
+  bars = larger(bars, turned(bars, 4))
+  bars = larger(bars, turned(bars, 2))
+  larger(bars, turned(bars, 1))[0]
+}
 
 pub inline fn Shortlist.offer(edit self, row: u32, score: F32) {
   if @count > lane_count { return @add_to_pile(Candidate { row, score }) }
@@ -51,6 +73,8 @@ pub inline fn Shortlist.offer(edit self, row: u32, score: F32) {
 }
 
 fn Shortlist.add_to_pile(edit self, candidate: Candidate) {
+  if candidate.score < @bar { return }
+
   @pile.push(candidate)
   if @pile.size == @count or @pile.size - @count == @count {
     @cut_pile()
