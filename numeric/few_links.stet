@@ -74,22 +74,39 @@ inline fn gather(
   }
 }
 
+// The profiles in `ahead` are prefetched meanwhile, one at a time, since many at once would stall.
 pub simd fn Linked.write_equations(
   self,
   fixed: Profiles,
   boost: F32,
+  ahead: [u32],
   edit triangle: [Tile],
   edit side: [Quad],
 ) {
   stride = fixed.width * lane_count
+  var fetched: Size = 0
   for i in 0..@size {
     left = @numbers.chunk(i, stride)[..fixed.rank]
     edit row = triangle[row_start(i)..row_start(i) + i + 1]
     for j in 0..i {
-      write_products(left, @numbers.chunk(j, stride)[..fixed.rank], false, boost, edit row[j])
+      write_products(
+        left,
+        @numbers.chunk(j, stride)[..fixed.rank],
+        false,
+        boost,
+        edit row[j],
+        () => fixed.prefetch_next(ahead, edit fetched),
+      )
     }
 
-    write_products(left, left, true, boost, edit row[i])
+    write_products(
+      left,
+      left,
+      true,
+      boost,
+      edit row[i],
+      () => fixed.prefetch_next(ahead, edit fetched),
+    )
 
     for r, entry in @diagonal.chunk(i, tile_size) {
       row[i][5 * r] = plus(row[i][5 * r], entry)
@@ -106,11 +123,13 @@ inline fn write_products(
   is_diagonal: Bool,
   boost: F32,
   edit tile: Tile,
+  meanwhile: fn(),
 ) {
   require left.size == right.size
 
   var sums = [zero_quad; tile_size]
   for p in 0..left.size {
+    meanwhile()
     var column = zero_quad
     for c in 0..tile_size { column[c] = right[p][c] }
     for r in 0..tile_size {

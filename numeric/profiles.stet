@@ -40,10 +40,13 @@ pub inline fn Profiles.row(self, row: Int) -> edit [Lanes] {
 
 pub inline fn Profiles.vector(self, row: Int, v: Int) -> read Lanes { @vectors[row * @width + v] }
 
-// Starts loading a row into the cache.
-pub inline fn Profiles.prefetch(self, row: Int) {
-  width = vectors_for(@rank)
-  for v in 0..width { @vectors.prefetch(row * width + v) }
+// Starts loading the next of these rows into the cache, if any is left. The processor finds the
+// rest of a long one by itself.
+pub inline fn Profiles.prefetch_next(self, rows: [u32], edit done: Size) {
+  row = rows.get(done) else return
+  @vectors.prefetch(row * @width)
+  @vectors.prefetch(row * @width + 1)
+  done += 1
 }
 
 pub inline fn Profiles.at(self, row: Int, p: Size) -> F32 {
@@ -78,6 +81,7 @@ simd fn multiply_rows(edit rows: [Lanes], matrix: Profiles) {
   }
 
   for start in 0..rows.size by 8 * width {
+    for at in 0..8 * width { rows.prefetch(start + 16 * width + at) }
     edit group = rows[start..].first_items(8 * width)
     count = group.size / width
     for r in 0..count {

@@ -11,7 +11,7 @@
 
 import ./cholesky { Quad, Tile, row_start, tile_size, zero_quad }
 import ./few_links { Linked }
-import ./lanes { Lanes, lane_count, plus_scaled, scaled, transposed, zero_square, zeros }
+import ./lanes { Lanes, lane_count, plus, plus_scaled, scaled, transposed, zero_square, zeros }
 import ./links { Links, Row }
 import ./profiles { Profiles, Width }
 import ./sums { Sums }
@@ -51,7 +51,10 @@ pub fn Solver.solve(edit self, fixed: Profiles, links: Links, first: Int, edit o
   if is_short(links.size_of(first), fixed) {
     @linked.load(fixed, links, first, count)
     @make_room(@linked.size)
-    @linked.write_equations(fixed, @boost, edit @factors, edit @sides)
+    end = links.before(first + count)
+    ahead = links.near(end, end - links.before(first))
+    @linked.write_equations(fixed, @boost, ahead, edit @factors, edit @sides)
+    for at in 0..out.size { out.prefetch(at) }
     @solve_equations(@linked.size)
     @linked.mix(@sides[..@linked.size], fixed.width, count, edit out)
   } else {
@@ -119,19 +122,24 @@ pub simd fn Solver.split_scores(
 
 // Multiplies each linked profile by each lane of the panel. The last link fills up its group.
 simd fn multiply_links(fixed: Profiles, to: [u32], panel: [Quad], edit products: [Quad]) {
-  for group in 0..products.size {
-    var sums = zero_quad
-    for v in 0..fixed.width {
-      quads = panel.chunk(v, 4)
-      var numbers = zero_square
-      for p in 0..lane_count { numbers[p] = quads[p / tile_size][p % tile_size] }
+  for v in 0..fixed.width {
+    quads = panel.chunk(v, 4)
+    var numbers = zero_square
+    for p in 0..lane_count { numbers[p] = quads[p / tile_size][p % tile_size] }
+    for group in 0..products.size {
+      var sums = zero_quad, vectors = zero_quad
       for r in 0..tile_size {
-        vector = fixed.vector(to[min(group * tile_size + r, to.size - 1)], v)
-        for p in 0..lane_count { sums[r] = plus_scaled(sums[r], numbers[p], vector[p]) }
+        vectors[r] = fixed.vector(to[min(group * tile_size + r, to.size - 1)], v)
+      }
+
+      for p in 0..lane_count {
+        for r in 0..tile_size { sums[r] = plus_scaled(sums[r], numbers[p], vectors[r][p]) }
+      }
+
+      for r in 0..tile_size {
+        products[group][r] = if v == 0 { sums[r] } else { plus(products[group][r], sums[r]) }
       }
     }
-
-    for r in 0..tile_size { products[group][r] = sums[r] }
   }
 }
 

@@ -171,26 +171,28 @@ inline fn Chunk.add<n>(
   var sums = [zeros; n], side = zeros
   singles = @to.size - @strengths.size
   for i in 0..singles {
-    table.prefetch(@ahead[i] * width + u)
+    table[@ahead[i] * width + u].prefetch(0)
     start = @to[i] * width
     var high = copy table[start + max(u, v)], low = copy table[start + min(u, v)]
     var first = if u > v { high } else { low }, second = if u > v { low } else { high }
-    side = plus_scaled(side, first, 1 + @boost)
+    side = lanes.plus(side, first)
     add_terms(edit sums, first, second, terms)
   }
 
+  var stronger = side
   for i in singles..@to.size {
-    table.prefetch(@ahead[i] * width + u)
+    table[@ahead[i] * width + u].prefetch(0)
     start = @to[i] * width
     strength = @strengths[i - singles]
     var first = copy table[start + u], second = copy table[start + v]
-    side = plus_scaled(side, first, 1 + @boost * strength)
+    side = lanes.plus(side, first)
+    stronger = plus_scaled(stronger, first, strength)
     root = strength.sqrt()
     add_terms(edit sums, scaled(first, root), scaled(second, root), terms)
   }
 
   for t in 0..n { totals[t] = plus_scaled(totals[t], sums[t], @boost) }
-  totals[side_at] = lanes.plus(totals[side_at], side)
+  totals[side_at] = lanes.plus(totals[side_at], plus_scaled(side, stronger, @boost))
 }
 
 inline fn add_terms<n>(edit sums: [Lanes; n], first: Lanes, second: Lanes, terms: [Term; n]) {

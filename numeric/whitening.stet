@@ -118,7 +118,11 @@ fn outer_product_sum(profiles: Profiles) -> Matrix {
 // Fills in only the blocks that reach the lower triangle.
 simd fn add_rows(edit blocks: [Block], rows: [Lanes], width: Width) {
   var wide = List.filled(width, [wide_zeros; chunk_size])
+
+  // The next chunk is prefetched, a vector for every two rows of products.
+  var ahead = 0
   for chunk in rows.chunks(chunk_size * width) {
+    ahead += chunk.size
     count = min(chunk_size, chunk.size / width)
     for v in 0..width {
       edit column = wide[v]
@@ -135,17 +139,25 @@ simd fn add_rows(edit blocks: [Block], rows: [Lanes], width: Width) {
           wide[i >> 1][..count],
           (i & 1) * 8,
           wide[v][..count],
+          row => if v == 0 { rows.prefetch(ahead + (i * chunk_size + row) / 2) },
         )
       }
     }
   }
 }
 
-inline fn add_products(edit block: Block, left: [Wide], first: Size, right: [Wide]) {
+inline fn add_products(
+  edit block: Block,
+  left: [Wide],
+  first: Size,
+  right: [Wide],
+  meanwhile: fn(Int),
+) {
   require left.size == right.size, first <= 8
 
   var sums = [wide_zeros; 8]
   for row in 0..left.size {
+    meanwhile(row)
     var vector = copy right[row]
     for r in 0..8 {
       factor = left[row][first + r]
