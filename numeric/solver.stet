@@ -144,8 +144,13 @@ simd fn multiply_links(fixed: Profiles, to: [u32], panel: [Quad], edit products:
 }
 
 inline fn scale_parts(row: Row, edit parts: [Quad], factor: fn(F32) -> F32) {
-  for i in 0..row.to.size {
-    parts[i >> 2][i & 3] = scaled(parts[i >> 2][i & 3], factor(row.strength(i)))
+  for i in 0..row.single_count() {
+    parts[i >> 2][i & 3] = scaled(parts[i >> 2][i & 3], factor(1))
+  }
+
+  for at, strength in row.strengths {
+    i = row.single_count() + at
+    parts[i >> 2][i & 3] = scaled(parts[i >> 2][i & 3], factor(strength))
   }
 }
 
@@ -153,8 +158,15 @@ inline fn scale_parts(row: Row, edit parts: [Quad], factor: fn(F32) -> F32) {
 // would break those ties at random, so this finds the links that must share an earlier one's part.
 inline fn find_twins(fixed: Profiles, row: Row, boost: F32, products: [Quad]) -> List<(Int, Int)> {
   var twins = List<(Int, Int)>()
-  for i in 1..row.to.size {
+  var seen = [u64(0); 16]
+  for i in 0..row.to.size {
+    // Twins have the same products, so the low bits of one rule out nearly every link.
     mark = products[i >> 2][i & 3][0]
+    (word, bit) = ((mark.bits() >> 6) & 15, u64(1) << (mark.bits() & 63))
+    is_new = seen[word] & bit == 0
+    seen[word] |= bit
+    if is_new { continue }
+
     for j in 0..i {
       if products[j >> 2][j & 3][0] == mark
           and boost * row.strength(i) == boost * row.strength(j)

@@ -53,7 +53,7 @@ pub fn Catalog.user_profile(self, history: [ItemId]) -> List<F32> {
   profile.numbers(0)
 }
 
-// Serves one person. If much is available, only the items that could make the list are looked up.
+// Serves one person.
 pub fn Catalog.suggest(
   self,
   history: [ItemId],
@@ -61,25 +61,36 @@ pub fn Catalog.suggest(
   count: Count,
   reason_count: Size,
 ) -> List<Suggestion> {
-  var links = Links.new()
+  var links = Links.new(), solving = Solver.new(@boost), profile = List.filled(@items.width, zeros)
   @link(history, edit links)
-  var solving = Solver.new(@boost)
-  var profile = List.filled(@items.width, zeros)
-  var explainer = Explainer.new()
   solving.solve(@items, links, 0, edit profile)
 
-  if available.size <= @size() / 16 {
-    rows =
-      available.filter_map(item => @row_of(item)).into_filtered(row => not links.row(0).has(row))
-    stock = Stock.of_unchosen(@items, @lengths, rows)
-    var ranker = Ranker.new(stock, 1, count)
-    ranker.rank(stock, profile, 1, links, 0, _ => true)
-    return @explained(ranker.lists[0], links.row(0), solving, 0, reason_count, edit explainer)
+  candidates = @best_for_one(profile, links, available, count)
+  var list = blank_list(candidates.size, links.row(0), reason_count)
+  var explainer = Explainer.new(reason_count)
+  @write_list(candidates, links.row(0), solving, 0, edit explainer, edit list)
+  list
+}
+
+// If much is available, only the items that could make the list are looked up.
+fn Catalog.best_for_one(
+  self,
+  profile: [Lanes],
+  links: Links,
+  available: Set<ItemId>,
+  count: Count,
+) -> List<Candidate> {
+  if available.size > @size() / 16 {
+    var ranker = Ranker.new(@everything, 1, count)
+    ranker.rank(@everything, profile, 1, links, 0, row => available.has(@item_at(row)))
+    return ranker.lists[0]
   }
 
-  var ranker = Ranker.new(@everything, 1, count)
-  ranker.rank(@everything, profile, 1, links, 0, row => available.has(@item_at(row)))
-  @explained(ranker.lists[0], links.row(0), solving, 0, reason_count, edit explainer)
+  rows = available.filter_map(item => @row_of(item)).into_filtered(row => not links.row(0).has(row))
+  stock = Stock.of_unchosen(@items, @lengths, rows)
+  var ranker = Ranker.new(stock, 1, count)
+  ranker.rank(stock, profile, 1, links, 0, _ => true)
+  ranker.lists[0]
 }
 
 // Shelves the available items by themselves, which pays if many people are to be served.
@@ -122,28 +133,38 @@ pub inline fn Catalog.rank_each(
   }
 }
 
-// Gives the candidates of the person in the solver's `lane` their reasons.
-pub fn Catalog.explained(
+// Returns a list with room for `size` suggestions and the usual number of reasons.
+pub fn blank_list(size: Size, links: Row, reason_count: Size) -> List<Suggestion> {
+  room = min(min(reason_count, reasons.usual_limit), links.to.size)
+  List.filled_by(size, _ => {
+    var blank = Suggestion { item: ItemId(0), score: 0, reasons: [] }
+    blank.reasons.reserve_exact(room)
+    blank
+  })
+}
+
+// Fills in a blank list with the candidates of the person in the solver's `lane`, and their
+// reasons.
+pub fn Catalog.write_list(
   self,
   candidates: [Candidate],
   links: Row,
   solving: Solver,
   lane: Size,
-  reason_count: Size,
   edit explainer: Explainer,
-) -> List<Suggestion> {
-  var list = List<Suggestion>()
-  list.reserve_exact(candidates.size)
-  for group in candidates.chunks(lane_count) {
-    if reason_count > 0 { explainer.split(@items, solving, lane, links, group) }
+  edit list: List<Suggestion>,
+) {
+  require candidates.size <= list.size
+
+  list.truncate(candidates.size)
+  for start in 0..candidates.size by lane_count {
+    group = candidates[start..].first_items(lane_count)
+    explainer.split(@items, solving, lane, links, group)
     for k, candidate in group {
-      list.push(Suggestion {
-        item: @item_at(candidate.row),
-        score: candidate.score,
-        reasons: explainer.reasons(k, links, reason_count, row => @item_at(row)),
-      })
+      edit suggestion = list[start + k]
+      suggestion.item = @item_at(candidate.row)
+      suggestion.score = candidate.score
+      explainer.add_reasons(k, links, row => @item_at(row), edit suggestion.reasons)
     }
   }
-
-  list
 }

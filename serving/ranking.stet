@@ -9,7 +9,7 @@ import ../numeric/shelf { Block, Shelf, block_size }
 import ./shortlist { Candidate, Count, Shortlist, lowest }
 
 // A shelf, and where on it each row of the catalog is.
-pub type Stock { shelf: Shelf, places: List<u32> }
+pub type Stock { pub readonly size: Size, shelf: Shelf, places: List<u32> }
 
 const nowhere = u32.max_value()
 
@@ -17,13 +17,13 @@ const nowhere = u32.max_value()
 pub fn Stock.of(items: Profiles, lengths: [F64], rows: [u32]) -> Stock {
   var places = List.filled(items.count, nowhere)
   for place, row in rows { places[row] = u32(place) }
-  Stock { shelf: Shelf.of(items, lengths, rows), places }
+  Stock { size: rows.size, shelf: Shelf.of(items, lengths, rows), places }
 }
 
 // A stock for one person, which must have nothing that they've chosen. Making it takes no time for
 // the rest of the catalog.
 pub fn Stock.of_unchosen(items: Profiles, lengths: [F64], rows: [u32]) -> Stock {
-  Stock { shelf: Shelf.of(items, lengths, rows), places: [] }
+  Stock { size: rows.size, shelf: Shelf.of(items, lengths, rows), places: [] }
 }
 
 pub fn Stock.rows_where(self, keep: fn(u32) -> Bool) -> List<u32> {

@@ -12,10 +12,13 @@ import ./shortlist { Candidate }
 pub data Reason { item: ItemId, contribution: F32 }
 
 // This many reasons are picked for all the lanes at once.
-const usual_limit = 3
+pub const usual_limit = 3
 
 // Explains up to sixteen of one person's candidates at a time, one in each lane.
 pub type Explainer {
+  // The most reasons that a candidate gets.
+  limit: Size,
+
   // The largest parts of each score, largest first, and the rows of the items that they're due to.
   largest: [Lanes; usual_limit] = [zeros; usual_limit],
   rows: [[u32; lane_count]; usual_limit] = [[0; lane_count]; usual_limit],
@@ -23,7 +26,7 @@ pub type Explainer {
   parts: List<Quad> = [],
 }
 
-pub fn Explainer.new() -> Explainer { Explainer {} }
+pub fn Explainer.new(limit: Size) -> Explainer { Explainer { limit } }
 
 // Splits the candidates' scores, for the person that `solver` last solved for in `lane`.
 pub simd fn Explainer.split(
@@ -35,6 +38,8 @@ pub simd fn Explainer.split(
   candidates: [Candidate],
 ) {
   require 1 <= candidates.size <= lane_count
+
+  if @limit == 0 { return }
 
   // The last candidate fills the lanes that are left over.
   var members = [candidates[candidates.size - 1].row; lane_count]
@@ -94,35 +99,40 @@ inline fn is_better(part: F32, row: u32, other_part: F32, other_row: u32) -> Boo
   (part > other_part) | ((part == other_part) & (row < other_row))
 }
 
-// Returns up to `limit` reasons for the candidate in lane k, largest first. A choice that added
-// nothing to the score, or took from it, isn't a reason.
-pub inline fn Explainer.reasons(
+// Adds the reasons for the candidate in lane k, largest first. A choice that added nothing to the
+// score, or took from it, isn't a reason.
+pub inline fn Explainer.add_reasons(
   self,
   k: Size,
   links: Row,
-  limit: Size,
   item_at: fn(u32) -> ItemId,
-) -> List<Reason> {
+  edit reasons: List<Reason>,
+) {
   require k < lane_count
 
-  if limit > usual_limit {
-    return @many_parts(k, links, limit)
-      .map(((part, row)) => Reason { item: item_at(row), contribution: part })
+  if @limit > usual_limit {
+    for (part, row) in @many_parts(k, links) {
+      reasons.push(Reason { item: item_at(row), contribution: part })
+    }
+  } else {
+    for r in 0..@limit {
+      part = @largest[r][k]
+      if part > 0 {
+        reasons.push(Reason { item: item_at(@rows[r][k]), contribution: part })
+      }
+    }
   }
-
-  count = min(limit, Int(@largest[0][k] > 0) + Int(@largest[1][k] > 0) + Int(@largest[2][k] > 0))
-  List.filled_by(count, r => Reason { item: item_at(@rows[r][k]), contribution: @largest[r][k] })
 }
 
-fn Explainer.many_parts(self, k: Size, links: Row, limit: Size) -> List<(F32, u32)> {
+fn Explainer.many_parts(self, k: Size, links: Row) -> List<(F32, u32)> {
   var best = List<(F32, u32)>(), bar = (F32(0), u32(0))
   for i, row in links.to {
     part = @parts[i / tile_size][i % tile_size][k]
     if not is_better(part, row, bar.0, bar.1) { continue }
 
     best.insert(best.partition_point(other => is_better(other.0, other.1, part, row)), (part, row))
-    best.truncate(limit)
-    if best.size == limit and best.last() is some(least) { bar = least }
+    best.truncate(@limit)
+    if best.size == @limit and best.last() is some(least) { bar = least }
   }
 
   best
