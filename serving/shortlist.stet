@@ -1,13 +1,17 @@
 // Keeps the best few of the items that it's offered.
 
+import sorted/numbers
 import ../numeric/lanes { Lanes, lane_count, larger, turned }
 
 // `row` is the item's position in the catalog.
 pub data Candidate { row: u32, score: F32 }
 
-// A tie goes to the earlier row, which is the better seller.
-fn is_better(a: Candidate, b: Candidate) -> Bool {
-  a.score > b.score or (a.score == b.score and a.row < b.row)
+// A candidate as one number, which is lower for a better one. A tie goes to the earlier row, which
+// is the better seller. Adding 0 turns -0 into 0, so that those tie.
+fn Candidate.key(self) -> u64 { (u64(~(@score + 0).ordered_bits()) << 32) | u64(@row) }
+
+fn Candidate.of_key(key: u64) -> Candidate {
+  Candidate { row: u32.wrap(key), score: F32.from_ordered_bits(~u32(key >> 32)) }
 }
 
 pub const lowest = -F32.infinity()
@@ -18,7 +22,7 @@ pub type Shortlist {
   rows: [u32; lane_count] = [0; lane_count],
 
   // A longer one is kept here. It's sorted and cut down whenever it has grown to twice its size.
-  pile: List<Candidate> = [],
+  pile: List<u64> = [],
   count: Count,
 
   // An item that scores less than this can't get in.
@@ -75,15 +79,15 @@ pub inline fn Shortlist.offer(edit self, row: u32, score: F32) {
 fn Shortlist.add_to_pile(edit self, candidate: Candidate) {
   if candidate.score < @bar { return }
 
-  @pile.push(candidate)
+  @pile.push(candidate.key())
   if @pile.size == @count or @pile.size - @count == @count {
     @cut_pile()
-    @bar = @pile[@count - 1].score
+    @bar = Candidate.of_key(@pile[@count - 1]).score
   }
 }
 
 fn Shortlist.cut_pile(edit self) {
-  @pile.sort_with(is_better)
+  numbers.sort_u64s(edit @pile)
   @pile.truncate(@count)
 }
 
@@ -92,7 +96,8 @@ pub fn Shortlist.finish(edit self, edit best: List<Candidate>) {
   best.clear()
   if @count > lane_count {
     @cut_pile()
-    swap(edit best, edit @pile)
+    for key in @pile { best.push(Candidate.of_key(key)) }
+    @pile.clear()
   } else {
     for k in 0..@count {
       if @scores[k] > lowest { best.push(Candidate { row: @rows[k], score: @scores[k] }) }
