@@ -12,9 +12,9 @@ const slots_for_each_id = 4
 pub type Numbering {
   pub readonly ids: List<Int> = [],
 
-  // Each slot has one more than a number, or 0 if it's free. There are 2^`bits` of them to pick.
+  // Each slot has one more than a number, or 0 if it's free. A hash picks one of the first `span`.
   slots: List<u32>,
-  bits: Int where 1 <= it <= 40,
+  span: Size,
 
   // Ids that found no free slot. So even ids that were made to collide cost little more than a Map.
   crowded: Map<Int, u32> = Map(),
@@ -22,8 +22,8 @@ pub type Numbering {
 
 // There's room for `expected` ids at first, and it grows as needed.
 pub fn Numbering.new(expected: Size = 0) -> Numbering {
-  bits = 64 - (slots_for_each_id * max(expected, 4) - 1).leading_zeros()
-  Numbering { slots: List.filled((1 << bits) + reach, 0), bits }
+  span = slots_for_each_id * max(expected, 4)
+  Numbering { slots: List.filled(span + reach, 0), span }
 }
 
 pub fn Numbering.of(ids: [Int]) -> Numbering {
@@ -38,7 +38,7 @@ pub fn Numbering.of(ids: [Int]) -> Numbering {
 }
 
 inline fn Numbering.first_slot(self, id: Int) -> Int {
-  Int((u64.wrap(id) *% 0x9e37_79b9_7f4a_7c15) >> (64 - @bits))
+  Int((i128(u64.wrap(id) *% 0x9e37_79b9_7f4a_7c15) * @span) >> 64)
 }
 
 pub inline fn Numbering.prefetch(self, id: Int) { @slots.prefetch(@first_slot(id)) }
@@ -61,10 +61,10 @@ fn Numbering.add_new(edit self, id: Int) -> u32 {
   hint.no_inline()
   number = u32(@ids.size)
   @ids.push(id)
-  if @ids.size * slots_for_each_id <= 1 << @bits {
+  if @ids.size * slots_for_each_id <= @span {
     @place(number)
   } else {
-    self = Numbering { ..Numbering.new(@ids.size), ids: @ids.take() }
+    self = Numbering { ..Numbering.new(2 * @ids.size), ids: @ids.take() }
     for each in 0..@ids.size { @place(u32(each)) }
   }
 
