@@ -98,7 +98,7 @@ pub fn Recommender.suggest_for_each(
   count: Size,
   reason_count: Size = 3,
 ) -> List<List<Suggestion>> {
-  tested claim result.size == users.size
+  claim result.size == users.size
   tested claim every i in 0..users.size { is_fair(result[i], available, @history(users[i])) }
 
   // For a few people, shelving the available items would take longer than serving them.
