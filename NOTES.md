@@ -3,7 +3,7 @@
 ## Open questions about the spec
 - **Is a repeated choice a stronger one?** The spec doesn't say. Here it is, with diminishing returns, so that one heavy buyer can't drown out the rest.
 - **Which choices are held back?** The spec doesn't say. The caller either has a share of them drawn, or cuts the history at a date.
-- **How large is the data?** The spec gives no size. The package is timed on 5 million choices, by 100,000 users among 20,000 items.
+- **How large is the data?** The spec gives no size. The package is tuned for 10 million choices, by 300,000 users among 50,000 items.
 
 ## Rules that must always hold
 1. Nobody is offered an item that's unavailable.

@@ -52,28 +52,32 @@ Someone with no history gets the bestsellers. An item that nobody had chosen whe
 The best settings depend on your data, so try a few with `compare`.
 
 ## What's proved
-- No list of suggestions or bestsellers has an unavailable item, an item that the person has chosen, or the same item twice. That holds whatever the scores are.
-- Every choice that's given to `train` or `record` is in its user's history, which is what those lists are held to.
+- No list from `model.bestsellers` has an unavailable item, an item in the person's history, or the same item twice.
+- A choice that's given to `record` is added to its user's history, and nobody else's history changes.
 - A split's training part has no held-back pair of a user and an item, even as a repeat. Adding a held-back choice anywhere in a history leaves the training part as it was.
-- `compare` trains on the training part alone, and records nothing afterward.
+- `compare` makes one model, and trains it on the training part alone.
 
 ## What's only tested
+- **No list of suggestions has an unavailable item, an item that the person has chosen, or the same item twice.** That's a `tested claim`, and test/full_size.sh also checks every list of the benchmark.
+- **Every choice that's given to `train` is in its user's history,** which is what the lists are held to. That's a `tested claim` too.
 - **Scores and the reasons' contributions are within 0.001 of a plain version's,** which works from the same item profiles in 64 bits (tests/plain.stet). A score is usually between 0 and 1. The largest difference that was seen is under 0.000001 on the benchmark, and under 0.0002 on histories that were made to be hard.
 - On a small history, a whole training run gives the scores of the textbook method, to within 0.0001.
 - Lists are full while items are left, have the best items, and are in order. The reasons are the past choices that added most.
-- The bestsellers' order, and the figures in a comparison.
+- The bestsellers' order, and the figures in a comparison, which match those worked out from `suggest` and `bestsellers`.
 
 Indexes and sums in the vector code are checked at run time where they aren't proved.
 
 ## Speed
-`stet build demo/benchmark.stet -o tmp/benchmark && tmp/benchmark` makes up 5 million choices by 100,000 users among 20,000 items. With the default settings and lists of ten, on a Xeon:
+`stet build demo/large_shop.stet -o tmp/shop && tmp/shop` makes up 10 million choices by 300,000 users among 50,000 items. With the default settings, lists of ten and three reasons each, on a shared Xeon with AVX-512:
 
-| | Four cores, AVX-512 | Four cores, AVX2 | One core, AVX-512 |
-|-|-:|-:|-:|
-| Training | 1.5 s | 1.7 s | 4.5 s |
-| Everyone's suggestions, with reasons | 0.8 s | 1.3 s | 3.1 s |
-| One newcomer's | 0.13 ms | 0.17 ms | 0.13 ms |
+| | Four cores | One core |
+|-|-:|-:|
+| Training | 1.3 s | 4.5 s |
+| Everyone's suggestions, with nine items in ten available | 0.4 s | 1.5 s |
+| The same, with 500 items available | 0.3 s | 1.2 s |
+| Splitting and comparing | 1.4 s | 5.1 s |
+| One request | 0.011 ms | 0.011 ms |
 
-Ten times the choices and users, with 100,000 items and a rank of 64, take about 50 s for each of the first two. Time an optimized build, since a development build is dozens of times slower.
+It takes 610 MB at most, of which the caller's own history and split are about half. With only AVX2, training and listing take about twice as long. Lists are slower where the items are about equally popular, since fewer can be ruled out without a score. Time an optimized build, since a development build is dozens of times slower.
 
-numeric/ has the training and the vector code, serving/ picks and explains the suggestions, and testing/ has the splits and the comparison.
+history/ groups and counts the choices, numeric/ has the training and the vector code, serving/ picks and explains the suggestions, and testing/ has the splits and the comparison.
