@@ -1,8 +1,6 @@
 // Numbers ids from 0, in the order that they're first seen. It does what a Set's positions do, in a
 // quarter of the time.
 
-import hint
-
 // An id is kept in one of this many slots, from the one that its hash picks.
 const reach = 8
 
@@ -58,7 +56,6 @@ pub inline fn Numbering.find(self, id: Int) -> u32? {
 pub inline fn Numbering.add(edit self, id: Int) -> u32 { @find(id) else @add_new(id) }
 
 fn Numbering.add_new(edit self, id: Int) -> u32 {
-  hint.no_inline()
   number = u32(@ids.size)
   @ids.push(id)
   if @ids.size * slots_for_each_id <= @span {
