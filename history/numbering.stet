@@ -1,5 +1,5 @@
-// Numbers ids from 0, in the order that they're first seen. It does what a Set's positions do, in a
-// quarter of the time.
+// Numbers ids from 0, in the order that they're first seen. It does what a Set's positions do, with
+// a lookup that's small enough to be inlined and can be prefetched.
 
 // An id is kept in one of this many slots, from the one that its hash picks.
 const reach = 8

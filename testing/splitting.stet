@@ -152,6 +152,5 @@ pub proof fn held_back_changes_nothing(
   }
 
   proof filter_join(before + [extra], after, choice => not is_drawn(choice, share, seed))
-  proof filter_join(before, [extra], choice => not is_drawn(choice, share, seed))
   proof filter_join(before, after, choice => not is_drawn(choice, share, seed))
 }
