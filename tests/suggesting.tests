@@ -97,6 +97,22 @@ test "serving many users together gives each their own list" {
     == users.map(user => model.suggest(user, items_below(25), 4))
 }
 
+// Under one user for every 256 items, they're served one by one. So four users are the first group.
+test "a few users in a large catalog each get their own list" {
+  history = List.filled_by(1100, item => choice(item % 11, item))
+    + List.filled_by(220, at => choice(at % 11, at * 7 % 60))
+  var model = tastes.train(history, Settings { rank: 2, sweeps: 1 })
+  model.record(choice(2, 1))
+
+  users = [7, 2, 99, 0].map(user => UserId(user))
+  available = items_below(each(40, 1100))
+  own = users.map(user => model.suggest_for_newcomer(model.history(user), available, 5, 2))
+  expect own.all(list => list.size == 5 and own.count(other => other == list) == 1)
+  for size in 1..=4 {
+    expect model.suggest_for_each(users[..size], available, 5, 2) == own[..size]
+  }
+}
+
 type Few = Int where 0 <= it < 7
 type Pair { user: Few, item: Few }
 
