@@ -1,3 +1,4 @@
+import random
 import ./lanes { zeros }
 
 // Small whole numbers are exact in an F32, so these scores have no rounding.
@@ -25,5 +26,22 @@ test "each score is the dot product of two profiles, and is within its block's r
         each => each.may_reach(length(users.row(user)), expected)
       )
     }
+  }
+}
+
+// Profiles that point the same way have a score that's right at the bound. With equal numbers,
+// every step of the sum may round up. The smallest scales underflow.
+test "no rounding takes a score beyond its block's reach" (seed: Int) {
+  var rng = random.new(seed)
+  rank = [1, 2, 32, 1024][rng.below(4)]
+  scale = F32([1, 1e-10, 1e-19, 1e-21, 1e-22, 3e-23][rng.below(6)])
+  for _ in 0..8 {
+    (number, spread) = (scale * F32(0.5 + rng.float()), [F32(0), 1][rng.below(2)])
+    profile = Profiles.filled_by(1, rank, (_, _) => number * (1 + spread * F32(rng.normal())))
+    own_length = length(profile.row(0))
+    shelf = Shelf.of(profile, [own_length], [0])
+    var scores = [zero_quad]
+    shelf.score<1>(0, profile.vectors, [0], edit scores, 0)
+    expect shelf.blocks[0].may_reach(own_length, scores[0][0][0])
   }
 }

@@ -36,3 +36,24 @@ test "the best candidates are the first of a plain sort" (seed: Int) {
     }
   }
 }
+
+// The later rows are a little longer, so they're searched first. But every score is rounded up to
+// the same number, which is more than the product of any two lengths, and a tie goes to row 0.
+test "the search goes on while rounding or underflow could make a tie" {
+  (user_number, item_number, step) = each(
+    (F32(0.75), F32.from_bits(0x3fc0_0001), F32(0)),  // This one is rounded to 24 bits.
+    (F32(1e-23), F32(1e-22), F32(1e-26)),             // This one is rounded to the least F32.
+  )
+  items = Profiles.filled_by(700, 1, (row, _) => item_number + F32(row) * step)
+  rows = List.filled_by(700, row => u32(row))
+  lengths = rows.map(row => shelf.length(items.row(row)))
+  score = user_number * item_number
+  expect rows.all(row => user_number * items.at(row, 0) == score)
+  expect lengths.all(length => length * F64(user_number) < F64(score))
+
+  (stock, count) = (Stock.of(items, lengths, rows.reversed()), each(1, 17))
+  var ranker = Ranker.new(stock, 1, count)
+  user = Profiles.filled_by(1, 1, (_, _) => user_number)
+  ranker.rank(stock, user.vectors, 1, Links.of([[]]), 0, _ => true)
+  expect ranker.lists[0] == rows[..count].map(row => Candidate { row, score })
+}
