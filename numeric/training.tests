@@ -39,3 +39,13 @@ test "training gives the scores of the textbook method" {
     }
   }
 }
+
+test "sharing part of the matrix doesn't change the plain version's profiles" {
+  fixed: List<plain.Vector> = [[1, 2], [-3, 0.5], [0.25, 4]]
+  times: List<List<Int>> = [[0, 0, 0], [1, 0, 0], [3, 1, 70]]
+  for at, profile in plain.best_profiles(fixed, times, 4, 2) {
+    for p, number in plain.best_profile(fixed, times[at], 4, 2) {
+      expect profile[p].is_near(number, 1e-12)
+    }
+  }
+}

@@ -56,6 +56,26 @@ pub fn best_profile(fixed: [Vector], times: [Int], boost: F64, regularization: F
   solution(matrix, chosen_sum(fixed, times, boost))
 }
 
+// Returns `best_profile` for each row of `times`. The part of the matrix that they all share is
+// only summed once, as in the paper, so that a table of some thousands of rows takes seconds.
+pub fn best_profiles(
+  fixed: [Vector],
+  times: [List<Int>],
+  boost: F64,
+  regularization: F64,
+) -> List<Vector> {
+  shared = weighted_squares(fixed, fixed.map(_ => 1.0), regularization)
+  times.map(row => {
+    weights = row.map(n => if n == 0 { 0.0 } else { confidence(n, boost) - 1 })
+    var matrix = weighted_squares(fixed, weights, 0)
+    for i in 0..matrix.size {
+      for j in 0..matrix.size { matrix[i][j] += shared[i][j] }
+    }
+
+    solution(matrix, chosen_sum(fixed, row, boost))
+  })
+}
+
 // Returns the items' profiles, where `times[user][item]` says how often each pair was chosen.
 pub fn trained_items(
   times: [List<Int>],
@@ -64,11 +84,10 @@ pub fn trained_items(
   boost: F64,
   regularization: F64,
 ) -> List<Vector> {
+  by_item = List.filled_by(items.size, item => times.map(row => row[item]))
   for _ in 0..sweeps {
-    users = times.map(row => best_profile(items, row, boost, regularization))
-    items = List.filled_by(items.size, item => {
-      best_profile(users, times.map(row => row[item]), boost, regularization)
-    })
+    users = best_profiles(items, times, boost, regularization)
+    items = best_profiles(users, by_item, boost, regularization)
   }
 
   items

@@ -1,0 +1,83 @@
+// Checks a whole run, from the choices to the scores, against the plain version. The two share only
+// the random profiles that they start from.
+
+import random
+import tastes { Choice, ItemId, Settings, UserId }
+import ../numeric/training
+import ./plain
+
+// Ordinary histories are held to a tenth of the tolerance that README.md states.
+const tolerance = 1e-4
+
+data OutOfTolerance { user: Int, item: Int, difference: F64 }
+
+// `times[user][item]` says how often a pair was chosen. Every user and every item has a choice, and
+// the rest are skewed, so that each side has rows both shorter and far longer than the rank.
+fn made_up_times(user_count: Int, item_count: Int) -> List<List<Int>> {
+  var rng = random.new(1), times = List.filled(user_count, List.filled(item_count, 0))
+  for user in 0..user_count {
+    times[user][user % item_count] = 1
+    for _ in 0..(20 * (1.2 * rng.normal()).exp()).to_int_clamped() {
+      genre = if rng.chance(0.7) { user % 20 } else { rng.below(20) }
+      place = (F64(item_count / 20) * rng.float().powi(3)).to_int_clamped()
+      times[user][place * 20 + genre] += 1
+    }
+  }
+
+  times
+}
+
+fn history_of(times: [List<Int>]) -> List<Choice> {
+  var history = List<Choice>(), rng = random.new(2)
+  for user, row in times {
+    for item, n in row {
+      history.grow_by(n, Choice { user: UserId(user), item: ItemId(item) })
+    }
+  }
+
+  rng.shuffle(edit history)
+  history
+}
+
+// The package deals its first profiles to the items in the bestsellers' order.
+fn first_profiles(times: [List<Int>], settings: Settings) -> List<plain.Vector> {
+  choosers = List.filled_by(times[0].size, item => times.count(row => row[item] > 0))
+  order = List.filled_by(choosers.size, item => item).sorted_by(item => (-choosers[item], item))
+  dealt = training.first_profiles(order.size, settings)
+  var profiles = List.filled(order.size, plain.Vector())
+  for row, item in order { profiles[item] = dealt.numbers(row).map(x => F64(x)) }
+  profiles
+}
+
+fn check(user_count: Int, item_count: Int, settings: Settings) {
+  times = made_up_times(user_count, item_count)
+  Settings { sweeps, boost, regularization, .. } = settings
+  items = plain.trained_items(times, first_profiles(times, settings), sweeps, boost, regularization)
+  users = plain.best_profiles(items, times, boost, regularization)
+
+  model = tastes.train(history_of(times), settings)
+  everyone = List.filled_by(user_count, user => UserId(user))
+  everything = Set.of(List.filled_by(item_count, item => ItemId(item)))
+  var largest = 0.0
+  for user, list in model.suggest_for_each(everyone, everything, item_count, 0) {
+    if list.size != times[user].count(n => n == 0) { panic("every unchosen item has a score") }
+    for suggestion in list {
+      item = Int(suggestion.item)
+      difference = (plain.dot(users[user], items[item]) - suggestion.score).abs()
+      if not (difference <= tolerance) { fail OutOfTolerance { user, item, difference } }
+      largest = max(largest, difference)
+    }
+  }
+
+  Console.print("{user_count} users, {item_count} items, {settings}: {largest}")
+}
+
+fn main() {
+  // Both sides are large enough to be cut into parts at every stage of training.
+  check(4000, 2200, Settings {})
+
+  // These ranks take one, three and five vectors, which are summed by other code.
+  check(600, 400, Settings { rank: 8, boost: 100, regularization: 0.1 })
+  check(600, 400, Settings { rank: 40, boost: 0, seed: 5 })
+  check(600, 400, Settings { rank: 70, boost: 40, sweeps: 4 })
+}
