@@ -15,5 +15,5 @@ test "an id's number is its position in a Set" (ids: [Int]) { _ = check_against_
 test "ids that all pick the same slot are still told apart" {
   // This undoes the hash's multiplication.
   ids = List.filled_by(100, hash => Int.wrap(u64(hash) *% 0xf1de_83e1_9937_733d))
-  expect check_against_a_set(ids + ids).crowded.size == 100 - reach
+  expect check_against_a_set(ids + ids).index.crowded.size == 100 - reach
 }
