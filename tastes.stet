@@ -41,8 +41,13 @@ pub type NothingToTest = comparison.NothingToTest
 pub fn train(history: [Choice], settings: Settings = Settings {}) -> Recommender
     fails TooLittleRegularization {
   // No choice is forgotten, so none can be offered back to the user who made it.
-  tested claim if succeeds {
+  claim if succeeds {
     every choice in history { result.history(choice.user).has(choice.item) }
+  }
+
+  // Nor is any made up, given to someone else or put out of order.
+  claim if succeeds {
+    every user: UserId { result.history(user) == choices.chosen_by(history, user) }
   }
 
   recommender.train(history, settings)

@@ -1,21 +1,29 @@
 // Groups choices by their users, on all cores.
 //
-// The users are divided among shards by a hash. Each chunk of the choices notes where its shards'
-// choices are, and then each shard gathers and groups its own, which are few enough for the cache.
+// Each shard of the users gathers and groups its own choices, which are few enough for the cache.
 
 import parallel
-import ../choices { Choice, ItemId, UserId }
+import ../choices { Choice, ItemId, UserId, chosen_by }
+import ./buckets { bucket }
 import ./numbering { Numbering }
-
-const most_shards = 256
-
-// A place in a chunk fits in a u16.
-type ChunkSize = Int where 1 <= it <= 65_536
+import ./shards { ChunkSize, ShardCount, Shards, in_shard, shard_of }
 
 data Span { start: Size, end: Size }
 
 // Users are numbered in the order of their first choices.
 pub type Histories { pub readonly users: Numbering, spans: List<Span>, items: List<ItemId> }
+  where spans.size == users.ids.size
+  claim every span in @spans { span.start <= span.end <= @items.size }
+
+// What the user with this number chose.
+pub spec fn Histories.numbered(self, number: Int) -> [ItemId] {
+  span = @spans.get(number) else return []
+  if span.start <= span.end <= @items.size { @items[span.start..span.end] } else { [] }
+}
+
+pub spec fn Histories.history(self, user: UserId) -> [ItemId] {
+  @numbered(@users.ids.find(Int(user)) else -1)
+}
 
 pub inline fn Histories.count(self) -> Size { @spans.size }
 
@@ -27,6 +35,8 @@ pub inline fn Histories.user_at(self, number: Int) -> UserId { UserId(@users.ids
 
 // Returns what a user chose, in the order that it was given.
 pub inline fn Histories.at(self, number: Int) -> [ItemId] {
+  claim result == @numbered(number)
+
   span = @spans[number]
   @items[span.start..span.end]
 }
@@ -42,107 +52,178 @@ pub inline fn Histories.prefetch(self, at: Int, count: Size, number_at: fn(Int) 
 
 // It's empty for a stranger.
 pub fn Histories.of_user(self, user: UserId) -> [ItemId] {
+  claim result == @history(user)
+
   if @users.find(Int(user)) is some(number) { @at(number) } else { [] }
 }
 
-// Where a chunk's choices are: shard s has those at `places[bounds[s]..bounds[s + 1]]`.
-data Chunk { first: Size, places: List<u16>, bounds: List<Int> }
-
-// A user, and the position of their first choice.
-data Member { first: Size, user: Int, span: Span }
-
 pub fn Histories.of(choices: [Choice], chunk_size: ChunkSize = 65_536) -> Histories {
-  chunk_count = choices.size.ceil_div(chunk_size)
-  shard_count = min(chunk_count, most_shards)
-  chunks = parallel.filled_by(chunk_count, at => {
-    Chunk.of(choices.chunk_up_to(at, chunk_size), at * chunk_size, shard_count)
-  })
+  claim every user: UserId { result.history(user) == chosen_by(choices, user) }
 
-  bounds = List.filled_by(shard_count + 1, shard => chunks.sum(chunk => chunk.bounds[shard]))
   var items = List.filled(choices.size, ItemId(0))
-  var members = parallel
-    .map_parts(edit items, bounds, (shard, edit part) => {
-      group(choices, chunks, shard, bounds[shard], edit part)
-    })
-    .flatten()
-
+  var members = group_all(choices, Shards.of(choices, chunk_size), edit items)
+  spec unsorted = members
   parallel.sort_by_int(edit members, member => member.first)
-  Histories {
+  proof permutation_distinct(members, unsorted, member => member.user)
+  prove every member in members { member.is_in(items, 0, choices) }
+  prove every choice in choices {
+    any member in members { member.user == Int(choice.user) }
+  }
+
+  histories = Histories {
     users: Numbering.of(members.map(member => member.user)),
     spans: members.map(member => member.span),
     items,
   }
-}
 
-// The multiplier isn't Numbering's, or one shard's users would all pick the same few slots there.
-inline fn shard_of(user: UserId, shard_count: Size) -> u8 {
-  require shard_count <= most_shards
-
-  u8((((u64.wrap(Int(user)) *% 0xd6e8_feb8_6659_fd93) >> 32) * u64(shard_count)) >> 32)
-}
-
-fn Chunk.of(choices: [Choice], first: Size, shard_count: Size) -> Chunk {
-  shards = choices.map(choice => shard_of(choice.user, shard_count))
-  var next = [0; most_shards], bounds: List<Int> = [0]
-  for shard in shards { next[shard] += 1 }
-  for shard in 0..shard_count {
-    bounds.push(bounds[shard] + next[shard])
-    next[shard] = bounds[shard]
+  prove every user: UserId { histories.history(user) == chosen_by(choices, user) } by {
+    if not histories.users.ids.has(Int(user)) {
+      filter_none(choices, choice => choice.user == user)
+    }
   }
 
-  var places = List<u16>.filled(choices.size, 0)
-  for place, shard in shards {
-    places[next[shard]] = u16(place)
-    next[shard] += 1
-  }
-
-  Chunk { first, places, bounds }
+  histories
 }
 
-inline fn Chunk.places_of(self, shard: Int) -> [u16] { @places[@bounds[shard]..@bounds[shard + 1]] }
+// A user, and the position of their first choice.
+data Member { first: Size, user: Int, span: Span }
+
+// The member's span has all of their choices, given the items from `start` on.
+spec fn Member.is_in(self, items: [ItemId], start: Int, choices: [Choice]) -> Bool {
+  start <= @span.start <= @span.end <= start + items.size
+    and items[@span.start - start..@span.end - start] == chosen_by(choices, UserId(@user))
+}
+
+// These are the users of the shards from `first` up to `end`, each once.
+spec fn are_users(
+  members: [Member],
+  choices: [Choice],
+  first: Int,
+  end: Int,
+  count: ShardCount,
+) -> Bool {
+  members.all_distinct(member => member.user)
+    and (every member in members { first <= shard_of(UserId(member.user), count) < end })
+    and every choice in choices {
+      if first <= shard_of(choice.user, count) < end {
+        any member in members { member.user == Int(choice.user) }
+      }
+    }
+}
+
+// Writes everyone's histories to `items`, a shard at a time.
+fn group_all(choices: [Choice], shards: Shards, edit items: [ItemId]) -> List<Member> {
+  proved require shards.choices == choices
+  claim are_users(result, choices, 0, shards.count, shards.count)
+  claim every member in result { member.is_in(items, 0, choices) }
+
+  bounds = shards.bounds()
+  groups = parallel.map_parts(edit items, bounds, (shard, edit part) => {
+    group(choices, shards, shard, bounds[shard], edit part)
+  })
+
+  prove every shard, own in groups { are_users(own, choices, shard, shard + 1, shards.count) }
+  prove every own in groups {
+    every member in own { member.is_in(items, 0, choices) }
+  }
+
+  var members = List<Member>()
+  members.reserve_exact(groups.sum(own => own.size))
+  for shard, own in groups {
+    invariant are_users(members, choices, 0, shard, shards.count)
+    invariant every member in members { member.is_in(items, 0, choices) }
+
+    proof users_join(members, own, choices, shard, shards.count)
+    members.extend(own)
+  }
+
+  members
+}
 
 // Writes one shard's histories to `items`, which is at `start` in the whole list.
 fn group(
   choices: [Choice],
-  chunks: [Chunk],
+  shards: Shards,
   shard: Int,
   start: Size,
   edit items: [ItemId],
 ) -> List<Member> {
-  var positions = List<Size>.filled(items.size, 0), count = 0
-  for chunk in chunks {
-    for place in chunk.places_of(shard) {
-      positions[count] = chunk.first + place
-      count += 1
-    }
-  }
+  proved require shards.choices == choices and 0 <= shard < shards.count
+  claim are_users(result, choices, shard, shard + 1, shards.count)
+  claim every member in result { member.is_in(items, start, choices) }
 
-  var users = Numbering.new(), members = List<Member>(), next = List<Size>()
-  var numbers = List<u32>.filled(items.size, 0), ungrouped = List.filled(items.size, ItemId(0))
+  spec own = in_shard(choices, shard, shards.count)
+  positions = shards.positions(shard, items.size)
+  var users = Numbering.new(), firsts = List<Size>()
+  var numbers = List<u32>.filled(positions.size, 0)
+  var ungrouped = List.filled(positions.size, ItemId(0))
   for at, position in positions {
+    invariant firsts.size == users.ids.size
+    invariant every id in users.ids { shard_of(UserId(id), shards.count) == shard }
+    invariant every k in 0..at {
+      users.ids.get(numbers[k]) == Int(own[k].user) and ungrouped[k] == own[k].item
+    }
+
     if positions.get(at + 24) is some(later) { choices.prefetch(later) }
     choice = choices[position]
     number = users.add(Int(choice.user))
-    if number == next.size {
-      members.push(Member { first: position, user: Int(choice.user), span: Span { start, end: 0 } })
-      next.push(0)
-    }
-
-    next[number] += 1
+    if number == firsts.size { firsts.push(position) }
     (numbers[at], ungrouped[at]) = (number, choice.item)
   }
 
-  var used: Size = 0
-  for number, edit member in members {
-    size = replace(edit next[number], used)
-    member.span = Span { start: start + used, end: start + used + size }
-    used += size
+  bounds = buckets.sort_into(ungrouped, numbers, firsts.size, edit items)
+  prove every number, id in users.ids {
+    items[bounds[number]..bounds[number + 1]] == chosen_by(choices, UserId(id))
+  } by {
+    bucket_of_items(own, ungrouped, numbers, number, UserId(id))
+    shard_has_all(choices, UserId(id), shards.count)
   }
 
-  for at, number in numbers {
-    items[next[number]] = ungrouped[at]
-    next[number] += 1
+  prove every choice in choices {
+    if shard_of(choice.user, shards.count) == shard { users.ids.has(Int(choice.user)) }
   }
 
-  members
+  List.filled_by(firsts.size, number => Member {
+    first: firsts[number],
+    user: users.ids[number],
+    span: Span { start: start + bounds[number], end: start + bounds[number + 1] },
+  })
+}
+
+proof fn users_join(
+  earlier: [Member],
+  own: [Member],
+  choices: [Choice],
+  shard: Int,
+  count: ShardCount,
+) {
+  require 0 <= shard,
+    are_users(earlier, choices, 0, shard, count),
+    are_users(own, choices, shard, shard + 1, count)
+
+  claim are_users(earlier + own, choices, 0, shard + 1, count)
+}
+
+proof fn bucket_of_items(
+  own: [Choice],
+  items: [ItemId],
+  numbers: [u32],
+  number: Int,
+  user: UserId,
+) {
+  require items.size == own.size, numbers.size == own.size
+  require every at, choice in own {
+    items[at] == choice.item and (numbers[at] == number) == (choice.user == user)
+  }
+
+  claim bucket(items, numbers, number) == chosen_by(own, user)
+
+  last = own.size - 1
+  if last >= 0 {
+    bucket_of_items(own[..last], items[..last], numbers[..last], number, user)
+  }
+}
+
+proof fn shard_has_all(choices: [Choice], user: UserId, count: ShardCount) {
+  claim chosen_by(in_shard(choices, shard_of(user, count), count), user) == chosen_by(choices, user)
 }

@@ -1,7 +1,7 @@
 // A trained model, and everyone's choices so far.
 
 import parallel
-import ../choices { Choice, ItemId, UserId }
+import ../choices { Choice, ItemId, UserId, chosen_by }
 import ../history/histories { Histories }
 import ../history/table { Table }
 import ../numeric/links { Links }
@@ -30,8 +30,12 @@ pub type Recommender {
 
 // Learns from a history, in any order. Fails only if the regularization is far too small for it.
 pub fn train(choices: [Choice], settings: Settings = Settings {}) -> Recommender {
-  tested claim if succeeds {
+  claim if succeeds {
     every choice in choices { result.history(choice.user).has(choice.item) }
+  }
+
+  claim if succeeds {
+    every user: UserId { result.history(user) == chosen_by(choices, user) }
   }
 
   trained = Histories.of(choices)
