@@ -39,15 +39,7 @@ pub fn Table.of(histories: Histories, part_size: Size = 65_536) -> Table {
   var rows = List<u32>.filled(order.size, 0)
   for row, number in order { rows[number] = u32(row) }
 
-  by_user = Links.filled_by(order.map(number => sizes[number]), (row, edit chosen) => {
-    histories.prefetch(row, order.size, later => order[later])
-    history = histories.at(order[row])
-    chosen.grow_by(history.size, 0)
-    for at, item in history {
-      chosen[at] = items.find(Int(item)) else panic("every item was counted")
-    }
-  })
-
+  by_user = links_of(histories, items, order, sizes)
   Table { items: items.ids.map(id => ItemId(id)), by_user, rows }
 }
 
@@ -90,4 +82,22 @@ fn by_popularity(tallies: [Tally]) -> Numbering {
   parallel.sort_by_int(edit counts, ((id, _)) => id)
   parallel.sort_by_int(edit counts, ((_, count)) => -count)
   Numbering.of(counts.map(((id, _)) => id))
+}
+
+fn links_of(histories: Histories, items: Numbering, order: [u32], sizes: [Size]) -> Links {
+  bounds = links.cut_rows(order.size, 32_768, row => 4 + sizes[order[row]])
+  parts = parallel.filled_by(bounds.size - 1, part => {
+    var own = Links.new()
+    for row in bounds[part]..bounds[part + 1] {
+      histories.prefetch(row, order.size, later => order[later])
+      own.add_choices(histories.at(order[row]).filter_map(item => items.find(Int(item))))
+    }
+
+    own
+  })
+
+  var all = Links.new()
+  all.reserve(sizes.sum())
+  for part in take parts { all.extend(part) }
+  all
 }

@@ -6,10 +6,11 @@
 
 import parallel
 import sorted/numbers
+import ../history/buckets { are_bounds }
 
 // One row's links. Most are for single choices, so those come first and store no strength. The
 // last `strengths.size` are for repeated ones. Each of the two runs is in rising order.
-pub data Row { to: [u32], strengths: [F32] }
+pub data Row { to: [u32], strengths: [F32] } where strengths.size <= to.size
 
 pub inline fn Row.single_count(self) -> Int { @to.size - @strengths.size }
 
@@ -21,9 +22,32 @@ pub inline fn Row.strength(self, link: Int) -> F32 {
   if link < @single_count() { 1 } else { @strengths[link - @single_count()] }
 }
 
-pub fn Row.has(self, target: u32) -> Bool { is_in(@singles(), target) or is_in(@repeats(), target) }
+pub spec fn Row.is_ordered(self) -> Bool { is_two_runs(@to, @strengths.size) }
+
+spec fn is_two_runs(to: [u32], repeat_count: Int) -> Bool {
+  split = to.size - repeat_count
+  0 <= split <= to.size and is_rising(to[..split]) and is_rising(to[split..])
+}
+
+spec fn is_rising(numbers: [u32]) -> Bool {
+  every j in 0..numbers.size {
+    every i in 0..j { numbers[i] < numbers[j] }
+  }
+}
+
+pub spec fn have_same_members(a: [u32], b: [u32]) -> Bool {
+  (every number in a { b.has(number) }) and every number in b { a.has(number) }
+}
+
+pub fn Row.has(self, target: u32) -> Bool {
+  claim if @is_ordered() { result == @to.has(target) }
+
+  is_in(@singles(), target) or is_in(@repeats(), target)
+}
 
 fn is_in(rising: [u32], target: u32) -> Bool {
+  claim if is_rising(rising) { result == rising.has(target) }
+
   rising.get(rising.partition_point(each => each < target)) == target
 }
 
@@ -35,8 +59,51 @@ pub type Links {
   to: List<u32> = [],
   strengths: List<F32> = [],
 } where starts.size >= 1
+  claim are_starts(@starts, @to.size, @strengths.size)
 
-pub fn Links.new() -> Links { Links {} }
+// The rows fill both lists, one after another, and none has more strengths than links.
+spec fn are_starts(starts: [Start], link_count: Int, strength_count: Int) -> Bool {
+  starts.size >= 1
+    and starts[0].link == 0
+    and starts[0].strength == 0
+    and starts[starts.size - 1].link == link_count
+    and starts[starts.size - 1].strength == strength_count
+    and every j in 0..starts.size {
+      every i in 0..j { is_before(starts[i], starts[j]) }
+    }
+}
+
+spec fn is_before(start: Start, end: Start) -> Bool {
+  0 <= end.strength - start.strength <= end.link - start.link
+}
+
+// What a row links to.
+pub spec fn Links.targets(self, row: Int) -> [u32] {
+  if 0 <= row < @count() { @to[@starts[row].link..@starts[row + 1].link] } else { [] }
+}
+
+spec fn Links.repeat_count(self, row: Int) -> Int {
+  if 0 <= row < @count() { @starts[row + 1].strength - @starts[row].strength } else { 0 }
+}
+
+// Every row is in the order that `Row.has` needs.
+pub spec fn Links.are_ordered(self) -> Bool {
+  every row in 0..@count() { is_two_runs(@targets(row), @repeat_count(row)) }
+}
+
+// These links have the other's rows, from row `first`.
+spec fn Links.have_rows(self, first: Int, other: Links) -> Bool {
+  every row in 0..other.count() {
+    @targets(first + row) == other.targets(row)
+      and @repeat_count(first + row) == other.repeat_count(row)
+  }
+}
+
+pub fn Links.new() -> Links {
+  claim result.count() == 0
+
+  Links {}
+}
 
 // Each row has a link to each different number in its list.
 pub fn Links.of(rows: [List<u32>]) -> Links {
@@ -45,44 +112,47 @@ pub fn Links.of(rows: [List<u32>]) -> Links {
   links
 }
 
-// Does what `Links.of` does, on all cores. `choose` pushes a row's numbers to an empty list, and
-// `sizes` says how many different ones each row has.
-pub inline fn Links.filled_by(sizes: [Size], choose: pure fn(Int, edit List<u32>)) -> Links {
-  var starts = List.filled(sizes.size + 1, Start { link: 0, strength: 0 })
-  for row, size in sizes { starts[row + 1].link = starts[row].link + size }
+// Makes room for so many more links.
+pub fn Links.reserve(edit self, link_count: Size) {
+  claim identical(self, old self)
 
-  bounds = cut_rows(sizes.size, 32_768, row => 4 + sizes[row])
-  var to = List<u32>.filled(starts[sizes.size].link, 0)
-  parts = parallel.map_parts(edit to, bounds.map(row => starts[row].link), (part, edit own) => {
-    var chosen = List<u32>(), repeats = List<Repeat>(), done = 0
-    var strengths = List<F32>(), ends = List<Size>()
-    for row in bounds[part]..bounds[part + 1] {
-      chosen.clear()
-      choose(row, edit chosen)
-      done += write_row(edit chosen, edit repeats, edit own[done..], edit strengths)
-      ends.push(strengths.size)
-    }
+  @to.reserve_exact(link_count)
+}
 
-    (strengths, ends)
-  })
+// Adds the other's rows after these.
+pub fn Links.extend(edit self, other: Links) {
+  spec count = old @count()
+  claim @count() == count + other.count()
+  claim every row in 0..count { @targets(row) == (old self).targets(row) }
+  claim every row in 0..other.count() { @targets(count + row) == other.targets(row) }
+  claim if (old self).are_ordered() and other.are_ordered() { @are_ordered() }
 
-  var strengths = List<F32>()
-  strengths.reserve_exact(parts.sum(part => part.0.size))
-  for part, (own, ends) in parts {
-    for at, end in ends {
-      starts[bounds[part] + at + 1].strength = strengths.size + end
-    }
+  (link, strength) = (@to.size, @strengths.size)
+  @to.extend(other.to)
+  @strengths.extend(other.strengths)
+  @starts.append(other.starts[1..].map(start => Start {
+    link: link + start.link,
+    strength: strength + start.strength,
+  }))
 
-    strengths.extend(own)
+  prove @have_rows(0, old self)
+  prove @have_rows(count, other)
+  prove every row in count..@count() {
+    @targets(row) == other.targets(row - count)
+      and @repeat_count(row) == other.repeat_count(row - count)
   }
-
-  Links { starts, to, strengths }
 }
 
 // Returns the bounds that cut `count` rows into parts, each with about `enough` work.
 pub inline fn cut_rows(count: Size, enough: Int, work_of: fn(Int) -> Int) -> List<Int> {
+  claim are_bounds(result, result.size - 1, count)
+
   var bounds: List<Int> = [0], work = 0
   for row in 0..count {
+    invariant bounds.size >= 1 and are_bounds(bounds, bounds.size - 1, bounds[bounds.size - 1])
+    invariant bounds[bounds.size - 1] <= row
+      and if row == count { bounds[bounds.size - 1] == count }
+
     work += work_of(row)
     if work >= enough or row + 1 == count {
       bounds.push(row + 1)
@@ -93,30 +163,52 @@ pub inline fn cut_rows(count: Size, enough: Int, work_of: fn(Int) -> Int) -> Lis
   bounds
 }
 
+// Adds a row that has a link to each different number in `chosen`.
 pub fn Links.add_choices(edit self, take chosen: List<u32>) {
+  spec count = old @count()
+  claim @count() == count + 1 and have_same_members(@targets(count), chosen)
+  claim every row in 0..count { @targets(row) == (old self).targets(row) }
+  claim if (old self).are_ordered() { @are_ordered() }
+
+  numbers.sort_u32s(edit chosen)
   first = @to.size
   @to.grow_by(chosen.size, 0)
-  var repeats = List<Repeat>()
-  size = write_row(edit chosen, edit repeats, edit @to[first..], edit @strengths)
+  size = write_row(chosen, edit @to[first..], edit @strengths)
   @to.truncate(first + size)
   @starts.push(Start { link: @to.size, strength: @strengths.size })
+  prove @have_rows(0, old self)
+  prove is_two_runs(@targets(count), @repeat_count(count))
 }
 
 pub fn Links.of_rows(rows: [Row]) -> Links {
+  claim result.count() == rows.size
+  claim every at, row in rows { result.targets(at) == row.to }
+
   var links = Links {}
   links.to.reserve_exact(rows.sum(row => row.to.size))
   for at, row in rows {
+    invariant links.count() == at
+    invariant every done in 0..at { links.targets(done) == rows[done].to }
+
     if rows.get(at + 8) is some(later) {
       later.to.prefetch(0)
       later.strengths.prefetch(0)
     }
 
-    links.to.extend(row.to)
-    links.strengths.extend(row.strengths)
-    links.starts.push(Start { link: links.to.size, strength: links.strengths.size })
+    links.add_row(row)
   }
 
   links
+}
+
+inline fn Links.add_row(edit self, row: Row) {
+  spec count = old @count()
+  claim @count() == count + 1 and @targets(count) == row.to
+  claim every earlier in 0..count { @targets(earlier) == (old self).targets(earlier) }
+
+  @to.extend(row.to)
+  @strengths.extend(row.strengths)
+  @starts.push(Start { link: @to.size, strength: @strengths.size })
 }
 
 data Repeat { number: u32, times: Size }
@@ -125,32 +217,76 @@ fn strength_of(times: Size) -> F32 { F32(1 + times).log2() }
 
 const usual_strengths: List<F32> = List.filled_by(64, times => strength_of(times))
 
-// Writes a link to each different number in `chosen`, and returns how many there are. `repeats` is
-// scratch space. Where a run ends is hard to predict, so the first loop doesn't branch on it.
-fn write_row(
-  edit chosen: [u32],
-  edit repeats: List<Repeat>,
-  edit to: [u32],
-  edit strengths: List<F32>,
-) -> Size {
-  numbers.sort_u32s(edit chosen)
-  repeats.grow_to(chosen.size / 2 + 1, Repeat { number: 0, times: 0 })
+// Writes a link to each different number in `chosen`, and returns how many there are.
+fn write_row(chosen: [u32], edit to: [u32], edit strengths: List<F32>) -> Size {
+  require to.size == chosen.size
+  proved require chosen.sorted((a, b) => a < b)
+  claim result <= to.size and have_same_members(to[..result], chosen)
+  claim is_two_runs(to[..result], strengths.size - old strengths.size)
+
+  (single_count, repeats) = find_runs(chosen, edit to)
+  spec singles = to[..single_count]
+  for at, repeat in repeats {
+    invariant strengths.size == old strengths.size + at
+    invariant to[..single_count] == singles
+    invariant every i in 0..at { to[single_count + i] == repeats[i].number }
+
+    to[single_count + at] = repeat.number
+    strengths.push(usual_strengths.get(repeat.times) else strength_of(repeat.times))
+  }
+
+  prove to[..single_count + repeats.size] == singles + repeats.map(repeat => repeat.number)
+  single_count + repeats.size
+}
+
+// Writes the numbers that come once to `singles`. Returns how many those are, and the others. Where
+// a run ends is hard to predict, so the loop doesn't branch on it.
+inline fn find_runs(chosen: [u32], edit singles: [u32]) -> (Size, List<Repeat>) {
+  require singles.size == chosen.size
+  proved require chosen.sorted((a, b) => a < b)
+  claim result.0 + result.1.size <= chosen.size
+  claim is_rising(singles[..result.0]) and is_rising(result.1.map(repeat => repeat.number))
+  claim have_same_members(singles[..result.0] + result.1.map(repeat => repeat.number), chosen)
+
+  var repeats = List.filled(chosen.size / 2 + 1, Repeat { number: 0, times: 0 })
   var single_count = 0, repeated_count = 0, times: Size = 1
   for at, number in chosen {
+    // The runs before this place have been written.
+    spec done = at + 1 - times
+
+    invariant repeats.size == chosen.size / 2 + 1
+    invariant times >= 1
+      and 0 <= single_count
+      and 0 <= repeated_count
+      and single_count + 2 * repeated_count <= done
+    invariant if at == chosen.size {
+      times == 1
+    } else {
+      chosen[done] == chosen[at] and (done == 0 or chosen[done - 1] < chosen[at])
+    }
+
+    invariant every i in 0..single_count { chosen[..done].has(singles[i]) }
+    invariant every i in 0..repeated_count { chosen[..done].has(repeats[i].number) }
+    invariant is_rising(singles[..single_count])
+    invariant every j in 0..repeated_count {
+      every i in 0..j { repeats[i].number < repeats[j].number }
+    }
+
+    invariant every k in 0..done {
+      (any i in 0..single_count { singles[i] == chosen[k] })
+        or any i in 0..repeated_count { repeats[i].number == chosen[k] }
+    }
+
     goes_on = Int(chosen.get(at + 1) == number)
-    to[single_count] = number
+    singles[single_count] = number
     repeats[repeated_count] = Repeat { number, times }
     single_count += (1 - goes_on) & Int(times == 1)
     repeated_count += (1 - goes_on) & Int(times > 1)
     times = times * goes_on + 1
   }
 
-  for at, repeat in repeats[..repeated_count] {
-    to[single_count + at] = repeat.number
-    strengths.push(usual_strengths.get(repeat.times) else strength_of(repeat.times))
-  }
-
-  single_count + repeated_count
+  repeats.truncate(repeated_count)
+  (single_count, repeats)
 }
 
 pub inline fn Links.count(self) -> Size { @starts.size - 1 }
@@ -161,6 +297,9 @@ pub inline fn Links.before(self, row: Int) -> Size { @starts[row].link }
 pub inline fn Links.size_of(self, row: Int) -> Int { @before(row + 1) - @before(row) }
 
 pub inline fn Links.row(self, row: Int) -> Row {
+  claim result.to == @targets(row)
+  claim if @are_ordered() { result.is_ordered() }
+
   (start, end) = (@starts[row], @starts[row + 1])
   Row { to: @to[start.link..end.link], strengths: @strengths[start.strength..end.strength] }
 }
@@ -182,7 +321,19 @@ pub fn Links.transposed(self, count: Size) -> Links {
     strength: bands.sum(band => band.starts[row].strength),
   })
 
-  var to = List<u32>.filled(@to.size, 0), strengths = List<F32>.filled(@strengths.size, 0)
+  var to = List<u32>.filled(starts[count].link, 0)
+  var strengths = List<F32>.filled(starts[count].strength, 0)
+  prove every row, start in starts {
+    start.link == joined_start(bands, row).0 and start.strength == joined_start(bands, row).1
+  }
+
+  proof first_row_starts_at_zero(bands)
+  prove every j in 0..count + 1 {
+    every i in 0..j { is_before(starts[i], starts[j]) }
+  } by {
+    sums_keep_order(bands, i, j)
+  }
+
   parts = cut_rows(count, 65_536, row => 64 + starts[row + 1].link - starts[row].link)
   parallel.parts(edit to, parts.map(row => starts[row].link), (part, edit own) => {
     var done = 0
@@ -202,6 +353,28 @@ pub fn Links.transposed(self, count: Size) -> Links {
   Links { starts, to, strengths }
 }
 
+// Where a row starts, once the bands are joined.
+spec fn joined_start(bands: [Links], row: Int) -> (Int, Int) {
+  require every band in bands { 0 <= row < band.starts.size }
+
+  (bands.sum(band => band.starts[row].link), bands.sum(band => band.starts[row].strength))
+}
+
+proof fn first_row_starts_at_zero(bands: [Links]) {
+  claim joined_start(bands, 0).0 == 0 and joined_start(bands, 0).1 == 0
+
+  if bands.size > 0 { first_row_starts_at_zero(bands[..bands.size - 1]) }
+}
+
+proof fn sums_keep_order(bands: [Links], row: Int, later: Int) {
+  require every band in bands { 0 <= row < later < band.starts.size }
+
+  spec (start, end) = (joined_start(bands, row), joined_start(bands, later))
+  claim 0 <= end.1 - start.1 <= end.0 - start.0
+
+  if bands.size > 0 { sums_keep_order(bands[..bands.size - 1], row, later) }
+}
+
 inline fn put<T: Plain>(run: [T], edit room: [T]) -> Size {
   room[..run.size].copy_from(run)
   run.size
@@ -211,6 +384,8 @@ inline fn put<T: Plain>(run: [T], edit room: [T]) -> Size {
 data Cursor { single: Size = 0, repeat: Size = 0, strength: Size = 0 }
 
 fn Links.transposed_band(self, first: Int, end: Int, count: Size) -> Links {
+  claim result.count() == count
+
   var cursors = List.filled(count, Cursor {})
   for at in first..end {
     for to in @row(at).singles() { cursors[to].single += 1 }
@@ -219,6 +394,9 @@ fn Links.transposed_band(self, first: Int, end: Int, count: Size) -> Links {
 
   var starts = List.filled(count + 1, Start { link: 0, strength: 0 })
   for row, edit cursor in cursors {
+    invariant starts.size == count + 1
+      and are_starts(starts[..row + 1], starts[row].link, starts[row].strength)
+
     Start { link, strength } = starts[row]
     starts[row + 1] = Start {
       link: link + cursor.single + cursor.repeat,

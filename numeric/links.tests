@@ -29,8 +29,9 @@ test "a strength is the logarithm of one more than the repeats, however many" {
 
 test "a table that's filled in several parts is the same" {
   rows = List.filled_by(9000, row => List.filled_by(row % 5, at => u32(row * at % 4)))
-  sizes = rows.map(row => Size(Set.of(row).size))
-  expect Links.filled_by(sizes, (row, edit chosen) => chosen.extend(rows[row])) == Links.of(rows)
+  var joined = Links.new()
+  for part in rows.chunks(4001) { joined.extend(Links.of(part)) }
+  expect joined == Links.of(rows)
 }
 
 test "a table that's transposed in several bands and parts is the plain one" {
