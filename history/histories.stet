@@ -21,6 +21,10 @@ pub spec fn Histories.numbered(self, number: Int) -> [ItemId] {
   if span.start <= span.end <= @items.size { @items[span.start..span.end] } else { [] }
 }
 
+pub spec fn Histories.has_chosen(self, number: Int, id: Int) -> Bool {
+  any item in @numbered(number) { Int(item) == id }
+}
+
 pub spec fn Histories.history(self, user: UserId) -> [ItemId] {
   @numbered(@users.ids.find(Int(user)) else -1)
 }

@@ -6,13 +6,11 @@ import ../choices { ItemId }
 import ../numeric/links { Links }
 import ./histories { Histories }
 import ./numbering { Numbering }
-
-// Each part of the users has its own counts for the items, which one core then has to add up.
-const most_parts = 16
+import ./popularity { is_ranking }
 
 pub data Table {
   // Ordered by how many different users chose them, and then by their ids.
-  items: List<ItemId>,
+  items: Numbering,
 
   // The users with the most links come first, and then those with the lower ids. User number n has
   // row `rows[n]`.
@@ -20,84 +18,127 @@ pub data Table {
   rows: List<u32>,
 }
 
+// The links are to the items in the history, apart from any that have no number.
+pub spec fn are_links_of(to: [u32], history: [ItemId], ids: [Int]) -> Bool {
+  (every number in to { number < ids.size }) and every number in 0..ids.size {
+    (any target in to { target == number }) == history.has(ItemId(ids[number]))
+  }
+}
+
+// Adds a row of links for a history.
+pub fn link(history: [ItemId], items: Numbering, edit links: Links) {
+  spec count = (old links).count()
+  claim links.count() == count + 1 and are_links_of(links.targets(count), history, items.ids)
+  claim every row in 0..count { links.targets(row) == (old links).targets(row) }
+  claim if (old links).are_ordered() { links.are_ordered() }
+
+  var numbers = List<u32>()
+  numbers.reserve_exact(history.size)
+  for at, item in history {
+    invariant are_links_of(numbers, history[..at], items.ids)
+
+    if items.find(Int(item)) is some(number) { numbers.push(number) }
+  }
+
+  links.add_choices(numbers)
+}
+
+pub spec fn Table.is_of(self, histories: Histories) -> Bool {
+  is_ranking(@items.ids, histories)
+    and @by_user.are_ordered()
+    and @rows.size == histories.count()
+    and every number, row in @rows {
+      row < @by_user.count()
+        and are_links_of(@by_user.targets(row), histories.numbered(number), @items.ids)
+    }
+}
+
 pub fn Table.of(histories: Histories, part_size: Size = 65_536) -> Table {
-  total = histories.choice_count()
-  bounds = links.cut_rows(
-    histories.count(),
-    max(part_size, total.ceil_div(most_parts)),
-    number => histories.at(number).size,
-  )
+  claim result.is_of(histories)
 
   var sizes = List<Size>.filled(histories.count(), 0)
-  items = by_popularity(parallel.map_parts(edit sizes, bounds, (part, edit own) => {
-    Tally.of(histories, bounds[part], edit own)
-  }))
+  items = popularity.rank_items(histories, part_size, edit sizes)
+  order = user_order(histories, sizes)
+  Table { by_user: links_of(histories, items, order, sizes), items, rows: inverse(order) }
+}
 
-  var order = List.filled_by(histories.count(), number => u32(number))
+// Each number below the list's size is in it.
+spec fn is_order(order: [u32]) -> Bool {
+  (every number in order { number < order.size }) and every number in 0..order.size {
+    any each in order { each == number }
+  }
+}
+
+fn user_order(histories: Histories, sizes: [Size]) -> List<u32> {
+  require sizes.size == histories.count()
+
+  claim result.size == sizes.size and is_order(result)
+
+  var order = List.filled_by(sizes.size, number => u32(number))
+  prove every number in 0..order.size { order[number] == number }
+  prove is_order(order)
   parallel.sort_by_int(edit order, number => Int(histories.user_at(number)))
+  prove is_order(order)
   parallel.sort_by_int(edit order, number => -sizes[number])
+  order
+}
+
+fn inverse(order: [u32]) -> List<u32> {
+  proved require is_order(order)
+  claim result.size == order.size
+    and every number, row in result { row < order.size and order[row] == number }
+
   var rows = List<u32>.filled(order.size, 0)
-  for row, number in order { rows[number] = u32(row) }
+  for row, number in order {
+    invariant rows.size == order.size
+    invariant every each in order[..row] { rows[each] < order.size and order[rows[each]] == each }
 
-  by_user = links_of(histories, items, order, sizes)
-  Table { items: items.ids.map(id => ItemId(id)), by_user, rows }
-}
-
-// How many users chose an item, and the last of them to be counted.
-data Choosers { count: u32, last: u32 }
-
-type Tally { items: Numbering, choosers: List<Choosers> }
-
-// Counts the users from number `first`, and sets `sizes` to how many different items each chose.
-fn Tally.of(histories: Histories, first: Int, edit sizes: [Size]) -> Tally {
-  var items = Numbering.new(), choosers = List<Choosers>()
-  for at in 0..sizes.size {
-    histories.prefetch(first + at, histories.count(), later => later)
-    user = u32(first + at)
-    var size: Size = 0
-    for item in histories.at(user) {
-      number = items.add(Int(item))
-      if number == choosers.size { choosers.push(Choosers { count: 0, last: u32.max_value() }) }
-      is_new = u32(Int(choosers[number].last != user))
-      choosers[number] = Choosers { count: choosers[number].count + is_new, last: user }
-      size += is_new
-    }
-
-    sizes[at] = size
+    rows[number] = u32(row)
   }
 
-  Tally { items, choosers }
+  rows
 }
 
-fn by_popularity(tallies: [Tally]) -> Numbering {
-  var items = Numbering.new(), counts = List<(Int, Int)>()
-  for tally in tallies {
-    for at, id in tally.items.ids {
-      number = items.add(id)
-      if number == counts.size { counts.push((id, 0)) }
-      counts[number].1 += tally.choosers[at].count
-    }
+// The links have a row for each of these users.
+spec fn are_rows_of(links: Links, numbers: [u32], histories: Histories, ids: [Int]) -> Bool {
+  links.count() == numbers.size and links.are_ordered() and every row, number in numbers {
+    are_links_of(links.targets(row), histories.numbered(number), ids)
   }
-
-  parallel.sort_by_int(edit counts, ((id, _)) => id)
-  parallel.sort_by_int(edit counts, ((_, count)) => -count)
-  Numbering.of(counts.map(((id, _)) => id))
 }
 
 fn links_of(histories: Histories, items: Numbering, order: [u32], sizes: [Size]) -> Links {
+  claim are_rows_of(result, order, histories, items.ids)
+
   bounds = links.cut_rows(order.size, 32_768, row => 4 + sizes[order[row]])
   parts = parallel.filled_by(bounds.size - 1, part => {
-    var own = Links.new()
-    for row in bounds[part]..bounds[part + 1] {
-      histories.prefetch(row, order.size, later => order[later])
-      own.add_choices(histories.at(order[row]).filter_map(item => items.find(Int(item))))
-    }
-
-    own
+    part_of(histories, items, order[bounds[part]..bounds[part + 1]])
   })
 
   var all = Links.new()
   all.reserve(sizes.sum())
-  for part in take parts { all.extend(part) }
+  for part, own in parts {
+    invariant are_rows_of(all, order[..bounds[part]], histories, items.ids)
+
+    prove are_rows_of(own, order[bounds[part]..bounds[part + 1]], histories, items.ids)
+    all.extend(own)
+    prove every row in bounds[part]..bounds[part + 1] {
+      all.targets(row) == own.targets(row - bounds[part])
+    }
+  }
+
   all
+}
+
+fn part_of(histories: Histories, items: Numbering, numbers: [u32]) -> Links {
+  claim are_rows_of(result, numbers, histories, items.ids)
+
+  var part = Links.new()
+  for row, number in numbers {
+    invariant are_rows_of(part, numbers[..row], histories, items.ids)
+
+    histories.prefetch(row, numbers.size, later => numbers[later])
+    link(histories.at(number), items, edit part)
+  }
+
+  part
 }

@@ -1,4 +1,4 @@
-import ../choices { Choice, UserId }
+import ../choices { Choice, ItemId, UserId }
 
 type Few = Int where -4 <= it < 4
 
@@ -8,14 +8,15 @@ test "the table is the one that sets and sorts would make" (pairs: [(Few, Few)])
   table = Table.of(histories, each(1, 65_536))
 
   different = Set.of(choices)
-  expect table.items == Set.of(choices.map(choice => choice.item))
-    .keys()
-    .sorted_by(item => (-different.count(choice => choice.item == item), item))
+  expect table.items.ids.map(id => ItemId(id))
+    == Set.of(choices.map(choice => choice.item))
+      .keys()
+      .sorted_by(item => (-different.count(choice => choice.item == item), item))
 
   users = Set.of(choices.map(choice => choice.user)).keys()
   in_order = users.sorted_by(user => (-different.count(choice => choice.user == user), user))
   expect table.rows.map(row => in_order[row]) == users
   expect table.by_user == Links.of(in_order.map(user => {
-    histories.of_user(user).filter_map(item => u32(try table.items.find(item)))
+    histories.of_user(user).filter_map(item => table.items.find(Int(item)))
   }))
 }

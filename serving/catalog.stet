@@ -1,6 +1,8 @@
 // What training learned about the items, and how it's used to serve one person or many.
 
 import ../choices { ItemId }
+import ../history/numbering { Numbering }
+import ../history/table
 import ../numeric/lanes { Lanes, lane_count, zeros }
 import ../numeric/links { Links, Row }
 import ../numeric/profiles { Profiles }
@@ -18,30 +20,30 @@ pub data Suggestion { item: ItemId, score: F32, reasons: List<Reason> }
 
 pub type Catalog {
   // The items that training saw, bestsellers first. An item's position is its row in the tables.
-  ids: Set<ItemId>,
+  numbering: Numbering,
   items: Profiles,
   lengths: List<F64>,
   everything: Stock,
   boost: Boost,
 }
 
-pub fn Catalog.new(take ids: Set<ItemId>, take items: Profiles, boost: Boost) -> Catalog {
+pub fn Catalog.new(take numbering: Numbering, take items: Profiles, boost: Boost) -> Catalog {
   lengths = List.filled_by(items.count, row => shelf.length(items.row(row)))
   var rows = List.filled_by(items.count, row => u32(row))
   rows.sort_by_int(row => -Int(F32(lengths[row]).ordered_bits()))
-  Catalog { ids, everything: Stock.of(items, lengths, rows), items, lengths, boost }
+  Catalog { numbering, everything: Stock.of(items, lengths, rows), items, lengths, boost }
 }
 
 pub fn Catalog.size(self) -> Size { @items.count }
 
-pub inline fn Catalog.item_at(self, row: Int) -> ItemId { @ids.key_at(row) }
+pub inline fn Catalog.item_at(self, row: Int) -> ItemId { ItemId(@numbering.ids[row]) }
 
-pub inline fn Catalog.row_of(self, item: ItemId) -> u32? { u32(try @ids.position(item)) }
+pub inline fn Catalog.row_of(self, item: ItemId) -> u32? { @numbering.find(Int(item)) }
 
 // Adds a row of links for a history. An item that training didn't see says nothing about anyone's
 // taste, so it's left out.
 pub fn Catalog.link(self, history: [ItemId], edit links: Links) {
-  links.add_choices(history.filter_map(item => @row_of(item)))
+  table.link(history, @numbering, edit links)
 }
 
 pub fn Catalog.item_profile(self, item: ItemId) -> List<F32>? { @items.numbers(try @row_of(item)) }

@@ -13,8 +13,8 @@ pub type Model { pub readonly catalog: Catalog, by_user: Links, rows: List<u32> 
 
 pub fn Model.of(take table: Table, settings: Settings) -> Model {
   Table { items, by_user, rows } = take table
-  profiles = training.learn_items(by_user, items.size, settings)
-  Model { catalog: Catalog.new(Set.of(items), profiles, settings.boost), by_user, rows }
+  profiles = training.learn_items(by_user, items.ids.size, settings)
+  Model { catalog: Catalog.new(items, profiles, settings.boost), by_user, rows }
 }
 
 // Trains without keeping the histories, which would take more memory than training does. Returns
