@@ -19,7 +19,30 @@ pub data Block {
 }
 
 // `numbers[block * width * 16 + p]` has number p of each of that block's profiles.
-pub type Shelf { width: Width, pub readonly blocks: List<Block>, numbers: List<Quad> }
+pub type Shelf {
+  width: Width,
+  pub readonly rows: List<u32>,
+  pub readonly blocks: List<Block>,
+  numbers: List<Quad>,
+}
+  claim are_blocks_of(@blocks, @rows)
+
+spec fn are_blocks_of(blocks: [Block], rows: [u32]) -> Bool {
+  blocks.size == rows.size.ceil_div(block_size)
+    and every at, block in blocks { block.is_part_of(rows, at) }
+}
+
+// The block has the rows from place `at * block_size`.
+pub spec fn Block.is_part_of(self, rows: [u32], at: Int) -> Bool {
+  at >= 0 and every k in 0..block_size {
+    has_bit(@filled, k) == (at * block_size + k < rows.size)
+      and if at * block_size + k < rows.size {
+        @rows[k] == rows[at * block_size + k]
+      } else {
+        rows.has(@rows[k])
+      }
+  }
+}
 
 pub simd fn length(profile: [Lanes]) -> F64 {
   var squares = [0.0; lane_count]
@@ -33,20 +56,13 @@ pub simd fn length(profile: [Lanes]) -> F64 {
 }
 
 // Shelves these rows of `items`, in the order given. `lengths` has each row's length.
-pub fn Shelf.of(items: Profiles, lengths: [F64], rows: [u32]) -> Shelf {
-  var blocks = rows.chunks(block_size).map(members => {
-    var block = Block {
-      rows: [members[0]; block_size],
-      filled: u64.max_value() >> (block_size - members.size),
-      longest: 0,
-    }
+pub fn Shelf.of(items: Profiles, lengths: [F64], take rows: List<u32>) -> Shelf {
+  claim result.rows == rows
 
-    block.rows[..members.size].copy_from(members)
-    for row in members { block.longest = max(block.longest, lengths[row]) }
-    block
-  })
-
+  var blocks = List.filled_by(rows.size.ceil_div(block_size), at => Block.of(rows, at, lengths))
   for at in reverse 1..blocks.size {
+    invariant are_blocks_of(blocks, rows)
+
     blocks[at - 1].longest = max(blocks[at - 1].longest, blocks[at].longest)
   }
 
@@ -58,7 +74,27 @@ pub fn Shelf.of(items: Profiles, lengths: [F64], rows: [u32]) -> Shelf {
     }
   })
 
-  Shelf { width: items.width, blocks, numbers }
+  Shelf { width: items.width, rows, blocks, numbers }
+}
+
+fn Block.of(rows: [u32], at: Size, lengths: [F64]) -> Block {
+  require at * block_size < rows.size
+
+  claim result.is_part_of(rows, at)
+
+  members = rows[at * block_size..].first_items(block_size)
+  var block = Block { rows: [members[0]; block_size], filled: low_bits(members.size), longest: 0 }
+  block.rows[..members.size].copy_from(members)
+  for row in members { block.longest = max(block.longest, lengths[row]) }
+  block
+}
+
+inline fn low_bits(count: Size) -> u64 {
+  require 1 <= count <= 64
+
+  claim every k in 0..64 { has_bit(result, k) == (k < count) }
+
+  u64.max_value() >> (64 - count)
 }
 
 simd fn lay_out(items: Profiles, rows: [u32; block_size], edit numbers: [Quad]) {
@@ -74,7 +110,9 @@ simd fn lay_out(items: Profiles, rows: [u32; block_size], edit numbers: [Quad]) 
 // Whether an item in this block or a later one could score `bar` or more, for a profile of this
 // length. The margins are well above what rounding and underflow can add to a score.
 pub inline fn Block.may_reach(self, profile_length: F64, bar: F32) -> Bool {
-  @longest * profile_length * 1.001 + 1e-40 >= F64(bar)
+  claim result or bar > -F32.infinity()
+
+  not (@longest * profile_length * 1.001 + 1e-40 < F64(bar))
 }
 
 // Scores one block for the n profiles that are in `rows` of a table. A row's scores go to

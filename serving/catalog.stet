@@ -9,9 +9,10 @@ import ../numeric/profiles { Profiles }
 import ../numeric/shelf
 import ../numeric/solver { Solver }
 import ../numeric/training { Boost }
-import ./ranking { Ranker, Stock }
+import ./ranking { Ranker }
 import ./reasons { Explainer, Reason }
 import ./shortlist { Candidate, Count }
+import ./stock { Listed, Stock }
 
 // A score is near 1 for an item that people with this taste nearly all choose, and near 0 for one
 // that they don't. It isn't a probability, and can be outside that range. The reasons are the past
@@ -84,20 +85,28 @@ fn Catalog.best_for_one(
 ) -> List<Candidate> {
   if available.size > @size() / 16 {
     var ranker = Ranker.new(@everything, 1, count)
-    ranker.rank(@everything, profile, 1, links, 0, row => available.has(@item_at(row)))
+    ranker.rank(
+      @everything,
+      :only(Listed { ids: @numbering.ids, available }),
+      profile,
+      1,
+      links,
+      0,
+      count,
+    )
     return ranker.lists[0]
   }
 
   rows = available.filter_map(item => @row_of(item)).into_filtered(row => not links.row(0).has(row))
   stock = Stock.of_unchosen(@items, @lengths, rows)
   var ranker = Ranker.new(stock, 1, count)
-  ranker.rank(stock, profile, 1, links, 0, _ => true)
+  ranker.rank(stock, :all, profile, 1, links, 0, count)
   ranker.lists[0]
 }
 
 // Shelves the available items by themselves, which pays if many people are to be served.
 pub fn Catalog.stock(self, available: Set<ItemId>) -> Stock {
-  Stock.of(@items, @lengths, @everything.rows_where(row => available.has(@item_at(row))))
+  Stock.of(@items, @lengths, @everything.shelf.rows.filter(row => available.has(@item_at(row))))
 }
 
 // Returns the rows of the available items, bestsellers first.
@@ -126,7 +135,7 @@ pub inline fn Catalog.rank_each(
     people = solver.batch_size(@items, links, first, links.count())
     edit batch = profiles[..people * @items.width]
     solving.solve(@items, links, first, edit batch)
-    ranker.rank(stock, batch, people, links, first, _ => true)
+    ranker.rank(stock, :all, batch, people, links, first, count)
     for lane in 0..people {
       found(order[first + lane], ranker.lists[lane], solving, lane)
     }

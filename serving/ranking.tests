@@ -1,4 +1,7 @@
 import random
+import ../choices { ItemId }
+import ../numeric/profiles { Profiles }
+import ./stock { Listed }
 
 // With few different scores, there are many ties.
 test "the best candidates are the first of a plain sort" (seed: Int) {
@@ -14,18 +17,20 @@ test "the best candidates are the first of a plain sort" (seed: Int) {
     lengths,
     if rng.chance(0.8) { stocked.sorted_by(row => -lengths[row]) } else { stocked },
   )
-  available = Set.of(rng.sample(catalog, rng.between(item_count / 2, item_count)))
+  ids = catalog.map(row => Int(row))
+  available = Set.of(rng.sample(ids, rng.between(item_count / 2, item_count)).map(id => ItemId(id)))
 
   // The second batch finds whatever the first has left behind.
   var ranker = Ranker.new(stock, lane_count, count)
   for _ in 0..2 {
     chosen = List.filled_by([1, 3, 5, 16][rng.below(4)], _ => rng.sample(catalog, rng.below(20)))
     users = Profiles.filled_by(chosen.size, 2, (_, _) => F32(rng.between(-1, 1)))
-    ranker.rank(stock, users.vectors, chosen.size, Links.of(chosen), 0, row => available.has(row))
+    availability: Availability = :only(Listed { ids, available })
+    ranker.rank(stock, availability, users.vectors, chosen.size, Links.of(chosen), 0, count)
     for i in 0..chosen.size {
       var expected = List<Candidate>()
       for row in stocked.sorted() {
-        if available.has(row) and not chosen[i].has(row) {
+        if available.has(ItemId(row)) and not chosen[i].has(row) {
           score = users.at(i, 0) * items.at(row, 0) + users.at(i, 1) * items.at(row, 1)
           expected.push(Candidate { row, score })
         }
@@ -54,6 +59,6 @@ test "the search goes on while rounding or underflow could make a tie" {
   (stock, count) = (Stock.of(items, lengths, rows.reversed()), each(1, 17))
   var ranker = Ranker.new(stock, 1, count)
   user = Profiles.filled_by(1, 1, (_, _) => user_number)
-  ranker.rank(stock, user.vectors, 1, Links.of([[]]), 0, _ => true)
+  ranker.rank(stock, :all, user.vectors, 1, Links.of([[]]), 0, count)
   expect ranker.lists[0] == rows[..count].map(row => Candidate { row, score })
 }

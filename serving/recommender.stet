@@ -8,9 +8,9 @@ import ../numeric/links { Links }
 import ../numeric/training { Settings }
 import ./catalog { Suggestion }
 import ./model { Model }
-import ./ranking { Stock }
 import ./reasons { Explainer }
 import ./shortlist { Count }
+import ./stock { Stock }
 
 // Every suggestion is available and wasn't chosen, and no item comes twice.
 pub spec fn is_fair(list: [Suggestion], available: Set<ItemId>, chosen: [ItemId]) -> Bool {
@@ -140,7 +140,7 @@ fn Recommender.serve_group(
   // Lists that are allocated in the users' order are a third faster for the caller to read and
   // drop.
   for at, row in rows {
-    lists[at] = catalog.blank_list(min(count, stock.size), row, reason_count)
+    lists[at] = catalog.blank_list(min(count, stock.size()), row, reason_count)
   }
 
   @model.catalog.rank_each(rows, stock, count, (at, candidates, solving, lane) => {

@@ -9,7 +9,7 @@ import ../numeric/links { Links, Row }
 import ../numeric/training { Settings }
 import ../serving/catalog { Catalog }
 import ../serving/model { Model }
-import ../serving/ranking { Stock }
+import ../serving/stock { Stock }
 import ./splitting { Split }
 
 // How well one kind of list foresaw the held-back choices.

@@ -1,0 +1,369 @@
+// One person's way through a stock. Its claims hold whatever the scores are.
+
+import masks
+import ../numeric/cholesky { Quad }
+import ../numeric/lanes { lane_count, larger }
+import ../numeric/shelf { block_size }
+import ./marks { Marks }
+import ./shortlist { Candidate, Count, Shortlist, is_pick, lowest }
+import ./stock { Availability, Stock, nowhere }
+
+// This many blocks are scored before any item is picked.
+pub const head_size = 8
+
+pub type Search {
+  shortlist: Shortlist,
+  length: F64 = 0,
+
+  // Whether a later block might still change the list.
+  pub readonly is_open: Bool = false,
+
+  // The places on the shelf whose items this person has chosen.
+  marks: Marks,
+  chosen: ProofOnly<List<u32>> = proof_only([]),
+}
+
+// It has nothing left over from an earlier person.
+pub spec fn Search.is_ready(self, stock: Stock, count: Int) -> Bool {
+  opaque
+
+  @shortlist.count == count
+    and @shortlist.offered.is_empty()
+    and @marks.block_count() == stock.shelf.blocks.size
+    and every place: Int { not @marks.has(place) }
+}
+
+pub spec fn Search.is_for(self, chosen: [u32], count: Int) -> Bool {
+  @chosen == chosen and @shortlist.count == count
+}
+
+pub spec fn Search.is_like(self, other: Search) -> Bool {
+  @is_for(other.chosen, other.shortlist.count)
+}
+
+// It has dealt with the blocks before this one, or with all of them if it's closed.
+pub spec fn Search.has_reached(self, block: Int, stock: Stock, availability: Availability) -> Bool {
+  @is_sound(stock, availability)
+    and if @is_open {
+      @covers(block * block_size, stock, availability) and @is_fresh_from(block * block_size, stock)
+    } else {
+      @covers(stock.size(), stock, availability)
+    }
+}
+
+// It marks just what was chosen, and has only been offered what's allowed.
+spec fn Search.is_sound(self, stock: Stock, availability: Availability) -> Bool {
+  opaque
+
+  are_marks_of(@marks, @chosen, stock) and every row in @shortlist.offered {
+    stock.shelf.rows.has(row) and availability.allows(row) and not @chosen.has(row)
+  }
+}
+
+spec fn are_marks_of(marks: Marks, chosen: [u32], stock: Stock) -> Bool {
+  marks.block_count() == stock.shelf.blocks.size and every place: Int {
+    marks.has(place) == (0 <= place < stock.size() and chosen.has(stock.shelf.rows[place]))
+  }
+}
+
+spec fn Search.was_offered(self, place: Int, stock: Stock) -> Bool {
+  0 <= place < stock.size() and @shortlist.offered.has(stock.shelf.rows[place])
+}
+
+spec fn Search.may_offer(self, place: Int, stock: Stock, availability: Availability) -> Bool {
+  0 <= place < stock.size()
+    and availability.allows(stock.shelf.rows[place])
+    and not @chosen.has(stock.shelf.rows[place])
+}
+
+// Unless the list is full, it has been offered all that's allowed before this place.
+spec fn Search.covers(self, end: Int, stock: Stock, availability: Availability) -> Bool {
+  @shortlist.is_full() or every place in 0..end {
+    if @may_offer(place, stock, availability) { @was_offered(place, stock) }
+  }
+}
+
+spec fn Search.is_fresh_from(self, start: Int, stock: Stock) -> Bool {
+  every place in start..stock.size() { not @was_offered(place, stock) }
+}
+
+pub fn Search.new(stock: Stock, count: Count) -> Search {
+  claim result.is_ready(stock, count)
+
+  Search { shortlist: Shortlist.new(count), marks: Marks.new(stock.shelf.blocks.size) }
+}
+
+// Starts on a person who has chosen these rows, and whose profile has this length.
+pub inline fn Search.start(
+  edit self,
+  stock: Stock,
+  availability: Availability,
+  chosen: [u32],
+  length: F64,
+) {
+  proved require @is_ready(stock, @shortlist.count) and stock.can_leave_out(chosen)
+  claim @has_reached(0, stock, availability) and @is_for(chosen, old @shortlist.count)
+
+  set_marks(edit @marks, stock, chosen, true)
+  @chosen = proof_only(chosen)
+  @length = length
+  @is_open = length != 0 or stock.places.is_empty()
+  if not @is_open { @offer_bestsellers(stock, availability) }
+}
+
+// Replaces `best` with the person's list, and gets ready for the next person.
+pub inline fn Search.finish(
+  edit self,
+  stock: Stock,
+  _availability: Availability,
+  chosen: [u32],
+  edit best: List<Candidate>,
+) {
+  spec count = old @shortlist.count
+  proved require @has_reached(stock.shelf.blocks.size, stock, _availability)
+  proved require @chosen == chosen and stock.can_leave_out(chosen)
+  claim is_pick(best, stock.pool(_availability, chosen), count) and @is_ready(stock, count)
+
+  spec (offered, pool) = (@shortlist.offered, stock.pool(_availability, chosen))
+  prove every row in offered { pool.has(row) }
+  prove @shortlist.is_full() or every place, row in stock.shelf.rows {
+    if @may_offer(place, stock, _availability) { offered.has(row) }
+  }
+
+  prove @shortlist.is_full() or every row in pool { offered.has(row) }
+  @shortlist.finish(edit best)
+  prove is_pick(best, pool, count)
+  set_marks(edit @marks, stock, chosen, false)
+}
+
+// Sets the marks of these rows' places, or clears them again.
+inline fn set_marks(edit marks: Marks, stock: Stock, rows: [u32], is_marked: Bool) {
+  proved require stock.can_leave_out(rows)
+  claim marks.block_count() == (old marks).block_count()
+  claim every place: Int {
+    marks.has(place)
+      == if 0 <= place < stock.size() and rows.has(stock.shelf.rows[place]) {
+        is_marked
+      } else {
+        (old marks).has(place)
+      }
+  }
+
+  if stock.places.is_empty() { return }
+  for at, row in rows {
+    invariant marks.block_count() == (old marks).block_count()
+    invariant every each: Int {
+      marks.has(each)
+        == if 0 <= each < stock.size() and rows[..at].has(stock.shelf.rows[each]) {
+          is_marked
+        } else {
+          (old marks).has(each)
+        }
+    }
+
+    place = stock.places[row]
+    if place != nowhere { marks.set(place, is_marked) }
+  }
+}
+
+// Every score of a profile of zeros is 0, so the first rows win.
+inline fn Search.offer_bestsellers(edit self, stock: Stock, availability: Availability) {
+  proved require @is_sound(stock, availability)
+    and @shortlist.offered.is_empty()
+    and not stock.places.is_empty()
+  claim @is_sound(stock, availability) and @covers(stock.size(), stock, availability)
+  claim @is_like(old self) and @is_open == old @is_open
+
+  for row, place in stock.places {
+    invariant @is_sound(stock, availability) and @shortlist.count == old @shortlist.count
+    invariant every earlier in @shortlist.offered { earlier < row }
+    invariant every each, earlier in stock.shelf.rows {
+      if earlier < row and @may_offer(each, stock, availability) { @was_offered(each, stock) }
+    }
+
+    if place == nowhere or @marks.is_set(place) { continue }
+    if availability.allows(u32(row)) { @shortlist.offer(u32(row), 0) }
+    if @shortlist.bar == 0 { return }
+  }
+}
+
+// Deals with block `at`, or with the whole head if that's its last block. `scores` has the head's
+// scores, or has a later block's at its end.
+pub inline fn Search.advance(
+  edit self,
+  at: Size,
+  scores: [Quad],
+  stock: Stock,
+  availability: Availability,
+) {
+  require scores.size == head_size, at < stock.shelf.blocks.size
+  proved require @has_reached(if at < head_size { 0 } else { at }, stock, availability)
+  claim @has_reached(at + 1, stock, availability) and @is_like(old self)
+
+  if not @is_open { return }
+  if at < head_size {
+    @consider_head(scores[..at + 1], stock, availability)
+  } else {
+    likely = reaching(scores[head_size - 1], @shortlist.bar)
+    @offer_each(at, likely, scores[head_size - 1], stock, availability)
+  }
+
+  prove @covers((at + 1) * block_size, stock, availability)
+  @is_open =
+    stock.shelf.blocks.get(at + 1) is some(next) and next.may_reach(@length, @shortlist.bar)
+}
+
+// Taken in turn, dozens of items would get onto the list and be pushed off again. So the bar is
+// guessed from each lane's best score, and the items below the guess are seldom looked at.
+inline fn Search.consider_head(
+  edit self,
+  scores: [Quad],
+  stock: Stock,
+  availability: Availability,
+) {
+  require scores.size <= head_size, scores.size <= stock.shelf.blocks.size
+  proved require @is_sound(stock, availability) and @is_fresh_from(0, stock)
+  claim @is_sound(stock, availability) and @is_like(old self)
+  claim @covers(scores.size * block_size, stock, availability)
+  claim @is_fresh_from(scores.size * block_size, stock)
+
+  guess = @guess_bar(scores, stock)
+  var likely = [u64(0); head_size]
+  for at in 0..scores.size {
+    invariant @is_sound(stock, availability) and @is_like(old self)
+    invariant guess > lowest or every done in 0..at { likely[done] == u64.max_value() }
+    invariant every place in 0..stock.size() {
+      @was_offered(place, stock)
+        == (place < at * block_size
+          and @may_offer(place, stock, availability)
+          and has_bit(likely[place / block_size], place % block_size))
+    }
+
+    likely[at] = reaching(scores[at], guess)
+    @offer_each(at, likely[at], scores[at], stock, availability)
+  }
+
+  if @shortlist.bar >= guess { return }
+  for at in 0..scores.size {
+    invariant @is_sound(stock, availability) and @is_like(old self)
+    invariant @covers(at * block_size, stock, availability)
+    invariant every place in at * block_size..stock.size() {
+      @was_offered(place, stock)
+        == (place < scores.size * block_size
+          and @may_offer(place, stock, availability)
+          and has_bit(likely[place / block_size], place % block_size))
+    }
+
+    rest = without(reaching(scores[at], @shortlist.bar), likely[at])
+    @offer_each(at, rest, scores[at], stock, availability)
+  }
+}
+
+inline fn Search.guess_bar(self, scores: [Quad], stock: Stock) -> F32 {
+  var best = [lowest; lane_count]
+  for at, quad in scores {
+    allowed = without(stock.shelf.blocks[at].filled, @marks.in_block(at))
+    for c in 0..4 {
+      bits = u32.wrap(allowed >> (c * lane_count))
+      var own = copy quad[c]
+      for k in 0..lane_count {
+        own[k] = if bits & (u32(1) << k) != 0 { own[k] } else { lowest }
+      }
+
+      best = larger(best, own)
+    }
+  }
+
+  @shortlist.bar_among(best)
+}
+
+// Offers the allowed items among these places of a block.
+inline fn Search.offer_each(
+  edit self,
+  at: Size,
+  places: u64,
+  scores: Quad,
+  stock: Stock,
+  availability: Availability,
+) {
+  require at < stock.shelf.blocks.size
+  proved require @is_sound(stock, availability)
+  proved require every place in 0..stock.size() {
+    if is_among(place, at, places) { not @was_offered(place, stock) }
+  }
+
+  claim @is_sound(stock, availability) and @is_like(old self)
+  claim @shortlist.offered.size >= old @shortlist.offered.size
+  claim every place in 0..stock.size() {
+    @was_offered(place, stock)
+      == ((old self).was_offered(place, stock)
+        or (is_among(place, at, places) and @may_offer(place, stock, availability)))
+  }
+
+  block = stock.shelf.blocks[at]
+  allowed = without(both(places, block.filled), @marks.in_block(at))
+  prove every k in 0..block_size {
+    has_bit(allowed, k)
+      == (has_bit(places, k)
+        and at * block_size + k < stock.size()
+        and not @chosen.has(stock.shelf.rows[at * block_size + k]))
+  }
+
+  var left = allowed
+  while left != 0 {
+    invariant @is_sound(stock, availability) and @shortlist.count == old @shortlist.count
+    invariant @shortlist.offered.size >= old @shortlist.offered.size
+    invariant every k in 0..block_size {
+      if has_bit(left, k) { has_bit(allowed, k) }
+    }
+
+    invariant every place in 0..stock.size() {
+      @was_offered(place, stock)
+        == ((old self).was_offered(place, stock)
+          or (is_among(place, at, places)
+            and not is_among(place, at, left)
+            and @may_offer(place, stock, availability)))
+    }
+
+    k = masks.first_set_bit(left)
+    left = masks.clear_first_set_bit(left)
+    prove at * block_size + k < stock.size()
+      and block.rows[k] == stock.shelf.rows[at * block_size + k]
+    prove not @was_offered(at * block_size + k, stock)
+    if availability.allows(block.rows[k]) {
+      @shortlist.offer(block.rows[k], scores[k / lane_count][k % lane_count])
+    }
+  }
+}
+
+spec fn is_among(place: Int, block: Int, bits: u64) -> Bool {
+  has_bit(bits, place - block * block_size)
+}
+
+inline fn both(bits: u64, others: u64) -> u64 {
+  claim every k in 0..64 {
+    has_bit(result, k) == (has_bit(bits, k) and has_bit(others, k))
+  }
+
+  bits & others
+}
+
+inline fn without(bits: u64, others: u64) -> u64 {
+  claim every k in 0..64 {
+    has_bit(result, k) == (has_bit(bits, k) and not has_bit(others, k))
+  }
+
+  bits & ~others
+}
+
+// Returns a bit for each score that isn't below `bar`.
+inline fn reaching(scores: Quad, bar: F32) -> u64 {
+  claim bar > lowest or result == u64.max_value()
+
+  var bits: u64 = 0
+  for c in 0..4 {
+    bits |= u64(masks.bitmask_x16(k => not (scores[c][k] < bar))) << (c * lane_count)
+  }
+
+  bits
+}

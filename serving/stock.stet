@@ -1,0 +1,70 @@
+// The items that a search goes through.
+
+import ../choices { ItemId }
+import ../history/numbering { most_ids }
+import ../numeric/profiles { Profiles }
+import ../numeric/shelf { Shelf }
+
+pub const nowhere = u32.max_value()
+
+// A shelf, and where on it each row of the catalog is.
+pub type Stock { pub readonly shelf: Shelf, pub readonly places: List<u32> }
+  claim @shelf.rows.all_distinct(row => row)
+  claim @places.is_empty() or are_places_of(@places, @shelf.rows)
+
+spec fn are_places_of(places: [u32], rows: [u32]) -> Bool {
+  rows.size <= most_ids
+    and places.size <= most_ids
+    and (every place, row in rows { row < places.size and places[row] == place })
+    and every row, place in places {
+      place == nowhere or (place < rows.size and rows[place] == row)
+    }
+}
+
+// `rows` should have the longest profiles first.
+pub fn Stock.of(items: Profiles, lengths: [F64], take rows: List<u32>) -> Stock {
+  proved require rows.all_distinct(row => row) and rows.size <= items.count <= most_ids
+  claim result.shelf.rows == rows and (rows.is_empty() or not result.places.is_empty())
+
+  var places = List.filled(items.count, nowhere)
+  for place, row in rows {
+    invariant places.size == items.count and are_places_of(places, rows[..place])
+
+    places[row] = u32(place)
+  }
+
+  Stock { shelf: Shelf.of(items, lengths, rows), places }
+}
+
+// A stock for one person, which must have nothing that they've chosen. Making it takes no time for
+// the rest of the catalog.
+pub fn Stock.of_unchosen(items: Profiles, lengths: [F64], take rows: List<u32>) -> Stock {
+  proved require rows.all_distinct(row => row)
+  claim result.shelf.rows == rows
+
+  Stock { shelf: Shelf.of(items, lengths, rows), places: [] }
+}
+
+pub inline fn Stock.size(self) -> Size { @shelf.rows.size }
+
+// Either it can find these rows on its shelf, or none of them is there.
+pub spec fn Stock.can_leave_out(self, chosen: [u32]) -> Bool {
+  not @places.is_empty() or every row in @shelf.rows { not chosen.has(row) }
+}
+
+// The rows that may be offered to someone who has made these choices.
+pub spec fn Stock.pool(self, availability: Availability, chosen: [u32]) -> [u32] {
+  @shelf.rows.filter(row => availability.allows(row) and not chosen.has(row))
+}
+
+// Which of a stock's rows are available. `ids` has each row's item.
+pub type Availability = all | only(Listed)
+
+pub data Listed { ids: [Int], available: read Set<ItemId> }
+
+pub inline fn Availability.allows(self, row: u32) -> Bool {
+  match self {
+    :all => true
+    :only(listed) => listed.ids.get(row) is some(id) and listed.available.has(ItemId(id))
+  }
+}
