@@ -25,7 +25,8 @@ pub spec fn are_links_of(to: [u32], history: [ItemId], ids: [Int]) -> Bool {
   }
 }
 
-// Adds a row of links for a history.
+// Adds a row of links for a history. An item that has no number says nothing about anyone's taste,
+// so it's left out.
 pub fn link(history: [ItemId], items: Numbering, edit links: Links) {
   spec count = (old links).count()
   claim links.count() == count + 1 and are_links_of(links.targets(count), history, items.ids)

@@ -37,6 +37,8 @@ pub data Settings {
 
 // Returns the items' whitened profiles. Those are all that's needed to find any user's.
 pub fn learn_items(by_user: Links, item_count: Size, settings: Settings) -> Profiles {
+  claim if succeeds { result.count == item_count }
+
   by_item = by_user.transposed(item_count)
   (user_parts, item_parts) = (even_parts(by_user), even_parts(by_item))
   var items = first_profiles(item_count, settings)

@@ -2,7 +2,7 @@
 
 import ../choices { ItemId }
 import ../history/numbering { Numbering }
-import ../history/table
+import ../history/table { are_links_of }
 import ../numeric/lanes { Lanes, lane_count, zeros }
 import ../numeric/links { Links, Row }
 import ../numeric/profiles { Profiles }
@@ -11,8 +11,9 @@ import ../numeric/solver { Solver }
 import ../numeric/training { Boost }
 import ./ranking { Ranker }
 import ./reasons { Explainer, Reason }
-import ./shortlist { Candidate, Count }
-import ./stock { Listed, Stock }
+import ./rules { is_right }
+import ./shortlist { Candidate, Count, is_pick }
+import ./stock { Availability, Listed, Stock }
 
 // A score is near 1 for an item that people with this taste nearly all choose, and near 0 for one
 // that they don't. It isn't a probability, and can be outside that range. The reasons are the past
@@ -21,17 +22,90 @@ pub data Suggestion { item: ItemId, score: F32, reasons: List<Reason> }
 
 pub type Catalog {
   // The items that training saw, bestsellers first. An item's position is its row in the tables.
-  numbering: Numbering,
-  items: Profiles,
+  pub readonly numbering: Numbering,
+  pub readonly items: Profiles,
   lengths: List<F64>,
   everything: Stock,
-  boost: Boost,
+  pub readonly boost: Boost,
+} where items.count == numbering.ids.size, lengths.size == items.count
+  claim has_rows(@everything, @items.count) and @everything.can_leave_out_any()
+
+spec fn has_rows(stock: Stock, count: Int) -> Bool {
+  stock.size() == count and every row: u32 { stock.shelf.rows.has(row) == (row < count) }
+}
+
+pub spec fn Catalog.ranking(self) -> [ItemId] { @numbering.ids.map(id => ItemId(id)) }
+
+pub spec fn Catalog.is_available(self, row: Int, available: Set<ItemId>) -> Bool {
+  @numbering.ids.get(row) is some(id) and available.has(ItemId(id))
+}
+
+// The stock has just the available items.
+pub spec fn Catalog.is_stock(self, stock: Stock, available: Set<ItemId>) -> Bool {
+  stock.can_leave_out_any()
+    and every row: u32 { stock.shelf.rows.has(row) == @is_available(row, available) }
+}
+
+// The rows that may be offered to someone who has these links.
+pub spec fn Catalog.pool(self, available: Set<ItemId>, to: [u32]) -> [u32] {
+  opaque
+
+  claim every row: u32 {
+    result.has(row) == (@is_available(row, available) and not to.has(row))
+  }
+
+  @everything.shelf.rows.filter(row => @is_available(row, available) and not to.has(row))
+}
+
+// The suggestions have these candidates' items and scores.
+pub spec fn Catalog.are_made_of(self, list: [Suggestion], candidates: [Candidate]) -> Bool {
+  list.size == candidates.size and every at, each in list {
+    @numbering.ids.get(candidates[at].row) == Int(each.item)
+      and identical(each.score, candidates[at].score)
+  }
+}
+
+pub proof fn a_pick_is_right(
+  catalog: Catalog,
+  list: [Suggestion],
+  candidates: [Candidate],
+  to: [u32],
+  count: Int,
+  available: Set<ItemId>,
+  chosen: [ItemId],
+) {
+  require are_links_of(to, chosen, catalog.numbering.ids)
+  require is_pick(candidates, catalog.pool(available, to), count)
+  require catalog.are_made_of(list, candidates)
+
+  claim is_right(list, count, available, chosen, catalog.ranking())
+
+  (ranking, pool) = (catalog.ranking(), catalog.pool(available, to))
+  prove every at, each in list { ranking[candidates[at].row] == each.item }
+  prove every at, each in list { rules.place_of(each.item, ranking) == candidates[at].row }
+  prove every row, item in ranking {
+    if available.has(item) and not chosen.has(item) { pool.has(u32(row)) }
+  }
+
+  prove rules.is_fair(list, available, chosen)
+  prove rules.is_full(list, count, available, chosen, ranking)
+  prove rules.is_in_order(list, ranking)
 }
 
 pub fn Catalog.new(take numbering: Numbering, take items: Profiles, boost: Boost) -> Catalog {
+  require items.count == numbering.ids.size
+
+  claim result.numbering.ids == numbering.ids
+
   lengths = List.filled_by(items.count, row => shelf.length(items.row(row)))
   var rows = List.filled_by(items.count, row => u32(row))
+  prove every row: u32 {
+    if row < items.count { rows[row] == row }
+  }
+
+  spec in_order = rows
   rows.sort_by_int(row => -Int(F32(lengths[row]).ordered_bits()))
+  proof permutation_distinct(rows, in_order, row => row)
   Catalog { numbering, everything: Stock.of(items, lengths, rows), items, lengths, boost }
 }
 
@@ -41,17 +115,11 @@ pub inline fn Catalog.item_at(self, row: Int) -> ItemId { ItemId(@numbering.ids[
 
 pub inline fn Catalog.row_of(self, item: ItemId) -> u32? { @numbering.find(Int(item)) }
 
-// Adds a row of links for a history. An item that training didn't see says nothing about anyone's
-// taste, so it's left out.
-pub fn Catalog.link(self, history: [ItemId], edit links: Links) {
-  table.link(history, @numbering, edit links)
-}
-
 pub fn Catalog.item_profile(self, item: ItemId) -> List<F32>? { @items.numbers(try @row_of(item)) }
 
 pub fn Catalog.user_profile(self, history: [ItemId]) -> List<F32> {
   var links = Links.new(), solving = Solver.new(@boost), profile = Profiles.zeros(1, @items.rank)
-  @link(history, edit links)
+  table.link(history, @numbering, edit links)
   solving.solve(@items, links, 0, edit profile.row(0))
   profile.numbers(0)
 }
@@ -64,14 +132,17 @@ pub fn Catalog.suggest(
   count: Count,
   reason_count: Size,
 ) -> List<Suggestion> {
+  claim is_right(result, count, available, history, @ranking())
+
   var links = Links.new(), solving = Solver.new(@boost), profile = List.filled(@items.width, zeros)
-  @link(history, edit links)
+  table.link(history, @numbering, edit links)
   solving.solve(@items, links, 0, edit profile)
 
   candidates = @best_for_one(profile, links, available, count)
   var list = blank_list(candidates.size, links.row(0), reason_count)
   var explainer = Explainer.new(reason_count)
   @write_list(candidates, links.row(0), solving, 0, edit explainer, edit list)
+  proof a_pick_is_right(self, list, candidates, links.targets(0), count, available, history)
   list
 }
 
@@ -83,30 +154,63 @@ fn Catalog.best_for_one(
   available: Set<ItemId>,
   count: Count,
 ) -> List<Candidate> {
+  proved require links.count() == 1 and links.are_ordered()
+  claim is_pick(result, @pool(available, links.targets(0)), count)
+
   if available.size > @size() / 16 {
-    var ranker = Ranker.new(@everything, 1, count)
-    ranker.rank(
-      @everything,
-      :only(Listed { ids: @numbering.ids, available }),
-      profile,
-      1,
-      links,
-      0,
-      count,
-    )
-    return ranker.lists[0]
+    listed = Listed { ids: @numbering.ids, available }
+    return rank_one(@everything, :only(listed), profile, links, count)
   }
 
-  rows = available.filter_map(item => @row_of(item)).into_filtered(row => not links.row(0).has(row))
-  stock = Stock.of_unchosen(@items, @lengths, rows)
+  stock = Stock.of_unchosen(@items, @lengths, @unchosen_rows(available, links.row(0)))
+  rank_one(stock, :all, profile, links, count)
+}
+
+fn rank_one(
+  stock: Stock,
+  availability: Availability,
+  profile: [Lanes],
+  links: Links,
+  count: Count,
+) -> List<Candidate> {
+  proved require stock.can_leave_out(links.targets(0))
+  claim is_pick(result, stock.pool(availability, links.targets(0)), count)
+
   var ranker = Ranker.new(stock, 1, count)
-  ranker.rank(stock, :all, profile, 1, links, 0, count)
+  ranker.rank(stock, availability, profile, 1, links, 0, count)
   ranker.lists[0]
+}
+
+// Takes time for what's available, and none for the rest of the catalog.
+fn Catalog.unchosen_rows(self, available: Set<ItemId>, links: Row) -> List<u32> {
+  proved require links.is_ordered()
+  claim result.all_distinct(row => row)
+  claim every row: u32 {
+    result.has(row) == (@is_available(row, available) and not links.to.has(row))
+  }
+
+  var rows = List<u32>()
+  for item in available {
+    invariant rows.all_distinct(row => row)
+    invariant every row: u32 {
+      rows.has(row)
+        == (@is_available(row, available)
+          and not links.to.has(row)
+          and not _rest.has(ItemId(@numbering.ids[row])))
+    }
+
+    if @row_of(item) is some(row) and not links.has(row) { rows.push(row) }
+  }
+
+  rows
 }
 
 // Shelves the available items by themselves, which pays if many people are to be served.
 pub fn Catalog.stock(self, available: Set<ItemId>) -> Stock {
-  Stock.of(@items, @lengths, @everything.shelf.rows.filter(row => available.has(@item_at(row))))
+  claim @is_stock(result, available)
+
+  rows = @everything.shelf.rows.filter(row => available.has(@item_at(row)))
+  Stock.of(@items, @lengths, rows)
 }
 
 // Returns the rows of the available items, bestsellers first.
@@ -126,6 +230,8 @@ pub inline fn Catalog.rank_each(
   count: Count,
   found: fn(Size, [Candidate], Solver, Size),
 ) {
+  proved require stock.can_leave_out_any()
+
   var order = List<Size>.filled_by(group.size, at => at)
   order.sort_by_int(at => group[at].to.size)
   links = Links.of_rows(order.map(at => group[at]))
@@ -167,15 +273,19 @@ pub fn Catalog.write_list(
 ) {
   require candidates.size <= list.size
 
+  claim @are_made_of(list, candidates)
+
   list.truncate(candidates.size)
-  for start in 0..candidates.size by lane_count {
-    group = candidates[start..].first_items(lane_count)
-    explainer.split(@items, solving, lane, links, group)
-    for k, candidate in group {
-      edit suggestion = list[start + k]
-      suggestion.item = @item_at(candidate.row)
-      suggestion.score = candidate.score
-      explainer.add_reasons(k, links, row => @item_at(row), edit suggestion.reasons)
+  for at, candidate in candidates {
+    invariant list.size == candidates.size and @are_made_of(list[..at], candidates[..at])
+
+    if at % lane_count == 0 {
+      explainer.split(@items, solving, lane, links, candidates[at..].first_items(lane_count))
     }
+
+    edit suggestion = list[at]
+    suggestion.item = @item_at(candidate.row)
+    suggestion.score = candidate.score
+    explainer.add_reasons(at % lane_count, links, row => @item_at(row), edit suggestion.reasons)
   }
 }

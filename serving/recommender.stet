@@ -9,14 +9,9 @@ import ../numeric/training { Settings }
 import ./catalog { Suggestion }
 import ./model { Model }
 import ./reasons { Explainer }
+import ./rules { is_fair, is_full, is_in_order }
 import ./shortlist { Count }
 import ./stock { Stock }
-
-// Every suggestion is available and wasn't chosen, and no item comes twice.
-pub spec fn is_fair(list: [Suggestion], available: Set<ItemId>, chosen: [ItemId]) -> Bool {
-  list.all_distinct(each => each.item)
-    and every each in list { available.has(each.item) and not chosen.has(each.item) }
-}
 
 // A user's profile isn't stored. It's solved for from their choices on each call, so it's never
 // stale, and a newcomer is served in the same way as anyone else.
@@ -27,6 +22,9 @@ pub type Recommender {
   // The whole history of each user who has made a choice since training.
   changed: Map<UserId, List<ItemId>> = Map(),
 }
+
+// The items that training saw, bestsellers first.
+pub spec fn Recommender.ranking(self) -> [ItemId] { @model.catalog.ranking() }
 
 // Learns from a history, in any order. Fails only if the regularization is far too small for it.
 pub fn train(choices: [Choice], settings: Settings = Settings {}) -> Recommender {
@@ -74,7 +72,9 @@ pub fn Recommender.suggest(
   count: Size,
   reason_count: Size = 3,
 ) -> List<Suggestion> {
-  tested claim is_fair(result, available, @history(user))
+  claim is_fair(result, available, @history(user))
+  claim is_full(result, count, available, @history(user), @ranking())
+  claim is_in_order(result, @ranking())
 
   @suggest_for_newcomer(@history(user), available, count, reason_count)
 }
@@ -87,7 +87,9 @@ pub fn Recommender.suggest_for_newcomer(
   count: Size,
   reason_count: Size = 3,
 ) -> List<Suggestion> {
-  tested claim is_fair(result, available, chosen)
+  claim is_fair(result, available, chosen)
+  claim is_full(result, count, available, chosen, @ranking())
+  claim is_in_order(result, @ranking())
 
   if count == 0 { return [] }
   @model.catalog.suggest(chosen, available, count, reason_count)
@@ -132,7 +134,7 @@ fn Recommender.serve_group(
   for at, user in users {
     history = @changed.get(user) else continue
     changed.push(at)
-    @model.catalog.link(history, edit fresh)
+    table.link(history, @model.catalog.numbering, edit fresh)
   }
 
   for row, at in changed { rows[at] = fresh.row(row) }

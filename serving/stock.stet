@@ -24,7 +24,7 @@ spec fn are_places_of(places: [u32], rows: [u32]) -> Bool {
 // `rows` should have the longest profiles first.
 pub fn Stock.of(items: Profiles, lengths: [F64], take rows: List<u32>) -> Stock {
   proved require rows.all_distinct(row => row) and rows.size <= items.count <= most_ids
-  claim result.shelf.rows == rows and (rows.is_empty() or not result.places.is_empty())
+  claim result.shelf.rows == rows and result.can_leave_out_any()
 
   var places = List.filled(items.count, nowhere)
   for place, row in rows {
@@ -46,6 +46,8 @@ pub fn Stock.of_unchosen(items: Profiles, lengths: [F64], take rows: List<u32>) 
 }
 
 pub inline fn Stock.size(self) -> Size { @shelf.rows.size }
+
+pub spec fn Stock.can_leave_out_any(self) -> Bool { not @places.is_empty() or @size() == 0 }
 
 // Either it can find these rows on its shelf, or none of them is there.
 pub spec fn Stock.can_leave_out(self, chosen: [u32]) -> Bool {

@@ -1,0 +1,57 @@
+// What's claimed of every list of suggestions. `ranking` has the items that training saw,
+// bestsellers first.
+
+import ../choices { ItemId }
+import ./catalog { Suggestion }
+
+// Every suggestion is available and wasn't chosen, and no item comes twice.
+pub spec fn is_fair(list: [Suggestion], available: Set<ItemId>, chosen: [ItemId]) -> Bool {
+  list.all_distinct(each => each.item)
+    and every each in list { available.has(each.item) and not chosen.has(each.item) }
+}
+
+// There are `count` suggestions, or else there's one for every item that's left.
+pub spec fn is_full(
+  list: [Suggestion],
+  count: Int,
+  available: Set<ItemId>,
+  chosen: [ItemId],
+  ranking: [ItemId],
+) -> Bool {
+  list.size == count
+    or (list.size < count and every item in ranking {
+      if available.has(item) and not chosen.has(item) {
+        any each in list { each.item == item }
+      }
+    })
+}
+
+// The scores fall, and a tie goes to the better seller.
+pub spec fn is_in_order(list: [Suggestion], ranking: [ItemId]) -> Bool {
+  (every each in list { ranking.has(each.item) }) and every j in 0..list.size {
+    every i in 0..j {
+      list[i].score > list[j].score
+        or (list[i].score == list[j].score
+          and place_of(list[i].item, ranking) < place_of(list[j].item, ranking))
+    }
+  }
+}
+
+pub spec fn place_of(item: ItemId, ranking: [ItemId]) -> Int {
+  ranking.find(item) else ranking.size
+}
+
+// All three of those.
+pub spec fn is_right(
+  list: [Suggestion],
+  count: Int,
+  available: Set<ItemId>,
+  chosen: [ItemId],
+  ranking: [ItemId],
+) -> Bool {
+  opaque
+
+  is_fair(list, available, chosen)
+    and is_full(list, count, available, chosen, ranking)
+    and is_in_order(list, ranking)
+}
