@@ -29,9 +29,17 @@ pub spec fn Histories.history(self, user: UserId) -> [ItemId] {
   @numbered(@users.ids.find(Int(user)) else -1)
 }
 
+pub spec fn Histories.are_of(self, choices: [Choice]) -> Bool {
+  every user: UserId { @history(user) == chosen_by(choices, user) }
+}
+
 pub inline fn Histories.count(self) -> Size { @spans.size }
 
-pub fn Histories.into_users(take self) -> Numbering { take @users }
+pub fn Histories.into_users(take self) -> Numbering {
+  claim result.ids == @users.ids
+
+  take @users
+}
 
 pub fn Histories.choice_count(self) -> Size { @items.size }
 
@@ -62,7 +70,7 @@ pub fn Histories.of_user(self, user: UserId) -> [ItemId] {
 }
 
 pub fn Histories.of(choices: [Choice], chunk_size: ChunkSize = 65_536) -> Histories {
-  claim every user: UserId { result.history(user) == chosen_by(choices, user) }
+  claim result.are_of(choices)
 
   var items = List.filled(choices.size, ItemId(0))
   var members = group_all(choices, Shards.of(choices, chunk_size), edit items)

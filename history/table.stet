@@ -44,14 +44,15 @@ pub fn link(history: [ItemId], items: Numbering, edit links: Links) {
   links.add_choices(numbers)
 }
 
+// User number n has row `rows[n]`, which links to what they chose.
+pub spec fn are_rows_for(histories: Histories, links: Links, rows: [u32], ids: [Int]) -> Bool {
+  links.are_ordered() and rows.size == histories.count() and every number, row in rows {
+    row < links.count() and are_links_of(links.targets(row), histories.numbered(number), ids)
+  }
+}
+
 pub spec fn Table.is_of(self, histories: Histories) -> Bool {
-  is_ranking(@items.ids, histories)
-    and @by_user.are_ordered()
-    and @rows.size == histories.count()
-    and every number, row in @rows {
-      row < @by_user.count()
-        and are_links_of(@by_user.targets(row), histories.numbered(number), @items.ids)
-    }
+  is_ranking(@items.ids, histories) and are_rows_for(histories, @by_user, @rows, @items.ids)
 }
 
 pub fn Table.of(histories: Histories, part_size: Size = 65_536) -> Table {
@@ -101,14 +102,14 @@ fn inverse(order: [u32]) -> List<u32> {
 }
 
 // The links have a row for each of these users.
-spec fn are_rows_of(links: Links, numbers: [u32], histories: Histories, ids: [Int]) -> Bool {
+spec fn are_in_order_of(links: Links, numbers: [u32], histories: Histories, ids: [Int]) -> Bool {
   links.count() == numbers.size and links.are_ordered() and every row, number in numbers {
     are_links_of(links.targets(row), histories.numbered(number), ids)
   }
 }
 
 fn links_of(histories: Histories, items: Numbering, order: [u32], sizes: [Size]) -> Links {
-  claim are_rows_of(result, order, histories, items.ids)
+  claim are_in_order_of(result, order, histories, items.ids)
 
   bounds = links.cut_rows(order.size, 32_768, row => 4 + sizes[order[row]])
   parts = parallel.filled_by(bounds.size - 1, part => {
@@ -118,9 +119,9 @@ fn links_of(histories: Histories, items: Numbering, order: [u32], sizes: [Size])
   var all = Links.new()
   all.reserve(sizes.sum())
   for part, own in parts {
-    invariant are_rows_of(all, order[..bounds[part]], histories, items.ids)
+    invariant are_in_order_of(all, order[..bounds[part]], histories, items.ids)
 
-    prove are_rows_of(own, order[bounds[part]..bounds[part + 1]], histories, items.ids)
+    prove are_in_order_of(own, order[bounds[part]..bounds[part + 1]], histories, items.ids)
     all.extend(own)
     prove every row in bounds[part]..bounds[part + 1] {
       all.targets(row) == own.targets(row - bounds[part])
@@ -131,11 +132,11 @@ fn links_of(histories: Histories, items: Numbering, order: [u32], sizes: [Size])
 }
 
 fn part_of(histories: Histories, items: Numbering, numbers: [u32]) -> Links {
-  claim are_rows_of(result, numbers, histories, items.ids)
+  claim are_in_order_of(result, numbers, histories, items.ids)
 
   var part = Links.new()
   for row, number in numbers {
-    invariant are_rows_of(part, numbers[..row], histories, items.ids)
+    invariant are_in_order_of(part, numbers[..row], histories, items.ids)
 
     histories.prefetch(row, numbers.size, later => numbers[later])
     link(histories.at(number), items, edit part)

@@ -35,6 +35,8 @@ inline fn is_short(link_count: Int, fixed: Profiles) -> Bool { link_count <= fix
 pub fn batch_size(fixed: Profiles, links: Links, first: Int, end: Int) -> Size {
   require first < end
 
+  claim 1 <= result <= min(lane_count, end - first)
+
   kind = is_short(links.size_of(first), fixed)
   var size: Size = 1
   while size < min(lane_count, end - first)

@@ -218,38 +218,6 @@ pub fn Catalog.available_rows(self, available: Set<ItemId>) -> List<u32> {
   List.filled_by(@size(), row => u32(row)).into_filtered(row => available.has(@item_at(row)))
 }
 
-// Returns how many of so many people should be given to `rank_each` at a time.
-pub fn group_size(people: Size) -> Size { (people / 16).clamp(16, 1024) }
-
-// Calls `found` with each person's position, their best candidates, and the solver and lane that
-// have their equations. People with like numbers of links are solved for together.
-pub inline fn Catalog.rank_each(
-  self,
-  group: [Row],
-  stock: Stock,
-  count: Count,
-  found: fn(Size, [Candidate], Solver, Size),
-) {
-  proved require stock.can_leave_out_any()
-
-  var order = List<Size>.filled_by(group.size, at => at)
-  order.sort_by_int(at => group[at].to.size)
-  links = Links.of_rows(order.map(at => group[at]))
-  var solving = Solver.new(@boost), ranker = Ranker.new(stock, lane_count, count)
-  var profiles = List.filled(lane_count * @items.width, zeros), first: Size = 0
-  while first < links.count() {
-    people = solver.batch_size(@items, links, first, links.count())
-    edit batch = profiles[..people * @items.width]
-    solving.solve(@items, links, first, edit batch)
-    ranker.rank(stock, :all, batch, people, links, first, count)
-    for lane in 0..people {
-      found(order[first + lane], ranker.lists[lane], solving, lane)
-    }
-
-    first += people
-  }
-}
-
 // Returns a list with room for `size` suggestions and the usual number of reasons.
 pub fn blank_list(size: Size, links: Row, reason_count: Size) -> List<Suggestion> {
   room = min(min(reason_count, reasons.usual_limit), links.to.size)

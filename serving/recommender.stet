@@ -3,14 +3,15 @@
 import parallel
 import ../choices { Choice, ItemId, UserId, chosen_by }
 import ../history/histories { Histories }
-import ../history/table { Table }
-import ../numeric/links { Links }
+import ../history/table { Table, are_links_of }
+import ../numeric/links { Links, Row }
 import ../numeric/training { Settings }
 import ./catalog { Suggestion }
+import ./lineup { Lineup }
 import ./model { Model }
 import ./reasons { Explainer }
-import ./rules { is_fair, is_full, is_in_order }
-import ./shortlist { Count }
+import ./rules { is_fair, is_full, is_in_order, is_right }
+import ./shortlist { Count, is_pick }
 import ./stock { Stock }
 
 // A user's profile isn't stored. It's solved for from their choices on each call, so it's never
@@ -22,6 +23,8 @@ pub type Recommender {
   // The whole history of each user who has made a choice since training.
   changed: Map<UserId, List<ItemId>> = Map(),
 }
+  // The model's table, which `suggest_for_each` reads, was made from these histories.
+  claim identical(@model.trained_on, @trained)
 
 // The items that training saw, bestsellers first.
 pub spec fn Recommender.ranking(self) -> [ItemId] { @model.catalog.ranking() }
@@ -37,12 +40,18 @@ pub fn train(choices: [Choice], settings: Settings = Settings {}) -> Recommender
   }
 
   trained = Histories.of(choices)
-  Recommender { model: Model.of(Table.of(trained), settings), trained }
+  Recommender { model: Model.of(Table.of(trained), proof_only(trained), settings), trained }
 }
 
 // Returns what a user has chosen, in the order that it was given. It's empty for a stranger.
 pub fn Recommender.history(self, user: UserId) -> [ItemId] {
+  claim result == @chosen(user)
+
   if @changed.get(user) is some(history) { history } else { @trained.of_user(user) }
+}
+
+spec fn Recommender.chosen(self, user: UserId) -> [ItemId] {
+  if @changed.get(user) is some(history) { history } else { @trained.history(user) }
 }
 
 // Returns everyone who has chosen anything, in the order of their first choices.
@@ -105,7 +114,11 @@ pub fn Recommender.suggest_for_each(
   reason_count: Size = 3,
 ) -> List<List<Suggestion>> {
   claim result.size == users.size
-  tested claim every i in 0..users.size { is_fair(result[i], available, @history(users[i])) }
+  claim every at, list in result {
+    is_fair(list, available, @history(users[at]))
+      and is_full(list, count, available, @history(users[at]), @ranking())
+      and is_in_order(list, @ranking())
+  }
 
   // For a few people, shelving the available items would take longer than serving them.
   if count == 0 or users.size < @model.catalog.size() / 256 {
@@ -114,30 +127,50 @@ pub fn Recommender.suggest_for_each(
 
   stock = @model.catalog.stock(available)
   var lists = List.filled(users.size, List<Suggestion>())
-  lists.parallel_chunks(catalog.group_size(users.size), (start, edit group) => {
-    @serve_group(users[start..start + group.size], stock, count, reason_count, edit group)
+  lists.parallel_chunks(lineup.group_size(users.size), (start, edit group) => {
+    invariant every at in 0..min(start, users.size) {
+      @is_list_for(users[at], lists[at], available, count)
+    }
+
+    @serve_group(
+      users[start..start + group.size],
+      stock,
+      available,
+      count,
+      reason_count,
+      edit group,
+    )
   })
 
   lists
+}
+
+spec fn Recommender.is_list_for(
+  self,
+  user: UserId,
+  list: [Suggestion],
+  available: Set<ItemId>,
+  count: Int,
+) -> Bool {
+  is_right(list, count, available, @chosen(user), @ranking())
 }
 
 fn Recommender.serve_group(
   self,
   users: [UserId],
   stock: Stock,
+  _available: Set<ItemId>,
   count: Count,
   reason_count: Size,
   edit lists: [List<Suggestion>],
 ) {
-  var rows = @model.links_of(users.map(user => @trained.users.find(Int(user))))
-  var changed = List<Int>(), fresh = Links.new(), explainer = Explainer.new(reason_count)
-  for at, user in users {
-    history = @changed.get(user) else continue
-    changed.push(at)
-    table.link(history, @model.catalog.numbering, edit fresh)
-  }
+  require lists.size == users.size
+  proved require @model.catalog.is_stock(stock, _available)
+  claim every at, user in users { @is_list_for(user, lists[at], _available, count) }
 
-  for row, at in changed { rows[at] = fresh.row(row) }
+  items = @model.catalog
+  (changed, fresh) = @changed_links(users)
+  rows = @links_of(users, changed, fresh)
 
   // Lists that are allocated in the users' order are a third faster for the caller to read and
   // drop.
@@ -145,8 +178,70 @@ fn Recommender.serve_group(
     lists[at] = catalog.blank_list(min(count, stock.size()), row, reason_count)
   }
 
-  @model.catalog.rank_each(rows, stock, count, (at, candidates, solving, lane) => {
-    @model.catalog.write_list(candidates, rows[at], solving, lane, edit explainer, edit lists[at])
+  var line = Lineup.new(items, stock, rows, count), explainer = Explainer.new(reason_count)
+  for turn in 0..rows.size {
+    invariant line.is_of(rows) and line.is_next(turn)
+    invariant every done in 0..turn {
+      @is_list_for(users[line.order[done]], lists[line.order[done]], _available, count)
+    }
+
+    (at, lane) = (line.order[turn], line.lane_for(turn))
+    candidates = line.ranker.lists[lane]
+    prove is_pick(candidates, items.pool(_available, rows[at].to), count)
+    items.write_list(candidates, rows[at], line.solver, lane, edit explainer, edit lists[at])
+    proof catalog.a_pick_is_right(
+      items,
+      lists[at],
+      candidates,
+      rows[at].to,
+      count,
+      _available,
+      @chosen(users[at]),
+    )
+  }
+}
+
+// For each user who has made a choice since training, `changed` has their row of `fresh`.
+spec fn Recommender.are_changes_of(self, users: [UserId], changed: [Size?], fresh: Links) -> Bool {
+  changed.size == users.size and every at, user in users {
+    if changed[at] is some(row) {
+      row < fresh.count()
+        and are_links_of(fresh.targets(row), @chosen(user), @model.catalog.numbering.ids)
+    } else {
+      not @changed.has(user)
+    }
+  }
+}
+
+fn Recommender.changed_links(self, users: [UserId]) -> (List<Size?>, Links) {
+  claim @are_changes_of(users, result.0, result.1)
+
+  var changed = List<Size?>(), fresh = Links.new()
+  for at, user in users {
+    invariant @are_changes_of(users[..at], changed, fresh)
+
+    if @changed.get(user) is some(history) {
+      changed.push(fresh.count())
+      table.link(history, @model.catalog.numbering, edit fresh)
+    } else {
+      changed.push(none)
+    }
+  }
+
+  (changed, fresh)
+}
+
+fn Recommender.links_of(self, users: [UserId], changed: [Size?], fresh: Links) -> List<Row> {
+  proved require @are_changes_of(users, changed, fresh)
+  claim result.size == users.size and every at, row in result {
+    are_links_of(row.to, @chosen(users[at]), @model.catalog.numbering.ids)
+  }
+
+  trained = @model.links_of(users, @trained.users)
+  List.filled_by(users.size, at => if changed[at] is some(row) {
+    fresh.row(row)
+  } else {
+    trained[at]
   })
 }
 

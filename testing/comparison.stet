@@ -3,11 +3,12 @@
 import parallel
 import unicode
 import sorted/numbers
-import ../choices { ItemId }
+import ../choices { ItemId, UserId }
 import ../history/histories { Histories }
 import ../numeric/links { Links, Row }
 import ../numeric/training { Settings }
 import ../serving/catalog { Catalog }
+import ../serving/lineup { Lineup }
 import ../serving/model { Model }
 import ../serving/stock { Stock }
 import ./splitting { Split }
@@ -73,7 +74,7 @@ pub fn compare(
     count,
   }
 
-  size = catalog.group_size(held_back.count())
+  size = lineup.group_size(held_back.count())
   group_count = held_back.count().ceil_div(size)
   results = parallel.fold(
     group_count,
@@ -81,7 +82,7 @@ pub fn compare(
     Results.new(learned.catalog.size()),
     (edit results, group) => {
       ids = held_back.users.ids.chunk_up_to(group, size)
-      people = learned.links_of(ids.map(id => users.find(id)))
+      people = learned.links_of(ids.map(id => UserId(id)), users)
       trial.run(people, held_back, group * size, edit results)
     },
     (edit results, take later) => results.add(later),
@@ -102,6 +103,7 @@ type Trial {
   available: read Set<ItemId>,
   count: Size,
 }
+  claim @catalog.is_stock(@stock, @available)
 
 // Tests a group of people, who are numbered from `first` in `held_back`.
 fn Trial.run(self, people: [Row], held_back: Histories, first: Int, edit results: Results) {
@@ -123,9 +125,13 @@ fn Trial.run(self, people: [Row], held_back: Histories, first: Int, edit results
   }
 
   if @count == 0 { return }
-  @catalog.rank_each(tested, @stock, @count, (at, candidates, _, _) => {
+  var line = Lineup.new(@catalog, @stock, tested, @count)
+  for turn in 0..tested.size {
+    invariant line.is_of(tested) and line.is_next(turn)
+
+    (at, lane) = (line.order[turn], line.lane_for(turn))
     list.clear()
-    for candidate in candidates { list.push(candidate.row) }
+    for candidate in line.ranker.lists[lane] { list.push(candidate.row) }
     results.personal.add_list(list, wanted.row(at))
 
     list.clear()
@@ -135,7 +141,7 @@ fn Trial.run(self, people: [Row], held_back: Histories, first: Int, edit results
     }
 
     results.bestsellers.add_list(list, wanted.row(at))
-  })
+  }
 }
 
 // What one kind of list has found. `offered` has a flag for each row of the catalog.

@@ -1,0 +1,96 @@
+// Ranks a stock for many people. Those with like numbers of links are solved for together, so they
+// take their turns in an order of its own.
+
+import ../numeric/lanes { Lanes, lane_count, zeros }
+import ../numeric/links { Links, Row }
+import ../numeric/solver { Solver }
+import ./catalog { Catalog }
+import ./ranking { Ranker }
+import ./shortlist { Count, is_pick }
+import ./stock { Stock }
+
+// Returns how many of so many people should be in one lineup.
+pub fn group_size(people: Size) -> Size { (people / 16).clamp(16, 1024) }
+
+pub type Lineup {
+  catalog: read Catalog,
+  pub readonly stock: read Stock,
+  pub readonly count: Count,
+
+  // The position in the group of the person who has each turn, and their links.
+  pub readonly order: List<Size>,
+  links: Links,
+
+  // The turns from `first` up to `end` have been worked out, each in a lane of these two.
+  first: Size = 0,
+  end: Size = 0,
+  pub readonly solver: Solver,
+  pub readonly ranker: Ranker,
+  profiles: List<Lanes>,
+}
+  claim @first <= @end <= @order.size and @end - @first <= lane_count
+  claim @links.count() == @order.size and @stock.can_leave_out_any()
+  claim @ranker.is_ready(@stock, @count) and @ranker.lists.size == lane_count
+  claim every turn in @first..@end {
+    is_pick(@ranker.lists[turn - @first], @stock.pool(:all, @links.targets(turn)), @count)
+  }
+
+// Everyone in the group has a turn, with their own links.
+pub spec fn Lineup.is_of(self, group: [Row]) -> Bool {
+  @order.size == group.size
+    and (every at in 0..group.size {
+      any each in @order { each == at }
+    })
+    and every turn, at in @order { at < group.size and @links.targets(turn) == group[at].to }
+}
+
+pub spec fn Lineup.is_next(self, turn: Int) -> Bool { @first <= turn <= @end }
+
+pub fn Lineup.new(catalog: Catalog, stock: Stock, group: [Row], count: Count) -> Lineup {
+  proved require stock.can_leave_out_any()
+  claim result.is_of(group) and result.is_next(0)
+  claim identical(result.stock, stock) and result.count == count
+
+  var order = List<Size>.filled_by(group.size, at => at)
+  prove every at in 0..group.size { order[at] == at }
+  order.sort_by_int(at => group[at].to.size)
+  Lineup {
+    catalog,
+    stock,
+    count,
+    links: Links.of_rows(order.map(at => group[at])),
+    order,
+    solver: Solver.new(catalog.boost),
+    ranker: Ranker.new(stock, lane_count, count),
+    profiles: List.filled(lane_count * catalog.items.width, zeros),
+  }
+}
+
+// Returns the lane in which the solver has this turn's equations, and the ranker has its list.
+pub inline fn Lineup.lane_for(edit self, turn: Size) -> Size {
+  proved require @is_next(turn) and turn < @order.size
+  claim @is_next(turn + 1) and result < lane_count
+  claim is_pick(@ranker.lists[result], @stock.pool(:all, @links.targets(turn)), @count)
+
+  if turn == @end { @rank_batch() }
+  turn - @first
+}
+
+fn Lineup.rank_batch(edit self) {
+  proved require @end < @order.size
+  claim @first == old @end and @first < @end
+
+  (first, items) = (@end, @catalog.items)
+  people = solver.batch_size(items, @links, first, @links.count())
+  edit batch = @profiles[..people * items.width]
+  @solver.solve(items, @links, first, edit batch)
+  @ranker.rank(@stock, :all, batch, people, @links, first, @count)
+  (@first, @end) = (first, first + people)
+  prove every turn in @first..@end {
+    is_pick(
+      @ranker.lists[turn - first],
+      @stock.pool(:all, @links.targets(first + (turn - first))),
+      @count,
+    )
+  }
+}
