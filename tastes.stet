@@ -50,6 +50,9 @@ pub fn train(history: [Choice], settings: Settings = Settings {}) -> Recommender
     every user: UserId { result.history(user) == choices.chosen_by(history, user) }
   }
 
+  // The bestsellers are the items that were chosen, by how many different users chose each.
+  claim if succeeds { choices.are_bestsellers_of(result.ranking(), history) }
+
   recommender.train(history, settings)
 }
 

@@ -1,7 +1,7 @@
 // Ranks the items by how many different users chose them, on all cores.
 
 import parallel
-import ../choices { ItemId }
+import ../choices { Choice, ItemId, UserId, are_bestsellers_of, chooser_count }
 import ../numeric/links
 import ./histories { Histories }
 import ./numbering { Numbering }
@@ -190,4 +190,79 @@ fn Tally.ranking(self, _histories: Histories) -> Numbering {
   prove unsorted.map(seller => seller.id) == @items.ids
   prove every id: Int { ids.has(id) == @items.ids.has(id) }
   Numbering.of(ids)
+}
+
+// Counting the histories that have an item is the same as counting its choosers in the choices.
+pub proof fn ranking_is_of_choices(ids: [Int], histories: Histories, choices: [Choice]) {
+  require is_ranking(ids, histories), histories.are_of(choices)
+
+  claim are_bestsellers_of(ids.map(id => ItemId(id)), choices)
+
+  users = histories.users.ids
+  prove every choice in choices { histories.history(choice.user).has(choice.item) }
+  prove every choice in choices { users.has(Int(choice.user)) }
+  prove every id: Int {
+    choosers(histories, id) == chooser_count(choices, ItemId(id))
+  } by {
+    choosers_are_users(histories, choices, histories.count(), id)
+    users_count_once(users, choices, ItemId(id))
+  }
+
+  prove every item: ItemId {
+    (chooser_count(choices, item) > 0) == any choice in choices { choice.item == item }
+  } by {
+    chosen_has_chooser(choices, item)
+  }
+
+  prove every item: ItemId { ids.map(id => ItemId(id)).has(item) == ids.has(Int(item)) }
+}
+
+spec fn users_who_chose(users: [Int], choices: [Choice], item: ItemId) -> Int {
+  users.count(user => choices.has(Choice { user: UserId(user), item }))
+}
+
+proof fn chosen_has_chooser(choices: [Choice], item: ItemId) {
+  claim chooser_count(choices, item) >= 0
+  claim (chooser_count(choices, item) > 0) == any choice in choices { choice.item == item }
+
+  if choices.size > 0 { chosen_has_chooser(choices[..choices.size - 1], item) }
+}
+
+proof fn choosers_are_users(histories: Histories, choices: [Choice], end: Int, id: Int) {
+  require histories.are_of(choices), 0 <= end <= histories.count()
+
+  claim choosers_among(histories, 0, end, id)
+    == users_who_chose(histories.users.ids[..end], choices, ItemId(id))
+
+  if end > 0 {
+    user = UserId(histories.users.ids[end - 1])
+    prove histories.numbered(end - 1) == histories.history(user)
+    prove histories.has_chosen(end - 1, id) == choices.has(Choice { user, item: ItemId(id) })
+    choosers_are_users(histories, choices, end - 1, id)
+  }
+}
+
+proof fn users_count_once(users: [Int], choices: [Choice], item: ItemId) {
+  require users.all_distinct(user => user), every choice in choices { users.has(Int(choice.user)) }
+
+  claim users_who_chose(users, choices, item) == chooser_count(choices, item)
+
+  if choices.last() is some(last) {
+    earlier = choices[..choices.size - 1]
+    users_count_once(users, earlier, item)
+    one_more_choice(users, earlier, last, item)
+    prove choices == earlier + [last]
+  }
+}
+
+proof fn one_more_choice(users: [Int], earlier: [Choice], last: Choice, item: ItemId) {
+  require users.all_distinct(user => user)
+
+  claim users_who_chose(users, earlier + [last], item)
+    == users_who_chose(users, earlier, item)
+      + Int(last.item == item and not earlier.has(last) and users.has(Int(last.user)))
+
+  if users.size > 0 {
+    one_more_choice(users[..users.size - 1], earlier, last, item)
+  }
 }

@@ -1,8 +1,9 @@
 // A trained model, and everyone's choices so far.
 
 import parallel
-import ../choices { Choice, ItemId, UserId, chosen_by }
+import ../choices { Choice, ItemId, UserId, are_bestsellers_of, chosen_by }
 import ../history/histories { Histories }
+import ../history/popularity
 import ../history/table { Table, are_links_of }
 import ../numeric/links { Links, Row }
 import ../numeric/training { Settings }
@@ -10,7 +11,7 @@ import ./catalog { Suggestion }
 import ./lineup { Lineup }
 import ./model { Model }
 import ./reasons { Explainer }
-import ./rules { is_fair, is_full, is_in_order, is_right }
+import ./rules { is_fair, is_full, is_in_order, is_right, still_open }
 import ./shortlist { Count, is_pick }
 import ./stock { Stock }
 
@@ -39,8 +40,12 @@ pub fn train(choices: [Choice], settings: Settings = Settings {}) -> Recommender
     every user: UserId { result.history(user) == chosen_by(choices, user) }
   }
 
+  claim if succeeds { are_bestsellers_of(result.ranking(), choices) }
+
   trained = Histories.of(choices)
-  Recommender { model: Model.of(Table.of(trained), proof_only(trained), settings), trained }
+  learned = Model.of(Table.of(trained), proof_only(trained), settings)
+  proof popularity.ranking_is_of_choices(learned.catalog.numbering.ids, trained, choices)
+  Recommender { model: learned, trained }
 }
 
 // Returns what a user has chosen, in the order that it was given. It's empty for a stranger.
@@ -67,6 +72,8 @@ pub fn Recommender.record(edit self, choice: Choice) {
   claim every other: UserId {
     other == choice.user or @history(other) == (old self).history(other)
   }
+
+  claim @ranking() == (old self).ranking()
 
   if not @changed.has(choice.user) { @changed[choice.user] = copy @trained.of_user(choice.user) }
   @changed[choice.user].push(choice.item)
@@ -254,6 +261,7 @@ pub fn Recommender.bestsellers(
 ) -> List<ItemId> {
   claim result.all_distinct(item => item)
   claim every item in result { available.has(item) and not @history(user).has(item) }
+  claim result == still_open(@ranking(), available, @history(user)).first_items(count)
 
   chosen = Set.of(@history(user))
   var items = List<ItemId>()
@@ -265,6 +273,10 @@ pub fn Recommender.bestsellers(
         and at < row
     }
 
+    invariant items == still_open(@ranking()[..row], available, @chosen(user))
+      and items.size <= count
+
+    proof rules.open_items_start_alike(@ranking(), row, available, @chosen(user))
     if items.size == count { break }
     item = @model.catalog.item_at(row)
     if available.has(item) and not chosen.has(item) { items.push(item) }

@@ -55,3 +55,24 @@ pub spec fn is_right(
     and is_full(list, count, available, chosen, ranking)
     and is_in_order(list, ranking)
 }
+
+// The items that are available and weren't chosen, in the same order.
+pub spec fn still_open(ranking: [ItemId], available: Set<ItemId>, chosen: [ItemId]) -> [ItemId] {
+  ranking.filter(item => available.has(item) and not chosen.has(item))
+}
+
+pub proof fn open_items_start_alike(
+  ranking: [ItemId],
+  end: Int,
+  available: Set<ItemId>,
+  chosen: [ItemId],
+) {
+  require 0 <= end <= ranking.size
+
+  claim still_open(ranking[..end], available, chosen)
+    .is_prefix_of(still_open(ranking, available, chosen))
+
+  prove ranking == ranking[..end] + ranking[end..]
+
+  filter_join(ranking[..end], ranking[end..], item => available.has(item) and not chosen.has(item))
+}
