@@ -29,7 +29,7 @@ spec fn is_two_runs(to: [u32], repeat_count: Int) -> Bool {
   0 <= split <= to.size and is_rising(to[..split]) and is_rising(to[split..])
 }
 
-spec fn is_rising(numbers: [u32]) -> Bool {
+pub spec fn is_rising(numbers: [u32]) -> Bool {
   every j in 0..numbers.size {
     every i in 0..j { numbers[i] < numbers[j] }
   }

@@ -215,7 +215,20 @@ pub fn Catalog.stock(self, available: Set<ItemId>) -> Stock {
 
 // Returns the rows of the available items, bestsellers first.
 pub fn Catalog.available_rows(self, available: Set<ItemId>) -> List<u32> {
-  List.filled_by(@size(), row => u32(row)).into_filtered(row => available.has(@item_at(row)))
+  claim links.is_rising(result)
+  claim every row: u32 { result.has(row) == @is_available(row, available) }
+
+  var rows = List<u32>()
+  for at, id in @numbering.ids {
+    invariant links.is_rising(rows)
+    invariant every row: u32 {
+      rows.has(row) == (row < at and @is_available(row, available))
+    }
+
+    if available.has(ItemId(id)) { rows.push(u32(at)) }
+  }
+
+  rows
 }
 
 // Returns a list with room for `size` suggestions and the usual number of reasons.

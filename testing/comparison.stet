@@ -3,13 +3,13 @@
 import parallel
 import unicode
 import sorted/numbers
-import ../choices { ItemId, UserId }
+import ../choices { ItemId, UserId, chosen_by }
 import ../history/histories { Histories }
-import ../numeric/links { Links, Row }
+import ../numeric/links { Links, Row, is_rising }
 import ../numeric/training { Settings }
-import ../serving/catalog { Catalog }
 import ../serving/lineup { Lineup }
 import ../serving/model { Model }
+import ../serving/shortlist { Candidate, is_pick }
 import ../serving/stock { Stock }
 import ./splitting { Split }
 
@@ -67,7 +67,8 @@ pub fn compare(
   (users, learned) = model.learn(split.training, settings)
   held_back = Histories.of(split.held_back)
   trial = Trial {
-    catalog: learned.catalog,
+    model: learned,
+    split,
     stock: learned.catalog.stock(available),
     bestsellers: learned.catalog.available_rows(available),
     available,
@@ -81,9 +82,8 @@ pub fn compare(
     min(group_count, 64),
     Results.new(learned.catalog.size()),
     (edit results, group) => {
-      ids = held_back.users.ids.chunk_up_to(group, size)
-      people = learned.links_of(ids.map(id => UserId(id)), users)
-      trial.run(people, held_back, group * size, edit results)
+      people = held_back.users.ids.chunk_up_to(group, size).map(id => UserId(id))
+      trial.run(people, learned.links_of(people, users), held_back, group * size, edit results)
     },
     (edit results, take later) => results.add(later),
   )
@@ -97,18 +97,54 @@ pub fn compare(
 }
 
 type Trial {
-  catalog: read Catalog,
+  model: read Model,
+  split: read Split,
   stock: Stock,
   bestsellers: List<u32>,
   available: read Set<ItemId>,
   count: Size,
 }
-  claim @catalog.is_stock(@stock, @available)
+  claim @model.trained_on.are_of(@split.training)
+  claim @model.catalog.is_stock(@stock, @available)
+  claim is_rising(@bestsellers)
+  claim every row: u32 {
+    @bestsellers.has(row) == @model.catalog.is_available(row, @available)
+  }
 
-// Tests a group of people, who are numbered from `first` in `held_back`.
-fn Trial.run(self, people: [Row], held_back: Histories, first: Int, edit results: Results) {
-  var tested = List<Row>(), wanted = Links.new(), items = List<Int>(), list = List<u32>()
-  for at, person in people {
+// The item in this row of the catalog is available, and the user didn't choose it in training.
+spec fn Trial.may_offer(self, row: u32, user: UserId) -> Bool {
+  @model.catalog.numbering.ids.get(row) is some(id)
+    and @available.has(ItemId(id))
+    and not chosen_by(@split.training, user).has(ItemId(id))
+}
+
+spec fn Trial.is_fair_and_full(self, list: [u32], user: UserId) -> Bool {
+  list.all_distinct(row => row)
+    and (every row in list { @may_offer(row, user) })
+    and list.size <= @count
+    and (list.size == @count or every row: u32 {
+      if @may_offer(row, user) { list.has(row) }
+    })
+}
+
+// Tests a group of people, who are numbered from `first` in `held_back`, and had these links in
+// training.
+fn Trial.run(
+  self,
+  people: [UserId],
+  rows: [Row],
+  held_back: Histories,
+  first: Int,
+  edit results: Results,
+) {
+  proved require rows.size == people.size
+    and every at, row in rows { @model.is_row_of(row, people[at]) }
+
+  var tested = List<UserId>(), known = List<Row>(), wanted = Links.new(), items = List<Int>()
+  for at, user in people {
+    invariant known.size == tested.size
+      and every i, row in known { @model.is_row_of(row, tested[i]) }
+
     held_back.prefetch(first + at, held_back.count(), number => number)
     items.clear()
     for item in held_back.at(first + at) {
@@ -120,34 +156,77 @@ fn Trial.run(self, people: [Row], held_back: Histories, first: Int, edit results
     items.dedup()
     results.users += 1
     results.choices += items.size
-    tested.push(person)
-    wanted.add_choices(items.filter_map(item => @catalog.row_of(ItemId(item))))
+    tested.push(user)
+    known.push(rows[at])
+    wanted.add_choices(items.filter_map(item => @model.catalog.row_of(ItemId(item))))
   }
 
   if @count == 0 { return }
-  var line = Lineup.new(@catalog, @stock, tested, @count)
-  for turn in 0..tested.size {
-    invariant line.is_of(tested) and line.is_next(turn)
+  var line = Lineup.new(@model.catalog, @stock, known, @count), list = List<u32>()
+  for turn in 0..known.size {
+    invariant line.is_of(known) and line.is_next(turn)
 
     (at, lane) = (line.order[turn], line.lane_for(turn))
-    list.clear()
-    for candidate in line.ranker.lists[lane] { list.push(candidate.row) }
-    results.personal.add_list(list, wanted.row(at))
+    @list_candidates(line.ranker.lists[lane], known[at], tested[at], edit list)
+    results.personal.add_list(list, wanted.row(at), self, tested[at])
+    @list_bestsellers(known[at], tested[at], edit list)
+    results.bestsellers.add_list(list, wanted.row(at), self, tested[at])
+  }
+}
 
-    list.clear()
-    for row in @bestsellers {
-      if list.size == @count { break }
-      if not tested[at].has(row) { list.push(row) }
+inline fn Trial.list_candidates(
+  self,
+  candidates: [Candidate],
+  _links: Row,
+  _user: UserId,
+  edit list: List<u32>,
+) {
+  proved require @model.is_row_of(_links, _user)
+  proved require is_pick(candidates, @stock.pool(:all, _links.to), @count)
+  claim @is_fair_and_full(list, _user)
+
+  list.clear()
+  for candidate in candidates { list.push(candidate.row) }
+  prove list == candidates.map(each => each.row)
+  prove every row: u32 {
+    @stock.pool(:all, _links.to).has(row) == @may_offer(row, _user)
+  }
+}
+
+inline fn Trial.list_bestsellers(self, links: Row, _user: UserId, edit list: List<u32>) {
+  proved require @model.is_row_of(links, _user)
+  claim @is_fair_and_full(list, _user)
+
+  // No better seller is passed over.
+  claim every listed in list {
+    every row: u32 {
+      if row < listed and @may_offer(row, _user) { list.has(row) }
+    }
+  }
+
+  prove every row: u32 {
+    @may_offer(row, _user) == (@bestsellers.has(row) and not links.to.has(row))
+  }
+
+  list.clear()
+  for at, row in @bestsellers {
+    invariant list.size <= @count and is_rising(list)
+    invariant every each: u32 {
+      list.has(each) == (@bestsellers[..at].has(each) and not links.to.has(each))
     }
 
-    results.bestsellers.add_list(list, wanted.row(at))
+    if list.size == @count { break }
+    if not links.has(row) { list.push(row) }
   }
 }
 
 // What one kind of list has found. `offered` has a flag for each row of the catalog.
 type Tally { hits: Int = 0, users_with_hit: Int = 0, offered: List<Bool> }
 
-fn Tally.add_list(edit self, list: [u32], wanted: Row) {
+fn Tally.add_list(edit self, list: [u32], wanted: Row, _trial: Trial, _user: UserId) {
+  // Every list that's counted, of either kind, is one that could really be offered.
+  proved require _trial.is_fair_and_full(list, _user)
+
   found = list.count(row => wanted.has(row))
   @hits += found
   @users_with_hit += Int(found > 0)
