@@ -26,6 +26,7 @@ pub spec fn are_bounds(bounds: [Int], count: Int, size: Int) -> Bool {
 pub fn sort_into<T: Plain>(values: [T], keys: [u32], key_count: Size, edit out: [T]) -> List<Int> {
   require values.size == keys.size, out.size == keys.size
   proved require every key in keys { key < key_count }
+  claim result.size == key_count + 1
   claim are_bounds(result, key_count, out.size)
   claim every key in 0..key_count {
     identical(out[result[key]..result[key + 1]], bucket(values, keys, key))
@@ -59,7 +60,7 @@ fn bounds_of(keys: [u32], key_count: Size) -> List<Int> {
     invariant bounds.size == key_count + 1 and bounds[0] == 0
     invariant every k in 0..key_count { bounds[k + 1] == keys[..at].count(each => each == k) }
 
-    bounds[key + 1] += 1
+    bounds[Int(key) + 1] += 1
   }
 
   for key in 0..key_count {

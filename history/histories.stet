@@ -43,10 +43,15 @@ pub fn Histories.into_users(take self) -> Numbering {
 
 pub fn Histories.choice_count(self) -> Size { @items.size }
 
-pub inline fn Histories.user_at(self, number: Int) -> UserId { UserId(@users.ids[number]) }
+pub inline fn Histories.user_at(self, number: Int) -> UserId {
+  proved require 0 <= number < @count()
+
+  UserId(@users.ids[number])
+}
 
 // Returns what a user chose, in the order that it was given.
 pub inline fn Histories.at(self, number: Int) -> [ItemId] {
+  proved require 0 <= number < @count()
   claim result == @numbered(number)
 
   span = @spans[number]
@@ -54,11 +59,11 @@ pub inline fn Histories.at(self, number: Int) -> [ItemId] {
 }
 
 // Starts loading the histories that are soon to be read, by a loop that's at step `at` of `count`.
-pub inline fn Histories.prefetch(self, at: Int, count: Size, number_at: fn(Int) -> Int) {
+pub inline fn Histories.prefetch(self, at: Size, count: Size, number_at: fn(Int) -> Int) {
   if at + 16 >= count { return }
 
   @spans.prefetch(number_at(at + 16))
-  span = @spans[number_at(at + 4)]
+  span = @spans.get(number_at(at + 4)) else return
   for line in 0..4 { @items.prefetch(min(span.start + 8 * line, span.end - 1)) }
 }
 
@@ -125,7 +130,7 @@ spec fn are_users(
 
 // Writes everyone's histories to `items`, a shard at a time.
 fn group_all(choices: [Choice], shards: Shards, edit items: [ItemId]) -> List<Member> {
-  proved require shards.choices == choices
+  proved require shards.choices == choices and items.size == choices.size
   claim are_users(result, choices, 0, shards.count, shards.count)
   claim every member in result { member.is_in(items, 0, choices) }
 
@@ -160,7 +165,9 @@ fn group(
   start: Size,
   edit items: [ItemId],
 ) -> List<Member> {
-  proved require shards.choices == choices and 0 <= shard < shards.count
+  require 0 <= shard < shards.count
+  proved require shards.choices == choices
+  proved require items.size == in_shard(choices, shard, shards.count).size and start <= choices.size
   claim are_users(result, choices, shard, shard + 1, shards.count)
   claim every member in result { member.is_in(items, start, choices) }
 

@@ -10,12 +10,17 @@ const slots_for_each_id = 4
 // A number has to fit in a u32, and so does one more than it.
 pub const most_ids = (1 << 32) - 1
 
+// No list is longer than this.
+const most_expected = 1 << 48
+
 pub type Numbering { pub readonly ids: List<Int> = [], index: Index } where ids.size <= most_ids
   claim @ids.all_distinct(id => id)
   claim @index.is_of(@ids)
 
 // There's room for `expected` ids at first, and it grows as needed.
 pub fn Numbering.new(expected: Size = 0) -> Numbering {
+  require expected <= most_expected
+
   claim result.ids.is_empty()
 
   Numbering { index: Index.new(expected) }
@@ -54,7 +59,8 @@ pub inline fn Numbering.find(self, id: Int) -> u32? {
 // Returns the id's number, which is the next one if the id is new.
 pub inline fn Numbering.add(edit self, id: Int) -> u32 {
   claim @ids == if (old @ids).has(id) { old @ids } else { old @ids + [id] }
-  claim @ids.get(result) == id
+  claim result < @ids.size and @ids.size <= old @ids.size + 1
+  claim @ids[result] == id
 
   @find(id) else @add_new(id)
 }
@@ -63,6 +69,8 @@ fn Numbering.add_new(edit self, id: Int) -> u32 {
   proved require not @ids.has(id)
   claim @ids == old @ids + [id] and result == old @ids.size
 
+  // A Set that's this full stops in the same way.
+  if @ids.size == most_ids { out_of_memory() }
   number = u32(@ids.size)
   @ids.push(id)
   if @ids.size * slots_for_each_id <= @index.span {
@@ -101,6 +109,8 @@ spec fn Index.is_taken(self, start: Int, end: Int) -> Bool {
 }
 
 fn Index.new(expected: Size) -> Index {
+  require expected <= most_expected
+
   claim result.is_of([])
 
   span = slots_for_each_id * max(expected, 4)
@@ -108,6 +118,7 @@ fn Index.new(expected: Size) -> Index {
 }
 
 fn Index.of(ids: [Int], expected: Size) -> Index {
+  require ids.size <= most_ids, expected <= most_expected
   proved require ids.all_distinct(id => id)
   claim result.is_of(ids)
 
@@ -133,7 +144,7 @@ inline fn slot_for(id: Int, span: Size) -> Size {
 
 // Adds the last of the ids.
 fn Index.place(edit self, ids: [Int], number: u32) {
-  require ids.size == number + 1
+  require ids.size == number + 1, ids.size <= most_ids
   proved require @is_of(ids[..number]) and not ids[..number].has(ids[number])
   claim @is_of(ids)
 

@@ -4,7 +4,7 @@ import parallel
 import ../choices { Choice, ItemId, UserId, are_bestsellers_of, chooser_count }
 import ../numeric/links
 import ./histories { Histories }
-import ./numbering { Numbering }
+import ./numbering { Numbering, most_ids }
 
 // Each part of the users has its own counts for the items, which one core then has to add up.
 const most_parts = 16
@@ -39,12 +39,8 @@ pub fn rank_items(histories: Histories, part_size: Size, edit sizes: [Size]) -> 
 
   claim is_ranking(result.ids, histories)
 
-  bounds = links.cut_rows(
-    histories.count(),
-    max(part_size, histories.choice_count().ceil_div(most_parts)),
-    number => histories.at(number).size,
-  )
-
+  works = List<Size>.filled_by(histories.count(), number => histories.at(number).size)
+  bounds = links.cut_rows(works, max(part_size, histories.choice_count().ceil_div(most_parts)))
   tallies = parallel.map_parts(edit sizes, bounds, (part, edit own) => {
     Tally.of(histories, bounds[part], edit own)
   })
@@ -77,8 +73,7 @@ proof fn choosers_add_up(histories: Histories, middle: Int, end: Int, id: Int) {
 // How many users chose an item, and one more than the number of the last to be counted.
 data Choosers { count: u32, until: u32 }
 
-type Tally { items: Numbering, choosers: List<Choosers> }
-  claim @choosers.size == @items.ids.size
+type Tally { items: Numbering, choosers: List<Choosers> } where choosers.size == items.ids.size
   claim every each in @choosers { each.count > 0 }
 
 spec fn Tally.count(self, id: Int) -> Int { count_in(@items.ids, @choosers, id) }
@@ -99,12 +94,14 @@ fn Tally.new() -> Tally {
 
 // Counts the users from number `first`, and sets `sizes` to how many different items each chose.
 fn Tally.of(histories: Histories, first: Size, edit sizes: [Size]) -> Tally {
+  require first + sizes.size <= histories.count()
+
   claim result.is_of(histories, first, first + sizes.size)
 
   var tally = Tally.new()
   for at in 0..sizes.size {
     invariant tally.is_of(histories, first, first + at)
-    invariant every each in tally.choosers { each.until <= first + at }
+    invariant every each in tally.choosers { each.count <= each.until <= first + at }
 
     histories.prefetch(first + at, histories.count(), later => later)
     sizes[at] = tally.add_user(histories.at(first + at), u32(first + at + 1))
@@ -115,8 +112,8 @@ fn Tally.of(histories: Histories, first: Size, edit sizes: [Size]) -> Tally {
 
 // Counts one user, whose mark is `until`. Returns how many different items they chose.
 inline fn Tally.add_user(edit self, history: [ItemId], until: u32) -> Size {
-  proved require until > 0 and every each in @choosers { each.until < until }
-  claim every each in @choosers { each.until <= until }
+  proved require until > 0 and every each in @choosers { each.count <= each.until < until }
+  claim every each in @choosers { each.count <= each.until <= until }
   claim every id: Int {
     @count(id) == (old self).count(id) + Int(history.has(ItemId(id)))
   }
@@ -124,7 +121,7 @@ inline fn Tally.add_user(edit self, history: [ItemId], until: u32) -> Size {
   var size: Size = 0
   for at, item in history {
     invariant @choosers.size == @items.ids.size and size <= at
-    invariant every each in @choosers { each.count > 0 and each.until <= until }
+    invariant every each in @choosers { 0 < each.count <= each.until <= until }
     invariant every id: Int {
       @items.ids.has(id) == ((old @items.ids).has(id) or history[..at].has(ItemId(id)))
     }
@@ -145,6 +142,7 @@ inline fn Tally.add_user(edit self, history: [ItemId], until: u32) -> Size {
 }
 
 fn Tally.add(edit self, other: Tally) {
+  proved require every id: Int { @count(id) + other.count(id) <= most_ids }
   claim every id: Int { @count(id) == (old self).count(id) + other.count(id) }
 
   for at, id in other.items.ids {

@@ -34,7 +34,7 @@ pub type Shards {
   chunks: List<Chunk>,
 }
   // Each chunk starts where the one before ends, and together they have all of the choices.
-  claim end_of(@chunks, @chunks.size) == @choices.size
+  claim end_of(@chunks, @chunks.size) == @choices.size and @choices.size <= 1 << 48
   claim every at, chunk in @chunks {
     chunk.first == end_of(@chunks, at) and chunk.is_of(@choices, @count)
   }
@@ -58,14 +58,94 @@ pub fn Shards.of(choices: [Choice], chunk_size: ChunkSize) -> Shards {
 
 // Returns how many choices come before each shard's, and then how many there are in all.
 pub fn Shards.bounds(self) -> List<Int> {
-  claim result.size == @count + 1
+  claim are_bounds(result, @count, @choices.size)
+  claim every shard in 0..@count {
+    result[shard + 1] - result[shard] == in_shard(@choices, shard, @count).size
+  }
 
-  List.filled_by(@count + 1, shard => @chunks.sum(chunk => chunk.bounds[shard]))
+  prove every shard in 0..@count + 1 {
+    every later in shard..@count + 1 { are_counts_of(self, @chunks.size, shard, later) }
+  } by {
+    chunks_add_up(self, @chunks.size, shard, later)
+  }
+
+  bounds = List.filled_by(@count + 1, shard => @bound(shard))
+  prove are_counts_of(self, @chunks.size, 0, @count)
+  prove every shard in 0..@count { are_counts_of(self, @chunks.size, shard, shard + 1) }
+  bounds
+}
+
+fn Shards.bound(self, shard: Size) -> Int {
+  require shard <= @count
+
+  claim result == count_before(self, @chunks.size, shard)
+
+  var count = 0
+  for at, chunk in @chunks {
+    invariant count == count_before(self, at, shard) and 0 <= count <= end_of(@chunks, at)
+
+    count += chunk.bounds[shard]
+  }
+
+  count
+}
+
+spec fn count_before(shards: Shards, done: Int, shard: Int) -> Int {
+  require 0 <= done <= shards.chunks.size, 0 <= shard <= shards.count
+
+  shards.chunks[..done].sum(chunk => chunk.bounds[shard])
+}
+
+// Adding up the bounds of the first `done` chunks counts their choices.
+spec fn are_counts_of(shards: Shards, done: Int, shard: Int, later: Int) -> Bool {
+  require 0 <= done <= shards.chunks.size, 0 <= shard <= later <= shards.count
+
+  size = end_of(shards.chunks, done)
+  start = count_before(shards, done, shard)
+  end = count_before(shards, done, later)
+  0 <= start <= end <= size <= shards.choices.size
+    and (shard > 0 or start == 0)
+    and (later < shards.count or end == size)
+    and (later != shard + 1
+      or end - start == in_shard(shards.choices[..size], shard, shards.count).size)
+}
+
+proof fn chunks_add_up(shards: Shards, done: Int, shard: Int, later: Int) {
+  require 0 <= done <= shards.chunks.size, 0 <= shard <= later <= shards.count
+
+  claim are_counts_of(shards, done, shard, later)
+
+  if done > 0 {
+    chunks_add_up(shards, done - 1, shard, later)
+    in_shard_join(
+      shards.choices,
+      end_of(shards.chunks, done - 1),
+      end_of(shards.chunks, done),
+      shard,
+      shards.count,
+    )
+  }
+}
+
+proof fn in_shard_join(choices: [Choice], middle: Int, end: Int, shard: Int, count: ShardCount) {
+  require 0 <= middle <= end <= choices.size
+
+  claim in_shard(choices[..end], shard, count)
+    == in_shard(choices[..middle], shard, count) + in_shard(choices[middle..end], shard, count)
+
+  prove choices[..end] == choices[..middle] + choices[middle..end]
+
+  filter_join(
+    choices[..middle],
+    choices[middle..end],
+    choice => shard_of(choice.user, count) == shard,
+  )
 }
 
 // Returns where a shard's choices are, in a list with room for `size`.
 pub fn Shards.positions(self, shard: Int, size: Size) -> List<Int> {
-  proved require 0 <= shard < @count
+  require 0 <= shard < @count
+
   claim lead_to(result, 0, @choices, in_shard(@choices, shard, @count))
 
   var positions = List<Int>()
@@ -76,14 +156,7 @@ pub fn Shards.positions(self, shard: Int, size: Size) -> List<Int> {
     invariant 0 <= done <= @choices.size
     invariant lead_to(positions, 0, @choices, in_shard(@choices[..done], shard, @count))
 
-    spec (start, end) = (chunk.first, chunk.first + chunk.places.size)
-    prove @choices[..end] == @choices[..start] + @choices[start..end]
-    proof filter_join(
-      @choices[..start],
-      @choices[start..end],
-      choice => shard_of(choice.user, @count) == shard,
-    )
-
+    proof in_shard_join(@choices, chunk.first, chunk.first + chunk.places.size, shard, @count)
     add_places(
       edit positions,
       chunk.places[chunk.bounds[shard]..chunk.bounds[shard + 1]],

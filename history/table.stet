@@ -5,7 +5,7 @@ import parallel
 import ../choices { ItemId }
 import ../numeric/links { Links }
 import ./histories { Histories }
-import ./numbering { Numbering }
+import ./numbering { Numbering, most_ids }
 import ./popularity { is_ranking }
 
 pub data Table {
@@ -61,7 +61,7 @@ pub fn Table.of(histories: Histories, part_size: Size = 65_536) -> Table {
   var sizes = List<Size>.filled(histories.count(), 0)
   items = popularity.rank_items(histories, part_size, edit sizes)
   order = user_order(histories, sizes)
-  Table { by_user: links_of(histories, items, order, sizes), items, rows: inverse(order) }
+  Table { by_user: links_of(histories, items, order), items, rows: inverse(order) }
 }
 
 // Each number below the list's size is in it.
@@ -71,21 +71,33 @@ spec fn is_order(order: [u32]) -> Bool {
   }
 }
 
+data Person { number: u32, id: Int, size: Size }
+
 fn user_order(histories: Histories, sizes: [Size]) -> List<u32> {
   require sizes.size == histories.count()
 
   claim result.size == sizes.size and is_order(result)
 
-  var order = List.filled_by(sizes.size, number => u32(number))
-  prove every number in 0..order.size { order[number] == number }
-  prove is_order(order)
-  parallel.sort_by_int(edit order, number => Int(histories.user_at(number)))
-  prove is_order(order)
-  parallel.sort_by_int(edit order, number => -sizes[number])
-  order
+  var people = List.filled_by(sizes.size, number => Person {
+    number: u32(number),
+    id: Int(histories.user_at(number)),
+    size: sizes[number],
+  })
+
+  spec numbered = people
+  parallel.sort_by_int(edit people, person => person.id)
+  parallel.sort_by_int(edit people, person => -person.size)
+  prove is_permutation(people, numbered)
+  prove every number in 0..sizes.size { people.has(numbered[number]) }
+  prove every number in 0..sizes.size {
+    any person in people { person.number == number }
+  }
+
+  people.map(person => person.number)
 }
 
 fn inverse(order: [u32]) -> List<u32> {
+  require order.size <= most_ids
   proved require is_order(order)
   claim result.size == order.size
     and every number, row in result { row < order.size and order[row] == number }
@@ -108,16 +120,17 @@ spec fn are_in_order_of(links: Links, numbers: [u32], histories: Histories, ids:
   }
 }
 
-fn links_of(histories: Histories, items: Numbering, order: [u32], sizes: [Size]) -> Links {
+fn links_of(histories: Histories, items: Numbering, order: [u32]) -> Links {
+  proved require every number in order { number < histories.count() }
   claim are_in_order_of(result, order, histories, items.ids)
 
-  bounds = links.cut_rows(order.size, 32_768, row => 4 + sizes[order[row]])
+  bounds = links.cut_rows(order.map(number => Size(4 + histories.at(number).size)), 32_768)
   parts = parallel.filled_by(bounds.size - 1, part => {
     part_of(histories, items, order[bounds[part]..bounds[part + 1]])
   })
 
   var all = Links.new()
-  all.reserve(sizes.sum())
+  all.reserve(histories.choice_count())
   for part, own in parts {
     invariant are_in_order_of(all, order[..bounds[part]], histories, items.ids)
 
@@ -132,6 +145,7 @@ fn links_of(histories: Histories, items: Numbering, order: [u32], sizes: [Size])
 }
 
 fn part_of(histories: Histories, items: Numbering, numbers: [u32]) -> Links {
+  proved require every number in numbers { number < histories.count() }
   claim are_in_order_of(result, numbers, histories, items.ids)
 
   var part = Links.new()

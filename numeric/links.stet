@@ -143,24 +143,37 @@ pub fn Links.extend(edit self, other: Links) {
   }
 }
 
-// Returns the bounds that cut `count` rows into parts, each with about `enough` work.
-pub inline fn cut_rows(count: Size, enough: Int, work_of: fn(Int) -> Int) -> List<Int> {
-  claim are_bounds(result, result.size - 1, count)
+// Returns the bounds that cut some rows into parts, each with about `enough` work.
+pub fn cut_rows(works: [Size], enough: Size) -> List<Int> {
+  claim are_bounds(result, result.size - 1, works.size)
 
   var bounds: List<Int> = [0], work = 0
-  for row in 0..count {
+  for row, more in works {
     invariant bounds.size >= 1 and are_bounds(bounds, bounds.size - 1, bounds[bounds.size - 1])
     invariant bounds[bounds.size - 1] <= row
-      and if row == count { bounds[bounds.size - 1] == count }
+      and if row == works.size { bounds[bounds.size - 1] == works.size }
 
-    work += work_of(row)
-    if work >= enough or row + 1 == count {
+    work += more
+    if work >= enough or row + 1 == works.size {
       bounds.push(row + 1)
       work = 0
     }
   }
 
   bounds
+}
+
+// Returns each row's work, which is one for each link and `overhead` for the row.
+pub fn Links.works(self, overhead: u8) -> List<Size> {
+  claim result.size == @count()
+
+  works_of(@starts, overhead)
+}
+
+fn works_of(starts: [Start], overhead: u8) -> List<Size> {
+  claim result.size == starts.size - 1
+
+  List.filled_by(starts.size - 1, row => overhead + starts[row + 1].link - starts[row].link)
 }
 
 // Adds a row that has a link to each different number in `chosen`.
@@ -313,7 +326,7 @@ pub inline fn Links.near(self, first: Int, size: Size) -> [u32] {
 // Returns the same links as seen from the other side, which has `count` rows. Bands of rows are
 // turned around on all cores, and then joined. Each has enough links to be worth its own counts.
 pub fn Links.transposed(self, count: Size) -> Links {
-  bounds = cut_rows(@count(), max(@to.size / 16, 4 * count), row => @size_of(row))
+  bounds = cut_rows(@works(0), max(@to.size / 16, 4 * count))
   bands =
     parallel.filled_by(bounds.size - 1, at => @transposed_band(bounds[at], bounds[at + 1], count))
   starts = parallel.filled_by(count + 1, row => Start {
@@ -334,7 +347,7 @@ pub fn Links.transposed(self, count: Size) -> Links {
     sums_keep_order(bands, i, j)
   }
 
-  parts = cut_rows(count, 65_536, row => 64 + starts[row + 1].link - starts[row].link)
+  parts = cut_rows(works_of(starts, 64), 65_536)
   parallel.parts(edit to, parts.map(row => starts[row].link), (part, edit own) => {
     var done = 0
     for at in parts[part]..parts[part + 1] {

@@ -74,6 +74,4 @@ fn fit(edit fitted: Profiles, fixed: Profiles, links: Links, parts: [Int], boost
 }
 
 // Cuts the rows into parts that take about a third of a millisecond each.
-fn even_parts(table: Links) -> List<Int> {
-  links.cut_rows(table.count(), 32_768, row => 8 + table.size_of(row))
-}
+fn even_parts(table: Links) -> List<Int> { links.cut_rows(table.works(8), 32_768) }

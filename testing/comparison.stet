@@ -134,9 +134,10 @@ fn Trial.run(
   people: [UserId],
   rows: [Row],
   held_back: Histories,
-  first: Int,
+  first: Size,
   edit results: Results,
 ) {
+  require first + people.size <= held_back.count()
   proved require rows.size == people.size
     and every at, row in rows { @model.is_row_of(row, people[at]) }
 
