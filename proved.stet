@@ -5,4 +5,5 @@
 
 must only panic explicitly
 
-import ./history/histories
+import ./history/table
+import ./numeric/training

@@ -16,6 +16,7 @@ pub spec fn are_bounds(bounds: [Int], count: Int, size: Int) -> Bool {
     and bounds.size == count + 1
     and bounds[0] == 0
     and bounds[count] == size
+    and (every bound in bounds { 0 <= bound <= size })
     and every j in 0..count + 1 {
       every i in 0..j { bounds[i] <= bounds[j] }
     }

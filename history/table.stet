@@ -46,9 +46,13 @@ pub fn link(history: [ItemId], items: Numbering, edit links: Links) {
 
 // User number n has row `rows[n]`, which links to what they chose.
 pub spec fn are_rows_for(histories: Histories, links: Links, rows: [u32], ids: [Int]) -> Bool {
-  links.are_ordered() and rows.size == histories.count() and every number, row in rows {
-    row < links.count() and are_links_of(links.targets(row), histories.numbered(number), ids)
-  }
+  links.are_ordered()
+    and links.count() == rows.size
+    and links.are_below(ids.size)
+    and rows.size == histories.count()
+    and every number, row in rows {
+      row < links.count() and are_links_of(links.targets(row), histories.numbered(number), ids)
+    }
 }
 
 pub spec fn Table.is_of(self, histories: Histories) -> Bool {

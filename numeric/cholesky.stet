@@ -15,15 +15,25 @@ pub type Tile = Square
 
 pub const zero_quad: Quad = [zeros; tile_size]
 
+// The tiles along one side of a matrix, up to those of the highest rank.
+pub type TileCount = Int where 0 <= it <= 256
+
 // A lower triangle is kept as a list of tiles, row by row.
-pub inline fn row_start(row: Int) -> Int { (row * (row + 1)) >> 1 }
+pub inline fn row_start(row: TileCount) -> Size { (row * (row + 1)) >> 1 }
+
+// Returns one row of a triangle, whose last tile is on the diagonal.
+pub inline fn row_of(triangle: [Tile], row: TileCount) -> edit [Tile] {
+  triangle[row_start(row)..row_start(row) + row + 1]
+}
 
 // Replaces a lower triangle of `size` rows of tiles with its Cholesky factor, which has reciprocals
 // on the diagonal.
-pub simd fn factorize(edit triangle: [Tile], size: Size) {
+pub simd fn factorize(edit triangle: [Tile], size: TileCount) {
+  require triangle.size >= row_start(size)
+
   for j in 0..size {
     top = row_start(j)
-    factorize_diagonal(edit triangle[top..top + j + 1])
+    factorize_diagonal(edit row_of(edit triangle, j))
     for i in j + 1..size {
       at = row_start(i)
       triangle.edit_split(at, (edit above, edit below) => {
@@ -102,12 +112,14 @@ inline fn factorize_below(edit row: [Tile], above: [Tile]) {
 
 // Solves each lane's system for that lane of `side`, in place.
 pub simd fn solve_each(factors: [Tile], edit side: [Quad]) {
+  require side.size <= 256, factors.size >= row_start(side.size)
+
   substitute(factors, edit side, entry => entry)
 }
 
 // Solves one lane's system for every lane of `sides`, in place.
 pub simd fn solve_one(factors: [Tile], lane: Size, edit sides: [Quad]) {
-  require lane < lane_count
+  require lane < lane_count, sides.size <= 256, factors.size >= row_start(sides.size)
 
   substitute(factors, edit sides, entry => [entry[lane]; lane_count])
 }
@@ -115,7 +127,7 @@ pub simd fn solve_one(factors: [Tile], lane: Size, edit sides: [Quad]) {
 // Solves L Lᵀ x = side, by substituting forward and then backward.
 inline fn substitute(factors: [Tile], edit side: [Quad], pick: fn(Lanes) -> Lanes) {
   for j in 0..side.size {
-    diagonal = factors[row_start(j) + j]
+    diagonal = row_of(factors, j)[j]
     var known = zero_quad
     for c in 0..tile_size {
       known[c] = side[j][c]
@@ -128,7 +140,7 @@ inline fn substitute(factors: [Tile], edit side: [Quad], pick: fn(Lanes) -> Lane
     }
 
     for i in j + 1..side.size {
-      tile = factors[row_start(i) + j]
+      tile = row_of(factors, i)[j]
       for r in 0..tile_size {
         var rest = copy side[i][r]
         for c in 0..tile_size { rest = minus_product(rest, pick(tile[4 * r + c]), known[c]) }
@@ -138,7 +150,7 @@ inline fn substitute(factors: [Tile], edit side: [Quad], pick: fn(Lanes) -> Lane
   }
 
   for i in reverse 0..side.size {
-    row = factors[row_start(i)..row_start(i) + i + 1]
+    row = row_of(factors, i)
     var known = zero_quad
     for r in reverse 0..tile_size {
       known[r] = side[i][r]

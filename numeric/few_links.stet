@@ -5,7 +5,7 @@
 //
 // where Z has a row for each link. Sixteen rows are worked on side by side, one in each lane.
 
-import ./cholesky { Quad, Tile, row_start, tile_size, zero_quad }
+import ./cholesky { Quad, Tile, TileCount, row_of, row_start, tile_size, zero_quad }
 import ./lanes { Lanes, lane_count, plus, plus_product, scaled, transposed, zeros }
 import ./links { Links }
 import ./profiles { Profiles }
@@ -16,7 +16,8 @@ const padding: Lanes = [F32.infinity(); lane_count]
 
 pub type Linked {
   // The number of groups of four links.
-  pub readonly size: Size = 0,
+  pub readonly size: TileCount = 0,
+  pub readonly width: profiles.Width = 1,
 
   // For each link and lane, the row that it leads to and one over its strength.
   to: List<[u32; lane_count]> = [],
@@ -24,17 +25,27 @@ pub type Linked {
 
   // `numbers[g * width * 16 + p][r]` is number p of the profile of link r in group g.
   numbers: List<Quad> = [],
-}
+} where diagonal.size >= size * tile_size, numbers.size >= size * width * lane_count
 
 pub fn Linked.new() -> Linked { Linked {} }
 
 // Loads the profiles that `count` rows link to, starting with row `first`.
-pub simd fn Linked.load(edit self, fixed: Profiles, links: Links, first: Int, count: Size) {
-  require count <= lane_count
+pub simd fn Linked.load(edit self, fixed: Profiles, links: Links, first: Size, count: Size) {
+  require count <= lane_count, first + count <= links.count()
+  proved require links.are_below(fixed.count)
+  proved require every row in first..first + count { links.targets(row).size <= fixed.rank }
+  claim @width == fixed.width
+  claim every row in first..first + count { links.targets(row).size <= @size * tile_size }
 
   var longest: Size = 0
-  for lane in 0..count { longest = max(longest, links.size_of(first + lane)) }
-  @size = longest.ceil_div(tile_size)
+  for lane in 0..count {
+    invariant longest <= fixed.rank and (longest == 0 or fixed.count > 0)
+    invariant every row in first..first + lane { links.targets(row).size <= longest }
+
+    longest = max(longest, links.row(first + lane).to.size)
+  }
+
+  (@size, @width) = (longest.ceil_div(tile_size), fixed.width)
   @to.grow_to(longest, [0; lane_count])
   @diagonal.grow_to(@size * tile_size, padding)
   @numbers.grow_to(@size * fixed.width * lane_count, zero_quad)
@@ -42,9 +53,14 @@ pub simd fn Linked.load(edit self, fixed: Profiles, links: Links, first: Int, co
   edit to = @to[..longest]
   edit diagonal = @diagonal[..@size * tile_size]
   for edit entry in diagonal { entry = padding }
+  for edit entry in to { entry = [0; lane_count] }
   for lane in 0..count {
+    invariant are_below(to, fixed.count)
+
     row = links.row(first + lane)
     for i, target in row.to {
+      invariant are_below(to, fixed.count)
+
       to[i][lane] = target
       diagonal[i][lane] = 1
     }
@@ -53,21 +69,31 @@ pub simd fn Linked.load(edit self, fixed: Profiles, links: Links, first: Int, co
   }
 
   if fixed.width == 2 {
-    gather(fixed.vectors, 2, to, edit @numbers)
+    gather(fixed, 2, to, edit @numbers)
   } else {
-    gather(fixed.vectors, fixed.width, to, edit @numbers)
+    gather(fixed, fixed.width, to, edit @numbers)
+  }
+}
+
+spec fn are_below(to: [[u32; lane_count]], count: Int) -> Bool {
+  every i in 0..to.size {
+    every lane in 0..lane_count { to[i][lane] < count }
   }
 }
 
 inline fn gather(
-  table: [Lanes],
+  fixed: Profiles,
   width: profiles.Width,
   to: [[u32; lane_count]],
   edit numbers: [Quad],
 ) {
+  require width == fixed.width, numbers.size >= to.size.ceil_div(tile_size) * width * lane_count
+  proved require are_below(to, fixed.count)
+
+  table = fixed.vectors[..]
   for i, targets in to {
     for v in 0..width {
-      vectors = transposed(lane => table[targets[lane] * width + v])
+      vectors = transposed(lane => profiles.vector_in(table, fixed.count, width, targets[lane], v))
       edit part = numbers.chunk((i >> 2) * width + v, lane_count)
       for p in 0..lane_count { part[p][i & 3] = vectors[p] }
     }
@@ -83,11 +109,13 @@ pub simd fn Linked.write_equations(
   edit triangle: [Tile],
   edit side: [Quad],
 ) {
+  require fixed.width == @width, triangle.size >= row_start(@size), side.size >= @size
+
   stride = fixed.width * lane_count
   var fetched: Size = 0
   for i in 0..@size {
     left = @numbers.chunk(i, stride)[..fixed.rank]
-    edit row = triangle[row_start(i)..row_start(i) + i + 1]
+    edit row = row_of(edit triangle, i)
     for j in 0..i {
       write_products(
         left,
@@ -146,13 +174,10 @@ inline fn write_products(
 }
 
 // Writes the profiles of the first `count` lanes, one after another.
-pub simd fn Linked.mix(
-  self,
-  amounts: [Quad],
-  width: profiles.Width,
-  count: Size,
-  edit out: [Lanes],
-) {
+pub simd fn Linked.mix(self, amounts: [Quad], count: Size, edit out: [Lanes]) {
+  require amounts.size == @size, out.size == count * @width
+
+  width = @width
   for v in 0..width {
     var sums = [zeros; lane_count]
     for group, quad in amounts {

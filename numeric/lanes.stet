@@ -43,7 +43,7 @@ pub inline fn larger(a: Lanes, b: Lanes) -> Lanes {
 }
 
 // Lane k gets the number that's `turn` lanes further on, around the end.
-pub inline fn turned(vector: Lanes, turn: Int) -> Lanes {
+pub inline fn turned(vector: Lanes, turn: Size) -> Lanes {
   var out = zeros
   for k in 0..lane_count { out[k] = vector[(k + turn) & 15] }
   out

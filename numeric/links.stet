@@ -4,6 +4,8 @@
 // Each link has a strength, which is 1 for a single choice, and grows with the logarithm of the
 // number of repeats. A chosen pair counts `1 + boost * strength` times as much as any other.
 
+part transposing
+
 import parallel
 import sorted/numbers
 import ../history/buckets { are_bounds }
@@ -23,6 +25,10 @@ pub inline fn Row.strength(self, link: Int) -> F32 {
 }
 
 pub spec fn Row.is_ordered(self) -> Bool { is_two_runs(@to, @strengths.size) }
+
+pub spec fn Row.is_below(self, count: Int) -> Bool {
+  every target in @to { target < count }
+}
 
 spec fn is_two_runs(to: [u32], repeat_count: Int) -> Bool {
   split = to.size - repeat_count
@@ -91,6 +97,13 @@ pub spec fn Links.are_ordered(self) -> Bool {
   every row in 0..@count() { is_two_runs(@targets(row), @repeat_count(row)) }
 }
 
+// Every link leads to one of so many rows on the other side.
+pub spec fn Links.are_below(self, count: Int) -> Bool {
+  every row in 0..@count() {
+    every target in @targets(row) { target < count }
+  }
+}
+
 // These links have the other's rows, from row `first`.
 spec fn Links.have_rows(self, first: Int, other: Links) -> Bool {
   every row in 0..other.count() {
@@ -145,6 +158,7 @@ pub fn Links.extend(edit self, other: Links) {
 
 // Returns the bounds that cut some rows into parts, each with about `enough` work.
 pub fn cut_rows(works: [Size], enough: Size) -> List<Int> {
+  claim result.size >= 1
   claim are_bounds(result, result.size - 1, works.size)
 
   var bounds: List<Int> = [0], work = 0
@@ -171,6 +185,9 @@ pub fn Links.works(self, overhead: u8) -> List<Size> {
 }
 
 fn works_of(starts: [Start], overhead: u8) -> List<Size> {
+  require starts.size >= 1
+  proved require are_starts(starts, starts[starts.size - 1].link, starts[starts.size - 1].strength)
+    and starts[starts.size - 1].link <= 1 << 48
   claim result.size == starts.size - 1
 
   List.filled_by(starts.size - 1, row => overhead + starts[row + 1].link - starts[row].link)
@@ -198,7 +215,6 @@ pub fn Links.of_rows(rows: [Row]) -> Links {
   claim every at, row in rows { result.targets(at) == row.to }
 
   var links = Links {}
-  links.to.reserve_exact(rows.sum(row => row.to.size))
   for at, row in rows {
     invariant links.count() == at
     invariant every done in 0..at { links.targets(done) == rows[done].to }
@@ -310,6 +326,7 @@ pub inline fn Links.before(self, row: Int) -> Size { @starts[row].link }
 pub inline fn Links.size_of(self, row: Int) -> Int { @before(row + 1) - @before(row) }
 
 pub inline fn Links.row(self, row: Int) -> Row {
+  proved require 0 <= row < @count()
   claim result.to == @targets(row)
   claim if @are_ordered() { result.is_ordered() }
 
@@ -319,123 +336,8 @@ pub inline fn Links.row(self, row: Int) -> Row {
 
 // Returns `size` links from the whole table, at `first` or as near as they fit, to be prefetched.
 pub inline fn Links.near(self, first: Int, size: Size) -> [u32] {
+  proved require 0 <= first and size <= @to.size
+
   start = min(first, @to.size - size)
   @to[start..start + size]
-}
-
-// Returns the same links as seen from the other side, which has `count` rows. Bands of rows are
-// turned around on all cores, and then joined. Each has enough links to be worth its own counts.
-pub fn Links.transposed(self, count: Size) -> Links {
-  bounds = cut_rows(@works(0), max(@to.size / 16, 4 * count))
-  bands =
-    parallel.filled_by(bounds.size - 1, at => @transposed_band(bounds[at], bounds[at + 1], count))
-  starts = parallel.filled_by(count + 1, row => Start {
-    link: bands.sum(band => band.starts[row].link),
-    strength: bands.sum(band => band.starts[row].strength),
-  })
-
-  var to = List<u32>.filled(starts[count].link, 0)
-  var strengths = List<F32>.filled(starts[count].strength, 0)
-  prove every row, start in starts {
-    start.link == joined_start(bands, row).0 and start.strength == joined_start(bands, row).1
-  }
-
-  proof first_row_starts_at_zero(bands)
-  prove every j in 0..count + 1 {
-    every i in 0..j { is_before(starts[i], starts[j]) }
-  } by {
-    sums_keep_order(bands, i, j)
-  }
-
-  parts = cut_rows(works_of(starts, 64), 65_536)
-  parallel.parts(edit to, parts.map(row => starts[row].link), (part, edit own) => {
-    var done = 0
-    for at in parts[part]..parts[part + 1] {
-      for band in bands { done += put(band.row(at).singles(), edit own[done..]) }
-      for band in bands { done += put(band.row(at).repeats(), edit own[done..]) }
-    }
-  })
-
-  parallel.parts(edit strengths, parts.map(row => starts[row].strength), (part, edit own) => {
-    var done = 0
-    for at in parts[part]..parts[part + 1] {
-      for band in bands { done += put(band.row(at).strengths, edit own[done..]) }
-    }
-  })
-
-  Links { starts, to, strengths }
-}
-
-// Where a row starts, once the bands are joined.
-spec fn joined_start(bands: [Links], row: Int) -> (Int, Int) {
-  require every band in bands { 0 <= row < band.starts.size }
-
-  (bands.sum(band => band.starts[row].link), bands.sum(band => band.starts[row].strength))
-}
-
-proof fn first_row_starts_at_zero(bands: [Links]) {
-  claim joined_start(bands, 0).0 == 0 and joined_start(bands, 0).1 == 0
-
-  if bands.size > 0 { first_row_starts_at_zero(bands[..bands.size - 1]) }
-}
-
-proof fn sums_keep_order(bands: [Links], row: Int, later: Int) {
-  require every band in bands { 0 <= row < later < band.starts.size }
-
-  spec (start, end) = (joined_start(bands, row), joined_start(bands, later))
-  claim 0 <= end.1 - start.1 <= end.0 - start.0
-
-  if bands.size > 0 { sums_keep_order(bands[..bands.size - 1], row, later) }
-}
-
-inline fn put<T: Plain>(run: [T], edit room: [T]) -> Size {
-  room[..run.size].copy_from(run)
-  run.size
-}
-
-// Where the next link of each kind goes, or at first how many there are.
-data Cursor { single: Size = 0, repeat: Size = 0, strength: Size = 0 }
-
-fn Links.transposed_band(self, first: Int, end: Int, count: Size) -> Links {
-  claim result.count() == count
-
-  var cursors = List.filled(count, Cursor {})
-  for at in first..end {
-    for to in @row(at).singles() { cursors[to].single += 1 }
-    for to in @row(at).repeats() { cursors[to].repeat += 1 }
-  }
-
-  var starts = List.filled(count + 1, Start { link: 0, strength: 0 })
-  for row, edit cursor in cursors {
-    invariant starts.size == count + 1
-      and are_starts(starts[..row + 1], starts[row].link, starts[row].strength)
-
-    Start { link, strength } = starts[row]
-    starts[row + 1] = Start {
-      link: link + cursor.single + cursor.repeat,
-      strength: strength + cursor.repeat,
-    }
-
-    cursor = Cursor { single: link, repeat: link + cursor.single, strength }
-  }
-
-  var back = List<u32>.filled(starts[count].link, 0)
-  var strengths = List<F32>.filled(starts[count].strength, 0)
-  for at in first..end {
-    row = @row(at)
-    for to in row.singles() {
-      back[cursors[to].single] = u32(at)
-      cursors[to].single += 1
-    }
-
-    for i, to in row.repeats() {
-      edit cursor = cursors[to]
-      back[cursor.repeat] = u32(at)
-      strengths[cursor.strength] = row.strengths[i]
-      cursor.repeat += 1
-      cursor.strength += 1
-    }
-  }
-
-  Links { starts, to: back, strengths }
 }

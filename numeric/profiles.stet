@@ -1,6 +1,5 @@
 // A table with a short list of numbers for each user or each item.
 
-import parallel
 import ./lanes { Lanes, lane_count, plus_scaled, zero_square, zeros }
 
 // How many numbers a profile has. A solver holds 32 * rank² bytes, which is 32 MB at the limit.
@@ -15,16 +14,20 @@ pub type Profiles {
   pub readonly width: Width,
   pub readonly count: Size,
   pub readonly vectors: List<Lanes>,
-}
+} where vectors.size == count * width, (width - 1) * lane_count < rank <= width * lane_count
 
 pub fn vectors_for(rank: Rank) -> Width { rank.ceil_div(lane_count) }
 
 pub fn Profiles.zeros(count: Size, rank: Rank) -> Profiles {
+  claim result.count == count and result.rank == rank
+
   width = vectors_for(rank)
   Profiles { rank, width, count, vectors: List.filled(count * width, zeros) }
 }
 
-pub fn Profiles.filled_by(count: Size, rank: Rank, number: fn(Int, Int) -> F32) -> Profiles {
+pub inline fn Profiles.filled_by(count: Size, rank: Rank, number: fn(Int, Int) -> F32) -> Profiles {
+  claim result.count == count and result.rank == rank
+
   var profiles = Profiles.zeros(count, rank)
   for row in 0..count {
     edit vectors = profiles.row(row)
@@ -38,7 +41,24 @@ pub inline fn Profiles.row(self, row: Int) -> edit [Lanes] {
   @vectors[row * @width..row * @width + @width]
 }
 
-pub inline fn Profiles.vector(self, row: Int, v: Int) -> read Lanes { @vectors[row * @width + v] }
+pub inline fn Profiles.vector(self, row: u32, v: Size) -> read Lanes {
+  proved require row < @count and v < @width
+
+  vector_in(@vectors, @count, @width, row, v)
+}
+
+// Returns vector v of a row, in a table of `_count` rows.
+pub inline fn vector_in(
+  table: [Lanes],
+  _count: Size,
+  width: Width,
+  row: u32,
+  v: Size,
+) -> read Lanes {
+  proved require table.size == _count * width and row < _count and v < width
+
+  table[row * width + v]
+}
 
 // Starts loading the next of these rows into the cache, if any is left. The processor finds the
 // rest of a long one by itself.
@@ -53,17 +73,19 @@ pub inline fn Profiles.at(self, row: Int, p: Size) -> F32 {
   @row(row)[p / lane_count][p % lane_count]
 }
 
-pub fn Profiles.numbers(self, row: Int) -> List<F32> { List.filled_by(@rank, p => @at(row, p)) }
+pub fn Profiles.are_equal(self, row: u32, other: u32) -> Bool {
+  require row < @count, other < @count
 
-// Calls `change` on all cores, with the rows from each bound up to the next and the first's number.
-pub inline fn Profiles.change_parts(edit self, bounds: [Int], change: pure fn(Int, edit [Lanes])) {
-  width = @width
-  parallel.parts(
-    edit @vectors,
-    bounds.map(row => row * width),
-    (part, edit rows) => change(bounds[part], edit rows),
-  )
+  @row(row) == @row(other)
 }
+
+pub fn Profiles.numbers(self, row: Int) -> List<F32> {
+  require 0 <= row < @count
+
+  List.filled_by(@rank, p => @at(row, p))
+}
+
+pub inline fn Profiles.all_rows(self) -> edit [Lanes] { @vectors[..] }
 
 // Replaces each row with its product with a square matrix.
 pub fn Profiles.multiply(edit self, matrix: Profiles) {
@@ -74,6 +96,8 @@ pub fn Profiles.multiply(edit self, matrix: Profiles) {
 
 // Eight rows are multiplied at a time, so each vector of the matrix that's loaded is used 8 times.
 simd fn multiply_rows(edit rows: [Lanes], matrix: Profiles) {
+  require matrix.count == matrix.rank
+
   width = matrix.width
   var before = List.filled(width, [zeros; 8]), columns = List.filled(width * width, zero_square)
   for p in 0..matrix.rank {

@@ -3,6 +3,7 @@
 // A score can't be more than the product of the two profiles' lengths. So with the longest profiles
 // first, a search can stop as soon as the rest are too short to matter, and its answer is exact.
 
+import parallel
 import ./cholesky { Quad, zero_quad }
 import ./lanes { Lanes, lane_count, plus_scaled, transposed }
 import ./profiles { Profiles, Width }
@@ -20,11 +21,11 @@ pub data Block {
 
 // `numbers[block * width * 16 + p]` has number p of each of that block's profiles.
 pub type Shelf {
-  width: Width,
+  pub readonly width: Width,
   pub readonly rows: List<u32>,
   pub readonly blocks: List<Block>,
   numbers: List<Quad>,
-}
+} where numbers.size == blocks.size * width * lane_count
   claim are_blocks_of(@blocks, @rows)
 
 spec fn are_blocks_of(blocks: [Block], rows: [u32]) -> Bool {
@@ -57,7 +58,9 @@ pub simd fn length(profile: [Lanes]) -> F64 {
 
 // Shelves these rows of `items`, in the order given. `lengths` has each row's length.
 pub fn Shelf.of(items: Profiles, lengths: [F64], take rows: List<u32>) -> Shelf {
-  claim result.rows == rows
+  require lengths.size == items.count
+  proved require every row in rows { row < items.count }
+  claim result.rows == rows and result.width == items.width
 
   var blocks = List.filled_by(rows.size.ceil_div(block_size), at => Block.of(rows, at, lengths))
   for at in reverse 1..blocks.size {
@@ -68,9 +71,10 @@ pub fn Shelf.of(items: Profiles, lengths: [F64], take rows: List<u32>) -> Shelf 
 
   stride = items.width * lane_count
   var numbers = List.filled(blocks.size * stride, zero_quad)
-  numbers.parallel_chunks(64 * stride, (start, edit part) => {
-    for at in 0..part.size / stride {
-      lay_out(items, blocks[start / stride + at].rows, edit part.chunk(at, stride))
+  parallel.each_index(blocks.size.ceil_div(64), part => {
+    edit own = numbers.chunk_up_to(part, 64 * stride)
+    for at, block in blocks.chunk_up_to(part, 64) {
+      lay_out(items, block.rows, edit own.chunk(at, stride))
     }
   })
 
@@ -79,7 +83,7 @@ pub fn Shelf.of(items: Profiles, lengths: [F64], take rows: List<u32>) -> Shelf 
 
 fn Block.of(rows: [u32], at: Size, lengths: [F64]) -> Block {
   require at * block_size < rows.size
-
+  proved require every row in rows { row < lengths.size }
   claim result.is_part_of(rows, at)
 
   members = rows[at * block_size..].first_items(block_size)
@@ -98,6 +102,9 @@ inline fn low_bits(count: Size) -> u64 {
 }
 
 simd fn lay_out(items: Profiles, rows: [u32; block_size], edit numbers: [Quad]) {
+  require numbers.size == items.width * lane_count
+  proved require every row in rows { row < items.count }
+
   for quarter in 0..4 {
     for v in 0..items.width {
       vectors = transposed(lane => items.vector(rows[quarter * lane_count + lane], v))
@@ -125,6 +132,8 @@ pub inline fn Shelf.score<n>(
   edit scores: [Quad],
   stride: Size,
 ) {
+  require block < @blocks.size
+
   var sums = [zero_quad; n]
   for v in 0..@width {
     part = @numbers.chunk(block * @width + v, lane_count)

@@ -9,7 +9,7 @@
 // matrix's eigenvalues are between 1 and 1 + the largest weight, whatever the data, which is why
 // 32-bit floats are enough.
 
-import ./cholesky { Quad, Tile, row_start, tile_size, zero_quad }
+import ./cholesky { Quad, Tile, TileCount, row_start, tile_size, zero_quad }
 import ./few_links { Linked }
 import ./lanes { Lanes, lane_count, plus, plus_scaled, scaled, transposed, zero_square, zeros }
 import ./links { Links, Row }
@@ -30,17 +30,32 @@ pub fn Solver.new(boost: F32) -> Solver { Solver { boost } }
 // Whether a row is solved as in few_links.stet.
 inline fn is_short(link_count: Int, fixed: Profiles) -> Bool { link_count <= fixed.rank }
 
+// The rows are all short, or all long.
+pub spec fn is_batch(fixed: Profiles, links: Links, first: Int, count: Int) -> Bool {
+  every row in first..first + count {
+    (links.targets(row).size <= fixed.rank) == (links.targets(first).size <= fixed.rank)
+  }
+}
+
+// It has room for the equations of a row with so many links.
+pub spec fn Solver.has_room(self, fixed: Profiles, link_count: Int) -> Bool {
+  @factors.size >= row_start(min(max(link_count, 0), fixed.rank).ceil_div(tile_size))
+}
+
 // Returns how many of the rows from `first` up to `end` can be solved together. Short rows can't
 // be solved with long ones, so sort the rows by their sizes.
-pub fn batch_size(fixed: Profiles, links: Links, first: Int, end: Int) -> Size {
-  require first < end
+pub fn batch_size(fixed: Profiles, links: Links, first: Size, end: Size) -> Size {
+  require first < end <= links.count()
 
   claim 1 <= result <= min(lane_count, end - first)
+  claim is_batch(fixed, links, first, result)
 
   kind = is_short(links.size_of(first), fixed)
   var size: Size = 1
   while size < min(lane_count, end - first)
       and is_short(links.size_of(first + size), fixed) == kind {
+    invariant 1 <= size <= min(lane_count, end - first) and is_batch(fixed, links, first, size)
+
     size += 1
   }
 
@@ -48,8 +63,18 @@ pub fn batch_size(fixed: Profiles, links: Links, first: Int, end: Int) -> Size {
 }
 
 // Writes the profiles of a batch of rows to `out`, starting with row `first`.
-pub fn Solver.solve(edit self, fixed: Profiles, links: Links, first: Int, edit out: [Lanes]) {
-  count = out.size / fixed.width
+pub fn Solver.solve(
+  edit self,
+  fixed: Profiles,
+  links: Links,
+  first: Size,
+  count: Size,
+  edit out: [Lanes],
+) {
+  require 1 <= count <= lane_count, first + count <= links.count(), out.size == count * fixed.width
+  proved require links.are_below(fixed.count) and is_batch(fixed, links, first, count)
+  claim every row in first..first + count { @has_room(fixed, links.targets(row).size) }
+
   if is_short(links.size_of(first), fixed) {
     @linked.load(fixed, links, first, count)
     @make_room(@linked.size)
@@ -57,30 +82,33 @@ pub fn Solver.solve(edit self, fixed: Profiles, links: Links, first: Int, edit o
     ahead = links.near(end, end - links.before(first))
     @linked.write_equations(fixed, @boost, ahead, edit @factors, edit @sides)
     for at in 0..out.size { out.prefetch(at) }
-    @solve_equations(@linked.size)
-    @linked.mix(@sides[..@linked.size], fixed.width, count, edit out)
+    solve_equations(edit @factors, edit @sides[..@linked.size])
+    @linked.mix(@sides[..@linked.size], count, edit out)
   } else {
     @make_room(4 * fixed.width)
     if @sums is none { @sums = Sums.new(fixed.width) }
-    edit sums = @sums else panic("it was just made")
+    edit sums = @sums else never
+    if sums.width != fixed.width { sums = Sums.new(fixed.width) }
     for lane in 0..count { sums.add_up(lane, fixed, links, first + lane, @boost) }
     sums.write_equations(edit @factors, edit @sides[..4 * fixed.width])
-    @solve_equations(fixed.rank.ceil_div(tile_size))
+    solve_equations(edit @factors, edit @sides[..fixed.rank.ceil_div(tile_size)])
     write_profiles(@sides, fixed.width, count, edit out)
   }
 }
 
-fn Solver.make_room(edit self, size: Size) {
+inline fn Solver.make_room(edit self, size: TileCount) {
   @factors.grow_to(row_start(size), zero_square)
   @sides.grow_to(size, zero_quad)
 }
 
-fn Solver.solve_equations(edit self, size: Size) {
-  cholesky.factorize(edit @factors, size)
-  cholesky.solve_each(@factors, edit @sides[..size])
+inline fn solve_equations(edit factors: [Tile], edit sides: [Quad]) {
+  cholesky.factorize(edit factors, sides.size)
+  cholesky.solve_each(factors, edit sides)
 }
 
 simd fn write_profiles(numbers: [Quad], width: Width, count: Size, edit out: [Lanes]) {
+  require numbers.size >= 4 * width, out.size == count * width
+
   for v in 0..width {
     quads = numbers.chunk(v, 4)
     vectors = transposed(p => quads[p / tile_size][p % tile_size])
@@ -105,7 +133,9 @@ pub simd fn Solver.split_scores(
   edit panel: [Quad],
   edit parts: [Quad],
 ) {
+  require lane < lane_count, panel.size >= 4 * fixed.width
   require parts.size == row.to.size.ceil_div(tile_size)
+  proved require @has_room(fixed, row.to.size) and row.is_below(fixed.count)
 
   if is_short(row.to.size, fixed) {
     multiply_links(fixed, row.to, panel, edit parts)
@@ -124,6 +154,9 @@ pub simd fn Solver.split_scores(
 
 // Multiplies each linked profile by each lane of the panel. The last link fills up its group.
 simd fn multiply_links(fixed: Profiles, to: [u32], panel: [Quad], edit products: [Quad]) {
+  require panel.size >= 4 * fixed.width, products.size == to.size.ceil_div(tile_size)
+  proved require every target in to { target < fixed.count }
+
   for v in 0..fixed.width {
     quads = panel.chunk(v, 4)
     var numbers = zero_square
@@ -158,10 +191,20 @@ inline fn scale_parts(row: Row, edit parts: [Quad], factor: fn(F32) -> F32) {
 
 // Items that the same people chose have the same profile, and tie as reasons. Rounding in M⁻¹
 // would break those ties at random, so this finds the links that must share an earlier one's part.
-inline fn find_twins(fixed: Profiles, row: Row, boost: F32, products: [Quad]) -> List<(Int, Int)> {
-  var twins = List<(Int, Int)>()
+inline fn find_twins(
+  fixed: Profiles,
+  row: Row,
+  boost: F32,
+  products: [Quad],
+) -> List<(Size, Size)> {
+  proved require row.is_below(fixed.count) and products.size == row.to.size.ceil_div(tile_size)
+  claim every twin in result { twin.0 < row.to.size and twin.1 < row.to.size }
+
+  var twins = List<(Size, Size)>()
   var seen = [u64(0); 16]
   for i in 0..row.to.size {
+    invariant every twin in twins { twin.0 < i and twin.1 < i }
+
     // Twins have the same products, so the low bits of one rule out nearly every link.
     mark = products[i >> 2][i & 3][0]
     (word, bit) = ((mark.bits() >> 6) & 15, u64(1) << (mark.bits() & 63))
@@ -172,7 +215,7 @@ inline fn find_twins(fixed: Profiles, row: Row, boost: F32, products: [Quad]) ->
     for j in 0..i {
       if products[j >> 2][j & 3][0] == mark
           and boost * row.strength(i) == boost * row.strength(j)
-          and fixed.row(row.to[i]) == fixed.row(row.to[j]) {
+          and fixed.are_equal(row.to[i], row.to[j]) {
         twins.push((i, j))
         break
       }

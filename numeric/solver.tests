@@ -35,7 +35,7 @@ test "each lane's answer satisfies its own equations" {
   while first < links.count() {
     count = batch_size(fixed, links, first, links.count())
     var solved = List.filled(count * fixed.width, zeros)
-    solver.solve(fixed, links, first, edit solved)
+    solver.solve(fixed, links, first, count, edit solved)
     for lane in 0..count {
       row = links.row(first + lane)
       x = List.filled_by(
@@ -54,7 +54,7 @@ test "each lane's answer satisfies its own equations" {
 
       // The other lanes, and what the solver did before, don't even change the rounding.
       var alone = List.filled(fixed.width, zeros), fresh = Solver.new(boost)
-      fresh.solve(fixed, links, first + lane, edit alone)
+      fresh.solve(fixed, links, first + lane, 1, edit alone)
       expect alone == solved.chunk(lane, fixed.width)
     }
 

@@ -6,7 +6,7 @@
 // turns are enough to make every distance. A rank of 32 takes 34 products and 10 turns for each
 // link.
 
-import ./cholesky { Quad, Tile, row_start, tile_size }
+import ./cholesky { Quad, Tile, row_of, row_start, tile_size }
 import ./lanes { Lanes, lane_count, plus_product, plus_scaled, scaled, transposed, zeros }
 import ./links { Links }
 import ./profiles { Profiles, Width }
@@ -69,10 +69,17 @@ type Pass {
   places: [[Place; lane_count]; side_at] = [[Place { tile: 0, entry: 0 }; lane_count]; side_at],
 }
 
-fn Pass.new(kind: Kind, first: Position, second: Position) -> Pass {
+fn Pass.new(kind: Kind, first: Position, second: Position, _width: Width) -> Pass {
+  proved require first < _width and second < _width
+  claim result.fits(_width)
+
   var pass = Pass { kind, first, second }
   for t, term in kind.terms() {
+    invariant pass.fits(_width)
+
     for k in 0..lane_count {
+      invariant pass.fits(_width)
+
       (a, b) = (pass.coordinate(term.0, k), pass.coordinate(term.1, k))
       (i, j) = (u32(max(a, b)), u32(min(a, b)))
       pass.places[t][k] = Place {
@@ -91,35 +98,61 @@ inline fn Pass.coordinate(self, turn: Int, k: Int) -> Int {
 }
 
 // The sums of sixteen rows, where `totals[pass][lane]` is one row's.
-pub type Sums { passes: List<Pass>, totals: List<[Totals; lane_count]> }
+pub type Sums { pub readonly width: Width, passes: List<Pass>, totals: List<[Totals; lane_count]> }
+  where totals.size == passes.size, passes.size >= width
+  claim every pass in @passes { pass.fits(@width) }
+
+spec fn Pass.fits(self, width: Width) -> Bool {
+  @first < width and @second < width and every t in 0..side_at {
+    every k in 0..lane_count { @places[t][k].tile < row_start(4 * width) }
+  }
+}
 
 pub fn Sums.new(width: Width) -> Sums {
+  claim result.width == width
+
   var passes = List<Pass>()
   for v in 0..width {
+    invariant passes.size == v and every pass in passes { pass.fits(width) }
+
     passes.push(
       if v % 2 == 1 {
-        Pass.new(:second_half, v, v - 1)
+        Pass.new(:second_half, v, v - 1, width)
       } else if v + 1 < width {
-        Pass.new(:first_half, v, v + 1)
+        Pass.new(:first_half, v, v + 1, width)
       } else {
-        Pass.new(:own, v, v)
+        Pass.new(:own, v, v, width)
       }
     )
   }
 
   for u in 2..width {
-    for v in 0..u - u % 2 { passes.push(Pass.new(:cross, u, v)) }
+    invariant passes.size >= width and every pass in passes { pass.fits(width) }
+
+    for v in 0..u - u % 2 {
+      invariant passes.size >= width and every pass in passes { pass.fits(width) }
+
+      passes.push(Pass.new(:cross, u, v, width))
+    }
   }
 
-  Sums { totals: List.filled(passes.size, [[zeros; 18]; lane_count]), passes }
+  Sums { width, totals: List.filled(passes.size, [[zeros; 18]; lane_count]), passes }
 }
 
 // Some of a row's links. Each is paired with one from further on, to be prefetched.
 data Chunk { to: [u32], strengths: [F32], ahead: [u32], boost: F32 }
 
 // Sums row `at` of the links for one lane.
-pub simd fn Sums.add_up(edit self, lane: Size, fixed: Profiles, links: Links, at: Int, boost: F32) {
-  require lane < lane_count
+pub simd fn Sums.add_up(
+  edit self,
+  lane: Size,
+  fixed: Profiles,
+  links: Links,
+  at: Size,
+  boost: F32,
+) {
+  require lane < lane_count, at < links.count(), fixed.width == @width
+  proved require links.are_below(fixed.count)
 
   for edit totals in @totals {
     for t in 0..18 { totals[lane][t] = zeros }
@@ -171,7 +204,7 @@ inline fn Chunk.add<n>(
   var sums = [zeros; n], side = zeros
   singles = @to.size - @strengths.size
   for i in 0..singles {
-    table[@ahead[i] * width + u].prefetch(0)
+    table.prefetch(@ahead[i] * width + u)
     start = @to[i] * width
     var high = copy table[start + max(u, v)], low = copy table[start + min(u, v)]
     var first = if u > v { high } else { low }, second = if u > v { low } else { high }
@@ -181,7 +214,7 @@ inline fn Chunk.add<n>(
 
   var stronger = side
   for i in singles..@to.size {
-    table[@ahead[i] * width + u].prefetch(0)
+    table.prefetch(@ahead[i] * width + u)
     start = @to[i] * width
     strength = @strengths[i - singles]
     var first = copy table[start + u], second = copy table[start + v]
@@ -213,6 +246,8 @@ inline fn turned(first: Lanes, second: Lanes, turn: Int) -> Lanes {
 
 // Writes each row's equations to its lane, with the identity added to the matrix.
 pub simd fn Sums.write_equations(self, edit triangle: [Tile], edit side: [Quad]) {
+  require side.size == 4 * @width, triangle.size >= row_start(side.size)
+
   for p, pass in @passes {
     totals = @totals[p]
     for t in 0..pass.kind.terms().size {
@@ -230,7 +265,7 @@ pub simd fn Sums.write_equations(self, edit triangle: [Tile], edit side: [Quad])
   }
 
   for i in 0..side.size {
-    edit tile = triangle[row_start(i) + i]
+    edit tile = row_of(edit triangle, i)[i]
     for r in 0..tile_size {
       tile[r * tile_size + r] = lanes.plus(tile[r * tile_size + r], [1; lane_count])
     }

@@ -7,8 +7,11 @@
 // over every pair of a user and an item. For a pair that was chosen, `chosen` is 1 and the
 // confidence is 1 + the boost times its link's strength. For any other pair they're 0 and 1.
 
+import parallel
 import random
-import ./links { Links }
+import ../history/buckets { are_bounds }
+import ./lanes { Lanes }
+import ./links { Links, RowCount }
 import ./profiles { Profiles, Rank }
 import ./solver { Solver }
 import ./whitening { Coordinates, whiten }
@@ -36,7 +39,8 @@ pub data Settings {
 }
 
 // Returns the items' whitened profiles. Those are all that's needed to find any user's.
-pub fn learn_items(by_user: Links, item_count: Size, settings: Settings) -> Profiles {
+pub fn learn_items(by_user: Links, item_count: RowCount, settings: Settings) -> Profiles {
+  proved require by_user.are_below(item_count) and by_user.count() <= 1 << 32
   claim if succeeds { result.count == item_count }
 
   by_item = by_user.transposed(item_count)
@@ -45,6 +49,11 @@ pub fn learn_items(by_user: Links, item_count: Size, settings: Settings) -> Prof
   var users = Profiles.zeros(by_user.count(), settings.rank)
   var coordinates = Coordinates.original(settings.rank)
   for _ in 0..settings.sweeps {
+    invariant items.count == item_count and users.count == by_user.count()
+    invariant items.rank == settings.rank
+      and users.rank == settings.rank
+      and coordinates.rank() == settings.rank
+
     coordinates = whiten(edit items, coordinates, settings.regularization)
     fit(edit users, items, by_user, user_parts, settings.boost)
     coordinates = whiten(edit users, coordinates, settings.regularization)
@@ -56,22 +65,46 @@ pub fn learn_items(by_user: Links, item_count: Size, settings: Settings) -> Prof
 }
 
 pub fn first_profiles(count: Size, settings: Settings) -> Profiles {
+  claim result.count == count and result.rank == settings.rank
+
   var rng = random.new(settings.seed)
   Profiles.filled_by(count, settings.rank, (_, _) => F32((rng.float() - 0.5) / 4))
 }
 
 // Finds the best profile for each row of `links`, while the other side is held fixed.
 fn fit(edit fitted: Profiles, fixed: Profiles, links: Links, parts: [Int], boost: Boost) {
-  fitted.change_parts(parts, (first, edit rows) => {
-    var solving = Solver.new(boost), done = 0
-    count = rows.size / fixed.width
-    while done < count {
-      next = done + solver.batch_size(fixed, links, first + done, first + count)
-      solving.solve(fixed, links, first + done, edit rows[done * fixed.width..next * fixed.width])
-      done = next
-    }
+  require fitted.count == links.count(), fitted.rank == fixed.rank
+  proved require links.are_below(fixed.count) and are_bounds(parts, parts.size - 1, links.count())
+  claim fitted.count == old fitted.count and fitted.rank == old fitted.rank
+
+  starts = parts.map(row => row * fixed.width)
+  prove every k in 1..starts.size { 0 <= starts[k - 1] <= starts[k] <= fitted.vectors.size }
+  parallel.parts(edit fitted.all_rows(), starts, (part, edit rows) => {
+    fit_rows(edit rows, fixed, links, parts[part], parts[part + 1], boost)
   })
 }
 
+fn fit_rows(edit rows: [Lanes], fixed: Profiles, links: Links, first: Int, end: Int, boost: Boost) {
+  proved require 0 <= first <= end <= links.count() and rows.size == (end - first) * fixed.width
+  proved require links.are_below(fixed.count)
+
+  var solving = Solver.new(boost), done: Size = 0
+  while done < end - first {
+    size = solver.batch_size(fixed, links, first + done, end)
+    solving.solve(
+      fixed,
+      links,
+      first + done,
+      size,
+      edit rows[done * fixed.width..(done + size) * fixed.width],
+    )
+    done += size
+  }
+}
+
 // Cuts the rows into parts that take about a third of a millisecond each.
-fn even_parts(table: Links) -> List<Int> { links.cut_rows(table.works(8), 32_768) }
+fn even_parts(table: Links) -> List<Int> {
+  claim are_bounds(result, result.size - 1, table.count())
+
+  links.cut_rows(table.works(8), 32_768)
+}

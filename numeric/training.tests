@@ -29,7 +29,7 @@ test "training gives the scores of the textbook method" {
 
   for user in 0..user_count {
     var solver = Solver.new(settings.boost), solved = Profiles.zeros(1, settings.rank)
-    solver.solve(items, by_user, user, edit solved.row(0))
+    solver.solve(items, by_user, user, 1, edit solved.row(0))
     profile = solved.numbers(0).map(x => F64(x))
     plain_profile =
       plain.best_profile(plain_items, times[user], settings.boost, settings.regularization)

@@ -6,6 +6,7 @@
 
 import parallel
 import ./lanes { Lanes, lane_count }
+import ./matrix { Matrix, add_scaled, identity, product, transposed }
 import ./profiles { Profiles, Rank, Width }
 
 // The regularization is so small beside the profiles that rounding would decide the answer.
@@ -32,52 +33,30 @@ const chunk_size = 64
 // since one multiplication can both take it back and whiten it in its turn.
 pub type Coordinates { back: Matrix }
 
-pub fn Coordinates.original(rank: Rank) -> Coordinates { Coordinates { back: identity(rank) } }
+pub fn Coordinates.rank(self) -> Rank { @back.size }
+
+pub fn Coordinates.original(rank: Rank) -> Coordinates {
+  claim result.rank() == rank
+
+  Coordinates { back: identity(rank) }
+}
 
 // Whitens profiles that are written in `from`. Returns the coordinates of those that will be fitted
 // to them.
 pub fn whiten(edit profiles: Profiles, from: Coordinates, regularization: F64) -> Coordinates {
+  require from.rank() == profiles.rank
+
+  claim profiles.count == old profiles.count and profiles.rank == old profiles.rank
+  claim if succeeds { result.rank() == profiles.rank }
+
   rank = profiles.rank
   var shared = product(transposed(from.back), product(outer_product_sum(profiles), from.back))
-  for i in 0..rank { shared[i][i] += regularization }
+  for i in 0..rank { shared.row(i)[i] += regularization }
 
   inverse = inverted(cholesky(shared))
   change = product(from.back, transposed(inverse))
-  profiles.multiply(Profiles.filled_by(rank, rank, (i, j) => F32(change[i][j])))
+  profiles.multiply(Profiles.filled_by(rank, rank, (i, j) => F32(change.row(i)[j])))
   Coordinates { back: inverse }
-}
-
-type Matrix = List<List<F64>>
-
-fn zero_matrix(size: Size) -> Matrix { List.filled(size, List.filled(size, 0.0)) }
-
-fn identity(size: Size) -> Matrix {
-  var matrix = zero_matrix(size)
-  for i in 0..size { matrix[i][i] = 1 }
-  matrix
-}
-
-fn transposed(matrix: Matrix) -> Matrix {
-  List.filled_by(matrix.size, i => matrix.map(row => row[i]))
-}
-
-fn product(left: Matrix, right: Matrix) -> Matrix {
-  var out = zero_matrix(left.size)
-  out.parallel_chunks(32, (first, edit rows) => {
-    for i in 0..rows.size {
-      for p, factor in left[first + i] {
-        if factor != 0 { add_scaled(edit rows[i], right[p], factor) }
-      }
-    }
-  })
-
-  out
-}
-
-simd fn add_scaled(edit sum: [F64], row: [F64], factor: F64) {
-  require sum.size == row.size
-
-  for j in 0..row.size { sum[j] += factor * row[j] }
 }
 
 type Wide = [F64; lane_count]
@@ -86,37 +65,43 @@ type Wide = [F64; lane_count]
 type Block = [Wide; 8]
 
 const wide_zeros: Wide = [0.0; lane_count]
+const zero_block: Block = [wide_zeros; 8]
 
-// Returns YᵀY. Block `i * width + v` of the sums has vector v of the eight rows from 8 * i.
+// Returns YᵀY. Block `i * width + v` of the sums has vector v of the eight rows from 8 * i. A block
+// that a list doesn't have yet counts as zeros.
 fn outer_product_sum(profiles: Profiles) -> Matrix {
+  claim result.size == profiles.rank
+
   (count, width) = (profiles.count, profiles.width)
   part_count = min(most_parts, 1 + count / 1024)
-  sums = parallel.fold(
+  var sums = parallel.fold(
     part_count,
     part_count,
-    List.filled(2 * width * width, [wide_zeros; 8]),
+    List<Block>(),
     (edit blocks, part) => {
-      rows =
-        profiles.vectors[count * part / part_count * width..count * (part + 1) / part_count * width]
-      add_rows(edit blocks, rows, width)
+      (first, end) = (count * part / part_count, count * (part + 1) / part_count)
+      add_rows(edit blocks, profiles.vectors[first * width..end * width], width)
     },
-    (edit blocks, take later) => {
-      for at, block in later {
-        for r, row in block { add_scaled(edit blocks[at][r], row, 1) }
-      }
-    },
+    (edit blocks, take later) => add_blocks(edit blocks, later),
   )
 
-  List.filled_by(profiles.rank, a => {
-    List.filled_by(profiles.rank, b => {
-      (i, j) = (max(a, b), min(a, b))
-      sums[i / 8 * width + j / lane_count][i % 8][j % lane_count]
-    })
+  sums.grow_to(2 * width * width, zero_block)
+  Matrix.filled_by(profiles.rank, (a, b) => {
+    (i, j) = (max(a, b), min(a, b))
+    sums[i / 8 * width + j / lane_count][i % 8][j % lane_count]
   })
 }
 
+fn add_blocks(edit blocks: List<Block>, later: [Block]) {
+  blocks.grow_to(later.size, zero_block)
+  for at, block in later {
+    for r, row in block { add_scaled(edit blocks[at][r], row, 1) }
+  }
+}
+
 // Fills in only the blocks that reach the lower triangle.
-simd fn add_rows(edit blocks: [Block], rows: [Lanes], width: Width) {
+simd fn add_rows(edit blocks: List<Block>, rows: [Lanes], width: Width) {
+  blocks.grow_to(2 * width * width, zero_block)
   var wide = List.filled(width, [wide_zeros; chunk_size])
 
   // The next chunk is prefetched, a vector for every two rows of products.
@@ -171,16 +156,21 @@ inline fn add_products(
 }
 
 // Returns the lower triangular L for which L Lᵀ is `matrix`.
-fn cholesky(matrix: Matrix) -> Matrix {
-  var lower = zero_matrix(matrix.size)
-  for i in 0..matrix.size {
+fn cholesky(square: Matrix) -> Matrix {
+  claim if succeeds { result.size == square.size }
+
+  var lower = Matrix.zeros(square.size)
+  for i in 0..square.size {
     for j in 0..=i {
-      var rest = matrix[i][j]
-      for p in 0..j { rest -= lower[i][p] * lower[j][p] }
+      var rest = square.row(i)[j]
+      for p in 0..j { rest -= lower.row(i)[p] * lower.row(j)[p] }
 
       // This also refuses a NaN or an infinity, which any earlier overflow would have left here.
-      if i == j and not (rest > smallest_pivot * matrix[i][i]) { fail TooLittleRegularization {} }
-      lower[i][j] = if i == j { rest.sqrt() } else { rest / lower[j][j] }
+      if i == j and not (rest > smallest_pivot * square.row(i)[i]) {
+        fail TooLittleRegularization {}
+      }
+
+      lower.row(i)[j] = if i == j { rest.sqrt() } else { rest / lower.row(j)[j] }
     }
   }
 
@@ -188,15 +178,17 @@ fn cholesky(matrix: Matrix) -> Matrix {
 }
 
 fn inverted(lower: Matrix) -> Matrix {
-  var inverse = zero_matrix(lower.size)
+  claim result.size == lower.size
+
+  var inverse = Matrix.zeros(lower.size)
   for i in 0..lower.size {
     var row = List.filled(lower.size, 0.0)
     row[i] = 1
     for p in 0..i {
-      add_scaled(edit row[..p + 1], inverse[p][..p + 1], -lower[i][p])
+      add_scaled(edit row[..p + 1], inverse.row(p)[..p + 1], -lower.row(i)[p])
     }
 
-    for j in 0..=i { inverse[i][j] = row[j] / lower[i][i] }
+    for j in 0..=i { inverse.row(i)[j] = row[j] / lower.row(i)[i] }
   }
 
   inverse

@@ -18,7 +18,7 @@ test "whitening turns the shared matrix into the identity" {
     for j in 0..rank {
       var sum = 0.0
       for row in 0..after.count { sum += F64(after.at(row, i)) * after.at(row, j) }
-      for p in 0..rank { sum += 0.5 * back[i][p] * back[j][p] }
+      for p in 0..rank { sum += 0.5 * back.row(i)[p] * back.row(j)[p] }
       expect sum.is_near(if i == j { 1 } else { 0 }, 1e-5)
     }
   }

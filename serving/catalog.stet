@@ -28,7 +28,9 @@ pub type Catalog {
   everything: Stock,
   pub readonly boost: Boost,
 } where items.count == numbering.ids.size, lengths.size == items.count
-  claim has_rows(@everything, @items.count) and @everything.can_leave_out_any()
+  claim @everything.is_of(@items)
+    and has_rows(@everything, @items.count)
+    and @everything.can_leave_out_any()
 
 spec fn has_rows(stock: Stock, count: Int) -> Bool {
   stock.size() == count and every row: u32 { stock.shelf.rows.has(row) == (row < count) }
@@ -42,7 +44,8 @@ pub spec fn Catalog.is_available(self, row: Int, available: Set<ItemId>) -> Bool
 
 // The stock has just the available items.
 pub spec fn Catalog.is_stock(self, stock: Stock, available: Set<ItemId>) -> Bool {
-  stock.can_leave_out_any()
+  stock.is_of(@items)
+    and stock.can_leave_out_any()
     and every row: u32 { stock.shelf.rows.has(row) == @is_available(row, available) }
 }
 
@@ -120,7 +123,7 @@ pub fn Catalog.item_profile(self, item: ItemId) -> List<F32>? { @items.numbers(t
 pub fn Catalog.user_profile(self, history: [ItemId]) -> List<F32> {
   var links = Links.new(), solving = Solver.new(@boost), profile = Profiles.zeros(1, @items.rank)
   table.link(history, @numbering, edit links)
-  solving.solve(@items, links, 0, edit profile.row(0))
+  solving.solve(@items, links, 0, 1, edit profile.row(0))
   profile.numbers(0)
 }
 
@@ -136,7 +139,7 @@ pub fn Catalog.suggest(
 
   var links = Links.new(), solving = Solver.new(@boost), profile = List.filled(@items.width, zeros)
   table.link(history, @numbering, edit links)
-  solving.solve(@items, links, 0, edit profile)
+  solving.solve(@items, links, 0, 1, edit profile)
 
   candidates = @best_for_one(profile, links, available, count)
   var list = blank_list(candidates.size, links.row(0), reason_count)
@@ -252,7 +255,9 @@ pub fn Catalog.write_list(
   edit explainer: Explainer,
   edit list: List<Suggestion>,
 ) {
-  require candidates.size <= list.size
+  require candidates.size <= list.size, lane < lane_count
+  proved require solving.has_room(@items, links.to.size) and links.is_below(@size())
+  proved require every candidate in candidates { candidate.row < @size() }
 
   claim @are_made_of(list, candidates)
 

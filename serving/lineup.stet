@@ -13,7 +13,7 @@ import ./stock { Stock }
 pub fn group_size(people: Size) -> Size { (people / 16).clamp(16, 1024) }
 
 pub type Lineup {
-  catalog: read Catalog,
+  pub readonly catalog: read Catalog,
   pub readonly stock: read Stock,
   pub readonly count: Count,
 
@@ -30,6 +30,8 @@ pub type Lineup {
 }
   claim @first <= @end <= @order.size and @end - @first <= lane_count
   claim @links.count() == @order.size and @stock.can_leave_out_any()
+  claim @links.are_below(@catalog.items.count)
+  claim every turn in @first..@end { @solver.has_room(@catalog.items, @links.targets(turn).size) }
   claim @ranker.is_ready(@stock, @count) and @ranker.lists.size == lane_count
   claim every turn in @first..@end {
     is_pick(@ranker.lists[turn - @first], @stock.pool(:all, @links.targets(turn)), @count)
@@ -48,8 +50,11 @@ pub spec fn Lineup.is_next(self, turn: Int) -> Bool { @first <= turn <= @end }
 
 pub fn Lineup.new(catalog: Catalog, stock: Stock, group: [Row], count: Count) -> Lineup {
   proved require stock.can_leave_out_any()
+  proved require every row in group { row.is_below(catalog.size()) }
   claim result.is_of(group) and result.is_next(0)
-  claim identical(result.stock, stock) and result.count == count
+  claim identical(result.catalog, catalog)
+    and identical(result.stock, stock)
+    and result.count == count
 
   var order = List<Size>.filled_by(group.size, at => at)
   prove every at in 0..group.size { order[at] == at }
@@ -70,6 +75,7 @@ pub fn Lineup.new(catalog: Catalog, stock: Stock, group: [Row], count: Count) ->
 pub inline fn Lineup.lane_for(edit self, turn: Size) -> Size {
   proved require @is_next(turn) and turn < @order.size
   claim @is_next(turn + 1) and result < lane_count
+  claim @solver.has_room(@catalog.items, @links.targets(turn).size)
   claim is_pick(@ranker.lists[result], @stock.pool(:all, @links.targets(turn)), @count)
 
   if turn == @end { @rank_batch() }
@@ -83,7 +89,7 @@ fn Lineup.rank_batch(edit self) {
   (first, items) = (@end, @catalog.items)
   people = solver.batch_size(items, @links, first, @links.count())
   edit batch = @profiles[..people * items.width]
-  @solver.solve(items, @links, first, edit batch)
+  @solver.solve(items, @links, first, people, edit batch)
   @ranker.rank(@stock, :all, batch, people, @links, first, @count)
   (@first, @end) = (first, first + people)
   prove every turn in @first..@end {

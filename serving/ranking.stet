@@ -47,6 +47,7 @@ pub simd fn Ranker.rank(
   _count: Count,
 ) {
   require people <= lane_count, people <= @lists.size, people >= 1
+  require first + people <= links.count(), profiles.size == people * stock.shelf.width
   proved require @is_ready(stock, _count)
   proved require every person in 0..people { stock.can_leave_out(links.targets(first + person)) }
   claim @is_ready(stock, _count) and @lists.size == old @lists.size
@@ -54,7 +55,7 @@ pub simd fn Ranker.rank(
     is_pick(@lists[person], stock.pool(availability, links.targets(first + person)), _count)
   }
 
-  width = profiles.size / people
+  width = stock.shelf.width
   for person in 0..people {
     invariant @searches.size == @lists.size
     invariant every done in 0..person {

@@ -37,13 +37,20 @@ pub simd fn Explainer.split(
   links: Row,
   candidates: [Candidate],
 ) {
-  require 1 <= candidates.size <= lane_count
+  require 1 <= candidates.size <= lane_count, lane < lane_count
+  proved require solver.has_room(items, links.to.size) and links.is_below(items.count)
+  proved require every candidate in candidates { candidate.row < items.count }
 
   if @limit == 0 { return }
 
   // The last candidate fills the lanes that are left over.
   var members = [candidates[candidates.size - 1].row; lane_count]
-  for k, candidate in candidates { members[k] = candidate.row }
+  for k, candidate in candidates {
+    invariant every member in members { member < items.count }
+
+    members[k] = candidate.row
+  }
+
   @panel.grow_to(4 * items.width, zero_quad)
   for v in 0..items.width {
     numbers = transposed(k => items.vector(members[k], v))

@@ -23,7 +23,9 @@ spec fn are_places_of(places: [u32], rows: [u32]) -> Bool {
 
 // `rows` should have the longest profiles first.
 pub fn Stock.of(items: Profiles, lengths: [F64], take rows: List<u32>) -> Stock {
-  proved require rows.all_distinct(row => row) and rows.size <= items.count <= most_ids
+  require lengths.size == items.count, rows.size <= items.count <= most_ids
+  proved require rows.all_distinct(row => row) and every row in rows { row < items.count }
+  claim result.is_of(items) and result.places.size == items.count
   claim result.shelf.rows == rows and result.can_leave_out_any()
 
   var places = List.filled(items.count, nowhere)
@@ -39,13 +41,21 @@ pub fn Stock.of(items: Profiles, lengths: [F64], take rows: List<u32>) -> Stock 
 // A stock for one person, which must have nothing that they've chosen. Making it takes no time for
 // the rest of the catalog.
 pub fn Stock.of_unchosen(items: Profiles, lengths: [F64], take rows: List<u32>) -> Stock {
-  proved require rows.all_distinct(row => row)
-  claim result.shelf.rows == rows
+  require lengths.size == items.count
+  proved require rows.all_distinct(row => row) and every row in rows { row < items.count }
+  claim result.shelf.rows == rows and result.is_of(items)
 
   Stock { shelf: Shelf.of(items, lengths, rows), places: [] }
 }
 
 pub inline fn Stock.size(self) -> Size { @shelf.rows.size }
+
+// Its tables fit these items.
+pub spec fn Stock.is_of(self, items: Profiles) -> Bool {
+  @shelf.width == items.width
+    and (@places.is_empty() or @places.size == items.count)
+    and every row in @shelf.rows { row < items.count }
+}
 
 pub spec fn Stock.can_leave_out_any(self) -> Bool { not @places.is_empty() or @size() == 0 }
 
