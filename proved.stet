@@ -5,5 +5,5 @@
 
 must only panic explicitly
 
-import ./history/table
-import ./numeric/training
+import ./serving/recommender
+import ./testing/splitting

@@ -69,7 +69,7 @@ pub fn Table.of(histories: Histories, part_size: Size = 65_536) -> Table {
 }
 
 // Each number below the list's size is in it.
-spec fn is_order(order: [u32]) -> Bool {
+spec fn has_each_number(order: [u32]) -> Bool {
   (every number in order { number < order.size }) and every number in 0..order.size {
     any each in order { each == number }
   }
@@ -80,7 +80,7 @@ data Person { number: u32, id: Int, size: Size }
 fn user_order(histories: Histories, sizes: [Size]) -> List<u32> {
   require sizes.size == histories.count()
 
-  claim result.size == sizes.size and is_order(result)
+  claim result.size == sizes.size and has_each_number(result)
 
   var people = List.filled_by(sizes.size, number => Person {
     number: u32(number),
@@ -102,7 +102,7 @@ fn user_order(histories: Histories, sizes: [Size]) -> List<u32> {
 
 fn inverse(order: [u32]) -> List<u32> {
   require order.size <= most_ids
-  proved require is_order(order)
+  proved require has_each_number(order)
   claim result.size == order.size
     and every number, row in result { row < order.size and order[row] == number }
 

@@ -133,6 +133,9 @@ pub inline fn Shelf.score<n>(
   stride: Size,
 ) {
   require block < @blocks.size
+  proved require every row in rows {
+    (row + 1) * @width <= table.size and row * stride < scores.size
+  }
 
   var sums = [zero_quad; n]
   for v in 0..@width {

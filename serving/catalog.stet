@@ -2,6 +2,7 @@
 
 import ../choices { ItemId }
 import ../history/numbering { Numbering }
+import ../history/orders
 import ../history/table { are_links_of }
 import ../numeric/lanes { Lanes, lane_count, zeros }
 import ../numeric/links { Links, Row }
@@ -101,20 +102,17 @@ pub fn Catalog.new(take numbering: Numbering, take items: Profiles, boost: Boost
   claim result.numbering.ids == numbering.ids
 
   lengths = List.filled_by(items.count, row => shelf.length(items.row(row)))
-  var rows = List.filled_by(items.count, row => u32(row))
-  prove every row: u32 {
-    if row < items.count { rows[row] == row }
-  }
-
-  spec in_order = rows
-  rows.sort_by_int(row => -Int(F32(lengths[row]).ordered_bits()))
-  proof permutation_distinct(rows, in_order, row => row)
+  rows = orders.by_key(lengths.map(length => -Int(F32(length).ordered_bits())))
   Catalog { numbering, everything: Stock.of(items, lengths, rows), items, lengths, boost }
 }
 
 pub fn Catalog.size(self) -> Size { @items.count }
 
-pub inline fn Catalog.item_at(self, row: Int) -> ItemId { ItemId(@numbering.ids[row]) }
+pub inline fn Catalog.item_at(self, row: Int) -> ItemId {
+  proved require 0 <= row < @size()
+
+  ItemId(@numbering.ids[row])
+}
 
 pub inline fn Catalog.row_of(self, item: ItemId) -> u32? { @numbering.find(Int(item)) }
 
@@ -157,7 +155,8 @@ fn Catalog.best_for_one(
   available: Set<ItemId>,
   count: Count,
 ) -> List<Candidate> {
-  proved require links.count() == 1 and links.are_ordered()
+  require links.count() == 1, profile.size == @items.width
+  proved require links.are_ordered() and links.are_below(@size())
   claim is_pick(result, @pool(available, links.targets(0)), count)
 
   if available.size > @size() / 16 {
@@ -176,6 +175,7 @@ fn rank_one(
   links: Links,
   count: Count,
 ) -> List<Candidate> {
+  require links.count() == 1, profile.size == stock.shelf.width
   proved require stock.can_leave_out(links.targets(0))
   claim is_pick(result, stock.pool(availability, links.targets(0)), count)
 
@@ -212,8 +212,8 @@ fn Catalog.unchosen_rows(self, available: Set<ItemId>, links: Row) -> List<u32> 
 pub fn Catalog.stock(self, available: Set<ItemId>) -> Stock {
   claim @is_stock(result, available)
 
-  rows = @everything.shelf.rows.filter(row => available.has(@item_at(row)))
-  Stock.of(@items, @lengths, rows)
+  availability: Availability = :only(Listed { ids: @numbering.ids, available })
+  Stock.of(@items, @lengths, @everything.shelf.rows.filter(row => availability.allows(row)))
 }
 
 // Returns the rows of the available items, bestsellers first.
@@ -255,15 +255,17 @@ pub fn Catalog.write_list(
   edit explainer: Explainer,
   edit list: List<Suggestion>,
 ) {
-  require candidates.size <= list.size, lane < lane_count
+  require lane < lane_count
   proved require solving.has_room(@items, links.to.size) and links.is_below(@size())
   proved require every candidate in candidates { candidate.row < @size() }
 
   claim @are_made_of(list, candidates)
 
   list.truncate(candidates.size)
+  list.grow_to(candidates.size, Suggestion { item: ItemId(0), score: 0, reasons: [] })
   for at, candidate in candidates {
     invariant list.size == candidates.size and @are_made_of(list[..at], candidates[..at])
+    invariant at % lane_count == 0 or explainer.has_split(links, @size())
 
     if at % lane_count == 0 {
       explainer.split(@items, solving, lane, links, candidates[at..].first_items(lane_count))
@@ -272,6 +274,6 @@ pub fn Catalog.write_list(
     edit suggestion = list[at]
     suggestion.item = @item_at(candidate.row)
     suggestion.score = candidate.score
-    explainer.add_reasons(at % lane_count, links, row => @item_at(row), edit suggestion.reasons)
+    explainer.add_reasons(at % lane_count, links, @numbering.ids, edit suggestion.reasons)
   }
 }

@@ -1,6 +1,8 @@
 // Ranks a stock for many people. Those with like numbers of links are solved for together, so they
 // take their turns in an order of its own.
 
+import ../history/numbering { most_ids }
+import ../history/orders { is_order }
 import ../numeric/lanes { Lanes, lane_count, zeros }
 import ../numeric/links { Links, Row }
 import ../numeric/solver { Solver }
@@ -9,8 +11,10 @@ import ./ranking { Ranker }
 import ./shortlist { Count, is_pick }
 import ./stock { Stock }
 
+pub type GroupSize = Int where 16 <= it <= 1024
+
 // Returns how many of so many people should be in one lineup.
-pub fn group_size(people: Size) -> Size { (people / 16).clamp(16, 1024) }
+pub fn group_size(people: Size) -> GroupSize { (people / 16).clamp(16, 1024) }
 
 pub type Lineup {
   pub readonly catalog: read Catalog,
@@ -18,7 +22,7 @@ pub type Lineup {
   pub readonly count: Count,
 
   // The position in the group of the person who has each turn, and their links.
-  pub readonly order: List<Size>,
+  pub readonly order: List<u32>,
   links: Links,
 
   // The turns from `first` up to `end` have been worked out, each in a lane of these two.
@@ -27,12 +31,13 @@ pub type Lineup {
   pub readonly solver: Solver,
   pub readonly ranker: Ranker,
   profiles: List<Lanes>,
-}
+} where profiles.size == lane_count * catalog.items.width, ranker.lists.size == lane_count
   claim @first <= @end <= @order.size and @end - @first <= lane_count
-  claim @links.count() == @order.size and @stock.can_leave_out_any()
+  claim @links.count() == @order.size
+  claim @stock.can_leave_out_any() and @stock.is_of(@catalog.items)
   claim @links.are_below(@catalog.items.count)
   claim every turn in @first..@end { @solver.has_room(@catalog.items, @links.targets(turn).size) }
-  claim @ranker.is_ready(@stock, @count) and @ranker.lists.size == lane_count
+  claim @ranker.is_ready(@stock, @count)
   claim every turn in @first..@end {
     is_pick(@ranker.lists[turn - @first], @stock.pool(:all, @links.targets(turn)), @count)
   }
@@ -49,16 +54,15 @@ pub spec fn Lineup.is_of(self, group: [Row]) -> Bool {
 pub spec fn Lineup.is_next(self, turn: Int) -> Bool { @first <= turn <= @end }
 
 pub fn Lineup.new(catalog: Catalog, stock: Stock, group: [Row], count: Count) -> Lineup {
-  proved require stock.can_leave_out_any()
+  require group.size <= most_ids
+  proved require stock.can_leave_out_any() and stock.is_of(catalog.items)
   proved require every row in group { row.is_below(catalog.size()) }
   claim result.is_of(group) and result.is_next(0)
   claim identical(result.catalog, catalog)
     and identical(result.stock, stock)
     and result.count == count
 
-  var order = List<Size>.filled_by(group.size, at => at)
-  prove every at in 0..group.size { order[at] == at }
-  order.sort_by_int(at => group[at].to.size)
+  order = orders.by_key(group.map(row => row.to.size))
   Lineup {
     catalog,
     stock,

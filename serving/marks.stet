@@ -20,18 +20,21 @@ pub fn Marks.new(block_count: Size) -> Marks {
 
 // Returns the marks of one block's places.
 pub inline fn Marks.in_block(self, at: Size) -> u64 {
+  proved require at < @block_count()
   claim every k in 0..block_size { has_bit(result, k) == @has(at * block_size + k) }
 
   @words[at]
 }
 
 pub inline fn Marks.is_set(self, place: Size) -> Bool {
+  proved require place < @block_count() * block_size
   claim result == @has(place)
 
   (@words[place / block_size] >> (place % block_size)) & 1 == 1
 }
 
 pub inline fn Marks.set(edit self, place: Size, is_marked: Bool) {
+  proved require place < @block_count() * block_size
   claim @block_count() == (old self).block_count()
   claim every other: Int {
     @has(other) == if other == place { is_marked } else { (old self).has(other) }

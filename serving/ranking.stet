@@ -112,7 +112,8 @@ inline fn run_searches(
   profiles: [Lanes],
   edit scores: [Quad],
 ) {
-  require searches.size <= lane_count
+  require 1 <= searches.size <= lane_count, scores.size >= searches.size * head_size
+  require profiles.size == searches.size * stock.shelf.width
   proved require every search in searches { search.has_reached(0, stock, availability) }
   claim have_reached(searches, old searches, stock.shelf.blocks.size, stock, availability)
 
@@ -129,7 +130,7 @@ inline fn run_searches(
 
     var open: [Size; lane_count + 4] = [0; lane_count + 4], open_count: Size = 0
     for person, search in searches {
-      invariant open_count <= person
+      invariant open_count <= person and every each in open { each < searches.size }
       invariant open_count > 0 or every done in 0..person { not searches[done].is_open }
 
       open[open_count] = person
@@ -137,6 +138,7 @@ inline fn run_searches(
     }
 
     if open_count == 0 { return }
+    prove every each in open { (each + 1) * stock.shelf.width <= profiles.size }
     slot = min(at, head_size - 1)
     for start in 0..open_count by 4 {
       group = [open[start], open[start + 1], open[start + 2], open[start + 3]]

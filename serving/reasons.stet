@@ -26,6 +26,17 @@ pub type Explainer {
   parts: List<Quad> = [],
 }
 
+// It has the parts for these links, and its reasons are among so many rows.
+pub spec fn Explainer.has_split(self, links: Row, item_count: Int) -> Bool {
+  @limit == 0 or (@parts.size * tile_size >= links.to.size and are_below(@rows, item_count))
+}
+
+spec fn are_below(rows: [[u32; lane_count]; usual_limit], count: Int) -> Bool {
+  every r in 0..usual_limit {
+    every k in 0..lane_count { rows[r][k] < count }
+  }
+}
+
 pub fn Explainer.new(limit: Size) -> Explainer { Explainer { limit } }
 
 // Splits the candidates' scores, for the person that `solver` last solved for in `lane`.
@@ -40,6 +51,7 @@ pub simd fn Explainer.split(
   require 1 <= candidates.size <= lane_count, lane < lane_count
   proved require solver.has_room(items, links.to.size) and links.is_below(items.count)
   proved require every candidate in candidates { candidate.row < items.count }
+  claim @has_split(links, items.count)
 
   if @limit == 0 { return }
 
@@ -61,14 +73,22 @@ pub simd fn Explainer.split(
   size = links.to.size.ceil_div(tile_size)
   @parts.grow_to(size, zero_quad)
   solver.split_scores(lane, items, links, edit @panel, edit @parts[..size])
-  @pick_largest(links.to)
+  @pick_largest(links.to, items.count)
 }
 
-inline fn Explainer.pick_largest(edit self, to: [u32]) {
+inline fn Explainer.pick_largest(edit self, to: [u32], _item_count: Size) {
+  proved require _item_count > 0 and every row in to { row < _item_count }
+  proved require @parts.size * tile_size >= to.size
+  claim are_below(@rows, _item_count)
+
   var largest = [zeros; usual_limit], rows = [[u32(0); lane_count]; usual_limit]
   for i, row in to {
+    invariant are_below(rows, _item_count)
+
     var part = copy @parts[i >> 2][i & 3]
     for k in 0..lane_count {
+      invariant are_below(rows, _item_count)
+
       beats_first = is_better(part[k], row, largest[0][k], rows[0][k])
       beats_second = is_better(part[k], row, largest[1][k], rows[1][k])
       beats_third = is_better(part[k], row, largest[2][k], rows[2][k])
@@ -112,28 +132,35 @@ pub inline fn Explainer.add_reasons(
   self,
   k: Size,
   links: Row,
-  item_at: fn(u32) -> ItemId,
+  ids: [Int],
   edit reasons: List<Reason>,
 ) {
   require k < lane_count
+  proved require @has_split(links, ids.size) and links.is_below(ids.size)
 
   if @limit > usual_limit {
     for (part, row) in @many_parts(k, links) {
-      reasons.push(Reason { item: item_at(row), contribution: part })
+      reasons.push(Reason { item: ItemId(ids[row]), contribution: part })
     }
   } else {
     for r in 0..@limit {
       part = @largest[r][k]
       if part > 0 {
-        reasons.push(Reason { item: item_at(@rows[r][k]), contribution: part })
+        reasons.push(Reason { item: ItemId(ids[@rows[r][k]]), contribution: part })
       }
     }
   }
 }
 
 fn Explainer.many_parts(self, k: Size, links: Row) -> List<(F32, u32)> {
+  require k < lane_count
+  proved require @parts.size * tile_size >= links.to.size
+  claim every each in result { links.to.has(each.1) }
+
   var best = List<(F32, u32)>(), bar = (F32(0), u32(0))
   for i, row in links.to {
+    invariant every each in best { links.to.has(each.1) }
+
     part = @parts[i / tile_size][i % tile_size][k]
     if not is_better(part, row, bar.0, bar.1) { continue }
 

@@ -3,6 +3,7 @@
 import parallel
 import ../choices { Choice, ItemId, UserId, are_bestsellers_of, chosen_by }
 import ../history/histories { Histories }
+import ../history/numbering { most_ids }
 import ../history/popularity
 import ../history/table { Table, are_links_of }
 import ../numeric/links { Links, Row }
@@ -75,8 +76,7 @@ pub fn Recommender.record(edit self, choice: Choice) {
 
   claim @ranking() == (old self).ranking()
 
-  if not @changed.has(choice.user) { @changed[choice.user] = copy @trained.of_user(choice.user) }
-  @changed[choice.user].push(choice.item)
+  @changed.get_or_insert_by(choice.user, () => copy @trained.of_user(choice.user)).push(choice.item)
 }
 
 // Returns the `count` best items that are available and that the user hasn't chosen, best first.
@@ -171,7 +171,7 @@ fn Recommender.serve_group(
   reason_count: Size,
   edit lists: [List<Suggestion>],
 ) {
-  require lists.size == users.size
+  require lists.size == users.size, users.size <= most_ids
   proved require @model.catalog.is_stock(stock, _available)
   claim every at, user in users { @is_list_for(user, lists[at], _available, count) }
 
@@ -221,6 +221,7 @@ spec fn Recommender.are_changes_of(self, users: [UserId], changed: [Size?], fres
 }
 
 fn Recommender.changed_links(self, users: [UserId]) -> (List<Size?>, Links) {
+  claim result.0.size == users.size
   claim @are_changes_of(users, result.0, result.1)
 
   var changed = List<Size?>(), fresh = Links.new()
@@ -239,6 +240,7 @@ fn Recommender.changed_links(self, users: [UserId]) -> (List<Size?>, Links) {
 }
 
 fn Recommender.links_of(self, users: [UserId], changed: [Size?], fresh: Links) -> List<Row> {
+  require changed.size == users.size
   proved require @are_changes_of(users, changed, fresh)
   claim result.size == users.size and every at, row in result {
     are_links_of(row.to, @chosen(users[at]), @model.catalog.numbering.ids)

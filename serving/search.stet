@@ -138,7 +138,7 @@ pub inline fn Search.finish(
 
 // Sets the marks of these rows' places, or clears them again.
 inline fn set_marks(edit marks: Marks, stock: Stock, rows: [u32], is_marked: Bool) {
-  proved require stock.can_leave_out(rows)
+  proved require stock.can_leave_out(rows) and marks.block_count() == stock.shelf.blocks.size
   claim marks.block_count() == (old marks).block_count()
   claim every place: Int {
     marks.has(place)
@@ -260,6 +260,9 @@ inline fn Search.consider_head(
 }
 
 inline fn Search.guess_bar(self, scores: [Quad], stock: Stock) -> F32 {
+  proved require scores.size <= stock.shelf.blocks.size
+    and @marks.block_count() == stock.shelf.blocks.size
+
   var best = [lowest; lane_count]
   for at, quad in scores {
     allowed = without(stock.shelf.blocks[at].filled, @marks.in_block(at))

@@ -61,7 +61,11 @@ pub spec fn Stock.can_leave_out_any(self) -> Bool { not @places.is_empty() or @s
 
 // Either it can find these rows on its shelf, or none of them is there.
 pub spec fn Stock.can_leave_out(self, chosen: [u32]) -> Bool {
-  not @places.is_empty() or every row in @shelf.rows { not chosen.has(row) }
+  if @places.is_empty() {
+    every row in @shelf.rows { not chosen.has(row) }
+  } else {
+    every row in chosen { row < @places.size }
+  }
 }
 
 // The rows that may be offered to someone who has made these choices.
