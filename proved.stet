@@ -1,4 +1,5 @@
-// Has `stet prove` show that no index, sum or conversion in these modules can fail.
+// Has `stet prove` show that no index, sum or conversion can fail, in these modules or the ones
+// that they import. That's all of the package but testing/comparison.stet, which adds up counts.
 //
 // The line below isn't in tastes.stet, because there it would make each user's `stet add` spend
 // minutes on the same proofs.
@@ -7,3 +8,4 @@ must only panic explicitly
 
 import ./serving/recommender
 import ./testing/splitting
+import ./testing/trial
