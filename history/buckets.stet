@@ -24,7 +24,7 @@ pub spec fn are_bounds(bounds: [Int], count: Int, size: Int) -> Bool {
 
 // Writes the values to `out` in the order of their keys. Returns where each key's values start, and
 // then where the last one's end.
-pub fn sort_into<T: Plain>(values: [T], keys: [u32], key_count: Size, edit out: [T]) -> List<Int> {
+pub fn sort_into<T: Plain>(values: [T], keys: [u32], key_count: Size, edit out: [T]) -> List<Size> {
   require values.size == keys.size, out.size == keys.size
   proved require every key in keys { key < key_count }
   claim result.size == key_count + 1
@@ -51,12 +51,13 @@ pub fn sort_into<T: Plain>(values: [T], keys: [u32], key_count: Size, edit out: 
   bounds
 }
 
-fn bounds_of(keys: [u32], key_count: Size) -> List<Int> {
+fn bounds_of(keys: [u32], key_count: Size) -> List<Size> {
   proved require every key in keys { key < key_count }
+  claim result.size == key_count + 1
   claim are_bounds(result, key_count, keys.size)
   claim every k in 0..key_count { result[k + 1] == result[k] + keys.count(each => each == k) }
 
-  var bounds = List.filled(key_count + 1, 0)
+  var bounds = List<Size>.filled(key_count + 1, 0)
   for at, key in keys {
     invariant bounds.size == key_count + 1 and bounds[0] == 0
     invariant every k in 0..key_count { bounds[k + 1] == keys[..at].count(each => each == k) }

@@ -42,6 +42,7 @@ pub fn Numbering.of(ids: [Int]) -> Numbering {
 }
 
 pub inline fn Numbering.find(self, id: Int) -> u32? {
+  claim if result is some(number) { number < @ids.size }
   claim if result is some(number) { @ids.get(number) == id } else { not @ids.has(id) }
 
   first = @index.first_slot(id)
@@ -59,7 +60,7 @@ pub inline fn Numbering.find(self, id: Int) -> u32? {
 // Returns the id's number, which is the next one if the id is new.
 pub inline fn Numbering.add(edit self, id: Int) -> u32 {
   claim @ids == if (old @ids).has(id) { old @ids } else { old @ids + [id] }
-  claim result < @ids.size and @ids.size <= old @ids.size + 1
+  claim result <= old @ids.size and @ids.size == max(old @ids.size, result + 1)
   claim @ids[result] == id
 
   @find(id) else @add_new(id)
@@ -67,7 +68,8 @@ pub inline fn Numbering.add(edit self, id: Int) -> u32 {
 
 fn Numbering.add_new(edit self, id: Int) -> u32 {
   proved require not @ids.has(id)
-  claim @ids == old @ids + [id] and result == old @ids.size
+  claim result == old @ids.size and @ids.size == result + 1
+  claim @ids == old @ids + [id]
 
   // A Set that's this full stops in the same way.
   if @ids.size == most_ids { out_of_memory() }

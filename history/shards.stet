@@ -57,7 +57,7 @@ pub fn Shards.of(choices: [Choice], chunk_size: ChunkSize) -> Shards {
 }
 
 // Returns how many choices come before each shard's, and then how many there are in all.
-pub fn Shards.bounds(self) -> List<Int> {
+pub fn Shards.bounds(self) -> List<Size> {
   claim are_bounds(result, @count, @choices.size)
   claim every shard in 0..@count {
     result[shard + 1] - result[shard] == in_shard(@choices, shard, @count).size
@@ -75,12 +75,12 @@ pub fn Shards.bounds(self) -> List<Int> {
   bounds
 }
 
-fn Shards.bound(self, shard: Size) -> Int {
+fn Shards.bound(self, shard: Size) -> Size {
   require shard <= @count
 
   claim result == count_before(self, @chunks.size, shard)
 
-  var count = 0
+  var count: Size = 0
   for at, chunk in @chunks {
     invariant count == count_before(self, at, shard) and 0 <= count <= end_of(@chunks, at)
 
@@ -174,7 +174,7 @@ inline fn add_places(edit positions: List<Int>, places: [u16], first: Size) {
 }
 
 // Where a chunk's choices are: shard s has those at `places[bounds[s]..bounds[s + 1]]`.
-data Chunk { first: Size, places: List<u16>, bounds: List<Int> }
+data Chunk { first: Size, places: List<u16>, bounds: List<Size> }
 
 spec fn Chunk.is_of(self, choices: [Choice], count: ShardCount) -> Bool {
   end = @first + @places.size

@@ -157,11 +157,11 @@ pub fn Links.extend(edit self, other: Links) {
 }
 
 // Returns the bounds that cut some rows into parts, each with about `enough` work.
-pub fn cut_rows(works: [Size], enough: Size) -> List<Int> {
+pub fn cut_rows(works: [Size], enough: Size) -> List<Size> {
   claim result.size >= 1
   claim are_bounds(result, result.size - 1, works.size)
 
-  var bounds: List<Int> = [0], work = 0
+  var bounds: List<Size> = [0], work = 0
   for row, more in works {
     invariant bounds.size >= 1 and are_bounds(bounds, bounds.size - 1, bounds[bounds.size - 1])
     invariant bounds[bounds.size - 1] <= row

@@ -72,7 +72,7 @@ pub fn first_profiles(count: Size, settings: Settings) -> Profiles {
 }
 
 // Finds the best profile for each row of `links`, while the other side is held fixed.
-fn fit(edit fitted: Profiles, fixed: Profiles, links: Links, parts: [Int], boost: Boost) {
+fn fit(edit fitted: Profiles, fixed: Profiles, links: Links, parts: [Size], boost: Boost) {
   require fitted.count == links.count(), fitted.rank == fixed.rank
   proved require links.are_below(fixed.count) and are_bounds(parts, parts.size - 1, links.count())
   claim fitted.count == old fitted.count and fitted.rank == old fitted.rank
@@ -84,8 +84,15 @@ fn fit(edit fitted: Profiles, fixed: Profiles, links: Links, parts: [Int], boost
   })
 }
 
-fn fit_rows(edit rows: [Lanes], fixed: Profiles, links: Links, first: Int, end: Int, boost: Boost) {
-  proved require 0 <= first <= end <= links.count() and rows.size == (end - first) * fixed.width
+fn fit_rows(
+  edit rows: [Lanes],
+  fixed: Profiles,
+  links: Links,
+  first: Size,
+  end: Size,
+  boost: Boost,
+) {
+  require first <= end <= links.count(), rows.size == (end - first) * fixed.width
   proved require links.are_below(fixed.count)
 
   var solving = Solver.new(boost), done: Size = 0
@@ -103,7 +110,7 @@ fn fit_rows(edit rows: [Lanes], fixed: Profiles, links: Links, first: Int, end: 
 }
 
 // Cuts the rows into parts that take about a third of a millisecond each.
-fn even_parts(table: Links) -> List<Int> {
+fn even_parts(table: Links) -> List<Size> {
   claim are_bounds(result, result.size - 1, table.count())
 
   links.cut_rows(table.works(8), 32_768)

@@ -11,6 +11,8 @@ import ./ranking { Ranker }
 import ./shortlist { Count, is_pick }
 import ./stock { Stock }
 
+pub type Lane = Int where 0 <= it < lane_count
+
 pub type GroupSize = Int where 16 <= it <= 1024
 
 // Returns how many of so many people should be in one lineup.
@@ -31,9 +33,11 @@ pub type Lineup {
   pub readonly solver: Solver,
   pub readonly ranker: Ranker,
   profiles: List<Lanes>,
-} where profiles.size == lane_count * catalog.items.width, ranker.lists.size == lane_count
+}
+  where profiles.size == lane_count * catalog.items.width,
+    ranker.lists.size == lane_count,
+    links.count() == order.size
   claim @first <= @end <= @order.size and @end - @first <= lane_count
-  claim @links.count() == @order.size
   claim @stock.can_leave_out_any() and @stock.is_of(@catalog.items)
   claim @links.are_below(@catalog.items.count)
   claim every turn in @first..@end { @solver.has_room(@catalog.items, @links.targets(turn).size) }
@@ -76,9 +80,9 @@ pub fn Lineup.new(catalog: Catalog, stock: Stock, group: [Row], count: Count) ->
 }
 
 // Returns the lane in which the solver has this turn's equations, and the ranker has its list.
-pub inline fn Lineup.lane_for(edit self, turn: Size) -> Size {
+pub inline fn Lineup.lane_for(edit self, turn: Size) -> Lane {
   proved require @is_next(turn) and turn < @order.size
-  claim @is_next(turn + 1) and result < lane_count
+  claim @is_next(turn + 1)
   claim @solver.has_room(@catalog.items, @links.targets(turn).size)
   claim is_pick(@ranker.lists[result], @stock.pool(:all, @links.targets(turn)), @count)
 

@@ -30,7 +30,7 @@ pub inline fn Marks.is_set(self, place: Size) -> Bool {
   proved require place < @block_count() * block_size
   claim result == @has(place)
 
-  (@words[place / block_size] >> (place % block_size)) & 1 == 1
+  (@in_block(place / block_size) >> (place % block_size)) & 1 == 1
 }
 
 pub inline fn Marks.set(edit self, place: Size, is_marked: Bool) {

@@ -9,6 +9,7 @@ pub const nowhere = u32.max_value()
 
 // A shelf, and where on it each row of the catalog is.
 pub type Stock { pub readonly shelf: Shelf, pub readonly places: List<u32> }
+  where places.size <= most_ids
   claim @shelf.rows.all_distinct(row => row)
   claim @places.is_empty() or are_places_of(@places, @shelf.rows)
 

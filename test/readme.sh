@@ -15,6 +15,9 @@ cd "$project"
 mkdir src
 cp "$package/package.stet" .
 block stet > src/main.stet
-stet add "$package" shop/tastes
+stet add "$package" shop/tastes > added.txt 2>&1
+
+# A user isn't warned of a `panic`, or of a loop that may not end.
+if grep -E 'of `panic`|may not terminate' added.txt; then exit 1; fi
 stet build -o example
 test "$(./example)" = "$(block text)"

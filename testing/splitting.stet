@@ -83,13 +83,13 @@ fn those_marked(choices: [Choice], marks: [Bool], wanted: Bool) -> List<Choice> 
 }
 
 // Returns how many wanted marks come before each part, and then how many there are in all.
-fn part_bounds(marks: [Bool], wanted: Bool) -> List<Int> {
+fn part_bounds(marks: [Bool], wanted: Bool) -> List<Size> {
   claim result.size == marks.size.ceil_div(part_size) + 1
   claim every part in 0..result.size {
     result[part] == marks[..part_start(part, marks.size)].count(mark => mark == wanted)
   }
 
-  var bounds: List<Int> = [0]
+  var bounds: List<Size> = [0]
   for part in 0..marks.size.ceil_div(part_size) {
     invariant bounds.size == part + 1
     invariant every done in 0..bounds.size {
