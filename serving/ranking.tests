@@ -62,3 +62,13 @@ test "the search goes on while rounding or underflow could make a tie" {
   ranker.rank(stock, :all, user.vectors, 1, Links.of([[]]), 0, count)
   expect ranker.lists[0] == rows[..count].map(row => Candidate { row, score })
 }
+
+test "an item whose score isn't finite goes last, and isn't lost" {
+  odd = each(F32.nan(), F32.infinity(), -F32.infinity())
+  items = Profiles.filled_by(3, 1, (row, _) => [odd, -1, 1][row])
+  (stock, count) = (Stock.of(items, [1, 1, 1], [0, 1, 2]), each(3, 17))
+  var ranker = Ranker.new(stock, 1, count)
+  user = Profiles.filled_by(1, 1, (_, _) => 1)
+  ranker.rank(stock, :all, user.vectors, 1, Links.of([[]]), 0, count)
+  expect ranker.lists[0].map(each => each.row) == [2, 1, 0]
+}
