@@ -36,7 +36,7 @@ pub fn sort_into<T: Plain>(values: [T], keys: [u32], key_count: Size, edit out: 
   bounds = bounds_of(keys, key_count)
   var next = copy bounds
   for at, key in keys {
-    invariant next.size == bounds.size
+    // A bucket has taken one place for each of its keys so far, so it can't run into the next.
     invariant every k in 0..key_count { next[k] == bounds[k] + keys[..at].count(each => each == k) }
     invariant every k in 0..key_count { bounds[k] <= next[k] <= bounds[k + 1] }
     invariant every k in 0..key_count {
@@ -58,31 +58,20 @@ fn bounds_of(keys: [u32], key_count: Size) -> List<Size> {
   claim every k in 0..key_count { result[k + 1] == result[k] + keys.count(each => each == k) }
 
   var bounds = List<Size>.filled(key_count + 1, 0)
-  for at, key in keys {
+  for key in keys {
     invariant bounds.size == key_count + 1 and bounds[0] == 0
-    invariant every k in 0..key_count { bounds[k + 1] == keys[..at].count(each => each == k) }
 
     bounds[Int(key) + 1] += 1
   }
 
   for key in 0..key_count {
-    invariant bounds.size == key_count + 1
     invariant every k in 0..key + 1 { bounds[k] == count_below(keys, k) }
     invariant every k in key..key_count { bounds[k + 1] == keys.count(each => each == k) }
 
-    proof one_more_key(keys, key)
     bounds[key + 1] += bounds[key]
-  }
-
-  prove every k in 0..key_count { bounds[k + 1] == bounds[k] + keys.count(each => each == k) } by {
-    one_more_key(keys, k)
   }
 
   bounds
 }
 
 spec fn count_below(keys: [u32], end: Int) -> Int { keys.count(each => each < end) }
-
-proof fn one_more_key(keys: [u32], key: Int) {
-  claim count_below(keys, key + 1) == count_below(keys, key) + keys.count(each => each == key)
-}

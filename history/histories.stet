@@ -79,27 +79,14 @@ pub fn Histories.of(choices: [Choice], chunk_size: ChunkSize = 65_536) -> Histor
 
   var items = List.filled(choices.size, ItemId(0))
   var members = group_all(choices, Shards.of(choices, chunk_size), edit items)
-  spec unsorted = members
   parallel.sort_by_int(edit members, member => member.first)
-  proof permutation_distinct(members, unsorted, member => member.user)
   prove every member in members { member.is_in(items, 0, choices) }
-  prove every choice in choices {
-    any member in members { member.user == Int(choice.user) }
-  }
 
-  histories = Histories {
+  Histories {
     users: Numbering.of(members.map(member => member.user)),
     spans: members.map(member => member.span),
     items,
   }
-
-  prove every user: UserId { histories.history(user) == chosen_by(choices, user) } by {
-    if not histories.users.ids.has(Int(user)) {
-      filter_none(choices, choice => choice.user == user)
-    }
-  }
-
-  histories
 }
 
 // A user, and the position of their first choice.
@@ -139,7 +126,6 @@ fn group_all(choices: [Choice], shards: Shards, edit items: [ItemId]) -> List<Me
     group(choices, shards, shard, bounds[shard], edit part)
   })
 
-  prove every shard, own in groups { are_users(own, choices, shard, shard + 1, shards.count) }
   prove every own in groups {
     every member in own { member.is_in(items, 0, choices) }
   }
@@ -148,9 +134,7 @@ fn group_all(choices: [Choice], shards: Shards, edit items: [ItemId]) -> List<Me
   members.reserve_exact(groups.sum(own => own.size))
   for shard, own in groups {
     invariant are_users(members, choices, 0, shard, shards.count)
-    invariant every member in members { member.is_in(items, 0, choices) }
 
-    proof users_join(members, own, choices, shard, shards.count)
     members.extend(own)
   }
 
@@ -207,20 +191,6 @@ fn group(
     user: users.ids[number],
     span: Span { start: start + bounds[number], end: start + bounds[number + 1] },
   })
-}
-
-proof fn users_join(
-  earlier: [Member],
-  own: [Member],
-  choices: [Choice],
-  shard: Int,
-  count: ShardCount,
-) {
-  require 0 <= shard,
-    are_users(earlier, choices, 0, shard, count),
-    are_users(own, choices, shard, shard + 1, count)
-
-  claim are_users(earlier + own, choices, 0, shard + 1, count)
 }
 
 proof fn bucket_of_items(

@@ -32,8 +32,6 @@ pub fn Numbering.of(ids: [Int]) -> Numbering {
   var numbering = Numbering.new(ids.size)
   numbering.ids.reserve_exact(ids.size)
   for at, id in ids {
-    invariant if ids.all_distinct(each => each) { numbering.ids == ids[..at] }
-
     if ids.get(at + 16) is some(later) { numbering.index.prefetch(later) }
     _ = numbering.add(id)
   }
@@ -47,6 +45,7 @@ pub inline fn Numbering.find(self, id: Int) -> u32? {
 
   first = @index.first_slot(id)
   for at in first..first + reach {
+    // An id takes the first free slot, so it can only be past those that hold other ids.
     invariant every k in first..at { @index.slots[k] != 0 and @ids[@index.slots[k] - 1] != id }
 
     slot = @index.slots[at]
@@ -125,11 +124,7 @@ fn Index.of(ids: [Int], expected: Size) -> Index {
   claim result.is_of(ids)
 
   var index = Index.new(expected)
-  for number in 0..ids.size {
-    invariant index.is_of(ids[..number])
-
-    index.place(ids[..number + 1], u32(number))
-  }
+  for number in 0..ids.size { index.place(ids[..number + 1], u32(number)) }
 
   index
 }

@@ -18,13 +18,6 @@ pub fn by_key(keys: [Int]) -> List<u32> {
   claim result.size == keys.size and is_order(result)
 
   var keyed = List.filled_by(keys.size, at => Keyed { position: u32(at), key: keys[at] })
-  spec unsorted = keyed
-  prove every at: u32 {
-    if at < keys.size { unsorted[at].position == at }
-  }
-
   keyed.sort_by_int(each => each.key)
-  proof permutation_distinct(keyed, unsorted, each => each.position)
-  proof permutation_map(keyed, unsorted, each => each.position)
   keyed.map(each => each.position)
 }

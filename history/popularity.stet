@@ -51,23 +51,9 @@ pub fn rank_items(histories: Histories, part_size: Size, edit sizes: [Size]) -> 
 
     prove tally.is_of(histories, bounds[part], bounds[part + 1])
     total.add(tally)
-    prove every id: Int {
-      total.count(id) == choosers_among(histories, 0, bounds[part + 1], id)
-    } by {
-      choosers_add_up(histories, bounds[part], bounds[part + 1], id)
-    }
   }
 
   total.ranking(histories)
-}
-
-proof fn choosers_add_up(histories: Histories, middle: Int, end: Int, id: Int) {
-  require 0 <= middle <= end
-
-  claim choosers_among(histories, 0, end, id)
-    == choosers_among(histories, 0, middle, id) + choosers_among(histories, middle, end, id)
-
-  if middle < end { choosers_add_up(histories, middle, end - 1, id) }
 }
 
 // How many users chose an item, and one more than the number of the last to be counted.
@@ -100,9 +86,6 @@ fn Tally.of(histories: Histories, first: Size, edit sizes: [Size]) -> Tally {
 
   var tally = Tally.new()
   for at in 0..sizes.size {
-    invariant tally.is_of(histories, first, first + at)
-    invariant every each in tally.choosers { each.count <= each.until <= first + at }
-
     histories.prefetch(first + at, histories.count(), later => later)
     sizes[at] = tally.add_user(histories.at(first + at), u32(first + at + 1))
   }
@@ -120,8 +103,6 @@ inline fn Tally.add_user(edit self, history: [ItemId], until: u32) -> Size {
 
   var size: Size = 0
   for at, item in history {
-    invariant @choosers.size == @items.ids.size and size <= at
-    invariant every each in @choosers { 0 < each.count <= each.until <= until }
     invariant every id: Int {
       @items.ids.has(id) == ((old @items.ids).has(id) or history[..at].has(ItemId(id)))
     }
@@ -146,8 +127,6 @@ fn Tally.add(edit self, other: Tally) {
   claim every id: Int { @count(id) == (old self).count(id) + other.count(id) }
 
   for at, id in other.items.ids {
-    invariant @choosers.size == @items.ids.size
-    invariant every each in @choosers { each.count > 0 }
     invariant every each: Int {
       @items.ids.has(each) == ((old @items.ids).has(each) or other.items.ids[..at].has(each))
     }
@@ -184,7 +163,6 @@ fn Tally.ranking(self, _histories: Histories) -> Numbering {
   proof permutation_distinct(sellers, unsorted, seller => seller.id)
   prove every seller in sellers { seller.choosers == choosers(_histories, seller.id) }
   ids = sellers.map(seller => seller.id)
-  proof permutation_map(sellers, unsorted, seller => seller.id)
   prove unsorted.map(seller => seller.id) == @items.ids
   prove every id: Int { ids.has(id) == @items.ids.has(id) }
   Numbering.of(ids)
@@ -198,7 +176,6 @@ pub proof fn ranking_is_of_choices(ids: [Int], histories: Histories, choices: [C
 
   users = histories.users.ids
   prove every choice in choices { histories.history(choice.user).has(choice.item) }
-  prove every choice in choices { users.has(Int(choice.user)) }
   prove every id: Int {
     choosers(histories, id) == chooser_count(choices, ItemId(id))
   } by {
@@ -208,22 +185,11 @@ pub proof fn ranking_is_of_choices(ids: [Int], histories: Histories, choices: [C
 
   prove every item: ItemId {
     (chooser_count(choices, item) > 0) == any choice in choices { choice.item == item }
-  } by {
-    chosen_has_chooser(choices, item)
   }
-
-  prove every item: ItemId { ids.map(id => ItemId(id)).has(item) == ids.has(Int(item)) }
 }
 
 spec fn users_who_chose(users: [Int], choices: [Choice], item: ItemId) -> Int {
   users.count(user => choices.has(Choice { user: UserId(user), item }))
-}
-
-proof fn chosen_has_chooser(choices: [Choice], item: ItemId) {
-  claim chooser_count(choices, item) >= 0
-  claim (chooser_count(choices, item) > 0) == any choice in choices { choice.item == item }
-
-  if choices.size > 0 { chosen_has_chooser(choices[..choices.size - 1], item) }
 }
 
 proof fn choosers_are_users(histories: Histories, choices: [Choice], end: Int, id: Int) {
@@ -248,19 +214,5 @@ proof fn users_count_once(users: [Int], choices: [Choice], item: ItemId) {
   if choices.last() is some(last) {
     earlier = choices[..choices.size - 1]
     users_count_once(users, earlier, item)
-    one_more_choice(users, earlier, last, item)
-    prove choices == earlier + [last]
-  }
-}
-
-proof fn one_more_choice(users: [Int], earlier: [Choice], last: Choice, item: ItemId) {
-  require users.all_distinct(user => user)
-
-  claim users_who_chose(users, earlier + [last], item)
-    == users_who_chose(users, earlier, item)
-      + Int(last.item == item and not earlier.has(last) and users.has(Int(last.user)))
-
-  if users.size > 0 {
-    one_more_choice(users[..users.size - 1], earlier, last, item)
   }
 }

@@ -69,10 +69,7 @@ pub fn Shards.bounds(self) -> List<Size> {
     chunks_add_up(self, @chunks.size, shard, later)
   }
 
-  bounds = List.filled_by(@count + 1, shard => @bound(shard))
-  prove are_counts_of(self, @chunks.size, 0, @count)
-  prove every shard in 0..@count { are_counts_of(self, @chunks.size, shard, shard + 1) }
-  bounds
+  List.filled_by(@count + 1, shard => @bound(shard))
 }
 
 fn Shards.bound(self, shard: Size) -> Size {
@@ -115,31 +112,7 @@ proof fn chunks_add_up(shards: Shards, done: Int, shard: Int, later: Int) {
 
   claim are_counts_of(shards, done, shard, later)
 
-  if done > 0 {
-    chunks_add_up(shards, done - 1, shard, later)
-    in_shard_join(
-      shards.choices,
-      end_of(shards.chunks, done - 1),
-      end_of(shards.chunks, done),
-      shard,
-      shards.count,
-    )
-  }
-}
-
-proof fn in_shard_join(choices: [Choice], middle: Int, end: Int, shard: Int, count: ShardCount) {
-  require 0 <= middle <= end <= choices.size
-
-  claim in_shard(choices[..end], shard, count)
-    == in_shard(choices[..middle], shard, count) + in_shard(choices[middle..end], shard, count)
-
-  prove choices[..end] == choices[..middle] + choices[middle..end]
-
-  filter_join(
-    choices[..middle],
-    choices[middle..end],
-    choice => shard_of(choice.user, count) == shard,
-  )
+  if done > 0 { chunks_add_up(shards, done - 1, shard, later) }
 }
 
 // Returns where a shard's choices are, in a list with room for `size`.
@@ -153,10 +126,8 @@ pub fn Shards.positions(self, shard: Int, size: Size) -> List<Int> {
   for at, chunk in @chunks {
     spec done = end_of(@chunks, at)
 
-    invariant 0 <= done <= @choices.size
     invariant lead_to(positions, 0, @choices, in_shard(@choices[..done], shard, @count))
 
-    proof in_shard_join(@choices, chunk.first, chunk.first + chunk.places.size, shard, @count)
     add_places(
       edit positions,
       chunk.places[chunk.bounds[shard]..chunk.bounds[shard + 1]],

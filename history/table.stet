@@ -92,7 +92,6 @@ fn user_order(histories: Histories, sizes: [Size]) -> List<u32> {
   parallel.sort_by_int(edit people, person => person.id)
   parallel.sort_by_int(edit people, person => -person.size)
   prove is_permutation(people, numbered)
-  prove every number in 0..sizes.size { people.has(numbered[number]) }
   prove every number in 0..sizes.size {
     any person in people { person.number == number }
   }
@@ -107,12 +106,7 @@ fn inverse(order: [u32]) -> List<u32> {
     and every number, row in result { row < order.size and order[row] == number }
 
   var rows = List<u32>.filled(order.size, 0)
-  for row, number in order {
-    invariant rows.size == order.size
-    invariant every each in order[..row] { rows[each] < order.size and order[rows[each]] == each }
-
-    rows[number] = u32(row)
-  }
+  for row, number in order { rows[number] = u32(row) }
 
   rows
 }
@@ -138,11 +132,7 @@ fn links_of(histories: Histories, items: Numbering, order: [u32]) -> Links {
   for part, own in parts {
     invariant are_in_order_of(all, order[..bounds[part]], histories, items.ids)
 
-    prove are_in_order_of(own, order[bounds[part]..bounds[part + 1]], histories, items.ids)
     all.extend(own)
-    prove every row in bounds[part]..bounds[part + 1] {
-      all.targets(row) == own.targets(row - bounds[part])
-    }
   }
 
   all
@@ -154,8 +144,6 @@ fn part_of(histories: Histories, items: Numbering, numbers: [u32]) -> Links {
 
   var part = Links.new()
   for row, number in numbers {
-    invariant are_in_order_of(part, numbers[..row], histories, items.ids)
-
     histories.prefetch(row, numbers.size, later => numbers[later])
     link(histories.at(number), items, edit part)
   }

@@ -40,7 +40,6 @@ pub simd fn Linked.load(edit self, fixed: Profiles, links: Links, first: Size, c
   var longest: Size = 0
   for lane in 0..count {
     invariant longest <= fixed.rank and (longest == 0 or fixed.count > 0)
-    invariant every row in first..first + lane { links.targets(row).size <= longest }
 
     longest = max(longest, links.row(first + lane).to.size)
   }
@@ -55,12 +54,8 @@ pub simd fn Linked.load(edit self, fixed: Profiles, links: Links, first: Size, c
   for edit entry in diagonal { entry = padding }
   for edit entry in to { entry = [0; lane_count] }
   for lane in 0..count {
-    invariant are_below(to, fixed.count)
-
     row = links.row(first + lane)
     for i, target in row.to {
-      invariant are_below(to, fixed.count)
-
       to[i][lane] = target
       diagonal[i][lane] = 1
     }

@@ -147,13 +147,6 @@ pub fn Links.extend(edit self, other: Links) {
     link: link + start.link,
     strength: strength + start.strength,
   }))
-
-  prove @have_rows(0, old self)
-  prove @have_rows(count, other)
-  prove every row in count..@count() {
-    @targets(row) == other.targets(row - count)
-      and @repeat_count(row) == other.repeat_count(row - count)
-  }
 }
 
 // Returns the bounds that cut some rows into parts, each with about `enough` work.
@@ -163,7 +156,6 @@ pub fn cut_rows(works: [Size], enough: Size) -> List<Size> {
 
   var bounds: List<Size> = [0], work = 0
   for row, more in works {
-    invariant bounds.size >= 1 and are_bounds(bounds, bounds.size - 1, bounds[bounds.size - 1])
     invariant bounds[bounds.size - 1] <= row
       and if row == works.size { bounds[bounds.size - 1] == works.size }
 
@@ -216,9 +208,6 @@ pub fn Links.of_rows(rows: [Row]) -> Links {
 
   var links = Links {}
   for at, row in rows {
-    invariant links.count() == at
-    invariant every done in 0..at { links.targets(done) == rows[done].to }
-
     if rows.get(at + 8) is some(later) {
       later.to.prefetch(0)
       later.strengths.prefetch(0)
@@ -254,17 +243,11 @@ fn write_row(chosen: [u32], edit to: [u32], edit strengths: List<F32>) -> Size {
   claim is_two_runs(to[..result], strengths.size - old strengths.size)
 
   (single_count, repeats) = find_runs(chosen, edit to)
-  spec singles = to[..single_count]
   for at, repeat in repeats {
-    invariant strengths.size == old strengths.size + at
-    invariant to[..single_count] == singles
-    invariant every i in 0..at { to[single_count + i] == repeats[i].number }
-
     to[single_count + at] = repeat.number
     strengths.push(usual_strengths.get(repeat.times) else strength_of(repeat.times))
   }
 
-  prove to[..single_count + repeats.size] == singles + repeats.map(repeat => repeat.number)
   single_count + repeats.size
 }
 
@@ -283,7 +266,6 @@ inline fn find_runs(chosen: [u32], edit singles: [u32]) -> (Size, List<Repeat>) 
     // The runs before this place have been written.
     spec done = at + 1 - times
 
-    invariant repeats.size == chosen.size / 2 + 1
     invariant times >= 1
       and 0 <= single_count
       and 0 <= repeated_count
@@ -296,10 +278,6 @@ inline fn find_runs(chosen: [u32], edit singles: [u32]) -> (Size, List<Repeat>) 
 
     invariant every i in 0..single_count { chosen[..done].has(singles[i]) }
     invariant every i in 0..repeated_count { chosen[..done].has(repeats[i].number) }
-    invariant is_rising(singles[..single_count])
-    invariant every j in 0..repeated_count {
-      every i in 0..j { repeats[i].number < repeats[j].number }
-    }
 
     invariant every k in 0..done {
       (any i in 0..single_count { singles[i] == chosen[k] })

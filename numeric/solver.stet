@@ -54,8 +54,6 @@ pub fn batch_size(fixed: Profiles, links: Links, first: Size, end: Size) -> Size
   var size: Size = 1
   while size < min(lane_count, end - first)
       and is_short(links.size_of(first + size), fixed) == kind {
-    invariant 1 <= size <= min(lane_count, end - first) and is_batch(fixed, links, first, size)
-
     size += 1
   }
 

@@ -113,8 +113,6 @@ pub fn Sums.new(width: Width) -> Sums {
 
   var passes = List<Pass>()
   for v in 0..width {
-    invariant passes.size == v and every pass in passes { pass.fits(width) }
-
     passes.push(
       if v % 2 == 1 {
         Pass.new(:second_half, v, v - 1, width)
@@ -127,13 +125,7 @@ pub fn Sums.new(width: Width) -> Sums {
   }
 
   for u in 2..width {
-    invariant passes.size >= width and every pass in passes { pass.fits(width) }
-
-    for v in 0..u - u % 2 {
-      invariant passes.size >= width and every pass in passes { pass.fits(width) }
-
-      passes.push(Pass.new(:cross, u, v, width))
-    }
+    for v in 0..u - u % 2 { passes.push(Pass.new(:cross, u, v, width)) }
   }
 
   Sums { width, totals: List.filled(passes.size, [[zeros; 18]; lane_count]), passes }

@@ -49,11 +49,6 @@ pub fn learn_items(by_user: Links, item_count: RowCount, settings: Settings) -> 
   var users = Profiles.zeros(by_user.count(), settings.rank)
   var coordinates = Coordinates.original(settings.rank)
   for _ in 0..settings.sweeps {
-    invariant items.count == item_count and users.count == by_user.count()
-    invariant items.rank == settings.rank
-      and users.rank == settings.rank
-      and coordinates.rank() == settings.rank
-
     coordinates = whiten(edit items, coordinates, settings.regularization)
     fit(edit users, items, by_user, user_parts, settings.boost)
     coordinates = whiten(edit users, coordinates, settings.regularization)
@@ -78,7 +73,6 @@ fn fit(edit fitted: Profiles, fixed: Profiles, links: Links, parts: [Size], boos
   claim fitted.count == old fitted.count and fitted.rank == old fitted.rank
 
   starts = parts.map(row => row * fixed.width)
-  prove every k in 1..starts.size { 0 <= starts[k - 1] <= starts[k] <= fitted.vectors.size }
   parallel.parts(edit fitted.all_rows(), starts, (part, edit rows) => {
     fit_rows(edit rows, fixed, links, parts[part], parts[part + 1], boost)
   })

@@ -111,11 +111,7 @@ inline fn joined_start(bands: [Links], row: Size) -> Start {
   claim result.link == links_before(bands, row) and result.strength == strengths_before(bands, row)
 
   var start = Start { link: 0, strength: 0 }
-  for at, band in bands {
-    invariant start.link == links_before(bands[..at], row)
-      and start.strength == strengths_before(bands[..at], row)
-
-    proof sums_keep_order(bands[..at + 1], row, row)
+  for band in bands {
     own = band.starts[row]
     start = Start { link: start.link + own.link, strength: start.strength + own.strength }
   }
@@ -187,12 +183,7 @@ inline fn join_runs(
   var done = start
   for at, band in bands {
     invariant done == start + run_sizes(bands[..at], row, is_repeated) and start <= done <= to.size
-    invariant to[..start] == (old to)[..start]
-    invariant every target in to[start..done] {
-      any each in bands { each.to.has(target) }
-    }
 
-    proof run_sizes_grow(bands, at + 1, row, is_repeated)
     done = put(band.run(row, is_repeated), done, edit to)
   }
 
@@ -324,10 +315,6 @@ fn starts_of(singles: [Size], repeats: [Size]) -> List<Start> {
   starts.reserve_exact(singles.size)
   for row in 0..singles.size {
     invariant starts.size == row + 1
-    invariant are_starts(starts, singles[..row].sum() + repeats[..row].sum(), repeats[..row].sum())
-    invariant every done in 0..row {
-      is_followed(starts[done], starts[done + 1], singles[done], repeats[done])
-    }
 
     Start { link, strength } = starts[row]
     starts.push(Start {

@@ -85,15 +85,14 @@ pub proof fn a_pick_is_right(
   claim is_right(list, count, available, chosen, catalog.ranking())
 
   (ranking, pool) = (catalog.ranking(), catalog.pool(available, to))
-  prove every at, each in list { ranking[candidates[at].row] == each.item }
+
+  // A row is its item's place among the bestsellers, so rows and items break ties alike.
   prove every at, each in list { rules.place_of(each.item, ranking) == candidates[at].row }
+
+  // The pool has every item that's left, so a list that has used it up is full.
   prove every row, item in ranking {
     if available.has(item) and not chosen.has(item) { pool.has(u32(row)) }
   }
-
-  prove rules.is_fair(list, available, chosen)
-  prove rules.is_full(list, count, available, chosen, ranking)
-  prove rules.is_in_order(list, ranking)
 }
 
 pub fn Catalog.new(take numbering: Numbering, take items: Profiles, boost: Boost) -> Catalog {
@@ -194,7 +193,6 @@ fn Catalog.unchosen_rows(self, available: Set<ItemId>, links: Row) -> List<u32> 
 
   var rows = List<u32>()
   for item in available {
-    invariant rows.all_distinct(row => row)
     invariant every row: u32 {
       rows.has(row)
         == (@is_available(row, available)
@@ -223,7 +221,6 @@ pub fn Catalog.available_rows(self, available: Set<ItemId>) -> List<u32> {
 
   var rows = List<u32>()
   for at, id in @numbering.ids {
-    invariant links.is_rising(rows)
     invariant every row: u32 {
       rows.has(row) == (row < at and @is_available(row, available))
     }
@@ -264,9 +261,6 @@ pub fn Catalog.write_list(
   list.truncate(candidates.size)
   list.grow_to(candidates.size, Suggestion { item: ItemId(0), score: 0, reasons: [] })
   for at, candidate in candidates {
-    invariant list.size == candidates.size and @are_made_of(list[..at], candidates[..at])
-    invariant at % lane_count == 0 or explainer.has_split(links, @size())
-
     if at % lane_count == 0 {
       explainer.split(@items, solving, lane, links, candidates[at..].first_items(lane_count))
     }

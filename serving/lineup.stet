@@ -100,11 +100,4 @@ fn Lineup.rank_batch(edit self) {
   @solver.solve(items, @links, first, people, edit batch)
   @ranker.rank(@stock, :all, batch, people, @links, first, @count)
   (@first, @end) = (first, first + people)
-  prove every turn in @first..@end {
-    is_pick(
-      @ranker.lists[turn - first],
-      @stock.pool(:all, @links.targets(first + (turn - first))),
-      @count,
-    )
-  }
 }

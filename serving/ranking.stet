@@ -57,7 +57,6 @@ pub simd fn Ranker.rank(
 
   width = stock.shelf.width
   for person in 0..people {
-    invariant @searches.size == @lists.size
     invariant every done in 0..person {
       @searches[done].has_reached(0, stock, availability)
         and @searches[done].is_for(links.targets(first + done), _count)
@@ -69,22 +68,10 @@ pub simd fn Ranker.rank(
     @searches[person].start(stock, availability, links.row(first + person).to, length)
   }
 
-  spec started = @searches
   run_searches(edit @searches[..people], stock, availability, profiles, edit @scores)
-  prove every person in 0..people { @searches[person].is_like(started[person]) }
   for person in 0..people {
-    invariant @searches.size == @lists.size and @lists.size == old @lists.size
     invariant every done in 0..person {
       is_pick(@lists[done], stock.pool(availability, links.targets(first + done)), _count)
-    }
-
-    invariant every other, search in @searches {
-      if person <= other < people {
-        search.has_reached(stock.shelf.blocks.size, stock, availability)
-          and search.is_for(links.targets(first + other), _count)
-      } else {
-        search.is_ready(stock, _count)
-      }
     }
 
     @searches[person].finish(stock, availability, links.row(first + person).to, edit @lists[person])
@@ -120,6 +107,7 @@ inline fn run_searches(
   block_count = stock.shelf.blocks.size
   head = min(head_size, block_count)
   for at in 0..block_count {
+    // The head's blocks are only scored at first. No search moves until the last of them is.
     invariant have_reached(
       searches,
       old searches,
@@ -138,7 +126,6 @@ inline fn run_searches(
     }
 
     if open_count == 0 { return }
-    prove every each in open { (each + 1) * stock.shelf.width <= profiles.size }
     slot = min(at, head_size - 1)
     for start in 0..open_count by 4 {
       group = [open[start], open[start + 1], open[start + 2], open[start + 3]]

@@ -57,11 +57,7 @@ pub simd fn Explainer.split(
 
   // The last candidate fills the lanes that are left over.
   var members = [candidates[candidates.size - 1].row; lane_count]
-  for k, candidate in candidates {
-    invariant every member in members { member < items.count }
-
-    members[k] = candidate.row
-  }
+  for k, candidate in candidates { members[k] = candidate.row }
 
   @panel.grow_to(4 * items.width, zero_quad)
   for v in 0..items.width {
@@ -87,8 +83,6 @@ inline fn Explainer.pick_largest(edit self, to: [u32], _item_count: Size) {
 
     var part = copy @parts[i >> 2][i & 3]
     for k in 0..lane_count {
-      invariant are_below(rows, _item_count)
-
       beats_first = is_better(part[k], row, largest[0][k], rows[0][k])
       beats_second = is_better(part[k], row, largest[1][k], rows[1][k])
       beats_third = is_better(part[k], row, largest[2][k], rows[2][k])
@@ -159,8 +153,6 @@ fn Explainer.many_parts(self, k: Size, links: Row) -> List<(F32, u32)> {
 
   var best = List<(F32, u32)>(), bar = (F32(0), u32(0))
   for i, row in links.to {
-    invariant every each in best { links.to.has(each.1) }
-
     part = @parts[i / tile_size][i % tile_size][k]
     if not is_better(part, row, bar.0, bar.1) { continue }
 

@@ -135,10 +135,6 @@ pub fn Recommender.suggest_for_each(
   stock = @model.catalog.stock(available)
   var lists = List.filled(users.size, List<Suggestion>())
   lists.parallel_chunks(lineup.group_size(users.size), (start, edit group) => {
-    invariant every at in 0..min(start, users.size) {
-      @is_list_for(users[at], lists[at], available, count)
-    }
-
     @serve_group(
       users[start..start + group.size],
       stock,
@@ -225,9 +221,7 @@ fn Recommender.changed_links(self, users: [UserId]) -> (List<Size?>, Links) {
   claim @are_changes_of(users, result.0, result.1)
 
   var changed = List<Size?>(), fresh = Links.new()
-  for at, user in users {
-    invariant @are_changes_of(users[..at], changed, fresh)
-
+  for user in users {
     if @changed.get(user) is some(history) {
       changed.push(fresh.count())
       table.link(history, @model.catalog.numbering, edit fresh)

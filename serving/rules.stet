@@ -71,8 +71,4 @@ pub proof fn open_items_start_alike(
 
   claim still_open(ranking[..end], available, chosen)
     .is_prefix_of(still_open(ranking, available, chosen))
-
-  prove ranking == ranking[..end] + ranking[end..]
-
-  filter_join(ranking[..end], ranking[end..], item => available.has(item) and not chosen.has(item))
 }

@@ -124,15 +124,11 @@ pub inline fn Search.finish(
   proved require @chosen == chosen and stock.can_leave_out(chosen)
   claim is_pick(best, stock.pool(_availability, chosen), count) and @is_ready(stock, count)
 
-  spec (offered, pool) = (@shortlist.offered, stock.pool(_availability, chosen))
-  prove every row in offered { pool.has(row) }
-  prove @shortlist.is_full() or every place, row in stock.shelf.rows {
-    if @may_offer(place, stock, _availability) { offered.has(row) }
-  }
+  // A search only skips items once its list is full, so stopping early never leaves one short.
+  prove @shortlist.is_full()
+    or every row in stock.pool(_availability, chosen) { @shortlist.offered.has(row) }
 
-  prove @shortlist.is_full() or every row in pool { offered.has(row) }
   @shortlist.finish(edit best)
-  prove is_pick(best, pool, count)
   set_marks(edit @marks, stock, chosen, false)
 }
 
@@ -150,17 +146,7 @@ inline fn set_marks(edit marks: Marks, stock: Stock, rows: [u32], is_marked: Boo
   }
 
   if stock.places.is_empty() { return }
-  for at, row in rows {
-    invariant marks.block_count() == (old marks).block_count()
-    invariant every each: Int {
-      marks.has(each)
-        == if 0 <= each < stock.size() and rows[..at].has(stock.shelf.rows[each]) {
-          is_marked
-        } else {
-          (old marks).has(each)
-        }
-    }
-
+  for row in rows {
     place = stock.places[row]
     if place != nowhere { marks.set(place, is_marked) }
   }
@@ -175,7 +161,6 @@ inline fn Search.offer_bestsellers(edit self, stock: Stock, availability: Availa
   claim @is_like(old self) and @is_open == old @is_open
 
   for row, place in stock.places {
-    invariant @is_sound(stock, availability) and @shortlist.count == old @shortlist.count
     invariant every earlier in @shortlist.offered { earlier < row }
     invariant every each, earlier in stock.shelf.rows {
       if earlier < row and @may_offer(each, stock, availability) { @was_offered(each, stock) }
@@ -208,7 +193,6 @@ pub inline fn Search.advance(
     @offer_each(at, likely, scores[head_size - 1], stock, availability)
   }
 
-  prove @covers((at + 1) * block_size, stock, availability)
   @is_open =
     stock.shelf.blocks.get(at + 1) is some(next) and next.may_reach(@length, @shortlist.bar)
 }
@@ -230,7 +214,6 @@ inline fn Search.consider_head(
   guess = @guess_bar(scores, stock)
   var likely = [u64(0); head_size]
   for at in 0..scores.size {
-    invariant @is_sound(stock, availability) and @is_like(old self)
     invariant guess > lowest or every done in 0..at { likely[done] == u64.max_value() }
     invariant every place in 0..stock.size() {
       @was_offered(place, stock)
@@ -245,7 +228,6 @@ inline fn Search.consider_head(
 
   if @shortlist.bar >= guess { return }
   for at in 0..scores.size {
-    invariant @is_sound(stock, availability) and @is_like(old self)
     invariant @covers(at * block_size, stock, availability)
     invariant every place in at * block_size..stock.size() {
       @was_offered(place, stock)

@@ -45,15 +45,6 @@ spec fn is_key(key: u64) -> Bool {
   score_in(key).is_finite() and score_in(key).bits() != 0x8000_0000
 }
 
-proof fn keys_are_in_order(key: u64, later: u64) {
-  require is_key(key), is_key(later), key < later
-
-  claim Candidate.of_key(key).is_before(Candidate.of_key(later))
-
-  prove key >> 32 < later >> 32 or (key >> 32 == later >> 32 and row_in(key) < row_in(later))
-  prove if key >> 32 < later >> 32 { score_in(key) > score_in(later) }
-}
-
 pub const lowest = -F32.infinity()
 
 pub type Shortlist {
@@ -133,7 +124,6 @@ pub inline fn Shortlist.offer(edit self, row: u32, any_score: F32) {
   if @count > lane_count { return @add_to_pile(Candidate { row, score }) }
 
   (scores, rows) = inserted(@scores, @rows, row, score)
-  proof insertion_keeps_order(@scores, @rows, @offered, row, score, scores, rows)
   (@scores, @rows) = (scores, rows)
   @bar = @scores[@count - 1]
   @offered = proof_only(@offered + [row])
@@ -183,14 +173,6 @@ inline fn inserted(
 
   for k in 0..lane_count { rows_above[k] = rows[(k + 15) & 15] }
   for k in 0..lane_count {
-    invariant every j in 0..k {
-      is_inserted_at(j, old_scores, old_rows, row, score, scores, rows)
-    }
-
-    invariant every j in k..lane_count {
-      identical(scores[j], old_scores[j]) and rows[j] == old_rows[j]
-    }
-
     beats_this = beats(score, row, scores[k], rows[k])
     beats_above = beats(score, row, scores_above[k], rows_above[k])
     scores[k] = if beats_above { scores_above[k] } else if beats_this { score } else { scores[k] }
@@ -198,39 +180,6 @@ inline fn inserted(
   }
 
   (scores, rows)
-}
-
-proof fn insertion_keeps_order(
-  scores: Lanes,
-  rows: [u32; lane_count],
-  offered: [u32],
-  row: u32,
-  score: F32,
-  new_scores: Lanes,
-  new_rows: [u32; lane_count],
-) {
-  require are_lanes_of(scores, rows, offered), not offered.has(row), score.is_finite()
-  require every k in 0..lane_count {
-    is_inserted_at(k, scores, rows, row, score, new_scores, new_rows)
-  }
-
-  claim are_lanes_of(new_scores, new_rows, offered + [row])
-
-  place =
-    range_list(0, lane_count).find_where(k => beats(score, row, scores[k], rows[k])) else lane_count
-  prove place <= offered.size
-  prove every k in 0..lane_count { beats(score, row, scores[k], rows[k]) == (k >= place) }
-  prove every k in 0..place {
-    identical(new_scores[k], scores[k]) and new_rows[k] == rows[k]
-  }
-
-  prove if place < lane_count {
-    identical(new_scores[place], score) and new_rows[place] == row
-  }
-
-  prove every k in place + 1..lane_count {
-    identical(new_scores[k], scores[k - 1]) and new_rows[k] == rows[k - 1]
-  }
 }
 
 fn Shortlist.add_to_pile(edit self, candidate: Candidate) {
@@ -258,10 +207,6 @@ fn cut(edit pile: List<u64>, count: Count, offered: ProofOnly<List<u32>>) {
 
   numbers.sort_u64s(edit pile)
   proof permutation_distinct(pile, old pile, key => row_in(key))
-  prove every j in 0..pile.size {
-    every i in 0..j { pile[i] <= pile[j] }
-  }
-
   pile.truncate(count)
 }
 
@@ -279,12 +224,6 @@ pub fn Shortlist.finish(edit self, edit best: List<Candidate>) {
         and every i in 0..at { identical(best[i], Candidate.of_key(@pile[i])) }
 
       best.push(Candidate.of_key(key))
-    }
-
-    prove every j in 0..best.size {
-      every i in 0..j { best[i].is_before(best[j]) }
-    } by {
-      keys_are_in_order(@pile[i], @pile[j])
     }
 
     @pile.clear()

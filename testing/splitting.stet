@@ -92,9 +92,6 @@ fn part_bounds(marks: [Bool], wanted: Bool) -> List<Size> {
   var bounds: List<Size> = [0]
   for part in 0..marks.size.ceil_div(part_size) {
     invariant bounds.size == part + 1
-    invariant every done in 0..bounds.size {
-      bounds[done] == marks[..part_start(done, marks.size)].count(mark => mark == wanted)
-    }
 
     own = marks[part_start(part, marks.size)..part_start(part + 1, marks.size)]
     bounds.push(bounds[part] + own.count(mark => mark == wanted))
@@ -151,6 +148,5 @@ pub proof fn held_back_changes_nothing(
     with_extra.training == Split.at_random(before + after, share, seed).training
   }
 
-  proof filter_join(before + [extra], after, choice => not is_drawn(choice, share, seed))
   proof filter_join(before, after, choice => not is_drawn(choice, share, seed))
 }

@@ -138,7 +138,6 @@ inline fn Trial.list_bestsellers(self, links: Row, _user: UserId, edit list: Lis
 
   list.clear()
   for at, row in @bestsellers {
-    invariant list.size <= @count and is_rising(list)
     invariant every each: u32 {
       list.has(each) == (@bestsellers[..at].has(each) and not links.to.has(each))
     }
