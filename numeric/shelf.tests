@@ -45,3 +45,10 @@ test "no rounding takes a score beyond its block's reach" (seed: Int) {
     expect shelf.blocks[0].may_reach(own_length, scores[0][0][0])
   }
 }
+
+test "a long profile at the end of a shelf keeps every earlier block within reach" {
+  items = Profiles.filled_by(200, 1, (row, _) => if row == 199 { 8 } else { 1 })
+  rows = List.filled_by(200, row => u32(row))
+  shelf = Shelf.of(items, rows.map(row => length(items.row(row))), rows)
+  expect shelf.blocks.all(block => block.may_reach(1, 8) and not block.may_reach(1, 9))
+}

@@ -113,6 +113,40 @@ test "a few users in a large catalog each get their own list" {
   }
 }
 
+// Most items have one chooser and a few have many, so the profiles' lengths vary widely.
+fn long_tail(item_count: Int) -> List<Choice> {
+  var rng = random.new(1), history = List.filled_by(item_count, item => choice(item % 60, item))
+  for _ in 0..item_count / 3 {
+    history.push(choice(rng.below(60), (F64(item_count) * rng.float().powi(6)).to_int_clamped()))
+  }
+
+  history
+}
+
+// A search for every item can't stop early, so it shows what a shorter one should have found.
+test "a short list is the start of the list of everything" {
+  model = tastes.train(long_tail(12_000), Settings { rank: 3, sweeps: 1 })
+  users = List.filled_by(48, user => UserId(user))
+  for step in [17, 2] {
+    rising = List.filled_by(12_000 / step, at => ItemId(at * step)).sorted_by(item => {
+      profile = (model.item_profile(item) else panic("every item was chosen")).map(x => F64(x))
+      plain.dot(profile, profile)
+    })
+
+    // Up to a sixteenth of the catalog is searched in the Set's own order, and its first 512 items
+    // are always scored. Here the shortest profiles come next, and hide the longest.
+    available = Set.of(rising[128..640] + rising[..128] + rising[640..])
+    together = model.suggest_for_each(users, available, 5, 0)
+    for at, user in users[..6] {
+      everything = model.suggest(user, available, available.size, 0)
+      expect together[at] == everything[..5]
+      for count in [5, 20] {
+        expect model.suggest(user, available, count, 0) == everything[..count]
+      }
+    }
+  }
+}
+
 type Few = Int where 0 <= it < 7
 type Pair { user: Few, item: Few }
 
