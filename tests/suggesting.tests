@@ -51,7 +51,10 @@ test "a regularization that leaves nothing of the profiles gives the bestsellers
 }
 
 test "a score is the dot product of the two profiles" {
-  model = tastes.train(three_tastes(1, 30, 24), Settings { rank: 5 })
+  var model = tastes.train(three_tastes(1, 30, 24), Settings { rank: 5 })
+
+  // A choice that's made after training moves the profile, as it does the scores.
+  for item in 0..each(0, 3) { model.record(choice(4, item)) }
   user = model.user_profile(UserId(4)).map(x => F64(x))
   for suggestion in model.suggest(UserId(4), items_below(24), 24) {
     item = model.item_profile(suggestion.item) else panic("a suggested item has a profile")
