@@ -15,6 +15,7 @@ import ./serving/reasons
 import ./serving/recommender
 import ./testing/comparison
 import ./testing/splitting
+import ./testing/trial { Trial }
 
 pub type UserId = choices.UserId
 pub type ItemId = choices.ItemId
@@ -64,7 +65,15 @@ pub fn compare(
   count: Size,
   settings: Settings = Settings {},
 ) -> Comparison fails TooLittleRegularization | NothingToTest {
-  claim before model.learn(trained_on, _) { trained_on == split.training }
+  // Held-back choices reach training neither as choices nor through its settings.
+  claim before model.learn(trained_on, used) {
+    trained_on == split.training and identical(used, settings)
+  }
+
+  // Both kinds of list are proved fair and full for what their trial is given, which is just this.
+  claim before Trial.new(_, parts, stock, size) {
+    parts.training == split.training and identical(stock, available) and size == count
+  }
 
   comparison.compare(split, available, count, settings)
 }

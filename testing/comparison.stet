@@ -56,8 +56,16 @@ pub fn compare(
   settings: Settings,
 ) -> Comparison {
   // The model is trained on the training part alone. It has no way to be told more afterward.
-  claim before model.learn(choices, _) { choices == split.training }
+  claim before model.learn(choices, used) {
+    choices == split.training and identical(used, settings)
+  }
+
   claim Model.of.calls.size <= 1
+
+  // A trial only counts lists that are fair and full, and it's given the caller's own terms.
+  claim before Trial.new(_, parts, stock, size) {
+    parts.training == split.training and identical(stock, available) and size == count
+  }
 
   if not split.held_back.any(choice => available.has(choice.item)) { fail NothingToTest {} }
 

@@ -25,9 +25,14 @@ pub type Trial {
     @bestsellers.has(row) == @model.catalog.is_available(row, @available)
   }
 
+// Its lists are held to this split's training part, this stock and this size.
+pub spec fn Trial.is_for(self, split: Split, available: Set<ItemId>, count: Int) -> Bool {
+  @split.training == split.training and identical(@available, available) and @count == count
+}
+
 pub fn Trial.new(model: Model, split: Split, available: Set<ItemId>, count: Size) -> Trial {
   proved require model.trained_on.are_of(split.training)
-  claim identical(result.model, model)
+  claim identical(result.model, model) and result.is_for(split, available, count)
 
   Trial {
     model,
