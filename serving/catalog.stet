@@ -11,7 +11,7 @@ import ../numeric/shelf
 import ../numeric/solver { Solver }
 import ../numeric/training { Boost }
 import ./ranking { Ranker }
-import ./reasons { Explainer, Reason }
+import ./reasons { Explainer, Reason, are_linked }
 import ./rules { is_right }
 import ./shortlist { Candidate, Count, is_pick }
 import ./stock { Availability, Listed, Stock }
@@ -69,6 +69,11 @@ pub spec fn Catalog.are_made_of(self, list: [Suggestion], candidates: [Candidate
   }
 }
 
+// Every suggestion's reasons come from these links.
+pub spec fn Catalog.are_explained_by(self, list: [Suggestion], to: [u32]) -> Bool {
+  every each in list { are_linked(each.reasons, to, @numbering.ids) }
+}
+
 pub proof fn a_pick_is_right(
   catalog: Catalog,
   list: [Suggestion],
@@ -80,7 +85,7 @@ pub proof fn a_pick_is_right(
 ) {
   require are_links_of(to, chosen, catalog.numbering.ids)
   require is_pick(candidates, catalog.pool(available, to), count)
-  require catalog.are_made_of(list, candidates)
+  require catalog.are_made_of(list, candidates), catalog.are_explained_by(list, to)
 
   claim is_right(list, count, available, chosen, catalog.ranking())
 
@@ -256,7 +261,7 @@ pub fn Catalog.write_list(
   proved require solving.has_room(@items, links.to.size) and links.is_below(@size())
   proved require every candidate in candidates { candidate.row < @size() }
 
-  claim @are_made_of(list, candidates)
+  claim @are_made_of(list, candidates) and @are_explained_by(list, links.to)
 
   list.truncate(candidates.size)
   list.grow_to(candidates.size, Suggestion { item: ItemId(0), score: 0, reasons: [] })
@@ -268,6 +273,6 @@ pub fn Catalog.write_list(
     edit suggestion = list[at]
     suggestion.item = @item_at(candidate.row)
     suggestion.score = candidate.score
-    explainer.add_reasons(at % lane_count, links, @numbering.ids, edit suggestion.reasons)
+    explainer.write_reasons(at % lane_count, links, @numbering.ids, edit suggestion.reasons)
   }
 }

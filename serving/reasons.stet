@@ -26,14 +26,28 @@ pub type Explainer {
   parts: List<Quad> = [],
 }
 
-// It has the parts for these links, and its reasons are among so many rows.
-pub spec fn Explainer.has_split(self, links: Row, item_count: Int) -> Bool {
-  @limit == 0 or (@parts.size * tile_size >= links.to.size and are_below(@rows, item_count))
+// It has the parts for these links, and no reason is left over from an earlier person.
+pub spec fn Explainer.has_split(self, links: Row) -> Bool {
+  @limit == 0 or (@parts.size * tile_size >= links.to.size and are_among(@largest, @rows, links.to))
 }
 
-spec fn are_below(rows: [[u32; lane_count]; usual_limit], count: Int) -> Bool {
+// Each part that's above zero is due to one of these links.
+spec fn are_among(
+  largest: [Lanes; usual_limit],
+  rows: [[u32; lane_count]; usual_limit],
+  to: [u32],
+) -> Bool {
   every r in 0..usual_limit {
-    every k in 0..lane_count { rows[r][k] < count }
+    every k in 0..lane_count { is_due_to(largest[r][k], rows[r][k], to) }
+  }
+}
+
+spec fn is_due_to(part: F32, row: u32, to: [u32]) -> Bool { not (part > 0) or to.has(row) }
+
+// Each reason added something, and is the item of one of these links. `ids` has each row's item.
+pub spec fn are_linked(reasons: [Reason], to: [u32], ids: [Int]) -> Bool {
+  every reason in reasons {
+    reason.contribution > 0 and any row in to { ids.get(row) == Int(reason.item) }
   }
 }
 
@@ -51,7 +65,7 @@ pub simd fn Explainer.split(
   require 1 <= candidates.size <= lane_count, lane < lane_count
   proved require solver.has_room(items, links.to.size) and links.is_below(items.count)
   proved require every candidate in candidates { candidate.row < items.count }
-  claim @has_split(links, items.count)
+  claim @has_split(links)
 
   if @limit == 0 { return }
 
@@ -69,17 +83,16 @@ pub simd fn Explainer.split(
   size = links.to.size.ceil_div(tile_size)
   @parts.grow_to(size, zero_quad)
   solver.split_scores(lane, items, links, edit @panel, edit @parts[..size])
-  @pick_largest(links.to, items.count)
+  @pick_largest(links.to)
 }
 
-inline fn Explainer.pick_largest(edit self, to: [u32], _item_count: Size) {
-  proved require _item_count > 0 and every row in to { row < _item_count }
+inline fn Explainer.pick_largest(edit self, to: [u32]) {
   proved require @parts.size * tile_size >= to.size
-  claim are_below(@rows, _item_count)
+  claim are_among(@largest, @rows, to)
 
   var largest = [zeros; usual_limit], rows = [[u32(0); lane_count]; usual_limit]
   for i, row in to {
-    invariant are_below(rows, _item_count)
+    invariant are_among(largest, rows, to)
 
     var part = copy @parts[i >> 2][i & 3]
     for k in 0..lane_count {
@@ -120,9 +133,9 @@ inline fn is_better(part: F32, row: u32, other_part: F32, other_row: u32) -> Boo
   (part > other_part) | ((part == other_part) & (row < other_row))
 }
 
-// Adds the reasons for the candidate in lane k, largest first. A choice that added nothing to the
+// Replaces `reasons` with those for lane k, largest first. A choice that added nothing to the
 // score, or took from it, isn't a reason.
-pub inline fn Explainer.add_reasons(
+pub inline fn Explainer.write_reasons(
   self,
   k: Size,
   links: Row,
@@ -130,8 +143,10 @@ pub inline fn Explainer.add_reasons(
   edit reasons: List<Reason>,
 ) {
   require k < lane_count
-  proved require @has_split(links, ids.size) and links.is_below(ids.size)
+  proved require @has_split(links) and links.is_below(ids.size)
+  claim are_linked(reasons, links.to, ids)
 
+  reasons.clear()
   if @limit > usual_limit {
     for (part, row) in @many_parts(k, links) {
       reasons.push(Reason { item: ItemId(ids[row]), contribution: part })
@@ -149,10 +164,13 @@ pub inline fn Explainer.add_reasons(
 fn Explainer.many_parts(self, k: Size, links: Row) -> List<(F32, u32)> {
   require k < lane_count
   proved require @parts.size * tile_size >= links.to.size
-  claim every each in result { links.to.has(each.1) }
+  claim every each in result { each.0 > 0 and links.to.has(each.1) }
 
   var best = List<(F32, u32)>(), bar = (F32(0), u32(0))
   for i, row in links.to {
+    invariant bar.0 > 0 or (bar.0 == 0 and bar.1 == 0)
+    invariant every each in best { each.0 > 0 and links.to.has(each.1) }
+
     part = @parts[i / tile_size][i % tile_size][k]
     if not is_better(part, row, bar.0, bar.1) { continue }
 

@@ -12,7 +12,7 @@ import ./catalog { Suggestion }
 import ./lineup { Lineup }
 import ./model { Model }
 import ./reasons { Explainer }
-import ./rules { is_fair, is_full, is_in_order, is_right, still_open }
+import ./rules { has_own_reasons, is_fair, is_full, is_in_order, is_right, still_open }
 import ./shortlist { Count, is_pick }
 import ./stock { Stock }
 
@@ -91,6 +91,7 @@ pub fn Recommender.suggest(
   claim is_fair(result, available, @history(user))
   claim is_full(result, count, available, @history(user), @ranking())
   claim is_in_order(result, @ranking())
+  claim has_own_reasons(result, @history(user))
 
   @suggest_for_newcomer(@history(user), available, count, reason_count)
 }
@@ -106,6 +107,7 @@ pub fn Recommender.suggest_for_newcomer(
   claim is_fair(result, available, chosen)
   claim is_full(result, count, available, chosen, @ranking())
   claim is_in_order(result, @ranking())
+  claim has_own_reasons(result, chosen)
 
   if count == 0 { return [] }
   @model.catalog.suggest(chosen, available, count, reason_count)
@@ -125,6 +127,7 @@ pub fn Recommender.suggest_for_each(
     is_fair(list, available, @history(users[at]))
       and is_full(list, count, available, @history(users[at]), @ranking())
       and is_in_order(list, @ranking())
+      and has_own_reasons(list, @history(users[at]))
   }
 
   // For a few people, shelving the available items would take longer than serving them.

@@ -41,7 +41,14 @@ pub spec fn place_of(item: ItemId, ranking: [ItemId]) -> Int {
   ranking.find(item) else ranking.size
 }
 
-// All three of those.
+// Every reason is one of the person's own choices, and added something to the score.
+pub spec fn has_own_reasons(list: [Suggestion], chosen: [ItemId]) -> Bool {
+  every each in list {
+    every reason in each.reasons { chosen.has(reason.item) and reason.contribution > 0 }
+  }
+}
+
+// All four of those.
 pub spec fn is_right(
   list: [Suggestion],
   count: Int,
@@ -54,6 +61,7 @@ pub spec fn is_right(
   is_fair(list, available, chosen)
     and is_full(list, count, available, chosen, ranking)
     and is_in_order(list, ranking)
+    and has_own_reasons(list, chosen)
 }
 
 // The items that are available and weren't chosen, in the same order.
