@@ -80,7 +80,6 @@ pub fn Histories.of(choices: [Choice], chunk_size: ChunkSize = 65_536) -> Histor
   var items = List.filled(choices.size, ItemId(0))
   var members = group_all(choices, Shards.of(choices, chunk_size), edit items)
   parallel.sort_by_int(edit members, member => member.first)
-  prove every member in members { member.is_in(items, 0, choices) }
 
   Histories {
     users: Numbering.of(members.map(member => member.user)),

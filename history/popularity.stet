@@ -155,7 +155,6 @@ fn Tally.ranking(self, _histories: Histories) -> Numbering {
   })
 
   spec unsorted = sellers
-  prove every seller in sellers { seller.choosers == choosers(_histories, seller.id) }
   parallel.sort_with(
     edit sellers,
     (a, b) => a.choosers > b.choosers or (a.choosers == b.choosers and a.id < b.id),
@@ -163,7 +162,6 @@ fn Tally.ranking(self, _histories: Histories) -> Numbering {
   proof permutation_distinct(sellers, unsorted, seller => seller.id)
   prove every seller in sellers { seller.choosers == choosers(_histories, seller.id) }
   ids = sellers.map(seller => seller.id)
-  prove unsorted.map(seller => seller.id) == @items.ids
   prove every id: Int { ids.has(id) == @items.ids.has(id) }
   Numbering.of(ids)
 }

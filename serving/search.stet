@@ -228,6 +228,7 @@ inline fn Search.consider_head(
 
   if @shortlist.bar >= guess { return }
   for at in 0..scores.size {
+    // The guess was too high, so this pass offers what the first one skipped.
     invariant @covers(at * block_size, stock, availability)
     invariant every place in at * block_size..stock.size() {
       @was_offered(place, stock)
