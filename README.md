@@ -52,20 +52,35 @@ Someone with no history gets the bestsellers. An item that nobody had chosen whe
 The best settings depend on your data, so try a few with `compare`.
 
 ## What's proved
-- No list from `model.bestsellers` has an unavailable item, an item in the person's history, or the same item twice.
-- A choice that's given to `record` is added to its user's history, and nobody else's history changes.
-- A split's training part has no held-back pair of a user and an item, even as a repeat. Adding a held-back choice anywhere in a history leaves the training part as it was.
-- `compare` makes one model, and trains it on the training part alone.
+These hold for every history and every setting, whatever the scores come to.
+
+**Every list from `suggest`, `suggest_for_newcomer` and `suggest_for_each`** (serving/rules.stet)
+- It has no unavailable item, no item that the person has chosen, and no item twice.
+- It's as long as was asked for, or else it has every available item that training saw and the person hasn't chosen.
+- It's in order of the scores that it shows, and a tie goes to the better seller.
+- Each reason is one of that person's own choices, with a contribution above zero.
+
+**Histories and bestsellers**
+- After `train`, each user's history is exactly their choices, in the order given. `record` adds a choice to its user's history, and changes nobody else's.
+- `model.bestsellers` returns the first items that are available and not in the person's history, ranked by how many different people chose them in training, and then by the lower id.
+
+**Testing on held-back choices**
+- A split's training part has no held-back pair of a user and an item, even as a repeat. With `Split.at_random`, adding a held-back choice anywhere in a history leaves the training part as it was.
+- `compare` makes one model, and trains it on the training part alone, with your settings.
+- Each list that `compare` counts, of either kind, has no unavailable item, none that its user chose in the training part, and none twice. It's as long as was asked for while items are left. A list of bestsellers passes over no better seller.
+
+**Panics.** No index, slice, sum or conversion in the package can fail, apart from a few 64-bit counts of users, choices and hits, which are checked at run time. The package calls no `panic`. It can still run out of memory, and stops in the same way past 2³² − 1 users or items.
+
+`stet add` says that the package has about 140 unproved guards, because it makes a quick search that doesn't use the claims. They stay in your build as run-time checks. `stet prove` in this folder shows that none but those counts can fail. proved.stet requires that of every module but testing/comparison.stet, which adds the counts up.
 
 ## What's only tested
-- **No list of suggestions has an unavailable item, an item that the person has chosen, or the same item twice.** That's a `tested claim`, and test/full_size.sh also checks every list of the benchmark.
-- **Every choice that's given to `train` is in its user's history,** which is what the lists are held to. That's a `tested claim` too.
+The proofs say nothing about what the scores are, so they stop short of these.
 - **Scores and the reasons' contributions are within 0.001 of a plain version's,** which works from the same item profiles in 64 bits (tests/plain.stet). A score is usually between 0 and 1. The largest difference that was seen is under 0.000001 on the benchmark, and under 0.0002 on histories that were made to be hard.
-- On a small history, a whole training run gives the scores of the textbook method, to within 0.0001.
-- Lists are full while items are left, have the best items, and are in order. The reasons are the past choices that added most.
-- The bestsellers' order, and the figures in a comparison, which match those worked out from `suggest` and `bestsellers`.
-
-Indexes and sums in the vector code are checked at run time where they aren't proved.
+- **A whole run, from the choices to the scores, is within 0.0001 of the textbook method,** which shares only the random profiles that it starts from. That's tested on 4,000 users and 2,200 items at the default settings, and on 600 users and 400 items at ranks 8, 40 and 70. The largest difference there is under 0.00001. The plain version is too slow to train at the benchmark's size.
+- **A list has the best items, and no better one is left out.** A search stops once the remaining profiles are too short to matter. Tests compare that with a plain sort and with a search of everything, and try its margins for rounding and underflow.
+- The reasons are the past choices that added most, largest first, and no more than were asked for.
+- `suggest_for_each` gives just what `suggest` would, and the answers don't depend on the order of the choices or the number of cores.
+- A comparison's figures match those worked out from `suggest` and `bestsellers`. That covers which users it tests, and how it counts their hits.
 
 ## Speed
 `stet build demo/large_shop.stet -o tmp/shop && tmp/shop` makes up 10 million choices by 300,000 users among 50,000 items. With the default settings, lists of ten and three reasons each, on a shared Xeon with AVX-512:
@@ -78,6 +93,6 @@ Indexes and sums in the vector code are checked at run time where they aren't pr
 | Splitting and comparing | 1.4 s | 5.1 s |
 | One request | 0.011 ms | 0.011 ms |
 
-It takes 610 MB at most, of which the caller's own history and split are about half. With only AVX2, training and listing take about twice as long. Lists are slower where the items are about equally popular, since fewer can be ruled out without a score. Time an optimized build, since a development build is dozens of times slower.
+It takes 620 MB at most, of which the caller's own history and split are about half. With only AVX2, training and listing take about twice as long. Lists are slower where the items are about equally popular, since fewer can be ruled out without a score. Time an optimized build, since a development build is dozens of times slower.
 
 history/ groups and counts the choices, numeric/ has the training and the vector code, serving/ picks and explains the suggestions, and testing/ has the splits and the comparison.
