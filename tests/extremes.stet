@@ -27,10 +27,15 @@ fn samples() -> List<Sample> {
   var wide = List.filled_by(300_000, item => choice(0, item))
   for _ in 0..400_000 { wide.push(choice(rng.below(50), rng.below(310_000))) }
 
+  // User 0 has chosen every item but the twenty that everyone else chooses among.
+  var tail = List.filled_by(50_000, at => choice(0, 20 + at))
+  for at in 0..15_000 { tail.push(choice(1 + at / 5, rng.below(20))) }
+
   [
     Sample { name: "a million users of three items", history: crowd, item_count: 3 },
     Sample { name: "200,000 repeats of a choice", history: repeats, item_count: 60 },
     Sample { name: "a user of 300,000 items", history: wide, item_count: 310_000 },
+    Sample { name: "a user of the whole long tail", history: tail, item_count: 50_020 },
   ]
 }
 
