@@ -13,6 +13,12 @@ pub inline fn plus(a: Lanes, b: Lanes) -> Lanes {
   out
 }
 
+pub inline fn minus(a: Lanes, b: Lanes) -> Lanes {
+  var out = zeros
+  for k in 0..lane_count { out[k] = a[k] - b[k] }
+  out
+}
+
 pub inline fn product(a: Lanes, b: Lanes) -> Lanes {
   var out = zeros
   for k in 0..lane_count { out[k] = a[k] * b[k] }
@@ -46,6 +52,17 @@ pub inline fn larger(a: Lanes, b: Lanes) -> Lanes {
 pub inline fn turned(vector: Lanes, turn: Size) -> Lanes {
   var out = zeros
   for k in 0..lane_count { out[k] = vector[(k + turn) & 15] }
+  out
+}
+
+// A vector in 64 bits.
+pub type Wide = [F64; lane_count]
+
+pub const wide_zeros: Wide = [0.0; lane_count]
+
+pub inline fn widened(vector: Lanes) -> Wide {
+  var narrow = copy vector, out = wide_zeros
+  for k in 0..lane_count { out[k] = F64(narrow[k]) }
   out
 }
 

@@ -7,13 +7,15 @@
 //
 // where the sums are over its links, and a weight is the boost times the link's strength. The
 // matrix's eigenvalues are between 1 and 1 + the largest weight, whatever the data, which is why
-// 32-bit floats are enough.
+// 32-bit floats are enough for it. But x's error also grows with x's length, which is about the
+// square root of the number of links. So a long x is corrected in 64 bits (see refining.stet).
 
 import ./cholesky { Quad, Tile, TileCount, row_start, tile_size, zero_quad }
 import ./few_links { Linked }
 import ./lanes { Lanes, lane_count, plus, plus_scaled, scaled, transposed, zero_square, zeros }
 import ./links { Links, Row }
 import ./profiles { Profiles, Width }
+import ./refining
 import ./sums { Sums }
 
 // Solves for up to sixteen rows at a time, one in each lane, and keeps its memory for the next.
@@ -91,6 +93,10 @@ pub fn Solver.solve(
     sums.write_equations(edit @factors, edit @sides[..4 * fixed.width])
     solve_equations(edit @factors, edit @sides[..fixed.rank.ceil_div(tile_size)])
     write_profiles(@sides, fixed.width, count, edit out)
+    for lane in 0..count {
+      row = links.row(first + lane)
+      refining.refine(edit out.chunk(lane, fixed.width), fixed, row, @boost, @factors, lane)
+    }
   }
 }
 

@@ -15,6 +15,10 @@ import ./profiles { Profiles, Width }
 // chunk's are loaded meanwhile.
 const chunk_size = 64
 
+// Like profiles all round the same way, so a total's error grows with each chunk that's added to
+// it. After this many links, it's carried over to a sum that loses nothing.
+const carry_interval = 16 * chunk_size
+
 // A *pass* over a chunk reads two vectors of each profile, and adds up as many products as fit in
 // the registers. In a *term*, 0 to 15 stand for the first vector turned by that many lanes, and 16
 // to 31 for the second.
@@ -152,7 +156,9 @@ pub simd fn Sums.add_up(
 
   row = links.row(at)
   singles = row.single_count()
+  var carried = List<Totals>()
   for start in 0..row.to.size by chunk_size {
+    if start > 0 and start % carry_interval == 0 { carry(edit @totals, lane, edit carried) }
     end = min(start + chunk_size, row.to.size)
     chunk = Chunk {
       to: row.to[start..end],
@@ -178,6 +184,28 @@ pub simd fn Sums.add_up(
         :own => chunk.add(table, width, u, u, own_terms, edit totals)
         :cross => chunk.add(table, width, u, v, cross_terms, edit totals)
       }
+    }
+  }
+
+  for p, earlier in carried {
+    for t in 0..18 {
+      @totals[p][lane][t] = lanes.plus(@totals[p][lane][t], earlier[t])
+    }
+  }
+}
+
+// Moves a lane's totals to `carried`. As in Kahan's summation, what's rounded off stays behind.
+simd fn carry(edit totals: [[Totals; lane_count]], lane: Size, edit carried: List<Totals>) {
+  require lane < lane_count, carried.size <= totals.size
+
+  claim carried.size == totals.size
+
+  carried.grow_to(totals.size, [zeros; 18])
+  for p in 0..totals.size {
+    for t in 0..18 {
+      sum = lanes.plus(carried[p][t], totals[p][lane][t])
+      totals[p][lane][t] = lanes.minus(totals[p][lane][t], lanes.minus(sum, carried[p][t]))
+      carried[p][t] = sum
     }
   }
 }

@@ -5,7 +5,7 @@
 // the same few items. So it's summed and factorized in 64 bits, once for each half of a sweep.
 
 import parallel
-import ./lanes { Lanes, lane_count }
+import ./lanes { Lanes, Wide, lane_count, wide_zeros }
 import ./matrix { Matrix, add_scaled, identity, product, transposed }
 import ./profiles { Profiles, Rank, Width }
 
@@ -59,12 +59,9 @@ pub fn whiten(edit profiles: Profiles, from: Coordinates, regularization: F64) -
   Coordinates { back: inverse }
 }
 
-type Wide = [F64; lane_count]
-
 // Eight rows of sixteen entries.
 type Block = [Wide; 8]
 
-const wide_zeros: Wide = [0.0; lane_count]
 const zero_block: Block = [wide_zeros; 8]
 
 // Returns YᵀY. Block `i * width + v` of the sums has vector v of the eight rows from 8 * i. A block

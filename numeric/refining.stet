@@ -1,0 +1,81 @@
+// Corrects a profile that 32-bit floats may have got too far wrong, by one step of iterative
+// refinement. What it leaves over in solver.stet's equations is worked out in 64 bits, and the same
+// factors then solve for that remainder.
+
+import ./cholesky { Tile, row_start, tile_size, zero_quad }
+import ./lanes { Lanes, Wide, lane_count, wide_zeros, widened }
+import ./links { Row }
+import ./profiles { Profiles }
+import ./shelf
+
+// A profile is off by about 2⁻²⁴ times its length times its largest confidence. While the product
+// of those two is below this, that's under a tenth of the scores' tolerance.
+const largest_safe_product = 1000.0
+
+// `profile` was solved for `row`, whose matrix was factorized in this lane of `factors`.
+pub fn refine(
+  edit profile: [Lanes],
+  fixed: Profiles,
+  row: Row,
+  boost: F32,
+  factors: [Tile],
+  lane: Size,
+) {
+  require profile.size == fixed.width, lane < lane_count
+  require factors.size >= row_start(fixed.rank.ceil_div(tile_size))
+  proved require row.is_below(fixed.count)
+
+  var strongest = F32(1)
+  for strength in row.strengths { strongest = max(strongest, strength) }
+  if shelf.length(profile) * (1 + boost * strongest) < largest_safe_product { return }
+
+  rest = remainder(profile, fixed, row, boost)
+  var change = List.filled(fixed.rank.ceil_div(tile_size), zero_quad)
+  for p in 0..fixed.rank {
+    change[p / tile_size][p % tile_size][lane] = F32(rest[p / lane_count][p % lane_count])
+  }
+
+  cholesky.solve_one(factors, lane, edit change)
+  for p in 0..fixed.rank {
+    profile[p / lane_count][p % lane_count] += change[p / tile_size][p % tile_size][lane]
+  }
+}
+
+// Returns Σ (1 + weight − weight · z·x) · z − x, which is 0 for the exact profile x.
+simd fn remainder(profile: [Lanes], fixed: Profiles, row: Row, boost: F64) -> List<Wide> {
+  require profile.size == fixed.width
+  proved require row.is_below(fixed.count)
+  claim result.size == fixed.width
+
+  wide = profile.map(vector => widened(vector))
+  var rest = List.filled(fixed.width, wide_zeros), fetched: Size = 16
+  for v in 0..fixed.width {
+    for k in 0..lane_count { rest[v][k] = -wide[v][k] }
+  }
+
+  for link, to in row.to {
+    fixed.prefetch_next(row.to, edit fetched)
+    var products = wide_zeros
+    for v in 0..fixed.width {
+      var linked = widened(fixed.vector(to, v)), own = copy wide[v]
+      for k in 0..lane_count { products[k] = linked[k].mul_add(own[k], products[k]) }
+    }
+
+    amount = 1 + boost * row.strength(link) * (1 - total(products))
+    for v in 0..fixed.width {
+      var linked = widened(fixed.vector(to, v)), sum = copy rest[v]
+      for k in 0..lane_count { sum[k] = amount.mul_add(linked[k], sum[k]) }
+      rest[v] = sum
+    }
+  }
+
+  rest
+}
+
+// Adds in pairs, since a plain sum's sixteen steps would each wait for the one before.
+inline fn total(numbers: Wide) -> F64 {
+  var halves = [0.0; 8], quarters = [0.0; 4]
+  for k in 0..8 { halves[k] = numbers[k] + numbers[k + 8] }
+  for k in 0..4 { quarters[k] = halves[k] + halves[k + 4] }
+  (quarters[0] + quarters[2]) + (quarters[1] + quarters[3])
+}
