@@ -49,8 +49,8 @@ fn first_profiles(times: [List<Int>], settings: Settings) -> List<plain.Vector> 
   profiles
 }
 
-fn check(user_count: Int, item_count: Int, settings: Settings) {
-  times = made_up_times(user_count, item_count)
+fn check(times: [List<Int>], settings: Settings) {
+  (user_count, item_count) = (times.size, times[0].size)
   Settings { sweeps, boost, regularization, .. } = settings
   items = plain.trained_items(times, first_profiles(times, settings), sweeps, boost, regularization)
   users = plain.best_profiles(items, times, boost, regularization)
@@ -74,10 +74,14 @@ fn check(user_count: Int, item_count: Int, settings: Settings) {
 
 fn main() {
   // Both sides are large enough to be cut into parts at every stage of training.
-  check(4000, 2200, Settings {})
+  check(made_up_times(4000, 2200), Settings {})
 
   // These ranks take one, three and five vectors, which are summed by other code.
-  check(600, 400, Settings { rank: 8, boost: 100, regularization: 0.1 })
-  check(600, 400, Settings { rank: 40, boost: 0, seed: 5 })
-  check(600, 400, Settings { rank: 70, boost: 40, sweeps: 4 })
+  times = made_up_times(600, 400)
+  check(times, Settings { rank: 8, boost: 100, regularization: 0.1 })
+  check(times, Settings { rank: 40, boost: 0, seed: 5 })
+  check(times, Settings { rank: 70, boost: 40, sweeps: 4 })
+
+  // With fewer items than the rank, only the regularization holds the spare numbers down.
+  check(made_up_times(100, 20), Settings { regularization: 0.0001 })
 }
