@@ -49,7 +49,7 @@ fn first_profiles(times: [List<Int>], settings: Settings) -> List<plain.Vector> 
   profiles
 }
 
-fn check(times: [List<Int>], settings: Settings) {
+fn check(times: [List<Int>], settings: Settings, allowed: F64 = tolerance) {
   (user_count, item_count) = (times.size, times[0].size)
   Settings { sweeps, boost, regularization, .. } = settings
   items = plain.trained_items(times, first_profiles(times, settings), sweeps, boost, regularization)
@@ -64,12 +64,62 @@ fn check(times: [List<Int>], settings: Settings) {
     for suggestion in list {
       item = Int(suggestion.item)
       difference = (plain.dot(users[user], items[item]) - suggestion.score).abs()
-      if not (difference <= tolerance) { fail OutOfTolerance { user, item, difference } }
+      if not (difference <= allowed) { fail OutOfTolerance { user, item, difference } }
       largest = max(largest, difference)
     }
   }
 
   Console.print("{user_count} users, {item_count} items, {settings}: {largest}")
+}
+
+// Returns how far the plain version's own scores move, if it stores its profiles in 32 bits.
+fn rounding_drift(times: [List<Int>], settings: Settings) -> F64 {
+  Settings { sweeps, boost, regularization, .. } = settings
+  by_item = List.filled_by(times[0].size, item => times.map(row => row[item]))
+  var items = first_profiles(times, settings)
+  exact_items = plain.trained_items(times, items, sweeps, boost, regularization)
+  for _ in 0..sweeps {
+    users = rounded(plain.best_profiles(items, times, boost, regularization))
+    items = rounded(plain.best_profiles(users, by_item, boost, regularization))
+  }
+
+  exact_users = plain.best_profiles(exact_items, times, boost, regularization)
+  var largest = 0.0
+  for user, profile in plain.best_profiles(items, times, boost, regularization) {
+    for item in 0..items.size {
+      exact = plain.dot(exact_users[user], exact_items[item])
+      largest = max(largest, (plain.dot(profile, items[item]) - exact).abs())
+    }
+  }
+
+  largest
+}
+
+fn rounded(profiles: [plain.Vector]) -> List<plain.Vector> {
+  profiles.map(profile => profile.map(x => F64(F32(x))))
+}
+
+// A few regulars are joined by a crowd, who each choose one of the same few items and no more. So
+// some profiles are far longer than the rest, and some rows add up thousands of like ones.
+fn check_with_crowd(seed: Int) {
+  var rng = random.new(seed), times = made_up_times([40, 100][rng.below(2)], 20)
+  (hits, repeats) = (rng.between(1, 3), [1, 3][rng.below(2)])
+  for at in 0..[3000, 20_000, 100_000][seed % 3] {
+    times.push(List.filled_by(20, item => if item == at % hits { repeats } else { 0 }))
+  }
+
+  settings = Settings {
+    rank: [4, 12, 24][rng.below(3)],
+    sweeps: 3,
+    boost: [F32(4), 40, 100][rng.below(3)],
+    regularization: [0.01, 0.1, 2.0][rng.below(3)],
+    seed,
+  }
+
+  // With a rank above the number of items, the method itself can magnify any rounding. The package
+  // rounds at more steps than `rounding_drift` does, and has been seen to drift 40 times as far.
+  drift = if settings.rank > 20 { rounding_drift(times, settings) } else { 0.0 }
+  check(times, settings, max(tolerance, 50 * drift))
 }
 
 fn main() {
@@ -81,6 +131,8 @@ fn main() {
   check(times, Settings { rank: 8, boost: 100, regularization: 0.1 })
   check(times, Settings { rank: 40, boost: 0, seed: 5 })
   check(times, Settings { rank: 70, boost: 40, sweeps: 4 })
+
+  for seed in 0..12 { check_with_crowd(seed) }
 
   // With fewer items than the rank, only the regularization holds the spare numbers down.
   check(made_up_times(100, 20), Settings { regularization: 0.0001 })
