@@ -55,17 +55,6 @@ pub inline fn turned(vector: Lanes, turn: Size) -> Lanes {
   out
 }
 
-// A vector in 64 bits.
-pub type Wide = [F64; lane_count]
-
-pub const wide_zeros: Wide = [0.0; lane_count]
-
-pub inline fn widened(vector: Lanes) -> Wide {
-  var narrow = copy vector, out = wide_zeros
-  for k in 0..lane_count { out[k] = F64(narrow[k]) }
-  out
-}
-
 // Sixteen vectors.
 pub type Square = [Lanes; lane_count]
 
@@ -91,6 +80,30 @@ pub inline fn scaled(vector: Lanes, factor: F32) -> Lanes {
 // Returns `sum + vector * factor`.
 pub inline fn plus_scaled(sum: Lanes, vector: Lanes, factor: F32) -> Lanes {
   var out = zeros
+  for k in 0..lane_count { out[k] = factor.mul_add(vector[k], sum[k]) }
+  out
+}
+
+// A vector in 64 bits.
+pub type Wide = [F64; lane_count]
+
+pub const wide_zeros: Wide = [0.0; lane_count]
+
+pub inline fn widened(vector: Lanes) -> Wide {
+  var narrow = copy vector, out = wide_zeros
+  for k in 0..lane_count { out[k] = F64(narrow[k]) }
+  out
+}
+
+pub inline fn narrowed(vector: Wide) -> Lanes {
+  var out = zeros
+  for k in 0..lane_count { out[k] = F32(vector[k]) }
+  out
+}
+
+// Returns `sum + vector * factor`.
+pub inline fn wide_plus_scaled(sum: Wide, vector: Wide, factor: F64) -> Wide {
+  var out = wide_zeros
   for k in 0..lane_count { out[k] = factor.mul_add(vector[k], sum[k]) }
   out
 }

@@ -1,6 +1,7 @@
 // A table with a short list of numbers for each user or each item.
 
-import ./lanes { Lanes, lane_count, plus_scaled, zero_square, zeros }
+import ./lanes { Lanes, Wide, lane_count, narrowed, wide_plus_scaled, wide_zeros, widened, zeros }
+import ./matrix { Matrix }
 
 // How many numbers a profile has. A solver holds 32 * rank² bytes, which is 32 MB at the limit.
 pub type Rank = Int where 1 <= it <= 1024
@@ -87,43 +88,48 @@ pub fn Profiles.numbers(self, row: Int) -> List<F32> {
 
 pub inline fn Profiles.all_rows(self) -> edit [Lanes] { @vectors[..] }
 
-// Replaces each row with its product with a square matrix.
-pub fn Profiles.multiply(edit self, matrix: Profiles) {
-  require matrix.count == @rank, matrix.rank == @rank
+// Replaces each row with its product with a square matrix. Its terms can be far larger than their
+// sum, so they're worked out in 64 bits.
+pub fn Profiles.multiply(edit self, matrix: Matrix) {
+  require matrix.size == @rank
 
-  @vectors.parallel_chunks(2048 * @width, (_, edit rows) => multiply_rows(edit rows, matrix))
-}
-
-// Eight rows are multiplied at a time, so each vector of the matrix that's loaded is used 8 times.
-simd fn multiply_rows(edit rows: [Lanes], matrix: Profiles) {
-  require matrix.count == matrix.rank
-
-  width = matrix.width
-  var before = List.filled(width, [zeros; 8]), columns = List.filled(width * width, zero_square)
-  for p in 0..matrix.rank {
-    for v, vector in matrix.row(p) { columns[v * width + p / lane_count][p % lane_count] = vector }
+  width = @width
+  var columns = List.filled(width * width, [wide_zeros; lane_count])
+  for p in 0..@rank {
+    for j, entry in matrix.row(p) {
+      columns[j / lane_count * width + p / lane_count][p % lane_count][j % lane_count] = entry
+    }
   }
 
-  for start in 0..rows.size by 8 * width {
-    for at in 0..8 * width { rows.prefetch(start + 16 * width + at) }
-    edit group = rows[start..].first_items(8 * width)
+  @vectors.parallel_chunks(2048 * width, (_, edit rows) => multiply_rows(edit rows, columns, width))
+}
+
+// `columns[v * width + u]` has vector v of the matrix's sixteen rows from 16 * u. Four rows are
+// multiplied at a time, so each of those vectors that's loaded is used four times.
+simd fn multiply_rows(edit rows: [Lanes], columns: [[Wide; lane_count]], width: Width) {
+  require columns.size == width * width
+
+  var before = List.filled(width, [wide_zeros; 4])
+  for start in 0..rows.size by 4 * width {
+    for at in 0..4 * width { rows.prefetch(start + 16 * width + at) }
+    edit group = rows[start..].first_items(4 * width)
     count = group.size / width
     for r in 0..count {
-      for v in 0..width { before[v][r] = group[r * width + v] }
+      for v in 0..width { before[v][r] = widened(group[r * width + v]) }
     }
 
     for v in 0..width {
-      var sums = [zeros; 8]
+      var sums = [wide_zeros; 4]
       for u, square in columns.chunk(v, width) {
         numbers = before[u]
         for p in 0..lane_count {
           var vector = copy square[p]
-          for r in 0..8 { sums[r] = plus_scaled(sums[r], vector, numbers[r][p]) }
+          for r in 0..4 { sums[r] = wide_plus_scaled(sums[r], vector, numbers[r][p]) }
         }
       }
 
-      for r in 0..8 {
-        if r < count { group[r * width + v] = sums[r] }
+      for r in 0..4 {
+        if r < count { group[r * width + v] = narrowed(sums[r]) }
       }
     }
   }

@@ -3,7 +3,7 @@
 // factors then solve for that remainder.
 
 import ./cholesky { Tile, row_start, tile_size, zero_quad }
-import ./lanes { Lanes, Wide, lane_count, wide_zeros, widened }
+import ./lanes { Lanes, Wide, lane_count, wide_plus_scaled, wide_zeros, widened }
 import ./links { Row }
 import ./profiles { Profiles }
 import ./shelf
@@ -63,9 +63,7 @@ simd fn remainder(profile: [Lanes], fixed: Profiles, row: Row, boost: F64) -> Li
 
     amount = 1 + boost * row.strength(link) * (1 - total(products))
     for v in 0..fixed.width {
-      var linked = widened(fixed.vector(to, v)), sum = copy rest[v]
-      for k in 0..lane_count { sum[k] = amount.mul_add(linked[k], sum[k]) }
-      rest[v] = sum
+      rest[v] = wide_plus_scaled(rest[v], widened(fixed.vector(to, v)), amount)
     }
   }
 

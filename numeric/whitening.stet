@@ -54,8 +54,7 @@ pub fn whiten(edit profiles: Profiles, from: Coordinates, regularization: F64) -
   for i in 0..rank { shared.row(i)[i] += regularization }
 
   inverse = inverted(cholesky(shared))
-  change = product(from.back, transposed(inverse))
-  profiles.multiply(Profiles.filled_by(rank, rank, (i, j) => F32(change.row(i)[j])))
+  profiles.multiply(product(from.back, transposed(inverse)))
   Coordinates { back: inverse }
 }
 
