@@ -1,0 +1,51 @@
+// Checks that no argument makes a call take far longer than it does with the usual ones. Only
+// ratios of times are checked, so the machine's speed doesn't matter.
+
+import random
+import tastes { Choice, ItemId, Settings, UserId }
+
+const item_count = 20_000
+
+data TooSlow { what: Text, ratio: F64 }
+
+// Takes the best of a few tries, since the machine may be busy.
+fn seconds<T: Owned, E>(work: fn() -> T fails E) -> F64 fails E {
+  var best = F64.infinity()
+  for _ in 0..3 {
+    start = Clock.monotonic()
+    _ = work()
+    best = min(best, (Clock.monotonic() - start).float_seconds())
+  }
+
+  best
+}
+
+// The two are timed one after the other, so they find the machine about as busy.
+fn check<T: Owned, E>(what: Str, most: F64, usual: fn() -> T fails E, odd: fn() -> T fails E) {
+  ratio = seconds(odd) / seconds(usual)
+  Console.print("{what}: {ratio.to_fixed(1)} times as long")
+  if ratio > most { fail TooSlow { what, ratio } }
+}
+
+fn made_up_history() -> List<Choice> {
+  var rng = random.new(1)
+  List.filled_by(300_000, at => Choice {
+    user: UserId(at / 15),
+    item: ItemId((F64(item_count) * rng.float().powi(4)).to_int_clamped()),
+  })
+}
+
+fn check_listing(history: [Choice], settings: Settings) {
+  (usual, odd) = (tastes.train(history), tastes.train(history, settings))
+  available = Set.of(history.map(choice => choice.item))
+  check(
+    "listing with {settings}",
+    10,
+    () => usual.suggest_for_each(usual.users(), available, 10),
+    () => odd.suggest_for_each(odd.users(), available, 10),
+  )
+}
+
+fn main() {
+  check_listing(made_up_history(), Settings { regularization: 10_000 })
+}
