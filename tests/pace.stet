@@ -35,7 +35,14 @@ fn made_up_history() -> List<Choice> {
   })
 }
 
-fn check_listing(history: [Choice], settings: Settings) {
+fn check_settings(history: [Choice], settings: Settings) {
+  check(
+    "training with {settings}",
+    5,
+    () => tastes.train(history, Settings { sweeps: settings.sweeps }),
+    () => tastes.train(history, settings),
+  )
+
   (usual, odd) = (tastes.train(history), tastes.train(history, settings))
   available = Set.of(history.map(choice => choice.item))
   check(
@@ -47,5 +54,12 @@ fn check_listing(history: [Choice], settings: Settings) {
 }
 
 fn main() {
-  check_listing(made_up_history(), Settings { regularization: 10_000 })
+  history = made_up_history()
+
+  // Somewhere along here, the profiles shrink through every size that an F32 has.
+  for regularization in [100.0, 1e3, 3e3, 1e4, 3e4, 1e5, 1e9] {
+    check_settings(history, Settings { regularization })
+  }
+
+  check_settings(history, Settings { regularization: 500, boost: 0, sweeps: 20 })
 }
