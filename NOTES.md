@@ -22,6 +22,7 @@
 - A choice that added nothing to a score, or took from it, isn't given as a reason. So a suggestion may have none.
 - Of two reasons that added the same, the better seller comes first.
 - An item whose score isn't a finite number goes last, with the lowest score that an F32 has. No model is known to give one.
+- A number in a profile that has shrunk below 10⁻¹⁸ becomes 0. So someone whose choices have only such profiles gets the bestsellers, with no reasons.
 - The same choices and settings give the same model, in any order and on any number of cores.
 - A comparison counts each held-back pair once. It leaves out those of unavailable items, and fails if none is left. One of an item that training never saw is a miss for both kinds of list.
 - `Split.by_time` drops a later choice that repeats an earlier one.

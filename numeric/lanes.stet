@@ -95,12 +95,6 @@ pub inline fn widened(vector: Lanes) -> Wide {
   out
 }
 
-pub inline fn narrowed(vector: Wide) -> Lanes {
-  var out = zeros
-  for k in 0..lane_count { out[k] = F32(vector[k]) }
-  out
-}
-
 // Returns `sum + vector * factor`.
 pub inline fn wide_plus_scaled(sum: Wide, vector: Wide, factor: F64) -> Wide {
   var out = wide_zeros

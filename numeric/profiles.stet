@@ -1,6 +1,6 @@
 // A table with a short list of numbers for each user or each item.
 
-import ./lanes { Lanes, Wide, lane_count, narrowed, wide_plus_scaled, wide_zeros, widened, zeros }
+import ./lanes { Lanes, Wide, lane_count, wide_plus_scaled, wide_zeros, widened, zeros }
 import ./matrix { Matrix }
 
 // How many numbers a profile has. A solver holds 32 * rank² bytes, which is 32 MB at the limit.
@@ -89,7 +89,7 @@ pub fn Profiles.numbers(self, row: Int) -> List<F32> {
 pub inline fn Profiles.all_rows(self) -> edit [Lanes] { @vectors[..] }
 
 // Replaces each row with its product with a square matrix. Its terms can be far larger than their
-// sum, so they're worked out in 64 bits.
+// sum, so they're worked out in 64 bits. A negligible number becomes 0.
 pub fn Profiles.multiply(edit self, matrix: Matrix) {
   require matrix.size == @rank
 
@@ -129,8 +129,22 @@ simd fn multiply_rows(edit rows: [Lanes], columns: [[Wide; lane_count]], width: 
       }
 
       for r in 0..4 {
-        if r < count { group[r * width + v] = narrowed(sums[r]) }
+        if r < count { group[r * width + v] = stored(sums[r]) }
       }
     }
   }
+}
+
+// Two numbers below this could have a subnormal product, and on some processors those take a
+// hundred times as long. Whitened profiles are shorter than 1, so such a number adds nothing that
+// matters.
+const negligible = 1e-18
+
+inline fn stored(vector: Wide) -> Lanes {
+  var out = zeros
+  for k in 0..lane_count {
+    out[k] = F32(if vector[k].abs() < negligible { 0.0 } else { vector[k] })
+  }
+
+  out
 }
