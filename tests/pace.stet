@@ -53,6 +53,20 @@ fn check_settings(history: [Choice], settings: Settings) {
   )
 }
 
+// Sixteen times the choices should take about 16 times as long to explain, and not 256.
+fn check_reasons(history: [Choice], reason_count: Size) {
+  items = List.filled_by(400_000, item => ItemId(item))
+  spread = items.map(item => Choice { user: UserId(Int(item) % 20_000), item })
+  model = tastes.train(history + spread, Settings { rank: 8, sweeps: 2 })
+  available = Set.of(items[..3])
+  check(
+    "{reason_count} reasons from sixteen times the choices",
+    80,
+    () => model.suggest_for_newcomer(items[3..25_000], available, 3, reason_count),
+    () => model.suggest_for_newcomer(items[3..], available, 3, reason_count),
+  )
+}
+
 fn main() {
   history = made_up_history()
 
@@ -62,4 +76,5 @@ fn main() {
   }
 
   check_settings(history, Settings { regularization: 500, boost: 0, sweeps: 20 })
+  check_reasons(history, 1_000_000)
 }
