@@ -27,7 +27,7 @@ test "scores and reasons match the plain version" (seed: Int) {
     regularization: [0.01, 2.0, 30.0][rng.below(3)],
   }
 
-  limit = [0, 1, 3, 100][rng.below(4)]
+  limit = [0, 1, 3, 4, 5, 100][rng.below(6)]
 
   // The last user has chosen every item, so that each has a profile.
   model = tastes.train(
@@ -71,4 +71,15 @@ test "of two choices that added the same, the better seller is the first reason"
   model = tastes.train(history, Settings { rank: each(2, 5, 32) })
   reasons = model.suggest(UserId(2), items_below(6), 1, 9)[0].reasons
   expect reasons.map(each => Int(each.item)) == [0, 1, 2, 3, 4]
+}
+
+test "fewer reasons are the first of them all" {
+  model = tastes.train(three_tastes(1, 60, 90), Settings { rank: 4, sweeps: 2 })
+  chosen = List.filled_by(80, item => ItemId(item))
+  limit = each(1, 3, 4, 7, 20)
+  all = model.suggest_for_newcomer(chosen, items_below(90), 3, 80)
+  expect all[0].reasons.size > 2 * 20
+  for at, suggestion in model.suggest_for_newcomer(chosen, items_below(90), 3, limit) {
+    expect suggestion.reasons == all[at].reasons.first_items(limit)
+  }
 }

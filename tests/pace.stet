@@ -53,17 +53,26 @@ fn check_settings(history: [Choice], settings: Settings) {
   )
 }
 
-// Sixteen times the choices should take about 16 times as long to explain, and not 256.
-fn check_reasons(history: [Choice], reason_count: Size) {
+// A request that's sixteen times as large should take about 16 times as long, and not 256.
+fn check_growth(history: [Choice]) {
   items = List.filled_by(400_000, item => ItemId(item))
   spread = items.map(item => Choice { user: UserId(Int(item) % 20_000), item })
   model = tastes.train(history + spread, Settings { rank: 8, sweeps: 2 })
-  available = Set.of(items[..3])
+  (few, many, all) = (Set.of(items[..3]), Set.of(items[..25_000]), Set.of(items))
+  for limit in [3, 4, 1000, 100_000, 1_000_000] {
+    check(
+      "{limit} reasons from sixteen times the choices",
+      80,
+      () => model.suggest_for_newcomer(items[3..25_000], few, 3, limit),
+      () => model.suggest_for_newcomer(items[3..], few, 3, limit),
+    )
+  }
+
   check(
-    "{reason_count} reasons from sixteen times the choices",
+    "a list that's sixteen times as long",
     80,
-    () => model.suggest_for_newcomer(items[3..25_000], available, 3, reason_count),
-    () => model.suggest_for_newcomer(items[3..], available, 3, reason_count),
+    () => model.suggest_for_newcomer(items[..3], many, many.size),
+    () => model.suggest_for_newcomer(items[..3], all, all.size),
   )
 }
 
@@ -76,5 +85,5 @@ fn main() {
   }
 
   check_settings(history, Settings { regularization: 500, boost: 0, sweeps: 20 })
-  check_reasons(history, 1_000_000)
+  check_growth(history)
 }
