@@ -161,6 +161,7 @@ pub inline fn Explainer.write_reasons(
   }
 }
 
+// The best so far are sorted and cut down whenever they've grown to twice the limit.
 fn Explainer.many_parts(self, k: Size, links: Row) -> List<(F32, u32)> {
   require k < lane_count
   proved require @parts.size * tile_size >= links.to.size
@@ -174,10 +175,22 @@ fn Explainer.many_parts(self, k: Size, links: Row) -> List<(F32, u32)> {
     part = @parts[i / tile_size][i % tile_size][k]
     if not is_better(part, row, bar.0, bar.1) { continue }
 
-    best.insert(best.partition_point(other => is_better(other.0, other.1, part, row)), (part, row))
-    best.truncate(@limit)
-    if best.size == @limit and best.last() is some(least) { bar = least }
+    best.push((part, row))
+    if best.size / 2 == @limit {
+      keep_best(edit best, @limit)
+      if best.last() is some(least) { bar = least }
+    }
   }
 
+  keep_best(edit best, @limit)
   best
+}
+
+fn keep_best(edit parts: List<(F32, u32)>, limit: Size) {
+  claim every each in parts {
+    any earlier in old parts { identical(each, earlier) }
+  }
+
+  parts.sort_with((a, b) => is_better(a.0, a.1, b.0, b.1))
+  parts.truncate(limit)
 }
