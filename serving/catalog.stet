@@ -103,7 +103,7 @@ pub proof fn a_pick_is_right(
 pub fn Catalog.new(take numbering: Numbering, take items: Profiles, boost: Boost) -> Catalog {
   require items.count == numbering.ids.size
 
-  claim result.numbering.ids == numbering.ids
+  claim result.numbering.ids == numbering.ids and identical(result.boost, boost)
 
   lengths = List.filled_by(items.count, row => shelf.length(items.row(row)))
   rows = orders.by_key(lengths.map(length => -Int(F32(length).ordered_bits())))

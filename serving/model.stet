@@ -24,6 +24,10 @@ pub fn Model.of(take table: Table, trained_on: ProofOnly<Histories>, settings: S
   proved require table.is_of(trained_on)
   claim if succeeds { identical(result.trained_on, trained_on) }
 
+  // It's trained with the caller's settings, and serves with the boost that it was trained with.
+  claim before training.learn_items(_, _, used) { identical(used, settings) }
+  claim if succeeds { identical(result.catalog.boost, settings.boost) }
+
   Table { items, by_user, rows } = take table
   profiles = training.learn_items(by_user, items.ids.size, settings)
   Model { catalog: Catalog.new(items, profiles, settings.boost), by_user, rows, trained_on }
@@ -34,6 +38,7 @@ pub fn Model.of(take table: Table, trained_on: ProofOnly<Histories>, settings: S
 pub fn learn(choices: [Choice], settings: Settings) -> (Numbering, Model) {
   claim if succeeds { result.0.ids == result.1.trained_on.users.ids }
   claim if succeeds { result.1.trained_on.are_of(choices) }
+  claim before Model.of(_, _, used) { identical(used, settings) }
 
   grouped = Histories.of(choices)
   table = Table.of(grouped)
