@@ -5,8 +5,9 @@ import random
 import tastes { Choice, ItemId, Settings, UserId }
 import ./plain
 
-// The tolerance that README.md states.
-const tolerance = 1e-3
+// At a fifth of the tolerance that README.md states, a drift that grows with the rows shows in
+// time.
+const tolerance = 2e-4
 
 data OutOfTolerance { seed: Int, what: Text, difference: F64 }
 
