@@ -4,6 +4,8 @@
 - **Is a repeated choice a stronger one?** The spec doesn't say. Here it is, with diminishing returns, so that one heavy buyer can't drown out the rest.
 - **Which choices are held back?** The spec doesn't say. The caller either has a share of them drawn, or cuts the history at a date.
 - **How large is the data?** The spec gives no size. The package is tuned for 10 million choices, by 300,000 users among 50,000 items.
+- **Should a rank above the number of items be refused, or lowered?** It's accepted, so that the defaults work on any history. But with a small regularization, a whole run can then differ from the textbook method's by more than README.md's tolerance, with no warning.
+- **Should a tiny score count as no evidence?** Someone who has only chosen items that nobody else has may get scores such as 10⁻¹², whose order and reasons mean little. Here they're served like any others. A cutoff would give those people the bestsellers.
 
 ## Rules that must always hold
 1. Nobody is offered an item that's unavailable.

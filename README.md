@@ -75,11 +75,12 @@ These hold for every history and every setting, whatever the scores come to.
 
 ## What's only tested
 The proofs say nothing about what the scores are, so they stop short of these.
-- **Scores and the reasons' contributions are within 0.001 of a plain version's,** which works from the same item profiles in 64 bits (tests/plain.stet). A score is usually between 0 and 1. The largest difference that was seen is under 0.000001 on the benchmark, and under 0.0002 on histories that were made to be hard.
-- **A whole run, from the choices to the scores, is within 0.0001 of the textbook method,** which shares only the random profiles that it starts from. That's tested on 4,000 users and 2,200 items at the default settings, and on 600 users and 400 items at ranks 8, 40 and 70. The largest difference there is under 0.00001. The plain version is too slow to train at the benchmark's size.
+- **Scores and the reasons' contributions are within 0.001 of a plain version's,** which works from the same item profiles in 64 bits (tests/plain.stet). A score is usually between 0 and 1. The largest difference that was seen is under 0.000001 on the benchmark, and under 0.0003 on histories that were made to be hard, with up to 300,000 items for one person.
+- **A whole run, from the choices to the scores, is within 0.0001 of the textbook method,** which shares only the random profiles that it starts from. That's tested on 4,000 users and 2,200 items at the default settings, on 600 users and 400 items at ranks 8, 40 and 70, and with crowds of up to 100,000 who all choose the same few items. The largest difference there is under 0.00001. **It doesn't hold with a rank above the number of items and a small regularization.** There the method itself magnifies rounding, and a difference of 0.02 has been seen.
 - **A list has the best items, and no better one is left out.** A search stops once the remaining profiles are too short to matter. Tests compare that with a plain sort and with a search of everything, and try its margins for rounding and underflow.
 - The reasons are the past choices that added most, largest first, and no more than were asked for.
 - `suggest_for_each` gives just what `suggest` would, and the answers don't depend on the order of the choices or the number of cores.
+- `model.users()` has everyone who has chosen anything, and `train` succeeds at any sensible regularization.
 - A comparison's figures match those worked out from `suggest` and `bestsellers`. That covers which users it tests, and how it counts their hits.
 
 ## Speed
@@ -87,12 +88,12 @@ The proofs say nothing about what the scores are, so they stop short of these.
 
 | | Four cores | One core |
 |-|-:|-:|
-| Training | 1.3 s | 4.5 s |
+| Training | 1.4 s | 4.7 s |
 | Everyone's suggestions, with nine items in ten available | 0.4 s | 1.5 s |
 | The same, with 500 items available | 0.3 s | 1.2 s |
-| Splitting and comparing | 1.4 s | 5.1 s |
+| Splitting and comparing | 1.5 s | 5.2 s |
 | One request | 0.011 ms | 0.011 ms |
 
-It takes 620 MB at most, of which the caller's own history and split are about half. With only AVX2, training and listing take about twice as long. Lists are slower where the items are about equally popular, since fewer can be ruled out without a score. Time an optimized build, since a development build is dozens of times slower.
+It takes 620 MB at most, of which the caller's own history and split are about half. With only AVX2, training and listing take about twice as long. Lists take about ten times as long where the items are all equally popular, since fewer can be ruled out without a score. Time an optimized build, since a development build is dozens of times slower.
 
 history/ groups and counts the choices, numeric/ has the training and the vector code, serving/ picks and explains the suggestions, and testing/ has the splits and the comparison.
