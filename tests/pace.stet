@@ -8,21 +8,21 @@ const item_count = 20_000
 
 data TooSlow { what: Text, ratio: F64 }
 
-// Takes the best of a few tries, since the machine may be busy.
 fn seconds<T: Owned, E>(work: fn() -> T fails E) -> F64 fails E {
-  var best = F64.infinity()
-  for _ in 0..3 {
-    start = Clock.monotonic()
-    _ = work()
-    best = min(best, (Clock.monotonic() - start).float_seconds())
-  }
-
-  best
+  start = Clock.monotonic()
+  _ = work()
+  (Clock.monotonic() - start).float_seconds()
 }
 
-// The two are timed one after the other, so they find the machine about as busy.
+// The machine may be busy, so the two take turns, and each gets the best of a few tries.
 fn check<T: Owned, E>(what: Str, most: F64, usual: fn() -> T fails E, odd: fn() -> T fails E) {
-  ratio = seconds(odd) / seconds(usual)
+  var usual_time = F64.infinity(), odd_time = F64.infinity()
+  for _ in 0..4 {
+    usual_time = min(usual_time, seconds(usual))
+    odd_time = min(odd_time, seconds(odd))
+  }
+
+  ratio = odd_time / usual_time
   Console.print("{what}: {ratio.to_fixed(1)} times as long")
   if ratio > most { fail TooSlow { what, ratio } }
 }
@@ -53,7 +53,7 @@ fn check_settings(history: [Choice], settings: Settings) {
   )
 }
 
-// A request that's sixteen times as large should take about 16 times as long, and not 256.
+// One large request should take about as long as sixteen that are a sixteenth of its size.
 fn check_growth(history: [Choice]) {
   items = List.filled_by(400_000, item => ItemId(item))
   spread = items.map(item => Choice { user: UserId(Int(item) % 20_000), item })
@@ -61,18 +61,18 @@ fn check_growth(history: [Choice]) {
   (few, many, all) = (Set.of(items[..3]), Set.of(items[..25_000]), Set.of(items))
   for limit in [3, 4, 1000, 100_000, 1_000_000] {
     check(
-      "{limit} reasons from sixteen times the choices",
-      80,
-      () => model.suggest_for_newcomer(items[3..25_000], few, 3, limit),
-      () => model.suggest_for_newcomer(items[3..], few, 3, limit),
+      "{limit} reasons from one long history",
+      5,
+      () => List.filled_by(16, _ => model.suggest_for_newcomer(items[3..25_000], few, 3, limit)),
+      () => List.filled_by(1, _ => model.suggest_for_newcomer(items[3..], few, 3, limit)),
     )
   }
 
   check(
-    "a list that's sixteen times as long",
-    80,
-    () => model.suggest_for_newcomer(items[..3], many, many.size),
-    () => model.suggest_for_newcomer(items[..3], all, all.size),
+    "one long list",
+    5,
+    () => List.filled_by(16, _ => model.suggest_for_newcomer(items[..3], many, many.size)),
+    () => List.filled_by(1, _ => model.suggest_for_newcomer(items[..3], all, all.size)),
   )
 }
 
