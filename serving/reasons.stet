@@ -6,6 +6,7 @@ import ../numeric/lanes { Lanes, lane_count, transposed, zeros }
 import ../numeric/links { Row }
 import ../numeric/profiles { Profiles }
 import ../numeric/solver { Solver }
+import ./evidence { least_evidence }
 import ./shortlist { Candidate }
 
 // A past choice, and how much of the score is due to it.
@@ -44,10 +45,11 @@ spec fn are_among(
 
 spec fn is_due_to(part: F32, row: u32, to: [u32]) -> Bool { not (part > 0) or to.has(row) }
 
-// Each reason added something, and is the item of one of these links. `ids` has each row's item.
+// Each reason added enough to count, and is the item of one of these links. `ids` has each row's
+// item.
 pub spec fn are_linked(reasons: [Reason], to: [u32], ids: [Int]) -> Bool {
   every reason in reasons {
-    reason.contribution > 0 and any row in to { ids.get(row) == Int(reason.item) }
+    reason.contribution >= least_evidence and any row in to { ids.get(row) == Int(reason.item) }
   }
 }
 
@@ -133,8 +135,8 @@ inline fn is_better(part: F32, row: u32, other_part: F32, other_row: u32) -> Boo
   (part > other_part) | ((part == other_part) & (row < other_row))
 }
 
-// Replaces `reasons` with those for lane k, largest first. A choice that added nothing to the
-// score, or took from it, isn't a reason.
+// Replaces `reasons` with those for lane k, largest first. A choice that added next to nothing to
+// the score, or took from it, isn't a reason.
 pub inline fn Explainer.write_reasons(
   self,
   k: Size,
@@ -154,7 +156,7 @@ pub inline fn Explainer.write_reasons(
   } else {
     for r in 0..@limit {
       part = @largest[r][k]
-      if part > 0 {
+      if part >= least_evidence {
         reasons.push(Reason { item: ItemId(ids[@rows[r][k]]), contribution: part })
       }
     }
@@ -165,12 +167,12 @@ pub inline fn Explainer.write_reasons(
 fn Explainer.many_parts(self, k: Size, links: Row) -> List<(F32, u32)> {
   require k < lane_count
   proved require @parts.size * tile_size >= links.to.size
-  claim every each in result { each.0 > 0 and links.to.has(each.1) }
+  claim every each in result { each.0 >= least_evidence and links.to.has(each.1) }
 
-  var best = List<(F32, u32)>(), bar = (F32(0), u32(0))
+  var best = List<(F32, u32)>(), bar = (least_evidence, u32.max_value())
   for i, row in links.to {
-    invariant bar.0 > 0 or (bar.0 == 0 and bar.1 == 0)
-    invariant every each in best { each.0 > 0 and links.to.has(each.1) }
+    invariant bar.0 >= least_evidence
+    invariant every each in best { each.0 >= least_evidence and links.to.has(each.1) }
 
     part = @parts[i / tile_size][i % tile_size][k]
     if not is_better(part, row, bar.0, bar.1) { continue }

@@ -41,10 +41,12 @@ pub spec fn place_of(item: ItemId, ranking: [ItemId]) -> Int {
   ranking.find(item) else ranking.size
 }
 
-// Every reason is one of the person's own choices, and added something to the score.
+// Every reason is one of the person's own choices, and added at least 0.000001 to the score.
 pub spec fn has_own_reasons(list: [Suggestion], chosen: [ItemId]) -> Bool {
   every each in list {
-    every reason in each.reasons { chosen.has(reason.item) and reason.contribution > 0 }
+    every reason in each.reasons {
+      chosen.has(reason.item) and F64(reason.contribution) >= 0.000001
+    }
   }
 }
 

@@ -50,13 +50,18 @@ test "scores and reasons match the plain version" (seed: Int) {
       reasons = suggestion.reasons
       expect reasons.size <= limit and Set.of(reasons.map(each => each.item)).size == reasons.size
       for i, reason in reasons {
-        expect times[Int(reason.item)] > 0 and reason.contribution > 0
+        expect times[Int(reason.item)] > 0 and reason.contribution >= plain.cutoff
         expect parts[Int(reason.item)].is_near(reason.contribution, tolerance)
         expect i == 0 or reasons[i - 1].contribution >= reason.contribution
       }
 
       // No choice that was left out added more than one that was named.
-      bar = if reasons.size < limit { F32(0) } else { reasons.last()?.contribution else continue }
+      bar = if reasons.size < limit {
+        plain.cutoff
+      } else {
+        F64(reasons.last()?.contribution else continue)
+      }
+
       for item, part in parts {
         expect part <= bar + tolerance or reasons.any(each => each.item == ItemId(item))
       }

@@ -11,6 +11,9 @@ pub fn dot(a: [F64], b: [F64]) -> F64 {
 
 pub fn confidence(times_chosen: Int, boost: F64) -> F64 { 1 + boost * F64(1 + times_chosen).log2() }
 
+// A score that's nearer to zero than this is 0, and a choice that added less isn't a reason.
+pub const cutoff = 0.000001
+
 // Returns the x for which `matrix` times x is `side`.
 pub fn solution(take matrix: List<Vector>, take side: Vector) -> Vector {
   for i in 0..side.size {
