@@ -17,8 +17,9 @@ import ./shortlist { Candidate, Count, is_pick }
 import ./stock { Availability, Listed, Stock }
 
 // A score is near 1 for an item that people with this taste nearly all choose, and near 0 for one
-// that they don't. It isn't a probability, and can be outside that range. The reasons are the past
-// choices that added most to it, largest first.
+// that they don't. It isn't a probability, and can be outside that range. One that would be nearer
+// to zero than 0.000001 is 0. The reasons are the past choices that added most to it, largest
+// first.
 pub data Suggestion { item: ItemId, score: F32, reasons: List<Reason> }
 
 pub type Catalog {

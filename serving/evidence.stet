@@ -3,3 +3,8 @@
 
 // The least F32 that isn't below 0.000001. The literal 1e-6 would be rounded down.
 pub const least_evidence: F32 = 1.0000001e-6
+
+// Returns the score that's shown, and by which a list is picked.
+pub inline fn without_noise(score: F32) -> F32 {
+  if score.abs() < least_evidence { 0 } else { score }
+}

@@ -1,15 +1,19 @@
 import random
 import ../choices { ItemId }
 import ../numeric/profiles { Profiles }
+import ../tests/plain
 import ./stock { Listed }
 
-// With few different scores, there are many ties.
+// With few different scores, there are many ties. The scales are powers of two, so nothing is
+// rounded. The small ones put some or all of a person's scores under the cutoff.
 test "the best candidates are the first of a plain sort" (seed: Int) {
   var rng = random.new(seed)
-  item_count = [0, 1, 15, 17, 64, 256, 300, 512, 900][rng.below(9)]
+  item_count = [0, 1, 15, 17, 64, 256, 300, 512, 900, 1500][rng.below(10)]
   count = [1, 3, 10, 16, 17, 40, 1000, 1 << 56][rng.below(8)]
   catalog = List.filled_by(item_count, row => u32(row))
-  items = Profiles.filled_by(item_count, 2, (_, _) => F32(rng.between(-9, 9)))
+  long_share = [1.0, 1.0, 0.2, 0.01][rng.below(4)]
+  sizes = catalog.map(_ => F32(if rng.chance(long_share) { 1.0 } else { 0.5.powi(22) }))
+  items = Profiles.filled_by(item_count, 2, (row, _) => sizes[row] * F32(rng.between(-9, 9)))
   lengths = catalog.map(row => shelf.length(items.row(row)))
   stocked = rng.sample(catalog, rng.between(0, item_count))
   stock = Stock.of(
@@ -24,15 +28,17 @@ test "the best candidates are the first of a plain sort" (seed: Int) {
   var ranker = Ranker.new(stock, lane_count, count)
   for _ in 0..2 {
     chosen = List.filled_by([1, 3, 5, 16][rng.below(4)], _ => rng.sample(catalog, rng.below(20)))
-    users = Profiles.filled_by(chosen.size, 2, (_, _) => F32(rng.between(-1, 1)))
+    scales = chosen.map(_ => F32(0.5.powi([0, 0, 2, 22, 23, 24, 30][rng.below(7)])))
+    users = Profiles.filled_by(chosen.size, 2, (i, _) => scales[i] * F32(rng.between(-1, 1)))
     availability: Availability = :only(Listed { ids, available })
     ranker.rank(stock, availability, users.vectors, chosen.size, Links.of(chosen), 0, count)
     for i in 0..chosen.size {
       var expected = List<Candidate>()
       for row in stocked.sorted() {
         if available.has(ItemId(row)) and not chosen[i].has(row) {
-          score = users.at(i, 0) * items.at(row, 0) + users.at(i, 1) * items.at(row, 1)
-          expected.push(Candidate { row, score })
+          score =
+            plain.score(users.numbers(i).map(x => F64(x)), items.numbers(row).map(x => F64(x)))
+          expected.push(Candidate { row, score: F32(score) })
         }
       }
 
@@ -56,11 +62,12 @@ test "the search goes on while rounding or underflow could make a tie" {
   expect rows.all(row => user_number * items.at(row, 0) == score)
   expect lengths.all(length => length * F64(user_number) < F64(score))
 
+  shown = if score < plain.cutoff { F32(0) } else { score }
   (stock, count) = (Stock.of(items, lengths, rows.reversed()), each(1, 17))
   var ranker = Ranker.new(stock, 1, count)
   user = Profiles.filled_by(1, 1, (_, _) => user_number)
   ranker.rank(stock, :all, user.vectors, 1, Links.of([[]]), 0, count)
-  expect ranker.lists[0] == rows[..count].map(row => Candidate { row, score })
+  expect ranker.lists[0] == rows[..count].map(row => Candidate { row, score: shown })
 }
 
 test "an item whose score isn't finite goes last, and isn't lost" {

@@ -80,7 +80,8 @@ pub fn Recommender.record(edit self, choice: Choice) {
 }
 
 // Returns the `count` best items that are available and that the user hasn't chosen, best first.
-// A tie goes to the better seller, so someone with no history gets the bestsellers.
+// A tie goes to the better seller, so someone with no history, or whose scores are all 0, gets the
+// bestsellers.
 pub fn Recommender.suggest(
   self,
   user: UserId,
@@ -284,7 +285,8 @@ pub fn Recommender.bestsellers(
   items
 }
 
-// Returns the numbers that describe a user's taste. A score is their dot product with an item's.
+// Returns the numbers that describe a user's taste. A score is their dot product with an item's, or
+// 0 if that's nearer to zero than 0.000001.
 pub fn Recommender.user_profile(self, user: UserId) -> List<F32> {
   @model.catalog.user_profile(@history(user))
 }

@@ -4,6 +4,7 @@ import masks
 import ../numeric/cholesky { Quad }
 import ../numeric/lanes { lane_count, larger }
 import ../numeric/shelf { block_size }
+import ./evidence { least_evidence, without_noise }
 import ./marks { Marks }
 import ./shortlist { Candidate, Count, Shortlist, is_pick, lowest }
 import ./stock { Availability, Stock, nowhere }
@@ -260,7 +261,7 @@ inline fn Search.guess_bar(self, scores: [Quad], stock: Stock) -> F32 {
     }
   }
 
-  @shortlist.bar_among(best)
+  without_noise(@shortlist.bar_among(best))
 }
 
 // Offers the allowed items among these places of a block.
@@ -342,13 +343,14 @@ inline fn without(bits: u64, others: u64) -> u64 {
   bits & ~others
 }
 
-// Returns a bit for each score that isn't below `bar`.
+// Returns a bit for each score that may not be below `bar`, once its noise is gone.
 inline fn reaching(scores: Quad, bar: F32) -> u64 {
   claim bar > lowest or result == u64.max_value()
 
+  least = if bar == 0 { -least_evidence } else { bar }
   var bits: u64 = 0
   for c in 0..4 {
-    bits |= u64(masks.bitmask_x16(k => not (scores[c][k] < bar))) << (c * lane_count)
+    bits |= u64(masks.bitmask_x16(k => not (scores[c][k] < least))) << (c * lane_count)
   }
 
   bits

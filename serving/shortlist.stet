@@ -2,6 +2,7 @@
 
 import sorted/numbers
 import ../numeric/lanes { Lanes, lane_count, larger, turned }
+import ./evidence { without_noise }
 
 // `row` is the item's position in the catalog.
 pub data Candidate { row: u32, score: F32 }
@@ -120,7 +121,7 @@ pub inline fn Shortlist.offer(edit self, row: u32, any_score: F32) {
   proved require not @offered.has(row)
   claim @offered == old @offered + [row] and @count == old @count
 
-  score = if any_score.is_finite() { any_score } else { -F32.max_value() }
+  score = if any_score.is_finite() { without_noise(any_score) } else { -F32.max_value() }
   if @count > lane_count { return @add_to_pile(Candidate { row, score }) }
 
   (scores, rows) = inserted(@scores, @rows, row, score)

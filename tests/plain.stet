@@ -14,6 +14,11 @@ pub fn confidence(times_chosen: Int, boost: F64) -> F64 { 1 + boost * F64(1 + ti
 // A score that's nearer to zero than this is 0, and a choice that added less isn't a reason.
 pub const cutoff = 0.000001
 
+pub fn score(user: [F64], item: [F64]) -> F64 {
+  product = dot(user, item)
+  if -cutoff < product < cutoff { 0.0 } else { product }
+}
+
 // Returns the x for which `matrix` times x is `side`.
 pub fn solution(take matrix: List<Vector>, take side: Vector) -> Vector {
   for i in 0..side.size {
@@ -114,5 +119,5 @@ pub fn contributions(items: [Vector], times: [Int], boost: F64, item: Int) -> Ve
 pub fn scores(items: [Vector], times: [Int], boost: F64) -> Vector {
   matrix = weighted_squares(items, times.map(n => confidence(n, boost) - 1), 1)
   profile = solution(matrix, chosen_sum(items, times, boost))
-  items.map(item => dot(profile, item))
+  items.map(item => score(profile, item))
 }

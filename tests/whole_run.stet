@@ -63,7 +63,7 @@ fn check(times: [List<Int>], settings: Settings, allowed: F64 = tolerance) {
     if list.size != times[user].count(n => n == 0) { panic("every unchosen item has a score") }
     for suggestion in list {
       item = Int(suggestion.item)
-      difference = (plain.dot(users[user], items[item]) - suggestion.score).abs()
+      difference = (plain.score(users[user], items[item]) - suggestion.score).abs()
       if not (difference <= allowed) { fail OutOfTolerance { user, item, difference } }
       largest = max(largest, difference)
     }
