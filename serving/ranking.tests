@@ -2,6 +2,7 @@ import random
 import ../choices { ItemId }
 import ../numeric/profiles { Profiles }
 import ../tests/plain
+import ./evidence { least_evidence }
 import ./stock { Listed }
 
 // With few different scores, there are many ties. The scales are powers of two, so nothing is
@@ -68,6 +69,19 @@ test "the search goes on while rounding or underflow could make a tie" {
   user = Profiles.filled_by(1, 1, (_, _) => user_number)
   ranker.rank(stock, :all, user.vectors, 1, Links.of([[]]), 0, count)
   expect ranker.lists[0] == rows[..count].map(row => Candidate { row, score: shown })
+}
+
+// The product of the lengths is under the cutoff, but the score is rounded up to it.
+test "a score that rounding lifts to the cutoff isn't taken for 0" {
+  (user_number, item_number) = (F32(0.75), least_evidence / 0.75)
+  expect F64(user_number) * F64(item_number) < F64(least_evidence)
+
+  items = Profiles.filled_by(2, 1, (row, _) => if row == 1 { item_number } else { 0 })
+  stock = Stock.of(items, [0, item_number], [1, 0])
+  var ranker = Ranker.new(stock, 1, 1)
+  user = Profiles.filled_by(1, 1, (_, _) => user_number)
+  ranker.rank(stock, :all, user.vectors, 1, Links.of([[]]), 0, 1)
+  expect ranker.lists[0] == [Candidate { row: 1, score: least_evidence }]
 }
 
 test "an item whose score isn't finite goes last, and isn't lost" {

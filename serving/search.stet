@@ -108,8 +108,7 @@ pub inline fn Search.start(
   set_marks(edit @marks, stock, chosen, true)
   @chosen = proof_only(chosen)
   @length = length
-  @is_open = length != 0 or stock.places.is_empty()
-  if not @is_open { @offer_bestsellers(stock, availability) }
+  @move_to(0, stock, availability)
 }
 
 // Replaces `best` with the person's list, and gets ready for the next person.
@@ -153,23 +152,45 @@ inline fn set_marks(edit marks: Marks, stock: Stock, rows: [u32], is_marked: Boo
   }
 }
 
-// Every score of a profile of zeros is 0, so the first rows win.
-inline fn Search.offer_bestsellers(edit self, stock: Stock, availability: Availability) {
+// Decides whether this block has to be scored, once those before it have been dealt with.
+inline fn Search.move_to(edit self, at: Size, stock: Stock, availability: Availability) {
   proved require @is_sound(stock, availability)
-    and @shortlist.offered.is_empty()
-    and not stock.places.is_empty()
+  proved require @covers(at * block_size, stock, availability)
+    and @is_fresh_from(at * block_size, stock)
+  claim @has_reached(at, stock, availability) and @is_like(old self)
+
+  @is_open = false
+  block = stock.shelf.blocks.get(at) else return
+  if not block.may_reach(@length, @shortlist.bar) { return }
+
+  @is_open = block.may_reach(@length, least_evidence) or stock.places.is_empty()
+  if not @is_open { @offer_bestsellers(at * block_size, stock, availability) }
+}
+
+// The profiles from this place on are so short that every score is 0, so the first rows win.
+inline fn Search.offer_bestsellers(
+  edit self,
+  start: Size,
+  stock: Stock,
+  availability: Availability,
+) {
+  proved require @is_sound(stock, availability) and not stock.places.is_empty()
+  proved require @covers(start, stock, availability) and @is_fresh_from(start, stock)
   claim @is_sound(stock, availability) and @covers(stock.size(), stock, availability)
   claim @is_like(old self) and @is_open == old @is_open
 
-  for row, place in stock.places {
-    invariant every earlier in @shortlist.offered { earlier < row }
-    invariant every each, earlier in stock.shelf.rows {
-      if earlier < row and @may_offer(each, stock, availability) { @was_offered(each, stock) }
+  for at, row in stock.by_sales {
+    invariant @covers(start, stock, availability)
+    invariant every place in start..stock.size() {
+      @was_offered(place, stock)
+        == (stock.by_sales[..at].has(stock.shelf.rows[place])
+          and @may_offer(place, stock, availability))
     }
 
-    if place == nowhere or @marks.is_set(place) { continue }
-    if availability.allows(u32(row)) { @shortlist.offer(u32(row), 0) }
-    if @shortlist.bar == 0 { return }
+    if not @shortlist.may_take(row, 0) { return }
+    place = stock.places[row]
+    if place < start or @marks.is_set(place) { continue }
+    if availability.allows(row) { @shortlist.offer(row, 0) }
   }
 }
 
@@ -194,8 +215,7 @@ pub inline fn Search.advance(
     @offer_each(at, likely, scores[head_size - 1], stock, availability)
   }
 
-  @is_open =
-    stock.shelf.blocks.get(at + 1) is some(next) and next.may_reach(@length, @shortlist.bar)
+  @move_to(at + 1, stock, availability)
 }
 
 // Taken in turn, dozens of items would get onto the list and be pushed off again. So the bar is

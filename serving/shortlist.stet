@@ -57,8 +57,9 @@ pub type Shortlist {
   pile: List<u64> = [],
   pub readonly count: Count,
 
-  // An item that scores less than this can't get in.
+  // An item that scores less than this can't get in, and nor can one that ties from a later row.
   pub readonly bar: F32 = lowest,
+  pub readonly bar_row: u32 = 0,
   pub readonly offered: ProofOnly<List<u32>> = proof_only([]),
 }
   claim @bar == lowest or @is_full()
@@ -116,6 +117,10 @@ pub inline fn Shortlist.bar_among(self, scores: Lanes) -> F32 {
   larger(bars, turned(bars, 1))[0]
 }
 
+pub inline fn Shortlist.may_take(self, row: u32, score: F32) -> Bool {
+  beats(score, row, @bar, @bar_row)
+}
+
 // No model is known to give a score that isn't finite. Such an item would go last, and not be lost.
 pub inline fn Shortlist.offer(edit self, row: u32, any_score: F32) {
   proved require not @offered.has(row)
@@ -126,7 +131,7 @@ pub inline fn Shortlist.offer(edit self, row: u32, any_score: F32) {
 
   (scores, rows) = inserted(@scores, @rows, row, score)
   (@scores, @rows) = (scores, rows)
-  @bar = @scores[@count - 1]
+  (@bar, @bar_row) = (@scores[@count - 1], @rows[@count - 1])
   @offered = proof_only(@offered + [row])
 }
 
@@ -190,12 +195,12 @@ fn Shortlist.add_to_pile(edit self, candidate: Candidate) {
   claim @offered == old @offered + [candidate.row] and @count == old @count
 
   @offered = proof_only(@offered + [candidate.row])
-  if candidate.score < @bar { return }
+  if not @may_take(candidate.row, candidate.score) { return }
 
   @pile.push(candidate.key())
   if @pile.size == @count or @pile.size - @count == @count {
     cut(edit @pile, @count, @offered)
-    @bar = score_in(@pile[@count - 1])
+    (@bar, @bar_row) = (score_in(@pile[@count - 1]), row_in(@pile[@count - 1]))
   }
 }
 

@@ -2,16 +2,26 @@
 
 import ../choices { ItemId }
 import ../history/numbering { most_ids }
+import ../numeric/links { is_rising }
 import ../numeric/profiles { Profiles }
 import ../numeric/shelf { Shelf }
 
 pub const nowhere = u32.max_value()
 
 // A shelf, and where on it each row of the catalog is.
-pub type Stock { pub readonly shelf: Shelf, pub readonly places: List<u32> }
-  where places.size <= most_ids
+pub type Stock {
+  pub readonly shelf: Shelf,
+  pub readonly places: List<u32>,
+
+  // The shelf's rows, bestsellers first. It's empty if `places` is.
+  pub readonly by_sales: List<u32>,
+} where places.size <= most_ids
   claim @shelf.rows.all_distinct(row => row)
   claim @places.is_empty() or are_places_of(@places, @shelf.rows)
+  claim is_rising(@by_sales)
+  claim every row: u32 {
+    @by_sales.has(row) == (row < @places.size and @places[row] != nowhere)
+  }
 
 spec fn are_places_of(places: [u32], rows: [u32]) -> Bool {
   rows.size <= most_ids
@@ -36,7 +46,25 @@ pub fn Stock.of(items: Profiles, lengths: [F64], take rows: List<u32>) -> Stock 
     places[row] = u32(place)
   }
 
-  Stock { shelf: Shelf.of(items, lengths, rows), places }
+  Stock { shelf: Shelf.of(items, lengths, rows), by_sales: shelved_rows(places), places }
+}
+
+fn shelved_rows(places: [u32]) -> List<u32> {
+  require places.size <= most_ids
+
+  claim is_rising(result)
+  claim every row: u32 {
+    result.has(row) == (row < places.size and places[row] != nowhere)
+  }
+
+  var rows = List<u32>()
+  for at, place in places {
+    invariant every row: u32 { rows.has(row) == (row < at and places[row] != nowhere) }
+
+    if place != nowhere { rows.push(u32(at)) }
+  }
+
+  rows
 }
 
 // A stock for one person, which must have nothing that they've chosen. Making it takes no time for
@@ -46,7 +74,7 @@ pub fn Stock.of_unchosen(items: Profiles, lengths: [F64], take rows: List<u32>) 
   proved require rows.all_distinct(row => row) and every row in rows { row < items.count }
   claim result.shelf.rows == rows and result.is_of(items)
 
-  Stock { shelf: Shelf.of(items, lengths, rows), places: [] }
+  Stock { shelf: Shelf.of(items, lengths, rows), places: [], by_sales: [] }
 }
 
 pub inline fn Stock.size(self) -> Size { @shelf.rows.size }

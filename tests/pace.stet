@@ -76,6 +76,32 @@ fn check_growth(history: [Choice]) {
   )
 }
 
+// Each loner chose one item that nobody else did, so all of their scores are 0. Their lists should
+// be no slower than other people's, even if only the worst sellers are available.
+fn check_loners(history: [Choice]) {
+  own = List.filled_by(20_000, at => Choice {
+    user: UserId(-1 - at),
+    item: ItemId(item_count + at),
+  })
+
+  model = tastes.train(history + own, Settings { sweeps: 5 })
+  (regulars, loners) = (model.users()[..5000], own[..5000].map(choice => choice.user))
+  everything = Set.of((history + own).map(choice => choice.item))
+  for available in [everything, Set.of(own[19_500..].map(choice => choice.item))] {
+    for count in [10, 40] {
+      lists = model.suggest_for_each(loners, available, count)
+      if lists.any(list => list.any(each => each.score != 0)) { panic("a loner's scores are 0") }
+
+      check(
+        "loners' lists of {count} from {available.size} items",
+        2,
+        () => model.suggest_for_each(regulars, everything, count),
+        () => model.suggest_for_each(loners, available, count),
+      )
+    }
+  }
+}
+
 fn main() {
   history = made_up_history()
 
@@ -86,4 +112,5 @@ fn main() {
 
   check_settings(history, Settings { regularization: 500, boost: 0, sweeps: 20 })
   check_growth(history)
+  check_loners(history)
 }
