@@ -209,6 +209,8 @@ fn Catalog.unchosen_rows(self, available: Set<ItemId>, links: Row) -> List<u32> 
     if @row_of(item) is some(row) and not links.has(row) { rows.push(row) }
   }
 
+  // If the better sellers came last, then among scores of 0 each would push another off the list.
+  if rows.size > 1 and rows[0] > rows[rows.size - 1] { rows.reverse() }
   rows
 }
 

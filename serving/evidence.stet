@@ -4,7 +4,16 @@
 // The least F32 that isn't below 0.000001. The literal 1e-6 would be rounded down.
 pub const least_evidence: F32 = 1.0000001e-6
 
+pub inline fn is_noise(score: F32) -> Bool { score.abs() < least_evidence }
+
 // Returns the score that's shown, and by which a list is picked.
 pub inline fn without_noise(score: F32) -> F32 {
-  if score.abs() < least_evidence { 0 } else { score }
+  if is_noise(score) { 0 } else { score }
+}
+
+// Orders items as a list does, by one number. So thousands of items that tie at 0 can be ruled out
+// by a comparison, like any others. Noise is replaced by a number that falls with the row, and is
+// still noise for the last row that a u32 has. Far rows may be rounded to the same one.
+pub inline fn standing(score: F32, row: u32) -> F32 {
+  if is_noise(score) { F32(row) * -1e-16 } else { score }
 }

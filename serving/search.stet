@@ -2,9 +2,9 @@
 
 import masks
 import ../numeric/cholesky { Quad }
-import ../numeric/lanes { lane_count, larger }
-import ../numeric/shelf { block_size }
-import ./evidence { least_evidence, without_noise }
+import ../numeric/lanes { Lanes, lane_count, larger }
+import ../numeric/shelf { Block, block_size }
+import ./evidence { is_noise, least_evidence, standing }
 import ./marks { Marks }
 import ./shortlist { Candidate, Count, Shortlist, is_pick, lowest }
 import ./stock { Availability, Stock, nowhere }
@@ -161,10 +161,13 @@ inline fn Search.move_to(edit self, at: Size, stock: Stock, availability: Availa
 
   @is_open = false
   block = stock.shelf.blocks.get(at) else return
-  if not block.may_reach(@length, @shortlist.bar) { return }
-
-  @is_open = block.may_reach(@length, least_evidence) or stock.places.is_empty()
-  if not @is_open { @offer_bestsellers(at * block_size, stock, availability) }
+  if @shortlist.bar > 0 or stock.places.is_empty() {
+    @is_open = block.may_reach(@length, @shortlist.bar)
+  } else if block.may_reach(@length, least_evidence) {
+    @is_open = true
+  } else {
+    @offer_bestsellers(at * block_size, stock, availability)
+  }
 }
 
 // The profiles from this place on are so short that every score is 0, so the first rows win.
@@ -187,10 +190,11 @@ inline fn Search.offer_bestsellers(
           and @may_offer(place, stock, availability))
     }
 
-    if not @shortlist.may_take(row, 0) { return }
+    if not @shortlist.may_take_zero(row) { return }
     place = stock.places[row]
-    if place < start or @marks.is_set(place) { continue }
-    if availability.allows(row) { @shortlist.offer(row, 0) }
+    if place >= start and availability.allows(row) and not @marks.is_set(place) {
+      @shortlist.offer(row, 0)
+    }
   }
 }
 
@@ -211,7 +215,7 @@ pub inline fn Search.advance(
   if at < head_size {
     @consider_head(scores[..at + 1], stock, availability)
   } else {
-    likely = reaching(scores[head_size - 1], @shortlist.bar)
+    likely = reaching(scores[head_size - 1], stock.shelf.blocks[at], @bar_standing())
     @offer_each(at, likely, scores[head_size - 1], stock, availability)
   }
 
@@ -243,11 +247,11 @@ inline fn Search.consider_head(
           and has_bit(likely[place / block_size], place % block_size))
     }
 
-    likely[at] = reaching(scores[at], guess)
+    likely[at] = reaching(scores[at], stock.shelf.blocks[at], guess)
     @offer_each(at, likely[at], scores[at], stock, availability)
   }
 
-  if @shortlist.bar >= guess { return }
+  if @bar_standing() >= guess { return }
   for at in 0..scores.size {
     // The guess was too high, so this pass offers what the first one skipped.
     invariant @covers(at * block_size, stock, availability)
@@ -258,21 +262,45 @@ inline fn Search.consider_head(
           and has_bit(likely[place / block_size], place % block_size))
     }
 
-    rest = without(reaching(scores[at], @shortlist.bar), likely[at])
+    rest = without(reaching(scores[at], stock.shelf.blocks[at], @bar_standing()), likely[at])
     @offer_each(at, rest, scores[at], stock, availability)
   }
+}
+
+// An item whose standing is below this can't get onto the list.
+inline fn Search.bar_standing(self) -> F32 {
+  if @shortlist.bar == 0 { standing(0, @shortlist.bar_row()) } else { @shortlist.bar }
 }
 
 inline fn Search.guess_bar(self, scores: [Quad], stock: Stock) -> F32 {
   proved require scores.size <= stock.shelf.blocks.size
     and @marks.block_count() == stock.shelf.blocks.size
 
+  // Sixteen scores say nothing of a longer list's bar, so its items are left to the second pass.
+  if @shortlist.count > lane_count { return F32.infinity() }
+
+  guess = @bar_among(scores.size, stock, (at, c) => scores[at][c])
+  if not is_noise(guess) { return guess }
+  @bar_among(scores.size, stock, (at, c) => standings(scores[at], stock.shelf.blocks[at], c))
+}
+
+// Returns the bar that each lane's best number would set. `quarter` has sixteen numbers of a block.
+inline fn Search.bar_among(
+  self,
+  block_count: Size,
+  stock: Stock,
+  quarter: fn(Int, Int) -> Lanes,
+) -> F32 {
+  proved require block_count <= stock.shelf.blocks.size
+    and @marks.block_count() == stock.shelf.blocks.size
+    and @shortlist.count <= lane_count
+
   var best = [lowest; lane_count]
-  for at, quad in scores {
+  for at in 0..block_count {
     allowed = without(stock.shelf.blocks[at].filled, @marks.in_block(at))
     for c in 0..4 {
       bits = u32.wrap(allowed >> (c * lane_count))
-      var own = copy quad[c]
+      var own = quarter(at, c)
       for k in 0..lane_count {
         own[k] = if bits & (u32(1) << k) != 0 { own[k] } else { lowest }
       }
@@ -281,7 +309,7 @@ inline fn Search.guess_bar(self, scores: [Quad], stock: Stock) -> F32 {
     }
   }
 
-  without_noise(@shortlist.bar_among(best))
+  @shortlist.bar_among(best)
 }
 
 // Offers the allowed items among these places of a block.
@@ -363,14 +391,32 @@ inline fn without(bits: u64, others: u64) -> u64 {
   bits & ~others
 }
 
-// Returns a bit for each score that may not be below `bar`, once its noise is gone.
-inline fn reaching(scores: Quad, bar: F32) -> u64 {
+// Returns the standings of quarter `c` of a block.
+inline fn standings(scores: Quad, block: Block, c: Size) -> Lanes {
+  require c < 4
+
+  var own = copy scores[c]
+  for k in 0..lane_count { own[k] = standing(own[k], block.rows[c * lane_count + k]) }
+  own
+}
+
+// Returns a bit for each item whose standing isn't below `bar`. Unless that's noise, a score is on
+// the same side of it as its standing.
+inline fn reaching(scores: Quad, block: Block, bar: F32) -> u64 {
   claim bar > lowest or result == u64.max_value()
 
-  least = if bar == 0 { -least_evidence } else { bar }
+  if is_noise(bar) {
+    not_below(bar, c => standings(scores, block, c))
+  } else {
+    not_below(bar, c => scores[c])
+  }
+}
+
+inline fn not_below(bar: F32, quarter: fn(Int) -> Lanes) -> u64 {
   var bits: u64 = 0
   for c in 0..4 {
-    bits |= u64(masks.bitmask_x16(k => not (scores[c][k] < least))) << (c * lane_count)
+    numbers = quarter(c)
+    bits |= u64(masks.bitmask_x16(k => not (numbers[k] < bar))) << (c * lane_count)
   }
 
   bits

@@ -57,9 +57,8 @@ pub type Shortlist {
   pile: List<u64> = [],
   pub readonly count: Count,
 
-  // An item that scores less than this can't get in, and nor can one that ties from a later row.
+  // An item that scores less than this can't get in.
   pub readonly bar: F32 = lowest,
-  pub readonly bar_row: u32 = 0,
   pub readonly offered: ProofOnly<List<u32>> = proof_only([]),
 }
   claim @bar == lowest or @is_full()
@@ -97,7 +96,7 @@ pub fn Shortlist.new(count: Count) -> Shortlist {
 
 // Returns the score that would be the bar, if the list were picked from just these sixteen.
 pub inline fn Shortlist.bar_among(self, scores: Lanes) -> F32 {
-  if @count > lane_count { return lowest }
+  require @count <= lane_count
 
   var as_good = [u32(0); lane_count], bars = [lowest; lane_count]
   for other in 0..lane_count {
@@ -117,8 +116,15 @@ pub inline fn Shortlist.bar_among(self, scores: Lanes) -> F32 {
   larger(bars, turned(bars, 1))[0]
 }
 
-pub inline fn Shortlist.may_take(self, row: u32, score: F32) -> Bool {
-  beats(score, row, @bar, @bar_row)
+// Returns the row of the item that set the bar. One that ties from a later row can't get in.
+pub inline fn Shortlist.bar_row(self) -> u32 {
+  proved require @bar != lowest
+
+  if @count > lane_count { row_in(@pile[@count - 1]) } else { @rows[@count - 1] }
+}
+
+pub inline fn Shortlist.may_take_zero(self, row: u32) -> Bool {
+  @bar < 0 or (@bar == 0 and row < @bar_row())
 }
 
 // No model is known to give a score that isn't finite. Such an item would go last, and not be lost.
@@ -131,7 +137,7 @@ pub inline fn Shortlist.offer(edit self, row: u32, any_score: F32) {
 
   (scores, rows) = inserted(@scores, @rows, row, score)
   (@scores, @rows) = (scores, rows)
-  (@bar, @bar_row) = (@scores[@count - 1], @rows[@count - 1])
+  @bar = @scores[@count - 1]
   @offered = proof_only(@offered + [row])
 }
 
@@ -195,12 +201,12 @@ fn Shortlist.add_to_pile(edit self, candidate: Candidate) {
   claim @offered == old @offered + [candidate.row] and @count == old @count
 
   @offered = proof_only(@offered + [candidate.row])
-  if not @may_take(candidate.row, candidate.score) { return }
+  if candidate.score < @bar { return }
 
   @pile.push(candidate.key())
   if @pile.size == @count or @pile.size - @count == @count {
     cut(edit @pile, @count, @offered)
-    (@bar, @bar_row) = (score_in(@pile[@count - 1]), row_in(@pile[@count - 1]))
+    @bar = score_in(@pile[@count - 1])
   }
 }
 

@@ -102,6 +102,30 @@ fn check_loners(history: [Choice]) {
   }
 }
 
+// A club's members all chose the same three items, and nothing else. Their profiles are long, so
+// every other item has to be scored before it's known to tie at 0.
+fn check_club(history: [Choice]) {
+  own = List.filled_by(15_000, at => Choice {
+    user: UserId(-1 - at / 3),
+    item: ItemId(item_count + at % 3),
+  })
+
+  model = tastes.train(history + own, Settings { sweeps: 15 })
+  (regulars, members) = (model.users()[..5000], Set.of(own.map(choice => choice.user)).keys())
+  available = Set.of(List.filled_by(2000, at => ItemId(15_000 + at)))
+  for count in [10, 40] {
+    lists = model.suggest_for_each(members, available, count)
+    if lists.any(list => list.any(each => each.score != 0)) { panic("a member's scores are 0") }
+
+    check(
+      "a club's lists of {count}",
+      2,
+      () => model.suggest_for_each(regulars, available, count),
+      () => model.suggest_for_each(members, available, count),
+    )
+  }
+}
+
 fn main() {
   history = made_up_history()
 
@@ -113,4 +137,5 @@ fn main() {
   check_settings(history, Settings { regularization: 500, boost: 0, sweeps: 20 })
   check_growth(history)
   check_loners(history)
+  check_club(history)
 }
