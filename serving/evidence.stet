@@ -6,6 +6,11 @@ pub const least_evidence: F32 = 1.0000001e-6
 
 pub inline fn is_noise(score: F32) -> Bool { score.abs() < least_evidence }
 
+// It's 0, or else it's evidence.
+pub spec fn is_clean(score: F32) -> Bool {
+  score == 0 or score >= least_evidence or score <= -least_evidence
+}
+
 // Returns the score that's shown, and by which a list is picked.
 pub inline fn without_noise(score: F32) -> F32 {
   if is_noise(score) { 0 } else { score }

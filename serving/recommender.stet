@@ -12,7 +12,9 @@ import ./catalog { Suggestion }
 import ./lineup { Lineup }
 import ./model { Model }
 import ./reasons { Explainer }
-import ./rules { has_own_reasons, is_fair, is_full, is_in_order, is_right, still_open }
+import ./rules {
+  has_no_tiny_score, has_own_reasons, is_fair, is_full, is_in_order, is_right, still_open,
+}
 import ./shortlist { Count, is_pick }
 import ./stock { Stock }
 
@@ -93,6 +95,7 @@ pub fn Recommender.suggest(
   claim is_full(result, count, available, @history(user), @ranking())
   claim is_in_order(result, @ranking())
   claim has_own_reasons(result, @history(user))
+  claim has_no_tiny_score(result)
 
   @suggest_for_newcomer(@history(user), available, count, reason_count)
 }
@@ -109,6 +112,7 @@ pub fn Recommender.suggest_for_newcomer(
   claim is_full(result, count, available, chosen, @ranking())
   claim is_in_order(result, @ranking())
   claim has_own_reasons(result, chosen)
+  claim has_no_tiny_score(result)
 
   if count == 0 { return [] }
   @model.catalog.suggest(chosen, available, count, reason_count)
@@ -129,6 +133,7 @@ pub fn Recommender.suggest_for_each(
       and is_full(list, count, available, @history(users[at]), @ranking())
       and is_in_order(list, @ranking())
       and has_own_reasons(list, @history(users[at]))
+      and has_no_tiny_score(list)
   }
 
   // For a few people, shelving the available items would take longer than serving them.

@@ -50,7 +50,14 @@ pub spec fn has_own_reasons(list: [Suggestion], chosen: [ItemId]) -> Bool {
   }
 }
 
-// All four of those.
+// No score but 0 is nearer to zero than 0.000001.
+pub spec fn has_no_tiny_score(list: [Suggestion]) -> Bool {
+  every each in list {
+    each.score == 0 or F64(each.score) >= 0.000001 or F64(each.score) <= -0.000001
+  }
+}
+
+// All five of those.
 pub spec fn is_right(
   list: [Suggestion],
   count: Int,
@@ -64,6 +71,7 @@ pub spec fn is_right(
     and is_full(list, count, available, chosen, ranking)
     and is_in_order(list, ranking)
     and has_own_reasons(list, chosen)
+    and has_no_tiny_score(list)
 }
 
 // The items that are available and weren't chosen, in the same order.

@@ -2,7 +2,7 @@
 
 import sorted/numbers
 import ../numeric/lanes { Lanes, lane_count, larger, turned }
-import ./evidence { without_noise }
+import ./evidence { is_clean, without_noise }
 
 // `row` is the item's position in the catalog.
 pub data Candidate { row: u32, score: F32 }
@@ -13,9 +13,10 @@ pub spec fn Candidate.is_before(self, other: Candidate) -> Bool {
 }
 
 // The list has different rows from the pool, best first. It has `count` of them, or else them all.
+// No score is noise.
 pub spec fn is_pick(list: [Candidate], pool: [u32], count: Int) -> Bool {
   list.all_distinct(each => each.row)
-    and (every each in list { pool.has(each.row) })
+    and (every each in list { pool.has(each.row) and is_clean(each.score) })
     and (every j in 0..list.size {
       every i in 0..j { list[i].is_before(list[j]) }
     })
@@ -29,7 +30,7 @@ pub spec fn is_pick(list: [Candidate], pool: [u32], count: Int) -> Bool {
 // those tie.
 fn Candidate.key(self) -> u64 {
   claim row_in(result) == @row
-  claim if @score.is_finite() { is_key(result) }
+  claim if @score.is_finite() and is_clean(@score) { is_key(result) }
 
   (u64(~(@score + 0).ordered_bits()) << 32) | u64(@row)
 }
@@ -43,7 +44,7 @@ inline fn Candidate.of_key(key: u64) -> Candidate {
 }
 
 spec fn is_key(key: u64) -> Bool {
-  score_in(key).is_finite() and score_in(key).bits() != 0x8000_0000
+  score_in(key).is_finite() and score_in(key).bits() != 0x8000_0000 and is_clean(score_in(key))
 }
 
 pub const lowest = -F32.infinity()
@@ -72,7 +73,9 @@ pub spec fn Shortlist.is_full(self) -> Bool { @offered.size >= @count }
 // A lane is filled for each row that was offered, while any is left.
 spec fn are_lanes_of(scores: Lanes, rows: [u32; lane_count], offered: [u32]) -> Bool {
   size = min(offered.size, lane_count)
-  (every k in 0..size { scores[k].is_finite() and offered.has(rows[k]) })
+  (every k in 0..size {
+    scores[k].is_finite() and is_clean(scores[k]) and offered.has(rows[k])
+  })
     and (every k in size..lane_count { scores[k] == lowest })
     and every j in 0..size {
       every i in 0..j {
@@ -197,6 +200,7 @@ inline fn inserted(
 fn Shortlist.add_to_pile(edit self, candidate: Candidate) {
   proved require @count > lane_count
     and candidate.score.is_finite()
+    and is_clean(candidate.score)
     and not @offered.has(candidate.row)
   claim @offered == old @offered + [candidate.row] and @count == old @count
 
