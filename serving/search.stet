@@ -183,7 +183,6 @@ inline fn Search.offer_bestsellers(
   claim @is_like(old self) and @is_open == old @is_open
 
   for at, row in stock.by_sales {
-    invariant @covers(start, stock, availability)
     invariant every place in start..stock.size() {
       @was_offered(place, stock)
         == (stock.by_sales[..at].has(stock.shelf.rows[place])

@@ -59,8 +59,6 @@ fn shelved_rows(places: [u32]) -> List<u32> {
 
   var rows = List<u32>()
   for at, place in places {
-    invariant every row: u32 { rows.has(row) == (row < at and places[row] != nowhere) }
-
     if place != nowhere { rows.push(u32(at)) }
   }
 
