@@ -35,11 +35,13 @@ Ids are your own numbers. `available` is a `Set<ItemId>` that you pass on each c
 | `model.suggest_for_newcomer(chosen, available, count)` | Does it for someone who has chosen these items, and has no id. |
 | `model.record(choice)` | Adds a choice that was made since training, by an old user or a new one. It counts at once. |
 | `model.bestsellers(user, available, count)` | Returns the items that most people chose, apart from the user's own. |
-| `model.history(user)`, `user_profile(user)`, `item_profile(item)` | Show what the model holds. A score is the dot product of two profiles. |
+| `model.history(user)`, `user_profile(user)`, `item_profile(item)` | Show what the model holds. A score is the dot product of two profiles, unless that's tiny (see below). |
 | `Split.at_random(history, share)`, `Split.by_time(earlier, later)` | Hold choices back for testing. |
 | `tastes.compare(split, available, count, settings)` | Trains on the rest, and says how many held-back choices the suggestions find, and how many the bestsellers do. The result prints as a table. |
 
 Someone with no history gets the bestsellers. An item that nobody had chosen when the model was trained isn't offered until it's trained again.
+
+**Tiny scores count as no evidence.** A score that's nearer to zero than 0.000001, on either side, is exactly 0. Such items come after every positive score and before every negative one, with the better seller first, so someone whose scores are all that small gets the bestsellers. A past choice that added less than 0.000001 isn't given as a reason, even if that leaves a suggestion with none. This holds for every personal list, including those that `compare` counts. No cutoff can tell all noise from evidence: noise can stay above this one, as it does after few sweeps.
 
 | Setting | Default | Meaning |
 |-|-|-|
@@ -58,7 +60,8 @@ These hold for every history and every setting, whatever the scores come to.
 - It has no unavailable item, no item that the person has chosen, and no item twice.
 - It's as long as was asked for, or else it has every available item that training saw and the person hasn't chosen.
 - It's in order of the scores that it shows, and a tie goes to the better seller.
-- Each reason is one of that person's own choices, with a contribution above zero.
+- No score but 0 is nearer to zero than 0.000001.
+- Each reason is one of that person's own choices, with a contribution of at least 0.000001.
 
 **Histories and bestsellers**
 - After `train`, each user's history is exactly their choices, in the order given. `record` adds a choice to its user's history, and changes nobody else's.
@@ -77,7 +80,8 @@ These hold for every history and every setting, whatever the scores come to.
 The proofs say nothing about what the scores are, so they stop short of these.
 - **Scores and the reasons' contributions are within 0.001 of a plain version's,** which works from the same item profiles in 64 bits (tests/plain.stet). A score is usually between 0 and 1. The largest difference that was seen is under 0.000001 on the benchmark, and under 0.0003 on histories that were made to be hard, with up to 300,000 items for one person.
 - **A whole run, from the choices to the scores, is within 0.0001 of the textbook method,** which shares only the random profiles that it starts from. That's tested on 4,000 users and 2,200 items at the default settings, on 600 users and 400 items at ranks 8, 40 and 70, and with crowds of up to 100,000 who all choose the same few items. The largest difference there is under 0.00001. **It doesn't hold with a rank above the number of items and a small regularization.** There the method itself magnifies rounding, and a difference of 0.02 has been seen.
-- **A list has the best items, and no better one is left out.** A search stops once the remaining profiles are too short to matter. Tests compare that with a plain sort and with a search of everything, and try its margins for rounding and underflow.
+- **A list has the best items, and no better one is left out.** A search stops once the remaining profiles are too short to matter. If they can only score 0, it takes the bestsellers among them. Tests compare that with a plain sort and with a search of everything, and try its margins for rounding and underflow.
+- Only the scores and reasons under the cutoff are lost to it, and a short list is the start of a longer one.
 - The reasons are the past choices that added most, largest first, and no more than were asked for.
 - `suggest_for_each` gives just what `suggest` would, and the answers don't depend on the order of the choices or the number of cores.
 - `model.users()` has everyone who has chosen anything, and `train` succeeds at any sensible regularization.
@@ -94,6 +98,6 @@ The proofs say nothing about what the scores are, so they stop short of these.
 | Splitting and comparing | 1.5 s | 5.2 s |
 | One request | 0.011 ms | 0.011 ms |
 
-It takes 620 MB at most, of which the caller's own history and split are about half. With only AVX2, training and listing take about twice as long. Lists take about ten times as long where the items are all equally popular, since fewer can be ruled out without a score. Time an optimized build, since a development build is dozens of times slower.
+It takes 620 MB at most, of which the caller's own history and split are about half. With only AVX2, training and listing take about twice as long. Lists take about ten times as long where the items are all equally popular, since fewer can be ruled out without a score. Someone whose scores are all 0 takes no longer than other people do, in the shops that test/pace.sh tries. Time an optimized build, since a development build is dozens of times slower.
 
 history/ groups and counts the choices, numeric/ has the training and the vector code, serving/ picks and explains the suggestions, and testing/ has the splits and the comparison.
