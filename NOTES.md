@@ -10,8 +10,10 @@ None.
 4. Everyone gets their best items, best first, and as many as were asked for while any are left. A short list is the start of the longer one.
 5. Scores match those of a plain version, within the tolerance that README.md states.
 6. The reasons for a suggestion are the person's own past choices that added most to its score.
-7. Choices that are held back for testing never influence training, or the bestsellers that it's compared with.
+7. Choices that are held back for testing never influence training, or the bestsellers that it's compared with. Nor do they influence a trial's report, or the settings that it chooses.
 8. No score but 0 is nearer to zero than 0.000001, and no reason added less than that.
+9. A trial's winner had at least as many hits as every candidate, and a candidate only wins with more than the bestsellers.
+10. The same choices and arguments give the same report and model, in any order of the history and on any number of cores.
 
 ## Other rules
 - A pair that was chosen n times has a confidence of 1 + boost × log2(1 + n). One that wasn't has 1.
@@ -25,6 +27,9 @@ None.
 - An item whose score isn't a finite number goes last, with the lowest score that an F32 has. No model is known to give one.
 - A number in a profile that has shrunk below 10⁻¹⁸ becomes 0.
 - A rank above the number of items is accepted as given.
-- The same choices and settings give the same model, in any order and on any number of cores.
 - A comparison counts each held-back pair once. It leaves out those of unavailable items, and fails if none is left. One of an item that training never saw is a miss for both kinds of list.
 - `Split.by_time` drops a later choice that repeats an earlier one.
+- A trial's seed only picks the pairs that are set aside. Each candidate is trained with the seed in its own settings.
+- A trial's split is a random one, whose seed is made from the trial's seed and the number of choices. So existing calls can repeat it, and it's still independent of a split that the history came from, even an earlier trial's. One more choice gives a new draw.
+- If the bestsellers win, every profile is a single 0.
+- Comparing with chosen settings refuses a split with nothing to test on at once, ahead of a trial's own three refusals.
