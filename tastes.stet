@@ -67,7 +67,7 @@ pub fn compare(
 ) -> Comparison fails TooLittleRegularization | NothingToTest {
   // Held-back choices reach training neither as choices nor through its settings.
   claim before model.learn(trained_on, used) {
-    trained_on == split.training and identical(used, settings)
+    trained_on == split.training and identical(used, some(settings))
   }
 
   // Both kinds of list are proved fair and full for what their trial is given, which is just this.

@@ -7,6 +7,7 @@ import ../history/numbering { Numbering }
 import ../history/popularity { is_ranking }
 import ../history/table { Table, are_links_of, are_rows_for }
 import ../numeric/links { Links, Row }
+import ../numeric/profiles { Profiles }
 import ../numeric/training { Settings }
 import ./catalog { Catalog }
 
@@ -20,22 +21,29 @@ pub type Model {
   claim are_rows_for(@trained_on, @by_user, @rows, @catalog.numbering.ids)
   claim is_ranking(@catalog.numbering.ids, @trained_on)
 
-pub fn Model.of(take table: Table, trained_on: ProofOnly<Histories>, settings: Settings) -> Model {
+// Without settings, it learns nothing but the bestsellers. Every profile is then a single 0, so all
+// of the items tie, and the better sellers come first.
+pub fn Model.of(take table: Table, trained_on: ProofOnly<Histories>, settings: Settings?) -> Model {
   proved require table.is_of(trained_on)
   claim if succeeds { identical(result.trained_on, trained_on) }
 
   // It's trained with the caller's settings, and serves with the boost that it was trained with.
-  claim before training.learn_items(_, _, used) { identical(used, settings) }
-  claim if succeeds { identical(result.catalog.boost, settings.boost) }
+  claim before training.learn_items(_, _, used) { identical(some(used), settings) }
+  claim if succeeds and settings is some(given) { identical(result.catalog.boost, given.boost) }
 
   Table { items, by_user, rows } = take table
-  profiles = training.learn_items(by_user, items.ids.size, settings)
-  Model { catalog: Catalog.new(items, profiles, settings.boost), by_user, rows, trained_on }
+  profiles = if settings is some(given) {
+    training.learn_items(by_user, items.ids.size, given)
+  } else {
+    Profiles.zeros(items.ids.size, 1)
+  }
+
+  Model { catalog: Catalog.new(items, profiles, settings?.boost else 0), by_user, rows, trained_on }
 }
 
 // Trains without keeping the histories, which would take more memory than training does. Returns
 // the users' numbers too.
-pub fn learn(choices: [Choice], settings: Settings) -> (Numbering, Model) {
+pub fn learn(choices: [Choice], settings: Settings?) -> (Numbering, Model) {
   claim if succeeds { result.0.ids == result.1.trained_on.users.ids }
   claim if succeeds { result.1.trained_on.are_of(choices) }
   claim before Model.of(_, _, used) { identical(used, settings) }

@@ -34,7 +34,8 @@ pub type Recommender {
 pub spec fn Recommender.ranking(self) -> [ItemId] { @model.catalog.ranking() }
 
 // Learns from a history, in any order. Fails only if the regularization is far too small for it.
-pub fn train(choices: [Choice], settings: Settings = Settings {}) -> Recommender {
+// Without settings, everyone gets the bestsellers.
+pub fn train(choices: [Choice], settings: Settings?) -> Recommender {
   claim if succeeds {
     every choice in choices { result.history(choice.user).has(choice.item) }
   }

@@ -48,12 +48,13 @@ pub NothingToTest is Shown {
 }
 
 // A held-back choice of an unavailable item isn't counted, since neither list may have it. One of
-// an item that training never saw is a miss for both.
+// an item that training never saw is a miss for both. Without settings, the personal lists are the
+// bestsellers too.
 pub fn compare(
   split: Split,
   available: Set<ItemId>,
   count: Size,
-  settings: Settings,
+  settings: Settings?,
 ) -> Comparison {
   // The model is trained on the training part alone. It has no way to be told more afterward.
   claim before model.learn(choices, used) {
