@@ -48,11 +48,19 @@ pub fn learn(choices: [Choice], settings: Settings?) -> (Numbering, Model) {
   claim if succeeds { result.1.trained_on.are_of(choices) }
   claim before Model.of(_, _, used) { identical(used, settings) }
 
+  (users, table, trained_on) = prepare(choices)
+  (users, Model.of(table, trained_on, settings))
+}
+
+// The part of `learn` that's the same for any settings.
+pub fn prepare(choices: [Choice]) -> (Numbering, Table, ProofOnly<Histories>) {
+  claim result.0.ids == result.2.users.ids
+  claim result.1.is_of(result.2) and result.2.are_of(choices)
+
   grouped = Histories.of(choices)
   table = Table.of(grouped)
   trained_on: ProofOnly<Histories> = proof_only(grouped)
-  users = grouped.into_users()
-  (users, Model.of(table, trained_on, settings))
+  (grouped.into_users(), table, trained_on)
 }
 
 // The row has what this user had chosen by the time of training.

@@ -4,7 +4,9 @@ import parallel
 import unicode
 import ../choices { ItemId, UserId }
 import ../history/histories { Histories }
+import ../history/numbering { Numbering }
 import ../numeric/training { Settings }
+import ../numeric/whitening { TooLittleRegularization }
 import ../serving/lineup
 import ../serving/model { Model }
 import ./splitting { Split }
@@ -71,7 +73,38 @@ pub fn compare(
   if not split.held_back.any(choice => available.has(choice.item)) { fail NothingToTest {} }
 
   (users, learned) = model.learn(split.training, settings)
+  measure(learned, users, split, Histories.of(split.held_back), available, count)
+}
+
+// Returns what `compare` would for each candidate, or none for one that can't be trained. The
+// choices are only grouped once, and each model is dropped before the next is made.
+pub fn compare_each(
+  split: Split,
+  available: Set<ItemId>,
+  count: Size,
+  candidates: [Settings],
+) -> List<Comparison?> {
+  require split.held_back.any(choice => available.has(choice.item))
+
+  (users, table, trained_on) = model.prepare(split.training)
   held_back = Histories.of(split.held_back)
+  candidates.map(settings => {
+    learned = Model.of(table, trained_on, settings) catch TooLittleRegularization(_) { return none }
+    measure(learned, users, split, held_back, available, count)
+  })
+}
+
+fn measure(
+  learned: Model,
+  users: Numbering,
+  split: Split,
+  held_back: Histories,
+  available: Set<ItemId>,
+  count: Size,
+) -> Comparison {
+  proved require learned.trained_on.are_of(split.training)
+  proved require users.ids == learned.trained_on.users.ids
+
   trying = Trial.new(learned, split, available, count)
   size = lineup.group_size(held_back.count())
   group_count = held_back.count().ceil_div(size)
