@@ -31,14 +31,14 @@ pub data Comparison { users: Int, choices: Int, personal: Accuracy, bestsellers:
 pub Comparison is Shown {
   fn text(self) -> Text {
     heading: List<Text> = ["", "choices found", "users with a hit", "items offered"]
-    rows = [heading, @personal.cells("personal"), @bestsellers.cells("bestsellers")]
+    rows = [heading, @personal.cells(["personal"]), @bestsellers.cells(["bestsellers"])]
     "Held back: {@choices.with_noun("choice", "choices")} by {@users.with_noun("user", "users")}\n"
       + unicode.format_table(rows, [:left, :right, :right, :right]).trim_end()
   }
 }
 
-fn Accuracy.cells(self, name: Str) -> List<Text> {
-  [name, percent(@recall), percent(@hit_rate), @items_offered.with_commas()]
+internal fn Accuracy.cells(self, take first: List<Text>) -> List<Text> {
+  first + [percent(@recall), percent(@hit_rate), @items_offered.with_commas()]
 }
 
 fn percent(share: F64) -> Text { "{(100 * share).to_fixed(1)}%" }
