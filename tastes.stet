@@ -14,8 +14,10 @@ import ./serving/model
 import ./serving/reasons
 import ./serving/recommender
 import ./testing/comparison
+import ./testing/report
 import ./testing/splitting
 import ./testing/trial { Trial }
+import ./testing/tuning
 
 pub type UserId = choices.UserId
 pub type ItemId = choices.ItemId
@@ -37,6 +39,12 @@ pub type Share = splitting.Share
 pub type Comparison = comparison.Comparison
 pub type Accuracy = comparison.Accuracy
 pub type NothingToTest = comparison.NothingToTest
+
+pub type ListLength = tuning.ListLength
+pub type CannotTune = tuning.CannotTune
+pub type Report = report.Report
+pub type Entry = report.Entry
+pub type Winner = report.Winner
 
 // Learns from a history, in any order. Fails only if the regularization is far too small for it.
 pub fn train(history: [Choice], settings: Settings = Settings {}) -> Recommender
@@ -76,4 +84,18 @@ pub fn compare(
   }
 
   comparison.compare(split, available, count, settings)
+}
+
+// Tries each candidate on about a fifth of the history, with lists of `count`, and then learns from
+// all of it with the one that had the most hits. If none had more than the bestsellers, the model
+// gives everyone those.
+pub fn train_tuned(
+  history: [Choice],
+  available: Set<ItemId>,
+  count: ListLength,
+  seed: Int = 0,
+  candidates: [Settings] = [Settings {}],
+) -> (Recommender, Report) fails CannotTune | TooLittleRegularization {
+  found = tuning.choose(history, available, count, seed, candidates)
+  (recommender.train(history, found.settings()), found)
 }

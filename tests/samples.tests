@@ -36,3 +36,31 @@ pub fn three_tastes(seed: Int, user_count: Int, item_count: Int) -> List<Choice>
 
   choices
 }
+
+// Items 0 to 39 are in four clubs of ten. Each club has a user for each way of choosing five of its
+// items, and user 0 chose items 0 to 4.
+pub fn clubs() -> List<Choice> {
+  var choices = List<Choice>()
+  for club in 0..4 {
+    for bits in 0..1024 {
+      places = List.filled_by(10, place => place).filter(place => (bits >> place) & 1 == 1)
+      user = choices.size / 5
+      if places.size == 5 {
+        choices.extend(places.map(place => choice(user, 10 * club + place)))
+      }
+    }
+  }
+
+  choices
+}
+
+// Each user from 1 to 5,000 chose the primes under 100 that divide their number.
+pub fn primes() -> List<Choice> {
+  var choices = List<Choice>()
+  for item in 2..100 {
+    if List.filled_by(item - 2, at => at + 2).any(factor => item % factor == 0) { continue }
+    for user in item..=5000 by item { choices.push(choice(user, item)) }
+  }
+
+  choices
+}
