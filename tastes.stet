@@ -99,3 +99,20 @@ pub fn train_tuned(
   found = tuning.choose(history, available, count, seed, candidates)
   (recommender.train(history, found.settings()), found)
 }
+
+// Chooses settings as `train_tuned` would from the split's training part, and then compares with
+// them. The trial never sees the held-back choices, so the comparison doesn't flatter the winner.
+pub fn compare_tuned(
+  split: Split,
+  available: Set<ItemId>,
+  count: ListLength,
+  seed: Int = 0,
+  candidates: [Settings] = [Settings {}],
+) -> (Report, Comparison) fails CannotTune | TooLittleRegularization | NothingToTest {
+  // The comparison would refuse this too, but only after the whole trial.
+  if not comparison.can_test(split, available) { fail NothingToTest {} }
+
+  found = tuning.choose(split.training, available, count, seed, candidates)
+  result = comparison.compare(split, available, count, found.settings())
+  (found, result)
+}

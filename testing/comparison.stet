@@ -49,6 +49,10 @@ pub NothingToTest is Shown {
   fn text(self) -> Text { "no held-back choice is of an available item" }
 }
 
+pub fn can_test(split: Split, available: Set<ItemId>) -> Bool {
+  split.held_back.any(choice => available.has(choice.item))
+}
+
 // A held-back choice of an unavailable item isn't counted, since neither list may have it. One of
 // an item that training never saw is a miss for both. Without settings, the personal lists are the
 // bestsellers too.
@@ -70,7 +74,7 @@ pub fn compare(
     parts.training == split.training and identical(stock, available) and size == count
   }
 
-  if not split.held_back.any(choice => available.has(choice.item)) { fail NothingToTest {} }
+  if not can_test(split, available) { fail NothingToTest {} }
 
   (users, learned) = model.learn(split.training, settings)
   measure(learned, users, split, Histories.of(split.held_back), available, count)
@@ -84,7 +88,7 @@ pub fn compare_each(
   count: Size,
   candidates: [Settings],
 ) -> List<Comparison?> {
-  require split.held_back.any(choice => available.has(choice.item))
+  require can_test(split, available)
 
   (users, table, trained_on) = model.prepare(split.training)
   held_back = Histories.of(split.held_back)

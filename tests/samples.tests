@@ -38,12 +38,12 @@ pub fn three_tastes(seed: Int, user_count: Int, item_count: Int) -> List<Choice>
 }
 
 // Items 0 to 39 are in four clubs of ten. Each club has a user for each way of choosing five of its
-// items, and user 0 chose items 0 to 4.
+// items, in dictionary order, so user 0 chose items 0 to 4.
 pub fn clubs() -> List<Choice> {
   var choices = List<Choice>()
   for club in 0..4 {
-    for bits in 0..1024 {
-      places = List.filled_by(10, place => place).filter(place => (bits >> place) & 1 == 1)
+    for bits in reverse 0..1024 {
+      places = List.filled_by(10, place => place).filter(place => (bits >> (9 - place)) & 1 == 1)
       user = choices.size / 5
       if places.size == 5 {
         choices.extend(places.map(place => choice(user, 10 * club + place)))

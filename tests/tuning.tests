@@ -1,6 +1,7 @@
 import random
 import tastes {
-  CannotTune, Choice, ItemId, Report, Settings, Split, Suggestion, TooLittleRegularization, UserId,
+  CannotTune, Choice, ItemId, NothingToTest, Report, Settings, Split, Suggestion,
+  TooLittleRegularization, UserId,
 }
 import ./samples { choice, clubs, ids, items_below, primes, three_tastes }
 
@@ -99,9 +100,9 @@ test "a winner that can't be trained on the whole history fails as training does
   history = List.filled_by(1000, at => choice(at / 10, at % 40))
   fragile = Settings { rank: 6, regularization: 1e-300 }
   expect tastes.train(history, fragile) fails TooLittleRegularization {}
-  expect tastes.train_tuned(history, items_below(40), 3, each(0..3), [
-    fragile,
-  ]) fails TooLittleRegularization {}
+  (seed, all, split) = (each(0..3), items_below(40), Split.by_time(history, [choice(0, 39)]))
+  expect tastes.train_tuned(history, all, 3, seed, [fragile]) fails TooLittleRegularization {}
+  expect tastes.compare_tuned(split, all, 3, seed, [fragile]) fails TooLittleRegularization {}
 }
 
 test "a hundred pairs are enough, and repeats don't count toward them" {
@@ -151,4 +152,43 @@ test "a fifth is set aside from what a split left, even if it had the trial's ow
 test "another seed sets aside other pairs" {
   reports = [0, 1].map(seed => tastes.train_tuned(clubs(), items_below(40), 10, seed, quick).1)
   expect reports[0].candidates != reports[1].candidates
+}
+
+test "a comparison with chosen settings is the usual one with the winner's" {
+  (split, all) = (Split.at_random(clubs(), 0.2), items_below(40))
+  (report, result) = tastes.compare_tuned(split, all, 10, each(0..3), [defaults, rank_4])
+  expect 720 <= report.pairs <= 920 and report.winner == :candidate(1)
+  expect result == tastes.compare(split, all, 10, rank_4)
+  expect result.choices == 946 and result.personal.hits == 946
+}
+
+test "the held-back choices change the comparison, and never the report" {
+  (seed, all, candidates) = (each(0..3), items_below(40), [defaults, rank_4])
+  (_, alone) = tastes.train_tuned(clubs(), all, 5, seed, candidates)
+  expect alone.winner == :candidate(1)
+  for (item, hits) in [(5, 1), (39, 0)] {
+    split = Split.by_time(clubs(), [choice(0, item)])
+    (report, result) = tastes.compare_tuned(split, all, 5, seed, candidates)
+    expect report == alone and result.personal.hits == hits
+  }
+}
+
+test "if the bestsellers win, both rows of the comparison are theirs" {
+  (split, all) = (Split.at_random(primes(), 0.2), items_below(100))
+  (report, result) = tastes.compare_tuned(split, all, 3, each(0..3), [defaults])
+  expect report.winner == :bestsellers and result.personal == result.bestsellers
+  expect result.bestsellers == tastes.compare(split, all, 3).bestsellers
+}
+
+test "comparing refuses what a comparison does, and then what a trial does" {
+  (seed, all, later) = (each(0..3), items_below(40), [choice(0, 5)])
+  for untested in [Split.by_time(clubs(), []), Split.by_time(clubs(), [choice(0, 40)])] {
+    expect tastes.compare_tuned(untested, all, 5, seed, [defaults, rank_4]) fails NothingToTest {}
+    expect tastes.compare_tuned(untested, all, 5, seed, []) fails NothingToTest {}
+  }
+
+  (split, empty) = (Split.by_time(clubs(), later), Split.by_time([], later))
+  expect tastes.compare_tuned(split, all, 5, seed, []) fails CannotTune.no_candidates
+  expect tastes.compare_tuned(empty, all, 5, seed) fails CannotTune.too_few_pairs(0)
+  expect tastes.compare_tuned(split, all, 5, seed, [broken]) fails CannotTune.none_trained
 }
