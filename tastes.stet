@@ -46,6 +46,9 @@ pub type Report = report.Report
 pub type Entry = report.Entry
 pub type Winner = report.Winner
 
+// The settings that are tried unless you give others. The first are the defaults.
+pub const usual_candidates: List<Settings> = tuning.usual_candidates
+
 // Learns from a history, in any order. Fails only if the regularization is far too small for it.
 pub fn train(history: [Choice], settings: Settings = Settings {}) -> Recommender
     fails TooLittleRegularization {
@@ -94,7 +97,7 @@ pub fn train_tuned(
   available: Set<ItemId>,
   count: ListLength,
   seed: Int = 0,
-  candidates: [Settings] = [Settings {}],
+  candidates: [Settings] = usual_candidates,
 ) -> (Recommender, Report) fails CannotTune | TooLittleRegularization {
   found = tuning.choose(history, available, count, seed, candidates)
   (recommender.train(history, found.settings()), found)
@@ -107,7 +110,7 @@ pub fn compare_tuned(
   available: Set<ItemId>,
   count: ListLength,
   seed: Int = 0,
-  candidates: [Settings] = [Settings {}],
+  candidates: [Settings] = usual_candidates,
 ) -> (Report, Comparison) fails CannotTune | TooLittleRegularization | NothingToTest {
   // The comparison would refuse this too, but only after the whole trial.
   if not comparison.can_test(split, available) { fail NothingToTest {} }

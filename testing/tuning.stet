@@ -10,6 +10,22 @@ import ./splitting { Split }
 // Empty lists find nothing, so they couldn't tell candidates apart.
 pub type ListLength = Size where it >= 1
 
+// A large regularization suits many users for each item, and a large boost suits sparse histories.
+// Ranks up to 16 all cost about the same, but 64 takes five times as long, so only two have it.
+pub const usual_candidates: List<Settings> = [
+  Settings {},
+  Settings { rank: 4, regularization: 10, boost: 4 },
+  Settings { rank: 4, regularization: 50, boost: 20 },
+  Settings { rank: 8, regularization: 50, boost: 4 },
+  Settings { rank: 8, regularization: 50, boost: 20 },
+  Settings { rank: 8, regularization: 300, boost: 20 },
+  Settings { rank: 16, regularization: 50, boost: 4 },
+  Settings { rank: 16, regularization: 300, boost: 20 },
+  Settings { rank: 32, regularization: 300, boost: 20 },
+  Settings { rank: 64, regularization: 50, boost: 4 },
+  Settings { rank: 64, regularization: 50, boost: 20 },
+]
+
 const share_set_aside = 0.2
 const fewest_pairs = 100
 

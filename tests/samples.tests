@@ -64,3 +64,13 @@ pub fn primes() -> List<Choice> {
 
   choices
 }
+
+// Each of 1,000 users makes six choices among 30 items, and leans toward one of three menus. The
+// first items on each menu sell best.
+pub fn cafe() -> List<Choice> {
+  var rng = random.new(1)
+  List.filled_by(6000, at => {
+    menu = if rng.chance(0.5) { at / 6 % 3 } else { rng.below(3) }
+    choice(at / 6, (10 * rng.float().powi(3)).to_int_clamped() * 3 + menu)
+  })
+}

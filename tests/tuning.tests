@@ -3,7 +3,7 @@ import tastes {
   CannotTune, Choice, ItemId, NothingToTest, Report, Settings, Split, Suggestion,
   TooLittleRegularization, UserId,
 }
-import ./samples { choice, clubs, ids, items_below, primes, three_tastes }
+import ./samples { cafe, choice, clubs, ids, items_below, primes, three_tastes }
 
 const defaults = Settings {}
 const rank_4 = Settings { rank: 4 }
@@ -47,6 +47,20 @@ test "the earlier candidate wins a tie" {
   (_, report) =
     tastes.train_tuned(clubs(), items_below(40), 10, each(0..3), [defaults, rank_4, rank_4])
   expect report.candidates[1] == report.candidates[2] and report.winner == :candidate(1)
+}
+
+test "the package's own candidates begin with the defaults, and find the clubs" {
+  (_, report) = tastes.train_tuned(clubs(), items_below(40), 10, each(0..3))
+  expect report.candidates.map(entry => entry.settings) == tastes.usual_candidates
+  expect report.candidates.size <= 12 and report.candidates[0].settings == defaults
+  expect report.winner is :candidate(at) and recall(report, at) > 0.95
+}
+
+test "in a café, the chosen settings beat the bestsellers, though the defaults don't" {
+  (split, all) = (Split.at_random(cafe(), 0.2), items_below(30))
+  (usual, (_, tuned)) = (tastes.compare(split, all, 3), tastes.compare_tuned(split, all, 3))
+  expect usual.personal.hits < usual.bestsellers.hits
+  expect tuned.personal.hits > tuned.bestsellers.hits
 }
 
 test "the bestsellers win a tie" {
