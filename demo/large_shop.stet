@@ -10,9 +10,9 @@ const department_size = 500
 const list_size = 10
 
 // Item i is in department `i % department_count`, and the earlier ones sell best.
-type Shop { users: List<UserId>, items: List<ItemId>, rng: random.Rng }
+pub type Shop { users: List<UserId>, pub readonly items: List<ItemId>, rng: random.Rng }
 
-fn Shop.new(user_count: Int) -> Shop {
+pub fn Shop.new(user_count: Int) -> Shop {
   var rng = random.new(1)
   users = List.filled_by(user_count, _ => UserId(Int(rng.next() >> 1)))
   items = List.filled_by(department_count * department_size, _ => ItemId(Int(rng.next() >> 1)))
@@ -31,7 +31,7 @@ fn Shop.any_item(edit self, department: Int) -> ItemId {
 
 // Half of the users make ten choices or fewer, and a few make thousands. Each likes three
 // departments, and a tenth of their choices repeat the one before.
-fn Shop.made_up_history(edit self) -> List<Choice> {
+pub fn Shop.made_up_history(edit self) -> List<Choice> {
   counts =
     List.filled_by(@users.size, _ => 1 + (10 * (1.54 * @rng.normal()).exp()).to_int_clamped())
   var history = List<Choice>()
@@ -72,7 +72,7 @@ fn serve(edit model: Recommender, request: Request, available: Set<ItemId>) -> L
   }
 }
 
-data Summary { suggestions: Int = 0, scores: F64 = 0, reasons: Int = 0, contributions: F64 = 0 }
+pub data Summary { suggestions: Int = 0, scores: F64 = 0, reasons: Int = 0, contributions: F64 = 0 }
 
 fn Summary.add(edit self, list: [Suggestion]) {
   for suggestion in list {
@@ -83,14 +83,14 @@ fn Summary.add(edit self, list: [Suggestion]) {
   }
 }
 
-fn timed<T: Owned, E>(what: Str, work: fn() -> T fails E) -> T fails E {
+pub fn timed<T: Owned, E>(what: Str, work: fn() -> T fails E) -> T fails E {
   start = Clock.monotonic()
   result = work()
   Console.print("{what}: {(Clock.monotonic() - start).ms()} ms")
   result
 }
 
-fn list_for_everyone(model: Recommender, available: Set<ItemId>) -> Summary {
+pub fn list_for_everyone(model: Recommender, available: Set<ItemId>) -> Summary {
   var summary = Summary {}
   for list in model.suggest_for_each(model.users(), available, list_size) { summary.add(list) }
   summary

@@ -93,7 +93,10 @@ pub fn compare_each(
   (users, table, trained_on) = model.prepare(split.training)
   held_back = Histories.of(split.held_back)
   candidates.map(settings => {
-    learned = Model.of(table, trained_on, settings) catch TooLittleRegularization(_) { return none }
+    learned = Model.of(copy table, trained_on, settings) catch TooLittleRegularization(_) {
+      return none
+    }
+
     measure(learned, users, split, held_back, available, count)
   })
 }

@@ -2,7 +2,7 @@
 // ratios of times are checked, so the machine's speed doesn't matter.
 
 import random
-import tastes { Choice, ItemId, Settings, UserId }
+import tastes { Choice, ItemId, Settings, Split, UserId }
 
 const item_count = 20_000
 
@@ -126,6 +126,23 @@ fn check_club(history: [Choice]) {
   }
 }
 
+// A trial does less than its steps by hand. The ratio that's allowed is for a busy machine.
+fn check_tuning(history: [Choice]) {
+  available = Set.of(history.map(choice => choice.item))
+  candidates = [Settings { rank: 4, sweeps: 2 }, Settings { rank: 8, sweeps: 2 }]
+  (_, report) = tastes.train_tuned(history, available, 10, 0, candidates)
+  check(
+    "training with chosen settings",
+    1.5,
+    () => {
+      split = Split.at_random(history, 0.2, report.split_seed)
+      for settings in candidates { _ = tastes.compare(split, available, 10, settings) }
+      tastes.train(history, report.settings() else candidates[0])
+    },
+    () => tastes.train_tuned(history, available, 10, 0, candidates).0,
+  )
+}
+
 fn main() {
   history = made_up_history()
 
@@ -138,4 +155,5 @@ fn main() {
   check_growth(history)
   check_loners(history)
   check_club(history)
+  check_tuning(history)
 }
