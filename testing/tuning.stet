@@ -11,7 +11,8 @@ import ./splitting { Split }
 pub type ListLength = Size where it >= 1
 
 // A large regularization suits many users for each item, and a large boost suits sparse histories.
-// Ranks up to 16 all cost about the same, but 64 takes five times as long, so only two have it.
+// Ranks up to 16 all cost about the same, but 64 takes five times as long, so only two have it, and
+// with fewer sweeps.
 pub const usual_candidates: List<Settings> = [
   Settings {},
   Settings { rank: 4, regularization: 10, boost: 4 },
@@ -22,8 +23,8 @@ pub const usual_candidates: List<Settings> = [
   Settings { rank: 16, regularization: 50, boost: 4 },
   Settings { rank: 16, regularization: 300, boost: 20 },
   Settings { rank: 32, regularization: 300, boost: 20 },
-  Settings { rank: 64, regularization: 50, boost: 4 },
-  Settings { rank: 64, regularization: 50, boost: 20 },
+  Settings { rank: 64, regularization: 50, boost: 4, sweeps: 6 },
+  Settings { rank: 64, regularization: 50, boost: 20, sweeps: 6 },
 ]
 
 const share_set_aside = 0.2
