@@ -99,6 +99,28 @@ pub fn train_tuned(
   seed: Int = 0,
   candidates: [Settings] = usual_candidates,
 ) -> (Recommender, Report) fails CannotTune | TooLittleRegularization {
+  // As with `train`, the model knows everyone's choices and the whole history's bestsellers.
+  claim if succeeds {
+    every user: UserId { result.0.history(user) == choices.chosen_by(history, user) }
+  }
+
+  claim if succeeds { choices.are_bestsellers_of(result.0.ranking(), history) }
+
+  // The report is that of a trial on the caller's terms, and the model is just what its winner
+  // learns from the whole history.
+  claim if succeeds {
+    chosen = result.1
+    tuning.choose(history, available, count, seed, candidates) returned chosen
+  }
+
+  claim if succeeds {
+    any recommender.train(trained_on, used) returned learned {
+      trained_on == history
+        and identical(used, result.1.settings())
+        and identical(learned, result.0)
+    }
+  }
+
   found = tuning.choose(history, available, count, seed, candidates)
   (recommender.train(history, found.settings()), found)
 }
@@ -112,10 +134,21 @@ pub fn compare_tuned(
   seed: Int = 0,
   candidates: [Settings] = usual_candidates,
 ) -> (Report, Comparison) fails CannotTune | TooLittleRegularization | NothingToTest {
+  // The report is that of a trial on the training part, whatever is held back.
+  claim if succeeds {
+    chosen = result.0
+    tuning.choose(split.training, available, count, seed, candidates) returned chosen
+  }
+
+  // The comparison is the usual one, so its model has the training part and the winner's settings.
+  claim if succeeds {
+    figures = result.1
+    comparison.compare(split, available, count, result.0.settings()) returned figures
+  }
+
   // The comparison would refuse this too, but only after the whole trial.
   if not comparison.can_test(split, available) { fail NothingToTest {} }
 
   found = tuning.choose(split.training, available, count, seed, candidates)
-  result = comparison.compare(split, available, count, found.settings())
-  (found, result)
+  (found, comparison.compare(split, available, count, found.settings()))
 }

@@ -90,6 +90,11 @@ pub fn compare_each(
 ) -> List<Comparison?> {
   require can_test(split, available)
 
+  claim result.size == candidates.size
+  claim before Trial.new(_, parts, stock, size) {
+    parts.training == split.training and identical(stock, available) and size == count
+  }
+
   (users, table, trained_on) = model.prepare(split.training)
   held_back = Histories.of(split.held_back)
   candidates.map(settings => {

@@ -22,10 +22,42 @@ pub type Report {
   pub readonly bestsellers: Accuracy,
   pub readonly winner: Winner,
 }
+  claim has_won(@winner, @candidates, @bestsellers)
+
+// No candidate had more hits than the winner. If a candidate won, it had more than the bestsellers,
+// and more than each earlier one.
+spec fn has_won(winner: Winner, entries: [Entry], bestsellers: Accuracy) -> Bool {
+  match winner {
+    :bestsellers => have_at_most(entries, bestsellers.hits)
+    :candidate(at) => at < entries.size
+      and entries[at].accuracy is some(best)
+      and best.hits > bestsellers.hits
+      and have_at_most(entries, best.hits)
+      and have_at_most(entries[..at], best.hits - 1)
+  }
+}
+
+spec fn have_at_most(entries: [Entry], hits: Int) -> Bool {
+  every entry in entries {
+    if entry.accuracy is some(accuracy) { accuracy.hits <= hits }
+  }
+}
+
+// It has a row for each of these candidates, in their order.
+pub spec fn Report.is_of(self, candidates: [Settings]) -> Bool {
+  @candidates.size == candidates.size
+    and every at, entry in @candidates { identical(entry.settings, candidates[at]) }
+}
 
 // Takes each candidate's comparison. Returns none if no candidate has one.
 internal fn Report.of(candidates: [Settings], results: [Comparison?], split_seed: Int) -> Report? {
   require results.size == candidates.size
+
+  claim (result is none) == every each in results { each is none }
+  claim if result is some(report) {
+    report.is_of(candidates)
+      and every at, entry in report.candidates { identical(entry.accuracy, results[at]?.personal) }
+  }
 
   // The comparisons only differ in their personal rows.
   shared = try results.filter_map(each => each).first()
@@ -45,8 +77,16 @@ internal fn Report.of(candidates: [Settings], results: [Comparison?], split_seed
 }
 
 fn winner_among(entries: [Entry], bestsellers: Accuracy) -> Winner {
+  claim has_won(result, entries, bestsellers)
+
   var winner = Winner.bestsellers, most = bestsellers.hits
   for at, entry in entries {
+    invariant has_won(winner, entries[..at], bestsellers)
+    invariant most == match winner {
+      :candidate(best) => entries[best].accuracy?.hits else 0
+      :bestsellers => bestsellers.hits
+    }
+
     if entry.accuracy is some(accuracy) and accuracy.hits > most {
       (winner, most) = (:candidate(at), accuracy.hits)
     }
@@ -57,6 +97,9 @@ fn winner_among(entries: [Entry], bestsellers: Accuracy) -> Winner {
 
 // Returns the winner's settings, or none if the bestsellers won.
 pub fn Report.settings(self) -> Settings? {
+  claim (result is none) == (@winner is :bestsellers)
+  claim if @winner is :candidate(at) { identical(result, some(@candidates[at].settings)) }
+
   match @winner {
     :candidate(at) => @candidates[at].settings
     :bestsellers => none
@@ -99,9 +142,9 @@ const heading: List<Text> = [
   "items offered",
 ]
 
-fn row(take label: List<Text>, accuracy: Accuracy?, has_won: Bool) -> List<Text> {
+fn row(take label: List<Text>, accuracy: Accuracy?, is_winner: Bool) -> List<Text> {
   figures = accuracy else return label + ["", "not trained"]
   var cells = figures.cells(label + [figures.hits.with_commas()])
-  if has_won { cells.push("winner") }
+  if is_winner { cells.push("winner") }
   cells
 }

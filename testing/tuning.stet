@@ -50,6 +50,8 @@ pub fn choose(
   seed: Int,
   candidates: [Settings],
 ) -> Report fails CannotTune {
+  claim if succeeds { result.is_of(candidates) }
+
   if candidates.is_empty() { fail :no_candidates }
 
   split_seed = split_seed_for(seed, history.size)
@@ -70,6 +72,8 @@ fn split_seed_for(seed: Int, history_size: Size) -> Int {
 
 // Counts pairs as a comparison does, but without a model, and only until there are enough.
 fn check_enough_pairs(set_aside: [Choice], available: Set<ItemId>) fails CannotTune {
+  claim if succeeds { set_aside.any(choice => available.has(choice.item)) }
+
   var pairs = Set<Choice>()
   for choice in set_aside {
     if available.has(choice.item) { pairs.add(choice) }
