@@ -88,8 +88,7 @@ pub fn compare_each(
   count: Size,
   candidates: [Settings],
 ) -> List<Comparison?> {
-  require can_test(split, available)
-
+  proved require can_test(split, available)
   claim result.size == candidates.size
   claim before Trial.new(_, parts, stock, size) {
     parts.training == split.training and identical(stock, available) and size == count

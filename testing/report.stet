@@ -99,6 +99,7 @@ fn winner_among(entries: [Entry], bestsellers: Accuracy) -> Winner {
 pub fn Report.settings(self) -> Settings? {
   claim (result is none) == (@winner is :bestsellers)
   claim if @winner is :candidate(at) { identical(result, some(@candidates[at].settings)) }
+  claim never panics
 
   match @winner {
     :candidate(at) => @candidates[at].settings
