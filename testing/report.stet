@@ -81,6 +81,7 @@ fn winner_among(entries: [Entry], bestsellers: Accuracy) -> Winner {
 
   var winner = Winner.bestsellers, most = bestsellers.hits
   for at, entry in entries {
+    // The winner so far has won among the entries so far, with `most` hits.
     invariant has_won(winner, entries[..at], bestsellers)
     invariant most == match winner {
       :candidate(best) => entries[best].accuracy?.hits else 0
