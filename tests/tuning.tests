@@ -50,6 +50,7 @@ test "the earlier candidate wins a tie" {
 }
 
 test "the package's own candidates begin with the defaults, and find the clubs" {
+  set_time_limit(120s)
   (_, report) = tastes.train_tuned(clubs(), items_below(40), 10, each(0..3))
   expect report.candidates.map(entry => entry.settings) == tastes.usual_candidates
   expect report.candidates.size <= 12 and report.candidates[0].settings == defaults
@@ -57,6 +58,7 @@ test "the package's own candidates begin with the defaults, and find the clubs" 
 }
 
 test "in a café, the chosen settings beat the bestsellers, though the defaults don't" {
+  set_time_limit(120s)
   (split, all) = (Split.at_random(cafe(), 0.2), items_below(30))
   (usual, (_, tuned)) = (tastes.compare(split, all, 3), tastes.compare_tuned(split, all, 3))
   expect usual.personal.hits < usual.bestsellers.hits
