@@ -22,14 +22,15 @@ fn main() {
 12, because of [10, 11]
 ```
 
-For a fuller example, run `stet build demo/bookshop.stet -o tmp/bookshop && tmp/bookshop`.
+That history is tiny, so its settings are picked by hand. **For a real one, use `train_tuned`,** which [chooses its own](#choosing-settings). For a fuller example, run `stet build demo/bookshop.stet -o tmp/bookshop && tmp/bookshop`.
 
 ## Calls
 Ids are your own numbers. `available` is a `Set<ItemId>` that you pass on each call, so a change in stock needs no retraining.
 
 | Call | What it does |
 |-|-|
-| `tastes.train(history, settings)` | Returns a model. It fails only if the regularization is far too small for the history. |
+| `tastes.train_tuned(history, available, count)` | Chooses settings by a trial, and returns a model and a report. This is the recommended way to train. |
+| `tastes.train(history, settings)` | Returns a model with the settings that you give. It fails only if the regularization is far too small for the history. |
 | `model.suggest(user, available, count)` | Returns the best items, each with a score and its three main reasons. Pass `reason_count` for more or fewer. |
 | `model.suggest_for_each(users, available, count)` | Does that for many users, on all cores. Pass `model.users()` for everyone. |
 | `model.suggest_for_newcomer(chosen, available, count)` | Does it for someone who has chosen these items, and has no id. |
@@ -38,6 +39,7 @@ Ids are your own numbers. `available` is a `Set<ItemId>` that you pass on each c
 | `model.history(user)`, `user_profile(user)`, `item_profile(item)` | Show what the model holds. A score is the dot product of two profiles, unless that's tiny (see below). |
 | `Split.at_random(history, share)`, `Split.by_time(earlier, later)` | Hold choices back for testing. |
 | `tastes.compare(split, available, count, settings)` | Trains on the rest, and says how many held-back choices the suggestions find, and how many the bestsellers do. The result prints as a table. |
+| `tastes.compare_tuned(split, available, count)` | Chooses settings from the training part alone, and returns the report and the comparison with them. This is the recommended way to compare. |
 
 Someone with no history gets the bestsellers. An item that nobody had chosen when the model was trained isn't offered until it's trained again.
 
@@ -51,7 +53,60 @@ Someone with no history gets the bestsellers. An item that nobody had chosen whe
 | `regularization` | 2 | How strongly profiles are pulled toward zero. |
 | `seed` | 0 | Picks the first profiles. |
 
-The best settings depend on your data, so try a few with `compare`.
+## Choosing settings
+The best settings depend on your data, and the defaults often do worse than the bestsellers. So let `train_tuned` choose them, and ask `compare_tuned` how well that works. Don't pick settings by trying a few with `compare`, since the held-back choices would then pick them, which flatters the result.
+
+```stet
+fn nightly(history: [Choice], in_stock: Set<ItemId>) -> tastes.Recommender {
+  (_, comparison) = tastes.compare_tuned(tastes.Split.at_random(history, 0.2), in_stock, 3)
+  (model, report) = tastes.train_tuned(history, in_stock, 3)
+  Console.print("{comparison}\n{report}")
+  model
+}
+```
+
+`count` is the length of the lists that you'll show, and is at least 1. Both calls also take a `seed`, which is 0 unless you give one, and a list of `candidates`.
+
+A trial sets aside about a fifth of the pairs of a user and an item, with their repeats. Each candidate learns from the rest, and all are tested on the same pairs, as `compare` would test them. The one with the most hits wins, or the earlier one in a tie, and the model is what `train` gives for the whole history with its settings.
+
+**If no candidate has more hits than the bestsellers, the bestsellers win.** The model then gives them to everyone, with scores of exactly 0, no reasons and profiles of zeros, and its other calls work as usual. Both rows of `compare_tuned`'s comparison are then the same.
+
+This is the report for a made-up café with 30 items. **Its eleven rows are the package's own candidates,** `tastes.usual_candidates`, and the first is the defaults.
+
+```
+Set aside: 882 pairs by 618 users
+             rank  sweeps  boost  regularization  seed  hits  pairs found  users with a hit  items offered
+personal       32      10      4               2     0   287        32.5%             43.5%             30
+personal        4      10      4              10     0   302        34.2%             45.3%             29
+personal        4      10     20              50     0   359        40.7%             52.4%             28
+personal        8      10      4              50     0   420        47.6%             62.1%             13  winner
+personal        8      10     20              50     0   359        40.7%             53.9%             30
+personal        8      10     20             300     0   394        44.7%             58.9%              7
+personal       16      10      4              50     0   419        47.5%             62.1%             13
+personal       16      10     20             300     0   394        44.7%             58.9%              7
+personal       32      10     20             300     0   394        44.7%             58.9%              7
+personal       64       6      4              50     0   419        47.5%             61.8%             13
+personal       64       6     20              50     0   391        44.3%             57.8%             25
+bestsellers                                              394        44.7%             58.9%              7
+```
+
+- **A narrow win may be chance.** Here one hit separates the best three, and another seed could pick another of them.
+- **The trial's figures flatter the winner,** because it was picked for doing well on those very pairs. Quote `compare_tuned`'s comparison instead, whose held-back choices had no say.
+
+A program can read `report.users`, `pairs`, `bestsellers` and `candidates`, each of which has its `settings` and an `accuracy`. That's none for one that couldn't be trained, and the others go on without it. `report.winner` is `:bestsellers` or `:candidate(at)`, counting from 0, and `report.settings()` returns the winner's settings, or none for the bestsellers.
+
+**To repeat a row,** split by the report's `split_seed`, and compare. For a report from `compare_tuned`, the history is your split's `training`.
+
+```stet
+fn repeat_row(history: [Choice], in_stock: Set<ItemId>, report: tastes.Report, at: Size) {
+  trial = tastes.Split.at_random(history, 0.2, report.split_seed)
+  Console.print("{tastes.compare(trial, in_stock, 3, report.candidates[at].settings)}")
+}
+```
+
+That seed is made from yours and the number of choices, so the trial is independent of any random split that the history came from.
+
+Both calls fail with a `CannotTune` if there are `:no_candidates`, if the trial has `:too_few_pairs(n)` to count (it needs 100), or if there's `:none_trained`, checked in that order. They fail as `train` does if the winner can't be trained on the whole history, or on the whole training part. Before any of those, `compare_tuned` fails as `compare` does if there's nothing to test on.
 
 ## What's proved
 These hold for every history and every setting, whatever the scores come to.
@@ -72,9 +127,14 @@ These hold for every history and every setting, whatever the scores come to.
 - `compare` makes one model, and trains it on the training part alone, with your settings.
 - Each list that `compare` counts, of either kind, has no unavailable item, none that its user chose in the training part, and none twice. It's as long as was asked for while items are left. A list of bestsellers passes over no better seller.
 
+**Choosing settings**
+- A report's winner has at least as many hits as every candidate in it. If that's a candidate, it has more than the bestsellers, and more than each earlier one. The rows are your candidates, in your order.
+- `train_tuned`'s model is the one that training on the whole history returned, with the winner's settings. What's said above of lists, histories and bestsellers holds for it too, even if the bestsellers won.
+- `compare_tuned`'s report comes from a trial that was given the training part, and nothing that was held back. Its comparison is made as `compare`'s is, with the winner's settings.
+
 **Panics.** No index, slice, sum or conversion in the package can fail, apart from a few 64-bit counts of users, choices and hits, which are checked at run time. The package calls no `panic`. It can still run out of memory, and stops in the same way past 2³² − 1 users or items.
 
-`stet add` says that the package has about 140 unproved guards, because it makes a quick search that doesn't use the claims. They stay in your build as run-time checks. `stet prove` in this folder shows that none but those counts can fail. proved.stet requires that of every module but testing/comparison.stet, which adds the counts up.
+`stet add` says that the package has about 140 unproved guards, because it makes a quick search that doesn't use the claims. They stay in your build as run-time checks. `stet prove` in this folder shows that none but those counts can fail. proved.stet requires that of every module but testing/comparison.stet, which adds the counts up, and the ones that import it.
 
 ## What's only tested
 The proofs say nothing about what the scores are, so they stop short of these.
@@ -86,6 +146,9 @@ The proofs say nothing about what the scores are, so they stop short of these.
 - `suggest_for_each` gives just what `suggest` would, and the answers don't depend on the order of the choices or the number of cores.
 - `model.users()` has everyone who has chosen anything, and `train` succeeds at any sensible regularization.
 - A comparison's figures match those worked out from `suggest` and `bestsellers`. That covers which users it tests, and how it counts their hits.
+- Each row of a report has the figures that `compare` gives for its settings. A trial sets aside about a fifth of the pairs, even of a split's training part, and refuses just when it should.
+- If the bestsellers win, every list is theirs, with scores of 0 and no reasons.
+- A report and its model don't depend on the order of the choices or the number of cores.
 
 ## Speed
 `stet build demo/large_shop.stet -o tmp/shop && tmp/shop` makes up 10 million choices by 300,000 users among 50,000 items. With the default settings, lists of ten and three reasons each, on a shared Xeon with AVX-512:
@@ -100,4 +163,6 @@ The proofs say nothing about what the scores are, so they stop short of these.
 
 It takes 620 MB at most, of which the caller's own history and split are about half. With only AVX2, training and listing take about twice as long. Lists take about ten times as long where the items are all equally popular, since fewer can be ruled out without a score. Someone whose scores are all 0 takes no longer than other people do, in the shops that test/pace.sh tries. Time an optimized build, since a development build is dozens of times slower.
 
-history/ groups and counts the choices, numeric/ has the training and the vector code, serving/ picks and explains the suggestions, and testing/ has the splits and the comparison.
+With the package's own candidates, `train_tuned` takes 29 s for that shop on four cores, and `compare_tuned` 25 s (slow/tuning.sh). That was on a busier machine, where training took 1.9 s. The same steps by hand take about an eighth longer, since a trial groups the choices only once. `train_tuned` takes about 560 MB at most, whether it has 11 candidates or 150. **Ten million choices can take over a minute if they're spread over far more users.** A million users took 47 s, three million 71 s, and a million among equally popular items 94 s. Pass fewer candidates if that's too long. The two of rank 64 cost most.
+
+history/ groups and counts the choices, numeric/ has the training and the vector code, serving/ picks and explains the suggestions, and testing/ has the splits, the comparison and the choice of settings.

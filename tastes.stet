@@ -1,6 +1,6 @@
 // Suggests what each person might choose next, from a history of who chose what.
 //
-//     model = tastes.train(history)
+//     (model, report) = tastes.train_tuned(history, in_stock, 10)
 //     for suggestion in model.suggest(user, in_stock, 10) { … }
 
 pub module

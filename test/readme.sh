@@ -8,8 +8,8 @@ trap 'rm -rf "$project"' EXIT
 stet build demo/bookshop.stet -o "$project/bookshop"
 "$project/bookshop" | grep -q 'Treasure Island  *because of Kidnapped'
 
-# Prints the README's block of code in this language.
-block() { sed -n "/^\`\`\`$1\$/,/^\`\`\`\$/p" "$package/README.md" | sed '1d;$d'; }
+# Prints the README's blocks of code in this language.
+block() { sed -n "/^\`\`\`$1\$/,/^\`\`\`\$/p" "$package/README.md" | grep -v '^```'; }
 
 cd "$project"
 mkdir src
