@@ -96,13 +96,17 @@ pub fn compare_each(
 
   (users, table, trained_on) = model.prepare(split.training)
   held_back = Histories.of(split.held_back)
-  candidates.map(settings => {
+  var results = List<Comparison?>()
+  for settings in candidates {
     learned = Model.of(copy table, trained_on, settings) catch TooLittleRegularization(_) {
-      return none
+      results.push(none)
+      continue
     }
 
-    measure(learned, users, split, held_back, available, count)
-  })
+    results.push(measure(learned, users, split, held_back, available, count))
+  }
+
+  results
 }
 
 fn measure(
