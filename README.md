@@ -163,6 +163,6 @@ The proofs say nothing about what the scores are, so they stop short of these.
 
 It takes 620 MB at most, of which the caller's own history and split are about half. With only AVX2, training and listing take about twice as long. Lists take about ten times as long where the items are all equally popular, since fewer can be ruled out without a score. Someone whose scores are all 0 takes no longer than other people do, in the shops that test/pace.sh tries. Time an optimized build, since a development build is dozens of times slower.
 
-With the package's own candidates, `train_tuned` takes 29 s for that shop on four cores, and `compare_tuned` 25 s (slow/tuning.sh). That was on a busier machine, where training took 1.9 s. The same steps by hand take about an eighth longer, since a trial groups the choices only once. `train_tuned` takes about 560 MB at most, whether it has 11 candidates or 150. **Ten million choices can take over a minute if they're spread over far more users.** A million users took 47 s, three million 71 s, and a million among equally popular items 94 s. Pass fewer candidates if that's too long. The two of rank 64 cost most.
+With the package's own candidates, `train_tuned` takes 29 s for that shop on four cores, and `compare_tuned` 25 s (slow/tuning.sh). That was on a busier machine, where training took 1.9 s. The same steps by hand take about an eighth longer, since a trial groups the choices only once. `train_tuned` takes about 560 MB at most, and no more with 150 candidates of rank 32. **Ten million choices can take over a minute if they're spread over far more users.** A million users took 47 s, three million 71 s, and a million among equally popular items 94 s. Pass fewer candidates if that's too long. The two of rank 64 cost most.
 
 history/ groups and counts the choices, numeric/ has the training and the vector code, serving/ picks and explains the suggestions, and testing/ has the splits, the comparison and the choice of settings.
