@@ -1,11 +1,11 @@
 # Notes
 
 ## Open questions about the spec
-None.
+- May an item be offered again once its choice is disregarded? The ticket doesn't say, and none of its cases shows it. It isn't offered: the person still chose it, and SPEC.md says that nobody is offered what they already chose. That also keeps a present off a shared screen. But someone who tapped an item by mistake will never have it suggested.
 
 ## Rules that must always hold
 1. Nobody is offered an item that's unavailable.
-2. Nobody is offered an item that they've already chosen, even since training.
+2. Nobody is offered an item that they've already chosen, even since training, and even if that choice is disregarded.
 3. No list has the same item twice.
 4. Everyone gets their best items, best first, and as many as were asked for while any are left. A short list is the start of the longer one.
 5. Scores match those of a plain version, within the tolerance that README.md states.
@@ -14,10 +14,12 @@ None.
 8. No score but 0 is nearer to zero than 0.000001, and no reason added less than that.
 9. A trial's winner had at least as many hits as every candidate, and a candidate only wins with more than the bestsellers.
 10. The same choices and arguments give the same report and model, in any order of the history and on any number of cores.
+11. A disregarded choice adds nothing to that person's scores, and is never given as a reason.
+12. Disregarding one person's choice changes nothing for anyone else.
 
 ## Other rules
-- A pair that was chosen n times has a confidence of 1 + boost × log2(1 + n). One that wasn't has 1.
-- Bestsellers are ranked by how many different people chose them in training, and then by the lower id. Recorded choices don't change that.
+- A pair that was chosen n times has a confidence of 1 + boost × log2(1 + n). One that wasn't has 1. Disregarded choices aren't among the n, so the next choice of that item is a first one.
+- Bestsellers are ranked by how many different people chose them in training, and then by the lower id. Recorded and disregarded choices don't change that.
 - Of two items with the same score, the better seller comes first.
 - A score that's nearer to zero than 0.000001, on either side, is exactly 0, and every personal list is picked and ordered by that, even one that a comparison counts. So someone whose scores are all that small gets the bestsellers.
 - No F32 is exactly 0.000001. The nearest is a little less, so it counts as 0, and the next one up is the least that's shown.
@@ -33,3 +35,4 @@ None.
 - A trial's split is a random one, whose seed is made from the trial's seed and the number of choices. So existing calls can repeat it, and it's still independent of a split that the history came from, even an earlier trial's. One more choice gives a new draw.
 - If the bestsellers win, every profile is a single 0.
 - Comparing with chosen settings refuses a split with nothing to test on at once, ahead of a trial's own three refusals.
+- A disregarded choice stays in the person's history, and someone whose choices are all disregarded is still a user. They get the bestsellers that they haven't chosen.
