@@ -185,7 +185,7 @@ fn rank_one(
   claim is_pick(result, stock.pool(availability, links.targets(0)), count)
 
   var ranker = Ranker.new(stock, 1, count)
-  ranker.rank(stock, availability, profile, 1, links, 0, count)
+  ranker.rank(stock, availability, profile, [links.row(0)], count)
   ranker.lists[0]
 }
 

@@ -2,7 +2,7 @@
 
 import ../numeric/cholesky { Quad, zero_quad }
 import ../numeric/lanes { Lanes, lane_count }
-import ../numeric/links { Links }
+import ../numeric/links { Row }
 import ../numeric/shelf
 import ./search { Search, head_size }
 import ./shortlist { Candidate, Count, is_pick }
@@ -34,47 +34,45 @@ pub fn Ranker.new(stock: Stock, most_people: Size, count: Count) -> Ranker {
   }
 }
 
-// Sets `lists[i]` to the best candidates, best first, for the person who has profile i and row
-// `first + i` of the links.
+// Sets `lists[i]` to the best candidates, best first, for the person who has profile i and has
+// chosen what's in `chosen[i]`.
 pub simd fn Ranker.rank(
   edit self,
   stock: Stock,
   availability: Availability,
   profiles: [Lanes],
-  people: Size,
-  links: Links,
-  first: Size,
+  chosen: [Row],
   _count: Count,
 ) {
-  require people <= lane_count, people <= @lists.size, people >= 1
-  require first + people <= links.count(), profiles.size == people * stock.shelf.width
+  require 1 <= chosen.size <= lane_count, chosen.size <= @lists.size
+  require profiles.size == chosen.size * stock.shelf.width
   proved require @is_ready(stock, _count)
-  proved require every person in 0..people { stock.can_leave_out(links.targets(first + person)) }
+  proved require every row in chosen { stock.can_leave_out(row.to) }
   claim @is_ready(stock, _count) and @lists.size == old @lists.size
-  claim every person in 0..people {
-    is_pick(@lists[person], stock.pool(availability, links.targets(first + person)), _count)
+  claim every person in 0..chosen.size {
+    is_pick(@lists[person], stock.pool(availability, chosen[person].to), _count)
   }
 
-  width = stock.shelf.width
+  (people, width) = (chosen.size, stock.shelf.width)
   for person in 0..people {
     invariant every done in 0..person {
       @searches[done].has_reached(0, stock, availability)
-        and @searches[done].is_for(links.targets(first + done), _count)
+        and @searches[done].is_for(chosen[done].to, _count)
     }
 
     invariant every later in person..@searches.size { @searches[later].is_ready(stock, _count) }
 
     length = shelf.length(profiles.chunk(person, width))
-    @searches[person].start(stock, availability, links.row(first + person).to, length)
+    @searches[person].start(stock, availability, chosen[person].to, length)
   }
 
   run_searches(edit @searches[..people], stock, availability, profiles, edit @scores)
   for person in 0..people {
     invariant every done in 0..person {
-      is_pick(@lists[done], stock.pool(availability, links.targets(first + done)), _count)
+      is_pick(@lists[done], stock.pool(availability, chosen[done].to), _count)
     }
 
-    @searches[person].finish(stock, availability, links.row(first + person).to, edit @lists[person])
+    @searches[person].finish(stock, availability, chosen[person].to, edit @lists[person])
   }
 }
 

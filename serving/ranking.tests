@@ -1,5 +1,6 @@
 import random
 import ../choices { ItemId }
+import ../numeric/links { Links }
 import ../numeric/profiles { Profiles }
 import ../tests/plain
 import ./evidence { least_evidence }
@@ -32,7 +33,9 @@ test "the best candidates are the first of a plain sort" (seed: Int) {
     scales = chosen.map(_ => F32(0.5.powi([0, 0, 2, 22, 23, 24, 30][rng.below(7)])))
     users = Profiles.filled_by(chosen.size, 2, (i, _) => scales[i] * F32(rng.between(-1, 1)))
     availability: Availability = :only(Listed { ids, available })
-    ranker.rank(stock, availability, users.vectors, chosen.size, Links.of(chosen), 0, count)
+    linked = Links.of(chosen)
+    rows = List.filled_by(chosen.size, i => linked.row(i))
+    ranker.rank(stock, availability, users.vectors, rows, count)
     for i in 0..chosen.size {
       var expected = List<Candidate>()
       for row in stocked.sorted() {
@@ -67,7 +70,7 @@ test "the search goes on while rounding or underflow could make a tie" {
   (stock, count) = (Stock.of(items, lengths, rows.reversed()), each(1, 17))
   var ranker = Ranker.new(stock, 1, count)
   user = Profiles.filled_by(1, 1, (_, _) => user_number)
-  ranker.rank(stock, :all, user.vectors, 1, Links.of([[]]), 0, count)
+  ranker.rank(stock, :all, user.vectors, [Row { to: [], strengths: [] }], count)
   expect ranker.lists[0] == rows[..count].map(row => Candidate { row, score: shown })
 }
 
@@ -80,7 +83,7 @@ test "a score that rounding lifts to the cutoff isn't taken for 0" {
   stock = Stock.of(items, [0, item_number], [1, 0])
   var ranker = Ranker.new(stock, 1, 1)
   user = Profiles.filled_by(1, 1, (_, _) => user_number)
-  ranker.rank(stock, :all, user.vectors, 1, Links.of([[]]), 0, 1)
+  ranker.rank(stock, :all, user.vectors, [Row { to: [], strengths: [] }], 1)
   expect ranker.lists[0] == [Candidate { row: 1, score: least_evidence }]
 }
 
@@ -90,6 +93,6 @@ test "an item whose score isn't finite goes last, and isn't lost" {
   (stock, count) = (Stock.of(items, [1, 1, 1], [0, 1, 2]), each(3, 17))
   var ranker = Ranker.new(stock, 1, count)
   user = Profiles.filled_by(1, 1, (_, _) => 1)
-  ranker.rank(stock, :all, user.vectors, 1, Links.of([[]]), 0, count)
+  ranker.rank(stock, :all, user.vectors, [Row { to: [], strengths: [] }], count)
   expect ranker.lists[0].map(each => each.row) == [2, 1, 0]
 }

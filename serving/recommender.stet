@@ -191,9 +191,9 @@ fn Recommender.serve_group(
     lists[at] = catalog.blank_list(min(count, stock.size()), row, reason_count)
   }
 
-  var line = Lineup.new(items, stock, rows, count), explainer = Explainer.new(reason_count)
+  var line = Lineup.new(items, stock, rows, rows, count), explainer = Explainer.new(reason_count)
   for turn in 0..rows.size {
-    invariant line.is_of(rows) and line.is_next(turn)
+    invariant line.is_of(rows, rows) and line.is_next(turn)
     invariant every done in 0..turn {
       @is_list_for(users[line.order[done]], lists[line.order[done]], _available, count)
     }

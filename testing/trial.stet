@@ -95,9 +95,9 @@ pub fn Trial.run(
   }
 
   if @count == 0 { return }
-  var line = Lineup.new(@model.catalog, @stock, known, @count), list = List<u32>()
+  var line = Lineup.new(@model.catalog, @stock, known, known, @count), list = List<u32>()
   for turn in 0..known.size {
-    invariant line.is_of(known) and line.is_next(turn)
+    invariant line.is_of(known, known) and line.is_next(turn)
 
     (at, lane) = (line.order[turn], line.lane_for(turn))
     @list_candidates(line.ranker.lists[lane], known[at], tested[at], edit list)
