@@ -80,15 +80,18 @@ pub proof fn a_pick_is_right(
   list: [Suggestion],
   candidates: [Candidate],
   to: [u32],
+  taste: [u32],
   count: Int,
   available: Set<ItemId>,
   chosen: [ItemId],
+  counted: [ItemId],
 ) {
   require are_links_of(to, chosen, catalog.numbering.ids)
+  require are_links_of(taste, counted, catalog.numbering.ids)
   require is_pick(candidates, catalog.pool(available, to), count)
-  require catalog.are_made_of(list, candidates), catalog.are_explained_by(list, to)
+  require catalog.are_made_of(list, candidates), catalog.are_explained_by(list, taste)
 
-  claim is_right(list, count, available, chosen, catalog.ranking())
+  claim is_right(list, count, available, chosen, counted, catalog.ranking())
 
   (ranking, pool) = (catalog.ranking(), catalog.pool(available, to))
 
@@ -130,25 +133,30 @@ pub fn Catalog.user_profile(self, history: [ItemId]) -> List<F32> {
   profile.numbers(0)
 }
 
-// Serves one person.
+// Serves one person. Their scores come from the `counted` choices, and they're offered nothing
+// that's in their history.
 pub fn Catalog.suggest(
   self,
   history: [ItemId],
+  counted: [ItemId],
   available: Set<ItemId>,
   count: Count,
   reason_count: Size,
 ) -> List<Suggestion> {
-  claim is_right(result, count, available, history, @ranking())
+  claim is_right(result, count, available, history, counted, @ranking())
 
   var links = Links.new(), solving = Solver.new(@boost), profile = List.filled(@items.width, zeros)
-  table.link(history, @numbering, edit links)
+  table.link_both(counted, history, @numbering, edit links)
   solving.solve(@items, links, 0, 1, edit profile)
 
-  candidates = @best_for_one(profile, links, available, count)
-  var list = blank_list(candidates.size, links.row(0), reason_count)
+  (taste, chosen) = (links.row(0), links.row(links.count() - 1))
+  candidates = @best_for_one(profile, chosen, available, count)
+  var list = blank_list(candidates.size, taste, reason_count)
   var explainer = Explainer.new(reason_count)
-  @write_list(candidates, links.row(0), solving, 0, edit explainer, edit list)
-  proof a_pick_is_right(self, list, candidates, links.targets(0), count, available, history)
+  @write_list(candidates, taste, solving, 0, edit explainer, edit list)
+  proof a_pick_is_right(
+    self, list, candidates, chosen.to, taste.to, count, available, history, counted,
+  )
   list
 }
 
@@ -156,36 +164,36 @@ pub fn Catalog.suggest(
 fn Catalog.best_for_one(
   self,
   profile: [Lanes],
-  links: Links,
+  chosen: Row,
   available: Set<ItemId>,
   count: Count,
 ) -> List<Candidate> {
-  require links.count() == 1, profile.size == @items.width
-  proved require links.are_ordered() and links.are_below(@size())
-  claim is_pick(result, @pool(available, links.targets(0)), count)
+  require profile.size == @items.width
+  proved require chosen.is_ordered() and chosen.is_below(@size())
+  claim is_pick(result, @pool(available, chosen.to), count)
 
   if available.size > @size() / 16 {
     listed = Listed { ids: @numbering.ids, available }
-    return rank_one(@everything, :only(listed), profile, links, count)
+    return rank_one(@everything, :only(listed), profile, chosen, count)
   }
 
-  stock = Stock.of_unchosen(@items, @lengths, @unchosen_rows(available, links.row(0)))
-  rank_one(stock, :all, profile, links, count)
+  stock = Stock.of_unchosen(@items, @lengths, @unchosen_rows(available, chosen))
+  rank_one(stock, :all, profile, chosen, count)
 }
 
 fn rank_one(
   stock: Stock,
   availability: Availability,
   profile: [Lanes],
-  links: Links,
+  chosen: Row,
   count: Count,
 ) -> List<Candidate> {
-  require links.count() == 1, profile.size == stock.shelf.width
-  proved require stock.can_leave_out(links.targets(0))
-  claim is_pick(result, stock.pool(availability, links.targets(0)), count)
+  require profile.size == stock.shelf.width
+  proved require stock.can_leave_out(chosen.to)
+  claim is_pick(result, stock.pool(availability, chosen.to), count)
 
   var ranker = Ranker.new(stock, 1, count)
-  ranker.rank(stock, availability, profile, [links.row(0)], count)
+  ranker.rank(stock, availability, profile, [chosen], count)
   ranker.lists[0]
 }
 

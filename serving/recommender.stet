@@ -24,11 +24,25 @@ pub type Recommender {
   model: Model,
   trained: Histories,
 
-  // The whole history of each user who has made a choice since training.
-  changed: Map<UserId, List<ItemId>> = Map(),
+  // Each user who has made or disregarded a choice since training.
+  changed: Map<UserId, Past> = Map(),
 }
   // The model's table, which `suggest_for_each` reads, was made from these histories.
   claim identical(@model.trained_on, @trained)
+
+// One user's whole history. Once they've disregarded a choice, `remaining` has those that still
+// count.
+type Past { history: List<ItemId>, remaining: List<ItemId>? = none }
+  claim every item in @counted() { @history.has(item) }
+
+fn Past.counted(self) -> [ItemId] {
+  if @remaining is some(items) { items } else { @history }
+}
+
+fn Past.add(edit self, item: ItemId) {
+  @history.push(item)
+  if edit @remaining is some(items) { items.push(item) }
+}
 
 // The items that training saw, bestsellers first.
 pub spec fn Recommender.ranking(self) -> [ItemId] { @model.catalog.ranking() }
@@ -52,15 +66,27 @@ pub fn train(choices: [Choice], settings: Settings?) -> Recommender {
   Recommender { model: learned, trained }
 }
 
-// Returns what a user has chosen, in the order that it was given. It's empty for a stranger.
+// Returns what a user has chosen, in the order that it was given, even if it's disregarded. It's
+// empty for a stranger.
 pub fn Recommender.history(self, user: UserId) -> [ItemId] {
   claim result == @chosen(user)
 
-  if @changed.get(user) is some(history) { history } else { @trained.of_user(user) }
+  if @changed.get(user) is some(past) { past.history } else { @trained.of_user(user) }
 }
 
 spec fn Recommender.chosen(self, user: UserId) -> [ItemId] {
-  if @changed.get(user) is some(history) { history } else { @trained.history(user) }
+  if @changed.get(user) is some(past) { past.history } else { @trained.history(user) }
+}
+
+// The choices in a user's history that aren't disregarded.
+pub spec fn Recommender.counted(self, user: UserId) -> [ItemId] {
+  if @changed.get(user) is some(past) { past.counted() } else { @trained.history(user) }
+}
+
+fn Recommender.taste(self, user: UserId) -> [ItemId] {
+  claim result == @counted(user)
+
+  if @changed.get(user) is some(past) { past.counted() } else { @trained.of_user(user) }
 }
 
 // Returns everyone who has chosen anything, in the order of their first choices.
@@ -79,7 +105,20 @@ pub fn Recommender.record(edit self, choice: Choice) {
 
   claim @ranking() == (old self).ranking()
 
-  @changed.get_or_insert_by(choice.user, () => copy @trained.of_user(choice.user)).push(choice.item)
+  @changed
+    .get_or_insert_by(choice.user, () => Past { history: @trained.of_user(choice.user) })
+    .add(choice.item)
+}
+
+// Takes every time that the user has chosen the item so far out of their taste, at once. The item
+// stays in their history, so it still isn't offered to them. It does nothing if there's no such
+// choice, and has to be repeated on a model that's trained later.
+pub fn Recommender.disregard(edit self, choice: Choice) {
+  if not @taste(choice.user).has(choice.item) { return }
+
+  edit past =
+    @changed.get_or_insert_by(choice.user, () => Past { history: @trained.of_user(choice.user) })
+  past.remaining = past.counted().filter(item => item != choice.item)
 }
 
 // Returns the `count` best items that are available and that the user hasn't chosen, best first.
@@ -98,7 +137,8 @@ pub fn Recommender.suggest(
   claim has_own_reasons(result, @history(user))
   claim has_no_tiny_score(result)
 
-  @suggest_for_newcomer(@history(user), available, count, reason_count)
+  if count == 0 { return [] }
+  @model.catalog.suggest(@history(user), @taste(user), available, count, reason_count)
 }
 
 // Like `suggest`, for someone who has chosen these items and has no id. Nothing is stored.
@@ -116,7 +156,7 @@ pub fn Recommender.suggest_for_newcomer(
   claim has_no_tiny_score(result)
 
   if count == 0 { return [] }
-  @model.catalog.suggest(chosen, available, count, reason_count)
+  @model.catalog.suggest(chosen, chosen, available, count, reason_count)
 }
 
 // Returns what `suggest` would for each user, in their order. It's several times faster on one
@@ -165,7 +205,7 @@ spec fn Recommender.is_list_for(
   available: Set<ItemId>,
   count: Int,
 ) -> Bool {
-  is_right(list, count, available, @chosen(user), @ranking())
+  is_right(list, count, available, @chosen(user), @counted(user), @ranking())
 }
 
 fn Recommender.serve_group(
@@ -183,58 +223,77 @@ fn Recommender.serve_group(
 
   items = @model.catalog
   (changed, fresh) = @changed_links(users)
-  rows = @links_of(users, changed, fresh)
+  (tastes, chosen) = @links_of(users, changed, fresh)
 
   // Lists that are allocated in the users' order are a third faster for the caller to read and
   // drop.
-  for at, row in rows {
+  for at, row in tastes {
     lists[at] = catalog.blank_list(min(count, stock.size()), row, reason_count)
   }
 
-  var line = Lineup.new(items, stock, rows, rows, count), explainer = Explainer.new(reason_count)
-  for turn in 0..rows.size {
-    invariant line.is_of(rows, rows) and line.is_next(turn)
+  var line = Lineup.new(items, stock, tastes, chosen, count)
+  var explainer = Explainer.new(reason_count)
+  for turn in 0..users.size {
+    invariant line.is_of(tastes, chosen) and line.is_next(turn)
     invariant every done in 0..turn {
       @is_list_for(users[line.order[done]], lists[line.order[done]], _available, count)
     }
 
     (at, lane) = (line.order[turn], line.lane_for(turn))
     candidates = line.ranker.lists[lane]
-    prove is_pick(candidates, items.pool(_available, rows[at].to), count)
-    items.write_list(candidates, rows[at], line.solver, lane, edit explainer, edit lists[at])
+    prove is_pick(candidates, items.pool(_available, chosen[at].to), count)
+    items.write_list(candidates, tastes[at], line.solver, lane, edit explainer, edit lists[at])
     proof catalog.a_pick_is_right(
       items,
       lists[at],
       candidates,
-      rows[at].to,
+      chosen[at].to,
+      tastes[at].to,
       count,
       _available,
       @chosen(users[at]),
+      @counted(users[at]),
     )
   }
 }
 
-// For each user who has made a choice since training, `changed` has their row of `fresh`.
-spec fn Recommender.are_changes_of(self, users: [UserId], changed: [Size?], fresh: Links) -> Bool {
+// The rows of links for the choices that count toward a user's taste, and for all of their choices.
+data Change { taste: Size, chosen: Size }
+
+// For each user who has made or disregarded a choice since training, `changed` has their rows of
+// `fresh`.
+spec fn Recommender.are_changes_of(
+  self,
+  users: [UserId],
+  changed: [Change?],
+  fresh: Links,
+) -> Bool {
   changed.size == users.size and every at, user in users {
-    if changed[at] is some(row) {
-      row < fresh.count()
-        and are_links_of(fresh.targets(row), @chosen(user), @model.catalog.numbering.ids)
+    if changed[at] is some(change) {
+      change.taste < fresh.count()
+        and change.chosen < fresh.count()
+        and @are_links_for(user, fresh.targets(change.taste), fresh.targets(change.chosen))
     } else {
       not @changed.has(user)
     }
   }
 }
 
-fn Recommender.changed_links(self, users: [UserId]) -> (List<Size?>, Links) {
+spec fn Recommender.are_links_for(self, user: UserId, taste: [u32], chosen: [u32]) -> Bool {
+  are_links_of(taste, @counted(user), @model.catalog.numbering.ids)
+    and are_links_of(chosen, @chosen(user), @model.catalog.numbering.ids)
+}
+
+fn Recommender.changed_links(self, users: [UserId]) -> (List<Change?>, Links) {
   claim result.0.size == users.size
   claim @are_changes_of(users, result.0, result.1)
 
-  var changed = List<Size?>(), fresh = Links.new()
+  var changed = List<Change?>(), fresh = Links.new()
   for user in users {
-    if @changed.get(user) is some(history) {
-      changed.push(fresh.count())
-      table.link(history, @model.catalog.numbering, edit fresh)
+    if @changed.get(user) is some(past) {
+      taste = fresh.count()
+      table.link_both(past.counted(), past.history, @model.catalog.numbering, edit fresh)
+      changed.push(Change { taste, chosen: fresh.count() - 1 })
     } else {
       changed.push(none)
     }
@@ -243,19 +302,32 @@ fn Recommender.changed_links(self, users: [UserId]) -> (List<Size?>, Links) {
   (changed, fresh)
 }
 
-fn Recommender.links_of(self, users: [UserId], changed: [Size?], fresh: Links) -> List<Row> {
+// Returns the links that make up each user's taste, and the links to all that they've chosen.
+fn Recommender.links_of(
+  self,
+  users: [UserId],
+  changed: [Change?],
+  fresh: Links,
+) -> (List<Row>, List<Row>) {
   require changed.size == users.size
   proved require @are_changes_of(users, changed, fresh)
-  claim result.size == users.size and every at, row in result {
-    are_links_of(row.to, @chosen(users[at]), @model.catalog.numbering.ids)
-  }
+  claim result.0.size == users.size and result.1.size == users.size
+  claim every at, user in users { @are_links_for(user, result.0[at].to, result.1[at].to) }
 
   trained = @model.links_of(users, @trained.users)
-  List.filled_by(users.size, at => if changed[at] is some(row) {
-    fresh.row(row)
+  tastes = List.filled_by(users.size, at => if changed[at] is some(change) {
+    fresh.row(change.taste)
   } else {
     trained[at]
   })
+
+  chosen = List.filled_by(users.size, at => if changed[at] is some(change) {
+    fresh.row(change.chosen)
+  } else {
+    trained[at]
+  })
+
+  (tastes, chosen)
 }
 
 // Returns the available items that the most people chose in training, apart from this user's own.
@@ -294,7 +366,7 @@ pub fn Recommender.bestsellers(
 // Returns the numbers that describe a user's taste. A score is their dot product with an item's, or
 // 0 if that's nearer to zero than 0.000001.
 pub fn Recommender.user_profile(self, user: UserId) -> List<F32> {
-  @model.catalog.user_profile(@history(user))
+  @model.catalog.user_profile(@taste(user))
 }
 
 // Returns none for an item that training didn't see.

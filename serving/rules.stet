@@ -57,12 +57,13 @@ pub spec fn has_no_tiny_score(list: [Suggestion]) -> Bool {
   }
 }
 
-// All five of those.
+// All five of those. `counted` has the choices that aren't disregarded.
 pub spec fn is_right(
   list: [Suggestion],
   count: Int,
   available: Set<ItemId>,
   chosen: [ItemId],
+  counted: [ItemId],
   ranking: [ItemId],
 ) -> Bool {
   opaque
@@ -70,7 +71,7 @@ pub spec fn is_right(
   is_fair(list, available, chosen)
     and is_full(list, count, available, chosen, ranking)
     and is_in_order(list, ranking)
-    and has_own_reasons(list, chosen)
+    and has_own_reasons(list, counted)
     and has_no_tiny_score(list)
 }
 

@@ -1,0 +1,122 @@
+import tastes { ItemId, Recommender, Settings, Suggestion, UserId }
+import ./samples { choice, clubs, ids, items_below, primes }
+
+const giver = UserId(0)
+
+fn club_model() -> Recommender { tastes.train(clubs(), Settings { rank: 4 }) }
+
+fn items_from(first: Int, end: Int) -> Set<ItemId> {
+  items_below(end).filter(item => Int(item) >= first)
+}
+
+fn reasons_of(suggestion: Suggestion) -> List<Int> {
+  suggestion.reasons.map(reason => Int(reason.item))
+}
+
+fn all_score(list: [Suggestion], size: Int, score: F32) -> Bool {
+  list.size == size and list.all(each => each.score.is_near(score, 0.001))
+}
+
+fn unscored(items: [Int]) -> List<Suggestion> {
+  items.map(item => Suggestion { item: ItemId(item), score: 0, reasons: [] })
+}
+
+test "a present stops counting, and counts as a first choice if it's chosen again" {
+  var model = club_model()
+  (profile, available) = (model.user_profile(giver), items_from(31, 40))
+  for (times, score) in [(3, F32(0.478)), (1, F32(0.337))] {
+    for _ in 0..times { model.record(choice(0, 30)) }
+    swayed = model.suggest(giver, available, 3, 10)
+    expect all_score(swayed, 3, score) and swayed.all(each => reasons_of(each)[0] == 30)
+
+    model.disregard(choice(0, 30))
+    list = model.suggest(giver, available, 3, 10)
+    expect all_score(list, 3, 0.001)
+    expect list.all(each => reasons_of(each).sorted() == [0, 1, 2, 3, 4])
+    expect model.user_profile(giver) == profile
+  }
+}
+
+test "a choice from before training stops counting, in one list or in everyone's" {
+  var model = club_model()
+  available = items_from(5, 10)
+  before = model.suggest(giver, available, 5, 10)
+  expect all_score(before, 5, 0.810) and ids(before).sorted() == [5, 6, 7, 8, 9]
+
+  model.disregard(choice(0, 0))
+  list = model.suggest(giver, available, 5, 10)
+  expect all_score(list, 5, 0.745) and ids(list).sorted() == [5, 6, 7, 8, 9]
+  for each in list {
+    expect reasons_of(each).sorted() == [1, 2, 3, 4]
+    expect each.reasons.all(reason => reason.contribution.is_near(0.186, 0.001))
+  }
+
+  lists = model.suggest_for_each(model.users(), available, 5, 10)
+  expect model.users()[0] == giver and lists[0] == list
+
+  model.disregard(choice(0, 0))
+  expect model.suggest_for_each(model.users(), available, 5, 10) == lists
+}
+
+test "someone with no other choices gets the bestsellers" {
+  var model = club_model()
+  for item in 0..5 { model.disregard(choice(0, item)) }
+  expect model.user_profile(giver) == [0, 0, 0, 0]
+  expect model.suggest(giver, items_from(10, 40), 3) == unscored([10, 11, 12])
+  expect model.suggest_for_each([giver], items_from(10, 40), 3) == [unscored([10, 11, 12])]
+}
+
+test "disregarding what wasn't chosen does nothing, even to a later choice" {
+  var model = club_model()
+  for unmade in [choice(0, 5), choice(0, 99), choice(5000, 0)] { model.disregard(unmade) }
+  list = model.suggest(giver, items_below(40), 5)
+  expect all_score(list, 5, 0.810) and ids(list).sorted() == [5, 6, 7, 8, 9]
+  expect model.users().size == 1008
+
+  model.record(choice(0, 5))
+  six = model.suggest(giver, items_below(40), 5, 10).first_where(each => each.item == ItemId(6))
+    else panic("item 6 is in the club")
+  expect six.score.is_near(0.861, 0.001) and reasons_of(six).sorted() == [0, 1, 2, 3, 4, 5]
+}
+
+test "the items, the bestsellers and other people's lists stay as they were" {
+  (before, all) = (club_model(), items_below(40))
+  var model = copy before
+  for made in clubs() {
+    if made.item == ItemId(0) { model.disregard(made) }
+  }
+
+  for item in all { expect model.item_profile(item) == before.item_profile(item) }
+  users = before.users()
+  (lists, were) = (model.suggest_for_each(users, all, 5), before.suggest_for_each(users, all, 5))
+  for at, user in users {
+    expect (lists[at] == were[at]) == not before.history(user).has(ItemId(0))
+  }
+
+  expect model.users() == users
+  expect model.suggest(UserId(5000), all, 3) == unscored([0, 1, 2])
+  expect model.bestsellers(UserId(5000), all, 3) == [ItemId(0), ItemId(1), ItemId(2)]
+}
+
+test "a choice can be disregarded where the bestsellers won" {
+  var (model, report) = tastes.train_tuned(primes(), items_below(100), 3, 0, [Settings {}])
+  expect report.winner == :bestsellers
+
+  model.disregard(choice(6, 2))
+  expect model.suggest(UserId(6), items_from(5, 100), 3) == unscored([5, 7, 11])
+  expect model.suggest(UserId(6), items_below(100), 3) == unscored([5, 7, 11])
+}
+
+// Item 0 would be among the best for someone who had only chosen items 1 to 4. With two items
+// available, a single list is made in another way.
+test "a disregarded item is still never offered to the person who chose it" {
+  var model = club_model()
+  model.disregard(choice(0, 0))
+  expect model.history(giver) == items_below(5).keys()
+  for available in [items_below(40), Set.of([ItemId(0), ItemId(5)])] {
+    list = model.suggest(giver, available, 40)
+    expect ids(list).sorted() == available.map(item => Int(item)).filter(item => item >= 5)
+    expect model.suggest_for_each([giver], available, 40) == [list]
+    expect model.bestsellers(giver, available, 1) == [ItemId(5)]
+  }
+}
