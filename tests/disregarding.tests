@@ -1,5 +1,7 @@
-import tastes { ItemId, Recommender, Settings, Suggestion, UserId }
-import ./samples { choice, clubs, ids, items_below, primes }
+import random
+import tastes { Choice, ItemId, Recommender, Settings, Suggestion, UserId }
+import ./plain
+import ./samples { choice, clubs, ids, items_below, primes, three_tastes }
 
 const giver = UserId(0)
 
@@ -118,5 +120,63 @@ test "a disregarded item is still never offered to the person who chose it" {
     expect ids(list).sorted() == available.map(item => Int(item)).filter(item => item >= 5)
     expect model.suggest_for_each([giver], available, 40) == [list]
     expect model.bestsellers(giver, available, 1) == [ItemId(5)]
+  }
+}
+
+fn items_of(choices: [Choice], user: UserId) -> List<ItemId> {
+  choices.filter(made => made.user == user).map(made => made.item)
+}
+
+// The plain version is two lists: every choice that was made, and those that still count. Users 20
+// and 21 and items 18 and 19 are new since training, and user 22 stays a stranger.
+test "after any steps, everyone is served as a newcomer with their other choices would be" (
+  seed: Int,
+) {
+  var rng = random.new(seed), made = three_tastes(seed, 20, 18)
+  settings = Settings { rank: [2, 6][rng.below(2)], sweeps: 2 }
+  untouched = tastes.train(made, settings)
+  var model = copy untouched, counted = copy made
+  for _ in 0..rng.below(80) {
+    // Most steps are about a choice that was made before, and often a recent one.
+    step = match rng.below(3) {
+      0 => choice(rng.below(22), rng.below(20))
+      1 => made[rng.below(made.size)]
+      else => made[made.size - 1 - rng.below(3)]
+    }
+
+    if rng.chance(0.4) {
+      model.record(step)
+      made.push(step)
+      counted.push(step)
+    } else {
+      model.disregard(step)
+      counted.retain(each => each != step)
+    }
+  }
+
+  expect model.users() == Set.of(made.map(each => each.user)).keys()
+
+  items = items_below(20).map(item => {
+    (untouched.item_profile(item) else List.filled(settings.rank, F32(0))).map(x => F64(x))
+  })
+
+  users = List.filled_by(23, user => UserId(user))
+  available = Set.of(rng.sample(items_below(20).keys(), [1, 10, 20][rng.below(3)]))
+  (count, limit) = ([3, 20][rng.below(2)], [3, 9][rng.below(2)])
+  for at, list in model.suggest_for_each(users, available, count, limit) {
+    (history, rest) = (items_of(made, users[at]), items_of(counted, users[at]))
+    open = available.filter(item => not history.has(item))
+    expect list == untouched.suggest_for_newcomer(rest, open, count, limit)
+    expect list == model.suggest(users[at], available, count, limit)
+    expect model.history(users[at]) == history
+
+    times = items_below(20).map(item => rest.count(each => each == item))
+    scores = plain.scores(items, times, settings.boost)
+    profile = model.user_profile(users[at]).map(x => F64(x))
+    for item, score in scores {
+      expect plain.score(profile, items[item]).is_near(score, 1e-4)
+    }
+
+    for each in list { expect scores[Int(each.item)].is_near(each.score, 1e-4) }
   }
 }
