@@ -2,7 +2,7 @@
 // ratios of times are checked, so the machine's speed doesn't matter.
 
 import random
-import tastes { Choice, ItemId, Settings, Split, UserId }
+import tastes { Choice, ItemId, Recommender, Settings, Split, UserId }
 
 const item_count = 20_000
 
@@ -22,6 +22,10 @@ fn check<T: Owned, E>(what: Str, most: F64, usual: fn() -> T fails E, odd: fn() 
     odd_time = min(odd_time, seconds(odd))
   }
 
+  check_ratio(what, most, usual_time, odd_time)
+}
+
+fn check_ratio(what: Str, most: F64, usual_time: F64, odd_time: F64) {
   ratio = odd_time / usual_time
   Console.print("{what}: {ratio.to_fixed(1)} times as long")
   if ratio > most { fail TooSlow { what, ratio } }
@@ -143,6 +147,59 @@ fn check_tuning(history: [Choice]) {
   )
 }
 
+// Returns the time for each user to record and disregard an item, many times over. The call changes
+// the model, so each try gets a copy.
+fn disregarding_time(model: Recommender, users: [UserId], rounds: Int) -> F64 {
+  var best = F64.infinity()
+  for _ in 0..4 {
+    var own = copy model
+    start = Clock.monotonic()
+    for round in 0..rounds {
+      for user in users {
+        own.record(Choice { user, item: ItemId(round) })
+        own.disregard(Choice { user, item: ItemId(round) })
+      }
+    }
+
+    best = min(best, (Clock.monotonic() - start).float_seconds())
+  }
+
+  best
+}
+
+// Disregarding takes time for the user's own choices, and none for the rest of the shop.
+fn check_disregarding(history: [Choice]) {
+  own = List.filled_by(400_000, at => Choice { user: UserId(-1 - at % 2), item: ItemId(at) })
+  short = List.filled_by(400_000, at => Choice { user: UserId(-3 - at % 32), item: ItemId(at) })
+  settings = Settings { rank: 2, sweeps: 1 }
+  (small, large) =
+    (tastes.train(history[..1500], settings), tastes.train(history + own + short, settings))
+  users = small.users()
+  check_ratio(
+    "disregarding in a large shop",
+    3,
+    disregarding_time(small, users, 200),
+    disregarding_time(large, users, 200),
+  )
+  check_ratio(
+    "disregarding from two long histories",
+    5,
+    disregarding_time(large, List.filled_by(32, at => UserId(-3 - at)), 20),
+    disregarding_time(large, [UserId(-1), UserId(-2)], 20),
+  )
+
+  usual = tastes.train(history)
+  var changed = copy usual
+  for at in 0..history.size by 15 { changed.disregard(history[at]) }
+  available = Set.of(history.map(choice => choice.item))
+  check(
+    "listing when everyone has disregarded a choice",
+    3,
+    () => usual.suggest_for_each(usual.users(), available, 10),
+    () => changed.suggest_for_each(changed.users(), available, 10),
+  )
+}
+
 fn main() {
   history = made_up_history()
 
@@ -156,4 +213,5 @@ fn main() {
   check_loners(history)
   check_club(history)
   check_tuning(history)
+  check_disregarding(history)
 }
