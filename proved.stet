@@ -7,6 +7,26 @@
 
 must only panic explicitly
 
-import ./serving/recommender
+import ./choices { Choice, ItemId, UserId }
+import ./serving/recommender { Recommender }
 import ./testing/splitting
 import ./testing/trial
+
+// Disregarding one person's choice changes nothing for anyone else, down to the last bit of a
+// score.
+pub fn others_are_served_as_before(
+  take model: Recommender,
+  choice: Choice,
+  other: UserId,
+  available: Set<ItemId>,
+  count: Size,
+  reason_count: Size,
+) -> ProofOnly<Bool> {
+  require other != choice.user
+  claim result
+
+  list = model.suggest(other, available, count, reason_count)
+  model.disregard(choice)
+  later = model.suggest(other, available, count, reason_count)
+  proof_only(identical(later, list))
+}

@@ -62,6 +62,11 @@ pub fn train(history: [Choice], settings: Settings = Settings {}) -> Recommender
     every user: UserId { result.history(user) == choices.chosen_by(history, user) }
   }
 
+  // They all count, until one is disregarded.
+  claim if succeeds {
+    every user: UserId { result.counted(user) == result.history(user) }
+  }
+
   // The bestsellers are the items that were chosen, by how many different users chose each.
   claim if succeeds { choices.are_bestsellers_of(result.ranking(), history) }
 

@@ -88,6 +88,7 @@ pub proof fn a_pick_is_right(
 ) {
   require are_links_of(to, chosen, catalog.numbering.ids)
   require are_links_of(taste, counted, catalog.numbering.ids)
+  require every item in counted { chosen.has(item) }
   require is_pick(candidates, catalog.pool(available, to), count)
   require catalog.are_made_of(list, candidates), catalog.are_explained_by(list, taste)
 
@@ -143,6 +144,7 @@ pub fn Catalog.suggest(
   count: Count,
   reason_count: Size,
 ) -> List<Suggestion> {
+  proved require every item in counted { history.has(item) }
   claim is_right(result, count, available, history, counted, @ranking())
 
   var links = Links.new(), solving = Solver.new(@boost), profile = List.filled(@items.width, zeros)

@@ -110,6 +110,9 @@ fn Lineup.rank_batch(edit self) {
   proved require @end < @order.size
   claim @first == old @end and @first < @end
 
+  // What someone has chosen only moves their profile if it's part of their taste.
+  claim before Solver.solve(_, _, solved, _, _, _) { identical(solved, old @links) }
+
   (first, items) = (@end, @catalog.items)
   people = solver.batch_size(items, @links, first, @links.count())
   edit batch = @profiles[..people * items.width]

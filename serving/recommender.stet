@@ -7,8 +7,9 @@ import ../history/numbering { most_ids }
 import ../history/popularity
 import ../history/table { Table, are_links_of }
 import ../numeric/links { Links, Row }
+import ../numeric/solver { Solver }
 import ../numeric/training { Settings }
-import ./catalog { Suggestion }
+import ./catalog { Catalog, Suggestion }
 import ./lineup { Lineup }
 import ./model { Model }
 import ./reasons { Explainer }
@@ -58,6 +59,10 @@ pub fn train(choices: [Choice], settings: Settings?) -> Recommender {
     every user: UserId { result.history(user) == chosen_by(choices, user) }
   }
 
+  claim if succeeds {
+    every user: UserId { result.counted(user) == result.history(user) }
+  }
+
   claim if succeeds { are_bestsellers_of(result.ranking(), choices) }
 
   trained = Histories.of(choices)
@@ -103,6 +108,12 @@ pub fn Recommender.record(edit self, choice: Choice) {
     other == choice.user or @history(other) == (old self).history(other)
   }
 
+  // It counts once, whatever was disregarded before it.
+  claim @counted(choice.user) == (old self).counted(choice.user) + [choice.item]
+  claim every other: UserId {
+    other == choice.user or @counted(other) == (old self).counted(other)
+  }
+
   claim @ranking() == (old self).ranking()
 
   @changed
@@ -114,6 +125,18 @@ pub fn Recommender.record(edit self, choice: Choice) {
 // stays in their history, so it still isn't offered to them. It does nothing if there's no such
 // choice, and has to be repeated on a model that's trained later.
 pub fn Recommender.disregard(edit self, choice: Choice) {
+  claim @counted(choice.user) == (old self).counted(choice.user).filter(item => item != choice.item)
+  claim (old self).counted(choice.user).has(choice.item) or identical(self, old self)
+
+  // Nothing that anyone chose is forgotten, so it can't be offered back to them.
+  claim every user: UserId { @history(user) == (old self).history(user) }
+
+  // Nothing else that anyone is served from changes.
+  claim identical(@model, old @model) and @ranking() == (old self).ranking()
+  claim every other: UserId {
+    other == choice.user or @counted(other) == (old self).counted(other)
+  }
+
   if not @taste(choice.user).has(choice.item) { return }
 
   edit past =
@@ -134,8 +157,13 @@ pub fn Recommender.suggest(
   claim is_fair(result, available, @history(user))
   claim is_full(result, count, available, @history(user), @ranking())
   claim is_in_order(result, @ranking())
-  claim has_own_reasons(result, @history(user))
+  claim has_own_reasons(result, @history(user)) and has_own_reasons(result, @counted(user))
   claim has_no_tiny_score(result)
+
+  // The scores come from a profile that's solved for from the counted choices alone.
+  claim before Solver.solve(_, _, solved, first, _, _) {
+    are_links_of(solved.targets(first), @counted(user), @model.catalog.numbering.ids)
+  }
 
   if count == 0 { return [] }
   @model.catalog.suggest(@history(user), @taste(user), available, count, reason_count)
@@ -174,6 +202,7 @@ pub fn Recommender.suggest_for_each(
       and is_full(list, count, available, @history(users[at]), @ranking())
       and is_in_order(list, @ranking())
       and has_own_reasons(list, @history(users[at]))
+      and has_own_reasons(list, @counted(users[at]))
       and has_no_tiny_score(list)
   }
 
@@ -220,6 +249,13 @@ fn Recommender.serve_group(
   require lists.size == users.size, users.size <= most_ids
   proved require @model.catalog.is_stock(stock, _available)
   claim every at, user in users { @is_list_for(user, lists[at], _available, count) }
+
+  // Each profile is solved for from the user's counted choices alone.
+  claim before Lineup.new(_, _, solved, _, _) {
+    solved.size == users.size and every at, user in users {
+      are_links_of(solved[at].to, @counted(user), @model.catalog.numbering.ids)
+    }
+  }
 
   items = @model.catalog
   (changed, fresh) = @changed_links(users)
@@ -366,6 +402,8 @@ pub fn Recommender.bestsellers(
 // Returns the numbers that describe a user's taste. A score is their dot product with an item's, or
 // 0 if that's nearer to zero than 0.000001.
 pub fn Recommender.user_profile(self, user: UserId) -> List<F32> {
+  claim before Catalog.user_profile(_, solved) { solved == @counted(user) }
+
   @model.catalog.user_profile(@taste(user))
 }
 

@@ -71,6 +71,7 @@ pub spec fn is_right(
   is_fair(list, available, chosen)
     and is_full(list, count, available, chosen, ranking)
     and is_in_order(list, ranking)
+    and has_own_reasons(list, chosen)
     and has_own_reasons(list, counted)
     and has_no_tiny_score(list)
 }
