@@ -68,6 +68,7 @@ pub simd fn Ranker.rank(
 
   run_searches(edit @searches[..people], stock, availability, profiles, edit @scores)
   for person in 0..people {
+    // Finishing one person's list leaves the earlier ones as they were.
     invariant every done in 0..person {
       is_pick(@lists[done], stock.pool(availability, chosen[done].to), _count)
     }
