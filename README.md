@@ -35,6 +35,7 @@ Ids are your own numbers. `available` is a `Set<ItemId>` that you pass on each c
 | `model.suggest_for_each(users, available, count)` | Does that for many users, on all cores. Pass `model.users()` for everyone. |
 | `model.suggest_for_newcomer(chosen, available, count)` | Does it for someone who has chosen these items, and has no id. |
 | `model.record(choice)` | Adds a choice that was made since training, by an old user or a new one. It counts at once. |
+| `model.disregard(choice)` | Takes that item out of that user's taste, at once. See [below](#disregarding-a-choice). |
 | `model.bestsellers(user, available, count)` | Returns the items that most people chose, apart from the user's own. |
 | `model.history(user)`, `user_profile(user)`, `item_profile(item)` | Show what the model holds. A score is the dot product of two profiles, unless that's tiny (see below). |
 | `Split.at_random(history, share)`, `Split.by_time(earlier, later)` | Hold choices back for testing. |
@@ -52,6 +53,20 @@ Someone with no history gets the bestsellers. An item that nobody had chosen whe
 | `boost` | 4 | How much more a choice counts than the lack of one, from 0 to 100. |
 | `regularization` | 2 | How strongly profiles are pulled toward zero. |
 | `seed` | 0 | Picks the first profiles. |
+
+## Disregarding a choice
+This is for a "don't use this for my suggestions" button, after a present or a mistaken tap.
+
+```stet
+fn not_my_taste(edit model: tastes.Recommender, user: UserId, item: ItemId) {
+  model.disregard(Choice { user, item })
+}
+```
+
+It covers every time that the user has chosen the item so far, before training or since. Their profile, scores and reasons are then what their other choices alone give, and someone with no others gets bestsellers, with scores of 0. Choosing the item again counts as a first choice of it. The call does nothing for a stranger, for an item that the user hasn't chosen, or when it's repeated. Other people's lists, the items' profiles and the ranking of the bestsellers stay as they were.
+
+- **It has to be repeated after retraining,** since it affects that model only. So keep your own record of what was disregarded. If the user has chosen the item again since, the repeated call covers that choice too, so `record` it again afterward.
+- **The item still isn't offered to that user,** since they did choose it. It also stays in `model.history(user)`, so passing that to `suggest_for_newcomer` would count it again.
 
 ## Choosing settings
 The best settings depend on your data, and the defaults often do worse than the bestsellers. So let `train_tuned` choose them, and ask `compare_tuned` how well that works. Don't pick settings by trying a few with `compare`, since the held-back choices would then pick them, which flatters the result.
@@ -122,6 +137,12 @@ These hold for every history and every setting, whatever the scores come to.
 - After `train`, each user's history is exactly their choices, in the order given. `record` adds a choice to its user's history, and changes nobody else's.
 - `model.bestsellers` returns the first items that are available and not in the person's history, ranked by how many different people chose them in training, and then by the lower id.
 
+**Disregarding a choice**
+- After `train`, every choice counts. `disregard` takes out all of that user's choices of the item, and no others, and `record` adds just one. If there's none to take out, the model is exactly as it was.
+- A disregarded choice is never a reason, and its item is never offered to that user.
+- The items that `suggest` and `suggest_for_each` solve a profile from are just those with a choice that still counts.
+- `suggest` gives everyone else exactly the list that it gave before. Everyone's history, the items' profiles and the ranking of the bestsellers stay as they were.
+
 **Testing on held-back choices**
 - A split's training part has no held-back pair of a user and an item, even as a repeat. With `Split.at_random`, adding a held-back choice anywhere in a history leaves the training part as it was.
 - `compare` makes one model, and trains it on the training part alone, with your settings.
@@ -144,6 +165,7 @@ The proofs say nothing about what the scores are, so they stop short of these.
 - Only the scores and reasons under the cutoff are lost to it, and a short list is the start of a longer one.
 - The reasons are the past choices that added most, largest first, and no more than were asked for.
 - `suggest_for_each` gives just what `suggest` would, and the answers don't depend on the order of the choices or the number of cores.
+- After any mix of recording and disregarding, a person's profile, scores and reasons are those of a newcomer with their other choices. That covers how much a repeated choice weighs, and other people's lists from `suggest_for_each`.
 - `model.users()` has everyone who has chosen anything, and `train` succeeds at any sensible regularization.
 - A comparison's figures match those worked out from `suggest` and `bestsellers`. That covers which users it tests, and how it counts their hits.
 - Each row of a report has the figures that `compare` gives for its settings. A trial sets aside about a fifth of the pairs, even of a split's training part, and refuses just when it should.
@@ -162,6 +184,8 @@ The proofs say nothing about what the scores are, so they stop short of these.
 | One request | 0.011 ms | 0.011 ms |
 
 It takes 620 MB at most, of which the caller's own history and split are about half. With only AVX2, training and listing take about twice as long. Lists take about ten times as long where the items are all equally popular, since fewer can be ruled out without a score. Someone whose scores are all 0 takes no longer than other people do, in the shops that test/pace.sh tries. Time an optimized build, since a development build is dozens of times slower.
+
+`disregard` takes time in proportion to that user's own choices, and about 0.001 ms on average in that shop. As with `record`, a rare call also has to grow the table of users who have changed, and the slowest of 300,000 took 16 ms. If everyone has disregarded something, their lists take about a quarter longer.
 
 With the package's own candidates, `train_tuned` takes 29 s for that shop on four cores, and `compare_tuned` 25 s (slow/tuning.sh). That was on a busier machine, where training took 1.9 s. The same steps by hand take about an eighth longer, since a trial groups the choices only once. `train_tuned` takes about 560 MB at most, and no more with 150 candidates of rank 32. **Ten million choices can take over a minute if they're spread over far more users.** A million users took 47 s, three million 71 s, and a million among equally popular items 94 s. Pass fewer candidates if that's too long. The two of rank 64 cost most.
 
