@@ -66,6 +66,7 @@ fn not_my_taste(edit model: tastes.Recommender, user: UserId, item: ItemId) {
 It covers every time that the user has chosen the item so far, before training or since. Their profile, scores and reasons are then what their other choices alone give, and someone with no others gets bestsellers, with scores of 0. Choosing the item again counts as a first choice of it. The call does nothing for a stranger, for an item that the user hasn't chosen, or when it's repeated. Other people's lists, the items' profiles and the ranking of the bestsellers stay as they were.
 
 - **It has to be repeated after retraining,** since it affects that model only. So keep your own record of what was disregarded. If the user has chosen the item again since, the repeated call covers that choice too, so `record` it again afterward.
+- **What training learned from the choice stays** in the items' profiles. So if the user's other choices are of items that few others chose, their list can still lean toward things like the present.
 - **The item still isn't offered to that user,** since they did choose it. It also stays in `model.history(user)`, so passing that to `suggest_for_newcomer` would count it again.
 
 ## Choosing settings
@@ -124,41 +125,42 @@ That seed is made from yours and the number of choices, so the trial is independ
 Both calls fail with a `CannotTune` if there are `:no_candidates`, if the trial has `:too_few_pairs(n)` to count (it needs 100), or if there's `:none_trained`, checked in that order. They fail as `train` does if the winner can't be trained on the whole history, or on the whole training part. Before any of those, `compare_tuned` fails as `compare` does if there's nothing to test on.
 
 ## What's proved
-These hold for every history and every setting, whatever the scores come to.
+These hold for every history and every setting. None of them says that the scores are right, that a list has the best items, or that training follows its settings. Those are [only tested](#whats-only-tested).
 
 **Every list from `suggest`, `suggest_for_newcomer` and `suggest_for_each`** (serving/rules.stet)
 - It has no unavailable item, no item that the person has chosen, and no item twice.
-- It's as long as was asked for, or else it has every available item that training saw and the person hasn't chosen.
+- It's as long as was asked for, unless the items run out. Then it has every available one that training saw and the person hasn't chosen.
 - It's in order of the scores that it shows, and a tie goes to the better seller.
 - No score but 0 is nearer to zero than 0.000001.
-- Each reason is one of that person's own choices, with a contribution of at least 0.000001.
+- Any reason that it gives is one of that person's own choices, with a contribution of at least 0.000001.
 
 **Histories and bestsellers**
 - After `train`, each user's history is exactly their choices, in the order given. `record` adds a choice to its user's history, and changes nobody else's.
 - `model.bestsellers` returns the first items that are available and not in the person's history, ranked by how many different people chose them in training, and then by the lower id.
 
 **Disregarding a choice**
-- After `train`, every choice counts. `disregard` takes out all of that user's choices of the item, and no others, and `record` adds just one. If there's none to take out, the model is exactly as it was.
+- Every choice counts toward its user's taste until it's disregarded, and `record` adds just one.
+- `disregard` takes out all of that user's choices of the item, and no others. If there are none, the model is exactly as it was.
 - A disregarded choice is never a reason, and its item is never offered to that user.
-- The items that `suggest` and `suggest_for_each` solve a profile from are just those with a choice that still counts.
+- `suggest` and `suggest_for_each` leave it out of the choices that they work out a profile from. That it then adds nothing to the user's scores is only tested.
 - `suggest` gives everyone else exactly the list that it gave before. Everyone's history, the items' profiles and the ranking of the bestsellers stay as they were.
 
 **Testing on held-back choices**
 - A split's training part has no held-back pair of a user and an item, even as a repeat. With `Split.at_random`, adding a held-back choice anywhere in a history leaves the training part as it was.
-- `compare` makes one model, and trains it on the training part alone, with your settings.
-- Each list that `compare` counts, of either kind, has no unavailable item, none that its user chose in the training part, and none twice. It's as long as was asked for while items are left. A list of bestsellers passes over no better seller.
+- `compare` makes one model, and gives its training just the training part and your settings.
+- Each list that `compare` counts has no unavailable item, none that its user chose in the training part, and none twice. It's as long as was asked for while items are left.
+- The lists of bestsellers that it makes pass over no better seller. That each kind of list is counted in its own row, and counted rightly, is only tested.
 
 **Choosing settings**
 - A report's winner has at least as many hits as every candidate in it. If that's a candidate, it has more than the bestsellers, and more than each earlier one. The rows are your candidates, in your order.
-- `train_tuned`'s model is the one that training on the whole history returned, with the winner's settings. What's said above of lists, histories and bestsellers holds for it too, even if the bestsellers won.
+- `train_tuned`'s model is what training returned when it was given the whole history and the winner's settings. What's said above of lists, histories and bestsellers holds for it too, even if the bestsellers won.
 - `compare_tuned`'s report comes from a trial that was given the training part, and nothing that was held back. Its comparison is made as `compare`'s is, with the winner's settings.
 
-**Panics.** No index, slice, sum or conversion in the package can fail, apart from a few 64-bit counts of users, choices and hits, which are checked at run time. The package calls no `panic`. It can still run out of memory, and stops in the same way past 2³² − 1 users or items.
+**Panics.** No index, slice, sum or conversion in the package can fail, apart from a few 64-bit counts of users, choices and hits, which are checked at run time. The package calls no `panic`. It can still run out of memory, and stops in the same way past 2³² − 1 users or items. An argument that's out of range, such as a rank of 0, panics in your own code, so check any that come from outside.
 
-`stet add` says that the package has about 140 unproved guards, because it makes a quick search that doesn't use the claims. They stay in your build as run-time checks. `stet prove` in this folder shows that none but those counts can fail. proved.stet requires that of every module but testing/comparison.stet, which adds the counts up, and the ones that import it.
+`stet add` still reports about 140 unproved guards, because its quick search doesn't use the package's proofs. They stay in your build as run-time checks, but `stet prove` in this folder shows that only those counts can fail. proved.stet keeps that true as the code changes, except in testing/comparison.stet and the modules that import it.
 
 ## What's only tested
-The proofs say nothing about what the scores are, so they stop short of these.
 - **Scores and the reasons' contributions are within 0.001 of a plain version's,** which works from the same item profiles in 64 bits (tests/plain.stet). A score is usually between 0 and 1. The largest difference that was seen is under 0.000001 on the benchmark, and under 0.0003 on histories that were made to be hard, with up to 300,000 items for one person.
 - **A whole run, from the choices to the scores, is within 0.0001 of the textbook method,** which shares only the random profiles that it starts from. That's tested on 4,000 users and 2,200 items at the default settings, on 600 users and 400 items at ranks 8, 40 and 70, and with crowds of up to 100,000 who all choose the same few items. The largest difference there is under 0.00001. **It doesn't hold with a rank above the number of items and a small regularization.** There the method itself magnifies rounding, and a difference of 0.02 has been seen.
 - **A list has the best items, and no better one is left out.** A search stops once the remaining profiles are too short to matter. If they can only score 0, it takes the bestsellers among them. Tests compare that with a plain sort and with a search of everything, and try its margins for rounding and underflow.
@@ -167,7 +169,7 @@ The proofs say nothing about what the scores are, so they stop short of these.
 - `suggest_for_each` gives just what `suggest` would, and the answers don't depend on the order of the choices or the number of cores.
 - After any mix of recording and disregarding, a person's profile, scores and reasons are those of a newcomer with their other choices. That covers how much a repeated choice weighs, and other people's lists from `suggest_for_each`.
 - `model.users()` has everyone who has chosen anything, and `train` succeeds at any sensible regularization.
-- A comparison's figures match those worked out from `suggest` and `bestsellers`. That covers which users it tests, and how it counts their hits.
+- A comparison's figures match those worked out from `suggest` and `bestsellers`. That covers which users it tests, which row each list is counted in, and how it counts their hits.
 - Each row of a report has the figures that `compare` gives for its settings. A trial sets aside about a fifth of the pairs, even of a split's training part, and refuses just when it should.
 - If the bestsellers win, every list is theirs, with scores of 0 and no reasons.
 - A report and its model don't depend on the order of the choices or the number of cores.
