@@ -2,14 +2,14 @@
 // the random profiles that they start from.
 
 import random
-import tastes { Choice, ItemId, Settings, UserId }
+import tastes { Choice, ItemId, Recommender, Settings, UserId }
 import ../numeric/training
 import ./plain
 
-// Ordinary histories are held to a tenth of the tolerance that README.md states.
-const tolerance = 1e-4
+// The tolerance that README.md states for a whole run.
+pub const tolerance = 1e-4
 
-data OutOfTolerance { user: Int, item: Int, difference: F64 }
+pub data OutOfTolerance { user: Int, item: Int, difference: F64 }
 
 // `times[user][item]` says how often a pair was chosen. Every user and every item has a choice, and
 // the rest are skewed, so that each side has rows both shorter and far longer than the rank.
@@ -49,7 +49,8 @@ fn first_profiles(times: [List<Int>], settings: Settings) -> List<plain.Vector> 
   profiles
 }
 
-fn check(times: [List<Int>], settings: Settings, allowed: F64 = tolerance) {
+// Returns the model that it checked.
+pub fn check(times: [List<Int>], settings: Settings, allowed: F64 = tolerance) -> Recommender {
   (user_count, item_count) = (times.size, times[0].size)
   Settings { sweeps, boost, regularization, .. } = settings
   items = plain.trained_items(times, first_profiles(times, settings), sweeps, boost, regularization)
@@ -70,6 +71,7 @@ fn check(times: [List<Int>], settings: Settings, allowed: F64 = tolerance) {
   }
 
   Console.print("{user_count} users, {item_count} items, {settings}: {largest}")
+  model
 }
 
 // Returns how far the plain version's own scores move, if it stores its profiles in 32 bits.
@@ -119,21 +121,21 @@ fn check_with_crowd(seed: Int) {
   // With a rank above the number of items, the method itself can magnify any rounding. The package
   // rounds at more steps than `rounding_drift` does, and has been seen to drift 40 times as far.
   drift = if settings.rank > 20 { rounding_drift(times, settings) } else { 0.0 }
-  check(times, settings, max(tolerance, 50 * drift))
+  _ = check(times, settings, max(tolerance, 50 * drift))
 }
 
 fn main() {
   // Both sides are large enough to be cut into parts at every stage of training.
-  check(made_up_times(4000, 2200), Settings {})
+  _ = check(made_up_times(4000, 2200), Settings {})
 
   // These ranks take one, three and five vectors, which are summed by other code.
   times = made_up_times(600, 400)
-  check(times, Settings { rank: 8, boost: 100, regularization: 0.1 })
-  check(times, Settings { rank: 40, boost: 0, seed: 5 })
-  check(times, Settings { rank: 70, boost: 40, sweeps: 4 })
+  _ = check(times, Settings { rank: 8, boost: 100, regularization: 0.1 })
+  _ = check(times, Settings { rank: 40, boost: 0, seed: 5 })
+  _ = check(times, Settings { rank: 70, boost: 40, sweeps: 4 })
 
   for seed in 0..12 { check_with_crowd(seed) }
 
   // With fewer items than the rank, only the regularization holds the spare numbers down.
-  check(made_up_times(100, 20), Settings { regularization: 0.0001 })
+  _ = check(made_up_times(100, 20), Settings { regularization: 0.0001 })
 }
