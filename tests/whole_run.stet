@@ -13,7 +13,7 @@ pub data OutOfTolerance { user: Int, item: Int, difference: F64 }
 
 // `times[user][item]` says how often a pair was chosen. Every user and every item has a choice, and
 // the rest are skewed, so that each side has rows both shorter and far longer than the rank.
-fn made_up_times(user_count: Int, item_count: Int) -> List<List<Int>> {
+pub fn made_up_times(user_count: Int, item_count: Int) -> List<List<Int>> {
   var rng = random.new(1), times = List.filled(user_count, List.filled(item_count, 0))
   for user in 0..user_count {
     times[user][user % item_count] = 1
@@ -75,7 +75,7 @@ pub fn check(times: [List<Int>], settings: Settings, allowed: F64 = tolerance) -
 }
 
 // Returns how far the plain version's own scores move, if it stores its profiles in 32 bits.
-fn rounding_drift(times: [List<Int>], settings: Settings) -> F64 {
+pub fn rounding_drift(times: [List<Int>], settings: Settings) -> F64 {
   Settings { sweeps, boost, regularization, .. } = settings
   by_item = List.filled_by(times[0].size, item => times.map(row => row[item]))
   var items = first_profiles(times, settings)

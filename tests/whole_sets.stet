@@ -1,6 +1,7 @@
 // Checks whole runs on histories in which many profiles are nearly alike, as where items are chosen
 // in whole sets, or most people chose most items. Those magnify rounding errors most.
 
+import random
 import tastes { ItemId, Recommender, Settings, UserId }
 import ./whole_run { OutOfTolerance, check, tolerance }
 
@@ -75,4 +76,116 @@ fn check_known_runs() {
   ])
 }
 
-fn main() { check_known_runs() }
+// Each user chose a few sets at random. They may have chosen one twice, or strayed by an item.
+fn drawn_sets(edit rng: random.Rng, user_count: Int) -> Times {
+  (set_count, set_size) = (rng.between(3, 16), [2, 5, 10][rng.below(3)])
+  (most, straying) = (rng.between(1, 5), [0.0, 0, 0.001, 0.01][rng.below(4)])
+  most_repeats = rng.between(1, 2)
+  List.filled_by(user_count, _ => {
+    var sets = List.filled(set_count, 0)
+    for _ in 0..rng.between(1, most) { sets[rng.below(set_count)] += 1 }
+    List.filled_by(set_count * set_size, item => {
+      if rng.chance(straying) { rng.below(2) } else { min(most_repeats, sets[item / set_size]) }
+    })
+  })
+}
+
+type Kind = boxed | drawn_sets | nearly_all | dense | ring | mixed
+
+// What a run is drawn from.
+data Draws { kinds: List<Kind>, ranks: List<Int>, sweeps: List<Int> }
+
+const any_runs = Draws {
+  kinds: [:boxed, :drawn_sets, :drawn_sets, :nearly_all, :dense, :ring, :mixed],
+  ranks: [2, 4, 8, 8, 12, 16, 20, 32],
+  sweeps: [1, 3, 10, 10, 10, 20],
+}
+
+// More sets compete than there are numbers in a profile, and they take many sweeps to settle.
+const close_runs = Draws {
+  kinds: [
+    :boxed,
+    :drawn_sets,
+    :drawn_sets,
+    :drawn_sets,
+    :drawn_sets,
+    :drawn_sets,
+    :dense,
+    :ring,
+    :mixed,
+    :mixed,
+  ],
+  ranks: [2, 2, 2, 3, 3, 4, 4, 5, 6, 8],
+  sweeps: [10, 10, 14, 20, 30, 50],
+}
+
+fn drawn_times(edit rng: random.Rng, kinds: [Kind]) -> Times {
+  (user_count, item_count) = ([100, 300, 1000][rng.below(3)], [40, 100][rng.below(2)])
+  match kinds[rng.below(kinds.size)] {
+    :boxed => boxed_sets(user_count, rng.between(3, 12), rng.between(2, 12))
+    :drawn_sets => drawn_sets(edit rng, user_count)
+    :nearly_all => nearly_all(user_count, [1, 2, 5, 10, 30][rng.below(5)])
+    :dense => {
+      share = [0.5, 0.8, 0.9, 0.97, 0.99][rng.below(5)]
+      table(user_count, item_count, (_, _) => rng.chance(share))
+    }
+
+    // Tastes overlap, around a ring.
+    :ring => {
+      span = rng.between(3, item_count - 3)
+      table(user_count, item_count, (user, item) => (user + item) % item_count < span)
+    }
+
+    // An ordinary shop also sells sets, to some of its users.
+    :mixed => {
+      (sets, share) = (drawn_sets(edit rng, user_count), [0.05, 0.3, 1][rng.below(3)])
+      var times = whole_run.made_up_times(user_count, item_count)
+      for user, edit row in times {
+        row.extend(if rng.chance(share) { sets[user] } else { sets[user].map(_ => 0) })
+      }
+
+      times
+    }
+  }
+}
+
+// Training never sees an item that nobody chose, so this leaves out the rows that have no choice.
+fn transposed(times: Times) -> Times {
+  columns = List.filled_by(times[0].size, at => times.map(row => row[at]))
+  columns.filter(column => column.any(n => n > 0))
+}
+
+// README.md makes two exceptions: a rank above the number of items, which isn't drawn, and a run in
+// which the textbook method itself magnifies rounding.
+fn check_drawn_run(draws: Draws, seed: Int) {
+  var rng = random.new(seed)
+  by_item = transposed(drawn_times(edit rng, draws.kinds))
+
+  // In one history in six, the users and the items change places.
+  times = if rng.below(6) == 0 { transposed(transposed(by_item)) } else { transposed(by_item) }
+  settings = Settings {
+    rank: min(times[0].size, draws.ranks[rng.below(draws.ranks.size)]),
+    sweeps: draws.sweeps[rng.below(draws.sweeps.size)],
+    boost: [F32(0), 4, 10, 20, 40, 40, 100, 100][rng.below(8)],
+    regularization: [0.001, 0.01, 0.1, 0.5, 2, 2, 10, 50][rng.below(8)],
+    seed,
+  }
+
+  _ = check(times, settings) catch OutOfTolerance(miss) {
+    drift = whole_run.rounding_drift(times, settings)
+    Console.print("draw {seed}, {settings}: {miss}, with a drift of {drift}")
+    if not (drift > 0.00001) { fail miss }
+    return
+  }
+}
+
+fn main() {
+  check_known_runs()
+  for seed in 0..300 { check_drawn_run(any_runs, seed) }
+  for seed in 0..100 { check_drawn_run(close_runs, seed) }
+
+  // A search of thousands found these, in which errors build up slowly.
+  for seed in [101_083, 102_456, 107_635, 108_182, 409_911, 420_829] {
+    check_drawn_run(close_runs, seed)
+  }
+}
