@@ -8,9 +8,12 @@ import ./links { Row }
 import ./profiles { Profiles }
 import ./shelf
 
-// A profile is off by about 2⁻²⁴ times its length times its largest confidence. While the product
-// of those two is below this, that's under a tenth of the scores' tolerance.
-const largest_safe_product = 1000.0
+// A profile is off by about 2⁻²⁴ times this: its length times its largest confidence.
+pub fn error_bound(profile: [Lanes], row: Row, boost: F32) -> F64 {
+  var strongest = F32(1)
+  for strength in row.strengths { strongest = max(strongest, strength) }
+  shelf.length(profile) * (1 + boost * strongest)
+}
 
 // `profile` was solved for `row`, whose matrix was factorized in this lane of `factors`.
 pub fn refine(
@@ -24,10 +27,6 @@ pub fn refine(
   require profile.size == fixed.width, lane < lane_count
   require factors.size >= row_start(fixed.rank.ceil_div(tile_size))
   proved require row.is_below(fixed.count)
-
-  var strongest = F32(1)
-  for strength in row.strengths { strongest = max(strongest, strength) }
-  if shelf.length(profile) * (1 + boost * strongest) < largest_safe_product { return }
 
   rest = remainder(profile, fixed, row, boost)
   var change = List.filled(fixed.rank.ceil_div(tile_size), zero_quad)

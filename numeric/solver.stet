@@ -18,16 +18,24 @@ import ./profiles { Profiles, Width }
 import ./refining
 import ./sums { Sums }
 
+// A long row's profile is corrected if its `refining.error_bound` reaches one of these. The first
+// keeps a person's scores well within a whole run's tolerance. The second is quicker.
+const serving_bound = 250.0
+const training_bound = 1000.0
+
 // Solves for up to sixteen rows at a time, one in each lane, and keeps its memory for the next.
 pub type Solver {
   boost: F32,
+  bound: F64,
   sums: Sums? = none,
   linked: Linked = Linked.new(),
   factors: List<Tile> = [],
   sides: List<Quad> = [],
 }
 
-pub fn Solver.new(boost: F32) -> Solver { Solver { boost } }
+pub fn Solver.new(boost: F32) -> Solver { Solver { boost, bound: serving_bound } }
+
+pub fn Solver.for_training(boost: F32) -> Solver { Solver { boost, bound: training_bound } }
 
 // Whether a row is solved as in few_links.stet.
 inline fn is_short(link_count: Int, fixed: Profiles) -> Bool { link_count <= fixed.rank }
@@ -95,7 +103,9 @@ pub fn Solver.solve(
     write_profiles(@sides, fixed.width, count, edit out)
     for lane in 0..count {
       row = links.row(first + lane)
-      refining.refine(edit out.chunk(lane, fixed.width), fixed, row, @boost, @factors, lane)
+      edit profile = out.chunk(lane, fixed.width)
+      if refining.error_bound(profile, row, @boost) < @bound { continue }
+      refining.refine(edit profile, fixed, row, @boost, @factors, lane)
     }
   }
 }

@@ -89,7 +89,7 @@ fn fit_rows(
   require first <= end <= links.count(), rows.size == (end - first) * fixed.width
   proved require links.are_below(fixed.count)
 
-  var solving = Solver.new(boost), done: Size = 0
+  var solving = Solver.for_training(boost), done: Size = 0
   while done < end - first {
     size = solver.batch_size(fixed, links, first + done, end)
     solving.solve(
