@@ -49,9 +49,9 @@ pub fn learn_items(by_user: Links, item_count: RowCount, settings: Settings) -> 
   var users = Profiles.zeros(by_user.count(), settings.rank)
   var coordinates = Coordinates.original(settings.rank)
   for _ in 0..settings.sweeps {
-    coordinates = whiten(edit items, coordinates, settings.regularization)
+    coordinates = whiten(edit items, coordinates, settings.regularization).coordinates
     fit(edit users, items, by_user, user_parts, settings.boost)
-    coordinates = whiten(edit users, coordinates, settings.regularization)
+    coordinates = whiten(edit users, coordinates, settings.regularization).coordinates
     fit(edit items, users, by_item, item_parts, settings.boost)
   }
 

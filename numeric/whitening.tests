@@ -8,10 +8,10 @@ test "whitening turns the shared matrix into the identity" {
   var from = Coordinates.original(rank)
   if each(false, true) {
     var other = Profiles.filled_by(9, rank, (_, _) => F32(rng.normal()))
-    from = whiten(edit other, from, 3)
+    from = whiten(edit other, from, 3).coordinates
   }
 
-  back = whiten(edit after, from, 0.5).back
+  back = whiten(edit after, from, 0.5).coordinates.back
 
   // In the new coordinates, YᵀY is ZᵀZ, and λI is λ times `back` times its transpose.
   for i in 0..rank {
