@@ -101,3 +101,11 @@ pub inline fn wide_plus_scaled(sum: Wide, vector: Wide, factor: F64) -> Wide {
   for k in 0..lane_count { out[k] = factor.mul_add(vector[k], sum[k]) }
   out
 }
+
+// Adds in pairs, since a plain sum's sixteen steps would each wait for the one before.
+pub inline fn total(numbers: Wide) -> F64 {
+  var halves = [0.0; 8], quarters = [0.0; 4]
+  for k in 0..8 { halves[k] = numbers[k] + numbers[k + 8] }
+  for k in 0..4 { quarters[k] = halves[k] + halves[k + 4] }
+  (quarters[0] + quarters[2]) + (quarters[1] + quarters[3])
+}

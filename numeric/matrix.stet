@@ -60,3 +60,30 @@ pub simd fn add_scaled(edit sum: [F64], row: [F64], factor: F64) {
 
   for j in 0..row.size { sum[j] += factor * row[j] }
 }
+
+// Returns the x for which `matrix` times x is `side`. The matrix has to be symmetric and positive
+// definite, so it needs no pivoting, and only its upper triangle is read.
+pub simd fn solution(take matrix: Matrix, take side: List<F64>) -> List<F64> {
+  require side.size == matrix.size
+  claim result.size == old side.size
+
+  size = matrix.size
+  for i in 0..size {
+    matrix.entries.edit_split((i + 1) * size, (edit above, edit below) => {
+      own = above[i * size..]
+      for j in i + 1..size {
+        factor = own[j] / own[i]
+        edit row = below.chunk(j - i - 1, size)
+        for p in j..size { row[p] -= factor * own[p] }
+        side[j] -= factor * side[i]
+      }
+    })
+  }
+
+  for i in reverse 0..size {
+    side[i] /= matrix.row(i)[i]
+    for j in 0..i { side[j] -= matrix.row(j)[i] * side[i] }
+  }
+
+  side
+}

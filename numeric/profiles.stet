@@ -138,7 +138,7 @@ simd fn multiply_rows(edit rows: [Lanes], columns: [[Wide; lane_count]], width: 
 // Two numbers below this could have a subnormal product, and on some processors those take a
 // hundred times as long. Whitened profiles are shorter than 1, so such a number adds nothing that
 // matters.
-const negligible = 1e-18
+pub const negligible = 1e-18
 
 inline fn stored(vector: Wide) -> Lanes {
   var out = zeros

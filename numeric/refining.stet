@@ -3,7 +3,7 @@
 // factors then solve for that remainder.
 
 import ./cholesky { Tile, row_start, tile_size, zero_quad }
-import ./lanes { Lanes, Wide, lane_count, wide_plus_scaled, wide_zeros, widened }
+import ./lanes { Lanes, Wide, lane_count, total, wide_plus_scaled, wide_zeros, widened }
 import ./links { Row }
 import ./profiles { Profiles }
 import ./shelf
@@ -67,12 +67,4 @@ simd fn remainder(profile: [Lanes], fixed: Profiles, row: Row, boost: F64) -> Li
   }
 
   rest
-}
-
-// Adds in pairs, since a plain sum's sixteen steps would each wait for the one before.
-inline fn total(numbers: Wide) -> F64 {
-  var halves = [0.0; 8], quarters = [0.0; 4]
-  for k in 0..8 { halves[k] = numbers[k] + numbers[k + 8] }
-  for k in 0..4 { quarters[k] = halves[k] + halves[k + 4] }
-  (quarters[0] + quarters[2]) + (quarters[1] + quarters[3])
 }
