@@ -22,6 +22,8 @@ pub inline fn Matrix.filled_by(size: Rank, entry: fn(Size, Size) -> F64) -> Matr
   matrix
 }
 
+pub fn Matrix.sum_of_squares(self) -> F64 { @entries.sum(entry => entry * entry) }
+
 pub fn identity(size: Rank) -> Matrix {
   claim result.size == size
 

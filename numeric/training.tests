@@ -49,3 +49,47 @@ test "sharing part of the matrix doesn't change the plain version's profiles" {
     }
   }
 }
+
+// Each of 49 users chose one or two whole sets of three items.
+fn boxed_sets() -> Links {
+  items = List.filled_by(21, item => u32(item))
+  Links.of(List.filled_by(49, user => items.filter(item => [user % 7, user / 7].has(item / 3))))
+}
+
+// Users 0 to 39 each chose all of 21 items but one.
+fn nearly_all() -> Links {
+  items = List.filled_by(21, item => u32(item))
+  Links.of(List.filled_by(40, user => items.filter(item => item != user % 21)))
+}
+
+fn varied() -> Links {
+  var rng = random.new(1)
+  Links.of(List.filled_by(60, _ => List.filled_by(rng.between(1, 6), _ => u32(rng.below(21)))))
+}
+
+fn both_ways(by_user: Links, settings: Settings) -> (Profiles, Profiles) {
+  by_item = by_user.transposed(21)
+  (users, items) = (Side.of(by_user), Side.of(by_item))
+  (learn_quickly(users, items, settings).0, learn_precisely(users, items, settings))
+}
+
+test "whole sets, and a dense history with a high boost, are trained again in 64 bits" {
+  (by_user, boost) = each((boxed_sets(), F32(0)), (boxed_sets(), F32(4)), (nearly_all(), F32(40)))
+  settings = Settings { rank: each(2, 8), sweeps: 3, boost }
+  expect learn_items(by_user, 21, settings).vectors == both_ways(by_user, settings).1.vectors
+}
+
+test "a varied history isn't trained again" {
+  settings = Settings { rank: each(2, 8), sweeps: 3 }
+  expect learn_items(varied(), 21, settings).vectors == both_ways(varied(), settings).0.vectors
+}
+
+test "profiles that shrank to nothing aren't taken for whole sets" {
+  expect not has_whole_sets(Profiles.zeros(21, 4), varied().transposed(21))
+}
+
+// At the two higher ranks, a tenth of this is refused.
+test "whole sets can be trained with as little regularization as 32 bits allow" {
+  (rank, regularization) = each((4, 1e-30), (8, 1e-8), (16, 1e-8))
+  expect learn_items(boxed_sets(), 21, Settings { rank, regularization }).count == 21
+}
