@@ -27,7 +27,7 @@ pub fn made_up_times(user_count: Int, item_count: Int) -> List<List<Int>> {
   times
 }
 
-fn history_of(times: [List<Int>]) -> List<Choice> {
+pub fn history_of(times: [List<Int>]) -> List<Choice> {
   var history = List<Choice>(), rng = random.new(2)
   for user, row in times {
     for item, n in row {

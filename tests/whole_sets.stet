@@ -1,5 +1,6 @@
 // Checks whole runs on histories in which many profiles are nearly alike, as where items are chosen
-// in whole sets, or most people chose most items. Those magnify rounding errors most.
+// in whole sets, or most people chose most items. Those magnify rounding errors most. With any
+// argument, it only prints some models.
 
 import random
 import tastes { ItemId, Recommender, Settings, UserId }
@@ -9,6 +10,7 @@ import ./whole_run { OutOfTolerance, check, tolerance }
 type Times = List<List<Int>>
 
 data WrongList { user: Int, items: List<Int> }
+data DependsOnOrder { item: ItemId }
 
 fn table(user_count: Int, item_count: Int, is_chosen: fn(Int, Int) -> Bool) -> Times {
   List.filled_by(user_count, user => {
@@ -179,7 +181,25 @@ fn check_drawn_run(draws: Draws, seed: Int) {
   }
 }
 
+// Prints the items' profiles, so that the script can compare them on different numbers of cores.
+// Both sides are large enough to be cut into parts.
+fn print_models() {
+  settings = Settings { rank: 20, sweeps: 3, boost: 40, regularization: 0.1 }
+  for times in [boxed_sets(4900), nearly_all(3000, 5), transposed(boxed_sets(4900))] {
+    history = whole_run.history_of(times)
+    (model, reversed) =
+      (tastes.train(history, settings), tastes.train(history.reversed(), settings))
+    for item in items_from(0, times[0].size) {
+      profile = model.item_profile(item) else panic("every item was chosen")
+      if reversed.item_profile(item) != profile { fail DependsOnOrder { item } }
+      Console.print("{profile}")
+    }
+  }
+}
+
 fn main() {
+  if Env.args().size > 0 { return print_models() }
+
   check_known_runs()
   for seed in 0..300 { check_drawn_run(any_runs, seed) }
   for seed in 0..100 { check_drawn_run(close_runs, seed) }
