@@ -50,7 +50,7 @@ fn first_profiles(times: [List<Int>], settings: Settings) -> List<plain.Vector> 
 }
 
 // Returns the model that it checked.
-pub fn check(times: [List<Int>], settings: Settings, allowed: F64 = tolerance) -> Recommender {
+pub fn check(times: [List<Int>], settings: Settings) -> Recommender {
   (user_count, item_count) = (times.size, times[0].size)
   Settings { sweeps, boost, regularization, .. } = settings
   items = plain.trained_items(times, first_profiles(times, settings), sweeps, boost, regularization)
@@ -65,7 +65,7 @@ pub fn check(times: [List<Int>], settings: Settings, allowed: F64 = tolerance) -
     for suggestion in list {
       item = Int(suggestion.item)
       difference = (plain.score(users[user], items[item]) - suggestion.score).abs()
-      if not (difference <= allowed) { fail OutOfTolerance { user, item, difference } }
+      if not (difference <= tolerance) { fail OutOfTolerance { user, item, difference } }
       largest = max(largest, difference)
     }
   }
@@ -118,10 +118,7 @@ fn check_with_crowd(seed: Int) {
     seed,
   }
 
-  // With a rank above the number of items, the method itself can magnify any rounding. The package
-  // rounds at more steps than `rounding_drift` does, and has been seen to drift 40 times as far.
-  drift = if settings.rank > 20 { rounding_drift(times, settings) } else { 0.0 }
-  _ = check(times, settings, max(tolerance, 50 * drift))
+  _ = check(times, settings)
 }
 
 fn main() {
