@@ -1,7 +1,7 @@
 # Notes
 
 ## Open questions about the spec
-- May an item be offered again once its choice is disregarded? The ticket doesn't say, and none of its cases shows it. It isn't offered: the person still chose it, and SPEC.md says that nobody is offered what they already chose. That also keeps a present off a shared screen. But someone who tapped an item by mistake will never have it suggested.
+None.
 
 ## Rules that must always hold
 1. Nobody is offered an item that's unavailable.

@@ -65,9 +65,67 @@ fn not_my_taste(edit model: tastes.Recommender, user: UserId, item: ItemId) {
 
 It covers every time that the user has chosen the item so far, before training or since. Their profile, scores and reasons are then what their other choices alone give, and someone with no others gets bestsellers, with scores of 0. Choosing the item again counts as a first choice of it. The call does nothing for a stranger, for an item that the user hasn't chosen, or when it's repeated. Other people's lists, the items' profiles and the ranking of the bestsellers stay as they were.
 
-- **It has to be repeated after retraining,** since it affects that model only. So keep your own record of what was disregarded. If the user has chosen the item again since, the repeated call covers that choice too, so `record` it again afterward.
-- **What training learned from the choice stays** in the items' profiles. So if the user's other choices are of items that few others chose, their list can still lean toward things like the present.
-- **The item still isn't offered to that user,** since they did choose it. It also stays in `model.history(user)`, so passing that to `suggest_for_newcomer` would count it again.
+- **The item still isn't offered to that user,** since they did choose it, even if that was a mistaken tap. It also stays in `model.history(user)`, so passing that to `suggest_for_newcomer` would count it again.
+- **What training learned from the choice stays** in that model's item profiles. So if the user's other choices are of items that few others chose, their list can still lean toward things like the present, until you retrain without it.
+
+### Retraining afterward
+The call affects one model only, so keep your own record of what was disregarded. Don't train on those choices and repeat the calls, since the new model would then have learned from them. Instead:
+1. **Leave the disregarded choices out of the history for the next training.** Keep any choice of the same item that was made afterward.
+2. **Where that leaves the user no choice of the item, record one on the new model and disregard it,** so that the item still isn't offered to them.
+
+```stet
+import shop/tastes { Choice, ItemId, Recommender, Settings, UserId }
+
+// What the shop keeps from one training to the next.
+data Ledger { counted: List<Choice> = [], disregarded: List<Choice> = [] }
+
+fn Ledger.disregard(edit self, edit model: Recommender, choice: Choice) {
+  if not @counted.has(choice) { return }
+  model.disregard(choice)
+  @counted.retain(each => each != choice)
+  @disregarded.push_unique(choice)
+}
+
+fn Ledger.train(self) -> Recommender {
+  var model = tastes.train(@counted, Settings { rank: 2 })
+  for choice in @disregarded {
+    if model.history(choice.user).has(choice.item) { continue }
+    model.record(choice)
+    model.disregard(choice)
+  }
+
+  model
+}
+
+fn show(model: Recommender, user: UserId) {
+  for each in model.suggest(user, Set.of([ItemId(12), ItemId(20), ItemId(21)]), 3) {
+    Console.print("{each.item}, because of {each.reasons.map(reason => reason.item)}")
+  }
+}
+
+fn main() {
+  pairs = [(1, 10), (1, 11), (1, 12), (2, 10), (2, 11), (3, 20), (3, 21), (4, 20), (4, 21)]
+  history = pairs.map(((user, item)) => Choice { user: UserId(user), item: ItemId(item) })
+  present = Choice { user: UserId(2), item: ItemId(20) }
+  var ledger = Ledger { counted: history + [present] }
+  var model = ledger.train()
+
+  // The new model never saw the present, and still doesn't offer it.
+  ledger.disregard(edit model, present)
+  show(ledger.train(), UserId(2))
+
+  Console.print("Then they choose it for themselves:")
+  ledger.counted.push(present)
+  show(ledger.train(), UserId(2))
+}
+```
+```text
+12, because of [10, 11]
+21, because of []
+Then they choose it for themselves:
+12, because of [10, 11]
+21, because of [20]
+```
 
 ## Choosing settings
 The best settings depend on your data, and the defaults often do worse than the bestsellers. So let `train_tuned` choose them, and ask `compare_tuned` how well that works. Don't pick settings by trying a few with `compare`, since the held-back choices would then pick them, which flatters the result.

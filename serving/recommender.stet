@@ -123,7 +123,7 @@ pub fn Recommender.record(edit self, choice: Choice) {
 
 // Takes every time that the user has chosen the item so far out of their taste, at once. The item
 // stays in their history, so it still isn't offered to them. It does nothing if there's no such
-// choice, and has to be repeated on a model that's trained later.
+// choice. It affects only this model: README.md says what to do when you retrain.
 pub fn Recommender.disregard(edit self, choice: Choice) {
   claim @counted(choice.user) == (old self).counted(choice.user).filter(item => item != choice.item)
   claim (old self).counted(choice.user).has(choice.item) or identical(self, old self)

@@ -180,3 +180,22 @@ test "after any steps, everyone is served as a newcomer with their other choices
     for each in list { expect scores[Int(each.item)].is_near(each.score, 1e-4) }
   }
 }
+
+// User 5,000's own choices are of two items that nobody else chose.
+test "a present sways a list after retraining, unless it's left out of the history" {
+  (loner, present, available) = (UserId(5000), choice(5000, 30), items_below(40))
+  history = clubs() + [choice(5000, 100), choice(5000, 101)]
+
+  var model = tastes.train(history + [present], Settings { rank: 4 })
+  model.disregard(present)
+  swayed = model.suggest(loner, available, 3)
+  expect all_score(swayed, 3, 0.009) and ids(swayed).all(item => 31 <= item <= 39)
+
+  model = tastes.train(history, Settings { rank: 4 })
+  model.record(present)
+  model.disregard(present)
+  expect model.suggest(loner, available, 3) == unscored([0, 1, 2])
+
+  whole = ids(model.suggest(loner, available, 40))
+  expect whole.size == 39 and not whole.has(30)
+}
