@@ -5,10 +5,10 @@ None.
 
 ## Rules that must always hold
 1. Nobody is offered an item that's unavailable.
-2. Nobody is offered an item that they've already chosen, even since training, and even if that choice is disregarded.
+2. Nobody is offered an item that they've already chosen, even since training, and even if that choice is disregarded or was a mistaken tap.
 3. No list has the same item twice.
 4. Everyone gets their best items, best first, and as many as were asked for while any are left. A short list is the start of the longer one.
-5. Scores match those of a plain version, within the tolerance that README.md states.
+5. Scores match those of a plain version, within the tolerance that README.md states. A whole run's are within 0.0001 of the textbook method's, from the same first profiles, apart from the two limits that README.md gives.
 6. The reasons for a suggestion are the person's own past choices that added most to its score.
 7. Choices that are held back for testing never influence training, or the bestsellers that it's compared with. Nor do they influence a trial's report, or the settings that it chooses.
 8. No score but 0 is nearer to zero than 0.000001, and no reason added less than that.
@@ -28,6 +28,7 @@ None.
 - Of two reasons that added the same, the better seller comes first.
 - An item whose score isn't a finite number goes last, with the lowest score that an F32 has. No model is known to give one.
 - A number in a profile that has shrunk below 10⁻¹⁸ becomes 0.
+- Only the 32-bit run decides whether a regularization is too small, even for a history that's then trained in 64 bits. If 64 bits should fail on it, the 32-bit model is kept. No history is known to do that.
 - A rank above the number of items is accepted as given.
 - A comparison counts each held-back pair once. It leaves out those of unavailable items, and fails if none is left. One of an item that training never saw is a miss for both kinds of list.
 - `Split.by_time` drops a later choice that repeats an earlier one.

@@ -216,11 +216,13 @@ These hold for every history and every setting. None of them says that the score
 
 **Panics.** No index, slice, sum or conversion in the package can fail, apart from a few 64-bit counts of users, choices and hits, which are checked at run time. The package calls no `panic`. It can still run out of memory, and stops in the same way past 2³² − 1 users or items. An argument that's out of range, such as a rank of 0, panics in your own code, so check any that come from outside.
 
-`stet add` still reports about 140 unproved guards, because its quick search doesn't use the package's proofs. They stay in your build as run-time checks, but `stet prove` in this folder shows that only those counts can fail. proved.stet keeps that true as the code changes, except in testing/comparison.stet and the modules that import it.
+`stet add` still reports about 145 unproved guards, because its quick search doesn't use the package's proofs. They stay in your build as run-time checks, but `stet prove` in this folder shows that only those counts can fail. proved.stet keeps that true as the code changes, except in testing/comparison.stet and the modules that import it.
 
 ## What's only tested
 - **Scores and the reasons' contributions are within 0.001 of a plain version's,** which works from the same item profiles in 64 bits (tests/plain.stet). A score is usually between 0 and 1. The largest difference that was seen is under 0.000001 on the benchmark, and under 0.0003 on histories that were made to be hard, with up to 300,000 items for one person.
-- **A whole run, from the choices to the scores, is within 0.0001 of the textbook method,** which shares only the random profiles that it starts from. That's tested on 4,000 users and 2,200 items at the default settings, on 600 users and 400 items at ranks 8, 40 and 70, and with crowds of up to 100,000 who all choose the same few items. The largest difference there is under 0.00001. **It doesn't hold with a rank above the number of items and a small regularization.** There the method itself magnifies rounding, and a difference of 0.02 has been seen.
+- **A whole run, from the choices to the scores, is within 0.0001 of the textbook method,** which shares only the random profiles that it starts from. That's tested on 4,000 users and 2,200 items at the default settings, on 600 users and 400 items at ranks 8, 40 and 70, and with crowds of up to 100,000 who all choose the same few items. The largest difference there is under 0.00001. It's also tested on 400 drawn runs with [like profiles](#histories-with-like-profiles), where it's under 0.00003. There are two limits, where the method itself magnifies rounding:
+  - **It doesn't hold with a rank above the number of items** and a small regularization. A difference of 0.12 has been seen.
+  - **It doesn't hold where the textbook method's own scores move by over 0.00001** when it keeps its profiles in 32 bits. The largest difference that was seen is 0.019, at a boost of 100 and a regularization of 0.000001. Of some 39,000 more drawn runs with no rank above their items, 11 missed the tolerance, and all were of this kind.
 - **A list has the best items, and no better one is left out.** A search stops once the remaining profiles are too short to matter. If they can only score 0, it takes the bestsellers among them. Tests compare that with a plain sort and with a search of everything, and try its margins for rounding and underflow.
 - Only the scores and reasons under the cutoff are lost to it, and a short list is the start of a longer one.
 - The reasons are the past choices that added most, largest first, and no more than were asked for.
@@ -248,5 +250,10 @@ It takes 620 MB at most, of which the caller's own history and split are about h
 `disregard` takes time in proportion to that user's own choices, and about 0.001 ms on average in that shop. As with `record`, a rare call also has to grow the table of users who have changed, and the slowest of 300,000 took 16 ms. If everyone has disregarded something, their lists take about a quarter longer.
 
 With the package's own candidates, `train_tuned` takes 29 s for that shop on four cores, and `compare_tuned` 25 s (slow/tuning.sh). That was on a busier machine, where training took 1.9 s. The same steps by hand take about an eighth longer, since a trial groups the choices only once. `train_tuned` takes about 560 MB at most, and no more with 150 candidates of rank 32. **Ten million choices can take over a minute if they're spread over far more users.** A million users took 47 s, three million 71 s, and a million among equally popular items 94 s. Pass fewer candidates if that's too long. The two of rank 64 cost most.
+
+### Histories with like profiles
+Training works in 32 bits, and estimates as it goes how far its rounding errors are magnified. If that's too far, it trains again in 64 bits. That happens where items are chosen in whole sets, or most people chose most items, and to a few other histories, mostly small ones with a high boost or many sweeps. It doesn't happen in the large shop, with the defaults or any of the package's own candidates.
+
+**Such a history takes three to six times as long to train** as it would in 32 bits alone, and its profiles take twice the memory meanwhile. For example, 49,000 users of 70 items in boxed sets take 0.25 s at rank 16, and not 0.05 s.
 
 history/ groups and counts the choices, numeric/ has the training and the vector code, serving/ picks and explains the suggestions, and testing/ has the splits, the comparison and the choice of settings.
