@@ -4,26 +4,11 @@
 
 import random
 import tastes { ItemId, Recommender, Settings, UserId }
-import ./whole_run { OutOfTolerance, check, tolerance }
-
-// `times[user][item]` says how often a pair was chosen.
-type Times = List<List<Int>>
+import ./run_check { OutOfTolerance, check, rounding_drift, tolerance }
+import ./tables { Times, boxed_sets, history_of, made_up_times, table, transposed, without_unseen }
 
 data WrongList { user: Int, items: List<Int> }
 data DependsOnOrder { item: ItemId }
-
-fn table(user_count: Int, item_count: Int, is_chosen: fn(Int, Int) -> Bool) -> Times {
-  List.filled_by(user_count, user => {
-    List.filled_by(item_count, item => if is_chosen(user, item) { 1 } else { 0 })
-  })
-}
-
-// Each user chose one or two whole sets.
-fn boxed_sets(user_count: Int, set_count: Int = 7, set_size: Int = 10) -> Times {
-  table(user_count, set_count * set_size, (user, item) => {
-    item / set_size == user % set_count or item / set_size == user / set_count % set_count
-  })
-}
 
 // Each user chose all but about `k` of a hundred items.
 fn nearly_all(user_count: Int, k: Int) -> Times {
@@ -141,7 +126,7 @@ fn drawn_times(edit rng: random.Rng, kinds: [Kind]) -> Times {
     // An ordinary shop also sells sets, to some of its users.
     :mixed => {
       (sets, share) = (drawn_sets(edit rng, user_count), [0.05, 0.3, 1][rng.below(3)])
-      var times = whole_run.made_up_times(user_count, item_count)
+      var times = made_up_times(user_count, item_count)
       for user, edit row in times {
         row.extend(if rng.chance(share) { sets[user] } else { sets[user].map(_ => 0) })
       }
@@ -151,20 +136,14 @@ fn drawn_times(edit rng: random.Rng, kinds: [Kind]) -> Times {
   }
 }
 
-// Training never sees an item that nobody chose, so this leaves out the rows that have no choice.
-fn transposed(times: Times) -> Times {
-  columns = List.filled_by(times[0].size, at => times.map(row => row[at]))
-  columns.filter(column => column.any(n => n > 0))
-}
-
 // README.md makes two exceptions: a rank above the number of items, which isn't drawn, and a run in
 // which the textbook method itself magnifies rounding.
 fn check_drawn_run(draws: Draws, seed: Int) {
   var rng = random.new(seed)
-  by_item = transposed(drawn_times(edit rng, draws.kinds))
+  drawn = without_unseen(drawn_times(edit rng, draws.kinds))
 
   // In one history in six, the users and the items change places.
-  times = if rng.below(6) == 0 { transposed(transposed(by_item)) } else { transposed(by_item) }
+  times = if rng.below(6) == 0 { transposed(drawn) } else { drawn }
   settings = Settings {
     rank: min(times[0].size, draws.ranks[rng.below(draws.ranks.size)]),
     sweeps: draws.sweeps[rng.below(draws.sweeps.size)],
@@ -174,7 +153,7 @@ fn check_drawn_run(draws: Draws, seed: Int) {
   }
 
   _ = check(times, settings) catch OutOfTolerance(miss) {
-    drift = whole_run.rounding_drift(times, settings)
+    drift = rounding_drift(times, settings)
     Console.print("draw {seed}, {settings}: {miss}, with a drift of {drift}")
     if not (drift > 0.00001) { fail miss }
     return
@@ -186,7 +165,7 @@ fn check_drawn_run(draws: Draws, seed: Int) {
 fn print_models() {
   settings = Settings { rank: 20, sweeps: 3, boost: 40, regularization: 0.1 }
   for times in [boxed_sets(4900), nearly_all(3000, 5), transposed(boxed_sets(4900))] {
-    history = whole_run.history_of(times)
+    history = history_of(times)
     (model, reversed) =
       (tastes.train(history, settings), tastes.train(history.reversed(), settings))
     for item in items_from(0, times[0].size) {
