@@ -1,6 +1,6 @@
 import random
 import tastes { Accuracy, Choice, Comparison, ItemId, NothingToTest, Settings, Split, UserId }
-import ./samples { choice, items_below, three_tastes, two_groups }
+import ./samples { choice, items_below, nine_choices, three_tastes, two_groups }
 
 test "bestsellers leave out what's unavailable or already chosen" {
   model = tastes.train(two_groups(), Settings { rank: 2 })
@@ -68,6 +68,22 @@ test "there has to be something to test on" {
     items_below(8),
     3,
   ) fails NothingToTest {}
+}
+
+const nothing_found = Accuracy { hits: 0, recall: 0, hit_rate: 0, items_offered: 0 }
+
+test "with no earlier choices, neither list has anything to offer" {
+  result = tastes.compare(Split.by_time([], [choice(1, 5)]), Set.of([ItemId(5)]), 3)
+  expect result.personal == nothing_found and result.bestsellers == nothing_found
+  expect "{result}".lines()[0] == "Held back: 1 choice by 1 user"
+}
+
+test "holding back everything finds nothing, and holding back nothing is refused" {
+  (all, settings) = (items_below(100), Settings { rank: 2 })
+  expect tastes.compare(Split.at_random(nine_choices(), 1), all, 3, settings)
+    == Comparison { users: 4, choices: 9, personal: nothing_found, bestsellers: nothing_found }
+  expect tastes.compare(Split.at_random(nine_choices(), 0), all, 3, settings) fails NothingToTest {}
+  expect "{NothingToTest {}}" == "no held-back choice is of an available item"
 }
 
 // Works out a comparison from the package's other calls, one user at a time.

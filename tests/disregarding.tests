@@ -1,7 +1,8 @@
 import random
 import tastes { Choice, ItemId, Recommender, Settings, Suggestion, UserId }
 import ./plain
-import ./samples { choice, clubs, ids, items_below, primes, three_tastes }
+import ./samples { choice, clubs, ids, items_below, nine_choices, primes, three_tastes }
+import ./tables { boxed_sets, history_of }
 
 const giver = UserId(0)
 
@@ -198,4 +199,37 @@ test "a present sways a list after retraining, unless it's left out of the histo
 
   whole = ids(model.suggest(loner, available, 40))
   expect whole.size == 39 and not whole.has(30)
+}
+
+test "a choice of an item that training never saw moves nothing, disregarded or not" {
+  var model = tastes.train(nine_choices(), Settings { rank: 2 })
+  model.record(choice(7, 99))
+  if each(false, true) { model.disregard(choice(7, 99)) }
+
+  expect model.users().map(user => Int(user)) == [1, 2, 3, 4, 7]
+  expect model.history(UserId(7)) == [ItemId(99)]
+  expect model.user_profile(UserId(7)) == [0, 0] and model.item_profile(ItemId(99)) is none
+  expect model.suggest(UserId(7), items_below(100), 9) == unscored([10, 11, 20, 21, 12])
+}
+
+// The figures are the textbook method's, to five places.
+test "a whole set can be disregarded, where the model was trained in 64 bits" {
+  settings = Settings { rank: 4, boost: 40, regularization: 0.1 }
+  var model = tastes.train(history_of(boxed_sets(49)), settings)
+  (user, available) = (UserId(10), items_below(70).filter(item => Int(item) % 10 == 0))
+  before = model.suggest(user, available, 7)
+  expect ids(before) == [50, 20, 0, 40, 60]
+  for at, score in [0.70340, 0.35455, 0.02041, -0.17369, -0.32514] {
+    expect score.is_near(before[at].score, 1e-4)
+  }
+
+  for item in 30..40 { model.disregard(choice(10, item)) }
+  list = model.suggest(user, available, 7)
+  expect ids(list) == [50, 0, 60, 20, 40]
+  for at, score in [0.80015, -0.00416, -0.02836, -0.13407, -0.18908] {
+    expect score.is_near(list[at].score, 1e-4)
+  }
+
+  at = model.users().find(user) else panic("user 10 chose two sets")
+  expect model.suggest_for_each(model.users(), available, 7)[at] == list
 }

@@ -1,7 +1,7 @@
 import random
 import tastes { ItemId, Settings, UserId }
 import ./plain
-import ./samples { choice, items_below, three_tastes, two_groups }
+import ./samples { choice, items_below, nine_choices, three_tastes, two_groups }
 
 // Ordinary histories are held to a tenth of the tolerance that README.md states.
 const tolerance = 1e-4
@@ -86,5 +86,31 @@ test "fewer reasons are the first of them all" {
   expect all[0].reasons.size > 2 * 20
   for at, suggestion in model.suggest_for_newcomer(chosen, items_below(90), 3, limit) {
     expect suggestion.reasons == all[at].reasons.first_items(limit)
+  }
+}
+
+// The figures are the textbook method's, to five places.
+test "a repeated choice is the larger reason, unless the boost is 0" {
+  (boost, repeats, score, from_10, from_11) = each(
+    (F32(4), 1, 0.56070, 0.28035, 0.28035),
+    (F32(4), 3, 0.60364, 0.21559, 0.38806),
+    (F32(0), 1, 0.00955, 0.00477, 0.00477),
+    (F32(0), 3, 0.00955, 0.00477, 0.00477),
+  )
+  model = tastes.train(nine_choices(), Settings { rank: 2, boost })
+  chosen = [ItemId(10)] + List.filled(repeats, ItemId(11))
+  [offered] = model.suggest_for_newcomer(chosen, Set.of([ItemId(12)]), 3) else panic("one is left")
+  expect offered.item == ItemId(12) and score.is_near(offered.score, tolerance)
+
+  expected = if from_11 > from_10 {
+    [(11, from_11), (10, from_10)]
+  } else {
+    [(10, from_10), (11, from_11)]
+  }
+
+  expect offered.reasons.size == 2
+  for at, (item, contribution) in expected {
+    expect offered.reasons[at].item == ItemId(item)
+    expect contribution.is_near(offered.reasons[at].contribution, tolerance)
   }
 }

@@ -9,6 +9,11 @@ pub fn items_below(end: Int) -> Set<ItemId> { Set.of(List.filled_by(end, item =>
 
 pub fn ids(suggestions: [Suggestion]) -> List<Int> { suggestions.map(each => Int(each.item)) }
 
+pub fn nine_choices() -> List<Choice> {
+  pairs = [(1, 10), (1, 11), (1, 12), (2, 10), (2, 11), (3, 20), (3, 21), (4, 20), (4, 21)]
+  pairs.map(((user, item)) => choice(user, item))
+}
+
 // Users 0 to 7 choose among items 0 to 3, and users 8 to 19 among items 4 to 7. Each has chosen all
 // of their group's items but one, which is number `user % 4` in the group.
 pub fn two_groups() -> List<Choice> {

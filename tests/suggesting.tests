@@ -43,6 +43,8 @@ test "a regularization that rounding would swamp is refused" {
   expect tastes.train([choice(1, 1)], Settings {
     regularization: 1e-30,
   }) fails TooLittleRegularization {}
+
+  expect "{TooLittleRegularization {}}" == "the regularization is too small for this history"
 }
 
 test "a regularization that leaves nothing of the profiles gives the bestsellers" {

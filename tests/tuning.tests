@@ -109,6 +109,9 @@ test "a refusal says why, and the reasons are checked in order" {
   expect refusal([], 40, seed, []) == some(:no_candidates)
   expect refusal(clubs(), 1, seed, [broken]) == refusal(clubs(), 1, seed, [rank_4])
   expect "{CannotTune.too_few_pairs(31)}" == "a trial needs 100 pairs to count, and has 31"
+  expect "{CannotTune.no_candidates}" == "there are no candidate settings"
+  expect "{CannotTune.none_trained}"
+    == "no candidate can be trained: each has too little regularization"
 }
 
 test "a winner that can't be trained on the whole history fails as training does" {
