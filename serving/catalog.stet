@@ -10,6 +10,7 @@ import ../numeric/profiles { Profiles }
 import ../numeric/shelf
 import ../numeric/solver { Solver }
 import ../numeric/training { Boost }
+import ./pasts { Past }
 import ./ranking { Ranker }
 import ./reasons { Explainer, Reason, are_linked }
 import ./rules { is_right }
@@ -88,7 +89,6 @@ pub proof fn a_pick_is_right(
 ) {
   require are_links_of(to, chosen, catalog.numbering.ids)
   require are_links_of(taste, counted, catalog.numbering.ids)
-  require every item in counted { chosen.has(item) }
   require is_pick(candidates, catalog.pool(available, to), count)
   require catalog.are_made_of(list, candidates), catalog.are_explained_by(list, taste)
 
@@ -127,28 +127,25 @@ pub inline fn Catalog.row_of(self, item: ItemId) -> u32? { @numbering.find(Int(i
 
 pub fn Catalog.item_profile(self, item: ItemId) -> List<F32>? { @items.numbers(try @row_of(item)) }
 
-pub fn Catalog.user_profile(self, history: [ItemId]) -> List<F32> {
+pub fn Catalog.user_profile(self, counted: [ItemId]) -> List<F32> {
   var links = Links.new(), solving = Solver.new(@boost), profile = Profiles.zeros(1, @items.rank)
-  table.link(history, @numbering, edit links)
+  table.link(counted, @numbering, edit links)
   solving.solve(@items, links, 0, 1, edit profile.row(0))
   profile.numbers(0)
 }
 
-// Serves one person. Their scores come from the `counted` choices, and they're offered nothing
-// that's in their history.
+// Serves one person.
 pub fn Catalog.suggest(
   self,
-  history: [ItemId],
-  counted: [ItemId],
+  past: Past,
   available: Set<ItemId>,
   count: Count,
   reason_count: Size,
 ) -> List<Suggestion> {
-  proved require every item in counted { history.has(item) }
-  claim is_right(result, count, available, history, counted, @ranking())
+  claim is_right(result, count, available, past.history, past.counted, @ranking())
 
   var links = Links.new(), solving = Solver.new(@boost), profile = List.filled(@items.width, zeros)
-  table.link_both(counted, history, @numbering, edit links)
+  table.link_both(past.counted, past.history, @numbering, edit links)
   solving.solve(@items, links, 0, 1, edit profile)
 
   (taste, chosen) = (links.row(0), links.row(links.count() - 1))
@@ -157,7 +154,7 @@ pub fn Catalog.suggest(
   var explainer = Explainer.new(reason_count)
   @write_list(candidates, taste, solving, 0, edit explainer, edit list)
   proof a_pick_is_right(
-    self, list, candidates, chosen.to, taste.to, count, available, history, counted,
+    self, list, candidates, chosen.to, taste.to, count, available, past.history, past.counted,
   )
   list
 }

@@ -12,6 +12,7 @@ import ../numeric/training { Settings }
 import ./catalog { Catalog, Suggestion }
 import ./lineup { Lineup }
 import ./model { Model }
+import ./pasts { Past, Pasts }
 import ./reasons { Explainer }
 import ./rules {
   has_no_tiny_score, has_own_reasons, is_fair, is_full, is_in_order, is_right, still_open,
@@ -21,29 +22,9 @@ import ./stock { Stock }
 
 // A user's profile isn't stored. It's solved for from their choices on each call, so it's never
 // stale, and a newcomer is served in the same way as anyone else.
-pub type Recommender {
-  model: Model,
-  trained: Histories,
-
-  // Each user who has made or disregarded a choice since training.
-  changed: Map<UserId, Past> = Map(),
-}
+pub type Recommender { model: Model, pasts: Pasts }
   // The model's table, which `suggest_for_each` reads, was made from these histories.
-  claim identical(@model.trained_on, @trained)
-
-// One user's whole history. Once they've disregarded a choice, `remaining` has those that still
-// count.
-type Past { history: List<ItemId>, remaining: List<ItemId>? = none }
-  claim every item in @counted() { @history.has(item) }
-
-fn Past.counted(self) -> [ItemId] {
-  if @remaining is some(items) { items } else { @history }
-}
-
-fn Past.add(edit self, item: ItemId) {
-  @history.push(item)
-  if edit @remaining is some(items) { items.push(item) }
-}
+  claim identical(@model.trained_on, @pasts.trained)
 
 // The items that training saw, bestsellers first.
 pub spec fn Recommender.ranking(self) -> [ItemId] { @model.catalog.ranking() }
@@ -68,37 +49,25 @@ pub fn train(choices: [Choice], settings: Settings?) -> Recommender {
   trained = Histories.of(choices)
   learned = Model.of(Table.of(trained), proof_only(trained), settings)
   proof popularity.ranking_is_of_choices(learned.catalog.numbering.ids, trained, choices)
-  Recommender { model: learned, trained }
+  Recommender { model: learned, pasts: Pasts.new(trained) }
 }
 
 // Returns what a user has chosen, in the order that it was given, even if it's disregarded. It's
 // empty for a stranger.
 pub fn Recommender.history(self, user: UserId) -> [ItemId] {
-  claim result == @chosen(user)
+  claim result == @pasts.history(user)
 
-  if @changed.get(user) is some(past) { past.history } else { @trained.of_user(user) }
-}
+  // So a reason, which is always a counted choice, is one that the user really made.
+  claim every item in @counted(user) { result.has(item) }
 
-spec fn Recommender.chosen(self, user: UserId) -> [ItemId] {
-  if @changed.get(user) is some(past) { past.history } else { @trained.history(user) }
+  @pasts.of_user(user).history
 }
 
 // The choices in a user's history that aren't disregarded.
-pub spec fn Recommender.counted(self, user: UserId) -> [ItemId] {
-  if @changed.get(user) is some(past) { past.counted() } else { @trained.history(user) }
-}
-
-fn Recommender.taste(self, user: UserId) -> [ItemId] {
-  claim result == @counted(user)
-
-  if @changed.get(user) is some(past) { past.counted() } else { @trained.of_user(user) }
-}
+pub spec fn Recommender.counted(self, user: UserId) -> [ItemId] { @pasts.counted(user) }
 
 // Returns everyone who has chosen anything, in the order of their first choices.
-pub fn Recommender.users(self) -> List<UserId> {
-  @trained.users.ids.map(id => UserId(id))
-    + @changed.keys().into_filtered(user => @trained.users.find(Int(user)) is none)
-}
+pub fn Recommender.users(self) -> List<UserId> { @pasts.users() }
 
 // Adds a choice that was made since training, by anyone. It counts toward that user's next
 // suggestions. The items' profiles and the bestsellers stay as they were trained.
@@ -116,9 +85,7 @@ pub fn Recommender.record(edit self, choice: Choice) {
 
   claim @ranking() == (old self).ranking()
 
-  @changed
-    .get_or_insert_by(choice.user, () => Past { history: @trained.of_user(choice.user) })
-    .add(choice.item)
+  @pasts.record(choice)
 }
 
 // Takes every time that the user has chosen the item so far out of their taste, at once. The item
@@ -137,11 +104,7 @@ pub fn Recommender.disregard(edit self, choice: Choice) {
     other == choice.user or @counted(other) == (old self).counted(other)
   }
 
-  if not @taste(choice.user).has(choice.item) { return }
-
-  edit past =
-    @changed.get_or_insert_by(choice.user, () => Past { history: @trained.of_user(choice.user) })
-  past.remaining = past.counted().filter(item => item != choice.item)
+  @pasts.disregard(choice)
 }
 
 // Returns the `count` best items that are available and that the user hasn't chosen, best first.
@@ -157,7 +120,7 @@ pub fn Recommender.suggest(
   claim is_fair(result, available, @history(user))
   claim is_full(result, count, available, @history(user), @ranking())
   claim is_in_order(result, @ranking())
-  claim has_own_reasons(result, @history(user)) and has_own_reasons(result, @counted(user))
+  claim has_own_reasons(result, @counted(user))
   claim has_no_tiny_score(result)
 
   // The scores come from a profile that's solved for from the counted choices alone.
@@ -166,7 +129,7 @@ pub fn Recommender.suggest(
   }
 
   if count == 0 { return [] }
-  @model.catalog.suggest(@history(user), @taste(user), available, count, reason_count)
+  @model.catalog.suggest(@pasts.of_user(user), available, count, reason_count)
 }
 
 // Like `suggest`, for someone who has chosen these items and has no id. Nothing is stored.
@@ -184,7 +147,7 @@ pub fn Recommender.suggest_for_newcomer(
   claim has_no_tiny_score(result)
 
   if count == 0 { return [] }
-  @model.catalog.suggest(chosen, chosen, available, count, reason_count)
+  @model.catalog.suggest(Past.of(chosen), available, count, reason_count)
 }
 
 // Returns what `suggest` would for each user, in their order. It's several times faster on one
@@ -201,7 +164,6 @@ pub fn Recommender.suggest_for_each(
     is_fair(list, available, @history(users[at]))
       and is_full(list, count, available, @history(users[at]), @ranking())
       and is_in_order(list, @ranking())
-      and has_own_reasons(list, @history(users[at]))
       and has_own_reasons(list, @counted(users[at]))
       and has_no_tiny_score(list)
   }
@@ -234,7 +196,7 @@ spec fn Recommender.is_list_for(
   available: Set<ItemId>,
   count: Int,
 ) -> Bool {
-  is_right(list, count, available, @chosen(user), @counted(user), @ranking())
+  is_right(list, count, available, @pasts.history(user), @counted(user), @ranking())
 }
 
 fn Recommender.serve_group(
@@ -287,7 +249,7 @@ fn Recommender.serve_group(
       tastes[at].to,
       count,
       _available,
-      @chosen(users[at]),
+      @pasts.history(users[at]),
       @counted(users[at]),
     )
   }
@@ -310,14 +272,14 @@ spec fn Recommender.are_changes_of(
         and change.chosen < fresh.count()
         and @are_links_for(user, fresh.targets(change.taste), fresh.targets(change.chosen))
     } else {
-      not @changed.has(user)
+      @pasts.is_as_trained(user)
     }
   }
 }
 
 spec fn Recommender.are_links_for(self, user: UserId, taste: [u32], chosen: [u32]) -> Bool {
   are_links_of(taste, @counted(user), @model.catalog.numbering.ids)
-    and are_links_of(chosen, @chosen(user), @model.catalog.numbering.ids)
+    and are_links_of(chosen, @pasts.history(user), @model.catalog.numbering.ids)
 }
 
 fn Recommender.changed_links(self, users: [UserId]) -> (List<Change?>, Links) {
@@ -326,9 +288,9 @@ fn Recommender.changed_links(self, users: [UserId]) -> (List<Change?>, Links) {
 
   var changed = List<Change?>(), fresh = Links.new()
   for user in users {
-    if @changed.get(user) is some(past) {
+    if @pasts.if_changed(user) is some(past) {
       taste = fresh.count()
-      table.link_both(past.counted(), past.history, @model.catalog.numbering, edit fresh)
+      table.link_both(past.counted, past.history, @model.catalog.numbering, edit fresh)
       changed.push(Change { taste, chosen: fresh.count() - 1 })
     } else {
       changed.push(none)
@@ -350,7 +312,7 @@ fn Recommender.links_of(
   claim result.0.size == users.size and result.1.size == users.size
   claim every at, user in users { @are_links_for(user, result.0[at].to, result.1[at].to) }
 
-  trained = @model.links_of(users, @trained.users)
+  trained = @model.links_of(users, @pasts.trained.users)
   tastes = List.filled_by(users.size, at => if changed[at] is some(change) {
     fresh.row(change.taste)
   } else {
@@ -377,23 +339,23 @@ pub fn Recommender.bestsellers(
   claim every item in result { available.has(item) and not @history(user).has(item) }
   claim result == still_open(@ranking(), available, @history(user)).first_items(count)
 
-  chosen = Set.of(@history(user))
+  history = Set.of(@history(user))
   var items = List<ItemId>()
   for row in 0..@model.catalog.size() {
     invariant every item in items {
       available.has(item)
-        and not chosen.has(item)
+        and not history.has(item)
         and @model.catalog.row_of(item) is some(at)
         and at < row
     }
 
-    invariant items == still_open(@ranking()[..row], available, @chosen(user))
+    invariant items == still_open(@ranking()[..row], available, @pasts.history(user))
       and items.size <= count
 
-    proof rules.open_items_start_alike(@ranking(), row, available, @chosen(user))
+    proof rules.open_items_start_alike(@ranking(), row, available, @pasts.history(user))
     if items.size == count { break }
     item = @model.catalog.item_at(row)
-    if available.has(item) and not chosen.has(item) { items.push(item) }
+    if available.has(item) and not history.has(item) { items.push(item) }
   }
 
   items
@@ -404,7 +366,7 @@ pub fn Recommender.bestsellers(
 pub fn Recommender.user_profile(self, user: UserId) -> List<F32> {
   claim before Catalog.user_profile(_, solved) { solved == @counted(user) }
 
-  @model.catalog.user_profile(@taste(user))
+  @model.catalog.user_profile(@pasts.of_user(user).counted)
 }
 
 // Returns none for an item that training didn't see.

@@ -1,13 +1,13 @@
 // What's claimed of every list of suggestions. `ranking` has the items that training saw,
-// bestsellers first.
+// bestsellers first. `history` and `counted` are a person's two lists, as in pasts.stet.
 
 import ../choices { ItemId }
 import ./catalog { Suggestion }
 
 // Every suggestion is available and wasn't chosen, and no item comes twice.
-pub spec fn is_fair(list: [Suggestion], available: Set<ItemId>, chosen: [ItemId]) -> Bool {
+pub spec fn is_fair(list: [Suggestion], available: Set<ItemId>, history: [ItemId]) -> Bool {
   list.all_distinct(each => each.item)
-    and every each in list { available.has(each.item) and not chosen.has(each.item) }
+    and every each in list { available.has(each.item) and not history.has(each.item) }
 }
 
 // There are `count` suggestions, or else there's one for every item that's left.
@@ -15,12 +15,12 @@ pub spec fn is_full(
   list: [Suggestion],
   count: Int,
   available: Set<ItemId>,
-  chosen: [ItemId],
+  history: [ItemId],
   ranking: [ItemId],
 ) -> Bool {
   list.size == count
     or (list.size < count and every item in ranking {
-      if available.has(item) and not chosen.has(item) {
+      if available.has(item) and not history.has(item) {
         any each in list { each.item == item }
       }
     })
@@ -41,11 +41,11 @@ pub spec fn place_of(item: ItemId, ranking: [ItemId]) -> Int {
   ranking.find(item) else ranking.size
 }
 
-// Every reason is one of the person's own choices, and added at least 0.000001 to the score.
-pub spec fn has_own_reasons(list: [Suggestion], chosen: [ItemId]) -> Bool {
+// Every reason is one of the person's counted choices, and added at least 0.000001 to the score.
+pub spec fn has_own_reasons(list: [Suggestion], counted: [ItemId]) -> Bool {
   every each in list {
     every reason in each.reasons {
-      chosen.has(reason.item) and F64(reason.contribution) >= 0.000001
+      counted.has(reason.item) and F64(reason.contribution) >= 0.000001
     }
   }
 }
@@ -57,38 +57,37 @@ pub spec fn has_no_tiny_score(list: [Suggestion]) -> Bool {
   }
 }
 
-// All five of those. `counted` has the choices that aren't disregarded.
+// All five of those.
 pub spec fn is_right(
   list: [Suggestion],
   count: Int,
   available: Set<ItemId>,
-  chosen: [ItemId],
+  history: [ItemId],
   counted: [ItemId],
   ranking: [ItemId],
 ) -> Bool {
   opaque
 
-  is_fair(list, available, chosen)
-    and is_full(list, count, available, chosen, ranking)
+  is_fair(list, available, history)
+    and is_full(list, count, available, history, ranking)
     and is_in_order(list, ranking)
-    and has_own_reasons(list, chosen)
     and has_own_reasons(list, counted)
     and has_no_tiny_score(list)
 }
 
 // The items that are available and weren't chosen, in the same order.
-pub spec fn still_open(ranking: [ItemId], available: Set<ItemId>, chosen: [ItemId]) -> [ItemId] {
-  ranking.filter(item => available.has(item) and not chosen.has(item))
+pub spec fn still_open(ranking: [ItemId], available: Set<ItemId>, history: [ItemId]) -> [ItemId] {
+  ranking.filter(item => available.has(item) and not history.has(item))
 }
 
 pub proof fn open_items_start_alike(
   ranking: [ItemId],
   end: Int,
   available: Set<ItemId>,
-  chosen: [ItemId],
+  history: [ItemId],
 ) {
   require 0 <= end <= ranking.size
 
-  claim still_open(ranking[..end], available, chosen)
-    .is_prefix_of(still_open(ranking, available, chosen))
+  claim still_open(ranking[..end], available, history)
+    .is_prefix_of(still_open(ranking, available, history))
 }
