@@ -44,20 +44,6 @@ pub fn link(history: [ItemId], items: Numbering, edit links: Links) {
   links.add_choices(numbers)
 }
 
-// Adds a row for the choices that count toward someone's taste, and then one for their whole
-// history if that's any different. So the last row always has all that they chose.
-pub fn link_both(counted: [ItemId], history: [ItemId], items: Numbering, edit links: Links) {
-  spec count = (old links).count()
-  claim links.count() > count and are_links_of(links.targets(count), counted, items.ids)
-  claim are_links_of(links.targets(links.count() - 1), history, items.ids)
-  claim every row in 0..count { links.targets(row) == (old links).targets(row) }
-  claim if (old links).are_ordered() { links.are_ordered() }
-  claim if (old links).are_below(items.ids.size) { links.are_below(items.ids.size) }
-
-  link(counted, items, edit links)
-  if history != counted { link(history, items, edit links) }
-}
-
 // User number n has row `rows[n]`, which links to what they chose.
 pub spec fn are_rows_for(histories: Histories, links: Links, rows: [u32], ids: [Int]) -> Bool {
   links.are_ordered()

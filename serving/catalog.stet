@@ -3,13 +3,14 @@
 import ../choices { ItemId }
 import ../history/numbering { Numbering }
 import ../history/orders
-import ../history/table { are_links_of }
+import ../history/table
 import ../numeric/lanes { Lanes, lane_count, zeros }
 import ../numeric/links { Links, Row }
 import ../numeric/profiles { Profiles }
 import ../numeric/shelf
 import ../numeric/solver { Solver }
 import ../numeric/training { Boost }
+import ./linking { PastLinks }
 import ./pasts { Past }
 import ./ranking { Ranker }
 import ./reasons { Explainer, Reason, are_linked }
@@ -80,28 +81,25 @@ pub proof fn a_pick_is_right(
   catalog: Catalog,
   list: [Suggestion],
   candidates: [Candidate],
-  to: [u32],
-  taste: [u32],
+  linked: PastLinks,
   count: Int,
   available: Set<ItemId>,
-  chosen: [ItemId],
-  counted: [ItemId],
+  past: Past,
 ) {
-  require are_links_of(to, chosen, catalog.numbering.ids)
-  require are_links_of(taste, counted, catalog.numbering.ids)
-  require is_pick(candidates, catalog.pool(available, to), count)
-  require catalog.are_made_of(list, candidates), catalog.are_explained_by(list, taste)
+  require linked.are_of(past, catalog.numbering.ids)
+  require is_pick(candidates, catalog.pool(available, linked.history.to), count)
+  require catalog.are_made_of(list, candidates), catalog.are_explained_by(list, linked.counted.to)
 
-  claim is_right(list, count, available, chosen, counted, catalog.ranking())
+  claim is_right(list, count, available, past, catalog.ranking())
 
-  (ranking, pool) = (catalog.ranking(), catalog.pool(available, to))
+  (ranking, pool) = (catalog.ranking(), catalog.pool(available, linked.history.to))
 
   // A row is its item's place among the bestsellers, so rows and items break ties alike.
   prove every at, each in list { rules.place_of(each.item, ranking) == candidates[at].row }
 
   // The pool has every item that's left, so a list that has used it up is full.
   prove every row, item in ranking {
-    if available.has(item) and not chosen.has(item) { pool.has(u32(row)) }
+    if available.has(item) and not past.history.has(item) { pool.has(u32(row)) }
   }
 }
 
@@ -142,20 +140,18 @@ pub fn Catalog.suggest(
   count: Count,
   reason_count: Size,
 ) -> List<Suggestion> {
-  claim is_right(result, count, available, past.history, past.counted, @ranking())
+  claim is_right(result, count, available, past, @ranking())
 
   var links = Links.new(), solving = Solver.new(@boost), profile = List.filled(@items.width, zeros)
-  table.link_both(past.counted, past.history, @numbering, edit links)
-  solving.solve(@items, links, 0, 1, edit profile)
+  rows = linking.add_past(past, @numbering, edit links)
+  solving.solve(@items, links, rows.counted, 1, edit profile)
 
-  (taste, chosen) = (links.row(0), links.row(links.count() - 1))
-  candidates = @best_for_one(profile, chosen, available, count)
-  var list = blank_list(candidates.size, taste, reason_count)
+  linked = rows.read_from(links)
+  candidates = @best_for_one(profile, linked.history, available, count)
+  var list = blank_list(candidates.size, linked.counted, reason_count)
   var explainer = Explainer.new(reason_count)
-  @write_list(candidates, taste, solving, 0, edit explainer, edit list)
-  proof a_pick_is_right(
-    self, list, candidates, chosen.to, taste.to, count, available, past.history, past.counted,
-  )
+  @write_list(candidates, linked.counted, solving, 0, edit explainer, edit list)
+  proof a_pick_is_right(self, list, candidates, linked, count, available, past)
   list
 }
 
@@ -163,45 +159,45 @@ pub fn Catalog.suggest(
 fn Catalog.best_for_one(
   self,
   profile: [Lanes],
-  chosen: Row,
+  history: Row,
   available: Set<ItemId>,
   count: Count,
 ) -> List<Candidate> {
   require profile.size == @items.width
-  proved require chosen.is_ordered() and chosen.is_below(@size())
-  claim is_pick(result, @pool(available, chosen.to), count)
+  proved require history.is_ordered() and history.is_below(@size())
+  claim is_pick(result, @pool(available, history.to), count)
 
   if available.size > @size() / 16 {
     listed = Listed { ids: @numbering.ids, available }
-    return rank_one(@everything, :only(listed), profile, chosen, count)
+    return rank_one(@everything, :only(listed), profile, history, count)
   }
 
-  stock = Stock.of_unchosen(@items, @lengths, @unchosen_rows(available, chosen))
-  rank_one(stock, :all, profile, chosen, count)
+  stock = Stock.of_unchosen(@items, @lengths, @unchosen_rows(available, history))
+  rank_one(stock, :all, profile, history, count)
 }
 
 fn rank_one(
   stock: Stock,
   availability: Availability,
   profile: [Lanes],
-  chosen: Row,
+  history: Row,
   count: Count,
 ) -> List<Candidate> {
   require profile.size == stock.shelf.width
-  proved require stock.can_leave_out(chosen.to)
-  claim is_pick(result, stock.pool(availability, chosen.to), count)
+  proved require stock.can_leave_out(history.to)
+  claim is_pick(result, stock.pool(availability, history.to), count)
 
   var ranker = Ranker.new(stock, 1, count)
-  ranker.rank(stock, availability, profile, [chosen], count)
+  ranker.rank(stock, availability, profile, [history], count)
   ranker.lists[0]
 }
 
 // Takes time for what's available, and none for the rest of the catalog.
-fn Catalog.unchosen_rows(self, available: Set<ItemId>, links: Row) -> List<u32> {
-  proved require links.is_ordered()
+fn Catalog.unchosen_rows(self, available: Set<ItemId>, history: Row) -> List<u32> {
+  proved require history.is_ordered()
   claim result.all_distinct(row => row)
   claim every row: u32 {
-    result.has(row) == (@is_available(row, available) and not links.to.has(row))
+    result.has(row) == (@is_available(row, available) and not history.to.has(row))
   }
 
   var rows = List<u32>()
@@ -209,11 +205,11 @@ fn Catalog.unchosen_rows(self, available: Set<ItemId>, links: Row) -> List<u32> 
     invariant every row: u32 {
       rows.has(row)
         == (@is_available(row, available)
-          and not links.to.has(row)
+          and not history.to.has(row)
           and not _rest.has(ItemId(@numbering.ids[row])))
     }
 
-    if @row_of(item) is some(row) and not links.has(row) { rows.push(row) }
+    if @row_of(item) is some(row) and not history.has(row) { rows.push(row) }
   }
 
   // If the better sellers came last, then among scores of 0 each would push another off the list.
@@ -247,8 +243,8 @@ pub fn Catalog.available_rows(self, available: Set<ItemId>) -> List<u32> {
 }
 
 // Returns a list with room for `size` suggestions and the usual number of reasons.
-pub fn blank_list(size: Size, links: Row, reason_count: Size) -> List<Suggestion> {
-  room = min(min(reason_count, reasons.usual_limit), links.to.size)
+pub fn blank_list(size: Size, counted: Row, reason_count: Size) -> List<Suggestion> {
+  room = min(min(reason_count, reasons.usual_limit), counted.to.size)
   List.filled_by(size, _ => {
     var blank = Suggestion { item: ItemId(0), score: 0, reasons: [] }
     blank.reasons.reserve_exact(room)
@@ -261,28 +257,28 @@ pub fn blank_list(size: Size, links: Row, reason_count: Size) -> List<Suggestion
 pub fn Catalog.write_list(
   self,
   candidates: [Candidate],
-  links: Row,
+  counted: Row,
   solving: Solver,
   lane: Size,
   edit explainer: Explainer,
   edit list: List<Suggestion>,
 ) {
   require lane < lane_count
-  proved require solving.has_room(@items, links.to.size) and links.is_below(@size())
+  proved require solving.has_room(@items, counted.to.size) and counted.is_below(@size())
   proved require every candidate in candidates { candidate.row < @size() }
 
-  claim @are_made_of(list, candidates) and @are_explained_by(list, links.to)
+  claim @are_made_of(list, candidates) and @are_explained_by(list, counted.to)
 
   list.truncate(candidates.size)
   list.grow_to(candidates.size, Suggestion { item: ItemId(0), score: 0, reasons: [] })
   for at, candidate in candidates {
     if at % lane_count == 0 {
-      explainer.split(@items, solving, lane, links, candidates[at..].first_items(lane_count))
+      explainer.split(@items, solving, lane, counted, candidates[at..].first_items(lane_count))
     }
 
     edit suggestion = list[at]
     suggestion.item = @item_at(candidate.row)
     suggestion.score = candidate.score
-    explainer.write_reasons(at % lane_count, links, @numbering.ids, edit suggestion.reasons)
+    explainer.write_reasons(at % lane_count, counted, @numbering.ids, edit suggestion.reasons)
   }
 }

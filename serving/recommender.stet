@@ -3,22 +3,15 @@
 import parallel
 import ../choices { Choice, ItemId, UserId, are_bestsellers_of, chosen_by }
 import ../history/histories { Histories }
-import ../history/numbering { most_ids }
 import ../history/popularity
 import ../history/table { Table, are_links_of }
-import ../numeric/links { Links, Row }
 import ../numeric/solver { Solver }
 import ../numeric/training { Settings }
+import ./batch
 import ./catalog { Catalog, Suggestion }
-import ./lineup { Lineup }
 import ./model { Model }
 import ./pasts { Past, Pasts }
-import ./reasons { Explainer }
-import ./rules {
-  has_no_tiny_score, has_own_reasons, is_fair, is_full, is_in_order, is_right, still_open,
-}
-import ./shortlist { Count, is_pick }
-import ./stock { Stock }
+import ./rules { has_no_tiny_score, has_own_reasons, is_fair, is_full, is_in_order, still_open }
 
 // A user's profile isn't stored. It's solved for from their choices on each call, so it's never
 // stale, and a newcomer is served in the same way as anyone else.
@@ -173,159 +166,7 @@ pub fn Recommender.suggest_for_each(
     return parallel.map(users, user => @suggest(user, available, count, reason_count))
   }
 
-  stock = @model.catalog.stock(available)
-  var lists = List.filled(users.size, List<Suggestion>())
-  lists.parallel_chunks(lineup.group_size(users.size), (start, edit group) => {
-    @serve_group(
-      users[start..start + group.size],
-      stock,
-      available,
-      count,
-      reason_count,
-      edit group,
-    )
-  })
-
-  lists
-}
-
-spec fn Recommender.is_list_for(
-  self,
-  user: UserId,
-  list: [Suggestion],
-  available: Set<ItemId>,
-  count: Int,
-) -> Bool {
-  is_right(list, count, available, @pasts.history(user), @counted(user), @ranking())
-}
-
-fn Recommender.serve_group(
-  self,
-  users: [UserId],
-  stock: Stock,
-  _available: Set<ItemId>,
-  count: Count,
-  reason_count: Size,
-  edit lists: [List<Suggestion>],
-) {
-  require lists.size == users.size, users.size <= most_ids
-  proved require @model.catalog.is_stock(stock, _available)
-  claim every at, user in users { @is_list_for(user, lists[at], _available, count) }
-
-  // Each profile is solved for from the user's counted choices alone.
-  claim before Lineup.new(_, _, solved, _, _) {
-    solved.size == users.size and every at, user in users {
-      are_links_of(solved[at].to, @counted(user), @model.catalog.numbering.ids)
-    }
-  }
-
-  items = @model.catalog
-  (changed, fresh) = @changed_links(users)
-  (tastes, chosen) = @links_of(users, changed, fresh)
-
-  // Lists that are allocated in the users' order are a third faster for the caller to read and
-  // drop.
-  for at, row in tastes {
-    lists[at] = catalog.blank_list(min(count, stock.size()), row, reason_count)
-  }
-
-  var line = Lineup.new(items, stock, tastes, chosen, count)
-  var explainer = Explainer.new(reason_count)
-  for turn in 0..users.size {
-    invariant line.is_of(tastes, chosen) and line.is_next(turn)
-    invariant every done in 0..turn {
-      @is_list_for(users[line.order[done]], lists[line.order[done]], _available, count)
-    }
-
-    (at, lane) = (line.order[turn], line.lane_for(turn))
-    candidates = line.ranker.lists[lane]
-    prove is_pick(candidates, items.pool(_available, chosen[at].to), count)
-    items.write_list(candidates, tastes[at], line.solver, lane, edit explainer, edit lists[at])
-    proof catalog.a_pick_is_right(
-      items,
-      lists[at],
-      candidates,
-      chosen[at].to,
-      tastes[at].to,
-      count,
-      _available,
-      @pasts.history(users[at]),
-      @counted(users[at]),
-    )
-  }
-}
-
-// The rows of links for the choices that count toward a user's taste, and for all of their choices.
-data Change { taste: Size, chosen: Size }
-
-// For each user who has made or disregarded a choice since training, `changed` has their rows of
-// `fresh`.
-spec fn Recommender.are_changes_of(
-  self,
-  users: [UserId],
-  changed: [Change?],
-  fresh: Links,
-) -> Bool {
-  changed.size == users.size and every at, user in users {
-    if changed[at] is some(change) {
-      change.taste < fresh.count()
-        and change.chosen < fresh.count()
-        and @are_links_for(user, fresh.targets(change.taste), fresh.targets(change.chosen))
-    } else {
-      @pasts.is_as_trained(user)
-    }
-  }
-}
-
-spec fn Recommender.are_links_for(self, user: UserId, taste: [u32], chosen: [u32]) -> Bool {
-  are_links_of(taste, @counted(user), @model.catalog.numbering.ids)
-    and are_links_of(chosen, @pasts.history(user), @model.catalog.numbering.ids)
-}
-
-fn Recommender.changed_links(self, users: [UserId]) -> (List<Change?>, Links) {
-  claim result.0.size == users.size
-  claim @are_changes_of(users, result.0, result.1)
-
-  var changed = List<Change?>(), fresh = Links.new()
-  for user in users {
-    if @pasts.if_changed(user) is some(past) {
-      taste = fresh.count()
-      table.link_both(past.counted, past.history, @model.catalog.numbering, edit fresh)
-      changed.push(Change { taste, chosen: fresh.count() - 1 })
-    } else {
-      changed.push(none)
-    }
-  }
-
-  (changed, fresh)
-}
-
-// Returns the links that make up each user's taste, and the links to all that they've chosen.
-fn Recommender.links_of(
-  self,
-  users: [UserId],
-  changed: [Change?],
-  fresh: Links,
-) -> (List<Row>, List<Row>) {
-  require changed.size == users.size
-  proved require @are_changes_of(users, changed, fresh)
-  claim result.0.size == users.size and result.1.size == users.size
-  claim every at, user in users { @are_links_for(user, result.0[at].to, result.1[at].to) }
-
-  trained = @model.links_of(users, @pasts.trained.users)
-  tastes = List.filled_by(users.size, at => if changed[at] is some(change) {
-    fresh.row(change.taste)
-  } else {
-    trained[at]
-  })
-
-  chosen = List.filled_by(users.size, at => if changed[at] is some(change) {
-    fresh.row(change.chosen)
-  } else {
-    trained[at]
-  })
-
-  (tastes, chosen)
+  batch.serve(@model, @pasts, users, available, count, reason_count)
 }
 
 // Returns the available items that the most people chose in training, apart from this user's own.

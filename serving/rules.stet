@@ -3,6 +3,7 @@
 
 import ../choices { ItemId }
 import ./catalog { Suggestion }
+import ./pasts { Past }
 
 // Every suggestion is available and wasn't chosen, and no item comes twice.
 pub spec fn is_fair(list: [Suggestion], available: Set<ItemId>, history: [ItemId]) -> Bool {
@@ -62,16 +63,15 @@ pub spec fn is_right(
   list: [Suggestion],
   count: Int,
   available: Set<ItemId>,
-  history: [ItemId],
-  counted: [ItemId],
+  past: Past,
   ranking: [ItemId],
 ) -> Bool {
   opaque
 
-  is_fair(list, available, history)
-    and is_full(list, count, available, history, ranking)
+  is_fair(list, available, past.history)
+    and is_full(list, count, available, past.history, ranking)
     and is_in_order(list, ranking)
-    and has_own_reasons(list, counted)
+    and has_own_reasons(list, past.counted)
     and has_no_tiny_score(list)
 }
 

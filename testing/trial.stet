@@ -5,6 +5,7 @@ import ../choices { ItemId, UserId, chosen_by }
 import ../history/histories { Histories }
 import ../numeric/links { Links, Row, is_rising }
 import ../serving/lineup { Lineup }
+import ../serving/linking { PastLinks }
 import ../serving/model { Model }
 import ../serving/shortlist { Candidate, is_pick }
 import ../serving/stock { Stock }
@@ -95,9 +96,10 @@ pub fn Trial.run(
   }
 
   if @count == 0 { return }
-  var line = Lineup.new(@model.catalog, @stock, known, known, @count), list = List<u32>()
+  linked = known.map(row => PastLinks.of(row))
+  var line = Lineup.new(@model.catalog, @stock, linked, @count), list = List<u32>()
   for turn in 0..known.size {
-    invariant line.is_of(known, known) and line.is_next(turn)
+    invariant line.is_of(linked) and line.is_next(turn)
 
     (at, lane) = (line.order[turn], line.lane_for(turn))
     @list_candidates(line.ranker.lists[lane], known[at], tested[at], edit list)
