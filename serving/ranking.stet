@@ -34,46 +34,46 @@ pub fn Ranker.new(stock: Stock, most_people: Size, count: Count) -> Ranker {
   }
 }
 
-// Sets `lists[i]` to the best candidates, best first, for the person who has profile i and has
-// chosen what's in `chosen[i]`.
+// Sets `lists[i]` to the best candidates, best first, for the person who has profile i and
+// history i.
 pub simd fn Ranker.rank(
   edit self,
   stock: Stock,
   availability: Availability,
   profiles: [Lanes],
-  chosen: [Row],
+  histories: [Row],
   _count: Count,
 ) {
-  require 1 <= chosen.size <= lane_count, chosen.size <= @lists.size
-  require profiles.size == chosen.size * stock.shelf.width
+  require 1 <= histories.size <= lane_count, histories.size <= @lists.size
+  require profiles.size == histories.size * stock.shelf.width
   proved require @is_ready(stock, _count)
-  proved require every row in chosen { stock.can_leave_out(row.to) }
+  proved require every row in histories { stock.can_leave_out(row.to) }
   claim @is_ready(stock, _count) and @lists.size == old @lists.size
-  claim every person in 0..chosen.size {
-    is_pick(@lists[person], stock.pool(availability, chosen[person].to), _count)
+  claim every person in 0..histories.size {
+    is_pick(@lists[person], stock.pool(availability, histories[person].to), _count)
   }
 
-  (people, width) = (chosen.size, stock.shelf.width)
+  (people, width) = (histories.size, stock.shelf.width)
   for person in 0..people {
     invariant every done in 0..person {
       @searches[done].has_reached(0, stock, availability)
-        and @searches[done].is_for(chosen[done].to, _count)
+        and @searches[done].is_for(histories[done].to, _count)
     }
 
     invariant every later in person..@searches.size { @searches[later].is_ready(stock, _count) }
 
     length = shelf.length(profiles.chunk(person, width))
-    @searches[person].start(stock, availability, chosen[person].to, length)
+    @searches[person].start(stock, availability, histories[person].to, length)
   }
 
   run_searches(edit @searches[..people], stock, availability, profiles, edit @scores)
   for person in 0..people {
     // Finishing one person's list leaves the earlier ones as they were.
     invariant every done in 0..person {
-      is_pick(@lists[done], stock.pool(availability, chosen[done].to), _count)
+      is_pick(@lists[done], stock.pool(availability, histories[done].to), _count)
     }
 
-    @searches[person].finish(stock, availability, chosen[person].to, edit @lists[person])
+    @searches[person].finish(stock, availability, histories[person].to, edit @lists[person])
   }
 }
 

@@ -29,17 +29,17 @@ test "the best candidates are the first of a plain sort" (seed: Int) {
   // The second batch finds whatever the first has left behind.
   var ranker = Ranker.new(stock, lane_count, count)
   for _ in 0..2 {
-    chosen = List.filled_by([1, 3, 5, 16][rng.below(4)], _ => rng.sample(catalog, rng.below(20)))
-    scales = chosen.map(_ => F32(0.5.powi([0, 0, 2, 22, 23, 24, 30][rng.below(7)])))
-    users = Profiles.filled_by(chosen.size, 2, (i, _) => scales[i] * F32(rng.between(-1, 1)))
+    histories = List.filled_by([1, 3, 5, 16][rng.below(4)], _ => rng.sample(catalog, rng.below(20)))
+    scales = histories.map(_ => F32(0.5.powi([0, 0, 2, 22, 23, 24, 30][rng.below(7)])))
+    users = Profiles.filled_by(histories.size, 2, (i, _) => scales[i] * F32(rng.between(-1, 1)))
     availability: Availability = :only(Listed { ids, available })
-    linked = Links.of(chosen)
-    rows = List.filled_by(chosen.size, i => linked.row(i))
+    linked = Links.of(histories)
+    rows = List.filled_by(histories.size, i => linked.row(i))
     ranker.rank(stock, availability, users.vectors, rows, count)
-    for i in 0..chosen.size {
+    for i in 0..histories.size {
       var expected = List<Candidate>()
       for row in stocked.sorted() {
-        if available.has(ItemId(row)) and not chosen[i].has(row) {
+        if available.has(ItemId(row)) and not histories[i].has(row) {
           score =
             plain.score(users.numbers(i).map(x => F64(x)), items.numbers(row).map(x => F64(x)))
           expected.push(Candidate { row, score: F32(score) })

@@ -28,8 +28,9 @@ pub type Explainer {
 }
 
 // It has the parts for these links, and no reason is left over from an earlier person.
-pub spec fn Explainer.has_split(self, links: Row) -> Bool {
-  @limit == 0 or (@parts.size * tile_size >= links.to.size and are_among(@largest, @rows, links.to))
+pub spec fn Explainer.has_split(self, counted: Row) -> Bool {
+  @limit == 0
+    or (@parts.size * tile_size >= counted.to.size and are_among(@largest, @rows, counted.to))
 }
 
 // Each part that's above zero is due to one of these links.
@@ -55,19 +56,20 @@ pub spec fn are_linked(reasons: [Reason], to: [u32], ids: [Int]) -> Bool {
 
 pub fn Explainer.new(limit: Size) -> Explainer { Explainer { limit } }
 
-// Splits the candidates' scores, for the person that `solver` last solved for in `lane`.
+// Splits the candidates' scores among the counted choices of the person that `solver` last solved
+// for in `lane`.
 pub simd fn Explainer.split(
   edit self,
   items: Profiles,
   solver: Solver,
   lane: Size,
-  links: Row,
+  counted: Row,
   candidates: [Candidate],
 ) {
   require 1 <= candidates.size <= lane_count, lane < lane_count
-  proved require solver.has_room(items, links.to.size) and links.is_below(items.count)
+  proved require solver.has_room(items, counted.to.size) and counted.is_below(items.count)
   proved require every candidate in candidates { candidate.row < items.count }
-  claim @has_split(links)
+  claim @has_split(counted)
 
   if @limit == 0 { return }
 
@@ -82,10 +84,10 @@ pub simd fn Explainer.split(
     for p in 0..lane_count { quads[p / tile_size][p % tile_size] = numbers[p] }
   }
 
-  size = links.to.size.ceil_div(tile_size)
+  size = counted.to.size.ceil_div(tile_size)
   @parts.grow_to(size, zero_quad)
-  solver.split_scores(lane, items, links, edit @panel, edit @parts[..size])
-  @pick_largest(links.to)
+  solver.split_scores(lane, items, counted, edit @panel, edit @parts[..size])
+  @pick_largest(counted.to)
 }
 
 inline fn Explainer.pick_largest(edit self, to: [u32]) {
@@ -140,17 +142,17 @@ inline fn is_better(part: F32, row: u32, other_part: F32, other_row: u32) -> Boo
 pub inline fn Explainer.write_reasons(
   self,
   k: Size,
-  links: Row,
+  counted: Row,
   ids: [Int],
   edit reasons: List<Reason>,
 ) {
   require k < lane_count
-  proved require @has_split(links) and links.is_below(ids.size)
-  claim are_linked(reasons, links.to, ids)
+  proved require @has_split(counted) and counted.is_below(ids.size)
+  claim are_linked(reasons, counted.to, ids)
 
   reasons.clear()
   if @limit > usual_limit {
-    for (part, row) in @many_parts(k, links) {
+    for (part, row) in @many_parts(k, counted) {
       reasons.push(Reason { item: ItemId(ids[row]), contribution: part })
     }
   } else {
@@ -164,15 +166,15 @@ pub inline fn Explainer.write_reasons(
 }
 
 // The best so far are sorted and cut down whenever they've grown to twice the limit.
-fn Explainer.many_parts(self, k: Size, links: Row) -> List<(F32, u32)> {
+fn Explainer.many_parts(self, k: Size, counted: Row) -> List<(F32, u32)> {
   require k < lane_count
-  proved require @parts.size * tile_size >= links.to.size
-  claim every each in result { each.0 >= least_evidence and links.to.has(each.1) }
+  proved require @parts.size * tile_size >= counted.to.size
+  claim every each in result { each.0 >= least_evidence and counted.to.has(each.1) }
 
   var best = List<(F32, u32)>(), bar = (least_evidence, u32.max_value())
-  for i, row in links.to {
+  for i, row in counted.to {
     invariant bar.0 >= least_evidence
-    invariant every each in best { each.0 >= least_evidence and links.to.has(each.1) }
+    invariant every each in best { each.0 >= least_evidence and counted.to.has(each.1) }
 
     part = @parts[i / tile_size][i % tile_size][k]
     if not is_better(part, row, bar.0, bar.1) { continue }

@@ -4,10 +4,10 @@ test "a reason added at least 0.000001, however many are asked for" {
   limit = each(1, 3, 4, 9)
   var explainer = Explainer { limit, parts: [zero_quad] }
   for i, part in parts { explainer.parts[0][i] = [part; lane_count] }
-  links = Row { to: [0, 1, 2, 3], strengths: [] }
-  explainer.pick_largest(links.to)
+  counted = Row { to: [0, 1, 2, 3], strengths: [] }
+  explainer.pick_largest(counted.to)
 
   var reasons = List<Reason>()
-  explainer.write_reasons(0, links, [10, 11, 12, 13], edit reasons)
+  explainer.write_reasons(0, counted, [10, 11, 12, 13], edit reasons)
   expect reasons == [Reason { item: ItemId(11), contribution: parts[1] }]
 }

@@ -21,7 +21,7 @@ pub type Search {
 
   // The places on the shelf whose items this person has chosen.
   marks: Marks,
-  chosen: ProofOnly<List<u32>> = proof_only([]),
+  history: ProofOnly<List<u32>> = proof_only([]),
 }
 
 // It has nothing left over from an earlier person.
@@ -34,12 +34,12 @@ pub spec fn Search.is_ready(self, stock: Stock, count: Int) -> Bool {
     and every place: Int { not @marks.has(place) }
 }
 
-pub spec fn Search.is_for(self, chosen: [u32], count: Int) -> Bool {
-  @chosen == chosen and @shortlist.count == count
+pub spec fn Search.is_for(self, history: [u32], count: Int) -> Bool {
+  @history == history and @shortlist.count == count
 }
 
 pub spec fn Search.is_like(self, other: Search) -> Bool {
-  @is_for(other.chosen, other.shortlist.count)
+  @is_for(other.history, other.shortlist.count)
 }
 
 // It has dealt with the blocks before this one, or with all of them if it's closed.
@@ -56,14 +56,14 @@ pub spec fn Search.has_reached(self, block: Int, stock: Stock, availability: Ava
 spec fn Search.is_sound(self, stock: Stock, availability: Availability) -> Bool {
   opaque
 
-  are_marks_of(@marks, @chosen, stock) and every row in @shortlist.offered {
-    stock.shelf.rows.has(row) and availability.allows(row) and not @chosen.has(row)
+  are_marks_of(@marks, @history, stock) and every row in @shortlist.offered {
+    stock.shelf.rows.has(row) and availability.allows(row) and not @history.has(row)
   }
 }
 
-spec fn are_marks_of(marks: Marks, chosen: [u32], stock: Stock) -> Bool {
+spec fn are_marks_of(marks: Marks, history: [u32], stock: Stock) -> Bool {
   marks.block_count() == stock.shelf.blocks.size and every place: Int {
-    marks.has(place) == (0 <= place < stock.size() and chosen.has(stock.shelf.rows[place]))
+    marks.has(place) == (0 <= place < stock.size() and history.has(stock.shelf.rows[place]))
   }
 }
 
@@ -74,7 +74,7 @@ spec fn Search.was_offered(self, place: Int, stock: Stock) -> Bool {
 spec fn Search.may_offer(self, place: Int, stock: Stock, availability: Availability) -> Bool {
   0 <= place < stock.size()
     and availability.allows(stock.shelf.rows[place])
-    and not @chosen.has(stock.shelf.rows[place])
+    and not @history.has(stock.shelf.rows[place])
 }
 
 // Unless the list is full, it has been offered all that's allowed before this place.
@@ -99,14 +99,14 @@ pub inline fn Search.start(
   edit self,
   stock: Stock,
   availability: Availability,
-  chosen: [u32],
+  history: [u32],
   length: F64,
 ) {
-  proved require @is_ready(stock, @shortlist.count) and stock.can_leave_out(chosen)
-  claim @has_reached(0, stock, availability) and @is_for(chosen, old @shortlist.count)
+  proved require @is_ready(stock, @shortlist.count) and stock.can_leave_out(history)
+  claim @has_reached(0, stock, availability) and @is_for(history, old @shortlist.count)
 
-  set_marks(edit @marks, stock, chosen, true)
-  @chosen = proof_only(chosen)
+  set_marks(edit @marks, stock, history, true)
+  @history = proof_only(history)
   @length = length
   @move_to(0, stock, availability)
 }
@@ -116,20 +116,20 @@ pub inline fn Search.finish(
   edit self,
   stock: Stock,
   _availability: Availability,
-  chosen: [u32],
+  history: [u32],
   edit best: List<Candidate>,
 ) {
   spec count = old @shortlist.count
   proved require @has_reached(stock.shelf.blocks.size, stock, _availability)
-  proved require @chosen == chosen and stock.can_leave_out(chosen)
-  claim is_pick(best, stock.pool(_availability, chosen), count) and @is_ready(stock, count)
+  proved require @history == history and stock.can_leave_out(history)
+  claim is_pick(best, stock.pool(_availability, history), count) and @is_ready(stock, count)
 
   // A search only skips items once its list is full, so stopping early never leaves one short.
   prove @shortlist.is_full()
-    or every row in stock.pool(_availability, chosen) { @shortlist.offered.has(row) }
+    or every row in stock.pool(_availability, history) { @shortlist.offered.has(row) }
 
   @shortlist.finish(edit best)
-  set_marks(edit @marks, stock, chosen, false)
+  set_marks(edit @marks, stock, history, false)
 }
 
 // Sets the marks of these rows' places, or clears them again.
@@ -340,7 +340,7 @@ inline fn Search.offer_each(
     has_bit(allowed, k)
       == (has_bit(places, k)
         and at * block_size + k < stock.size()
-        and not @chosen.has(stock.shelf.rows[at * block_size + k]))
+        and not @history.has(stock.shelf.rows[at * block_size + k]))
   }
 
   var left = allowed

@@ -87,17 +87,17 @@ pub spec fn Stock.is_of(self, items: Profiles) -> Bool {
 pub spec fn Stock.can_leave_out_any(self) -> Bool { not @places.is_empty() or @size() == 0 }
 
 // Either it can find these rows on its shelf, or none of them is there.
-pub spec fn Stock.can_leave_out(self, chosen: [u32]) -> Bool {
+pub spec fn Stock.can_leave_out(self, history: [u32]) -> Bool {
   if @places.is_empty() {
-    every row in @shelf.rows { not chosen.has(row) }
+    every row in @shelf.rows { not history.has(row) }
   } else {
-    every row in chosen { row < @places.size }
+    every row in history { row < @places.size }
   }
 }
 
 // The rows that may be offered to someone who has made these choices.
-pub spec fn Stock.pool(self, availability: Availability, chosen: [u32]) -> [u32] {
-  @shelf.rows.filter(row => availability.allows(row) and not chosen.has(row))
+pub spec fn Stock.pool(self, availability: Availability, history: [u32]) -> [u32] {
+  @shelf.rows.filter(row => availability.allows(row) and not history.has(row))
 }
 
 // Which of a stock's rows are available. `ids` has each row's item.
