@@ -7,7 +7,7 @@ pub module
 
 import ./choices
 import ./numeric/profiles
-import ./numeric/training
+import ./numeric/settings
 import ./numeric/whitening
 import ./serving/catalog
 import ./serving/model
@@ -23,11 +23,11 @@ pub type UserId = choices.UserId
 pub type ItemId = choices.ItemId
 pub type Choice = choices.Choice
 
-pub type Settings = training.Settings
+pub type Settings = settings.Settings
 pub type Rank = profiles.Rank
-pub type Sweeps = training.Sweeps
-pub type Boost = training.Boost
-pub type Regularization = training.Regularization
+pub type Sweeps = settings.Sweeps
+pub type Boost = settings.Boost
+pub type Regularization = settings.Regularization
 pub type TooLittleRegularization = whitening.TooLittleRegularization
 
 pub type Recommender = recommender.Recommender

@@ -14,13 +14,14 @@ import ./cholesky { Quad, Tile, TileCount, row_of, row_start, tile_size, zero_qu
 import ./few_links { Linked }
 import ./lanes { Lanes, lane_count, plus, plus_scaled, scaled, transposed, zero_square, zeros }
 import ./links { Links, Row }
-import ./profiles { Profiles, Rank, Width }
+import ./profiles { Profiles, Width }
 import ./refining
+import ./risk
 import ./sums { Sums }
 
 // A long row's profile is corrected if its `refining.error_bound` reaches one of these. The first
 // keeps a person's scores well within a whole run's tolerance. Training can afford the second,
-// since it watches what becomes of its errors (see training.stet).
+// since it watches what becomes of its errors (see risk.stet).
 const serving_bound = 250.0
 const training_bound = 1000.0
 
@@ -33,13 +34,11 @@ pub type Solver {
   factors: List<Tile> = [],
   sides: List<Quad> = [],
 
-  // For each lane of the last batch, the mean of the diagonal of Σ weight · z zᵀ. That sum's
-  // rounding errors go straight into the profile. It's 0 for a short row, and for one that was
-  // corrected.
-  pub readonly strain: Lanes = zeros,
+  // Each lane's strain in the last batch (see risk.stet). It's 0 for a short or corrected row.
+  pub readonly strains: Lanes = zeros,
 }
 
-pub fn Solver.new(boost: F32) -> Solver { Solver { boost, bound: serving_bound } }
+pub fn Solver.for_serving(boost: F32) -> Solver { Solver { boost, bound: serving_bound } }
 
 pub fn Solver.for_training(boost: F32) -> Solver { Solver { boost, bound: training_bound } }
 
@@ -98,7 +97,7 @@ pub fn Solver.solve(
     for at in 0..out.size { out.prefetch(at) }
     solve_equations(edit @factors, edit @sides[..@linked.size])
     @linked.mix(@sides[..@linked.size], count, edit out)
-    @strain = zeros
+    @strains = zeros
   } else {
     @make_room(4 * fixed.width)
     if @sums is none { @sums = Sums.new(fixed.width) }
@@ -106,7 +105,7 @@ pub fn Solver.solve(
     if sums.width != fixed.width { sums = Sums.new(fixed.width) }
     for lane in 0..count { sums.add_up(lane, fixed, links, first + lane, @boost) }
     sums.write_equations(edit @factors, edit @sides[..4 * fixed.width])
-    @strain = mean_above_identity(@factors, fixed.rank)
+    @strains = risk.strains(@factors, fixed.rank)
     solve_equations(edit @factors, edit @sides[..fixed.rank.ceil_div(tile_size)])
     write_profiles(@sides, fixed.width, count, edit out)
     for lane in 0..count {
@@ -114,7 +113,7 @@ pub fn Solver.solve(
       edit profile = out.chunk(lane, fixed.width)
       if refining.error_bound(profile, row, @boost) < @bound { continue }
       refining.refine(edit profile, fixed, row, @boost, @factors, lane)
-      @strain[lane] = 0
+      @strains[lane] = 0
     }
   }
 }
@@ -127,19 +126,6 @@ inline fn Solver.make_room(edit self, size: TileCount) {
 inline fn solve_equations(edit factors: [Tile], edit sides: [Quad]) {
   cholesky.factorize(edit factors, sides.size)
   cholesky.solve_each(factors, edit sides)
-}
-
-// Returns the mean of the diagonal of each lane's matrix, less 1.
-simd fn mean_above_identity(triangle: [Tile], rank: Rank) -> Lanes {
-  require triangle.size >= row_start(rank.ceil_div(tile_size))
-
-  var sum = zeros
-  for p in 0..rank {
-    sum = plus(sum, row_of(triangle, p / tile_size)[p / tile_size][5 * (p % tile_size)])
-  }
-
-  for k in 0..lane_count { sum[k] = sum[k] / F32(rank) - 1 }
-  sum
 }
 
 simd fn write_profiles(numbers: [Quad], width: Width, count: Size, edit out: [Lanes]) {

@@ -29,7 +29,7 @@ fn sample_links() -> Links {
 
 test "each lane's answer satisfies its own equations" {
   rank = each(1, 3, 16, 18, 33, 50)
-  var rng = random.new(1), solver = Solver.new(boost), first = 0
+  var rng = random.new(1), solver = Solver.for_serving(boost), first = 0
   fixed = Profiles.filled_by(300, rank, (_, _) => F32(rng.normal() / 25))
   links = sample_links()
   while first < links.count() {
@@ -53,7 +53,7 @@ test "each lane's answer satisfies its own equations" {
       }
 
       // The other lanes, and what the solver did before, don't even change the rounding.
-      var alone = List.filled(fixed.width, zeros), fresh = Solver.new(boost)
+      var alone = List.filled(fixed.width, zeros), fresh = Solver.for_serving(boost)
       fresh.solve(fixed, links, first + lane, 1, edit alone)
       expect alone == solved.chunk(lane, fixed.width)
     }

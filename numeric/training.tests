@@ -1,3 +1,4 @@
+import random
 import ../tests/plain
 
 test "training gives the scores of the textbook method" {
@@ -28,7 +29,7 @@ test "training gives the scores of the textbook method" {
   )
 
   for user in 0..user_count {
-    var solver = Solver.new(settings.boost), solved = Profiles.zeros(1, settings.rank)
+    var solver = Solver.for_serving(settings.boost), solved = Profiles.zeros(1, settings.rank)
     solver.solve(items, by_user, user, 1, edit solved.row(0))
     profile = solved.numbers(0).map(x => F64(x))
     plain_profile =
@@ -85,7 +86,7 @@ test "a varied history isn't trained again" {
 }
 
 test "profiles that shrank to nothing aren't taken for whole sets" {
-  expect not has_whole_sets(Profiles.zeros(21, 4), varied().transposed(21))
+  expect risk.is_acceptable(0, 10, Profiles.zeros(21, 4), varied().transposed(21))
 }
 
 // At the two higher ranks, a tenth of this is refused.

@@ -9,7 +9,7 @@ import ../numeric/links { Links, Row }
 import ../numeric/profiles { Profiles }
 import ../numeric/shelf
 import ../numeric/solver { Solver }
-import ../numeric/training { Boost }
+import ../numeric/settings { Boost }
 import ./linking { PastLinks }
 import ./pasts { Past }
 import ./ranking { Ranker }
@@ -126,7 +126,9 @@ pub inline fn Catalog.row_of(self, item: ItemId) -> u32? { @numbering.find(Int(i
 pub fn Catalog.item_profile(self, item: ItemId) -> List<F32>? { @items.numbers(try @row_of(item)) }
 
 pub fn Catalog.user_profile(self, counted: [ItemId]) -> List<F32> {
-  var links = Links.new(), solving = Solver.new(@boost), profile = Profiles.zeros(1, @items.rank)
+  var links = Links.new()
+  var solving = Solver.for_serving(@boost)
+  var profile = Profiles.zeros(1, @items.rank)
   table.link(counted, @numbering, edit links)
   solving.solve(@items, links, 0, 1, edit profile.row(0))
   profile.numbers(0)
@@ -142,7 +144,9 @@ pub fn Catalog.suggest(
 ) -> List<Suggestion> {
   claim is_right(result, count, available, past, @ranking())
 
-  var links = Links.new(), solving = Solver.new(@boost), profile = List.filled(@items.width, zeros)
+  var links = Links.new()
+  var solving = Solver.for_serving(@boost)
+  var profile = List.filled(@items.width, zeros)
   rows = linking.add_past(past, @numbering, edit links)
   solving.solve(@items, links, rows.counted, 1, edit profile)
 

@@ -86,7 +86,7 @@ pub fn Lineup.new(catalog: Catalog, stock: Stock, people: [PastLinks], count: Co
     counted: Links.of_rows(order.map(at => people[at].counted)),
     histories: order.map(at => people[at].history),
     order,
-    solver: Solver.new(catalog.boost),
+    solver: Solver.for_serving(catalog.boost),
     ranker: Ranker.new(stock, lane_count, count),
     profiles: List.filled(lane_count * catalog.items.width, zeros),
   }

@@ -8,7 +8,8 @@ import ../history/popularity { is_ranking }
 import ../history/table { Table, are_links_of, are_rows_for }
 import ../numeric/links { Links, Row }
 import ../numeric/profiles { Profiles }
-import ../numeric/training { Settings }
+import ../numeric/settings { Settings }
+import ../numeric/training
 import ./catalog { Catalog }
 
 pub type Model {

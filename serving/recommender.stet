@@ -6,7 +6,7 @@ import ../history/histories { Histories }
 import ../history/popularity
 import ../history/table { Table, are_links_of }
 import ../numeric/solver { Solver }
-import ../numeric/training { Settings }
+import ../numeric/settings { Settings }
 import ./batch
 import ./catalog { Catalog, Suggestion }
 import ./model { Model }

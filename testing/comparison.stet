@@ -5,7 +5,7 @@ import unicode
 import ../choices { ItemId, UserId }
 import ../history/histories { Histories }
 import ../history/numbering { Numbering }
-import ../numeric/training { Settings }
+import ../numeric/settings { Settings }
 import ../numeric/whitening { TooLittleRegularization }
 import ../serving/lineup
 import ../serving/model { Model }

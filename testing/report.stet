@@ -1,7 +1,7 @@
 // What a trial of several settings found, and which of them won.
 
 import unicode
-import ../numeric/training { Settings }
+import ../numeric/settings { Settings }
 import ./comparison { Accuracy, Comparison }
 
 // One candidate's row. It has no accuracy if it couldn't be trained.

@@ -2,7 +2,7 @@
 
 import random
 import ../choices { Choice, ItemId }
-import ../numeric/training { Settings }
+import ../numeric/settings { Settings }
 import ./comparison
 import ./report { Report }
 import ./splitting { Split }

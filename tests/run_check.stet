@@ -2,7 +2,7 @@
 // the random profiles that they start from.
 
 import tastes { ItemId, Recommender, Settings, UserId }
-import ../numeric/training
+import ../numeric/settings { first_profiles }
 import ./plain
 import ./tables { Times, history_of, transposed }
 
@@ -12,10 +12,10 @@ pub const tolerance = 1e-4
 pub data OutOfTolerance { user: Int, item: Int, difference: F64 }
 
 // The package deals its first profiles to the items in the bestsellers' order.
-fn first_profiles(times: Times, settings: Settings) -> List<plain.Vector> {
+fn dealt_profiles(times: Times, settings: Settings) -> List<plain.Vector> {
   choosers = List.filled_by(times[0].size, item => times.count(row => row[item] > 0))
   order = List.filled_by(choosers.size, item => item).sorted_by(item => (-choosers[item], item))
-  dealt = training.first_profiles(order.size, settings)
+  dealt = first_profiles(order.size, settings)
   var profiles = List.filled(order.size, plain.Vector())
   for row, item in order { profiles[item] = dealt.numbers(row).map(x => F64(x)) }
   profiles
@@ -25,7 +25,7 @@ fn first_profiles(times: Times, settings: Settings) -> List<plain.Vector> {
 pub fn check(times: Times, settings: Settings) -> Recommender {
   (user_count, item_count) = (times.size, times[0].size)
   Settings { sweeps, boost, regularization, .. } = settings
-  items = plain.trained_items(times, first_profiles(times, settings), sweeps, boost, regularization)
+  items = plain.trained_items(times, dealt_profiles(times, settings), sweeps, boost, regularization)
   users = plain.best_profiles(items, times, boost, regularization)
 
   model = tastes.train(history_of(times), settings)
@@ -50,7 +50,7 @@ pub fn check(times: Times, settings: Settings) -> Recommender {
 pub fn rounding_drift(times: Times, settings: Settings) -> F64 {
   Settings { sweeps, boost, regularization, .. } = settings
   by_item = transposed(times)
-  var items = first_profiles(times, settings)
+  var items = dealt_profiles(times, settings)
   exact_items = plain.trained_items(times, items, sweeps, boost, regularization)
   for _ in 0..sweeps {
     users = rounded(plain.best_profiles(items, times, boost, regularization))
