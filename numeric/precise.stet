@@ -1,117 +1,73 @@
-// The two steps of training, with profiles that are kept and solved for in 64 bits. The equations
-// are those of whitening.stet, solver.stet and few_links.stet, but each row is solved by itself.
+// Training in 64 bits, with the same steps as quick.stet. The equations are those of solver.stet
+// and few_links.stet, but each row is solved by itself.
 
 import parallel
-import ../history/buckets { are_bounds }
-import ./lanes { Wide, lane_count, total, wide_plus_scaled, wide_zeros, widened }
+import ./lanes { Wide, lane_count, total, wide_plus_scaled, wide_zeros }
 import ./links { Links, Row }
 import ./matrix { Matrix, solution }
-import ./profiles { Profiles, Rank, Width, negligible, vectors_for }
+import ./profiles { Profiles, Width }
+import ./settings { Boost, Settings, first_profiles }
+import ./side { Side, are_facing }
 import ./squares { Squares }
 import ./whitening { Coordinates, Whitening }
+import ./wide_profiles { WideProfiles }
 
-// If a pivot is a smaller part of its diagonal entry than this, it's near that entry's rounding
-// error.
-const smallest_pivot = 1e-15
+// Returns the items' whitened profiles, which are only rounded at the end.
+pub fn learn(by_user: Side, by_item: Side, settings: Settings) -> Profiles {
+  proved require are_facing(by_user, by_item)
+  claim if succeeds { result.count == by_item.links.count() }
 
-// Products of smaller numbers could be subnormal, which is slow.
-const smallest_number = 1e-100
+  var items = WideProfiles.of(first_profiles(by_item.links.count(), settings))
+  var users = WideProfiles.zeros(by_user.links.count(), settings.rank)
+  var whitening = whiten(edit items, Coordinates.original(settings.rank), settings.regularization)
+  for _ in 0..settings.sweeps {
+    fit(edit users, items, by_user, settings.boost)
+    whitening = whiten(edit users, whitening.coordinates, settings.regularization)
 
-// Each row is padded with zeros to a whole number of vectors.
-pub type WideProfiles {
-  pub readonly rank: Rank,
-  width: Width,
-  pub readonly count: Size,
-  vectors: List<Wide>,
-} where vectors.size == count * width, (width - 1) * lane_count < rank <= width * lane_count
-
-pub fn WideProfiles.zeros(count: Size, rank: Rank) -> WideProfiles {
-  claim result.count == count and result.rank == rank
-
-  width = vectors_for(rank)
-  WideProfiles { rank, width, count, vectors: List.filled(count * width, wide_zeros) }
-}
-
-pub fn WideProfiles.of(narrow: Profiles) -> WideProfiles {
-  claim result.count == narrow.count and result.rank == narrow.rank
-
-  vectors = narrow.vectors.map(vector => widened(vector))
-  WideProfiles { rank: narrow.rank, width: narrow.width, count: narrow.count, vectors }
-}
-
-pub fn WideProfiles.rounded(self) -> Profiles {
-  claim result.count == @count and result.rank == @rank
-
-  Profiles.filled_by(@count, @rank, (row, p) => {
-    number = @row(row)[p / lane_count][p % lane_count]
-    F32(if number.abs() < negligible { 0.0 } else { number })
-  })
-}
-
-inline fn WideProfiles.row(self, row: Int) -> [Wide] {
-  proved require 0 <= row < @count
-
-  @vectors.chunk(row, @width)
-}
-
-// Whitens profiles that are written in `from`. Returns the coordinates of those that will be fitted
-// to them.
-pub fn WideProfiles.whiten(edit self, from: Coordinates, regularization: F64) -> Coordinates {
-  require from.rank() == @rank
-  claim @count == old @count and @rank == old @rank
-  claim if succeeds { result.rank() == @rank }
-
-  width = @width
-  var squares = Squares.in_parts(@count, (edit sum, first, end) => {
-    add_rows(edit sum, @vectors[first * width..end * width], width)
-  })
-
-  whitening = Whitening.of(squares.take_sum(@rank), from, regularization, smallest_pivot)
-  var padded = WideProfiles.zeros(@rank, @rank)
-  for p in 0..@rank {
-    for j, entry in whitening.change.row(p) {
-      padded.vectors[p * width + j / lane_count][j % lane_count] = entry
-    }
+    fit(edit items, users, by_item, settings.boost)
+    whitening = whiten(edit items, whitening.coordinates, settings.regularization)
   }
 
-  @vectors.parallel_chunks(1024 * width, (_, edit rows) => multiply_rows(edit rows, padded))
-  whitening.coordinates
+  items.rounded()
+}
+
+// Whitens profiles that are written in `from`.
+fn whiten(edit profiles: WideProfiles, from: Coordinates, regularization: F64) -> Whitening {
+  require from.rank() == profiles.rank
+
+  claim profiles.count == old profiles.count and profiles.rank == old profiles.rank
+  claim if succeeds { result.change.size == profiles.rank }
+
+  whitening = Whitening.of(outer_product_sum(profiles), from, regularization, :in_64_bits)
+  profiles.multiply(whitening.change)
+  whitening
+}
+
+// Returns YᵀY.
+fn outer_product_sum(profiles: WideProfiles) -> Matrix {
+  claim result.size == profiles.rank
+
+  width = profiles.width
+  var squares = Squares.in_parts(profiles.count, (edit sum, first, end) => {
+    add_rows(edit sum, profiles.vectors[first * width..end * width], width)
+  })
+
+  squares.take_sum(profiles.rank)
 }
 
 simd fn add_rows(edit sum: Squares, rows: [Wide], width: Width) {
   sum.add(rows.size / width, width, (row, v) => rows[row * width + v], at => rows.prefetch(at))
 }
 
-// Replaces each row with its product with a square matrix.
-simd fn multiply_rows(edit rows: [Wide], matrix: WideProfiles) {
-  require matrix.count == matrix.rank
+// Finds the best profile for each of a side's rows, while the other side is held fixed.
+fn fit(edit fitted: WideProfiles, fixed: WideProfiles, side: Side, boost: Boost) {
+  require fitted.count == side.links.count(), fitted.rank == fixed.rank
+  proved require side.links.are_below(fixed.count)
+  claim fitted.count == old fitted.count and fitted.rank == old fitted.rank
 
-  var before = List.filled(matrix.width, wide_zeros)
-  for at in 0..rows.size / matrix.width {
-    edit row = rows.chunk(at, matrix.width)
-    before.copy_from(row)
-    for v in 0..matrix.width {
-      var sum = wide_zeros
-      for p in 0..matrix.rank {
-        sum = wide_plus_scaled(sum, matrix.row(p)[v], before[p / lane_count][p % lane_count])
-      }
-
-      for k in 0..lane_count {
-        row[v][k] = if sum[k].abs() < smallest_number { 0.0 } else { sum[k] }
-      }
-    }
-  }
-}
-
-// Finds the best profile for each row of `links`, given the other side's whitened ones.
-pub fn WideProfiles.fit(edit self, fixed: WideProfiles, links: Links, parts: [Size], boost: F64) {
-  require @count == links.count(), @rank == fixed.rank
-  proved require links.are_below(fixed.count) and are_bounds(parts, parts.size - 1, links.count())
-  claim @count == old @count and @rank == old @rank
-
-  starts = parts.map(row => row * fixed.width)
-  parallel.parts(edit @vectors, starts, (part, edit rows) => {
-    fit_rows(edit rows, fixed, links, parts[part], parts[part + 1], boost)
+  starts = side.parts.map(row => row * fixed.width)
+  parallel.parts(edit fitted.all_rows(), starts, (part, edit rows) => {
+    fit_rows(edit rows, fixed, side.links, side.parts[part], side.parts[part + 1], boost)
   })
 }
 

@@ -9,7 +9,7 @@ fn plain_rows(profiles: WideProfiles) -> List<plain.Vector> {
 
 // The rows are empty, short and long, with and without repeats, and one takes several chunks.
 test "whitening and fitting give the scores of the textbook method, to 64 bits" {
-  (rank, boost) = (each(1, 5, 16, 19), each(0.0, 100.0))
+  (rank, boost) = (each(1, 5, 16, 19), each(F32(0), 100))
   var rng = random.new(1)
   var items = WideProfiles.of(Profiles.filled_by(150, rank, (_, _) => F32(1 + rng.normal() / 10)))
   plain_items = plain_rows(items)
@@ -23,9 +23,11 @@ test "whitening and fitting give the scores of the textbook method, to 64 bits" 
     List.filled_by(150, item => List.filled(row[item], u32(item))).flat_map(each => each)
   }))
 
-  _ = items.whiten(Coordinates.original(rank), 0.1)
+  _ = whiten(edit items, Coordinates.original(rank), 0.1)
   var users = WideProfiles.of(Profiles.filled_by(times.size, rank, (_, _) => 7))
-  users.fit(items, links, [0, 3, times.size], boost)
+
+  // The rows are fitted in several parts, or all in one.
+  fit(edit users, items, Side.of(links, each(29, 32_768)), boost)
 
   whitened = plain_rows(items)
   for user, profile in plain_rows(users) {
@@ -35,10 +37,4 @@ test "whitening and fitting give the scores of the textbook method, to 64 bits" 
         .is_near(plain.dot(plain_profile, plain_items[item]), 1e-9)
     }
   }
-}
-
-test "rounding keeps a 32-bit profile, apart from its negligible numbers" {
-  numbers = [F32(0.3), -1e-17, 1e-19, -1e-30]
-  rounded = WideProfiles.of(Profiles.filled_by(2, 4, (_, p) => numbers[p])).rounded()
-  expect rounded.numbers(1) == [0.3, -1e-17, 0, 0]
 }

@@ -1,5 +1,7 @@
 import random
 import ../tests/plain
+import ./settings { first_profiles }
+import ./solver { Solver }
 
 test "training gives the scores of the textbook method" {
   settings = each(
@@ -71,7 +73,7 @@ fn varied() -> Links {
 fn both_ways(by_user: Links, settings: Settings) -> (Profiles, Profiles) {
   by_item = by_user.transposed(21)
   (users, items) = (Side.of(by_user), Side.of(by_item))
-  (learn_quickly(users, items, settings).0, learn_precisely(users, items, settings))
+  (quick.learn(users, items, settings).0, precise.learn(users, items, settings))
 }
 
 test "whole sets, and a dense history with a high boost, are trained again in 64 bits" {

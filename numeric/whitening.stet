@@ -4,10 +4,8 @@
 // That matrix is the only one that can be badly conditioned, as it is when a million people choose
 // the same few items. So it's summed and factorized in 64 bits, once for each half of a sweep.
 
-import ./lanes { Lanes, widened }
 import ./matrix { Matrix, add_scaled, identity, product, transposed }
-import ./profiles { Profiles, Rank, Width }
-import ./squares { Squares }
+import ./profiles { Rank }
 
 // The regularization is so small beside the profiles that rounding would decide the answer.
 pub data TooLittleRegularization {}
@@ -16,9 +14,12 @@ pub TooLittleRegularization is Shown {
   fn text(self) -> Text { "the regularization is too small for this history" }
 }
 
-// If a pivot is a smaller part of its diagonal entry than this, it's near the rounding error of the
-// 32-bit profiles' squares.
-const smallest_pivot = 1e-10
+// How a side's profiles are kept. If a pivot is a smaller part of its diagonal entry than
+// `smallest_pivot`, it's near the rounding error of their squares, and is refused.
+pub table Precision | smallest_pivot: F64 {
+  in_32_bits        | 1e-10
+  in_64_bits        | 1e-15
+}
 
 // The coordinates that profiles are written in. A row times `back` is in the original ones.
 //
@@ -38,13 +39,12 @@ pub fn Coordinates.original(rank: Rank) -> Coordinates {
 pub type Whitening { pub readonly change: Matrix, pub readonly coordinates: Coordinates }
   where change.size == coordinates.back.size
 
-// Works out the whitening of profiles that are written in `from`, and whose YᵀY is `sum`. It
-// refuses a pivot that's a smaller part of its diagonal entry than `least_pivot`.
+// Works out the whitening of profiles that are written in `from`, and whose YᵀY is `sum`.
 pub fn Whitening.of(
   sum: Matrix,
   from: Coordinates,
   regularization: F64,
-  least_pivot: F64,
+  precision: Precision,
 ) -> Whitening {
   require from.rank() == sum.size
 
@@ -53,48 +53,15 @@ pub fn Whitening.of(
   var shared = product(transposed(from.back), product(sum, from.back))
   for i in 0..sum.size { shared.row(i)[i] += regularization }
 
-  inverse = inverted(cholesky(shared, least_pivot))
+  inverse = inverted(cholesky(shared, precision))
   Whitening {
     change: product(from.back, transposed(inverse)),
     coordinates: Coordinates { back: inverse },
   }
 }
 
-// Whitens profiles that are written in `from`.
-pub fn whiten(edit profiles: Profiles, from: Coordinates, regularization: F64) -> Whitening {
-  require from.rank() == profiles.rank
-
-  claim profiles.count == old profiles.count and profiles.rank == old profiles.rank
-  claim if succeeds { result.change.size == profiles.rank }
-
-  whitening = Whitening.of(outer_product_sum(profiles), from, regularization, smallest_pivot)
-  profiles.multiply(whitening.change)
-  whitening
-}
-
-// Returns YᵀY.
-fn outer_product_sum(profiles: Profiles) -> Matrix {
-  claim result.size == profiles.rank
-
-  width = profiles.width
-  var squares = Squares.in_parts(profiles.count, (edit sum, first, end) => {
-    add_rows(edit sum, profiles.vectors[first * width..end * width], width)
-  })
-
-  squares.take_sum(profiles.rank)
-}
-
-simd fn add_rows(edit sum: Squares, rows: [Lanes], width: Width) {
-  sum.add(
-    rows.size / width,
-    width,
-    (row, v) => widened(rows[row * width + v]),
-    at => rows.prefetch(at),
-  )
-}
-
 // Returns the lower triangular L for which L Lᵀ is `matrix`.
-fn cholesky(square: Matrix, least_pivot: F64) -> Matrix {
+fn cholesky(square: Matrix, precision: Precision) -> Matrix {
   claim if succeeds { result.size == square.size }
 
   var lower = Matrix.zeros(square.size)
@@ -104,7 +71,9 @@ fn cholesky(square: Matrix, least_pivot: F64) -> Matrix {
       for p in 0..j { rest -= lower.row(i)[p] * lower.row(j)[p] }
 
       // This also refuses a NaN or an infinity, which any earlier overflow would have left here.
-      if i == j and not (rest > least_pivot * square.row(i)[i]) { fail TooLittleRegularization {} }
+      if i == j and not (rest > precision.smallest_pivot * square.row(i)[i]) {
+        fail TooLittleRegularization {}
+      }
 
       lower.row(i)[j] = if i == j { rest.sqrt() } else { rest / lower.row(j)[j] }
     }

@@ -1,4 +1,6 @@
 import random
+import ./profiles { Profiles }
+import ./quick { whiten }
 
 test "whitening turns the shared matrix into the identity" {
   rank = each(1, 5, 16, 20)
