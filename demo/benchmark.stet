@@ -4,6 +4,7 @@
 import random
 import tastes { Choice, ItemId, Rank, Recommender, Settings, Split, Suggestion, UserId }
 import ../tests/plain
+import ./timing { timed }
 
 const genre_count = 40
 const list_size = 10
@@ -32,13 +33,6 @@ fn made_up_history(user_count: Int, item_count: Int) -> List<Choice> {
 
   rng.shuffle(edit history)
   history
-}
-
-fn timed<T: Owned, E>(what: Str, work: fn() -> T fails E) -> T fails E {
-  start = Clock.monotonic()
-  result = work()
-  Console.print("{what}: {(Clock.monotonic() - start).ms()} ms")
-  result
 }
 
 fn check_list(list: [Suggestion], chosen: Set<ItemId>, available: Set<ItemId>) {

@@ -2,13 +2,14 @@
 // answers. Its optional argument divides the number of users.
 
 import tastes { Split }
-import ./large_shop { Shop, list_for_everyone, timed }
+import ./shop { Shop, list_for_everyone }
+import ./timing { timed }
 
 fn main() {
   divisor = Env.args().first()?.to_int() else 1
   var shop = Shop.new(300_000 / divisor)
   history = shop.made_up_history()
-  in_stock = Set.of(shop.items.filter(item => Int(item) % 10 != 0))
+  in_stock = shop.in_stock()
   Console.print("{history.size} choices")
 
   (model, report) = timed("train_tuned", () => tastes.train_tuned(history, in_stock, 10))
