@@ -10,7 +10,7 @@ must only panic explicitly
 import ./choices { Choice, ItemId, UserId }
 import ./serving/recommender { Recommender }
 import ./testing/splitting
-import ./testing/trial
+import ./testing/tester
 
 // Disregarding one person's choice changes nothing for anyone else, down to the last bit of a
 // score.

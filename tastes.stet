@@ -16,7 +16,7 @@ import ./serving/recommender
 import ./testing/comparison
 import ./testing/report
 import ./testing/splitting
-import ./testing/trial { Trial }
+import ./testing/tester { Tester }
 import ./testing/tuning
 
 pub type UserId = choices.UserId
@@ -86,8 +86,8 @@ pub fn compare(
     trained_on == split.training and identical(used, some(settings))
   }
 
-  // Both kinds of list are proved fair and full for what their trial is given, which is just this.
-  claim before Trial.new(_, parts, stock, size) {
+  // Both kinds of list are proved fair and full for what their tester is given, which is just this.
+  claim before Tester.new(_, parts, stock, size) {
     parts.training == split.training and identical(stock, available) and size == count
   }
 

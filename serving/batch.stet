@@ -92,7 +92,7 @@ fn Batch.serve_group(self, users: [UserId], edit lists: [List<Suggestion>]) {
     }
 
     (at, lane) = (line.order[turn], line.lane_for(turn))
-    candidates = line.ranker.lists[lane]
+    candidates = line.picker.lists[lane]
     prove is_pick(candidates, items.pool(@available, people[at].history.to), @count)
     items.write_list(
       candidates,

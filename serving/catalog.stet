@@ -12,7 +12,7 @@ import ../numeric/solver { Solver }
 import ../numeric/settings { Boost }
 import ./linking { PastLinks }
 import ./pasts { Past }
-import ./ranking { Ranker }
+import ./picking { Picker }
 import ./reasons { Explainer, Reason, are_linked }
 import ./rules { is_right }
 import ./shortlist { Candidate, Count, is_pick }
@@ -173,14 +173,14 @@ fn Catalog.best_for_one(
 
   if available.size > @size() / 16 {
     listed = Listed { ids: @numbering.ids, available }
-    return rank_one(@everything, :only(listed), profile, history, count)
+    return pick_for_one(@everything, :only(listed), profile, history, count)
   }
 
   stock = Stock.of_unchosen(@items, @lengths, @unchosen_rows(available, history))
-  rank_one(stock, :all, profile, history, count)
+  pick_for_one(stock, :all, profile, history, count)
 }
 
-fn rank_one(
+fn pick_for_one(
   stock: Stock,
   availability: Availability,
   profile: [Lanes],
@@ -191,9 +191,9 @@ fn rank_one(
   proved require stock.can_leave_out(history.to)
   claim is_pick(result, stock.pool(availability, history.to), count)
 
-  var ranker = Ranker.new(stock, 1, count)
-  ranker.rank(stock, availability, profile, [history], count)
-  ranker.lists[0]
+  var picker = Picker.new(stock, 1, count)
+  picker.pick(stock, availability, profile, [history], count)
+  picker.lists[0]
 }
 
 // Takes time for what's available, and none for the rest of the catalog.

@@ -1,4 +1,4 @@
-// Ranks a stock for many people. Those with like numbers of links are solved for together, so they
+// Picks lists for many people. Those with like numbers of links are solved for together, so they
 // take their turns in an order of its own.
 
 import ../history/numbering { most_ids }
@@ -8,7 +8,7 @@ import ../numeric/links { Links, Row }
 import ../numeric/solver { Solver }
 import ./catalog { Catalog }
 import ./linking { PastLinks }
-import ./ranking { Ranker }
+import ./picking { Picker }
 import ./shortlist { Count, is_pick }
 import ./stock { Stock }
 
@@ -34,11 +34,11 @@ pub type Lineup {
   first: Size = 0,
   end: Size = 0,
   pub readonly solver: Solver,
-  pub readonly ranker: Ranker,
+  pub readonly picker: Picker,
   profiles: List<Lanes>,
 }
   where profiles.size == lane_count * catalog.items.width,
-    ranker.lists.size == lane_count,
+    picker.lists.size == lane_count,
     counted.count() == order.size,
     histories.size == order.size
   claim @first <= @end <= @order.size and @end - @first <= lane_count
@@ -48,9 +48,9 @@ pub type Lineup {
   claim every turn in @first..@end {
     @solver.has_room(@catalog.items, @counted.targets(turn).size)
   }
-  claim @ranker.is_ready(@stock, @count)
+  claim @picker.is_ready(@stock, @count)
   claim every turn in @first..@end {
-    is_pick(@ranker.lists[turn - @first], @stock.pool(:all, @histories[turn].to), @count)
+    is_pick(@picker.lists[turn - @first], @stock.pool(:all, @histories[turn].to), @count)
   }
 
 // Everyone in the group has a turn, with their own links.
@@ -87,23 +87,23 @@ pub fn Lineup.new(catalog: Catalog, stock: Stock, people: [PastLinks], count: Co
     histories: order.map(at => people[at].history),
     order,
     solver: Solver.for_serving(catalog.boost),
-    ranker: Ranker.new(stock, lane_count, count),
+    picker: Picker.new(stock, lane_count, count),
     profiles: List.filled(lane_count * catalog.items.width, zeros),
   }
 }
 
-// Returns the lane in which the solver has this turn's equations, and the ranker has its list.
+// Returns the lane in which the solver has this turn's equations, and the picker has its list.
 pub inline fn Lineup.lane_for(edit self, turn: Size) -> Lane {
   proved require @is_next(turn) and turn < @order.size
   claim @is_next(turn + 1)
   claim @solver.has_room(@catalog.items, @counted.targets(turn).size)
-  claim is_pick(@ranker.lists[result], @stock.pool(:all, @histories[turn].to), @count)
+  claim is_pick(@picker.lists[result], @stock.pool(:all, @histories[turn].to), @count)
 
-  if turn == @end { @rank_next_turns() }
+  if turn == @end { @pick_next_turns() }
   turn - @first
 }
 
-fn Lineup.rank_next_turns(edit self) {
+fn Lineup.pick_next_turns(edit self) {
   proved require @end < @order.size
   claim @first == old @end and @first < @end
 
@@ -114,6 +114,6 @@ fn Lineup.rank_next_turns(edit self) {
   people = solver.batch_size(items, @counted, first, @counted.count())
   edit batch = @profiles[..people * items.width]
   @solver.solve(items, @counted, first, people, edit batch)
-  @ranker.rank(@stock, :all, batch, @histories[first..first + people], @count)
+  @picker.pick(@stock, :all, batch, @histories[first..first + people], @count)
   (@first, @end) = (first, first + people)
 }

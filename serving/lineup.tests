@@ -13,7 +13,7 @@ test "a chosen item that doesn't count moves no score, and isn't offered" {
   var lists = List.filled(2, List<shortlist.Candidate>())
   for turn in 0..2 {
     (at, lane) = (line.order[turn], line.lane_for(turn))
-    lists[at] = line.ranker.lists[lane]
+    lists[at] = line.picker.lists[lane]
   }
 
   expect lists[0].map(each => each.row) == [0, 1, 2] and lists[0].all(each => each.score > 0)

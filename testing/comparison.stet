@@ -10,7 +10,7 @@ import ../numeric/whitening { TooLittleRegularization }
 import ../serving/lineup
 import ../serving/model { Model }
 import ./splitting { Split }
-import ./trial { Results, Tally, Trial }
+import ./tester { Findings, Results, Tester }
 
 // How well one kind of list foresaw the held-back choices.
 pub data Accuracy {
@@ -69,8 +69,8 @@ pub fn compare(
 
   claim Model.of.calls.size <= 1
 
-  // A trial only counts lists that are fair and full, and it's given the caller's own terms.
-  claim before Trial.new(_, parts, stock, size) {
+  // A tester only counts lists that are fair and full, and it's given the caller's own terms.
+  claim before Tester.new(_, parts, stock, size) {
     parts.training == split.training and identical(stock, available) and size == count
   }
 
@@ -90,7 +90,7 @@ pub fn compare_each(
 ) -> List<Comparison?> {
   proved require can_test(split, available)
   claim result.size == candidates.size
-  claim before Trial.new(_, parts, stock, size) {
+  claim before Tester.new(_, parts, stock, size) {
     parts.training == split.training and identical(stock, available) and size == count
   }
 
@@ -120,7 +120,7 @@ fn measure(
   proved require learned.trained_on.are_of(split.training)
   proved require users.ids == learned.trained_on.users.ids
 
-  trying = Trial.new(learned, split, available, count)
+  tester = Tester.new(learned, split, available, count)
   size = lineup.group_size(held_back.count())
   group_count = held_back.count().ceil_div(size)
   results = parallel.fold(
@@ -129,7 +129,7 @@ fn measure(
     Results {},
     (edit results, group) => {
       people = held_back.users.ids.chunk_up_to(group, size).map(id => UserId(id))
-      trying.run(people, learned.links_of(people, users), held_back, group * size, edit results)
+      tester.run(people, learned.links_of(people, users), held_back, group * size, edit results)
     },
     (edit results, take later) => add_results(edit results, later),
   )
@@ -145,22 +145,24 @@ fn measure(
 fn add_results(edit results: Results, other: Results) {
   results.users += other.users
   results.choices += other.choices
-  add_tally(edit results.personal, other.personal)
-  add_tally(edit results.bestsellers, other.bestsellers)
+  add_findings(edit results.personal, other.personal)
+  add_findings(edit results.bestsellers, other.bestsellers)
 }
 
-fn add_tally(edit tally: Tally, other: Tally) {
-  tally.hits += other.hits
-  tally.users_with_hit += other.users_with_hit
-  tally.offered.grow_to(other.offered.size, false)
-  for row, is_offered in other.offered { tally.offered[row] = tally.offered[row] | is_offered }
+fn add_findings(edit findings: Findings, other: Findings) {
+  findings.hits += other.hits
+  findings.users_with_hit += other.users_with_hit
+  findings.offered.grow_to(other.offered.size, false)
+  for row, is_offered in other.offered {
+    findings.offered[row] = findings.offered[row] | is_offered
+  }
 }
 
-fn accuracy(results: Results, tally: Tally) -> Accuracy {
+fn accuracy(results: Results, findings: Findings) -> Accuracy {
   Accuracy {
-    hits: tally.hits,
-    recall: F64(tally.hits) / F64(results.choices),
-    hit_rate: F64(tally.users_with_hit) / F64(results.users),
-    items_offered: tally.offered.count(is_offered => is_offered),
+    hits: findings.hits,
+    recall: F64(findings.hits) / F64(results.choices),
+    hit_rate: F64(findings.users_with_hit) / F64(results.users),
+    items_offered: findings.offered.count(is_offered => is_offered),
   }
 }

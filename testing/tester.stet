@@ -11,7 +11,7 @@ import ../serving/shortlist { Candidate, is_pick }
 import ../serving/stock { Stock }
 import ./splitting { Split }
 
-pub type Trial {
+pub type Tester {
   pub readonly model: read Model,
   split: read Split,
   stock: Stock,
@@ -27,15 +27,15 @@ pub type Trial {
   }
 
 // Its lists are held to this split's training part, this stock and this size.
-pub spec fn Trial.is_for(self, split: Split, available: Set<ItemId>, count: Int) -> Bool {
+pub spec fn Tester.is_for(self, split: Split, available: Set<ItemId>, count: Int) -> Bool {
   @split.training == split.training and identical(@available, available) and @count == count
 }
 
-pub fn Trial.new(model: Model, split: Split, available: Set<ItemId>, count: Size) -> Trial {
+pub fn Tester.new(model: Model, split: Split, available: Set<ItemId>, count: Size) -> Tester {
   proved require model.trained_on.are_of(split.training)
   claim identical(result.model, model) and result.is_for(split, available, count)
 
-  Trial {
+  Tester {
     model,
     split,
     stock: model.catalog.stock(available),
@@ -46,13 +46,13 @@ pub fn Trial.new(model: Model, split: Split, available: Set<ItemId>, count: Size
 }
 
 // The item in this row of the catalog is available, and the user didn't choose it in training.
-spec fn Trial.may_offer(self, row: u32, user: UserId) -> Bool {
+spec fn Tester.may_offer(self, row: u32, user: UserId) -> Bool {
   @model.catalog.numbering.ids.get(row) is some(id)
     and @available.has(ItemId(id))
     and not chosen_by(@split.training, user).has(ItemId(id))
 }
 
-spec fn Trial.is_fair_and_full(self, list: [u32], user: UserId) -> Bool {
+spec fn Tester.is_fair_and_full(self, list: [u32], user: UserId) -> Bool {
   list.all_distinct(row => row)
     and (every row in list { @may_offer(row, user) })
     and list.size <= @count
@@ -63,7 +63,7 @@ spec fn Trial.is_fair_and_full(self, list: [u32], user: UserId) -> Bool {
 
 // Tests a group of people, who are numbered from `first` in `held_back`, and had these links in
 // training.
-pub fn Trial.run(
+pub fn Tester.run(
   self,
   people: [UserId],
   rows: [Row],
@@ -102,14 +102,14 @@ pub fn Trial.run(
     invariant line.is_of(linked) and line.is_next(turn)
 
     (at, lane) = (line.order[turn], line.lane_for(turn))
-    @list_candidates(line.ranker.lists[lane], known[at], tested[at], edit list)
+    @list_candidates(line.picker.lists[lane], known[at], tested[at], edit list)
     results.personal.add_list(list, wanted.row(at), self, tested[at])
     @list_bestsellers(known[at], tested[at], edit list)
     results.bestsellers.add_list(list, wanted.row(at), self, tested[at])
   }
 }
 
-inline fn Trial.list_candidates(
+inline fn Tester.list_candidates(
   self,
   candidates: [Candidate],
   _links: Row,
@@ -128,7 +128,7 @@ inline fn Trial.list_candidates(
   }
 }
 
-inline fn Trial.list_bestsellers(self, links: Row, _user: UserId, edit list: List<u32>) {
+inline fn Tester.list_bestsellers(self, links: Row, _user: UserId, edit list: List<u32>) {
   proved require @model.is_row_of(links, _user)
   claim @is_fair_and_full(list, _user)
 
@@ -156,20 +156,20 @@ inline fn Trial.list_bestsellers(self, links: Row, _user: UserId, edit list: Lis
 
 // What one kind of list has found. `offered` has a flag for each row of the catalog, once a list
 // has been added.
-pub data Tally { hits: Int = 0, users_with_hit: Int = 0, offered: List<Bool> = [] }
+pub data Findings { hits: Int = 0, users_with_hit: Int = 0, offered: List<Bool> = [] }
 
 pub data Results {
   users: Int = 0,
   choices: Int = 0,
-  personal: Tally = Tally {},
-  bestsellers: Tally = Tally {},
+  personal: Findings = Findings {},
+  bestsellers: Findings = Findings {},
 }
 
-fn Tally.add_list(edit self, list: [u32], wanted: Row, trial: Trial, _user: UserId) {
+fn Findings.add_list(edit self, list: [u32], wanted: Row, tester: Tester, _user: UserId) {
   // Every list that's counted, of either kind, is one that could really be offered.
-  proved require trial.is_fair_and_full(list, _user)
+  proved require tester.is_fair_and_full(list, _user)
 
-  @offered.grow_to(trial.model.catalog.size(), false)
+  @offered.grow_to(tester.model.catalog.size(), false)
   hits_before = @hits
   for row in list {
     @offered[row] = true

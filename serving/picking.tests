@@ -27,7 +27,7 @@ test "the best candidates are the first of a plain sort" (seed: Int) {
   available = Set.of(rng.sample(ids, rng.between(item_count / 2, item_count)).map(id => ItemId(id)))
 
   // The second batch finds whatever the first has left behind.
-  var ranker = Ranker.new(stock, lane_count, count)
+  var picker = Picker.new(stock, lane_count, count)
   for _ in 0..2 {
     histories = List.filled_by([1, 3, 5, 16][rng.below(4)], _ => rng.sample(catalog, rng.below(20)))
     scales = histories.map(_ => F32(0.5.powi([0, 0, 2, 22, 23, 24, 30][rng.below(7)])))
@@ -35,7 +35,7 @@ test "the best candidates are the first of a plain sort" (seed: Int) {
     availability: Availability = :only(Listed { ids, available })
     linked = Links.of(histories)
     rows = List.filled_by(histories.size, i => linked.row(i))
-    ranker.rank(stock, availability, users.vectors, rows, count)
+    picker.pick(stock, availability, users.vectors, rows, count)
     for i in 0..histories.size {
       var expected = List<Candidate>()
       for row in stocked.sorted() {
@@ -47,7 +47,7 @@ test "the best candidates are the first of a plain sort" (seed: Int) {
       }
 
       expected.sort_with((a, b) => a.score > b.score)
-      expect ranker.lists[i] == expected.first_items(count)
+      expect picker.lists[i] == expected.first_items(count)
     }
   }
 }
@@ -68,10 +68,10 @@ test "the search goes on while rounding or underflow could make a tie" {
 
   shown = if score < plain.cutoff { F32(0) } else { score }
   (stock, count) = (Stock.of(items, lengths, rows.reversed()), each(1, 17))
-  var ranker = Ranker.new(stock, 1, count)
+  var picker = Picker.new(stock, 1, count)
   user = Profiles.filled_by(1, 1, (_, _) => user_number)
-  ranker.rank(stock, :all, user.vectors, [Row { to: [], strengths: [] }], count)
-  expect ranker.lists[0] == rows[..count].map(row => Candidate { row, score: shown })
+  picker.pick(stock, :all, user.vectors, [Row { to: [], strengths: [] }], count)
+  expect picker.lists[0] == rows[..count].map(row => Candidate { row, score: shown })
 }
 
 // The product of the lengths is under the cutoff, but the score is rounded up to it.
@@ -81,18 +81,18 @@ test "a score that rounding lifts to the cutoff isn't taken for 0" {
 
   items = Profiles.filled_by(2, 1, (row, _) => if row == 1 { item_number } else { 0 })
   stock = Stock.of(items, [0, item_number], [1, 0])
-  var ranker = Ranker.new(stock, 1, 1)
+  var picker = Picker.new(stock, 1, 1)
   user = Profiles.filled_by(1, 1, (_, _) => user_number)
-  ranker.rank(stock, :all, user.vectors, [Row { to: [], strengths: [] }], 1)
-  expect ranker.lists[0] == [Candidate { row: 1, score: least_evidence }]
+  picker.pick(stock, :all, user.vectors, [Row { to: [], strengths: [] }], 1)
+  expect picker.lists[0] == [Candidate { row: 1, score: least_evidence }]
 }
 
 test "an item whose score isn't finite goes last, and isn't lost" {
   odd = each(F32.nan(), F32.infinity(), -F32.infinity())
   items = Profiles.filled_by(3, 1, (row, _) => [odd, -1, 1][row])
   (stock, count) = (Stock.of(items, [1, 1, 1], [0, 1, 2]), each(3, 17))
-  var ranker = Ranker.new(stock, 1, count)
+  var picker = Picker.new(stock, 1, count)
   user = Profiles.filled_by(1, 1, (_, _) => 1)
-  ranker.rank(stock, :all, user.vectors, [Row { to: [], strengths: [] }], count)
-  expect ranker.lists[0].map(each => each.row) == [2, 1, 0]
+  picker.pick(stock, :all, user.vectors, [Row { to: [], strengths: [] }], count)
+  expect picker.lists[0].map(each => each.row) == [2, 1, 0]
 }

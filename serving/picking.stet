@@ -8,8 +8,8 @@ import ./search { Search, head_size }
 import ./shortlist { Candidate, Count, is_pick }
 import ./stock { Availability, Stock }
 
-// Ranks one stock for a few people at a time, and keeps its memory for the next.
-pub type Ranker {
+// Picks from one stock for a few people at a time, and keeps its memory for the next.
+pub type Picker {
   searches: List<Search>,
   pub readonly lists: List<List<Candidate>>,
 
@@ -18,16 +18,16 @@ pub type Ranker {
 } where lists.size == searches.size, scores.size == searches.size * head_size
 
 // It has nothing left over from earlier people.
-pub spec fn Ranker.is_ready(self, stock: Stock, count: Int) -> Bool {
+pub spec fn Picker.is_ready(self, stock: Stock, count: Int) -> Bool {
   every search in @searches { search.is_ready(stock, count) }
 }
 
-pub fn Ranker.new(stock: Stock, most_people: Size, count: Count) -> Ranker {
+pub fn Picker.new(stock: Stock, most_people: Size, count: Count) -> Picker {
   require most_people <= lane_count
 
   claim result.is_ready(stock, count) and result.lists.size == most_people
 
-  Ranker {
+  Picker {
     searches: List.filled_by(most_people, _ => Search.new(stock, count)),
     lists: List.filled(most_people, []),
     scores: List.filled(most_people * head_size, zero_quad),
@@ -36,7 +36,7 @@ pub fn Ranker.new(stock: Stock, most_people: Size, count: Count) -> Ranker {
 
 // Sets `lists[i]` to the best candidates, best first, for the person who has profile i and
 // history i.
-pub simd fn Ranker.rank(
+pub simd fn Picker.pick(
   edit self,
   stock: Stock,
   availability: Availability,
