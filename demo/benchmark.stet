@@ -3,6 +3,7 @@
 
 import random
 import tastes { Choice, ItemId, Rank, Recommender, Settings, Split, Suggestion, UserId }
+import ../tests/helpers { item_table_with_gaps, items_below }
 import ../tests/plain
 import ./timing { timed }
 
@@ -53,11 +54,7 @@ fn largest_error(
   item_count: Int,
   settings: Settings,
 ) -> F64 {
-  unseen = List.filled(settings.rank, F32(0))
-  items = List.filled_by(
-    item_count,
-    item => (model.item_profile(ItemId(item)) else unseen).map(x => F64(x)),
-  )
+  items = item_table_with_gaps(model, item_count, settings.rank)
   users = model.users()
   var largest = 0.0
   for at in 0..users.size by users.size.ceil_div(200) {
@@ -91,8 +88,7 @@ fn main() {
   }
 
   history = made_up_history(user_count, item_count)
-  available =
-    Set.of(List.filled_by(item_count, item => ItemId(item))).filter(item => Int(item) % 7 != 0)
+  available = items_below(item_count).filter(item => Int(item) % 7 != 0)
   Console.print("{history.size} choices, {user_count} users, {item_count} items")
 
   model = timed("train", () => tastes.train(history, settings))

@@ -1,4 +1,5 @@
 import random
+import ../tests/helpers { plain_vector }
 import ../tests/plain
 import ./settings { first_profiles }
 import ./solver { Solver }
@@ -24,7 +25,7 @@ test "training gives the scores of the textbook method" {
   start = first_profiles(item_count, settings)
   plain_items = plain.trained_items(
     times,
-    List.filled_by(item_count, item => start.numbers(item).map(x => F64(x))),
+    List.filled_by(item_count, item => plain_vector(start.numbers(item))),
     settings.sweeps,
     settings.boost,
     settings.regularization,
@@ -33,11 +34,11 @@ test "training gives the scores of the textbook method" {
   for user in 0..user_count {
     var solver = Solver.for_serving(settings.boost), solved = Profiles.zeros(1, settings.rank)
     solver.solve(items, by_user, user, 1, edit solved.row(0))
-    profile = solved.numbers(0).map(x => F64(x))
+    profile = plain_vector(solved.numbers(0))
     plain_profile =
       plain.best_profile(plain_items, times[user], settings.boost, settings.regularization)
     for item in 0..item_count {
-      score = plain.dot(profile, items.numbers(item).map(x => F64(x)))
+      score = plain.dot(profile, plain_vector(items.numbers(item)))
       expect score.is_near(plain.dot(plain_profile, plain_items[item]), 1e-4)
     }
   }

@@ -1,6 +1,6 @@
 import ../history/numbering { Numbering }
 import ../numeric/profiles { Profiles }
-import ../tests/samples { items_below }
+import ../tests/helpers { items_below }
 
 test "a chosen item that doesn't count moves no score, and isn't offered" {
   items = Profiles.filled_by(4, 1, (row, _) => 0.5 - 0.1 * F32(row))

@@ -2,6 +2,7 @@ import random
 import ../choices { ItemId }
 import ../numeric/links { Links }
 import ../numeric/profiles { Profiles }
+import ../tests/helpers { plain_vector }
 import ../tests/plain
 import ./evidence { least_evidence }
 import ./stock { Listed }
@@ -40,8 +41,7 @@ test "the best candidates are the first of a plain sort" (seed: Int) {
       var expected = List<Candidate>()
       for row in stocked.sorted() {
         if available.has(ItemId(row)) and not histories[i].has(row) {
-          score =
-            plain.score(users.numbers(i).map(x => F64(x)), items.numbers(row).map(x => F64(x)))
+          score = plain.score(plain_vector(users.numbers(i)), plain_vector(items.numbers(row)))
           expected.push(Candidate { row, score: F32(score) })
         }
       }

@@ -1,4 +1,5 @@
-import ../tests/samples { items_below, three_tastes }
+import ../tests/helpers { items_below }
+import ../tests/samples { three_tastes }
 
 test "each candidate gets the comparison that it would by itself" (seed: Int) {
   split = Split.by_time(three_tastes(seed, 30, 24), three_tastes(seed +% 1, 40, 30))

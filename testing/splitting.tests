@@ -1,6 +1,4 @@
-import ../choices { ItemId, UserId }
-
-fn choice(user: Int, item: Int) -> Choice { Choice { user: UserId(user), item: ItemId(item) } }
+import ../tests/helpers { choice }
 
 // Each of 50 users has chosen each of 40 items. Some ids are negative.
 fn grid() -> List<Choice> { List.filled_by(2000, i => choice(i / 40 - 25, i % 40 - 20)) }

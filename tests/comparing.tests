@@ -1,6 +1,7 @@
 import random
 import tastes { Accuracy, Choice, Comparison, ItemId, NothingToTest, Settings, Split, UserId }
-import ./samples { choice, items_below, nine_choices, three_tastes, two_groups }
+import ./helpers { choice, items_below }
+import ./samples { nine_choices, three_tastes, two_groups }
 
 test "bestsellers leave out what's unavailable or already chosen" {
   model = tastes.train(two_groups(), Settings { rank: 2 })

@@ -1,27 +1,18 @@
 import random
 import tastes { Choice, ItemId, Recommender, Settings, Suggestion, UserId }
+import ./helpers {
+  choice, ids, item_table_with_gaps, items_below, items_from, plain_vector, reasons_of, unscored,
+}
 import ./plain
-import ./samples { choice, clubs, ids, items_below, nine_choices, primes, three_tastes }
+import ./samples { clubs, nine_choices, primes, three_tastes }
 import ./tables { boxed_sets, history_of }
 
 const giver = UserId(0)
 
 fn club_model() -> Recommender { tastes.train(clubs(), Settings { rank: 4 }) }
 
-fn items_from(first: Int, end: Int) -> Set<ItemId> {
-  items_below(end).filter(item => Int(item) >= first)
-}
-
-fn reasons_of(suggestion: Suggestion) -> List<Int> {
-  suggestion.reasons.map(reason => Int(reason.item))
-}
-
 fn all_score(list: [Suggestion], size: Int, score: F32) -> Bool {
   list.size == size and list.all(each => each.score.is_near(score, 0.001))
-}
-
-fn unscored(items: [Int]) -> List<Suggestion> {
-  items.map(item => Suggestion { item: ItemId(item), score: 0, reasons: [] })
 }
 
 test "a present stops counting, and counts as a first choice if it's chosen again" {
@@ -157,10 +148,7 @@ test "after any steps, everyone is served as a newcomer with their other choices
 
   expect model.users() == Set.of(made.map(each => each.user)).keys()
 
-  items = items_below(20).map(item => {
-    (untouched.item_profile(item) else List.filled(settings.rank, F32(0))).map(x => F64(x))
-  })
-
+  items = item_table_with_gaps(untouched, 20, settings.rank)
   users = List.filled_by(23, user => UserId(user))
   available = Set.of(rng.sample(items_below(20).keys(), [1, 10, 20][rng.below(3)]))
   (count, limit) = ([3, 20][rng.below(2)], [3, 9][rng.below(2)])
@@ -173,7 +161,7 @@ test "after any steps, everyone is served as a newcomer with their other choices
 
     times = items_below(20).map(item => rest.count(each => each == item))
     scores = plain.scores(items, times, settings.boost)
-    profile = model.user_profile(users[at]).map(x => F64(x))
+    profile = plain_vector(model.user_profile(users[at]))
     for item, score in scores {
       expect plain.score(profile, items[item]).is_near(score, 1e-4)
     }

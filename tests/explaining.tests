@@ -1,7 +1,8 @@
 import random
 import tastes { ItemId, Settings, UserId }
+import ./helpers { choice, item_table, items_below }
 import ./plain
-import ./samples { choice, items_below, nine_choices, three_tastes, two_groups }
+import ./samples { nine_choices, three_tastes, two_groups }
 
 // Ordinary histories are held to a tenth of the tolerance that README.md states.
 const tolerance = 1e-4
@@ -34,10 +35,7 @@ test "scores and reasons match the plain version" (seed: Int) {
     three_tastes(seed, 12, 27) + List.filled_by(27, item => choice(12, item)),
     settings,
   )
-  items = items_below(27).map(item => {
-    (model.item_profile(item) else panic("every item was chosen")).map(x => F64(x))
-  })
-
+  items = item_table(model, 27)
   users = [UserId(0), UserId(12), UserId(5)]
   for at, list in model.suggest_for_each(users, items_below(27), 18, limit) {
     times = items_below(27).map(item => model.history(users[at]).count(each => each == item))

@@ -1,7 +1,8 @@
 // Checks the scores' tolerance on the histories and settings that are hardest for 32-bit floats.
 
 import random
-import tastes { Boost, Choice, ItemId, Settings, UserId }
+import tastes { Choice, Settings, UserId }
+import ./helpers { choice, item_table_with_gaps, items_below }
 import ./plain
 
 // The tolerance that README.md states.
@@ -9,8 +10,6 @@ const tolerance = 1e-3
 
 data Sample { name: Text, history: List<Choice>, item_count: Int }
 data OutOfTolerance { sample: Text, difference: F64 }
-
-fn choice(user: Int, item: Int) -> Choice { Choice { user: UserId(user), item: ItemId(item) } }
 
 fn samples() -> List<Sample> {
   var rng = random.new(1)
@@ -41,9 +40,8 @@ fn samples() -> List<Sample> {
 
 fn check(sample: Sample, settings: Settings) {
   model = tastes.train(sample.history, settings)
-  available = Set.of(List.filled_by(sample.item_count, item => ItemId(item)))
-  unseen = List.filled(settings.rank, F32(0))
-  items = available.map(item => (model.item_profile(item) else unseen).map(x => F64(x)))
+  available = items_below(sample.item_count)
+  items = item_table_with_gaps(model, sample.item_count, settings.rank)
 
   var largest = 0.0
   for user in 0..5 {

@@ -2,7 +2,8 @@
 // rows add up thousands of like profiles, whose rounding errors don't cancel.
 
 import random
-import tastes { Choice, ItemId, Settings, UserId }
+import tastes { Choice, Settings, UserId }
+import ./helpers { choice, item_table, items_below }
 import ./plain
 
 // At a fifth of the tolerance that README.md states, a drift that grows with the rows shows in
@@ -10,8 +11,6 @@ import ./plain
 const tolerance = 2e-4
 
 data OutOfTolerance { seed: Int, what: Text, difference: F64 }
-
-fn choice(user: Int, item: Int) -> Choice { Choice { user: UserId(user), item: ItemId(item) } }
 
 fn checked(seed: Int, what: Str, expected: F64, actual: F32) -> F64 {
   difference = (expected - actual).abs()
@@ -49,14 +48,11 @@ fn largest_difference(seed: Int) -> F64 {
   }
 
   model = tastes.train(made_up_history(edit rng, head, tail), settings)
-  everything = Set.of(List.filled_by(head + tail, item => ItemId(item)))
-  items = everything.map(item => {
-    (model.item_profile(item) else panic("every item was chosen")).map(x => F64(x))
-  })
+  items = item_table(model, head + tail)
 
   // These are enough users to be served together. Each must get what they would alone.
   users = List.filled_by(1000, user => UserId(user))
-  available = everything.filter(item => Int(item) < head)
+  available = items_below(head)
   lists = model.suggest_for_each(users, available, head)
   var largest = 0.0
   for user, list in lists[..3] {

@@ -1,8 +1,9 @@
 // Checks a whole run, from the choices to the scores, against the plain version. The two share only
 // the random profiles that they start from.
 
-import tastes { ItemId, Recommender, Settings, UserId }
+import tastes { Recommender, Settings, UserId }
 import ../numeric/settings { first_profiles }
+import ./helpers { items_below, plain_vector }
 import ./plain
 import ./tables { Times, history_of, transposed }
 
@@ -17,7 +18,7 @@ fn dealt_profiles(times: Times, settings: Settings) -> List<plain.Vector> {
   order = List.filled_by(choosers.size, item => item).sorted_by(item => (-choosers[item], item))
   dealt = first_profiles(order.size, settings)
   var profiles = List.filled(order.size, plain.Vector())
-  for row, item in order { profiles[item] = dealt.numbers(row).map(x => F64(x)) }
+  for row, item in order { profiles[item] = plain_vector(dealt.numbers(row)) }
   profiles
 }
 
@@ -30,7 +31,7 @@ pub fn check(times: Times, settings: Settings) -> Recommender {
 
   model = tastes.train(history_of(times), settings)
   everyone = List.filled_by(user_count, user => UserId(user))
-  everything = Set.of(List.filled_by(item_count, item => ItemId(item)))
+  everything = items_below(item_count)
   var largest = 0.0
   for user, list in model.suggest_for_each(everyone, everything, item_count, 0) {
     if list.size != times[user].count(n => n == 0) { panic("every unchosen item has a score") }

@@ -1,13 +1,8 @@
 // Histories that several tests use.
 
 import random
-import tastes { Choice, ItemId, Suggestion, UserId }
-
-pub fn choice(user: Int, item: Int) -> Choice { Choice { user: UserId(user), item: ItemId(item) } }
-
-pub fn items_below(end: Int) -> Set<ItemId> { Set.of(List.filled_by(end, item => ItemId(item))) }
-
-pub fn ids(suggestions: [Suggestion]) -> List<Int> { suggestions.map(each => Int(each.item)) }
+import tastes { Choice }
+import ./helpers { choice }
 
 pub fn nine_choices() -> List<Choice> {
   pairs = [(1, 10), (1, 11), (1, 12), (2, 10), (2, 11), (3, 20), (3, 21), (4, 20), (4, 21)]

@@ -1,7 +1,8 @@
 import random
 import tastes { Choice, ItemId, Settings, TooLittleRegularization, UserId }
+import ./helpers { choice, ids, items_below, plain_vector }
 import ./plain
-import ./samples { choice, ids, items_below, three_tastes, two_groups }
+import ./samples { three_tastes, two_groups }
 
 test "each user is offered what the rest of their group chose" {
   model = tastes.train(two_groups(), Settings { rank: 2 })
@@ -57,10 +58,10 @@ test "a score is the dot product of the two profiles" {
 
   // A choice that's made after training moves the profile, as it does the scores.
   for item in 0..each(0, 3) { model.record(choice(4, item)) }
-  user = model.user_profile(UserId(4)).map(x => F64(x))
+  user = plain_vector(model.user_profile(UserId(4)))
   for suggestion in model.suggest(UserId(4), items_below(24), 24) {
     item = model.item_profile(suggestion.item) else panic("a suggested item has a profile")
-    expect plain.dot(user, item.map(x => F64(x))).is_near(suggestion.score, 1e-6)
+    expect plain.dot(user, plain_vector(item)).is_near(suggestion.score, 1e-6)
   }
 
   expect model.item_profile(ItemId(24)) is none
@@ -134,7 +135,7 @@ test "a short list is the start of the list of everything" {
   users = List.filled_by(48, user => UserId(user))
   for step in [17, 2] {
     rising = List.filled_by(12_000 / step, at => ItemId(at * step)).sorted_by(item => {
-      profile = (model.item_profile(item) else panic("every item was chosen")).map(x => F64(x))
+      profile = plain_vector(model.item_profile(item) else panic("every item was chosen"))
       plain.dot(profile, profile)
     })
 

@@ -1,7 +1,8 @@
 import random
 import tastes { Choice, ItemId, Recommender, Settings, Split, Suggestion, UserId }
+import ./helpers { choice, ids, items_below, reasons_of }
 import ./plain
-import ./samples { choice, ids, items_below, three_tastes }
+import ./samples { three_tastes }
 
 // The bestsellers are 12, 11, 13, 10 and 30. User 99 chose item 30, which nobody else did.
 fn chain_and_loner() -> List<Choice> {
@@ -18,10 +19,6 @@ fn settings_with(seed: Int) -> Settings { Settings { rank: 2, sweeps: 20, seed }
 
 fn trained(seed: Int) -> Recommender { tastes.train(chain_and_loner(), settings_with(seed)) }
 
-fn reasons_of(list: [Suggestion]) -> List<List<Int>> {
-  list.map(suggestion => suggestion.reasons.map(reason => Int(reason.item)))
-}
-
 // A score of 0 has to be exact, and have no sign.
 fn has_scores(list: [Suggestion], scores: [F32]) -> Bool {
   list.size == scores.size and every at, score in scores {
@@ -33,7 +30,7 @@ test "someone who only chose what nobody else did gets the bestsellers" {
   model = trained(each(0, 1, 2))
   list = model.suggest(UserId(99), items_below(31), 4)
   expect ids(list) == [12, 11, 13, 10] and has_scores(list, [0, 0, 0, 0])
-  expect reasons_of(list) == [[], [], [], []]
+  expect list.map(reasons_of) == [[], [], [], []]
   expect model.suggest_for_newcomer([ItemId(30)], items_below(31), 4) == list
   expect model.users()[0] == UserId(99)
   expect model.suggest_for_each(model.users(), items_below(31), 4)[0] == list
@@ -46,11 +43,11 @@ test "a score of 0 comes after the positive ones and before the negative ones" {
   model = trained(each(0, 1, 2))
   newcomer = model.suggest_for_newcomer([ItemId(13)], items_below(31), 4)
   expect ids(newcomer) == [12, 30, 11, 10] and has_scores(newcomer, [0.72, 0, -0.06, -0.36])
-  expect reasons_of(newcomer) == [[13], [], [], []]
+  expect newcomer.map(reasons_of) == [[13], [], [], []]
 
   regular = model.suggest(UserId(1), items_below(31), 4)
   expect ids(regular) == [12, 30, 13] and has_scores(regular, [0.2, 0, -0.3])
-  expect reasons_of(regular) == [[11], [], [11]]
+  expect regular.map(reasons_of) == [[11], [], [11]]
 }
 
 test "a choice that nobody shares isn't a reason" {
@@ -58,7 +55,7 @@ test "a choice that nobody shares isn't a reason" {
   model.record(choice(99, 13))
   list = model.suggest(UserId(99), items_below(31), 4, each(3, 9))
   expect ids(list) == [12, 11, 10] and has_scores(list, [0.72, -0.06, -0.36])
-  expect reasons_of(list) == [[13], [], []]
+  expect list.map(reasons_of) == [[13], [], []]
 }
 
 test "a comparison counts the bestsellers as the list of someone whose scores are all 0" {

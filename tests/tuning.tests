@@ -3,7 +3,8 @@ import tastes {
   CannotTune, Choice, ItemId, NothingToTest, Report, Settings, Split, Suggestion,
   TooLittleRegularization, UserId,
 }
-import ./samples { cafe, choice, clubs, ids, items_below, primes, three_tastes }
+import ./helpers { choice, ids, items_below, unscored }
+import ./samples { cafe, clubs, primes, three_tastes }
 
 const defaults = Settings {}
 const rank_4 = Settings { rank: 4 }
@@ -69,10 +70,6 @@ test "the bestsellers win a tie" {
   (_, report) = tastes.train_tuned(clubs(), items_below(40), 40, each(0..3), [defaults, rank_4])
   expect recall(report, 0) == 1 and recall(report, 1) == 1 and report.bestsellers.recall == 1
   expect report.winner == :bestsellers and report.settings() is none
-}
-
-fn unscored(items: [Int]) -> List<Suggestion> {
-  items.map(item => Suggestion { item: ItemId(item), score: 0, reasons: [] })
 }
 
 test "if the bestsellers win, everyone gets them" {

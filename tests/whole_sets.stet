@@ -4,6 +4,7 @@
 
 import random
 import tastes { ItemId, Recommender, Settings, UserId }
+import ./helpers { ids, items_below }
 import ./run_check { OutOfTolerance, check, rounding_drift, tolerance }
 import ./tables { Times, boxed_sets, history_of, made_up_times, table, transposed, without_unseen }
 
@@ -15,10 +16,6 @@ fn nearly_all(user_count: Int, k: Int) -> Times {
   table(user_count, 100, (u, i) => (u * u + 7 * i * i + u * i + 3 * i) % 101 >= k)
 }
 
-fn items_from(first: Int, end: Int) -> List<ItemId> {
-  List.filled_by(end - first, at => ItemId(first + at))
-}
-
 fn check_scores(model: Recommender, user: Int, scores: [(Int, F64)]) {
   for (item, score) in scores {
     [offered] = model.suggest(UserId(user), Set.of([ItemId(item)]), 1) else panic("it's unchosen")
@@ -28,7 +25,7 @@ fn check_scores(model: Recommender, user: Int, scores: [(Int, F64)]) {
 }
 
 fn check_best_set(model: Recommender, user: Int, first: Int) {
-  items = model.suggest(UserId(user), Set.of(items_from(0, 70)), 10).map(each => Int(each.item))
+  items = ids(model.suggest(UserId(user), items_below(70), 10))
   if items.sorted() != List.filled_by(10, at => first + at) { fail WrongList { user, items } }
 }
 
@@ -168,7 +165,7 @@ fn print_models() {
     history = history_of(times)
     (model, reversed) =
       (tastes.train(history, settings), tastes.train(history.reversed(), settings))
-    for item in items_from(0, times[0].size) {
+    for item in items_below(times[0].size) {
       profile = model.item_profile(item) else panic("every item was chosen")
       if reversed.item_profile(item) != profile { fail DependsOnOrder { item } }
       Console.print("{profile}")
