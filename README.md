@@ -219,7 +219,7 @@ These hold for every history and every setting. None of them says that the score
 `stet add` still reports about 145 unproved guards, because its quick search doesn't use the package's proofs. They stay in your build as run-time checks, but `stet prove` in this folder shows that only those counts can fail. proved.stet keeps that true as the code changes, except in testing/comparison.stet and the modules that import it.
 
 ## What's only tested
-- **Scores and the reasons' contributions are within 0.001 of a plain version's,** which works from the same item profiles in 64 bits (tests/plain.stet). A score is usually between 0 and 1. The largest difference that was seen is under 0.000001 on the benchmark, and under 0.0003 on histories that were made to be hard, with up to 300,000 items for one person.
+- **Scores and the reasons' contributions are within 0.001 of a plain version's,** which works from the same item profiles in 64 bits (tests/plain.stet). A score is usually between 0 and 1. The largest difference that was seen is under 0.000001 on five million ordinary choices, and under 0.0003 on histories that were made to be hard, with up to 300,000 items for one person.
 - **A whole run, from the choices to the scores, is within 0.0001 of the textbook method,** which shares only the random profiles that it starts from. That's tested on 4,000 users and 2,200 items at the default settings, on 600 users and 400 items at ranks 8, 40 and 70, and with crowds of up to 100,000 who all choose the same few items. The largest difference there is under 0.00001. It's also tested on 400 drawn runs with [like profiles](#histories-with-like-profiles), where it's under 0.00003. There are two limits, where the method itself magnifies rounding:
   - **It doesn't hold with a rank above the number of items** and a small regularization. A difference of 0.12 has been seen.
   - **It doesn't hold where the textbook method's own scores move by over 0.00001** when it keeps its profiles in 32 bits. The largest difference that was seen is 0.019, at a boost of 100 and a regularization of 0.000001. Of some 39,000 more drawn runs with no rank above their items, 11 missed the tolerance, and all were of this kind.

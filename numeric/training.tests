@@ -55,13 +55,13 @@ test "sharing part of the matrix doesn't change the plain version's profiles" {
 }
 
 // Each of 49 users chose one or two whole sets of three items.
-fn boxed_sets() -> Links {
+fn sets_of_three() -> Links {
   items = List.filled_by(21, item => u32(item))
   Links.of(List.filled_by(49, user => items.filter(item => [user % 7, user / 7].has(item / 3))))
 }
 
 // Users 0 to 39 each chose all of 21 items but one.
-fn nearly_all() -> Links {
+fn all_but_one() -> Links {
   items = List.filled_by(21, item => u32(item))
   Links.of(List.filled_by(40, user => items.filter(item => item != user % 21)))
 }
@@ -78,7 +78,8 @@ fn both_ways(by_user: Links, settings: Settings) -> (Profiles, Profiles) {
 }
 
 test "whole sets, and a dense history with a high boost, are trained again in 64 bits" {
-  (by_user, boost) = each((boxed_sets(), F32(0)), (boxed_sets(), F32(4)), (nearly_all(), F32(40)))
+  (by_user, boost) =
+    each((sets_of_three(), F32(0)), (sets_of_three(), F32(4)), (all_but_one(), F32(40)))
   settings = Settings { rank: each(2, 8), sweeps: 3, boost }
   expect learn_items(by_user, 21, settings).vectors == both_ways(by_user, settings).1.vectors
 }
@@ -95,5 +96,5 @@ test "profiles that shrank to nothing aren't taken for whole sets" {
 // At the two higher ranks, a tenth of this is refused.
 test "whole sets can be trained with as little regularization as 32 bits allow" {
   (rank, regularization) = each((4, 1e-30), (8, 1e-8), (16, 1e-8))
-  expect learn_items(boxed_sets(), 21, Settings { rank, regularization }).count == 21
+  expect learn_items(sets_of_three(), 21, Settings { rank, regularization }).count == 21
 }

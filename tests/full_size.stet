@@ -1,11 +1,11 @@
-// Trains and serves at full size, prints how long each part takes, and checks the rules there.
+// Checks the rules on five million choices, and prints how long each part takes.
 // Its optional arguments are the numbers of users and items, and the rank.
 
 import random
 import tastes { Choice, ItemId, Rank, Recommender, Settings, Split, Suggestion, UserId }
-import ../tests/helpers { item_table_with_gaps, items_below }
-import ../tests/plain
-import ./timing { timed }
+import ../demo/timing { timed }
+import ./helpers { item_table_with_gaps, items_below }
+import ./plain
 
 const genre_count = 40
 const list_size = 10
