@@ -13,6 +13,13 @@ pub type Quad = [Lanes; tile_size]
 // Entry (r, c) of a tile is at `4 * r + c`.
 pub type Tile = Square
 
+// Returns where a tile has entry (r, r).
+pub inline fn on_diagonal(r: Int) -> Int {
+  require 0 <= r < tile_size
+
+  tile_size * r + r
+}
+
 pub const zero_quad: Quad = [zeros; tile_size]
 
 // The tiles along one side of a matrix, up to those of the highest rank.
@@ -104,7 +111,7 @@ inline fn factorize_below(edit row: [Tile], above: [Tile]) {
         rest[r][c] = minus_product(rest[r][c], rest[r][p], above[last][4 * c + p])
       }
 
-      rest[r][c] = product(rest[r][c], above[last][4 * c + c])
+      rest[r][c] = product(rest[r][c], above[last][on_diagonal(c)])
       row[last][4 * r + c] = rest[r][c]
     }
   }
@@ -135,7 +142,7 @@ inline fn substitute(factors: [Tile], edit side: [Quad], pick: fn(Lanes) -> Lane
         known[c] = minus_product(known[c], pick(diagonal[4 * c + p]), known[p])
       }
 
-      known[c] = product(known[c], pick(diagonal[4 * c + c]))
+      known[c] = product(known[c], pick(diagonal[on_diagonal(c)]))
       side[j][c] = known[c]
     }
 
@@ -158,7 +165,7 @@ inline fn substitute(factors: [Tile], edit side: [Quad], pick: fn(Lanes) -> Lane
         known[r] = minus_product(known[r], pick(row[i][4 * p + r]), known[p])
       }
 
-      known[r] = product(known[r], pick(row[i][4 * r + r]))
+      known[r] = product(known[r], pick(row[i][on_diagonal(r)]))
       side[i][r] = known[r]
     }
 

@@ -5,7 +5,7 @@
 //
 // where Z has a row for each link. Sixteen rows are worked on side by side, one in each lane.
 
-import ./cholesky { Quad, Tile, TileCount, row_of, row_start, tile_size, zero_quad }
+import ./cholesky { Quad, Tile, TileCount, on_diagonal, row_of, row_start, tile_size, zero_quad }
 import ./lanes { Lanes, lane_count, plus, plus_product, scaled, transposed, zeros }
 import ./links { Links }
 import ./profiles { Profiles }
@@ -132,7 +132,7 @@ pub simd fn Linked.write_equations(
     )
 
     for r, entry in @diagonal.chunk(i, tile_size) {
-      row[i][5 * r] = plus(row[i][5 * r], entry)
+      row[i][on_diagonal(r)] = plus(row[i][on_diagonal(r)], entry)
       for k in 0..lane_count {
         side[i][r][k] = if entry[k] <= 1 { entry[k] + boost } else { 0 }
       }

@@ -88,6 +88,17 @@ pub fn Profiles.numbers(self, row: Int) -> List<F32> {
 
 pub inline fn Profiles.all_rows(self) -> edit [Lanes] { @vectors[..] }
 
+pub simd fn length(profile: [Lanes]) -> F64 {
+  var squares = [0.0; lane_count]
+  for vector in profile {
+    for k in 0..lane_count {
+      squares[k] = F64(vector[k]).mul_add(F64(vector[k]), squares[k])
+    }
+  }
+
+  squares.sum().sqrt()
+}
+
 // Replaces each row with its product with a square matrix. Its terms can be far larger than their
 // sum, so they're worked out in 64 bits. A negligible number becomes 0.
 pub fn Profiles.multiply(edit self, matrix: Matrix) {

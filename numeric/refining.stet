@@ -6,13 +6,12 @@ import ./cholesky { Tile, row_start, tile_size, zero_quad }
 import ./lanes { Lanes, Wide, lane_count, total, wide_plus_scaled, wide_zeros, widened }
 import ./links { Row }
 import ./profiles { Profiles }
-import ./shelf
 
 // A profile is off by about 2⁻²⁴ times this: its length times its largest confidence.
 pub fn error_bound(profile: [Lanes], row: Row, boost: F32) -> F64 {
   var strongest = F32(1)
   for strength in row.strengths { strongest = max(strongest, strength) }
-  shelf.length(profile) * (1 + boost * strongest)
+  profiles.length(profile) * (1 + boost * strongest)
 }
 
 // `profile` was solved for `row`, whose matrix was factorized in this lane of `factors`.

@@ -8,12 +8,11 @@
 // from a side's errors to the risk of one step, and from the riskiest step to the verdict. It isn't
 // a bound. Its figures were found by experiment, with the runs that tests/whole_sets.stet draws.
 
-import ./cholesky { Tile, row_of, row_start, tile_size }
+import ./cholesky { Tile, on_diagonal, row_of, row_start, tile_size }
 import ./lanes { Lanes, lane_count, plus, zeros }
 import ./links { Links }
 import ./profiles { Profiles, Rank }
 import ./settings { Sweeps }
-import ./shelf
 import ./whitening { Whitening }
 
 // Returns the strain of each lane's matrix I + Σ weight · z zᵀ (see solver.stet), which is the mean
@@ -23,7 +22,7 @@ pub simd fn strains(triangle: [Tile], rank: Rank) -> Lanes {
 
   var sum = zeros
   for p in 0..rank {
-    sum = plus(sum, row_of(triangle, p / tile_size)[p / tile_size][5 * (p % tile_size)])
+    sum = plus(sum, row_of(triangle, p / tile_size)[p / tile_size][on_diagonal(p % tile_size)])
   }
 
   for k in 0..lane_count { sum[k] = sum[k] / F32(rank) - 1 }
@@ -32,7 +31,7 @@ pub simd fn strains(triangle: [Tile], rank: Rank) -> Lanes {
 
 // Estimates a solved profile's squared error, where rounding one of length 1 makes an error of 1.
 pub inline fn squared_error(profile: [Lanes], strain: F64) -> F64 {
-  length = shelf.length(profile)
+  length = profiles.length(profile)
   length * length * (1 + 4 * strain * strain)
 }
 

@@ -4,11 +4,15 @@
 // first, a search can stop as soon as the rest are too short to matter, and its answer is exact.
 
 import parallel
-import ./cholesky { Quad, zero_quad }
-import ./lanes { Lanes, lane_count, plus_scaled, transposed }
+import ./lanes { Lanes, lane_count, plus_scaled, transposed, zeros }
 import ./profiles { Profiles, Width }
 
 pub const block_size = 64
+
+// A number for each of a block's places, such as its item's score. Each vector has a quarter.
+pub type BlockNumbers = [Lanes; 4]
+
+pub const block_zeros: BlockNumbers = [zeros; 4]
 
 pub data Block {
   // The row of the item in each place, and a bit for each place that has one.
@@ -24,7 +28,7 @@ pub type Shelf {
   pub readonly width: Width,
   pub readonly rows: List<u32>,
   pub readonly blocks: List<Block>,
-  numbers: List<Quad>,
+  numbers: List<BlockNumbers>,
 } where numbers.size == blocks.size * width * lane_count
   claim are_blocks_of(@blocks, @rows)
 
@@ -45,17 +49,6 @@ pub spec fn Block.is_part_of(self, rows: [u32], at: Int) -> Bool {
   }
 }
 
-pub simd fn length(profile: [Lanes]) -> F64 {
-  var squares = [0.0; lane_count]
-  for vector in profile {
-    for k in 0..lane_count {
-      squares[k] = F64(vector[k]).mul_add(F64(vector[k]), squares[k])
-    }
-  }
-
-  squares.sum().sqrt()
-}
-
 // Shelves these rows of `items`, in the order given. `lengths` has each row's length.
 pub fn Shelf.of(items: Profiles, lengths: [F64], take rows: List<u32>) -> Shelf {
   require lengths.size == items.count
@@ -70,7 +63,7 @@ pub fn Shelf.of(items: Profiles, lengths: [F64], take rows: List<u32>) -> Shelf 
   }
 
   stride = items.width * lane_count
-  var numbers = List.filled(blocks.size * stride, zero_quad)
+  var numbers = List.filled(blocks.size * stride, block_zeros)
   parallel.each_index(blocks.size.ceil_div(64), part => {
     edit own = numbers.chunk_up_to(part, 64 * stride)
     for at, block in blocks.chunk_up_to(part, 64) {
@@ -101,7 +94,7 @@ inline fn low_bits(count: Size) -> u64 {
   u64.max_value() >> (64 - count)
 }
 
-simd fn lay_out(items: Profiles, rows: [u32; block_size], edit numbers: [Quad]) {
+simd fn lay_out(items: Profiles, rows: [u32; block_size], edit numbers: [BlockNumbers]) {
   require numbers.size == items.width * lane_count
   proved require every row in rows { row < items.count }
 
@@ -129,7 +122,7 @@ pub inline fn Shelf.score<n>(
   block: Size,
   table: [Lanes],
   rows: [Size; n],
-  edit scores: [Quad],
+  edit scores: [BlockNumbers],
   stride: Size,
 ) {
   require block < @blocks.size
@@ -137,14 +130,14 @@ pub inline fn Shelf.score<n>(
     (row + 1) * @width <= table.size and row * stride < scores.size
   }
 
-  var sums = [zero_quad; n]
+  var sums = [block_zeros; n]
   for v in 0..@width {
     part = @numbers.chunk(block * @width + v, lane_count)
-    var factors = [lanes.zeros; n]
+    var factors = [zeros; n]
     for r in 0..n { factors[r] = table[rows[r] * @width + v] }
-    for p, quad in part {
-      var vectors = zero_quad
-      for c in 0..4 { vectors[c] = quad[c] }
+    for p, numbers in part {
+      var vectors = block_zeros
+      for c in 0..4 { vectors[c] = numbers[c] }
       for r in 0..n {
         factor = factors[r][p]
         for c in 0..4 { sums[r][c] = plus_scaled(sums[r][c], vectors[c], factor) }

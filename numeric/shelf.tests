@@ -1,5 +1,5 @@
 import random
-import ./lanes { zeros }
+import ./profiles { length }
 
 // Small whole numbers are exact in an F32, so these scores have no rounding.
 test "each score is the dot product of two profiles, and is within its block's reach" {
@@ -14,7 +14,7 @@ test "each score is the dot product of two profiles, and is within its block's r
   members: [Size; 4] = [3, 15, 0, 3]
   for place, item in rows {
     (block, at) = (place / block_size, place % block_size)
-    var scores = [zero_quad; 16], alone = [zero_quad]
+    var scores = [block_zeros; 16], alone = [block_zeros]
     shelf.score<4>(block, users.vectors, members, edit scores, 1)
     shelf.score<1>(block, users.vectors, [15], edit alone, 0)
     expect alone[0] == scores[15] and shelf.blocks[block].rows[at] == item
@@ -40,7 +40,7 @@ test "no rounding takes a score beyond its block's reach" (seed: Int) {
     profile = Profiles.filled_by(1, rank, (_, _) => number * (1 + spread * F32(rng.normal())))
     own_length = length(profile.row(0))
     shelf = Shelf.of(profile, [own_length], [0])
-    var scores = [zero_quad]
+    var scores = [block_zeros]
     shelf.score<1>(0, profile.vectors, [0], edit scores, 0)
     expect shelf.blocks[0].may_reach(own_length, scores[0][0][0])
   }

@@ -6,7 +6,7 @@
 // turns are enough to make every distance. A rank of 32 takes 34 products and 10 turns for each
 // link.
 
-import ./cholesky { Quad, Tile, row_of, row_start, tile_size }
+import ./cholesky { Quad, Tile, on_diagonal, row_of, row_start, tile_size }
 import ./lanes { Lanes, lane_count, plus_product, plus_scaled, scaled, transposed, zeros }
 import ./links { Links }
 import ./profiles { Profiles, Width }
@@ -287,7 +287,7 @@ pub simd fn Sums.write_equations(self, edit triangle: [Tile], edit side: [Quad])
   for i in 0..side.size {
     edit tile = row_of(edit triangle, i)[i]
     for r in 0..tile_size {
-      tile[r * tile_size + r] = lanes.plus(tile[r * tile_size + r], [1; lane_count])
+      tile[on_diagonal(r)] = lanes.plus(tile[on_diagonal(r)], [1; lane_count])
     }
   }
 }

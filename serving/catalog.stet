@@ -7,7 +7,6 @@ import ../history/table
 import ../numeric/lanes { Lanes, lane_count, zeros }
 import ../numeric/links { Links, Row }
 import ../numeric/profiles { Profiles }
-import ../numeric/shelf
 import ../numeric/solver { Solver }
 import ../numeric/settings { Boost }
 import ./linking { PastLinks }
@@ -108,7 +107,7 @@ pub fn Catalog.new(take numbering: Numbering, take items: Profiles, boost: Boost
 
   claim result.numbering.ids == numbering.ids and identical(result.boost, boost)
 
-  lengths = List.filled_by(items.count, row => shelf.length(items.row(row)))
+  lengths = List.filled_by(items.count, row => profiles.length(items.row(row)))
   rows = orders.by_key(lengths.map(length => -Int(F32(length).ordered_bits())))
   Catalog { numbering, everything: Stock.of(items, lengths, rows), items, lengths, boost }
 }

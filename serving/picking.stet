@@ -1,9 +1,9 @@
 // Picks each person's best items from those that they may be offered.
 
-import ../numeric/cholesky { Quad, zero_quad }
 import ../numeric/lanes { Lanes, lane_count }
 import ../numeric/links { Row }
-import ../numeric/shelf
+import ../numeric/profiles { length }
+import ../numeric/shelf { BlockNumbers, block_zeros }
 import ./search { Search, head_size }
 import ./shortlist { Candidate, Count, is_pick }
 import ./stock { Availability, Stock }
@@ -14,7 +14,7 @@ pub type Picker {
   pub readonly lists: List<List<Candidate>>,
 
   // Each person has `head_size` of these.
-  scores: List<Quad>,
+  scores: List<BlockNumbers>,
 } where lists.size == searches.size, scores.size == searches.size * head_size
 
 // It has nothing left over from earlier people.
@@ -30,7 +30,7 @@ pub fn Picker.new(stock: Stock, most_people: Size, count: Count) -> Picker {
   Picker {
     searches: List.filled_by(most_people, _ => Search.new(stock, count)),
     lists: List.filled(most_people, []),
-    scores: List.filled(most_people * head_size, zero_quad),
+    scores: List.filled(most_people * head_size, block_zeros),
   }
 }
 
@@ -62,8 +62,8 @@ pub simd fn Picker.pick(
 
     invariant every later in person..@searches.size { @searches[later].is_ready(stock, _count) }
 
-    length = shelf.length(profiles.chunk(person, width))
-    @searches[person].start(stock, availability, histories[person].to, length)
+    profile_length = length(profiles.chunk(person, width))
+    @searches[person].start(stock, availability, histories[person].to, profile_length)
   }
 
   run_searches(edit @searches[..people], stock, availability, profiles, edit @scores)
@@ -96,7 +96,7 @@ inline fn run_searches(
   stock: Stock,
   availability: Availability,
   profiles: [Lanes],
-  edit scores: [Quad],
+  edit scores: [BlockNumbers],
 ) {
   require 1 <= searches.size <= lane_count, scores.size >= searches.size * head_size
   require profiles.size == searches.size * stock.shelf.width

@@ -17,7 +17,7 @@ test "the best candidates are the first of a plain sort" (seed: Int) {
   long_share = [1.0, 1.0, 0.2, 0.01][rng.below(4)]
   sizes = catalog.map(_ => F32(if rng.chance(long_share) { 1.0 } else { 0.5.powi(22) }))
   items = Profiles.filled_by(item_count, 2, (row, _) => sizes[row] * F32(rng.between(-9, 9)))
-  lengths = catalog.map(row => shelf.length(items.row(row)))
+  lengths = catalog.map(row => length(items.row(row)))
   stocked = rng.sample(catalog, rng.between(0, item_count))
   stock = Stock.of(
     items,
@@ -61,10 +61,10 @@ test "the search goes on while rounding or underflow could make a tie" {
   )
   items = Profiles.filled_by(700, 1, (row, _) => item_number + F32(row) * step)
   rows = List.filled_by(700, row => u32(row))
-  lengths = rows.map(row => shelf.length(items.row(row)))
+  lengths = rows.map(row => length(items.row(row)))
   score = user_number * item_number
   expect rows.all(row => user_number * items.at(row, 0) == score)
-  expect lengths.all(length => length * F64(user_number) < F64(score))
+  expect lengths.all(own => own * F64(user_number) < F64(score))
 
   shown = if score < plain.cutoff { F32(0) } else { score }
   (stock, count) = (Stock.of(items, lengths, rows.reversed()), each(1, 17))

@@ -8,6 +8,7 @@ import ../numeric/profiles { Profiles }
 import ../numeric/solver { Solver }
 import ./evidence { least_evidence }
 import ./shortlist { Candidate }
+import ./ties { beats }
 
 // A past choice, and how much of the score is due to it.
 pub data Reason { item: ItemId, contribution: F32 }
@@ -100,9 +101,9 @@ inline fn Explainer.pick_largest(edit self, to: [u32]) {
 
     var part = copy @parts[i >> 2][i & 3]
     for k in 0..lane_count {
-      beats_first = is_better(part[k], row, largest[0][k], rows[0][k])
-      beats_second = is_better(part[k], row, largest[1][k], rows[1][k])
-      beats_third = is_better(part[k], row, largest[2][k], rows[2][k])
+      beats_first = beats(part[k], row, largest[0][k], rows[0][k])
+      beats_second = beats(part[k], row, largest[1][k], rows[1][k])
+      beats_third = beats(part[k], row, largest[2][k], rows[2][k])
       largest[2][k] = if beats_second {
         largest[1][k]
       } else if beats_third {
@@ -130,11 +131,6 @@ inline fn Explainer.pick_largest(edit self, to: [u32]) {
     @largest[r] = largest[r]
     @rows[r] = rows[r]
   }
-}
-
-// A tie goes to the earlier row, which is the better seller.
-inline fn is_better(part: F32, row: u32, other_part: F32, other_row: u32) -> Bool {
-  (part > other_part) | ((part == other_part) & (row < other_row))
 }
 
 // Replaces `reasons` with those for lane k, largest first. A choice that added next to nothing to
@@ -177,7 +173,7 @@ fn Explainer.many_parts(self, k: Size, counted: Row) -> List<(F32, u32)> {
     invariant every each in best { each.0 >= least_evidence and counted.to.has(each.1) }
 
     part = @parts[i / tile_size][i % tile_size][k]
-    if not is_better(part, row, bar.0, bar.1) { continue }
+    if not beats(part, row, bar.0, bar.1) { continue }
 
     best.push((part, row))
     if best.size / 2 == @limit {
@@ -195,6 +191,6 @@ fn keep_best(edit parts: List<(F32, u32)>, limit: Size) {
     any earlier in old parts { identical(each, earlier) }
   }
 
-  parts.sort_with((a, b) => is_better(a.0, a.1, b.0, b.1))
+  parts.sort_with((a, b) => beats(a.0, a.1, b.0, b.1))
   parts.truncate(limit)
 }

@@ -1,9 +1,8 @@
 // One person's way through a stock. Its claims hold whatever the scores are.
 
 import masks
-import ../numeric/cholesky { Quad }
 import ../numeric/lanes { Lanes, lane_count, larger }
-import ../numeric/shelf { Block, block_size }
+import ../numeric/shelf { Block, BlockNumbers, block_size }
 import ./evidence { is_noise, least_evidence, standing }
 import ./marks { Marks }
 import ./shortlist { Candidate, Count, Shortlist, is_pick, lowest }
@@ -202,7 +201,7 @@ inline fn Search.offer_bestsellers(
 pub inline fn Search.advance(
   edit self,
   at: Size,
-  scores: [Quad],
+  scores: [BlockNumbers],
   stock: Stock,
   availability: Availability,
 ) {
@@ -225,7 +224,7 @@ pub inline fn Search.advance(
 // guessed from each lane's best score, and the items below the guess are seldom looked at.
 inline fn Search.consider_head(
   edit self,
-  scores: [Quad],
+  scores: [BlockNumbers],
   stock: Stock,
   availability: Availability,
 ) {
@@ -271,7 +270,7 @@ inline fn Search.bar_standing(self) -> F32 {
   if @shortlist.bar == 0 { standing(0, @shortlist.bar_row()) } else { @shortlist.bar }
 }
 
-inline fn Search.guess_bar(self, scores: [Quad], stock: Stock) -> F32 {
+inline fn Search.guess_bar(self, scores: [BlockNumbers], stock: Stock) -> F32 {
   proved require scores.size <= stock.shelf.blocks.size
     and @marks.block_count() == stock.shelf.blocks.size
 
@@ -316,7 +315,7 @@ inline fn Search.offer_each(
   edit self,
   at: Size,
   places: u64,
-  scores: Quad,
+  scores: BlockNumbers,
   stock: Stock,
   availability: Availability,
 ) {
@@ -391,7 +390,7 @@ inline fn without(bits: u64, others: u64) -> u64 {
 }
 
 // Returns the standings of quarter `c` of a block.
-inline fn standings(scores: Quad, block: Block, c: Size) -> Lanes {
+inline fn standings(scores: BlockNumbers, block: Block, c: Size) -> Lanes {
   require c < 4
 
   var own = copy scores[c]
@@ -401,7 +400,7 @@ inline fn standings(scores: Quad, block: Block, c: Size) -> Lanes {
 
 // Returns a bit for each item whose standing isn't below `bar`. Unless that's noise, a score is on
 // the same side of it as its standing.
-inline fn reaching(scores: Quad, block: Block, bar: F32) -> u64 {
+inline fn reaching(scores: BlockNumbers, block: Block, bar: F32) -> u64 {
   claim bar > lowest or result == u64.max_value()
 
   if is_noise(bar) {

@@ -3,6 +3,7 @@
 import sorted/numbers
 import ../numeric/lanes { Lanes, lane_count, larger, turned }
 import ./evidence { is_clean, without_noise }
+import ./ties { beats }
 
 // `row` is the item's position in the catalog.
 pub data Candidate { row: u32, score: F32 }
@@ -142,10 +143,6 @@ pub inline fn Shortlist.offer(edit self, row: u32, any_score: F32) {
   (@scores, @rows) = (scores, rows)
   @bar = @scores[@count - 1]
   @offered = proof_only(@offered + [row])
-}
-
-inline fn beats(score: F32, row: u32, other_score: F32, other_row: u32) -> Bool {
-  (score > other_score) | ((score == other_score) & (row < other_row))
 }
 
 // Lane k has the new candidate, the one that was above it, or the one that it had.
