@@ -6,6 +6,7 @@ import ../choices { ItemId }
 import ../numeric/links { Links }
 import ./histories { Histories }
 import ./numbering { Numbering, most_ids }
+import ./orders { is_order }
 import ./popularity { is_ranking }
 
 pub data Table {
@@ -68,19 +69,12 @@ pub fn Table.of(histories: Histories, part_size: Size = 65_536) -> Table {
   Table { by_user: links_of(histories, items, order), items, rows: inverse(order) }
 }
 
-// Each number below the list's size is in it.
-spec fn has_each_number(order: [u32]) -> Bool {
-  (every number in order { number < order.size }) and every number in 0..order.size {
-    any each in order { each == number }
-  }
-}
-
 data Person { number: u32, id: Int, size: Size }
 
 fn user_order(histories: Histories, sizes: [Size]) -> List<u32> {
   require sizes.size == histories.count()
 
-  claim result.size == sizes.size and has_each_number(result)
+  claim result.size == sizes.size and is_order(result)
 
   var people = List.filled_by(sizes.size, number => Person {
     number: u32(number),
@@ -101,7 +95,7 @@ fn user_order(histories: Histories, sizes: [Size]) -> List<u32> {
 
 fn inverse(order: [u32]) -> List<u32> {
   require order.size <= most_ids
-  proved require has_each_number(order)
+  proved require is_order(order)
   claim result.size == order.size
     and every number, row in result { row < order.size and order[row] == number }
 

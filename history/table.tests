@@ -1,4 +1,5 @@
 import ../choices { Choice, ItemId, UserId }
+import ../numeric/links { links_from }
 
 type Few = Int where -4 <= it < 4
 
@@ -16,7 +17,7 @@ test "the table is the one that sets and sorts would make" (pairs: [(Few, Few)])
   users = Set.of(choices.map(choice => choice.user)).keys()
   in_order = users.sorted_by(user => (-different.count(choice => choice.user == user), user))
   expect table.rows.map(row => in_order[row]) == users
-  expect table.by_user == Links.of(in_order.map(user => {
+  expect table.by_user == links_from(in_order.map(user => {
     histories.of_user(user).filter_map(item => table.items.find(Int(item)))
   }))
 }

@@ -118,13 +118,6 @@ pub fn Links.new() -> Links {
   Links {}
 }
 
-// Each row has a link to each different number in its list.
-pub fn Links.of(rows: [List<u32>]) -> Links {
-  var links = Links {}
-  for row in rows { links.add_choices(copy row) }
-  links
-}
-
 // Makes room for so many more links.
 pub fn Links.reserve(edit self, link_count: Size) {
   claim identical(self, old self)

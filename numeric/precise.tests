@@ -1,5 +1,6 @@
 import random
 import ../tests/plain
+import ./links { links_from }
 
 fn plain_rows(profiles: WideProfiles) -> List<plain.Vector> {
   List.filled_by(profiles.count, row => {
@@ -19,7 +20,7 @@ test "whitening and fitting give the scores of the textbook method, to 64 bits" 
     List.filled_by(150, item => if item >= size { 0 } else if item % 5 == 3 { 3 } else { 1 })
   })
 
-  links = Links.of(times.map(row => {
+  links = links_from(times.map(row => {
     List.filled_by(150, item => List.filled(row[item], u32(item))).flat_map(each => each)
   }))
 

@@ -10,7 +10,7 @@
 // 32-bit floats are enough for it. But x's error also grows with x's length, which is about the
 // square root of the number of links. So a long x is corrected in 64 bits (see refining.stet).
 
-import ./cholesky { Quad, Tile, TileCount, row_of, row_start, tile_size, zero_quad }
+import ./cholesky { Quad, Tile, TileCount, row_start, tile_size, zero_quad }
 import ./few_links { Linked }
 import ./lanes { Lanes, lane_count, plus, plus_scaled, scaled, transposed, zero_square, zeros }
 import ./links { Links, Row }

@@ -1,4 +1,5 @@
 import random
+import ./links { links_from }
 
 const boost: F32 = 10
 
@@ -21,7 +22,7 @@ fn sample_links() -> Links {
   sizes = [0, 1, 2, 63, 64, 65, 250, 5, 5, 5, 8, 13, 21, 34, 55, 3, 40, 1, 95, 96, 97].list()
     + List.filled_by(36, i => i % 18)
     + [33, 34, 0]
-  Links.of(sizes.map(size => {
+  links_from(sizes.map(size => {
     chosen = List.filled_by(size, i => u32((i * 7 + size) % 300))
     chosen + chosen[..size / 3] + chosen[..size / 5]
   }))

@@ -1,6 +1,7 @@
 import random
 import ../tests/helpers { plain_vector }
 import ../tests/plain
+import ./links { links_from }
 import ./settings { first_profiles }
 import ./solver { Solver }
 
@@ -20,7 +21,7 @@ test "training gives the scores of the textbook method" {
     rows.push(chosen)
   }
 
-  by_user = Links.of(rows)
+  by_user = links_from(rows)
   items = learn_items(by_user, item_count, settings)
   start = first_profiles(item_count, settings)
   plain_items = plain.trained_items(
@@ -57,18 +58,18 @@ test "sharing part of the matrix doesn't change the plain version's profiles" {
 // Each of 49 users chose one or two whole sets of three items.
 fn sets_of_three() -> Links {
   items = List.filled_by(21, item => u32(item))
-  Links.of(List.filled_by(49, user => items.filter(item => [user % 7, user / 7].has(item / 3))))
+  links_from(List.filled_by(49, user => items.filter(item => [user % 7, user / 7].has(item / 3))))
 }
 
 // Users 0 to 39 each chose all of 21 items but one.
 fn all_but_one() -> Links {
   items = List.filled_by(21, item => u32(item))
-  Links.of(List.filled_by(40, user => items.filter(item => item != user % 21)))
+  links_from(List.filled_by(40, user => items.filter(item => item != user % 21)))
 }
 
 fn varied() -> Links {
   var rng = random.new(1)
-  Links.of(List.filled_by(60, _ => List.filled_by(rng.between(1, 6), _ => u32(rng.below(21)))))
+  links_from(List.filled_by(60, _ => List.filled_by(rng.between(1, 6), _ => u32(rng.below(21)))))
 }
 
 fn both_ways(by_user: Links, settings: Settings) -> (Profiles, Profiles) {

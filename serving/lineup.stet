@@ -2,7 +2,7 @@
 // take their turns in an order of its own.
 
 import ../history/numbering { most_ids }
-import ../history/orders { is_order }
+import ../history/orders
 import ../numeric/lanes { Lanes, lane_count, zeros }
 import ../numeric/links { Links, Row }
 import ../numeric/solver { Solver }

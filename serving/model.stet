@@ -1,7 +1,7 @@
 // What training leaves behind. Its table is kept, so that serving everyone needn't look up and sort
 // their choices again.
 
-import ../choices { Choice, UserId, chosen_by }
+import ../choices { Choice, UserId }
 import ../history/histories { Histories }
 import ../history/numbering { Numbering }
 import ../history/popularity { is_ranking }

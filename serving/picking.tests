@@ -1,6 +1,6 @@
 import random
 import ../choices { ItemId }
-import ../numeric/links { Links }
+import ../numeric/links { links_from }
 import ../numeric/profiles { Profiles }
 import ../tests/helpers { plain_vector }
 import ../tests/plain
@@ -34,7 +34,7 @@ test "the best candidates are the first of a plain sort" (seed: Int) {
     scales = histories.map(_ => F32(0.5.powi([0, 0, 2, 22, 23, 24, 30][rng.below(7)])))
     users = Profiles.filled_by(histories.size, 2, (i, _) => scales[i] * F32(rng.between(-1, 1)))
     availability: Availability = :only(Listed { ids, available })
-    linked = Links.of(histories)
+    linked = links_from(histories)
     rows = List.filled_by(histories.size, i => linked.row(i))
     picker.pick(stock, availability, users.vectors, rows, count)
     for i in 0..histories.size {

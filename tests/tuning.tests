@@ -1,7 +1,7 @@
 import random
 import tastes {
-  CannotTune, Choice, ItemId, NothingToTest, Report, Settings, Split, Suggestion,
-  TooLittleRegularization, UserId,
+  CannotTune, Choice, ItemId, NothingToTest, Report, Settings, Split, TooLittleRegularization,
+  UserId,
 }
 import ./helpers { choice, ids, items_below, unscored }
 import ./samples { cafe, clubs, primes, three_tastes }
