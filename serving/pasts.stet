@@ -10,7 +10,7 @@ pub type Past { pub readonly history: [ItemId], pub readonly counted: [ItemId] }
   claim every item in @counted { @history.has(item) }
 
 // The past of someone who has disregarded nothing.
-pub fn Past.of(history: [ItemId]) -> Past {
+pub inline fn Past.of(history: [ItemId]) -> Past {
   claim result.history == history and result.counted == history
 
   Past { history, counted: history }
@@ -50,14 +50,14 @@ pub fn Pasts.new(take trained: Histories) -> Pasts {
 }
 
 // A stranger's is empty.
-pub fn Pasts.of_user(self, user: UserId) -> Past {
+pub inline fn Pasts.of_user(self, user: UserId) -> Past {
   claim result.history == @history(user) and result.counted == @counted(user)
 
   @if_changed(user) else Past.of(@trained.of_user(user))
 }
 
 // Returns none unless the user has made or disregarded a choice since training.
-pub fn Pasts.if_changed(self, user: UserId) -> Past? {
+pub inline fn Pasts.if_changed(self, user: UserId) -> Past? {
   claim if result is some(past) {
     past.history == @history(user) and past.counted == @counted(user)
   } else {
