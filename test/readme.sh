@@ -11,8 +11,8 @@ stet build demo/bookshop.stet -o "$project/bookshop"
 # A block of code that begins with an import starts a program. The blocks after it add to that
 # program, or to what it should print.
 awk -v to="$project" '
-  /^```/ { kind = substr($0, 4); next }
-  kind == "stet" && /^import / { n++ }
+  /^```/ { kind = substr($0, 4); first_line = NR + 1; next }
+  kind == "stet" && NR == first_line && /^import / { n++ }
   kind != "" { print > (to "/" n "." kind) }
 ' README.md
 
